@@ -1,0 +1,101 @@
+// What's still possible for each of several unknowns. A puzzle has two sets of them: the
+// translation of each phrase, and the meaning of each piece.
+import ./puzzle { numbers_below }
+
+// Row i lists the values that unknown i may still have.
+pub data Choices { rows: List<List<Int>> }
+
+// Values that the writer has fixed, by the number of their unknown.
+pub type Fixed = Map<Int, Int>
+
+pub spec fn Choices.allows(self, values: [Int]) -> Bool {
+  values.size == @rows.size and every at in 0..values.size { @rows[at].has(values[at]) }
+}
+
+pub spec fn has_fixed(values: [Int], fixed: Fixed) -> Bool {
+  every at in 0..values.size { fixed.get(at) is none or fixed.get(at) == values[at] }
+}
+
+// Each unknown may be any number below `limit`, unless it's fixed.
+pub fn Choices.open(unknowns: Size, limit: Size, fixed: Fixed) -> Choices {
+  claim result.rows.size == unknowns
+  claim every values: List<Int> {
+    if values.size == unknowns and values.all(value => 0 <= value < limit) {
+      result.allows(values) == has_fixed(values, fixed)
+    }
+  }
+
+  Choices { rows: List.filled_by(unknowns, at => starting_values(limit, fixed.get(at))) }
+}
+
+fn starting_values(limit: Size, fixed: Int?) -> List<Int> {
+  claim every value in 0..limit { result.has(value) == (fixed is none or fixed == value) }
+
+  value = fixed else return numbers_below(limit)
+  if 0 <= value < limit { [value] } else { [] }
+}
+
+// The value of an unknown that has just one left.
+pub fn Choices.settled(self, at: Int) -> Int? {
+  row = try @rows.get(at)
+  if row.size == 1 { row[0] } else { none }
+}
+
+// Another unknown that's settled on this value.
+pub fn Choices.holder(self, value: Int, other_than: Int) -> Int? {
+  claim if result is some(other) { other != other_than and @settled(other) == value }
+
+  for at, row in @rows {
+    if at != other_than and row.size == 1 and row[0] == value { return at }
+  }
+
+  none
+}
+
+// Whether some unknown has nothing left.
+pub fn Choices.is_stuck(self) -> Bool { @rows.any(row => row.is_empty()) }
+
+// How many values are left in all.
+pub fn Choices.size(self) -> Int { @rows.sum(row => row.size) }
+
+// The unsettled unknown that has the fewest values left.
+pub fn Choices.tightest(self) -> Int? {
+  claim if result is some(at) { 0 <= at < @rows.size and @rows[at].size > 1 }
+  claim if result is none {
+    every row in @rows { row.size <= 1 }
+  }
+
+  var best: Int? = none
+  for at, row in @rows {
+    if row.size <= 1 { continue }
+    if best is some(other) and @rows[other].size <= row.size { continue }
+    best = at
+  }
+
+  best
+}
+
+// Divides the possibilities in two: those in which an unknown has its first value, and the rest.
+pub fn Choices.split(self, at: Int) -> (Choices, Choices) {
+  require 0 <= at < @rows.size and @rows[at].size > 1
+  claim result.0.rows.size == @rows.size and result.1.rows.size == @rows.size
+  claim every values: List<Int> {
+    @allows(values) == (result.0.allows(values) or result.1.allows(values))
+  }
+
+  var first = self, rest = self
+  first.rows[at] = [@rows[at][0]]
+  rest.rows[at] = @rows[at][1..].list()
+  (first, rest)
+}
+
+// The only values that are allowed, once every unknown is settled.
+pub fn Choices.values(self) -> List<Int> {
+  require @rows.all(row => row.size == 1)
+  claim @allows(result)
+  claim every values: List<Int> {
+    if @allows(values) { values == result }
+  }
+
+  @rows.map(row => row[0])
+}

@@ -1,0 +1,150 @@
+// Crosses out the pairs and meanings that can't be part of any solution. Each reason for crossing
+// one out is proved never to lose a solution.
+import ./choices { Choices, Fixed, has_fixed }
+import ./counting { fits, fits_overall, solutions_fit }
+import ./puzzle { Puzzle, Solution, solves }
+
+pub data Options { translations: Choices, meanings: Choices }
+
+// The pairs and meanings that the writer has decided on.
+pub data Pins { translation_of: Fixed = Map(), meaning_of: Fixed = Map() }
+
+// A solver who goes step by step learns what a piece means only from phrases that are paired. The
+// search learns from the others too.
+pub type Evidence = paired_phrases | all_phrases
+
+pub spec fn keeps(solution: Solution, pins: Pins) -> Bool {
+  has_fixed(solution.translation_of, pins.translation_of)
+    and has_fixed(solution.meaning_of, pins.meaning_of)
+}
+
+pub spec fn Options.allows(self, solution: Solution) -> Bool {
+  @translations.allows(solution.translation_of) and @meanings.allows(solution.meaning_of)
+}
+
+pub fn Options.open(puzzle: Puzzle, pins: Pins) -> Options {
+  claim every solution: Solution {
+    if solves(solution, puzzle) { result.allows(solution) == keeps(solution, pins) }
+  }
+
+  Options {
+    translations: Choices.open(puzzle.phrases.size, puzzle.translations.size, pins.translation_of),
+    meanings: Choices.open(puzzle.piece_count, puzzle.meaning_count, pins.meaning_of),
+  }
+}
+
+pub fn Options.is_stuck(self) -> Bool { @translations.is_stuck() or @meanings.is_stuck() }
+
+fn Options.size(self) -> Int { @translations.size() + @meanings.size() }
+
+// Goes on crossing out until there's nothing more to cross out, or something has no option left.
+pub fn narrow(puzzle: Puzzle, options: Options, evidence: Evidence) -> Options {
+  claim every solution: Solution {
+    if solves(solution, puzzle) { result.allows(solution) == options.allows(solution) }
+  }
+
+  var narrowed = options
+  loop {
+    invariant every solution: Solution {
+      if solves(solution, puzzle) { narrowed.allows(solution) == options.allows(solution) }
+    }
+
+    size = narrowed.size()
+    narrowed = narrow_translations(puzzle, narrowed)
+    if narrowed.is_stuck() { return narrowed }
+    narrowed = narrow_meanings(puzzle, narrowed, evidence)
+    if narrowed.is_stuck() or narrowed.size() == size { return narrowed }
+  }
+}
+
+fn narrow_translations(puzzle: Puzzle, take options: Options) -> Options {
+  claim every solution: Solution {
+    if solves(solution, puzzle) { result.allows(solution) == options.allows(solution) }
+  }
+
+  rows = List.filled_by(options.translations.rows.size, phrase => {
+    options.translations.rows[phrase].filter(translation => {
+      objection(puzzle, options, phrase, translation) is none
+    })
+  })
+
+  Options { ..options, translations: Choices { rows } }
+}
+
+fn narrow_meanings(puzzle: Puzzle, take options: Options, evidence: Evidence) -> Options {
+  claim every solution: Solution {
+    if solves(solution, puzzle) { result.allows(solution) == options.allows(solution) }
+  }
+
+  rows = List.filled_by(options.meanings.rows.size, piece => {
+    options.meanings.rows[piece].filter(meaning => {
+      could_mean(puzzle, options, evidence, piece, meaning)
+    })
+  })
+
+  Options { ..options, meanings: Choices { rows } }
+}
+
+// Why a phrase can't go with a translation.
+pub type Objection =
+  | different_sizes
+  | taken_by(phrase: Int)
+  | unexplained_piece(piece: Int)      // No meaning that's left for this piece fits.
+  | unexplained_meaning(meaning: Int)  // No piece of the phrase could supply this meaning.
+
+pub fn objection(puzzle: Puzzle, options: Options, phrase: Int, translation: Int) -> Objection? {
+  claim every solution: Solution {
+    if solves(solution, puzzle) and options.allows(solution) and result is not none {
+      solution.translation_of.get(phrase) != translation
+    }
+  }
+
+  (pieces, tags) = (puzzle.phrases[phrase], puzzle.translations[translation])
+  if pieces.size != tags.size { return :different_sizes }
+  if options.translations.holder(translation, phrase) is some(other) { return :taken_by(other) }
+
+  meanings = options.meanings.rows
+  for piece in pieces {
+    if not meanings[piece].any(meaning => fits(puzzle, pieces, tags, piece, meaning)) {
+      return :unexplained_piece(piece)
+    }
+  }
+
+  for meaning in tags {
+    if not pieces.any(piece => meanings[piece].has(meaning)) {
+      return :unexplained_meaning(meaning)
+    }
+  }
+
+  none
+}
+
+fn could_mean(
+  puzzle: Puzzle,
+  options: Options,
+  evidence: Evidence,
+  piece: Int,
+  meaning: Int,
+) -> Bool {
+  claim every solution: Solution {
+    if solves(solution, puzzle) and options.allows(solution) and not result {
+      solution.meaning_of.get(piece) != meaning
+    }
+  }
+
+  proof solutions_fit(puzzle, piece, meaning)
+  if evidence == :all_phrases and not fits_overall(puzzle, piece, meaning) { return false }
+  if not puzzle.allows_synonyms and options.meanings.holder(meaning, piece) is not none {
+    return false
+  }
+
+  for phrase, translations in options.translations.rows {
+    if evidence == :paired_phrases and translations.size > 1 { continue }
+    pieces = puzzle.phrases[phrase]
+    if not translations.any(at => fits(puzzle, pieces, puzzle.translations[at], piece, meaning)) {
+      return false
+    }
+  }
+
+  true
+}

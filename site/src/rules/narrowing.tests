@@ -1,0 +1,53 @@
+// The phrases are "dog", "dog plural", "cat plural" and "cat my", with the pieces 0 to 3 in that
+// order. The meanings are numbered differently: my, plural, cat, dog.
+fn animals() -> Puzzle {
+  Puzzle {
+    phrases: [[0], [0, 1], [2, 1], [2, 3]],
+    translations: [[2, 0], [3], [2, 1], [3, 1]],
+    piece_count: 4,
+    meaning_count: 4,
+  }
+}
+
+fn narrowed(puzzle: Puzzle, pins: Pins, evidence: Evidence) -> Options {
+  narrow(puzzle, Options.open(puzzle, pins), evidence)
+}
+
+fn pairs(entries: [(Int, Int)]) -> Pins { Pins { translation_of: Map.of(entries, entry => entry) } }
+
+test "one forced pair leads to the next" {
+  options = narrowed(animals(), Pins {}, :paired_phrases)
+  expect options.translations.rows == [[1], [3], [2], [0]]
+  expect options.meanings.rows == [[3], [1], [2], [0]]
+}
+
+test "step by step, a piece is narrowed only by the phrases that are paired" {
+  chain = Puzzle {
+    ..animals(),
+    phrases: [[0, 1], [2, 1], [2, 3]],
+    translations: [[2, 0], [2, 1], [3, 1]],
+  }
+
+  expect narrowed(chain, Pins {}, :paired_phrases).meanings.rows[1] == [0, 1, 2, 3]
+  expect narrowed(chain, Pins {}, :all_phrases).meanings.rows[1] == [1, 2]
+
+  options = narrowed(chain, pairs([(1, 1)]), :paired_phrases)
+  expect options.meanings.rows == [[0, 3], [1, 2], [1, 2], [0, 3]]
+  expect options.translations.rows == [[0, 2], [1], [0, 2]]
+}
+
+test "a wrong pair leaves something with no option" {
+  expect narrowed(animals(), pairs([(1, 0)]), :paired_phrases).is_stuck()
+}
+
+test "each objection names its cause" {
+  puzzle = animals()
+  open = Options.open(puzzle, Pins { ..pairs([(2, 2)]), meaning_of: Map.of([(0, 3)], pin => pin) })
+  expect objection(puzzle, open, 0, 0) == :different_sizes
+  expect objection(puzzle, open, 1, 2) == :taken_by(2)
+  expect objection(puzzle, open, 1, 0) == :unexplained_piece(0)
+  expect objection(puzzle, open, 1, 3) is none
+
+  neither_is_my = Options { ..open, meanings: Choices { rows: [[3], [1], [2], [2]] } }
+  expect objection(puzzle, neither_is_my, 3, 0) == :unexplained_meaning(0)
+}
