@@ -9,6 +9,8 @@ pub data Options { translations: Choices, meanings: Choices }
 // The pairs and meanings that the writer has decided on.
 pub data Pins { translation_of: Fixed = Map(), meaning_of: Fixed = Map() }
 
+pub fn Pins.is_empty(self) -> Bool { @translation_of.is_empty() and @meaning_of.is_empty() }
+
 // A solver who goes step by step learns what a piece means only from phrases that are paired. The
 // search learns from the others too.
 pub type Evidence = paired_phrases | all_phrases
@@ -36,6 +38,34 @@ pub fn Options.open(puzzle: Puzzle, pins: Pins) -> Options {
 pub fn Options.is_stuck(self) -> Bool { @translations.is_stuck() or @meanings.is_stuck() }
 
 fn Options.size(self) -> Int { @translations.size() + @meanings.size() }
+
+// Divides the options in two, at the unknown that has the fewest left. It's none if all are
+// settled.
+pub fn Options.split(self) -> (Options, Options)? {
+  claim if result is some((first, rest)) {
+    every solution: Solution {
+      @allows(solution) == (first.allows(solution) or rest.allows(solution))
+    }
+  }
+
+  claim if result is none {
+    @translations.tightest() is none and @meanings.tightest() is none
+  }
+
+  phrase = @translations.tightest()
+  if @meanings.tightest() is some(piece) and (phrase is none or @meanings.rows[piece].size <= 2) {
+    (first, rest) = @meanings.split(piece)
+    return (Options { ..self, meanings: first }, Options { ..self, meanings: rest })
+  }
+
+  (first, rest) = @translations.split(try phrase)
+  (Options { ..self, translations: first }, Options { ..self, translations: rest })
+}
+
+// The one answer that's left once everything is settled. It has yet to be checked.
+pub fn Options.only_answer(self) -> Solution {
+  Solution { translation_of: @translations.values(), meaning_of: @meanings.values() }
+}
 
 // Goes on crossing out until there's nothing more to cross out, or something has no option left.
 pub fn narrow(puzzle: Puzzle, options: Options, evidence: Evidence) -> Options {

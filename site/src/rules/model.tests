@@ -1,0 +1,69 @@
+// Small generated puzzles, and a slow, obvious way to solve them that shares nothing with the
+// search.
+import ./puzzle { Puzzle, Solution }
+
+pub type Small = Int where 0 <= it <= 3
+pub type SmallPhrase = List<Small> where it.size <= 3
+
+// Random tags would hardly ever have a solution. So the translations come from a dictionary, and a
+// slip may then spoil one of them.
+pub data Recipe {
+  phrases: List<SmallPhrase>,
+  dictionary: (Small, Small, Small, Small),
+  allows_synonyms: Bool,
+  slip: SmallPhrase?,
+} where phrases.size <= 5
+
+pub fn Recipe.puzzle(self) -> Puzzle {
+  (a, b, c, d) = @dictionary
+  meanings: List<Int> = if @allows_synonyms { [a, b, c, d] } else { [a, a + 1, a + 2, a + 3] }
+  phrases = @phrases.map(phrase => phrase.map(piece => Int(piece)))
+  var translations = phrases.map(phrase => phrase.map(piece => meanings[piece] % 4)).reversed()
+  if @slip is some(slip) {
+    translations.pop()
+    translations.push(slip.map(meaning => Int(meaning)))
+  }
+
+  Puzzle {
+    phrases,
+    translations,
+    piece_count: 4,
+    meaning_count: 4,
+    allows_synonyms: @allows_synonyms,
+  }
+}
+
+// Tries every dictionary with every order of the translations.
+pub fn all_solutions(puzzle: Puzzle) -> List<Solution> {
+  var solutions = List<Solution>()
+  if puzzle.phrases.size != puzzle.translations.size { return solutions }
+
+  for meaning_of in sequences(puzzle.piece_count, puzzle.meaning_count, puzzle.allows_synonyms) {
+    glossed = puzzle.phrases.map(phrase => phrase.map(piece => meaning_of[piece]).sorted())
+    tagged = puzzle.translations.map(tags => tags.sorted())
+    if glossed.sorted() != tagged.sorted() { continue }
+    for translation_of in sequences(tagged.size, tagged.size, false) {
+      if translation_of.map(at => tagged[at]) == glossed {
+        solutions.push(Solution { translation_of, meaning_of })
+      }
+    }
+  }
+
+  solutions
+}
+
+fn sequences(length: Int, limit: Int, may_repeat: Bool) -> List<List<Int>> {
+  if length == 0 { return [[]] }
+  var longer = List<List<Int>>()
+  for start in sequences(length - 1, limit, may_repeat) {
+    for next in 0..limit {
+      if may_repeat or not start.has(next) { longer.push(start + [next]) }
+    }
+  }
+
+  longer
+}
+
+pub fn in_order(solutions: [Solution]) -> List<Solution> {
+  solutions.sorted_by(solution => solution.translation_of + solution.meaning_of)
+}

@@ -1,0 +1,118 @@
+// The search for every solution. It goes a step at a time, so that the page can stop it at any
+// point, and its claims say what's known at each of those points.
+import ./narrowing { Options, Pins, keeps, narrow }
+import ./puzzle { Puzzle, Solution, solves }
+
+pub type Search {
+  pub readonly puzzle: Puzzle,
+  pub readonly pins: Pins,
+  pub readonly found: List<Solution>,
+  pub readonly steps: Int,
+  // The possibilities that haven't been explored yet.
+  pending: List<Options>,
+}
+  // All that's been found is a solution, and none is listed twice.
+  claim every solution in @found { solves(solution, @puzzle) and keeps(solution, @pins) }
+  claim every later in 0..@found.size {
+    every earlier in 0..later { @found[earlier] != @found[later] }
+  }
+  // No solution is ever lost. Each has been found, or is still to be explored.
+  claim every solution: Solution {
+    if solves(solution, @puzzle) and keeps(solution, @pins) {
+      @found.has(solution) or any options in @pending { options.allows(solution) }
+    }
+  }
+  claim every options in @pending {
+    every solution: Solution {
+      if solves(solution, @puzzle) and options.allows(solution) { keeps(solution, @pins) }
+    }
+  }
+
+// A search for the solutions that keep these pins.
+pub fn Search.new(puzzle: Puzzle, pins: Pins = Pins {}) -> Search {
+  claim result.puzzle == puzzle and result.pins == pins
+
+  Search { puzzle, pins, found: [], steps: 0, pending: [Options.open(puzzle, pins)] }
+}
+
+pub fn Search.is_finished(self) -> Bool {
+  claim if result {
+    every solution: Solution {
+      @found.has(solution) == (solves(solution, @puzzle) and keeps(solution, @pins))
+    }
+  }
+
+  @pending.is_empty()
+}
+
+// Explores one possibility. That drops it, finds a solution in it, or divides it in two.
+pub fn Search.step(edit self) {
+  claim @puzzle == old @puzzle and @pins == old @pins
+
+  options = narrow(@puzzle, @pending.pop() else return, :all_phrases)
+  @steps += 1
+  if options.is_stuck() { return }
+
+  if options.split() is some((first, rest)) {
+    @pending.push(rest)
+    @pending.push(first)
+    return
+  }
+
+  solution = options.only_answer()
+  if @puzzle.is_solved_by(solution) and not @found.has(solution) { @found.push(solution) }
+}
+
+// Takes at most this many steps.
+pub fn Search.run(edit self, steps: Int) {
+  for _ in 0..steps {
+    if @is_finished() { return }
+    @step()
+  }
+}
+
+pub type Verdict =
+  | impossible
+  | unambiguous
+  | ambiguous(solutions: Int)
+  // The last two are for a search that hasn't finished.
+  | ambiguous_so_far(at_least: Int)
+  | undecided
+
+// What the search says about a puzzle as a solver would get it, with nothing pinned. A search of
+// some other puzzle, such as the one before the latest edit, says nothing.
+pub fn Search.verdict_on(self, puzzle: Puzzle) -> Verdict {
+  claim match result {
+    :impossible => every solution: Solution { not solves(solution, puzzle) }
+    :unambiguous => @is_finished() and @found.size == 1 and is_all_solutions(@found, puzzle)
+    :ambiguous(count) => count == @found.size and count > 1 and is_all_solutions(@found, puzzle)
+    :ambiguous_so_far(count) => count == @found.size and count > 1 and not @is_finished()
+    :undecided => @puzzle != puzzle or not @pins.is_empty() or not @is_finished()
+  }
+
+  // The harm would be to publish a puzzle that has two answers.
+  claim if result == :unambiguous {
+    every a: Solution {
+      every b: Solution {
+        if solves(a, puzzle) and solves(b, puzzle) { a == b }
+      }
+    }
+  }
+
+  claim if result is :ambiguous_so_far(_) {
+    every solution in @found { solves(solution, puzzle) }
+  }
+
+  if @puzzle != puzzle or not @pins.is_empty() { return :undecided }
+  match (@is_finished(), @found.size) {
+    (true, 0) => :impossible
+    (true, 1) => :unambiguous
+    (true, count) => :ambiguous(count)
+    (false, 0 | 1) => :undecided
+    (false, count) => :ambiguous_so_far(count)
+  }
+}
+
+spec fn is_all_solutions(solutions: [Solution], puzzle: Puzzle) -> Bool {
+  every solution: Solution { solutions.has(solution) == solves(solution, puzzle) }
+}
