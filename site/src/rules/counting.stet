@@ -74,7 +74,7 @@ proof fn totals_agree(puzzle: Puzzle, solution: Solution, piece: Int, meaning: I
   if not puzzle.allows_synonyms { sum_is_at_most(reordered, in_phrases) }
 }
 
-proof fn reordering_keeps_sum(numbers: [Int], order: [Int]) {
+pub proof fn reordering_keeps_sum(numbers: [Int], order: [Int]) {
   require pairs_one_to_one(order, numbers.size, numbers.size)
   claim order.map(at => numbers.get(at) else 0).sum() == numbers.sum()
 

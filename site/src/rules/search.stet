@@ -1,5 +1,6 @@
 // The search for every solution. It goes a step at a time, so that the page can stop it at any
 // point, and its claims say what's known at each of those points.
+import ./flaws { find_flaw }
 import ./narrowing { Options, Pins, keeps, narrow }
 import ./puzzle { Puzzle, Solution, solves }
 
@@ -32,7 +33,8 @@ pub type Search {
 pub fn Search.new(puzzle: Puzzle, pins: Pins = Pins {}) -> Search {
   claim result.puzzle == puzzle and result.pins == pins
 
-  Search { puzzle, pins, found: [], steps: 0, pending: [Options.open(puzzle, pins)] }
+  pending: List<Options> = if find_flaw(puzzle) is none { [Options.open(puzzle, pins)] } else { [] }
+  Search { puzzle, pins, found: [], steps: 0, pending }
 }
 
 pub fn Search.is_finished(self) -> Bool {
