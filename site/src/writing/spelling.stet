@@ -1,0 +1,74 @@
+// A phrase is typed with spaces between its words and hyphens between their pieces, as in
+// "na-mula zan".
+import unicode
+
+// Each word's pieces, as they're spelled.
+pub fn words(phrase: Str) -> List<List<Text>> {
+  unicode.words(phrase)
+    .map(word => word.split('-').list().filter_map(piece => unless_empty(piece)))
+    .filter(word => not word.is_empty())
+}
+
+fn unless_empty(piece: Str) -> Text? {
+  if piece.is_empty() { none } else { Text(piece) }
+}
+
+// The names of a phrase's pieces, in order.
+pub fn pieces(phrase: Str) -> List<Text> { words(phrase).flatten().map(piece => name(piece)) }
+
+// Two pieces, or two tags, are the same if they differ only by capitals or by how an accent was
+// typed.
+pub fn name(spelling: Str) -> Text { unicode.nfc(unicode.lower(unicode.trim(spelling))) }
+
+pub fn divided(words: [List<Text>]) -> Text { words.map(word => word.join("-")).join(" ") }
+
+// The phrase as a solver sees it.
+pub fn undivided(phrase: Str) -> Text { words(phrase).map(word => word.join("")).join(" ") }
+
+pub data Letter { text: Text, starts_piece: Bool }
+
+// A letter keeps its accents, so that no cut can come between them.
+pub fn letters(word: [Text]) -> List<Letter> {
+  var letters = List<Letter>()
+  for piece in word {
+    var starts_piece = true
+    for text in unicode.graphemes(piece) {
+      letters.push(Letter { text, starts_piece })
+      starts_piece = false
+    }
+  }
+
+  letters
+}
+
+// Cuts a word before one of its letters, or joins it if it's already cut there.
+pub fn toggle_cut(phrase: Str, word: Int, letter: Int) -> Text {
+  var all_words = words(phrase), pieces = List<Text>()
+  for at, each in letters(all_words[word]) {
+    if at == 0 or each.starts_piece != (at == letter) { pieces.push("") }
+    pieces[pieces.size - 1].add(each.text)
+  }
+
+  all_words[word] = pieces
+  divided(all_words)
+}
+
+const articles: List<Text> = ["a", "an", "the"]
+
+// A first try at a translation's tags, which the writer then corrects. It's the words without the
+// articles. Once she has used the tags "dog" and "plural", "dogs" becomes those two.
+pub fn guess_tags(translation: Str, known: [Text]) -> List<Text> {
+  var tags = List<Text>()
+  for word in unicode.words(translation) {
+    tag = name(unicode.trim_where(word, unicode.is_punctuation_or_symbol))
+    if tag.is_empty() or articles.has(tag) { continue }
+    singular = known.first_where(other => tag == "{other}s" or tag == "{other}es")
+    if singular is some(noun) and known.has("plural") and not known.has(tag) {
+      tags.extend([noun, "plural"])
+    } else {
+      tags.push(tag)
+    }
+  }
+
+  tags
+}
