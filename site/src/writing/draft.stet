@@ -1,0 +1,133 @@
+// The puzzle as its writer has it: her phrases and translations, and what she has decided about
+// them.
+import json { Json }
+import ./spelling
+
+// Translations are lettered from A to Z.
+pub const max_rows = 26
+
+pub data Phrase { key id: Int, text: Text }
+pub data Translation { key id: Int, text: Text, tags: List<Text> }
+
+// These hold ids, so a pair stays as it is when rows are moved.
+pub data Pair { phrase: Int, translation: Int }
+pub data Gloss { piece: Text, meaning: Text }
+
+pub type Draft {
+  pub title: Text = "",
+  pub allows_synonyms: Bool = false,
+  pub readonly phrases: List<Phrase> = [],
+  pub readonly translations: List<Translation> = [],
+  pub readonly pairs: List<Pair> = [],
+  pub readonly glosses: List<Gloss> = [],
+} where phrases.size <= max_rows and translations.size <= max_rows
+  claim every later, phrase in @phrases {
+    every earlier in 0..later { @phrases[earlier].id != phrase.id }
+  }
+  claim every later, translation in @translations {
+    every earlier in 0..later { @translations[earlier].id != translation.id }
+  }
+  // Nothing is ever paired with two things.
+  // allow(slow-guard): The page makes at most one pair for each phrase.
+  claim every later, pair in @pairs {
+    every earlier in 0..later { not @pairs[earlier].overlaps(pair) }
+  }
+
+pub Draft is Json
+pub Phrase is Json
+pub Translation is Json
+pub Pair is Json
+pub Gloss is Json
+
+fn Pair.overlaps(self, other: Pair) -> Bool {
+  @phrase == other.phrase or @translation == other.translation
+}
+
+pub fn Draft.new() -> Draft { Draft {} }
+
+pub fn Draft.is_empty(self) -> Bool { @phrases.is_empty() and @translations.is_empty() }
+
+pub fn Draft.phrase_at(self, id: Int) -> Int? { @phrases.find_where(phrase => phrase.id == id) }
+
+pub fn Draft.translation_at(self, id: Int) -> Int? {
+  @translations.find_where(translation => translation.id == id)
+}
+
+// Returns the new phrase's id, or none if the list is full.
+pub fn Draft.add_phrase(edit self, text: Str) -> Int? {
+  if @phrases.size >= max_rows { return none }
+  id = unused_id(@phrases.map(phrase => phrase.id))
+  @phrases.push(Phrase { id, text })
+  id
+}
+
+pub fn Draft.add_translation(edit self, text: Str, tags: List<Text>) -> Int? {
+  if @translations.size >= max_rows { return none }
+  id = unused_id(@translations.map(translation => translation.id))
+  @translations.push(Translation { id, text, tags })
+  id
+}
+
+fn unused_id(ids: [Int]) -> Int {
+  claim not ids.has(result)
+
+  var id = 0
+  while ids.has(id) { id += 1 }
+  id
+}
+
+pub fn Draft.respell(edit self, id: Int, text: Str) {
+  @phrases[@phrase_at(id) else return].text = text
+}
+
+pub fn Draft.reword(edit self, id: Int, text: Str) {
+  @translations[@translation_at(id) else return].text = text
+}
+
+pub fn Draft.retag(edit self, id: Int, tags: [Text]) {
+  names = tags.map(tag => spelling.name(tag)).filter(tag => not tag.is_empty())
+  @translations[@translation_at(id) else return].tags = names
+}
+
+pub fn Draft.remove_phrase(edit self, id: Int) {
+  @phrases.retain(phrase => phrase.id != id)
+  @pairs.retain(pair => pair.phrase != id)
+}
+
+pub fn Draft.remove_translation(edit self, id: Int) {
+  @translations.retain(translation => translation.id != id)
+  @pairs.retain(pair => pair.translation != id)
+}
+
+// Puts the rows in the order of these ids.
+pub fn Draft.order_phrases(edit self, ids: [Int]) {
+  @phrases.sort_by(phrase => ids.find(phrase.id) else ids.size)
+}
+
+pub fn Draft.order_translations(edit self, ids: [Int]) {
+  @translations.sort_by(translation => ids.find(translation.id) else ids.size)
+}
+
+// The new pair takes the place of any that either of them was in.
+pub fn Draft.pair(edit self, phrase: Int, translation: Int) {
+  claim @pairs.has(Pair { phrase, translation })
+  claim every other in old @pairs {
+    other.phrase == phrase or other.translation == translation or @pairs.has(other)
+  }
+
+  @pairs.retain(pair => pair.phrase != phrase and pair.translation != translation)
+  @pairs.push(Pair { phrase, translation })
+}
+
+pub fn Draft.unpair(edit self, phrase: Int) { @pairs.retain(pair => pair.phrase != phrase) }
+
+// Decides what a piece means, or with none leaves it open again.
+pub fn Draft.gloss(edit self, piece: Str, meaning: Str?) {
+  @glosses.retain(gloss => gloss.piece != piece)
+  if meaning is some(chosen) { @glosses.push(Gloss { piece, meaning: chosen }) }
+}
+
+pub fn Draft.clear_answer(edit self) {
+  @pairs.clear()
+  @glosses.clear()
+}
