@@ -99,3 +99,16 @@ pub fn Choices.values(self) -> List<Int> {
 
   @rows.map(row => row[0])
 }
+
+// Keeps just the values that one of these answers has.
+pub fn Choices.used_by(self, answers: [List<Int>]) -> Choices {
+  claim every values in answers {
+    if @allows(values) { result.allows(values) }
+  }
+
+  Choices {
+    rows: List.filled_by(@rows.size, at => {
+      @rows[at].filter(value => answers.any(values => values.get(at) == value))
+    }),
+  }
+}

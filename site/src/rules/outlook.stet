@@ -1,0 +1,95 @@
+// What follows from the pairs that the writer has made: what each piece could still mean, and which
+// other pairs are forced.
+import ./choices { Choices }
+import ./counting { fits }
+import ./narrowing { Options, Pins, keeps, narrow }
+import ./puzzle { Puzzle, Solution, numbers_below, solves }
+import ./search { Search }
+
+// Step by step is how a person would reason. Looking ahead uses the search, and so knows more.
+pub type Reasoning = step_by_step | look_ahead
+
+// At a dead end, no solution keeps the writer's pins.
+pub data Outlook { options: Options, is_dead_end: Bool }
+
+pub fn Outlook.of(search: Search, reasoning: Reasoning) -> Outlook {
+  // Nothing that a solution needs is ever crossed out, and no dead end is a false alarm.
+  claim every solution: Solution {
+    if solves(solution, search.puzzle) and keeps(solution, search.pins) {
+      result.options.allows(solution) and not result.is_dead_end
+    }
+  }
+
+  (puzzle, open) = (search.puzzle, Options.open(search.puzzle, search.pins))
+  options = match reasoning {
+    :step_by_step => narrow(puzzle, open, :paired_phrases)
+    :look_ahead if search.is_finished() => used_by(search.found, open)
+    :look_ahead => narrow(puzzle, open, :all_phrases)
+  }
+
+  if options.is_stuck() or (search.is_finished() and search.found.is_empty()) {
+    // The pairs that agree with each other still say something, which helps in finding the mistake.
+    meanings = compare_pairs(puzzle, search.pins).meanings
+    return Outlook { options: Options { ..open, meanings }, is_dead_end: true }
+  }
+
+  Outlook { options, is_dead_end: false }
+}
+
+// Keeps just the options that some solution uses.
+fn used_by(solutions: [Solution], options: Options) -> Options {
+  claim every solution in solutions {
+    if options.allows(solution) { result.allows(solution) }
+  }
+
+  Options {
+    translations: options.translations.used_by(solutions.map(solution => solution.translation_of)),
+    meanings: options.meanings.used_by(solutions.map(solution => solution.meaning_of)),
+  }
+}
+
+// The translation that a phrase has to have.
+pub fn Outlook.forced(self, phrase: Int) -> Int? {
+  claim every solution: Solution {
+    if result is some(translation) and @options.allows(solution) {
+      solution.translation_of.get(phrase) == translation
+    }
+  }
+
+  if @is_dead_end { none } else { @options.translations.settled(phrase) }
+}
+
+// A pair that's wrong by itself, or that contradicts those made before it.
+pub data Clash { key phrase: Int, translation: Int, cause: Cause }
+pub type Cause = different_sizes | no_meaning_for(piece: Int)
+
+pub data Comparison { meanings: Choices, clashes: List<Clash> }
+
+// Compares the writer's pairs with each other, in the order that she made them. It ignores the rows
+// that aren't paired, so it works on a puzzle that's half written or has no solution.
+pub fn compare_pairs(puzzle: Puzzle, pins: Pins) -> Comparison {
+  var meanings = List.filled(puzzle.piece_count, numbers_below(puzzle.meaning_count))
+  var seen = List<Int>(), clashes = List<Clash>()
+  for phrase, translation in pins.translation_of {
+    pieces = puzzle.phrases.get(phrase) else continue
+    tags = puzzle.translations.get(translation) else continue
+    narrowed = List.filled_by(meanings.size, piece => {
+      meanings[piece].filter(meaning => fits(puzzle, pieces, tags, piece, meaning))
+    })
+
+    if pieces.size != tags.size {
+      clashes.push(Clash { phrase, translation, cause: :different_sizes })
+    } else if (first_stuck(pieces, narrowed) else first_stuck(seen, narrowed)) is some(piece) {
+      clashes.push(Clash { phrase, translation, cause: :no_meaning_for(piece) })
+    } else {
+      meanings = narrowed
+      seen.extend(pieces)
+    }
+  }
+
+  Comparison { meanings: Choices { rows: meanings }, clashes }
+}
+
+fn first_stuck(pieces: [Int], meanings: [List<Int>]) -> Int? {
+  pieces.first_where(piece => meanings[piece].is_empty())
+}
