@@ -52,6 +52,43 @@ pub fn Choices.holder(self, value: Int, other_than: Int) -> Int? {
   none
 }
 
+// If each number below `limit` has to be used, one that's left in only one row belongs to that row.
+pub fn Choices.with_every_value_used(self, limit: Int) -> Choices {
+  claim every values: List<Int> {
+    if every value in 0..limit { values.has(value) } { result.allows(values) == @allows(values) }
+  }
+
+  Choices { rows: List.filled_by(@rows.size, at => @own_value_or_row(at, limit)) }
+}
+
+fn Choices.own_value_or_row(self, at: Int, limit: Int) -> List<Int> {
+  require 0 <= at < @rows.size
+  claim every value in result { @rows[at].has(value) }
+  claim every values: List<Int> {
+    if @allows(values) and (every value in 0..limit { values.has(value) }) {
+      result.has(values[at])
+    }
+  }
+
+  for value in @rows[at] {
+    if 0 <= value < limit and @is_only_in(at, value) { return [value] }
+  }
+
+  @rows[at]
+}
+
+fn Choices.is_only_in(self, row: Int, value: Int) -> Bool {
+  claim every values: List<Int> {
+    if result and @allows(values) and values.has(value) { values.get(row) == value }
+  }
+
+  for at, other in @rows {
+    if at != row and other.has(value) { return false }
+  }
+
+  true
+}
+
 // Whether some unknown has nothing left.
 pub fn Choices.is_stuck(self) -> Bool { @rows.any(row => row.is_empty()) }
 

@@ -15,3 +15,8 @@ test "the unknown with the fewest values is split first" {
   (first, rest) = choices.split(1)
   expect first.rows == [[4], [1], [5, 6]] and rest.rows == [[4], [2, 3], [5, 6]]
 }
+
+test "a value that only one unknown can take is given to it" {
+  choices = Choices { rows: [[0, 1], [0, 1, 2], [0, 1]] }
+  expect choices.with_every_value_used(3).rows == [[0, 1], [2], [0, 1]]
+}

@@ -1,5 +1,6 @@
 // A piece has to occur as often as its meaning is tagged, in each pair and in the whole puzzle.
 // With synonyms it may occur less often, since another piece can make up the difference.
+import ./choices { Choices }
 import ./puzzle { Puzzle, Solution, are_distinct, occurrences, pairs_one_to_one, says, solves }
 
 // Whether a piece could have this meaning, if the phrase went with these tags. Without synonyms
@@ -21,6 +22,18 @@ pub fn fits_overall(puzzle: Puzzle, piece: Int, meaning: Int) -> Bool {
     puzzle.phrases.sum(phrase => occurrences(phrase, piece)),
     puzzle.translations.sum(tags => occurrences(tags, meaning)),
   )
+}
+
+// Pieces that have the same meanings left compete for them. If two could each be "in" or "basket",
+// the translation needs two such tags.
+pub fn has_enough_tags(phrase: [Int], tags: [Int], meanings: Choices, wanted: [Int]) -> Bool {
+  claim every meaning_of: List<Int> {
+    if says(phrase, meaning_of, tags) and meanings.allows(meaning_of) { result }
+  } by {
+    competitors_are_tagged(phrase, meaning_of, tags, meanings, wanted)
+  }
+
+  phrase.count(piece => meanings.rows[piece] == wanted) <= tags.count(tag => wanted.has(tag))
 }
 
 fn can_match(puzzle: Puzzle, said: Int, tagged: Int) -> Bool {
@@ -55,6 +68,22 @@ proof fn counts_agree(phrase: [Int], meaning_of: [Int], tags: [Int], piece: Int)
   spec meaning = meaning_of[piece]
   claim occurrences(phrase, piece) <= occurrences(tags, meaning)
   claim if are_distinct(meaning_of) { occurrences(phrase, piece) == occurrences(tags, meaning) }
+}
+
+proof fn competitors_are_tagged(
+  phrase: [Int],
+  meaning_of: [Int],
+  tags: [Int],
+  meanings: Choices,
+  wanted: [Int],
+) {
+  require says(phrase, meaning_of, tags) and meanings.allows(meaning_of)
+  claim phrase.count(piece => meanings.rows[piece] == wanted) <= tags.count(tag => wanted.has(tag))
+
+  spec glossed = phrase.map(piece => meaning_of[piece])
+  prove every tag in tags { glossed.count_of(tag) == tags.count_of(tag) }
+  prove is_permutation(glossed, tags)
+  prove glossed.count(tag => wanted.has(tag)) == tags.count(tag => wanted.has(tag))
 }
 
 // The counts agree pair by pair, and putting the translations in another order keeps their total.

@@ -1,7 +1,7 @@
 // Crosses out the pairs and meanings that can't be part of any solution. Each reason for crossing
 // one out is proved never to lose a solution.
 import ./choices { Choices, Fixed, has_fixed }
-import ./counting { fits, fits_overall, solutions_fit }
+import ./counting { fits, fits_overall, has_enough_tags, solutions_fit }
 import ./puzzle { Puzzle, Solution, solves }
 
 pub data Options { translations: Choices, meanings: Choices }
@@ -13,7 +13,7 @@ pub fn Pins.is_empty(self) -> Bool { @translation_of.is_empty() and @meaning_of.
 
 // A solver who goes step by step learns what a piece means only from phrases that are paired. The
 // search learns from the others too.
-pub type Evidence = paired_phrases | all_phrases
+type Evidence = paired_phrases | all_phrases
 
 pub spec fn keeps(solution: Solution, pins: Pins) -> Bool {
   has_fixed(solution.translation_of, pins.translation_of)
@@ -68,29 +68,51 @@ pub fn Options.only_answer(self) -> Solution {
 }
 
 // Goes on crossing out until there's nothing more to cross out, or something has no option left.
-pub fn narrow(puzzle: Puzzle, options: Options, evidence: Evidence) -> Options {
-  claim every solution: Solution {
-    if solves(solution, puzzle) { result.allows(solution) == options.allows(solution) }
-  }
+pub fn narrow(puzzle: Puzzle, options: Options) -> Options {
+  claim has_same_solutions(puzzle, result, options)
 
   var narrowed = options
   loop {
-    invariant every solution: Solution {
-      if solves(solution, puzzle) { narrowed.allows(solution) == options.allows(solution) }
-    }
+    invariant has_same_solutions(puzzle, narrowed, options)
 
     size = narrowed.size()
     narrowed = narrow_translations(puzzle, narrowed)
     if narrowed.is_stuck() { return narrowed }
-    narrowed = narrow_meanings(puzzle, narrowed, evidence)
+    narrowed = narrow_meanings(puzzle, narrowed, :all_phrases)
     if narrowed.is_stuck() or narrowed.size() == size { return narrowed }
   }
 }
 
-fn narrow_translations(puzzle: Puzzle, take options: Options) -> Options {
-  claim every solution: Solution {
-    if solves(solution, puzzle) { result.allows(solution) == options.allows(solution) }
+// Takes one step, as a person would: from the pairs that are settled to the meanings, and from
+// those to the pairs that are left. It draws no conclusion from the pairs that this forces.
+pub fn narrow_one_step(puzzle: Puzzle, options: Options) -> Options {
+  claim has_same_solutions(puzzle, result, options)
+
+  var narrowed = options, size = -1
+  while narrowed.size() != size {
+    invariant has_same_solutions(puzzle, narrowed, options)
+
+    size = narrowed.size()
+    narrowed = narrow_meanings(puzzle, narrowed, :paired_phrases)
   }
+
+  loop {
+    invariant has_same_solutions(puzzle, narrowed, options)
+
+    size = narrowed.size()
+    narrowed = narrow_translations(puzzle, narrowed)
+    if narrowed.size() == size { return narrowed }
+  }
+}
+
+pub spec fn has_same_solutions(puzzle: Puzzle, a: Options, b: Options) -> Bool {
+  every solution: Solution {
+    if solves(solution, puzzle) { a.allows(solution) == b.allows(solution) }
+  }
+}
+
+fn narrow_translations(puzzle: Puzzle, take options: Options) -> Options {
+  claim has_same_solutions(puzzle, result, options)
 
   rows = List.filled_by(options.translations.rows.size, phrase => {
     options.translations.rows[phrase].filter(translation => {
@@ -98,13 +120,14 @@ fn narrow_translations(puzzle: Puzzle, take options: Options) -> Options {
     })
   })
 
-  Options { ..options, translations: Choices { rows } }
+  Options {
+    ..options,
+    translations: Choices { rows }.with_every_value_used(puzzle.translations.size),
+  }
 }
 
 fn narrow_meanings(puzzle: Puzzle, take options: Options, evidence: Evidence) -> Options {
-  claim every solution: Solution {
-    if solves(solution, puzzle) { result.allows(solution) == options.allows(solution) }
-  }
+  claim has_same_solutions(puzzle, result, options)
 
   rows = List.filled_by(options.meanings.rows.size, piece => {
     options.meanings.rows[piece].filter(meaning => {
@@ -136,6 +159,10 @@ pub fn objection(puzzle: Puzzle, options: Options, phrase: Int, translation: Int
   meanings = options.meanings.rows
   for piece in pieces {
     if not meanings[piece].any(meaning => fits(puzzle, pieces, tags, piece, meaning)) {
+      return :unexplained_piece(piece)
+    }
+
+    if not has_enough_tags(pieces, tags, options.meanings, meanings[piece]) {
       return :unexplained_piece(piece)
     }
   }

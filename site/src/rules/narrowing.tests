@@ -9,16 +9,23 @@ fn animals() -> Puzzle {
   }
 }
 
-fn narrowed(puzzle: Puzzle, pins: Pins, evidence: Evidence) -> Options {
-  narrow(puzzle, Options.open(puzzle, pins), evidence)
+fn narrowed(puzzle: Puzzle, pins: Pins) -> Options { narrow(puzzle, Options.open(puzzle, pins)) }
+
+fn stepped(puzzle: Puzzle, pins: Pins) -> Options {
+  narrow_one_step(puzzle, Options.open(puzzle, pins))
 }
 
 fn pairs(entries: [(Int, Int)]) -> Pins { Pins { translation_of: Map.of(entries, entry => entry) } }
 
 test "one forced pair leads to the next" {
-  options = narrowed(animals(), Pins {}, :paired_phrases)
+  options = narrowed(animals(), Pins {})
   expect options.translations.rows == [[1], [3], [2], [0]]
   expect options.meanings.rows == [[3], [1], [2], [0]]
+}
+
+test "one step finds the pairs that are forced next, and stops there" {
+  expect stepped(animals(), Pins {}).translations.rows == [[1], [0, 2, 3], [0, 2, 3], [0, 2, 3]]
+  expect stepped(animals(), pairs([(0, 1)])).translations.rows == [[1], [3], [0, 2], [0, 2]]
 }
 
 test "step by step, a piece is narrowed only by the phrases that are paired" {
@@ -28,16 +35,16 @@ test "step by step, a piece is narrowed only by the phrases that are paired" {
     translations: [[2, 0], [2, 1], [3, 1]],
   }
 
-  expect narrowed(chain, Pins {}, :paired_phrases).meanings.rows[1] == [0, 1, 2, 3]
-  expect narrowed(chain, Pins {}, :all_phrases).meanings.rows[1] == [1, 2]
+  expect stepped(chain, Pins {}).meanings.rows[1] == [0, 1, 2, 3]
+  expect narrowed(chain, Pins {}).meanings.rows[1] == [1, 2]
 
-  options = narrowed(chain, pairs([(1, 1)]), :paired_phrases)
+  options = stepped(chain, pairs([(1, 1)]))
   expect options.meanings.rows == [[0, 3], [1, 2], [1, 2], [0, 3]]
   expect options.translations.rows == [[0, 2], [1], [0, 2]]
 }
 
 test "a wrong pair leaves something with no option" {
-  expect narrowed(animals(), pairs([(1, 0)]), :paired_phrases).is_stuck()
+  expect narrowed(animals(), pairs([(1, 0)])).is_stuck()
 }
 
 test "each objection names its cause" {
@@ -48,6 +55,9 @@ test "each objection names its cause" {
   expect objection(puzzle, open, 1, 0) == :unexplained_piece(0)
   expect objection(puzzle, open, 1, 3) is none
 
-  neither_is_my = Options { ..open, meanings: Choices { rows: [[3], [1], [2], [2]] } }
+  both_are_cat = Options { ..open, meanings: Choices { rows: [[3], [1], [2], [2]] } }
+  expect objection(puzzle, both_are_cat, 3, 0) == :unexplained_piece(2)
+
+  neither_is_my = Options { ..open, meanings: Choices { rows: [[3], [1], [2], [1, 2]] } }
   expect objection(puzzle, neither_is_my, 3, 0) == :unexplained_meaning(0)
 }

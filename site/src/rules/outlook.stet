@@ -2,7 +2,7 @@
 // other pairs are forced.
 import ./choices { Choices }
 import ./counting { fits }
-import ./narrowing { Options, Pins, keeps, narrow }
+import ./narrowing { Options, Pins, keeps, narrow, narrow_one_step }
 import ./puzzle { Puzzle, Solution, numbers_below, solves }
 import ./search { Search }
 
@@ -22,9 +22,9 @@ pub fn Outlook.of(search: Search, reasoning: Reasoning) -> Outlook {
 
   (puzzle, open) = (search.puzzle, Options.open(search.puzzle, search.pins))
   options = match reasoning {
-    :step_by_step => narrow(puzzle, open, :paired_phrases)
+    :step_by_step => narrow_one_step(puzzle, open)
     :look_ahead if search.is_finished() => used_by(search.found, open)
-    :look_ahead => narrow(puzzle, open, :all_phrases)
+    :look_ahead => narrow(puzzle, open)
   }
 
   if options.is_stuck() or (search.is_finished() and search.found.is_empty()) {

@@ -51,7 +51,7 @@ pub fn Search.is_finished(self) -> Bool {
 pub fn Search.step(edit self) {
   claim @puzzle == old @puzzle and @pins == old @pins
 
-  options = narrow(@puzzle, @pending.pop() else return, :all_phrases)
+  options = narrow(@puzzle, @pending.pop() else return)
   @steps += 1
   if options.is_stuck() { return }
 

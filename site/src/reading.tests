@@ -1,0 +1,25 @@
+// Ways to read the page back, which the page tests share.
+import test_tabs { BrowserTab, css }
+
+// The pairs that are drawn with one kind of thread, such as "2–I", read from the lines' own ends.
+pub fn drawn(tab: BrowserTab, kind: Str) -> List<Text> {
+  var pairs = List<Text>()
+  for row in 0..26 {
+    thread = css(".thread-{kind}[d^='M 0 {row * 100 + 50} ']")
+    if tab.count(thread) == 0 { continue }
+    end = tab.attribute(thread, "d")?.cut_last(' ').1?.to_int() else panic("a thread has no end")
+    pairs.push("{row + 1}–{Char(u8(65 + end / 100))}")
+  }
+
+  pairs
+}
+
+// What's written under each piece of a phrase, which is counted from 1.
+pub fn glosses(tab: BrowserTab, phrase: Int) -> List<Text> {
+  tab.texts(css(".phrases li:nth-child({phrase}) .gloss"))
+}
+
+pub fn pair(tab: BrowserTab, first: Str, second: Str) {
+  tab.click(first)
+  tab.click(second)
+}

@@ -1,0 +1,63 @@
+// Runs searches a slice at a time, so that the page keeps responding.
+import ../rules/narrowing { Pins }
+import ../rules/puzzle { Puzzle }
+import ../rules/search { Search }
+import ./desk
+
+// A search stops by itself after this many more solutions or steps, until it's asked to go on.
+pub const solutions_per_turn = 500
+const steps_per_turn = 10_000
+
+const steps_per_slice = 20
+const slice_time = 10ms
+
+pub type Interruption = by_writer | many_solutions | many_steps
+
+// The puzzle as a solver gets it, which is what the verdict is about.
+pub live unaided = searching(desk.puzzle, Pins {})
+
+// The solutions that keep the writer's pairs and meanings.
+pub live pinned = searching(desk.puzzle, desk.pins)
+
+pub helper searching(puzzle: Puzzle, pins: Pins) {
+  var latest = Search(puzzle, pins: pins)
+  pub var interruption: Interruption? = none
+
+  // Between an edit and the restart below, `latest` is still about the puzzle before the edit.
+  live is_current = @latest.puzzle == puzzle and @latest.pins == pins
+  pub live search = if @is_current { @latest } else { Search(puzzle, pins: pins) }
+  pub live is_running = not @search.is_finished() and @interruption is none
+
+  task start_over {
+    restart on puzzle, pins
+
+    @latest = Search(puzzle, pins: pins)
+    resume()
+  }
+
+  pub action resume() {
+    restart if running
+
+    @interruption = none
+    (most_found, most_steps) =
+      (@latest.found.size + solutions_per_turn, @latest.steps + steps_per_turn)
+    loop {
+      began = Clock.monotonic()
+      for _ in 0..steps_per_slice {
+        @latest.step()
+        if @latest.is_finished() { return }
+        if @latest.found.size >= most_found { @interruption = :many_solutions }
+        if @latest.steps >= most_steps { @interruption = :many_steps }
+        if @interruption is not none { return }
+        if Clock.monotonic() - began > slice_time { break }
+      }
+
+      await sleep(10ms)
+    }
+  }
+
+  pub fn stop() {
+    resume.stop()
+    @interruption = :by_writer
+  }
+}

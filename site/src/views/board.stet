@@ -1,0 +1,126 @@
+// The two lists side by side, where the writer pairs them.
+import ../rules/outlook
+import ../state/desk
+import ../state/focus
+import ../writing/spelling
+import ./labels
+import ./slips { Gloss, GlossedPhrase, Tags }
+import ./threads { Thread, Threads }
+
+// The row that's waiting for its partner.
+pub type Pick = phrase(Int) | translation(Int)
+
+pub live clashes = outlook.compare_pairs(desk.puzzle, desk.pins).clashes
+
+pub live threads = List
+  .filled_by(desk.draft.phrases.size, phrase => thread_from(phrase))
+  .filter_map(thread => thread)
+
+fn thread_from(phrase: Int) -> Thread? {
+  if desk.pins.translation_of.get(phrase) is some(translation) {
+    is_clashing = @clashes.any(clash => clash.phrase == phrase)
+    return Thread { phrase, translation, kind: if is_clashing { :clashing } else { :paired } }
+  }
+
+  Thread { phrase, translation: try focus.outlook.forced(phrase), kind: :forced }
+}
+
+pub var picked: Pick? = none
+
+pub fn put_down() { @picked = none }
+
+// A pick is a place in a list, so it's forgotten when the lists change.
+task forget_pick {
+  restart on desk.draft
+
+  put_down()
+}
+
+// Picking a row from each list pairs them, or parts them if they were a pair.
+fn pick(row: Pick) {
+  match (@picked, row) {
+    (some(:phrase(phrase)), :translation(translation))
+        | (some(:translation(translation)), :phrase(phrase)) => {
+      is_paired = desk.pins.translation_of.get(phrase) == translation
+      if is_paired { desk.unpair(phrase) } else { desk.pair(phrase, translation) }
+      put_down()
+    }
+    else => @picked = if @picked == row { none } else { row }
+  }
+}
+
+pub fn could_pair(phrase: Int, translation: Int) -> Bool {
+  focus.outlook.options.translations.rows.get(phrase)?.has(translation) else false
+}
+
+// Whether a row could go with the one that's picked. It's none for a row of the same list.
+fn suits_pick(row: Pick) -> Bool? {
+  if focus.outlook.is_dead_end { return none }
+  match (try @picked, row) {
+    (:phrase(phrase), :translation(translation)) | (:translation(translation), :phrase(phrase)) =>
+      could_pair(phrase, translation)
+    else => none
+  }
+}
+
+pub view Board() {
+  live rows = max(desk.draft.phrases.size, desk.draft.translations.size)
+  live meanings = focus.outlook.options.meanings
+
+  <div class="board" style.--rows={@rows} on.keydown.escape={put_down()}>
+    <ol class="phrases" aria-label="Phrases">
+      for at, phrase in desk.draft.phrases key phrase.id {
+        <Slip
+          row={:phrase(at)}
+          label={labels.number(at)}
+          text={spelling.undivided(phrase.text)}
+          thread={@threads.first_where(thread => thread.phrase == at)}
+        >
+          <GlossedPhrase text={phrase.text}>
+            view gloss(piece) { <Gloss meanings={@meanings.rows[piece]}/> }
+          </GlossedPhrase>
+        </Slip>
+      }
+    </ol>
+    <Threads threads={@threads} rows={@rows}/>
+    <ol class="translations" aria-label="Translations">
+      for at, translation in desk.draft.translations key translation.id {
+        <Slip
+          row={:translation(at)}
+          label={labels.letter(at)}
+          text={translation.text}
+          thread={@threads.first_where(thread => thread.translation == at)}
+        >
+          <span class="english">{translation.text}</span>
+          <Tags tags={desk.puzzle.translations[at]} meanings={@meanings}/>
+        </Slip>
+      }
+    </ol>
+  </div>
+}
+
+view Slip(row: Pick, label: Str, text: Str, thread: Thread?, children: view()) {
+  <li>
+    <button
+      class="plain slip"
+      class.suits={suits_pick(row) == true}
+      class.ruled-out={suits_pick(row) == false}
+      aria-label="{label}. {text}"
+      aria-description={thread.map(it => "{it.kind.name} {labels.pair(it.phrase, it.translation)}")}
+      aria-pressed={@picked == row}
+      on.click={pick(row)}
+    >
+      <span class="label">{label}</span>
+      <span class="writing">children()</span>
+      <span class="knot knot-{thread?.kind.name else "loose"}">
+        if thread is some(tied) {
+          if row is :phrase(_) {
+            {labels.letter(tied.translation)}
+          } else {
+            {labels.number(tied.phrase)}
+          }
+        }
+      </span>
+    </button>
+  </li>
+}

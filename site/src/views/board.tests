@@ -1,0 +1,42 @@
+import test_tabs { css, open_tab }
+import ../reading { drawn, glosses, pair }
+
+with test_tabs
+
+test "each pair narrows what its pieces could mean, and forces other pairs" {
+  tab = open_tab("/")
+  expect drawn(tab, "forced") == ["12–F"]
+  expect glosses(tab, 4) == ["?", "?", "?"]
+
+  pair(tab, "12. kiwenurish", "F. in your baskets")
+  expect drawn(tab, "paired") == ["12–F"] and drawn(tab, "forced") == ["4–K", "8–D"]
+  expect glosses(tab, 4) == ["1 of 6", "1 of 4", "1 of 4"]
+
+  pair(tab, "D. baskets", "8. wenuri")
+  expect glosses(tab, 12) == ["your/in", "plural/basket", "plural/basket", "your/in"]
+
+  pair(tab, "4. nawenush", "K. in my basket")
+  expect glosses(tab, 12) == ["your", "basket", "plural", "in"]
+  expect drawn(tab, "forced") == ["2–I", "6–A", "10–C"]
+}
+
+test "picking a pair again parts it, and a new pair replaces an old one" {
+  tab = open_tab("/")
+  pair(tab, "1. namula", "H. my boat")
+  pair(tab, "7. natoko", "H. my boat")
+  expect drawn(tab, "paired") == ["7–H"]
+  pair(tab, "7. natoko", "H. my boat")
+  expect drawn(tab, "paired").is_empty()
+}
+
+test "a picked phrase shows the translations that still suit it, until Escape puts it down" {
+  tab = open_tab("/")
+  tab.click("1. namula")
+  expect tab.texts(css(".suits .label")) == ["A", "D", "E", "H", "I"]
+  tab.click("3. kitoko zan")
+  expect tab.texts(css(".suits .label")) == ["B", "C", "G", "J", "K", "L"]
+  tab.press("escape")
+  expect tab.count(css(".suits")) == 0
+  tab.click("H. my boat")
+  expect drawn(tab, "paired").is_empty()
+}

@@ -1,0 +1,6 @@
+/* The masthead, and where the parts of the page go. */
+.workbench { max-width: 92rem; margin-inline: auto; padding: 1rem 1.5rem 3rem }
+
+.masthead { display: flex; flex-wrap: wrap; gap: .5rem 1.5rem; align-items: center; justify-content: space-between; margin-bottom: 1rem }
+.masthead h1 { font-size: 1.6rem; font-weight: 600; letter-spacing: -.01em }
+.masthead p { margin: 0; color: var(--faint) }
