@@ -1,5 +1,7 @@
 // A workbench for linguistics puzzles in which phrases are matched with shuffled translations.
 import ./views/board { Board }
+import ./views/shelf_menu { ShelfMenu }
+import ./views/verdict { VerdictCard }
 
 view Page() {
   <div class="workbench">
@@ -10,7 +12,11 @@ view Page() {
           "Write a linguistics puzzle, and find out whether its evidence allows a second answer."
         </p>
       </hgroup>
+      <div class="row"><ShelfMenu/></div>
     </header>
-    <main><Board/></main>
+    <main class="desk">
+      <div class="work"><Board/></div>
+      <aside class="findings" aria-label="Findings"><VerdictCard/></aside>
+    </main>
   </div>
 }

@@ -23,3 +23,11 @@ pub fn pair(tab: BrowserTab, first: Str, second: Str) {
   tab.click(first)
   tab.click(second)
 }
+
+pub fn open_example(tab: BrowserTab, title: Str) {
+  tab.click("Puzzles")
+  tab.click("Example: {title}")
+}
+
+// The verdict's heading and then its explanation.
+pub fn verdict(tab: BrowserTab) -> List<Text> { tab.texts(css(".verdict h2, .verdict p")) }

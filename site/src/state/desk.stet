@@ -17,3 +17,5 @@ pub fn pair(phrase: Int, translation: Int) {
 }
 
 pub fn unpair(phrase: Int) { change(draft => draft.unpair(draft.phrases[phrase].id)) }
+
+pub fn open(draft: Draft) { @draft = draft }

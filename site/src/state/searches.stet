@@ -5,16 +5,17 @@ import ../rules/search { Search }
 import ./desk
 
 // A search stops by itself after this many more solutions or steps, until it's asked to go on.
-pub const solutions_per_turn = 500
+const solutions_per_turn = 500
 const steps_per_turn = 10_000
 
 const steps_per_slice = 20
 const slice_time = 10ms
 
-pub type Interruption = by_writer | many_solutions | many_steps
+pub type Interruption = by_writer | by_limit
 
 // The puzzle as a solver gets it, which is what the verdict is about.
 pub live unaided = searching(desk.puzzle, Pins {})
+pub live verdict = @unaided.search.verdict_on(desk.puzzle)
 
 // The solutions that keep the writer's pairs and meanings.
 pub live pinned = searching(desk.puzzle, desk.pins)
@@ -46,9 +47,11 @@ pub helper searching(puzzle: Puzzle, pins: Pins) {
       for _ in 0..steps_per_slice {
         @latest.step()
         if @latest.is_finished() { return }
-        if @latest.found.size >= most_found { @interruption = :many_solutions }
-        if @latest.steps >= most_steps { @interruption = :many_steps }
-        if @interruption is not none { return }
+        if @latest.found.size >= most_found or @latest.steps >= most_steps {
+          @interruption = :by_limit
+          return
+        }
+
         if Clock.monotonic() - began > slice_time { break }
       }
 

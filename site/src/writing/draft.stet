@@ -131,3 +131,15 @@ pub fn Draft.clear_answer(edit self) {
   @pairs.clear()
   @glosses.clear()
 }
+
+// What has to be written before a verdict would mean anything. The numbers are places in the lists.
+pub type Gap = no_rows | blank_phrase(Int) | untagged_translation(Int)
+
+pub fn Draft.first_gap(self) -> Gap? {
+  if @is_empty() { return :no_rows }
+  if @phrases.find_where(phrase => spelling.words(phrase.text).is_empty()) is some(at) {
+    return :blank_phrase(at)
+  }
+
+  :untagged_translation(try @translations.find_where(translation => translation.tags.is_empty()))
+}

@@ -1,0 +1,120 @@
+// Says how many solutions the puzzle has, or that this isn't known.
+import icons { Icon }
+import ../rules/flaws { Flaw, count_of_size, find_flaw }
+import ../rules/puzzle { occurrences }
+import ../state/desk
+import ../state/searches
+import ../writing/draft { Gap }
+import ./labels
+
+type Tone = waiting | good | rival | bad
+data Report { tone: Tone, heading: Text, detail: Text }
+
+live report = if desk.draft.first_gap() is some(gap) {
+  Report { tone: :waiting, heading: "Not ready to check", detail: explain_gap(gap) }
+} else {
+  report_on_search()
+}
+
+fn report_on_search() -> Report {
+  (tone, heading, detail): (Tone, Text, Text) = match searches.verdict {
+    :unambiguous => (:good, "Unambiguous", "The search finished, and found exactly one solution.")
+    :ambiguous(count) => (:rival, "Ambiguous", "The search finished, and found {solutions(count)}.")
+    :impossible => (:bad, "No solution", explain_flaw(find_flaw(desk.puzzle)))
+    :undecided | :ambiguous_so_far(_) => return report_on_unfinished_search()
+  }
+
+  Report { tone, heading, detail }
+}
+
+fn report_on_unfinished_search() -> Report {
+  count = searches.unaided.search.found.size
+  interruption = searches.unaided.interruption else return Report {
+    tone: :waiting,
+    heading: "Searching…",
+    detail: "{solutions(count)} so far.",
+  }
+
+  stopped = match interruption {
+    :by_writer => "You stopped it"
+    :by_limit => "It paused"
+  }
+
+  known = match count {
+    0 => "before it found a solution. There may be none, one or many."
+    1 => "after 1 solution, so it isn't known whether there's a second."
+    else => "after {solutions(count)}. The puzzle is ambiguous, and there may be more."
+  }
+
+  tone: Tone = if count > 1 { :rival } else { :waiting }
+  Report { tone, heading: "Search interrupted", detail: "{stopped} {known}" }
+}
+
+fn solutions(count: Int) -> Text { count.with_noun("solution", "solutions") }
+
+fn explain_gap(gap: Gap) -> Text {
+  match gap {
+    :no_rows => "Add some phrases and their translations. The search runs as you write."
+    :blank_phrase(at) => "Phrase {labels.number(at)} is blank."
+    :untagged_translation(at) => "Translation {labels.letter(at)} has no tags yet."
+  }
+}
+
+fn explain_flaw(flaw: Flaw?) -> Text {
+  puzzle = desk.puzzle
+  pieces = puzzle.piece_count.with_noun("different piece", "different pieces")
+  meanings = puzzle.meaning_count.with_noun("different tag", "different tags")
+  match flaw {
+    none => "The search finished, and no pairing gives every piece one meaning. Make the pairs that you intended, and see which clashes."
+    some(:unequal_lists) => {
+      "The puzzle has {phrases(puzzle.phrases.size)} but {translations(puzzle.translations.size)}."
+    }
+    some(:unequal_sizes(size)) => {
+      said = "{phrases(count_of_size(puzzle.phrases, size))} of {size.with_noun("piece", "pieces")}"
+      tagged = translations(count_of_size(puzzle.translations, size))
+      "The puzzle has {said} but {tagged} with {size.with_noun("tag", "tags")}. Each piece needs one tag."
+    }
+    some(:too_many_pieces) => {
+      "The puzzle has {pieces} but only {meanings}. Look for a misspelling, or let pieces share a meaning."
+    }
+    some(:too_many_meanings) => {
+      "The puzzle has {meanings} but only {pieces}. Look for a tag that's written in two ways."
+    }
+    some(:unmatched_piece(piece)) => {
+      times = occurrences(puzzle.phrases.flatten(), piece).with_noun("time", "times")
+      often = if puzzle.allows_synonyms { "that often" } else { "exactly that often" }
+      "The piece “{desk.numbered.pieces[piece]}” occurs {times}, and no tag is used {often}."
+    }
+  }
+}
+
+fn phrases(count: Int) -> Text { count.with_noun("phrase", "phrases") }
+
+fn translations(count: Int) -> Text { count.with_noun("translation", "translations") }
+
+table icon(tone: Tone) -> icons.Drawing {
+  :waiting => icons.hourglass
+  :good    => icons.badge_check
+  :rival   => icons.split
+  :bad     => icons.circle_slash
+}
+
+pub view VerdictCard() {
+  live is_running = searches.unaided.is_running
+
+  <section class="panel verdict verdict-{@report.tone.name}" aria-label="Verdict">
+    <div role="status" aria-busy={@is_running}>
+      <h2><Icon name={icon(@report.tone)}/>{@report.heading}</h2>
+      <p>{@report.detail}</p>
+    </div>
+    if desk.draft.first_gap() is none and not searches.unaided.search.is_finished() {
+      <button
+        class="small"
+        on.click={if @is_running { searches.unaided.stop() } else { searches.unaided.resume() }}
+      >
+        if @is_running { "Stop" } else { "Keep searching" }
+      </button>
+    }
+    <small>"Judged as a solver would see it, without your pairs."</small>
+  </section>
+}
