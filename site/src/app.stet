@@ -1,5 +1,7 @@
 // A workbench for linguistics puzzles in which phrases are matched with shuffled translations.
+import widgets/tooltips
 import ./views/board { Board }
+import ./views/prompt { BoardTools, Prompt }
 import ./views/shelf_menu { ShelfMenu }
 import ./views/verdict { VerdictCard }
 
@@ -15,8 +17,9 @@ view Page() {
       <div class="row"><ShelfMenu/></div>
     </header>
     <main class="desk">
-      <div class="work"><Board/></div>
+      <div class="work"><BoardTools/><Prompt/><Board/></div>
       <aside class="findings" aria-label="Findings"><VerdictCard/></aside>
     </main>
+    <tooltips.Tooltips/>
   </div>
 }

@@ -31,3 +31,5 @@ pub fn open_example(tab: BrowserTab, title: Str) {
 
 // The verdict's heading and then its explanation.
 pub fn verdict(tab: BrowserTab) -> List<Text> { tab.texts(css(".verdict h2, .verdict p")) }
+
+pub fn prompt(tab: BrowserTab) -> Text { tab.texts(css(".prompt p")).join(" ") }

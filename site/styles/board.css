@@ -75,3 +75,10 @@
   .threads path { animation: tie .35s ease-out }
   @keyframes tie { from { opacity: 0 } }
 }
+
+/* The prompt keeps its height as its words change, so that no row moves under the pointer. */
+.prompt { display: flex; gap: .75rem; align-items: center; justify-content: space-between; min-height: 3.1rem; padding: .2rem .2rem .3rem; color: var(--faint) }
+.prompt p { margin: 0; line-height: 1.3; overflow-wrap: anywhere }
+.prompt b { color: var(--foreground) }
+.prompt button { flex: none }
+.prompt.wrong { color: var(--wrong); font-weight: 600 }

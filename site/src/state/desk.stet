@@ -11,9 +11,15 @@ pub live pins = @numbered.pins(@draft)
 
 pub fn change(make_change: fn(edit Draft)) { make_change(edit @draft) }
 
-// These two take places in the lists.
-pub fn pair(phrase: Int, translation: Int) {
-  change(draft => draft.pair(draft.phrases[phrase].id, draft.translations[translation].id))
+// These take places in the lists.
+pub fn pair(phrase: Int, translation: Int) { pair_all([(phrase, translation)]) }
+
+pub fn pair_all(pairs: [(Int, Int)]) {
+  change(draft => {
+    for (phrase, translation) in pairs {
+      draft.pair(draft.phrases[phrase].id, draft.translations[translation].id)
+    }
+  })
 }
 
 pub fn unpair(phrase: Int) { change(draft => draft.unpair(draft.phrases[phrase].id)) }

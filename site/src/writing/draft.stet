@@ -127,6 +127,8 @@ pub fn Draft.gloss(edit self, piece: Str, meaning: Str?) {
   if meaning is some(chosen) { @glosses.push(Gloss { piece, meaning: chosen }) }
 }
 
+pub fn Draft.clear_glosses(edit self) { @glosses.clear() }
+
 pub fn Draft.clear_answer(edit self) {
   @pairs.clear()
   @glosses.clear()

@@ -1,0 +1,131 @@
+// The line above the board, which says what follows from the last move and what to do next.
+import ../rules/outlook { Clash }
+import ../state/desk
+import ../state/focus
+import ../state/searches
+import ../writing/spelling
+import ./board { Pick }
+import ./labels
+import ./threads { Thread }
+
+live forced = board.threads.filter(thread => thread.kind == :forced)
+
+pub view Prompt() {
+  <div
+    class="prompt"
+    class.wrong={board.picked is none and focus.outlook.is_dead_end}
+    role="status"
+  >
+    if board.picked is some(pick) {
+      <Picking pick={pick}/>
+    } else if board.clashes.first() is some(clash) {
+      <p>{explain_clash(clash)}</p>
+      <Unpair phrase={clash.phrase}/>
+    } else if focus.outlook.is_dead_end {
+      <DeadEnd/>
+    } else if not @forced.is_empty() {
+      <p>
+        <b>"Forced: {@forced.map(it => labels.pair(it.phrase, it.translation)).join(", ")}. "</b>
+        "Accept, or pair any phrase with a translation."
+      </p>
+      <button class="small" on.click={accept(@forced)}>"Accept forced pairs"</button>
+    } else if desk.pins.translation_of.size < desk.draft.phrases.size {
+      <p>"No pair is forced yet. Pick a phrase, and then its translation."</p>
+    } else if searches.pinned.search.found.is_empty() {
+      <p>"Every phrase is paired. The search hasn't yet found meanings that fit."</p>
+    } else {
+      <p>"Every phrase is paired, and every piece can keep one meaning throughout."</p>
+    }
+  </div>
+}
+
+fn accept(threads: [Thread]) {
+  desk.pair_all(threads.map(thread => (thread.phrase, thread.translation)))
+}
+
+view Picking(pick: Pick) {
+  match pick {
+    :phrase(at) => {
+      phrase = desk.draft.phrases.get(at) else return
+      <p>"Now pick the translation of " <b>{spelling.undivided(phrase.text)}</b>"."</p>
+      <Unpair phrase={at}/>
+    }
+    :translation(at) => {
+      translation = desk.draft.translations.get(at) else return
+      <p>"Now pick the phrase that means " <b>{translation.text}</b>"."</p>
+      if board.threads.first_where(thread => thread.translation == at) is some(thread) {
+        <Unpair phrase={thread.phrase}/>
+      }
+    }
+  }
+}
+
+// Draws nothing if the phrase isn't paired.
+view Unpair(phrase: Int) {
+  if desk.pins.translation_of.get(phrase) is some(translation) {
+    <button class="small" on.click={desk.unpair(phrase)}>
+      "Unpair {labels.pair(phrase, translation)}"
+    </button>
+  }
+}
+
+view DeadEnd() {
+  if searches.verdict == :impossible or desk.pins.is_empty() {
+    <p>
+      "The puzzle has no solution as it stands, so your pairs are only compared with each other."
+    </p>
+  } else if desk.pins.meaning_of.is_empty() {
+    <p>"A dead end: no solution has all of your pairs."</p>
+    <Unpair phrase={desk.pins.translation_of.keys().last() else 0}/>
+  } else {
+    <p>"A dead end: no solution has all of your pairs and chosen meanings."</p>
+    <button class="small" on.click={desk.change(draft => draft.clear_glosses())}>
+      "Clear chosen meanings"
+    </button>
+  }
+}
+
+fn explain_clash(clash: Clash) -> Text {
+  pair = labels.pair(clash.phrase, clash.translation)
+  match clash.cause {
+    :different_sizes => "{pair} can't be right: {sizes(clash.phrase, clash.translation)}."
+    :no_meaning_for(piece) =>
+      "{pair} clashes: it leaves no meaning for “{desk.numbered.pieces[piece]}”."
+  }
+}
+
+fn sizes(phrase: Int, translation: Int) -> Text {
+  pieces = desk.puzzle.phrases[phrase].size.with_noun("piece", "pieces")
+  tags = desk.puzzle.translations[translation].size.with_noun("tag", "tags")
+  "the phrase has {pieces}, and the translation has {tags}"
+}
+
+pub view BoardTools() {
+  <div class="row">
+    <div class="segmented" role="group" aria-label="Reasoning">
+      <button
+        class="small"
+        data-tip="Show what follows in one step from your own pairs"
+        aria-pressed={focus.reasoning == :step_by_step}
+        on.click={focus.reason(:step_by_step)}
+      >
+        "Step by step"
+      </button>
+      <button
+        class="small"
+        data-tip="Use the search, and show all that your pairs imply"
+        aria-pressed={focus.reasoning == :look_ahead}
+        on.click={focus.reason(:look_ahead)}
+      >
+        "Look ahead"
+      </button>
+    </div>
+    <button
+      class="small ghost"
+      disabled={desk.pins.is_empty()}
+      on.click={desk.change(draft => draft.clear_answer())}
+    >
+      "Clear pairs"
+    </button>
+  </div>
+}

@@ -1,0 +1,58 @@
+import test_tabs { open_tab, wait }
+import ../reading { drawn, glosses, open_example, pair, prompt }
+
+with test_tabs
+
+test "accepting what's forced gets as far as the puzzle's real choice" {
+  tab = open_tab("/")
+  expect prompt(tab).starts_with("Forced: 12–F.")
+  for _ in 0..3 { tab.click("Accept forced pairs") }
+  expect drawn(tab, "paired") == ["2–I", "4–K", "6–A", "8–D", "10–C", "12–F"]
+  expect prompt(tab) == "No pair is forced yet. Pick a phrase, and then its translation."
+
+  pair(tab, "1. namula", "H. my boat")
+  expect prompt(tab).starts_with("Forced: 3–J, 5–L, 7–E, 9–G, 11–B.")
+  tab.click("Accept forced pairs")
+  expect prompt(tab) == "Every phrase is paired, and every piece can keep one meaning throughout."
+  tab.click("Clear pairs")
+  expect drawn(tab, "paired").is_empty() and tab.is_disabled("Clear pairs")
+}
+
+test "looking ahead shows everything that both solutions agree on" {
+  tab = open_tab("/")
+  tab.click("Look ahead")
+  expect drawn(tab, "forced") == ["2–I", "4–K", "6–A", "8–D", "10–C", "12–F"]
+  expect glosses(tab, 3) == ["your", "house/boat", "small/red"]
+}
+
+test "looking ahead in an interrupted search forces nothing that it merely hasn't got to" {
+  tab = open_tab("/")
+  open_example(tab, "Babel")
+  tab.click("Look ahead")
+  wait(5s)
+  expect drawn(tab, "forced").is_empty() and glosses(tab, 1) == ["?"]
+}
+
+test "a pair that can't be right is drawn as a clash, explained, and can be taken back" {
+  tab = open_tab("/")
+  pair(tab, "1. namula", "L. red boats")
+  expect drawn(tab, "clashing") == ["1–L"] and drawn(tab, "forced").is_empty()
+  expect prompt(tab)
+    == "1–L can't be right: the phrase has 2 pieces, and the translation has 3 tags."
+  tab.click("Unpair 1–L")
+
+  pair(tab, "1. namula", "H. my boat")
+  pair(tab, "7. natoko", "I. birds")
+  expect drawn(tab, "paired") == ["1–H"] and drawn(tab, "clashing") == ["7–I"]
+  expect prompt(tab) == "7–I clashes: it leaves no meaning for “na”."
+}
+
+test "a pair that looks fine but belongs to no solution is a dead end" {
+  tab = open_tab("/")
+  pair(tab, "2. sefiri", "D. baskets")
+  expect prompt(tab) == "A dead end: no solution has all of your pairs."
+  tab.click("D. baskets")
+  expect prompt(tab) == "Now pick the phrase that means baskets."
+  tab.click("Unpair 2–D")
+  expect prompt(tab).starts_with("Forced: 12–F.")
+}
