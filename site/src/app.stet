@@ -1,6 +1,7 @@
 // A workbench for linguistics puzzles in which phrases are matched with shuffled translations.
 import widgets/tooltips
 import ./views/board { Board }
+import ./views/lexicon { Lexicon }
 import ./views/prompt { BoardTools, Prompt }
 import ./views/shelf_menu { ShelfMenu }
 import ./views/verdict { VerdictCard }
@@ -18,6 +19,7 @@ view Page() {
     </header>
     <main class="desk">
       <div class="work"><BoardTools/><Prompt/><Board/></div>
+      <Lexicon/>
       <aside class="findings" aria-label="Findings"><VerdictCard/></aside>
     </main>
     <tooltips.Tooltips/>

@@ -56,7 +56,7 @@
 .words { display: flex; flex-wrap: wrap; gap: 0 .7rem }
 .word { display: flex; flex-wrap: wrap; gap: 0 3px }
 .morpheme { display: grid; text-align: center }
-.gloss { padding-inline: 2px; color: var(--faint); font-size: .7rem; line-height: 1.3 }
+.gloss { padding-inline: 4px; color: var(--faint); font-size: .7rem; line-height: 1.3 }
 .gloss b { color: var(--foreground); font-weight: 600 }
 .english { font: italic 1.05rem/1.2 var(--font-heading) }
 

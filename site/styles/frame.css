@@ -5,7 +5,7 @@
 .masthead h1 { font-size: 1.6rem; font-weight: 600; letter-spacing: -.01em }
 .masthead p { margin: 0; color: var(--faint) }
 
-.desk { display: grid; grid-template-columns: minmax(0, 1fr) 21.5rem; gap: 1.5rem; align-items: start }
+.desk { display: grid; grid-template-columns: minmax(0, 1fr) 19rem 21.5rem; gap: 1rem; align-items: start }
 .findings { display: grid; gap: .75rem; min-width: 0 }
 
 .shelf-menu span { display: grid }
