@@ -3,6 +3,7 @@ import widgets/tooltips
 import ./views/board { Board }
 import ./views/lexicon { Lexicon }
 import ./views/prompt { BoardTools, Prompt }
+import ./views/rival { RivalCard }
 import ./views/shelf_menu { ShelfMenu }
 import ./views/verdict { VerdictCard }
 
@@ -20,7 +21,9 @@ view Page() {
     <main class="desk">
       <div class="work"><BoardTools/><Prompt/><Board/></div>
       <Lexicon/>
-      <aside class="findings" aria-label="Findings"><VerdictCard/></aside>
+      <aside class="findings" aria-label="Findings">
+        <VerdictCard/><RivalCard on.compare={board.put_down()}/>
+      </aside>
     </main>
     <tooltips.Tooltips/>
   </div>

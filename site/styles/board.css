@@ -1,5 +1,5 @@
 /* Every row has the same height, which lets the threads be drawn without measuring anything. */
-.board { display: grid; grid-template-columns: minmax(0, 1fr) clamp(2.25rem, 17%, 10rem) minmax(0, 1fr) }
+.board { display: grid; grid-template-columns: minmax(0, 1fr) clamp(2.25rem, 24%, 13rem) minmax(0, 1fr) }
 .board ol { display: grid; grid-template-rows: repeat(var(--rows), 1fr); margin: 0; padding: 0; list-style: none }
 .board li { display: grid; margin: 0; padding-block: 2px; min-width: 0 }
 
@@ -46,12 +46,17 @@
 .knot-loose { width: .6rem; height: .6rem; border-color: var(--rule); background: var(--slip) }
 .knot-forced { background: var(--slip); color: var(--thread) }
 .knot-clashing { --tie: var(--wrong) }
+.knot-rival { --tie: var(--rival) }
+.knot-shared { --tie: var(--rule); color: var(--foreground) }
 
 /* With no height of its own, the drawing can't make the rows taller. */
 .threads { width: 100%; height: 0; min-height: 100%; overflow: visible }
 .threads path { fill: none; stroke: var(--thread); stroke-width: 2.5; vector-effect: non-scaling-stroke }
 .threads .thread-forced { stroke-width: 1.5; stroke-dasharray: 5 4; opacity: .8 }
 .threads .thread-clashing { stroke: var(--wrong) }
+.threads .thread-shared { stroke: var(--faint); stroke-width: 1; opacity: .4 }
+.threads .thread-answer { stroke-width: 1.5 }
+.threads .thread-rival { stroke: var(--rival) }
 
 .words { display: flex; flex-wrap: wrap; gap: 0 .7rem }
 .word { display: flex; flex-wrap: wrap; gap: 0 3px }
@@ -82,3 +87,5 @@
 .prompt b { color: var(--foreground) }
 .prompt button { flex: none }
 .prompt.wrong { color: var(--wrong); font-weight: 600 }
+.legend { display: flex; flex-wrap: wrap; gap: 0 1.1rem }
+.legend span::before { content: ""; display: inline-block; width: 1.4rem; margin-inline-end: .4rem; border-top: 2px solid; vertical-align: middle }

@@ -23,3 +23,11 @@
 .meaning:hover { color: var(--foreground); box-shadow: 0 0 0 1px var(--thread) }
 .meaning.only { color: var(--foreground); font-size: .85rem; font-weight: 600 }
 .meaning[aria-pressed="true"] { background: var(--thread); color: var(--slip) }
+
+.panel > header { display: flex; gap: .25rem; align-items: center }
+.panel > header h2 { flex: 1 }
+.rival table :is(th, td):first-child { padding-inline-start: 0 }
+.rival .moved { color: var(--faint); font-size: .85rem }
+.rival .choice { --gap: 1rem; font-size: .85rem }
+.workbench .ours { color: var(--thread); font-weight: 600 }
+.workbench .theirs { color: var(--rival); font-weight: 600 }

@@ -1,10 +1,12 @@
 // The two lists side by side, where the writer pairs them.
 import ../rules/outlook
+import ../rules/puzzle { Solution, numbers_below }
 import ../state/desk
 import ../state/focus
+import ../state/rivals
 import ../writing/spelling
 import ./labels
-import ./slips { Gloss, GlossedPhrase, Tags }
+import ./slips { Gloss, GlossedPhrase, RivalGloss, Tags }
 import ./threads { Thread, Threads }
 
 // The row that's waiting for its partner.
@@ -12,9 +14,29 @@ pub type Pick = phrase(Int) | translation(Int)
 
 pub live clashes = outlook.compare_pairs(desk.puzzle, desk.pins).clashes
 
-pub live threads = List
-  .filled_by(desk.draft.phrases.size, phrase => thread_from(phrase))
-  .filter_map(thread => thread)
+pub live threads = match rivals.compared {
+  some((answer, rival)) => compare(answer, rival)
+  none => numbers_below(desk.puzzle.phrases.size).filter_map(phrase => thread_from(phrase))
+}
+
+// The rival's threads come first, so the knots name its pairs.
+fn compare(answer: Solution, rival: Solution) -> List<Thread> {
+  var theirs = List<Thread>(), ours = List<Thread>()
+  for phrase, translation in answer.translation_of {
+    other = rival.translation_of[phrase]
+    ours.push(Thread {
+      phrase,
+      translation,
+      kind: if other == translation { :shared } else { :answer },
+    })
+
+    if other != translation {
+      theirs.push(Thread { phrase, translation: other, kind: :rival })
+    }
+  }
+
+  theirs + ours
+}
 
 fn thread_from(phrase: Int) -> Thread? {
   if desk.pins.translation_of.get(phrase) is some(translation) {
@@ -38,6 +60,7 @@ task forget_pick {
 
 // Picking a row from each list pairs them, or parts them if they were a pair.
 fn pick(row: Pick) {
+  rivals.compare(false)
   match (@picked, row) {
     (some(:phrase(phrase)), :translation(translation))
         | (some(:translation(translation)), :phrase(phrase)) => {
@@ -77,7 +100,13 @@ pub view Board() {
           thread={@threads.first_where(thread => thread.phrase == at)}
         >
           <GlossedPhrase text={phrase.text}>
-            view gloss(piece) { <Gloss meanings={@meanings.rows[piece]}/> }
+            view gloss(piece) {
+              if rivals.compared is some((answer, rival)) {
+                <RivalGloss answer={answer.meaning_of[piece]} rival={rival.meaning_of[piece]}/>
+              } else {
+                <Gloss meanings={@meanings.rows[piece]}/>
+              }
+            }
           </GlossedPhrase>
         </Slip>
       }

@@ -2,6 +2,7 @@
 import ../rules/outlook { Clash }
 import ../state/desk
 import ../state/focus
+import ../state/rivals
 import ../state/searches
 import ../writing/spelling
 import ./board { Pick }
@@ -16,7 +17,9 @@ pub view Prompt() {
     class.wrong={board.picked is none and focus.outlook.is_dead_end}
     role="status"
   >
-    if board.picked is some(pick) {
+    if rivals.compared is not none {
+      <Legend/>
+    } else if board.picked is some(pick) {
       <Picking pick={pick}/>
     } else if board.clashes.first() is some(clash) {
       <p>{explain_clash(clash)}</p>
@@ -41,6 +44,17 @@ pub view Prompt() {
 
 fn accept(threads: [Thread]) {
   desk.pair_all(threads.map(thread => (thread.phrase, thread.translation)))
+}
+
+view Legend() {
+  <p class="legend">
+    <span class="ours">
+      if rivals.is_answer_chosen { "Your answer" } else { "First solution" }
+    </span>
+    <span class="theirs">"Rival"</span>
+    <span>"Both"</span>
+  </p>
+  <button class="small" on.click={rivals.compare(false)}>"Back to my pairs"</button>
 }
 
 view Picking(pick: Pick) {

@@ -47,6 +47,16 @@ pub view Gloss(meanings: [Int]) {
   }
 }
 
+pub view RivalGloss(answer: Int, rival: Int) {
+  names = desk.numbered.meanings
+
+  if answer == rival {
+    {names[answer]}
+  } else {
+    <b class="ours">{names[answer]}</b> "/" <b class="theirs">{names[rival]}</b>
+  }
+}
+
 // A tag takes the color of its piece, once that's known.
 pub view Tags(tags: [Int], meanings: Choices) {
   <span class="tags">

@@ -1,6 +1,7 @@
 // The lines between the phrases and their translations.
 
-pub type Kind = paired | forced | clashing
+// The last three are for a comparison of two solutions.
+pub type Kind = paired | forced | clashing | shared | answer | rival
 pub data Thread { phrase: Int, translation: Int, kind: Kind }
 
 // The drawing is stretched over both lists, whose rows are all 100 units high.

@@ -1,6 +1,7 @@
 // Turns a draft's words into the numbers that the rules work with, and back. Phrases and
 // translations are numbered by their places in the draft.
 import ../rules/narrowing { Pins }
+import ../rules/outlook { compare_pairs }
 import ../rules/puzzle { Puzzle, Solution }
 import ./draft { Draft }
 import ./spelling
@@ -69,5 +70,9 @@ pub fn Numbered.adopt(self, solution: Solution, edit draft: Draft) {
     draft.pair(draft.phrases[phrase].id, draft.translations[translation].id)
   }
 
-  for piece, meaning in solution.meaning_of { draft.gloss(@pieces[piece], @meanings[meaning]) }
+  // A meaning has to be chosen only where the pairs leave a choice.
+  left = compare_pairs(@puzzle, @pins(draft)).meanings
+  for piece, meaning in solution.meaning_of {
+    if left.settled(piece) is none { draft.gloss(@pieces[piece], @meanings[meaning]) }
+  }
 }

@@ -1,0 +1,52 @@
+// The solution that the writer means, and the others that her evidence allows.
+import ../rules/puzzle { Solution }
+import ./desk
+import ./searches
+
+// Until her pairs single one out, the first solution that keeps them stands in for her answer.
+pub live answer: Solution? =
+  searches.pinned.search.found.first() else searches.unaided.search.found.first()
+
+pub live is_answer_chosen = not desk.pins.is_empty()
+  and searches.pinned.search.is_finished()
+  and searches.pinned.search.found.size == 1
+
+// The list would churn while a search runs, so it waits for them to stop.
+pub live rivals: List<Solution> = if is_ready() {
+  searches.unaided.search.found.filter(solution => solution != @answer)
+} else {
+  []
+}
+
+fn is_ready() -> Bool {
+  desk.draft.first_gap() is none
+    and not searches.unaided.is_running
+    and not (searches.pinned.is_running and searches.pinned.search.found.is_empty())
+}
+
+var turns = 0
+pub live shown_at = @turns.floor_mod(max(@rivals.size, 1))
+pub live shown: Solution? = @rivals.get(@shown_at)
+
+var wants_comparison = false
+
+// The answer and the rival, while they're both drawn on the board.
+pub live compared: (Solution, Solution)? = if @wants_comparison { both() } else { none }
+
+fn both() -> (Solution, Solution)? { (try @answer, try @shown) }
+
+pub fn turn(by: Int) { @turns = @shown_at + by }
+
+pub fn compare(is_on: Bool) { @wants_comparison = is_on }
+
+pub fn adopt(solution: Solution) {
+  numbered = desk.numbered
+  desk.change(draft => numbered.adopt(solution, edit draft))
+}
+
+task start_over {
+  restart on desk.puzzle, desk.pins
+
+  @turns = 0
+  @wants_comparison = false
+}
