@@ -47,6 +47,11 @@ pub fn distinct<T: Equal + Copy>(items: [T]) -> List<T> {
   kept
 }
 
+// The pieces of one of the draft's phrases, word by word.
+pub fn Numbered.words(self, phrase: Str) -> List<List<Int>> {
+  spelling.words(phrase).map(word => word.filter_map(piece => @pieces.find(spelling.name(piece))))
+}
+
 // A gloss whose piece or meaning has since been edited away is left out.
 pub fn Numbered.pins(self, draft: Draft) -> Pins {
   var pins = Pins {}

@@ -4,7 +4,7 @@
 // A phrase as its words, each of which is a list of pieces.
 pub type Words = List<List<Int>>
 
-pub type Change = swap(piece: Int, other: Int) | drop(piece: Int) | isolate(piece: Int)
+pub type Change = swap(piece: Int, other: Int) | drop(piece: Int) | isolate | lengthen
 
 // From the likeliest to be grammatical to the least.
 pub type Likelihood = follows_a_pattern | plausible | doubtful
@@ -18,7 +18,7 @@ data Slot { before: Int?, after: Int?, starts_word: Bool, ends_word: Bool }
 // None has the same pieces as a phrase that's there already, or as another variation.
 pub fn variations(phrases: [Words], piece_count: Size) -> List<Variation> {
   var seen = Set.of(phrases.map(words => words.flatten().sorted()))
-  var found = swaps(phrases, piece_count) + drops(phrases)
+  var found = swaps(phrases, piece_count) + drops(phrases) + last_resorts(phrases, piece_count)
   found.sort_by(variation => Int(variation.likelihood))
   found.retain(
     variation => not variation.words.is_empty() and seen.add(variation.words.flatten().sorted())
@@ -91,23 +91,36 @@ fn drops(phrases: [Words]) -> List<Variation> {
   var found = List<Variation>()
   for source, words in phrases {
     for piece in Set.of(words.flatten()) {
-      likelihood: Likelihood = if is_optional(piece, phrases) {
-        :follows_a_pattern
-      } else {
-        :doubtful
-      }
-
+      var likelihood = Likelihood.doubtful
+      if words.any(word => word.size > 1 and word.last() == piece) { likelihood = :plausible }
+      if is_optional(piece, phrases) { likelihood = :follows_a_pattern }
       found.push(Variation {
         words: without(words, piece),
         source,
         change: :drop(piece),
         likelihood,
       })
+    }
+  }
 
+  found
+}
+
+// A piece by itself gives its meaning away. One that's a whole phrase already gets a second word.
+fn last_resorts(phrases: [Words], piece_count: Size) -> List<Variation> {
+  var found = List<Variation>()
+  for source, words in phrases {
+    pieces = words.flatten()
+    for piece in pieces {
+      found.push(Variation { words: [[piece]], source, change: :isolate, likelihood: :doubtful })
+    }
+
+    if pieces.size != 1 { continue }
+    for other in 0..piece_count {
       found.push(Variation {
-        words: [[piece]],
+        words: [pieces, [other]],
         source,
-        change: :isolate(piece),
+        change: :lengthen,
         likelihood: :doubtful,
       })
     }

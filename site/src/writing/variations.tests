@@ -18,5 +18,8 @@ test "no variation is empty, or repeats a phrase or another variation" {
     words => words.flatten().sorted()
   )
   expect Set.of(all).size == all.size and not all.has([])
-  expect variations([[[0]]], 1).is_empty()
+}
+
+test "a phrase of one piece can only be lengthened" {
+  expect variations([[[0]], [[1]]], 2).map(it => it.words) == [[[0], [0]], [[0], [1]], [[1], [1]]]
 }

@@ -1,0 +1,76 @@
+import ../rules/model { Recipe, all_solutions }
+import ./examples { Example }
+
+fn suggestions_for(draft: Draft) -> List<Suggestion> {
+  var search = Search(numbering.number(draft).puzzle)
+  search.run(200)
+  suggest(draft, search.found[0], search.found[1..])
+}
+
+test "the best suggestion follows the language's patterns, and settles the puzzle" {
+  expect suggestions_for(Example.tavuli.draft())[0] == Suggestion {
+    phrase: "ki-mula",
+    translation: "your house",
+    tags: ["your", "house"],
+    is_doubtful: false,
+    rivals_ruled_out: 1,
+    outcome: :unambiguous,
+  }
+}
+
+test "pieces that are never seen apart are parted" {
+  best = suggestions_for(Example.kesh.draft())[0]
+  expect best.phrase == "lun ek" and best.translation == "the moon rises"
+  expect best.outcome == :unambiguous
+}
+
+test "a list of single words gets a longer phrase, with no promise that it's enough" {
+  best = suggestions_for(Example.babel.draft())[0]
+  expect best.tags.size == 2 and best.is_doubtful and best.outcome is :ambiguous_so_far(_)
+}
+
+test "nothing is suggested against a rival with the very same meanings" {
+  var draft = Draft()
+  for phrase in ["a b", "b a"] {
+    _ = draft.add_phrase(phrase)
+    _ = draft.add_translation("x y", ["x", "y"])
+  }
+
+  answer = Solution { translation_of: [0, 1], meaning_of: [0, 1] }
+  expect suggest(draft, answer, [Solution { ..answer, translation_of: [1, 0] }]).is_empty()
+}
+
+fn written_out(recipe: Recipe) -> Draft {
+  puzzle = recipe.puzzle()
+  var draft = Draft()
+  draft.allows_synonyms = puzzle.allows_synonyms
+  for phrase in puzzle.phrases {
+    _ = draft.add_phrase(phrase.map(piece => "p{piece}").join("-"))
+  }
+
+  for tags in puzzle.translations { _ = draft.add_translation("", tags.map(tag => "m{tag}")) }
+  draft
+}
+
+// Each solution's meanings by name, since adding a phrase may renumber them.
+fn dictionaries(draft: Draft) -> List<List<Text>> {
+  numbered = numbering.number(draft)
+  all_solutions(numbered.puzzle).map(it => it.meaning_of.map(meaning => numbered.meanings[meaning]))
+}
+
+test "a suggestion keeps the answer, and does all that it says" (recipe: Recipe) {
+  draft = written_out(recipe)
+  solutions = all_solutions(numbering.number(draft).puzzle)
+  if solutions.size < 2 { return }
+
+  before = dictionaries(draft)
+  suggestion = suggest(draft, solutions[0], solutions[1..]).first() else return
+  var longer = draft
+  expect suggestion.add_to(edit longer)
+  after = dictionaries(longer)
+  expect after.has(before[0])
+  expect before.count(dictionary => not after.has(dictionary)) == suggestion.rivals_ruled_out
+  if suggestion.outcome is :unambiguous | :ambiguous(_) {
+    expect solutions_left(suggestion.outcome) == after.size
+  }
+}
