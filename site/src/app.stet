@@ -5,6 +5,7 @@ import ./views/lexicon { Lexicon }
 import ./views/prompt { BoardTools, Prompt }
 import ./views/rival { RivalCard }
 import ./views/shelf_menu { ShelfMenu }
+import ./views/suggestion { SuggestionCard }
 import ./views/verdict { VerdictCard }
 
 view Page() {
@@ -22,7 +23,7 @@ view Page() {
       <div class="work"><BoardTools/><Prompt/><Board/></div>
       <Lexicon/>
       <aside class="findings" aria-label="Findings">
-        <VerdictCard/><RivalCard on.compare={board.put_down()}/>
+        <VerdictCard/><RivalCard on.compare={board.put_down()}/><SuggestionCard/>
       </aside>
     </main>
     <tooltips.Tooltips/>

@@ -31,3 +31,9 @@
 .rival .choice { --gap: 1rem; font-size: .85rem }
 .workbench .ours { color: var(--thread); font-weight: 600 }
 .workbench .theirs { color: var(--rival); font-weight: 600 }
+
+.suggestion form { display: grid; gap: .45rem }
+.suggestion form > button { justify-self: start }
+.suggestion .effect { font-size: .9rem }
+.specimen { display: flex; flex-wrap: wrap; gap: .4rem .75rem; align-items: center; padding: .5rem .6rem; border: 1px dashed var(--faint); border-radius: 6px }
+.specimen input { flex: 1 1 8rem; width: auto; min-width: 0 }

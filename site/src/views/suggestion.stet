@@ -1,0 +1,93 @@
+// Offers an extra phrase that tells the writer's answer from its rivals.
+import icons { Icon }
+import ../rules/puzzle { Solution }
+import ../state/desk
+import ../state/rivals
+import ../state/searches
+import ../writing/draft { max_rows }
+import ../writing/suggestions { Suggestion, suggest }
+import ./labels
+import ./slips { GlossedPhrase }
+
+pub view SuggestionCard() {
+  answer = rivals.answer else return
+
+  if not rivals.rivals.is_empty() { <Offers answer={answer} key={desk.numbered}/> }
+}
+
+view Offers(answer: Solution) {
+  live offers = suggest(desk.draft, answer, rivals.rivals)
+  var turns = 0
+
+  <section class="panel suggestion" aria-label="Suggested phrase">
+    <header>
+      <h2><Icon name={icons.lightbulb}/>"Tell them apart"</h2>
+      if @offers.size > 1 {
+        <button class="small ghost" on.click={@turns += 1}>"Try another"</button>
+      }
+    </header>
+    if @offers.get(@turns % max(@offers.size, 1)) is some(offer) {
+      <Offer offer={offer} answer={answer} key={offer}/>
+    } else {
+      <p>{explain_no_offer(answer)}</p>
+    }
+  </section>
+}
+
+view Offer(offer: Suggestion, answer: Solution) {
+  var translation = offer.translation
+  live is_full = desk.draft.phrases.size >= max_rows
+
+  fn add() {
+    chosen = Suggestion { ..offer, translation: @translation.trim() }
+    desk.change(draft => _ = chosen.add_to(edit draft))
+  }
+
+  <form on.submit={add()}>
+    <div class="specimen">
+      <GlossedPhrase text={offer.phrase}>
+        view gloss(piece) { <b>{desk.numbered.meanings[answer.meaning_of[piece]]}</b> }
+      </GlossedPhrase>
+      <input class="english" aria-label="Its translation" value={edit @translation}/>
+    </div>
+    <p class="effect">{describe_effect(offer)}</p>
+    if offer.is_doubtful {
+      <small>"It follows no pattern in your other phrases, so check its grammar."</small>
+    }
+    if not rivals.is_answer_chosen {
+      <small>"This supposes that you mean the first solution."</small>
+    }
+    if @is_full {
+      <small>"The puzzle is full. Remove a phrase to make room."</small>
+    }
+    <button class="primary" disabled={@is_full or @translation.is_blank()}>
+      "Add this phrase"
+    </button>
+  </form>
+}
+
+fn describe_effect(offer: Suggestion) -> Text {
+  found = if searches.unaided.search.is_finished() { "" } else { " found so far" }
+  ruled_out = match rivals.rivals.size {
+    1 => "It rules out the rival{found}."
+    count => "It rules out {offer.rivals_ruled_out.with_commas()} of the {count.with_commas()} rivals{found}."
+  }
+
+  match offer.outcome {
+    :unambiguous => "{ruled_out} With it added, a finished search finds exactly one solution."
+    :ambiguous(count) => "{ruled_out} With it added, there would be {count} solutions."
+    else => "{ruled_out} Add it to see what's left."
+  }
+}
+
+fn explain_no_offer(answer: Solution) -> Text {
+  rival = rivals.rivals.first_where(rival => rival.meaning_of == answer.meaning_of)
+    else return "No small change to one of your phrases would do it. Try writing a longer one."
+
+  var twins = List<Text>()
+  for phrase, translation in answer.translation_of {
+    if rival.translation_of[phrase] != translation { twins.push(labels.letter(translation)) }
+  }
+
+  "No extra phrase can help while translations {twins.sorted().join(" and ")} have the same tags, since the order of the pieces isn't used as evidence. Change one of them."
+}

@@ -1,0 +1,40 @@
+import test_tabs { css, open_tab, wait }
+import ../reading { drawn, open_example, pair, verdict }
+
+with test_tabs
+
+test "the suggested phrase is glossed by the writer's answer, and adding it leaves only that" {
+  tab = open_tab("/")
+  expect tab.is_visible("This supposes that you mean the first solution.")
+  pair(tab, "1. namula", "H. my boat")
+  expect not tab.is_visible("This supposes that you mean the first solution.")
+  expect tab.texts(css(".specimen .piece, .specimen .gloss")) == ["ki", "your", "mula", "boat"]
+  expect tab.value("Its translation") == "your boat"
+  expect tab.texts(css(".effect"))
+    == ["It rules out the rival. With it added, a finished search finds exactly one solution."]
+
+  tab.type("Its translation", " ")
+  expect tab.is_disabled("Add this phrase")
+  tab.type("Its translation", "thy boat")
+  tab.click("Add this phrase")
+  expect verdict(tab)[0] == "Unambiguous" and tab.count(css(".suggestion")) == 0
+  expect tab.is_visible("13. kimula") and tab.is_visible("G. thy boat")
+  expect drawn(tab, "paired") == ["1–I", "13–G"] and drawn(tab, "clashing").is_empty()
+}
+
+test "another suggestion comes with its own translation" {
+  tab = open_tab("/")
+  pair(tab, "1. namula", "H. my boat")
+  tab.type("Its translation", "half typed")
+  tab.click("Try another")
+  expect tab.texts(css(".specimen .piece")) == ["mula", "ri"]
+  expect tab.value("Its translation") == "boats"
+}
+
+test "after an interrupted search, a suggestion speaks only of the rivals that were found" {
+  tab = open_tab("/")
+  open_example(tab, "Babel")
+  wait(5s)
+  expect tab.texts(css(".effect"))[0]
+    .ends_with("of the 499 rivals found so far. Add it to see what's left.")
+}
