@@ -8,5 +8,7 @@
 .desk { display: grid; grid-template-columns: minmax(0, 1fr) 19rem 21.5rem; gap: 1rem; align-items: start }
 .findings { display: grid; gap: .75rem; min-width: 0 }
 
-.shelf-menu span { display: grid }
+.menu-heading { margin: .4rem .5rem .15rem; color: var(--faint); font-size: .75rem; font-weight: 600 }
+.shelf-menu hr { margin-block: .3rem }
+.shelf-menu .example { display: grid }
 .shelf-menu small { color: var(--faint) }

@@ -90,7 +90,7 @@ pub view Board() {
   live rows = max(desk.draft.phrases.size, desk.draft.translations.size)
   live meanings = focus.outlook.options.meanings
 
-  <div class="board" style.--rows={@rows} on.keydown.escape={put_down()}>
+  <div class="board" style.--rows={@rows}>
     <ol class="phrases" aria-label="Phrases">
       for at, phrase in desk.draft.phrases key phrase.id {
         <Slip

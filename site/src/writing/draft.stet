@@ -45,6 +45,10 @@ fn Pair.overlaps(self, other: Pair) -> Bool {
 
 pub fn Draft.new() -> Draft { Draft {} }
 
+pub fn Draft.name(self) -> Text {
+  if @title.is_blank() { "Untitled" } else { @title.trim() }
+}
+
 pub fn Draft.is_empty(self) -> Bool { @phrases.is_empty() and @translations.is_empty() }
 
 pub fn Draft.phrase_at(self, id: Int) -> Int? { @phrases.find_where(phrase => phrase.id == id) }

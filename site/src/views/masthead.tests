@@ -1,0 +1,62 @@
+import test_tabs { css, open_tab, role }
+import ../reading { drawn, open_example, pair, verdict }
+
+with test_tabs
+
+test "pairs outlast a reload, and a visit to another puzzle" {
+  tab = open_tab("/")
+  pair(tab, "1. namula", "H. my boat")
+  open_example(tab, "Kesh")
+  tab.reload()
+  expect tab.is_visible("1. hama") and drawn(tab, "paired").is_empty()
+
+  open_example(tab, "Kesh")
+  tab.click("Puzzles")
+  expect tab.texts(role(:menuitemradio)) == ["Tavuli (12 phrases)", "Kesh (6 phrases)"]
+  tab.click("Tavuli (12 phrases)")
+  expect drawn(tab, "paired") == ["1–H"]
+}
+
+test "adding a suggestion can be undone and redone, by button or by key" {
+  tab = open_tab("/")
+  expect tab.is_disabled("Undo")
+  tab.click("Add this phrase")
+  tab.click("Undo")
+  expect verdict(tab)[0] == "Ambiguous" and tab.is_disabled("Undo")
+  tab.press("control+shift+z")
+  expect verdict(tab)[0] == "Unambiguous" and tab.is_disabled("Redo")
+  tab.press("control+z")
+  expect verdict(tab)[0] == "Ambiguous"
+}
+
+test "a pick doesn't survive into another puzzle" {
+  tab = open_tab("/")
+  tab.click("12. kiwenurish")
+  open_example(tab, "Kesh")
+  tab.click("C. a wolf")
+  expect drawn(tab, "paired").is_empty()
+}
+
+test "deleting the only puzzle leaves a blank one, and it can be brought back" {
+  tab = open_tab("/")
+  pair(tab, "1. namula", "H. my boat")
+  tab.click("Puzzles")
+  tab.click("Delete this puzzle")
+  expect verdict(tab)[0] == "Not ready to check"
+  tab.click("Bring it back")
+  expect drawn(tab, "paired") == ["1–H"]
+}
+
+test "two tabs build on each other's changes, and neither can undo the other's" {
+  (first, second) = (open_tab("/"), open_tab("/"))
+  pair(first, "1. namula", "H. my boat")
+  pair(second, "7. natoko", "E. my house")
+  expect drawn(first, "paired") == ["1–H", "7–E"] and first.is_disabled("Undo")
+}
+
+test "a shelf that can't be read gives way to the example" {
+  tab = open_tab("/")
+  tab.store(:local, "shelf", `{"drafts":[],"open_at":0}`)
+  tab.reload()
+  expect tab.count(css(".phrases li")) == 12
+}

@@ -1,0 +1,42 @@
+// All of the writer's puzzles, one of which is open.
+import json { Json }
+import ./draft { Draft }
+
+pub type Shelf { pub readonly drafts: List<Draft>, pub readonly open_at: Int }
+  claim 0 <= @open_at < @drafts.size
+
+pub Shelf is Json
+
+pub fn Shelf.new(first: Draft) -> Shelf { Shelf { drafts: [first], open_at: 0 } }
+
+pub fn Shelf.current(self) -> Draft { @drafts[@open_at] }
+
+pub fn Shelf.replace_current(edit self, draft: Draft) { @drafts[@open_at] = draft }
+
+pub fn Shelf.switch_to(edit self, at: Int) {
+  require 0 <= at < @drafts.size
+
+  @open_at = at
+}
+
+// Opens a draft, and first puts it on the shelf unless it's there already.
+pub fn Shelf.open(edit self, draft: Draft) {
+  claim @current() == draft
+
+  // Opening an example or a link never costs the writer a puzzle of her own.
+  claim every other in old @drafts { @drafts.has(other) }
+
+  if @drafts.find(draft) is some(at) {
+    @open_at = at
+  } else {
+    @drafts.push(draft)
+    @open_at = @drafts.size - 1
+  }
+}
+
+// If it was the only one, a blank draft takes its place.
+pub fn Shelf.remove_current(edit self) {
+  _ = @drafts.remove(@open_at)
+  if @drafts.is_empty() { @drafts.push(Draft()) }
+  @open_at = max(@open_at - 1, 0)
+}
