@@ -1,6 +1,7 @@
 @import "stet/look";
 @import "./styles/frame.css";
 @import "./styles/board.css";
+@import "./styles/editor.css";
 @import "./styles/findings.css";
 
 @palette { color: #1f6470; gray: warm }

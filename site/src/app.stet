@@ -3,11 +3,11 @@ import widgets/shortcuts { Command }
 import widgets/toasts
 import widgets/tooltips
 import ./state/desk
-import ./views/board { Board }
-import ./views/lexicon { Lexicon }
+import ./state/focus
+import ./views/board
 import ./views/masthead { Masthead }
-import ./views/prompt { BoardTools, Prompt }
 import ./views/rival { RivalCard }
+import ./views/stages { Stages }
 import ./views/suggestion { SuggestionCard }
 import ./views/verdict { VerdictCard }
 
@@ -27,17 +27,21 @@ fn run(shortcut: Shortcut) {
   }
 }
 
+fn show_board() {
+  board.put_down()
+  focus.go_to(:pair)
+}
+
 view Page() {
   var listener = shortcuts.Listener()
 
   <div class="workbench" on.keydown={if @listener.press(event, @commands) is some(id) { run(id) }}>
     <Masthead/>
     <main class="desk">
-      <div class="work"><BoardTools/><Prompt/><Board/></div>
-      <Lexicon/>
+      <Stages/>
       <aside class="findings" aria-label="Findings">
         <VerdictCard/>
-        <RivalCard on.compare={board.put_down()}/>
+        <RivalCard on.compare={show_board()}/>
         <SuggestionCard/>
       </aside>
     </main>

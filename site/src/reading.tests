@@ -33,3 +33,12 @@ pub fn open_example(tab: BrowserTab, title: Str) {
 pub fn verdict(tab: BrowserTab) -> List<Text> { tab.texts(css(".verdict h2, .verdict p")) }
 
 pub fn prompt(tab: BrowserTab) -> Text { tab.texts(css(".prompt p")).join(" ") }
+
+// Starts a new puzzle, and enters one phrase or translation for each line.
+pub fn write(tab: BrowserTab, phrases: Str, translations: Str) {
+  tab.click("New puzzle")
+  tab.type("New phrase", phrases)
+  tab.click("Add phrase")
+  tab.type("New translation", translations)
+  tab.click("Add translation")
+}

@@ -5,7 +5,13 @@
 .masthead h1 { font-size: 1.6rem; font-weight: 600; letter-spacing: -.01em }
 .masthead p { margin: 0; color: var(--faint) }
 
-.desk { display: grid; grid-template-columns: minmax(0, 1fr) 19rem 21.5rem; gap: 1rem; align-items: start }
+.desk { display: grid; grid-template-columns: minmax(0, 1fr) 21.5rem; gap: 1.25rem; align-items: start }
+.stage-bar { display: flex; flex-wrap: wrap; gap: .25rem 1.25rem; align-items: center; border-bottom: 1px solid var(--rule) }
+.stage-bar h2 { margin: 0; max-width: 16rem; overflow: hidden; font: italic 600 1.25rem var(--font-heading); text-overflow: ellipsis; white-space: nowrap }
+.stage-bar [role="tablist"] { flex: 1 0 auto; margin: 0; border: 0; box-shadow: none }
+.stages [role="tabpanel"] { margin: 0; padding: 0 }
+.pairing { display: grid; grid-template-columns: minmax(0, 1fr) 19rem; gap: 1.25rem; align-items: start }
+.pairing .lexicon { margin-top: .75rem }
 .findings { display: grid; gap: .75rem; min-width: 0 }
 
 .menu-heading { margin: .4rem .5rem .15rem; color: var(--faint); font-size: .75rem; font-weight: 600 }

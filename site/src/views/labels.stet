@@ -6,5 +6,5 @@ pub fn letter(translation: Int) -> Text { "{Char(u8(65 + translation))}" }
 
 pub fn pair(phrase: Int, translation: Int) -> Text { "{number(phrase)}–{letter(translation)}" }
 
-// Steps of about the golden angle keep the hues of neighboring pieces far apart.
-pub fn hue(piece: Int) -> Int { (piece * 137 + 25) % 360 }
+// The first ten pieces get evenly spaced hues, with neighbors far apart. Later ones fill the gaps.
+pub fn hue(piece: Int) -> Int { (25 + piece * 108 + piece / 10 * 18) % 360 }

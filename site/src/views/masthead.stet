@@ -1,7 +1,14 @@
 // The top of the page, with what applies to the whole puzzle.
 import icons { Icon }
 import ../state/desk
+import ../state/focus
+import ../writing/draft { Draft }
 import ./shelf_menu { ShelfMenu }
+
+fn start_new() {
+  desk.open(Draft())
+  focus.go_to(:write)
+}
 
 pub view Masthead() {
   <header class="masthead">
@@ -29,6 +36,7 @@ pub view Masthead() {
         <Icon name={icons.redo_2}/>
       </button>
       <ShelfMenu/>
+      <button on.click={start_new()}><Icon name={icons.plus}/>"New puzzle"</button>
     </div>
   </header>
 }

@@ -1,5 +1,5 @@
 import test_tabs { css, open_tab, wait }
-import ../reading { drawn, open_example, pair, verdict }
+import ../reading { drawn, open_example, pair, verdict, write }
 
 with test_tabs
 
@@ -37,4 +37,11 @@ test "after an interrupted search, a suggestion speaks only of the rivals that w
   wait(5s)
   expect tab.texts(css(".effect"))[0]
     .ends_with("of the 499 rivals found so far. Add it to see what's left.")
+}
+
+test "translations with the same tags are named, since no phrase can part them" {
+  tab = open_tab("/")
+  write(tab, "ka\nka mu\nmu ka", "dog\nbig dog\ndog big")
+  expect tab.texts(css(".suggestion p"))[0]
+    .starts_with("No extra phrase can help while translations B and C have the same tags")
 }

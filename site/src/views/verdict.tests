@@ -1,5 +1,5 @@
 import test_tabs { css, open_tab, wait }
-import ../reading { open_example, pair, verdict }
+import ../reading { open_example, pair, verdict, write }
 
 with test_tabs
 
@@ -35,4 +35,30 @@ test "a search that's stopped stays stopped, and doesn't hold up the next puzzle
   expect verdict(tab) == stopped
   open_example(tab, "Kesh")
   expect verdict(tab) == ["Ambiguous", "The search finished, and found 2 solutions."]
+}
+
+fn explanation(phrases: Str, translations: Str) -> Text {
+  tab = open_tab("/")
+  write(tab, phrases, translations)
+  wait(1s)
+  verdict(tab).join(": ")
+}
+
+test "a half-written puzzle gets no verdict" {
+  expect explanation("ka\n-", "dog\ncat") == "Not ready to check: Phrase 2 is blank."
+  expect explanation("ka\nmu", "dog\nthe") == "Not ready to check: Translation B has no tags yet."
+}
+
+test "a puzzle with no solution is told what's wrong with it" {
+  expect explanation("ka\nmu", "dog") == "No solution: The puzzle has 2 phrases but 1 translation."
+  expect explanation("ka-mu\nka-ri", "my dog\nmy big dog")
+    == "No solution: The puzzle has 2 phrases of 2 pieces but 1 translation with 2 tags. Each piece needs one tag."
+  expect explanation("ka-mu\nmu-ka", "my dog\nmy cat")
+    .starts_with("No solution: The puzzle has 3 different tags but only 2 different pieces.")
+  expect explanation("ka-mu\nka-ri\nka-mu", "my dog\nmy big\nbig dog")
+    == "No solution: The piece “ka” occurs 3 times, and no tag is used exactly that often."
+
+  // Every count agrees, but the phrases make two triangles and the translations one ring.
+  expect explanation("a b\nb c\nc a\nd e\ne f\nf d", "u v\nv w\nw x\nx y\ny z\nz u")
+    .starts_with("No solution: The search finished, and no pairing")
 }

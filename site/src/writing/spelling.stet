@@ -25,7 +25,7 @@ pub fn divided(words: [List<Text>]) -> Text { words.map(word => word.join("-")).
 // The phrase as a solver sees it.
 pub fn undivided(phrase: Str) -> Text { words(phrase).map(word => word.join("")).join(" ") }
 
-pub data Letter { text: Text, starts_piece: Bool }
+pub data Letter { text: Text, piece: Text, starts_piece: Bool }
 
 // A letter keeps its accents, so that no cut can come between them.
 pub fn letters(word: [Text]) -> List<Letter> {
@@ -33,7 +33,7 @@ pub fn letters(word: [Text]) -> List<Letter> {
   for piece in word {
     var starts_piece = true
     for text in unicode.graphemes(piece) {
-      letters.push(Letter { text, starts_piece })
+      letters.push(Letter { text, piece, starts_piece })
       starts_piece = false
     }
   }

@@ -1,0 +1,29 @@
+// The stage at which the puzzle is written.
+import ../state/desk
+import ./phrase_editor { PhraseEditor }
+import ./translation_editor { TranslationEditor }
+
+pub view Editor() {
+  <div class="editor">
+    <div class="row settings">
+      <label class="language">
+        "Language"
+        <input
+          placeholder="Its name"
+          value={desk.draft.title}
+          on.input={desk.change(draft => draft.title = value, field: "title")}
+        />
+      </label>
+      <label data-tip="As when a suffix has two spellings">
+        <input
+          type="checkbox"
+          role="switch"
+          checked={desk.draft.allows_synonyms}
+          on.change={desk.change(draft => draft.allows_synonyms = checked)}
+        />
+        "Pieces may share a meaning"
+      </label>
+    </div>
+    <div class="lists"><PhraseEditor/><TranslationEditor/></div>
+  </div>
+}

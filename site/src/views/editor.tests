@@ -1,0 +1,72 @@
+import test_tabs { css, open_tab }
+import ../reading { drawn, open_example, pair, verdict, write }
+
+with test_tabs
+
+test "a puzzle is written, divided and tagged until it has one solution" {
+  tab = open_tab("/")
+  write(tab, "mula\n\nmulari\ntoko-ri", "boats\na boat\nhouses")
+  expect verdict(tab)[0] == "No solution"
+  tab.click("Cut mulari after mula")
+  expect tab.value("Phrase 2") == "mula-ri"
+
+  for (letter, tags) in [("A", "boat, plural"), ("C", "house, plural")] {
+    tab.press_in("Tags of {letter}", "backspace")
+    tab.type("Tags of {letter}", tags)
+    tab.press("enter")
+  }
+
+  expect verdict(tab)[0] == "Unambiguous"
+  tab.click("Pair")
+  tab.click("Look ahead")
+  expect drawn(tab, "forced") == ["1–B", "2–A", "3–C"]
+}
+
+test "a tag can be used twice, and keeps its count when another is added" {
+  tab = open_tab("/")
+  write(tab, "ri-ri-ta", "plural")
+  tab.click("Repeat plural in A")
+  tab.type("Tags of A", "Dog")
+  tab.press("enter")
+  expect tab.texts(css(".tag-name")) == ["2 × plural", "dog"] and verdict(tab)[0] == "Unambiguous"
+}
+
+test "Enter adds a row, and lines that find no room stay in the field" {
+  tab = open_tab("/")
+  tab.click("New puzzle")
+  tab.type("New phrase", List.filled_by(28, number => "w{number}").join("\n"))
+  tab.press("enter")
+  expect tab.value("Phrase 26") == "w25" and tab.value("New phrase") == "w26\nw27"
+  expect tab.is_visible("A puzzle holds at most 26 phrases.") and tab.is_disabled("Add phrase")
+}
+
+test "removing a row takes its pair, and leaves the others tied to the same rows" {
+  tab = open_tab("/")
+  pair(tab, "1. namula", "H. my boat")
+  pair(tab, "7. natoko", "E. my house")
+  tab.click("Write")
+  tab.click("Remove phrase 1")
+  tab.click("Remove translation A")
+  tab.click("Pair")
+  expect drawn(tab, "paired") == ["6–D"]
+}
+
+test "a run of typing is undone in one step" {
+  tab = open_tab("/")
+  tab.click("Write")
+  for text in ["na-mul", "na-mu", "na-m"] { tab.type("Phrase 1", text) }
+  tab.type("Translation A", "thy bird")
+  tab.click("Undo")
+  expect tab.value("Translation A") == "your bird" and tab.value("Phrase 1") == "na-m"
+  tab.click("Undo")
+  expect tab.value("Phrase 1") == "na-mula" and tab.is_disabled("Undo")
+}
+
+test "Orrem's two plurals need pieces to share a meaning" {
+  tab = open_tab("/")
+  open_example(tab, "Orrem")
+  expect verdict(tab)[0] == "Unambiguous"
+  tab.click("Write")
+  tab.click("Pieces may share a meaning")
+  expect verdict(tab)[1].starts_with("The puzzle has 7 different pieces but only 6 different tags.")
+}

@@ -1,0 +1,32 @@
+// The field under each of the editor's lists.
+import unicode
+import ../writing/draft { max_rows }
+
+// Each line becomes a row, so a whole list can be pasted. Lines that find no room stay in the
+// field.
+pub view RowAdder(noun: Str, example: Str, rows: Int, on.add: List<Text>) {
+  var text = ""
+
+  fn add_lines() {
+    lines = @text.lines().map(line => Text(unicode.trim(line))).filter(line => not line.is_empty())
+    room = min(lines.size, max_rows - rows)
+    on.add(lines[..room].list())
+    @text = lines[room..].join("\n")
+  }
+
+  <form class="adder" on.submit={add_lines()}>
+    <textarea
+      rows="1"
+      aria-label="New {noun}"
+      placeholder="New {noun}, such as {example}"
+      autocapitalize="none"
+      spellcheck="false"
+      value={edit @text}
+      on.keydown.enter.prevent={add_lines()}
+    ></textarea>
+    <button aria-label="Add {noun}" disabled={@text.is_blank() or rows >= max_rows}>"Add"</button>
+    if rows >= max_rows {
+      <small role="status">"A puzzle holds at most {max_rows} {noun}s."</small>
+    }
+  </form>
+}
