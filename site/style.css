@@ -3,6 +3,7 @@
 @import "./styles/board.css";
 @import "./styles/editor.css";
 @import "./styles/findings.css";
+@import "./styles/handout.css";
 
 @palette { color: #1f6470; gray: warm }
 

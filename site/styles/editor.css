@@ -1,7 +1,5 @@
 /* The two lists in which a puzzle is written. */
 .editor { display: grid; gap: 1rem; padding-top: 1rem }
-.editor .settings { --gap: .5rem 1.5rem }
-.editor .settings > * { align-self: center }
 .editor .language { display: flex; gap: .6rem; align-items: center }
 .lists { display: grid; grid-template-columns: repeat(auto-fit, minmax(min(19rem, 100%), 1fr)); gap: 1.25rem; align-items: start }
 .lists section { display: grid; gap: .4rem; min-width: 0 }

@@ -18,3 +18,6 @@
 .shelf-menu hr { margin-block: .3rem }
 .shelf-menu .example { display: grid }
 .shelf-menu small { color: var(--faint) }
+
+.settings { --gap: .5rem 1.25rem }
+.workbench .settings > * { align-self: center }

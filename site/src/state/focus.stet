@@ -5,6 +5,7 @@ import ./searches
 pub table Stage | label: Str {
   write         | "Write"
   pair          | "Pair"
+  print         | "Print"
 }
 
 pub var stage = Stage.pair

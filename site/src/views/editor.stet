@@ -1,5 +1,6 @@
 // The stage at which the puzzle is written.
 import ../state/desk
+import ./handout { ShuffleButton }
 import ./phrase_editor { PhraseEditor }
 import ./translation_editor { TranslationEditor }
 
@@ -23,6 +24,7 @@ pub view Editor() {
         />
         "Pieces may share a meaning"
       </label>
+      <ShuffleButton/>
     </div>
     <div class="lists"><PhraseEditor/><TranslationEditor/></div>
   </div>

@@ -1,16 +1,18 @@
-// The tabs that lead from writing a puzzle to pairing it.
+// The tabs that lead from writing a puzzle to printing it.
 import icons { Icon }
 import widgets/tabs
 import ../state/desk
 import ../state/focus { Stage }
 import ./board { Board }
 import ./editor { Editor }
+import ./handout { Handout }
 import ./lexicon { Lexicon }
 import ./prompt { BoardTools, Prompt }
 
 table icon(stage: Stage) -> icons.Drawing {
   :write => icons.pencil_line
   :pair  => icons.spline
+  :print => icons.printer
 }
 
 pub view Stages() {
@@ -31,7 +33,8 @@ pub view Stages() {
     <tabs.Panel id="stage">
       match focus.stage {
         :write => <Editor key={desk.shelf.open_at}/>
-        :pair if desk.draft.is_empty() => <NothingYet/>
+        :pair | :print if desk.draft.is_empty() => <NothingYet/>
+        :print => <Handout/>
         :pair => <div class="pairing"><div><Prompt/><Board/></div><Lexicon/></div>
       }
     </tabs.Panel>

@@ -1,0 +1,51 @@
+import test_tabs { css, open_tab }
+import ../reading { drawn, open_example, pair, write }
+
+with test_tabs
+
+test "the handout hides the pieces and the answer until they're asked for" {
+  tab = open_tab("/")
+  open_example(tab, "Kesh")
+  tab.click("Print")
+  expect tab.texts(css(".sheet-lists b"))[3..] == ["orro tiv", "lun eksa", "orro eksa"]
+  expect tab.texts(css(".sheet-lists i"))[..2] == ["the moon rises slowly", "the wolf sleeps"]
+  expect tab.count(css(".key")) == 0
+  tab.click("Show the pieces")
+  expect tab.texts(css(".sheet-lists b"))[4] == "lun ek-sa"
+}
+
+test "the key is the writer's answer, and is only called the answer if there's no other" {
+  tab = open_tab("/")
+  pair(tab, "1. namula", "H. my boat")
+  tab.click("Print")
+  tab.click("Answer key")
+  expect tab.texts(css(".key h2")) == ["A possible answer"]
+  expect tab.texts(css(".key-pairs li")).join(" ")
+    == "1–H 2–I 3–J 4–K 5–L 6–A 7–E 8–D 9–G 10–C 11–B 12–F"
+  expect tab.texts(css(".key-pieces li"))[..3] == ["na my", "mula boat", "sefi bird"]
+  expect tab.texts(css(".alert")) == ["This puzzle hasn't been shown to have exactly one solution."]
+
+  tab.click("Add this phrase")
+  expect tab.texts(css(".key h2")) == ["The answer"]
+}
+
+test "translations that were typed in order are pointed out, and shuffling keeps the pairs" {
+  tab = open_tab("/")
+  write(tab, "ka\nka-mu", "dog\nmy dog")
+  tab.click("Pair")
+  pair(tab, "1. ka", "A. dog")
+  tab.click("Print")
+  expect tab.texts(css(".alert")) == ["2 translations are beside the right phrase."]
+  tab.click("Shuffle translations")
+  expect tab.count(css(".alert")) == 0 and tab.texts(css(".sheet-lists i")) == ["my dog", "dog"]
+  tab.click("Pair")
+  expect drawn(tab, "paired") == ["1–B"]
+}
+
+test "a key that contradicts the writer's pairs says so" {
+  tab = open_tab("/")
+  open_example(tab, "Swahili")
+  pair(tab, "1. ninacheza", "A. you will sing")
+  tab.click("Print")
+  expect tab.has_text(css(".alert"), "The answer key disagrees with your own pairs.")
+}

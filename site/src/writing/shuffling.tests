@@ -1,0 +1,20 @@
+import ./examples { Example }
+
+test "a shuffle keeps every translation, and leaves none beside its phrase" (seed: Int) {
+  original = Example.kesh.draft()
+  answer = Solution { translation_of: [2, 1, 4, 3, 0, 5], meaning_of: [] }
+  expect count_beside(answer) == 3
+
+  var draft = copy original
+  shuffle(edit draft, answer, seed)
+  expect draft.translations.sorted_by(translation => translation.id) == original.translations
+  for phrase, translation in answer.translation_of {
+    expect draft.translations[phrase] != original.translations[translation]
+  }
+}
+
+test "a blank draft can be shuffled" {
+  var draft = Draft()
+  shuffle(edit draft, none, 0)
+  expect draft == Draft()
+}
