@@ -2,6 +2,7 @@
 import icons { Icon }
 import ../state/desk
 import ../state/focus
+import ../state/sharing
 import ../writing/draft { Draft }
 import ./shelf_menu { ShelfMenu }
 
@@ -34,6 +35,14 @@ pub view Masthead() {
         on.click={desk.redo()}
       >
         <Icon name={icons.redo_2}/>
+      </button>
+      <button
+        class="ghost icon"
+        aria-label="Copy link"
+        data-tip="Copy a link to this puzzle"
+        on.click={sharing.copy_link()}
+      >
+        <Icon name={icons.link}/>
       </button>
       <ShelfMenu/>
       <button on.click={start_new()}><Icon name={icons.plus}/>"New puzzle"</button>
