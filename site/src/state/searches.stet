@@ -20,6 +20,16 @@ pub live verdict = @unaided.search.verdict_on(desk.puzzle)
 // The solutions that keep the writer's pairs and meanings.
 pub live pinned = searching(desk.puzzle, desk.pins)
 
+pub fn stop_all() {
+  @unaided.stop()
+  @pinned.stop()
+}
+
+pub fn resume_all() {
+  @unaided.resume()
+  @pinned.resume()
+}
+
 pub helper searching(puzzle: Puzzle, pins: Pins) {
   var latest = Search(puzzle, pins: pins)
   pub var interruption: Interruption? = none
@@ -60,6 +70,7 @@ pub helper searching(puzzle: Puzzle, pins: Pins) {
   }
 
   pub fn stop() {
+    if not @is_running { return }
     resume.stop()
     @interruption = :by_writer
   }

@@ -42,6 +42,16 @@ pub view Prompt() {
   </div>
 }
 
+// Looking ahead shows all that's forced only once the search behind it has finished.
+pub view LookAheadNotice() {
+  if focus.reasoning == :look_ahead and searches.pinned.interruption is not none {
+    <p class="alert look-ahead" role="status">
+      "The look ahead was interrupted, so more may be forced than is shown."
+      <button class="link" on.click={searches.pinned.resume()}>"Look further"</button>
+    </p>
+  }
+}
+
 fn accept(threads: [Thread]) {
   desk.pair_all(threads.map(thread => (thread.phrase, thread.translation)))
 }

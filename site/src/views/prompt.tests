@@ -31,6 +31,17 @@ test "looking ahead in an interrupted search forces nothing that it merely hasn'
   tab.click("Look ahead")
   wait(5s)
   expect drawn(tab, "forced").is_empty() and glosses(tab, 1) == ["?"]
+  expect tab.is_visible("Look further")
+
+  // Three pairs leave 120 solutions, which is few enough to finish.
+  for (phrase, translation) in [
+    ("1. ash", "A. water"), ("2. belu", "B. stone"), ("3. dim", "C. fire"),
+  ] {
+    pair(tab, phrase, translation)
+  }
+
+  wait(5s)
+  expect not tab.is_visible("Look further") and glosses(tab, 4) == ["1 of 5"]
 }
 
 test "a pair that can't be right is drawn as a clash, explained, and can be taken back" {

@@ -7,7 +7,7 @@ import ./board { Board }
 import ./editor { Editor }
 import ./handout { Handout }
 import ./lexicon { Lexicon }
-import ./prompt { BoardTools, Prompt }
+import ./prompt { BoardTools, LookAheadNotice, Prompt }
 
 table icon(stage: Stage) -> icons.Drawing {
   :write => icons.pencil_line
@@ -35,7 +35,7 @@ pub view Stages() {
         :write => <Editor key={desk.shelf.open_at}/>
         :pair | :print if desk.draft.is_empty() => <NothingYet/>
         :print => <Handout/>
-        :pair => <div class="pairing"><div><Prompt/><Board/></div><Lexicon/></div>
+        :pair => <div class="pairing"><div><Prompt/><Board/><LookAheadNotice/></div><Lexicon/></div>
       }
     </tabs.Panel>
   </div>

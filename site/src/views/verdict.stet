@@ -110,7 +110,7 @@ pub view VerdictCard() {
     if desk.draft.first_gap() is none and not searches.unaided.search.is_finished() {
       <button
         class="small"
-        on.click={if @is_running { searches.unaided.stop() } else { searches.unaided.resume() }}
+        on.click={if @is_running { searches.stop_all() } else { searches.resume_all() }}
       >
         if @is_running { "Stop" } else { "Keep searching" }
       </button>
