@@ -2,10 +2,13 @@
 // change is saved and can be undone.
 import storage
 import extra/undo
-import ../writing/draft { Draft }
+import widgets/toasts
+import ../writing/draft { Draft, max_different_pieces, max_pieces_in_row }
 import ../writing/examples { Example }
 import ../writing/numbering
 import ../writing/shelf { Shelf }
+
+const too_large = "That would be too much. A row holds {max_pieces_in_row} pieces or tags, and a puzzle {max_different_pieces} different ones."
 
 // Undoing past another tab's change would erase it.
 live saved =
@@ -28,6 +31,11 @@ pub live can_redo = @history.can_redo()
 pub fn change(make_change: fn(edit Draft), field: Text? = none) {
   var changed = copy @draft
   make_change(edit changed)
+  if changed.is_too_large() {
+    toasts.show(too_large, kind: :error)
+    return
+  }
+
   change_shelf(shelf => shelf.replace_current(changed), field: field)
 }
 

@@ -1,5 +1,6 @@
 import test_tabs { css, open_tab }
 import ../reading { drawn, open_example, pair, verdict, write }
+import ../writing/spelling
 
 with test_tabs
 
@@ -38,6 +39,26 @@ test "Enter adds a row, and lines that find no room stay in the field" {
   tab.press("enter")
   expect tab.value("Phrase 26") == "w25" and tab.value("New phrase") == "w26\nw27"
   expect tab.is_visible("A puzzle holds at most 26 phrases.") and tab.is_disabled("Add phrase")
+}
+
+test "a phrase with too many pieces is refused, and isn't lost" {
+  tab = open_tab("/")
+  tab.click("Write")
+  long = "ka-".repeat(25)
+  tab.type("New phrase", long)
+  tab.press("enter")
+  expect tab.has_text(css(".toast"), "That would be too much.")
+  expect tab.value("New phrase") == long and not tab.is_visible("Phrase 13")
+
+  tab.type("New phrase", "ka")
+  tab.press("enter")
+  expect tab.value("Phrase 13") == "ka" and tab.value("New phrase") == ""
+
+  // A row's field can't be left showing more than the puzzle holds.
+  tab.type("Phrase 1", long)
+  tab.focus("Phrase 2")
+  expect spelling.pieces(tab.value("Phrase 1")).size
+    == tab.count(css(".lists li:first-child .gap[aria-pressed=true]")) + 1
 }
 
 test "removing a row takes its pair, and leaves the others tied to the same rows" {

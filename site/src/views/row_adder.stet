@@ -1,5 +1,6 @@
 // The field under each of the editor's lists.
 import unicode
+import ../state/desk
 import ../writing/draft { max_rows }
 
 // Each line becomes a row, so a whole list can be pasted. Lines that find no room stay in the
@@ -10,8 +11,9 @@ pub view RowAdder(noun: Str, example: Str, rows: Int, on.add: List<Text>) {
   fn add_lines() {
     lines = @text.lines().map(line => Text(unicode.trim(line))).filter(line => not line.is_empty())
     room = min(lines.size, max_rows - rows)
+    before = copy desk.draft
     on.add(lines[..room].list())
-    @text = lines[room..].join("\n")
+    if desk.draft != before { @text = lines[room..].join("\n") }
   }
 
   <form class="adder" on.submit={add_lines()}>

@@ -6,6 +6,10 @@ import ./spelling
 // Translations are lettered from A to Z.
 pub const max_rows = 26
 
+// Far past these, one step of the search would freeze the page, and again at every reload.
+pub const max_pieces_in_row = 24
+pub const max_different_pieces = 150
+
 pub data Phrase { key id: Int, text: Text }
 pub data Translation { key id: Int, text: Text, tags: List<Text> }
 
@@ -136,6 +140,17 @@ pub fn Draft.clear_glosses(edit self) { @glosses.clear() }
 pub fn Draft.clear_answer(edit self) {
   @pairs.clear()
   @glosses.clear()
+}
+
+// The limits on pieces apply to tags too.
+pub fn Draft.is_too_large(self) -> Bool {
+  exceeds_limits(@phrases.map(phrase => spelling.pieces(phrase.text)))
+    or exceeds_limits(@translations.map(translation => translation.tags))
+}
+
+fn exceeds_limits(rows: [List<Text>]) -> Bool {
+  rows.any(row => row.size > max_pieces_in_row)
+    or Set.of(rows.flatten()).size > max_different_pieces
 }
 
 // What has to be written before a verdict would mean anything. The numbers are places in the lists.

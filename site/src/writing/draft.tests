@@ -46,3 +46,15 @@ test "a draft reads back from JSON, unless it pairs a phrase twice" {
   expect json.try_decode<Draft>(text) == draft
   expect json.try_decode<Draft>(text.replace(`"phrase":1`, `"phrase":0`)) is none
 }
+
+test "a draft may have 24 pieces in a row, and 150 different ones" {
+  var draft = Draft()
+  for row in 0..15 {
+    _ = draft.add_translation("", List.filled_by(10, at => "m{row}.{at}"))
+  }
+
+  _ = draft.add_phrase("ka-".repeat(24))
+  expect not draft.is_too_large()
+  _ = draft.add_translation("", ["one more"])
+  expect draft.is_too_large()
+}
