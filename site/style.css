@@ -11,6 +11,8 @@
   --radius: 8px;
   --font-heading: "Iowan Old Style", "Palatino Linotype", Palatino, Georgia, "Liberation Serif", serif;
 
+  --secondary: light-dark(#e6ddca, #36332e);
+
   --desk: light-dark(#f4efe4, #191816);
   --slip: light-dark(#fffdf8, #262421);
   --rule: light-dark(#ddd4c1, #3d3a34);

@@ -27,9 +27,11 @@ fn run(shortcut: Shortcut) {
   }
 }
 
+// On a narrow screen, the board is far above the button that asks for it.
 fn show_board() {
   board.put_down()
   focus.go_to(:pair)
+  if Window.matches_media("(max-width: 56rem)") { Window.scroll_to("stages") }
 }
 
 view Page() {

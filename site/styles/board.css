@@ -15,12 +15,13 @@
   border-radius: 6px;
   background: var(--slip);
   text-align: start;
-  transition: opacity .15s, border-color .15s, box-shadow .15s;
+  transition: background-color .15s, border-color .15s, box-shadow .15s;
 }
 .translations .slip { flex-direction: row-reverse; padding-inline: 1.25rem .6rem }
 .slip:hover, .slip.suits { border-color: var(--thread) }
 .slip[aria-pressed="true"] { border-color: var(--thread); box-shadow: 0 0 0 2px var(--thread) }
-.slip.ruled-out { opacity: .42 }
+.slip.ruled-out { border-color: var(--rule); background: none }
+.slip.ruled-out :is(.writing, .label) { opacity: .45 }
 .slip .label { min-width: 1.1rem; color: var(--faint); font: 600 .85rem var(--font-heading); text-align: center }
 .slip .writing { display: grid; flex: 1; gap: 1px; min-width: 0; overflow-wrap: anywhere }
 
@@ -90,3 +91,13 @@
 .legend { display: flex; flex-wrap: wrap; gap: 0 1.1rem }
 .legend span::before { content: ""; display: inline-block; width: 1.4rem; margin-inline-end: .4rem; border-top: 2px solid; vertical-align: middle }
 .look-ahead { display: flex; flex-wrap: wrap; gap: 0 .5rem; margin-top: .5rem }
+
+@media (max-width: 36rem) {
+  .board { grid-template-columns: minmax(0, 1.15fr) 2.75rem minmax(0, 1fr) }
+  .slip { gap: .25rem; padding-inline: .2rem .8rem }
+  .translations .slip { padding-inline: .9rem .2rem }
+  .words { column-gap: .4rem }
+  .piece, .english { font-size: .95rem }
+  .gloss { padding-inline: 1px; font-size: .65rem }
+  .prompt { min-height: 4.25rem; font-size: .85rem }
+}

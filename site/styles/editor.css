@@ -6,6 +6,9 @@
 .lists h2 { margin: 0; font-size: 1.1rem }
 .lists section > p { margin: 0; color: var(--faint); font-size: .85rem }
 
+.lists section > .no-rows { max-width: none; padding: 1.5rem 1rem; border: 1px dashed var(--faint); border-radius: var(--radius); text-align: center }
+.lists ul:not(:has(.entry)) { display: none }
+
 .entry { display: grid; flex: 1; grid-template-columns: 1.3rem minmax(0, 1fr) auto; gap: .2rem .4rem; align-items: center; min-width: 0 }
 .entry .label { color: var(--faint); font: 600 .85rem var(--font-heading); text-align: center }
 .entry > input { width: 100%; min-height: 0; height: 1.9rem; border-color: var(--rule) }

@@ -15,11 +15,14 @@
 .lexicon > small { padding: .5rem .75rem }
 .panel table :is(th, td) { height: auto; padding: .3rem .4rem; background: var(--slip) }
 .panel table :is(th, td):first-child { padding-inline-start: .75rem }
+.lexicon th:last-child button { flex-direction: row }
 .lexicon td:nth-child(2) { color: var(--faint) }
 .lexicon :is(th, td):last-child { width: 100%; text-align: start }
 
 .meanings { display: flex; flex-wrap: wrap; gap: 2px; font-size: .75rem }
 .meaning { padding: 0 .35rem; border-radius: 4px; background: var(--desk); color: var(--faint); line-height: 1.6 }
+.meaning-fold { color: var(--faint); font-size: .8rem; font-style: italic }
+.meaning-fold:hover { color: var(--thread); text-decoration: underline }
 .meaning:hover { color: var(--foreground); box-shadow: 0 0 0 1px var(--thread) }
 .meaning.only { color: var(--foreground); font-size: .85rem; font-weight: 600 }
 .meaning[aria-pressed="true"] { background: var(--thread); color: var(--slip) }

@@ -40,7 +40,7 @@ pub view Lexicon() {
         match field {
           "piece" => <Piece piece={entry.number}>{entry.piece}</Piece>
           "uses" => "{entry.uses}"
-          else => <Meanings entry={entry}/>
+          else => <Meanings entry={entry} key={desk.shelf.open_at}/>
         }
       }
     </data_table.Table>
@@ -58,24 +58,33 @@ view Meanings(entry: Entry) {
     none => focus.outlook.options.meanings.rows.get(entry.number) else []
   }
 
+  // A piece about which nothing is known yet would only repeat the list of every tag.
+  live is_folded = not @is_unfolded
+    and (@meanings.size > most_shown
+      or (@meanings.size > 3 and @meanings.size == desk.puzzle.meaning_count))
+
   <span class="meanings">
-    for at, meaning in @meanings key meaning {
-      if at >= most_shown and not @is_unfolded { continue }
-      name = desk.numbered.meanings.get(meaning) else continue
+    if @is_folded {
       <button
-        class="plain meaning"
-        class.only={@meanings.size == 1}
-        aria-label="{entry.piece} means {name}"
-        aria-pressed={@chosen == meaning}
-        on.click={choose(entry.piece, if @chosen == meaning { none } else { name })}
+        class="plain meaning-fold"
+        aria-label="List what {entry.piece} could mean"
+        on.click={@is_unfolded = true}
       >
-        {name}
+        "any of {@meanings.size}…"
       </button>
-    }
-    if @meanings.size > most_shown and not @is_unfolded {
-      <button class="link" on.click={@is_unfolded = true}>
-        "{@meanings.size - most_shown} more"
-      </button>
+    } else {
+      for meaning in @meanings {
+        name = desk.numbered.meanings.get(meaning) else continue
+        <button
+          class="plain meaning"
+          class.only={@meanings.size == 1}
+          aria-label="{entry.piece} means {name}"
+          aria-pressed={@chosen == meaning}
+          on.click={choose(entry.piece, if @chosen == meaning { none } else { name })}
+        >
+          {name}
+        </button>
+      }
     }
     if @meanings.is_empty() { <span class="danger">"nothing"</span> }
   </span>

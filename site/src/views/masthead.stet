@@ -4,6 +4,7 @@ import ../state/desk
 import ../state/focus
 import ../state/sharing
 import ../writing/draft { Draft }
+import ./help { HelpButton }
 import ./shelf_menu { ShelfMenu }
 
 fn start_new() {
@@ -44,8 +45,11 @@ pub view Masthead() {
       >
         <Icon name={icons.link}/>
       </button>
+      <HelpButton/>
       <ShelfMenu/>
-      <button on.click={start_new()}><Icon name={icons.plus}/>"New puzzle"</button>
+      <button aria-label="New puzzle" on.click={start_new()}>
+        <Icon name={icons.plus}/><span>"New"<span class="wide-only">" puzzle"</span></span>
+      </button>
     </div>
   </header>
 }

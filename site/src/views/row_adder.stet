@@ -16,6 +16,9 @@ pub view RowAdder(noun: Str, example: Str, rows: Int, on.add: List<Text>) {
     if desk.draft != before { @text = lines[room..].join("\n") }
   }
 
+  if rows == 0 {
+    <p class="no-rows">"Type a {noun} and press Enter, or paste several lines at once."</p>
+  }
   <form class="adder" on.submit={add_lines()}>
     <textarea
       rows="1"

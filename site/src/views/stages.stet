@@ -16,7 +16,7 @@ table icon(stage: Stage) -> icons.Drawing {
 }
 
 pub view Stages() {
-  <div class="stages">
+  <div class="stages" id="stages">
     <div class="stage-bar">
       <h2>{desk.draft.name()}</h2>
       <tabs.Tabs

@@ -115,6 +115,8 @@ pub view VerdictCard() {
         if @is_running { "Stop" } else { "Keep searching" }
       </button>
     }
-    <small>"Judged as a solver would see it, without your pairs."</small>
+    if desk.draft.first_gap() is none {
+      <small>"Solvers won't see your pairs, so they don't count."</small>
+    }
   </section>
 }
