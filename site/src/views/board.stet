@@ -6,6 +6,7 @@ import ../state/focus
 import ../state/rivals
 import ../writing/spelling
 import ./labels
+import ./objections
 import ./slips { Gloss, GlossedPhrase, RivalGloss, Tags }
 import ./threads { Thread, Threads }
 
@@ -58,32 +59,36 @@ task forget_pick {
   put_down()
 }
 
+// The phrase and the translation that would be paired if this row were picked next.
+fn proposal(row: Pick) -> (Int, Int)? {
+  match (try @picked, row) {
+    (:phrase(phrase), :translation(translation)) => (phrase, translation)
+    (:translation(translation), :phrase(phrase)) => (phrase, translation)
+    else => none
+  }
+}
+
 // Picking a row from each list pairs them, or parts them if they were a pair.
 fn pick(row: Pick) {
   rivals.compare(false)
-  match (@picked, row) {
-    (some(:phrase(phrase)), :translation(translation))
-        | (some(:translation(translation)), :phrase(phrase)) => {
-      is_paired = desk.pins.translation_of.get(phrase) == translation
-      if is_paired { desk.unpair(phrase) } else { desk.pair(phrase, translation) }
-      put_down()
-    }
-    else => @picked = if @picked == row { none } else { row }
+  if proposal(row) is some((phrase, translation)) {
+    is_paired = desk.pins.translation_of.get(phrase) == translation
+    if is_paired { desk.unpair(phrase) } else { desk.pair(phrase, translation) }
+    put_down()
+  } else {
+    @picked = if @picked == row { none } else { row }
   }
 }
 
-pub fn could_pair(phrase: Int, translation: Int) -> Bool {
-  focus.outlook.options.translations.rows.get(phrase)?.has(translation) else false
-}
+type Fit = unasked | suits | ruled_out(reason: Text)
 
-// Whether a row could go with the one that's picked. It's none for a row of the same list.
-fn suits_pick(row: Pick) -> Bool? {
-  if focus.outlook.is_dead_end { return none }
-  match (try @picked, row) {
-    (:phrase(phrase), :translation(translation)) | (:translation(translation), :phrase(phrase)) =>
-      could_pair(phrase, translation)
-    else => none
-  }
+fn fit_with_pick(row: Pick) -> Fit {
+  (phrase, translation) = proposal(row) else return :unasked
+
+  // Just after an edit, the pick may be past the end of its list.
+  left = focus.outlook.options.translations.rows.get(phrase) else return :unasked
+  if focus.outlook.is_dead_end or translation >= desk.puzzle.translations.size { return :unasked }
+  if left.has(translation) { :suits } else { :ruled_out(objections.explain(phrase, translation)) }
 }
 
 pub view Board() {
@@ -129,11 +134,14 @@ pub view Board() {
 }
 
 view Slip(row: Pick, label: Str, text: Str, thread: Thread?, children: view()) {
+  live fit = fit_with_pick(row)
+
   <li>
     <button
       class="plain slip"
-      class.suits={suits_pick(row) == true}
-      class.ruled-out={suits_pick(row) == false}
+      class.suits={@fit == :suits}
+      class.ruled-out={@fit is :ruled_out(_)}
+      data-tip={if @fit is :ruled_out(reason) { some(reason) } else { none }}
       aria-label="{label}. {text}"
       aria-description={thread.map(it => "{it.kind.name} {labels.pair(it.phrase, it.translation)}")}
       aria-pressed={@picked == row}

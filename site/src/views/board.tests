@@ -40,3 +40,14 @@ test "a picked phrase shows the translations that still suit it, until Escape pu
   tab.click("H. my boat")
   expect drawn(tab, "paired").is_empty()
 }
+
+test "a translation that's ruled out says why" {
+  tab = open_tab("/")
+  pair(tab, "8. wenuri", "D. baskets")
+  tab.click("2. sefiri")
+  expect tab.texts(css(".suits .label")) == ["I"]
+  expect tab.attribute("D. baskets", "data-tip") == "D goes with phrase 8."
+  expect tab.attribute("H. my boat", "data-tip") == "No tag is left here for “ri”."
+  expect tab.attribute("C. my birds", "data-tip")
+    == "Here the phrase has 2 pieces, and the translation has 3 tags."
+}

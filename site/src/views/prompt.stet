@@ -7,6 +7,7 @@ import ../state/searches
 import ../writing/spelling
 import ./board { Pick }
 import ./labels
+import ./objections { sizes }
 import ./threads { Thread }
 
 live forced = board.threads.filter(thread => thread.kind == :forced)
@@ -116,12 +117,6 @@ fn explain_clash(clash: Clash) -> Text {
     :no_meaning_for(piece) =>
       "{pair} clashes: it leaves no meaning for “{desk.numbered.pieces[piece]}”."
   }
-}
-
-fn sizes(phrase: Int, translation: Int) -> Text {
-  pieces = desk.puzzle.phrases[phrase].size.with_noun("piece", "pieces")
-  tags = desk.puzzle.translations[translation].size.with_noun("tag", "tags")
-  "the phrase has {pieces}, and the translation has {tags}"
 }
 
 pub view BoardTools() {

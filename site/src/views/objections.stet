@@ -1,0 +1,25 @@
+// Says why a phrase can't go with a translation.
+import ../rules/narrowing { objection }
+import ../state/desk
+import ../state/focus
+import ./labels
+
+pub fn explain(phrase: Int, translation: Int) -> Text {
+  match objection(desk.puzzle, focus.outlook.options, phrase, translation) {
+    some(:different_sizes) => "Here {sizes(phrase, translation)}."
+    some(:taken_by(other)) =>
+      "{labels.letter(translation)} goes with phrase {labels.number(other)}."
+    some(:unexplained_piece(piece)) => "No tag is left here for “{desk.numbered.pieces[piece]}”."
+    some(:unexplained_meaning(meaning)) =>
+      "No piece here could mean “{desk.numbered.meanings[meaning]}”."
+    none if focus.outlook.forced(phrase) is some(own) =>
+      "Phrase {labels.number(phrase)} goes with {labels.letter(own)}."
+    none => "The other rows couldn't all be paired then."
+  }
+}
+
+pub fn sizes(phrase: Int, translation: Int) -> Text {
+  pieces = desk.puzzle.phrases[phrase].size.with_noun("piece", "pieces")
+  tags = desk.puzzle.translations[translation].size.with_noun("tag", "tags")
+  "the phrase has {pieces}, and the translation has {tags}"
+}
