@@ -1,4 +1,4 @@
-import test_tabs { css, open_tab }
+import test_tabs { css, open_tab, wait }
 import ../reading { drawn, open_example, pair, verdict, write }
 import ../writing/spelling
 
@@ -90,4 +90,24 @@ test "Orrem's two plurals need pieces to share a meaning" {
   tab.click("Write")
   tab.click("Pieces may share a meaning")
   expect verdict(tab)[1].starts_with("The puzzle has 7 different pieces but only 6 different tags.")
+}
+
+test "a row that's added to a long list comes into view" {
+  tab = open_tab("/")
+  tab.resize(1280, 700)
+  tab.click("Write")
+  tab.type("New phrase", "sefi zan")
+  tab.press("enter")
+  wait(1s)
+  expect tab.bounding_box("Phrase 13").y < tab.bounding_box("New phrase").y
+}
+
+test "a row can be moved by the keys, and its pair goes with it" {
+  tab = open_tab("/")
+  pair(tab, "6. kisefi", "A. your bird")
+  tab.click("Write")
+  tab.focus("Move your bird")
+  for key in ["space", "down", "space"] { tab.press(key) }
+  tab.click("Pair")
+  expect tab.is_visible("B. your bird") and drawn(tab, "paired") == ["6–B"]
 }

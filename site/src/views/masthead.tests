@@ -60,3 +60,11 @@ test "a shelf that can't be read gives way to the example" {
   tab.reload()
   expect tab.count(css(".phrases li")) == 12
 }
+
+test "the page goes on working when the browser can't save" {
+  tab = open_tab("/")
+  tab.set_storage_full(true)
+  pair(tab, "1. namula", "H. my boat")
+  pair(tab, "7. natoko", "E. my house")
+  expect drawn(tab, "paired") == ["1–H", "7–E"]
+}

@@ -14,6 +14,7 @@ pub view RowAdder(noun: Str, example: Str, rows: Int, on.add: List<Text>) {
     before = copy desk.draft
     on.add(lines[..room].list())
     if desk.draft != before { @text = lines[room..].join("\n") }
+    Window.scroll_into_view("after-{noun}s")
   }
 
   if rows == 0 {
@@ -34,4 +35,5 @@ pub view RowAdder(noun: Str, example: Str, rows: Int, on.add: List<Text>) {
       <small role="status">"A puzzle holds at most {max_rows} {noun}s."</small>
     }
   </form>
+  <div id="after-{noun}s"></div>
 }

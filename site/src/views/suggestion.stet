@@ -81,13 +81,19 @@ fn describe_effect(offer: Suggestion) -> Text {
 }
 
 fn explain_no_offer(answer: Solution) -> Text {
-  rival = rivals.rivals.first_where(rival => rival.meaning_of == answer.meaning_of)
+  (first, second) = find_twins(answer)
     else return "No small change to one of your phrases would do it. Try writing a longer one."
 
-  var twins = List<Text>()
-  for phrase, translation in answer.translation_of {
-    if rival.translation_of[phrase] != translation { twins.push(labels.letter(translation)) }
+  "No extra phrase can help while translations {labels.letter(first)} and {labels.letter(second)} have the same tags, since the order of the pieces isn't used as evidence. Change one of them."
+}
+
+// A rival with the very same meanings can only have swapped translations whose tags are the same.
+fn find_twins(answer: Solution) -> (Int, Int)? {
+  rival = try rivals.rivals.first_where(rival => rival.meaning_of == answer.meaning_of)
+  for phrase, ours in answer.translation_of {
+    theirs = rival.translation_of[phrase]
+    if ours != theirs { return (min(ours, theirs), max(ours, theirs)) }
   }
 
-  "No extra phrase can help while translations {twins.sorted().join(" and ")} have the same tags, since the order of the pieces isn't used as evidence. Change one of them."
+  none
 }

@@ -116,7 +116,7 @@ pub view VerdictCard() {
       </button>
     }
     if desk.draft.first_gap() is none {
-      <small>"Solvers won't see your pairs, so they don't count."</small>
+      <small>"Judged without your pairs, as a solver would."</small>
     }
   </section>
 }

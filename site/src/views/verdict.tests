@@ -62,3 +62,16 @@ test "a puzzle with no solution is told what's wrong with it" {
   expect explanation("a b\nb c\nc a\nd e\ne f\nf d", "u v\nv w\nw x\nx y\ny z\nz u")
     .starts_with("No solution: The search finished, and no pairing")
 }
+
+test "a search that's stopped before any solution doesn't say that there's none" {
+  tab = open_tab("/")
+  write(tab, "a b\nb c\nc a\nd e\ne f\nf d", "u v\nv w\nw x\nx y\ny z\nz u")
+  tab.click("Stop")
+  expect verdict(tab) == [
+    "Search interrupted",
+    "You stopped it before it found a solution. There may be none, one or many.",
+  ]
+  tab.click("Keep searching")
+  wait(1s)
+  expect verdict(tab)[0] == "No solution"
+}
