@@ -11,7 +11,7 @@
   --radius: 8px;
   --font-heading: "Iowan Old Style", "Palatino Linotype", Palatino, Georgia, "Liberation Serif", serif;
 
-  --secondary: light-dark(#e6ddca, #36332e);
+  --secondary: light-dark(#eae2d0, #36332e);
 
   --desk: light-dark(#f4efe4, #191816);
   --slip: light-dark(#fffdf8, #262421);

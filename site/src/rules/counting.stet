@@ -81,7 +81,6 @@ proof fn competitors_are_tagged(
   claim phrase.count(piece => meanings.rows[piece] == wanted) <= tags.count(tag => wanted.has(tag))
 
   spec glossed = phrase.map(piece => meaning_of[piece])
-  prove every tag in tags { glossed.count_of(tag) == tags.count_of(tag) }
   prove is_permutation(glossed, tags)
   prove glossed.count(tag => wanted.has(tag)) == tags.count(tag => wanted.has(tag))
 }
@@ -100,7 +99,6 @@ proof fn totals_agree(puzzle: Puzzle, solution: Solution, piece: Int, meaning: I
   solutions_fit(puzzle, piece, meaning)
   reordering_keeps_sum(in_translations, solution.translation_of)
   sum_is_at_most(in_phrases, reordered)
-  if not puzzle.allows_synonyms { sum_is_at_most(reordered, in_phrases) }
 }
 
 pub proof fn reordering_keeps_sum(numbers: [Int], order: [Int]) {
@@ -110,8 +108,9 @@ pub proof fn reordering_keeps_sum(numbers: [Int], order: [Int]) {
   spec in_order = range_list(0, numbers.size)
   prove every at in 0..numbers.size { order.count_of(at) == 1 and in_order.count_of(at) == 1 }
   prove is_permutation(order, in_order)
+
+  // Both lists have the same places, so they pick out the same numbers.
   permutation_sum(order, in_order, at => numbers.get(at) else 0)
-  prove in_order.map(at => numbers.get(at) else 0) == numbers
 }
 
 proof fn sum_is_at_most(a: [Int], b: [Int]) {

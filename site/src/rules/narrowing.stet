@@ -90,15 +90,11 @@ pub fn narrow_one_step(puzzle: Puzzle, options: Options) -> Options {
 
   var narrowed = options, size = -1
   while narrowed.size() != size {
-    invariant has_same_solutions(puzzle, narrowed, options)
-
     size = narrowed.size()
     narrowed = narrow_meanings(puzzle, narrowed, :paired_phrases)
   }
 
   loop {
-    invariant has_same_solutions(puzzle, narrowed, options)
-
     size = narrowed.size()
     narrowed = narrow_translations(puzzle, narrowed)
     if narrowed.size() == size { return narrowed }

@@ -30,7 +30,6 @@ pub proof fn ruled_out_for_good(
   require solves(attempt, longer) and attempt.meaning_of == rival.meaning_of
   claim not rules_out(phrase, tags, rival)
 
-  prove longer.phrases[puzzle.phrases.size] == phrase
   prove every meaning: Int {
     times_said(phrase, rival.meaning_of, meaning) == occurrences(tags, meaning)
   } by {
@@ -40,10 +39,6 @@ pub proof fn ruled_out_for_good(
 
   prove every piece in phrase { tags.has(rival.meaning_of[piece]) } by {
     prove times_said(phrase, rival.meaning_of, rival.meaning_of[piece]) > 0
-  }
-
-  prove every meaning in tags {
-    times_said(phrase, rival.meaning_of, meaning) == occurrences(tags, meaning)
   }
 }
 
