@@ -49,3 +49,12 @@ test "a key that contradicts the writer's pairs says so" {
   tab.click("Print")
   expect tab.has_text(css(".alert"), "The answer key disagrees with your own pairs.")
 }
+
+test "a printout has the puzzle, and none of the findings that would give it away" {
+  tab = open_tab("/")
+  tab.click("Print")
+  expect tab.is_visible("A rival solution")
+  tab.set_printing(true)
+  expect tab.is_visible("namula") and not tab.is_visible("A rival solution")
+  expect not tab.is_visible("Print this")
+}
