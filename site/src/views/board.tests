@@ -15,7 +15,10 @@ test "each pair narrows what its pieces could mean, and forces other pairs" {
   pair(tab, "D. baskets", "8. wenuri")
   expect glosses(tab, 12) == ["your/in", "plural/basket", "plural/basket", "your/in"]
 
+  expect tab.count(css(".tag.known")) == 0
+
   pair(tab, "4. nawenush", "K. in my basket")
+  expect tab.texts(css(".translations li:nth-child(3) .tag.known")) == ["my", "plural"]
   expect glosses(tab, 12) == ["your", "basket", "plural", "in"]
   expect drawn(tab, "forced") == ["2–I", "6–A", "10–C"]
 }

@@ -55,3 +55,11 @@ test "rivals can be leafed through, and an unambiguous puzzle has none" {
   open_example(tab, "Swahili")
   expect tab.count(css(".rival")) == 0
 }
+
+test "an answer isn't called the writer's while her pairs still allow two" {
+  tab = open_tab("/")
+  tab.click("Accept forced pairs")
+  expect table(tab).starts_with("Piece First Rival")
+  tab.click("I mean the first")
+  expect table(tab).starts_with("Piece Yours Rival mula house boat")
+}

@@ -45,3 +45,15 @@ test "translations with the same tags are named, since no phrase can part them" 
   expect tab.texts(css(".suggestion p"))[0]
     .starts_with("No extra phrase can help while translations B and C have the same tags")
 }
+
+test "a suggestion that's not enough by itself says how much is left" {
+  // The three nouns can trade meanings in six ways, and singling one out leaves two.
+  tab = open_tab("/")
+  write(tab, "ka-ri\nmu-ri\nto-ri", "my dog\nmy cat\nmy hen")
+  expect tab.texts(css(".effect"))
+    == ["It rules out 4 of the 5 rivals. With it added, there would be 2 solutions."]
+  tab.click("Add this phrase")
+  expect verdict(tab)[1] == "The search finished, and found 2 solutions."
+  tab.click("Add this phrase")
+  expect verdict(tab)[0] == "Unambiguous"
+}

@@ -75,3 +75,29 @@ test "a search that's stopped before any solution doesn't say that there's none"
   wait(1s)
   expect verdict(tab)[0] == "No solution"
 }
+
+// The edges of the Frucht graph, which has no symmetry. Every piece occurs three times, so counting
+// is no help, and the search has to go on long after it has found the one solution.
+fn frucht(letter: Str) -> Text {
+  var edges = List<Text>()
+  for at, chord in [-5, -2, -4, 2, 5, -2, 2, 5, -2, -5, 4, 2] {
+    edges.push("{letter}{at} {letter}{(at + 1) % 12}")
+    across = (at + chord).floor_mod(12)
+    if at < across { edges.push("{letter}{at} {letter}{across}") }
+  }
+
+  edges.join("\n")
+}
+
+test "a puzzle with one solution isn't called unambiguous until the search has finished" {
+  tab = open_tab("/")
+  write(tab, frucht("p"), frucht("m"))
+  tab.click("Stop")
+  expect verdict(tab) == [
+    "Search interrupted",
+    "You stopped it after 1 solution, so it isn't known whether there's a second.",
+  ]
+  tab.click("Keep searching")
+  wait(5s)
+  expect verdict(tab)[0] == "Unambiguous"
+}

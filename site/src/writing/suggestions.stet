@@ -8,7 +8,9 @@ import ./numbering { Numbered }
 import ./spelling
 import ./variations { Change, Variation, Words, variations }
 
-const most_suggestions = 6
+// The doubtful ones are there in case none of the likelier ones helps.
+const most_likely = 5
+const most_doubtful = 3
 
 // Enough for a trial to finish when only a few solutions are left.
 const trial_steps = 25
@@ -45,7 +47,11 @@ pub fn suggest(draft: Draft, answer: Solution, rivals: [Solution]) -> List<Sugge
     }
   }
 
-  best.sorted_by(suggestion => (suggestion.is_doubtful, solutions_left(suggestion.outcome)))
+  // One that lets in as many solutions as it rules out is the last to be offered.
+  best.sorted_by(suggestion => {
+    left = solutions_left(suggestion.outcome) else rivals.size
+    (left > rivals.size, suggestion.is_doubtful, left)
+  })
 }
 
 fn shortlist(
@@ -67,9 +73,10 @@ fn shortlist(
     if ruled_out > 0 { useful.push((variation, ruled_out)) }
   }
 
-  useful.sort_by(((variation, ruled_out)) => (variation.likelihood == :doubtful, -ruled_out))
-  useful.truncate(min(useful.size, most_suggestions))
-  useful
+  useful.sort_by(((_, ruled_out)) => -ruled_out)
+  likely = useful.filter(((variation, _)) => variation.likelihood != :doubtful)
+  doubtful = useful.filter(((variation, _)) => variation.likelihood == :doubtful)
+  likely.first_items(most_likely).list() + doubtful.first_items(most_doubtful).list()
 }
 
 fn try_out(suggestion: Suggestion, draft: Draft) -> Verdict {
@@ -81,11 +88,11 @@ fn try_out(suggestion: Suggestion, draft: Draft) -> Verdict {
   search.verdict_on(puzzle)
 }
 
-fn solutions_left(outcome: Verdict) -> Int {
+fn solutions_left(outcome: Verdict) -> Int? {
   match outcome {
     :unambiguous => 1
     :ambiguous(count) => count
-    else => Int.max_value()
+    else => none
   }
 }
 
