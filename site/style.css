@@ -11,7 +11,7 @@
   --radius: 8px;
   --font-heading: "Iowan Old Style", "Palatino Linotype", Palatino, Georgia, "Liberation Serif", serif;
 
-  --secondary: light-dark(#eee7d8, #36332e);
+  --secondary: light-dark(#eee7d8, #2e2b27);
   --primary-text: light-dark(#1f6470, #7cc4d0);
 
   --desk: light-dark(#f4efe4, #191816);
