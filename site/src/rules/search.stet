@@ -92,6 +92,9 @@ pub fn Search.verdict_on(self, puzzle: Puzzle) -> Verdict {
     :undecided => @puzzle != puzzle or not @pins.is_empty() or not @is_finished()
   }
 
+  claim if result != :undecided { @puzzle == puzzle and @pins.is_empty() }
+  claim if not @is_finished() { result is :undecided | :ambiguous_so_far(_) }
+
   // The harm would be to publish a puzzle that has two answers.
   claim if result == :unambiguous {
     every a: Solution {
