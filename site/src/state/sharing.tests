@@ -1,5 +1,7 @@
 import test_tabs { css, open_tab }
-import ../reading { drawn, open_example, pair }
+import ../reading { drawn, open_example, pair, verdict }
+import ../writing/draft { Draft }
+import ../writing/link
 
 with test_tabs
 
@@ -19,4 +21,15 @@ test "a damaged link says so, and changes nothing" {
   tab = open_tab("/#puzzle-eyJ0aXRsZSI6")
   expect tab.is_visible("That link is damaged, so its puzzle couldn't be opened.")
   expect tab.count(css(".phrases li")) == 12
+}
+
+test "tags that differ only by capitals are one meaning, even in a link" {
+  var draft = Draft()
+  for phrase in ["a-b", "a"] { _ = draft.add_phrase(phrase) }
+  _ = draft.add_translation("a dog's x", ["Dog", "x"])
+  _ = draft.add_translation("a dog", ["dog"])
+
+  tab = open_tab("/#{link.to_fragment(draft)}")
+  expect verdict(tab)[0] == "Unambiguous"
+  expect tab.texts(css(".translations .tag")) == ["dog", "x", "dog"]
 }

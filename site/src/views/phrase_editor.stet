@@ -77,7 +77,7 @@ view Cutter(phrase: Phrase) {
       letters = spelling.letters(pieces)
       <span class="cut-word">
         for at, letter in letters key at {
-          piece = desk.numbered.pieces.find(spelling.name(letter.piece)) else 0
+          piece = desk.numbered.piece(letter.piece) else 0
           if at > 0 {
             before = letters[..at].map(each => each.text).join("")
             <button

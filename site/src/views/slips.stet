@@ -11,7 +11,7 @@ pub view GlossedPhrase(text: Str, gloss: view(Int)) {
     for at, word in spelling.words(text) key at {
       <span class="word">
         for place, spelled in word key place {
-          piece = desk.numbered.pieces.find(spelling.name(spelled)) else continue
+          piece = desk.numbered.piece(spelled) else continue
           <span class="morpheme">
             <Piece piece={piece}>{spelled}</Piece>
             <span class="gloss">gloss(piece)</span>

@@ -93,8 +93,20 @@ pub fn Draft.reword(edit self, id: Int, text: Str) {
 }
 
 pub fn Draft.retag(edit self, id: Int, tags: [Text]) {
-  names = tags.map(tag => spelling.name(tag)).filter(tag => not tag.is_empty())
-  @translations[@translation_at(id) else return].tags = names
+  @translations[@translation_at(id) else return].tags = tidy_tags(tags)
+}
+
+fn tidy_tags(tags: [Text]) -> List<Text> {
+  tags.map(tag => spelling.name(tag)).filter(tag => not tag.is_empty())
+}
+
+// Puts a draft that came from outside into the form that the editor keeps. A pair with a missing
+// row has to go, or the next row that's added could get that id, and the pair with it.
+pub fn Draft.tidy(edit self) {
+  for edit translation in @translations { translation.tags = tidy_tags(translation.tags) }
+  @pairs = @pairs.filter(pair => {
+    @phrase_at(pair.phrase) is not none and @translation_at(pair.translation) is not none
+  })
 }
 
 pub fn Draft.remove_phrase(edit self, id: Int) {
@@ -131,7 +143,7 @@ pub fn Draft.unpair(edit self, phrase: Int) { @pairs.retain(pair => pair.phrase 
 
 // Decides what a piece means, or with none leaves it open again.
 pub fn Draft.gloss(edit self, piece: Str, meaning: Str?) {
-  @glosses.retain(gloss => gloss.piece != piece)
+  @glosses.retain(gloss => spelling.key(gloss.piece) != spelling.key(piece))
   if meaning is some(chosen) { @glosses.push(Gloss { piece, meaning: chosen }) }
 }
 

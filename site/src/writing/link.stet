@@ -11,6 +11,7 @@ pub fn is_link(fragment: Str) -> Bool { fragment.starts_with(prefix) }
 
 pub fn from_fragment(fragment: Str) -> Draft? {
   bytes = try codec.from_base64(try fragment.strip_prefix(prefix))
-  draft = try json.try_decode<Draft>(try bytes.utf8())
+  var draft = try json.try_decode<Draft>(try bytes.utf8())
+  draft.tidy()
   if draft.is_too_large() { none } else { draft }
 }

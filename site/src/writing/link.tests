@@ -1,7 +1,8 @@
 test "a draft comes back from its link" (title: Text, phrase: Text, tags: List<Text>) {
   var draft = Draft()
   draft.title = title
-  draft.pair(draft.add_phrase(phrase) else 0, draft.add_translation(phrase, tags) else 0)
+  draft.pair(draft.add_phrase(phrase) else 0, draft.add_translation(phrase, []) else 0)
+  draft.retag(0, tags)
   expect from_fragment(to_fragment(draft)) == if draft.is_too_large() { none } else { draft }
 }
 
@@ -14,4 +15,31 @@ test "a link can't bring in a puzzle that's too large" {
   var draft = Draft()
   _ = draft.add_phrase("ka-".repeat(25))
   expect from_fragment(to_fragment(draft)) is none
+}
+
+test "a link's tags are tidied, as typed ones are" (tags: List<Text>) {
+  var sent = Draft(), typed = Draft()
+  _ = sent.add_translation("", tags)
+  typed.retag(typed.add_translation("", []) else 0, tags)
+  expect from_fragment(to_fragment(sent)) == if typed.is_too_large() { none } else { typed }
+}
+
+test "a link's blank tag doesn't count as a tag" {
+  var draft = Draft()
+  _ = draft.add_translation("", [" ", ""])
+  expect from_fragment(to_fragment(draft))?.first_gap() == :untagged_translation(0)
+}
+
+test "a link can't bring in a pair for a row that has yet to be written" {
+  var draft = Draft()
+  for text in ["ka", "mu"] {
+    _ = draft.add_phrase(text)
+    _ = draft.add_translation(text, [text])
+  }
+
+  draft.pair(0, 0)
+  expected = copy draft
+  draft.pair(1, 2)
+  draft.pair(2, 1)
+  expect from_fragment(to_fragment(draft)) == expected
 }

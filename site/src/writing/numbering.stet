@@ -26,15 +26,47 @@ pub fn number(draft: Draft) -> Numbered {
 // Lists the names once each, and replaces each with its place in that list. So a piece has the same
 // number wherever it occurs, which is what gives it one meaning throughout.
 fn number_names(lists: [List<Text>]) -> (List<Text>, List<List<Int>>) {
-  claim result.0.all_distinct(name => name) and result.1.size == lists.size
+  claim are_different(result.0) and result.1.size == lists.size
   claim every row, list in lists {
     result.1[row].size == list.size
-      and every at, name in list { result.0.get(result.1[row][at]) == name }
+      and every at, name in list { is_number_of(result.1[row][at], name, result.0) }
   }
 
-  names = distinct(lists.flatten())
-  (names, lists.map(list => list.map(name => names.find(name) else panic("every name is listed"))))
+  names = first_spellings(lists.flatten())
+  numbers = lists.map(list => list.map(name => number_of(name, names) else panic("it's listed")))
+  (names, numbers)
 }
+
+spec fn is_number_of(number: Int, name: Str, names: [Text]) -> Bool {
+  0 <= number < names.size and spelling.key(names[number]) == spelling.key(name)
+}
+
+spec fn are_different(names: [Text]) -> Bool {
+  every a in 0..names.size {
+    every b in 0..names.size { a == b or spelling.key(names[a]) != spelling.key(names[b]) }
+  }
+}
+
+fn first_spellings(names: [Text]) -> List<Text> {
+  claim are_different(result)
+
+  var kept = List<Text>(), keys = Set<Text>()
+  for name in names {
+    invariant are_different(kept) and every other in kept { keys.has(spelling.key(other)) }
+
+    if keys.add(spelling.key(name)) { kept.push(name) }
+  }
+
+  kept
+}
+
+// Keys take far longer to work out than names do to compare, and are seldom needed.
+fn number_of(name: Str, names: [Text]) -> Int? {
+  names.find(name) else names.find_where(other => spelling.key(other) == spelling.key(name))
+}
+
+// The number of a piece, however it's spelled.
+pub fn Numbered.piece(self, spelled: Str) -> Int? { number_of(spelling.name(spelled), @pieces) }
 
 pub fn distinct<T: Equal + Copy>(items: [T]) -> List<T> {
   claim result.all_distinct(item => item)
@@ -49,7 +81,7 @@ pub fn distinct<T: Equal + Copy>(items: [T]) -> List<T> {
 
 // The pieces of one of the draft's phrases, word by word.
 pub fn Numbered.words(self, phrase: Str) -> List<List<Int>> {
-  spelling.words(phrase).map(word => word.filter_map(piece => @pieces.find(spelling.name(piece))))
+  spelling.words(phrase).map(word => word.filter_map(piece => @piece(piece)))
 }
 
 // A gloss whose piece or meaning has since been edited away is left out.
@@ -61,8 +93,8 @@ pub fn Numbered.pins(self, draft: Draft) -> Pins {
   }
 
   for gloss in draft.glosses {
-    piece = @pieces.find(gloss.piece) else continue
-    pins.meaning_of[piece] = @meanings.find(gloss.meaning) else continue
+    piece = number_of(gloss.piece, @pieces) else continue
+    pins.meaning_of[piece] = number_of(gloss.meaning, @meanings) else continue
   }
 
   pins

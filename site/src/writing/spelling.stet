@@ -16,9 +16,12 @@ fn unless_empty(piece: Str) -> Text? {
 // The names of a phrase's pieces, in order.
 pub fn pieces(phrase: Str) -> List<Text> { words(phrase).flatten().map(piece => name(piece)) }
 
-// Two pieces, or two tags, are the same if they differ only by capitals or by how an accent was
-// typed.
+// How a piece or a tag is shown when it's by itself.
 pub fn name(spelling: Str) -> Text { unicode.nfc(unicode.lower(unicode.trim(spelling))) }
+
+// Two pieces, or two tags, are the same if their keys are, which is when they differ only by
+// capitals or by how an accent was typed. Names won't do, since Σ has two small forms.
+pub fn key(spelling: Str) -> Text { unicode.fold_simple(name(spelling)) }
 
 pub fn divided(words: [List<Text>]) -> Text { words.map(word => word.join("-")).join(" ") }
 
