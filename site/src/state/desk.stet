@@ -23,7 +23,7 @@ pub live shelf = @saved.value
 pub live draft = @shelf.current()
 pub live numbered = numbering.number(@draft)
 pub live puzzle = @numbered.puzzle
-pub live pins = @numbered.pins(@draft)
+pub live pins = @numbered.pins
 
 pub live can_undo = @history.can_undo()
 pub live can_redo = @history.can_redo()

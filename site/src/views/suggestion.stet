@@ -12,7 +12,9 @@ import ./slips { GlossedPhrase }
 pub view SuggestionCard() {
   answer = rivals.answer else return
 
-  if not rivals.rivals.is_empty() { <Offers answer={answer} key={desk.numbered}/> }
+  if not rivals.rivals.is_empty() {
+    <Offers answer={answer} key={(desk.puzzle, desk.numbered.pieces, desk.numbered.meanings)}/>
+  }
 }
 
 view Offers(answer: Solution) {

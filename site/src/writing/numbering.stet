@@ -1,40 +1,43 @@
 // Turns a draft's words into the numbers that the rules work with, and back. Phrases and
 // translations are numbered by their places in the draft.
+import ../rules/choices { Fixed }
 import ../rules/narrowing { Pins }
 import ../rules/outlook { compare_pairs }
 import ../rules/puzzle { Puzzle, Solution }
-import ./draft { Draft }
+import ./draft { Draft, Gloss, Pair }
 import ./spelling
 
-// `pieces` and `meanings` have the name of each number.
-pub data Numbered { puzzle: Puzzle, pieces: List<Text>, meanings: List<Text> }
-
-pub fn number(draft: Draft) -> Numbered {
-  (pieces, phrases) = number_names(draft.phrases.map(phrase => spelling.pieces(phrase.text)))
-  (meanings, translations) = number_names(draft.translations.map(translation => translation.tags))
-  puzzle = Puzzle {
-    phrases,
-    translations,
-    piece_count: pieces.size,
-    meaning_count: meanings.size,
-    allows_synonyms: draft.allows_synonyms,
-  }
-
-  Numbered { puzzle, pieces, meanings }
+// A draft, together with the puzzle that it stands for and what its writer has decided. `pieces`
+// and `meanings` have the name of each number.
+pub type Numbered {
+  pub readonly draft: Draft,
+  pub readonly puzzle: Puzzle,
+  pub readonly pins: Pins,
+  pub readonly pieces: List<Text>,
+  pub readonly meanings: List<Text>,
 }
+  // The puzzle has the draft's rows, in their order, and its switch.
+  claim is_numbering(@puzzle.phrases, @draft.phrases.map(it => spelling.pieces(it.text)), @pieces)
+  claim is_numbering(@puzzle.translations, @draft.translations.map(it => it.tags), @meanings)
+  claim @puzzle.piece_count == @pieces.size and @puzzle.meaning_count == @meanings.size
+  claim @puzzle.allows_synonyms == @draft.allows_synonyms
+  // The pins are her pairs and chosen meanings, and no others.
+  claim pins_pairs(@pins.translation_of, @draft)
+  claim pins_glosses(@pins.meaning_of, @draft.glosses, @pieces, @meanings)
 
-// Lists the names once each, and replaces each with its place in that list. So a piece has the same
-// number wherever it occurs, which is what gives it one meaning throughout.
-fn number_names(lists: [List<Text>]) -> (List<Text>, List<List<Int>>) {
-  claim are_different(result.0) and result.1.size == lists.size
-  claim every row, list in lists {
-    result.1[row].size == list.size
-      and every at, name in list { is_number_of(result.1[row][at], name, result.0) }
-  }
-
-  names = first_spellings(lists.flatten())
-  numbers = lists.map(list => list.map(name => number_of(name, names) else panic("it's listed")))
-  (names, numbers)
+// The rows are the lists, with each name replaced by its number. No two numbers have the same name,
+// so a piece has one number wherever it occurs, which is what gives it one meaning throughout. And
+// no number is spare, since a spare piece or meaning would make for false rivals.
+spec fn is_numbering(rows: [List<Int>], lists: [List<Text>], names: [Text]) -> Bool {
+  rows.size == lists.size
+    and (every row, list in lists {
+      rows[row].size == list.size
+        and every at, name in list { is_number_of(rows[row][at], name, names) }
+    })
+    and are_different(names)
+    and every name in names {
+      any list in lists { list.has(name) }
+    }
 }
 
 spec fn is_number_of(number: Int, name: Str, names: [Text]) -> Bool {
@@ -47,8 +50,70 @@ spec fn are_different(names: [Text]) -> Bool {
   }
 }
 
+// A phrase is pinned to a translation exactly when she has paired the rows in those places.
+spec fn pins_pairs(fixed: Fixed, draft: Draft) -> Bool {
+  every phrase: Int {
+    every translation: Int {
+      (fixed.get(phrase) == translation) == is_among(draft.pairs, phrase, translation, draft)
+    }
+  }
+}
+
+spec fn is_among(pairs: [Pair], phrase: Int, translation: Int, draft: Draft) -> Bool {
+  0 <= phrase < draft.phrases.size
+    and 0 <= translation < draft.translations.size
+    and any pair in pairs {
+      pair.phrase == draft.phrases[phrase].id
+        and pair.translation == draft.translations[translation].id
+    }
+}
+
+// A piece is pinned only to a meaning that she chose for it, and is pinned if she chose one. A
+// gloss whose piece or meaning has since been edited away counts for nothing.
+spec fn pins_glosses(fixed: Fixed, glosses: [Gloss], pieces: [Text], meanings: [Text]) -> Bool {
+  every piece: Int {
+    every meaning: Int {
+      is_chosen = any gloss in glosses {
+        is_number_of(piece, gloss.piece, pieces) and is_number_of(meaning, gloss.meaning, meanings)
+      }
+
+      if is_chosen { fixed.has(piece) } else { fixed.get(piece) != meaning }
+    }
+  }
+}
+
+pub fn number(draft: Draft) -> Numbered {
+  claim result.draft == draft
+
+  (pieces, phrases) = number_names(draft.phrases.map(phrase => spelling.pieces(phrase.text)))
+  (meanings, translations) = number_names(draft.translations.map(translation => translation.tags))
+  puzzle = Puzzle {
+    phrases,
+    translations,
+    piece_count: pieces.size,
+    meaning_count: meanings.size,
+    allows_synonyms: draft.allows_synonyms,
+  }
+
+  pins = Pins {
+    translation_of: number_pairs(draft),
+    meaning_of: number_glosses(draft.glosses, pieces, meanings),
+  }
+
+  Numbered { draft, puzzle, pins, pieces, meanings }
+}
+
+// Lists the names once each, and replaces each with its place in that list.
+fn number_names(lists: [List<Text>]) -> (List<Text>, List<List<Int>>) {
+  claim is_numbering(result.1, lists, result.0)
+
+  names = first_spellings(lists.flatten())
+  numbers = lists.map(list => list.map(name => number_of(name, names) else panic("it's listed")))
+  (names, numbers)
+}
+
 fn first_spellings(names: [Text]) -> List<Text> {
-  claim are_different(result)
+  claim are_different(result) and every name in result { names.has(name) }
 
   var kept = List<Text>(), keys = Set<Text>()
   for name in names {
@@ -63,6 +128,31 @@ fn first_spellings(names: [Text]) -> List<Text> {
 // Keys take far longer to work out than names do to compare, and are seldom needed.
 fn number_of(name: Str, names: [Text]) -> Int? {
   names.find(name) else names.find_where(other => spelling.key(other) == spelling.key(name))
+}
+
+fn number_pairs(draft: Draft) -> Fixed {
+  claim pins_pairs(result, draft)
+
+  var fixed = Map<Int, Int>()
+  for pair in draft.pairs {
+    phrase = draft.phrase_at(pair.phrase) else continue
+    fixed[phrase] = draft.translation_at(pair.translation) else continue
+  }
+
+  fixed
+}
+
+fn number_glosses(glosses: [Gloss], pieces: [Text], meanings: [Text]) -> Fixed {
+  proved require are_different(pieces)
+  claim pins_glosses(result, glosses, pieces, meanings)
+
+  var fixed = Map<Int, Int>()
+  for gloss in glosses {
+    piece = number_of(gloss.piece, pieces) else continue
+    fixed[piece] = number_of(gloss.meaning, meanings) else continue
+  }
+
+  fixed
 }
 
 // The number of a piece, however it's spelled.
@@ -84,22 +174,6 @@ pub fn Numbered.words(self, phrase: Str) -> List<List<Int>> {
   spelling.words(phrase).map(word => word.filter_map(piece => @piece(piece)))
 }
 
-// A gloss whose piece or meaning has since been edited away is left out.
-pub fn Numbered.pins(self, draft: Draft) -> Pins {
-  var pins = Pins {}
-  for pair in draft.pairs {
-    phrase = draft.phrase_at(pair.phrase) else continue
-    pins.translation_of[phrase] = draft.translation_at(pair.translation) else continue
-  }
-
-  for gloss in draft.glosses {
-    piece = number_of(gloss.piece, @pieces) else continue
-    pins.meaning_of[piece] = number_of(gloss.meaning, @meanings) else continue
-  }
-
-  pins
-}
-
 // Makes a solution the writer's own, in place of whatever she had decided.
 pub fn Numbered.adopt(self, solution: Solution, edit draft: Draft) {
   draft.clear_answer()
@@ -108,7 +182,7 @@ pub fn Numbered.adopt(self, solution: Solution, edit draft: Draft) {
   }
 
   // A meaning has to be chosen only where the pairs leave a choice.
-  left = compare_pairs(@puzzle, @pins(draft)).meanings
+  left = compare_pairs(@puzzle, number(draft).pins).meanings
   for piece, meaning in solution.meaning_of {
     if left.settled(piece) is none { draft.gloss(@pieces[piece], @meanings[meaning]) }
   }

@@ -16,7 +16,7 @@ test "a pin follows its rows when they move, and a gloss goes when its piece doe
   draft.gloss("gone", "bird")
   draft.remove_phrase(0)
   draft.order_translations([8])
-  pins = number(draft).pins(draft)
+  pins = number(draft).pins
   expect pins.translation_of == Map.of([(0, 0)], pin => pin)
   expect pins.meaning_of == Map.of([(0, 0)], pin => pin)
 }
@@ -34,7 +34,7 @@ test "capitals don't make a second tag, or hide a chosen meaning" {
   draft.gloss("B", "X")
   numbered = number(draft)
   expect numbered.puzzle.translations == [[0, 1], [0]]
-  expect numbered.pins(draft).meaning_of == Map.of([(1, 1)], pin => pin)
+  expect numbered.pins.meaning_of == Map.of([(1, 1)], pin => pin)
   draft.gloss("b", none)
   expect draft.glosses.is_empty()
 }
