@@ -1,7 +1,7 @@
 // What follows from the pairs that the writer has made: what each piece could still mean, and which
 // other pairs are forced.
 import ./choices { Choices }
-import ./counting { fits }
+import ./counting { fits, solutions_fit }
 import ./narrowing { Options, Pins, keeps, narrow, narrow_one_step }
 import ./puzzle { Puzzle, Solution, numbers_below, solves }
 import ./search { Search }
@@ -68,14 +68,38 @@ pub data Comparison { meanings: Choices, clashes: List<Clash> }
 // Compares the writer's pairs with each other, in the order that she made them. It ignores the rows
 // that aren't paired, so it works on a puzzle that's half written or has no solution.
 pub fn compare_pairs(puzzle: Puzzle, pins: Pins) -> Comparison {
+  // If some solution keeps her pins, its meanings are all left, and no pair is blamed.
+  claim every solution: Solution {
+    if solves(solution, puzzle) and keeps(solution, pins) {
+      result.meanings.allows(solution.meaning_of) and result.clashes.is_empty()
+    }
+  }
+
   var meanings = List.filled(puzzle.piece_count, numbers_below(puzzle.meaning_count))
   var seen = List<Int>(), clashes = List<Clash>()
   for phrase, translation in pins.translation_of {
+    invariant meanings.size == puzzle.piece_count
+    invariant every solution: Solution {
+      if solves(solution, puzzle) and keeps(solution, pins) {
+        clashes.is_empty() and every piece, row in meanings { row.has(solution.meaning_of[piece]) }
+      }
+    }
+
     pieces = puzzle.phrases.get(phrase) else continue
     tags = puzzle.translations.get(translation) else continue
     narrowed = List.filled_by(meanings.size, piece => {
       meanings[piece].filter(meaning => fits(puzzle, pieces, tags, piece, meaning))
     })
+
+    prove every solution: Solution {
+      if solves(solution, puzzle) and keeps(solution, pins) {
+        every piece, row in narrowed { row.has(solution.meaning_of[piece]) }
+      }
+    } by {
+      prove every piece, row in narrowed { row.has(solution.meaning_of[piece]) } by {
+        solutions_fit(puzzle, piece, solution.meaning_of[piece])
+      }
+    }
 
     if pieces.size != tags.size {
       clashes.push(Clash { phrase, translation, cause: :different_sizes })

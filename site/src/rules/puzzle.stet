@@ -100,6 +100,7 @@ pub fn occurrences(numbers: [Int], wanted: Int) -> Int { numbers.count(number =>
 
 pub fn numbers_below(count: Size) -> List<Int> {
   claim result == range_list(0, count)
+  claim every number in 0..count { result.has(number) }
 
   List.filled_by(count, number => number)
 }

@@ -1,5 +1,6 @@
 // The solution that the writer means, and the others that her evidence allows.
 import ../rules/puzzle { Solution }
+import ../writing/adopting
 import ./desk
 import ./searches
 
@@ -39,10 +40,7 @@ pub fn turn(by: Int) { @turns = @shown_at + by }
 
 pub fn compare(is_on: Bool) { @wants_comparison = is_on }
 
-pub fn adopt(solution: Solution) {
-  numbered = desk.numbered
-  desk.change(draft => numbered.adopt(solution, edit draft))
-}
+pub fn adopt(solution: Solution) { desk.change(draft => adopting.adopt(edit draft, solution)) }
 
 task start_over {
   restart on desk.puzzle, desk.pins

@@ -55,6 +55,14 @@ pub fn Draft.name(self) -> Text {
 
 pub fn Draft.is_empty(self) -> Bool { @phrases.is_empty() and @translations.is_empty() }
 
+// They differ at most in the writer's pairs and chosen meanings.
+pub spec fn Draft.has_same_puzzle(self, other: Draft) -> Bool {
+  @title == other.title
+    and @allows_synonyms == other.allows_synonyms
+    and @phrases == other.phrases
+    and @translations == other.translations
+}
+
 pub fn Draft.phrase_at(self, id: Int) -> Int? { @phrases.find_where(phrase => phrase.id == id) }
 
 pub fn Draft.translation_at(self, id: Int) -> Int? {

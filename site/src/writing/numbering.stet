@@ -2,8 +2,7 @@
 // translations are numbered by their places in the draft.
 import ../rules/choices { Fixed }
 import ../rules/narrowing { Pins }
-import ../rules/outlook { compare_pairs }
-import ../rules/puzzle { Puzzle, Solution }
+import ../rules/puzzle { Puzzle }
 import ./draft { Draft, Gloss, Pair }
 import ./spelling
 
@@ -71,19 +70,27 @@ spec fn is_among(pairs: [Pair], phrase: Int, translation: Int, draft: Draft) -> 
 // A piece is pinned only to a meaning that she chose for it, and is pinned if she chose one. A
 // gloss whose piece or meaning has since been edited away counts for nothing.
 spec fn pins_glosses(fixed: Fixed, glosses: [Gloss], pieces: [Text], meanings: [Text]) -> Bool {
-  every piece: Int {
-    every meaning: Int {
-      is_chosen = any gloss in glosses {
-        is_number_of(piece, gloss.piece, pieces) and is_number_of(meaning, gloss.meaning, meanings)
-      }
-
-      if is_chosen { fixed.has(piece) } else { fixed.get(piece) != meaning }
+  (every piece, meaning in fixed {
+    any gloss in glosses {
+      is_number_of(piece, gloss.piece, pieces) and is_number_of(meaning, gloss.meaning, meanings)
     }
-  }
+  })
+    and every gloss in glosses {
+      every piece in 0..pieces.size {
+        if is_number_of(piece, gloss.piece, pieces) and is_listed(gloss.meaning, meanings) {
+          fixed.has(piece)
+        }
+      }
+    }
+}
+
+spec fn is_listed(name: Str, names: [Text]) -> Bool {
+  any other in names { spelling.key(other) == spelling.key(name) }
 }
 
 pub fn number(draft: Draft) -> Numbered {
   claim result.draft == draft
+  claim never panics
 
   (pieces, phrases) = number_names(draft.phrases.map(phrase => spelling.pieces(phrase.text)))
   (meanings, translations) = number_names(draft.translations.map(translation => translation.tags))
@@ -114,10 +121,15 @@ fn number_names(lists: [List<Text>]) -> (List<Text>, List<List<Int>>) {
 
 fn first_spellings(names: [Text]) -> List<Text> {
   claim are_different(result) and every name in result { names.has(name) }
+  claim every name in names { is_listed(name, result) }
 
   var kept = List<Text>(), keys = Set<Text>()
-  for name in names {
+  for at, name in names {
     invariant are_different(kept) and every other in kept { keys.has(spelling.key(other)) }
+    invariant every done in names[..at] { keys.has(spelling.key(done)) }
+    invariant every key in keys {
+      any other in kept { spelling.key(other) == key }
+    }
 
     if keys.add(spelling.key(name)) { kept.push(name) }
   }
@@ -172,18 +184,4 @@ pub fn distinct<T: Equal + Copy>(items: [T]) -> List<T> {
 // The pieces of one of the draft's phrases, word by word.
 pub fn Numbered.words(self, phrase: Str) -> List<List<Int>> {
   spelling.words(phrase).map(word => word.filter_map(piece => @piece(piece)))
-}
-
-// Makes a solution the writer's own, in place of whatever she had decided.
-pub fn Numbered.adopt(self, solution: Solution, edit draft: Draft) {
-  draft.clear_answer()
-  for phrase, translation in solution.translation_of {
-    draft.pair(draft.phrases[phrase].id, draft.translations[translation].id)
-  }
-
-  // A meaning has to be chosen only where the pairs leave a choice.
-  left = compare_pairs(@puzzle, number(draft).pins).meanings
-  for piece, meaning in solution.meaning_of {
-    if left.settled(piece) is none { draft.gloss(@pieces[piece], @meanings[meaning]) }
-  }
 }

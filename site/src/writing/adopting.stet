@@ -1,0 +1,140 @@
+// Makes a solution the writer's own, in place of whatever she had decided.
+import ../rules/choices { Choices }
+import ../rules/narrowing { keeps }
+import ../rules/outlook { compare_pairs }
+import ../rules/puzzle { Solution, pairs_one_to_one, solves }
+import ./draft { Draft, Gloss, Pair }
+import ./numbering { Numbered, number }
+
+pub fn adopt(edit draft: Draft, solution: Solution) {
+  require number(draft).puzzle.is_solved_by(solution)
+
+  // Her puzzle is as it was, and of all its solutions just this one keeps her pairs and meanings.
+  claim draft.has_same_puzzle(old draft)
+  claim if number(draft) returns adopted { is_singled_out(solution, adopted) }
+
+  draft.clear_answer()
+  pair_all(edit draft, solution.translation_of)
+
+  // A meaning has to be chosen only where the pairs leave a choice.
+  paired = number(draft)
+  left = compare_pairs(paired.puzzle, paired.pins).meanings
+  gloss_unsettled(edit draft, paired, left, solution.meaning_of)
+  prove if number(draft) returns adopted { is_singled_out(solution, adopted) } by {
+    if number(draft) returns adopted { pairs_and_glosses_decide(solution, paired, left, adopted) }
+  }
+}
+
+spec fn is_singled_out(solution: Solution, numbered: Numbered) -> Bool {
+  every other: Solution {
+    (solves(other, numbered.puzzle) and keeps(other, numbered.pins)) == (other == solution)
+  }
+}
+
+proof fn pairs_and_glosses_decide(
+  solution: Solution,
+  paired: Numbered,
+  left: Choices,
+  adopted: Numbered,
+) {
+  require adopted.puzzle == paired.puzzle and solves(solution, adopted.puzzle)
+  require adopted.pieces == paired.pieces and adopted.meanings == paired.meanings
+  require adopted.draft.has_same_puzzle(paired.draft) and adopted.draft.pairs == paired.draft.pairs
+  require paired.draft.glosses.is_empty()
+  require every phrase, translation in solution.translation_of {
+    paired.draft.pairs.has(Pair {
+      phrase: paired.draft.phrases[phrase].id,
+      translation: paired.draft.translations[translation].id,
+    })
+  }
+
+  require every other: Solution {
+    if solves(other, paired.puzzle) and keeps(other, paired.pins) { left.allows(other.meaning_of) }
+  }
+
+  require are_glosses_up_to(
+    solution.meaning_of.size, adopted.draft.glosses, paired, left, solution.meaning_of,
+  )
+  claim is_singled_out(solution, adopted)
+
+  prove every phrase, translation in solution.translation_of {
+    paired.pins.translation_of.get(phrase) == translation
+      and adopted.pins.translation_of.get(phrase) == translation
+  }
+
+  prove every piece, meaning in solution.meaning_of {
+    adopted.pins.meaning_of.get(piece) is none or adopted.pins.meaning_of.get(piece) == meaning
+  }
+
+  prove every piece in 0..paired.pieces.size {
+    left.settled(piece) is not none or adopted.pins.meaning_of.has(piece)
+  }
+
+  prove every piece in 0..paired.pieces.size { paired.pins.meaning_of.get(piece) is none }
+  prove keeps(solution, paired.pins) and keeps(solution, adopted.pins)
+  prove every other: Solution {
+    if solves(other, adopted.puzzle) and keeps(other, adopted.pins) { other == solution }
+  } by {
+    prove other.translation_of == solution.translation_of
+    prove keeps(other, paired.pins)
+    prove other.meaning_of == solution.meaning_of
+  }
+}
+
+fn pair_all(edit draft: Draft, translation_of: [Int]) {
+  proved require pairs_one_to_one(translation_of, draft.phrases.size, draft.translations.size)
+  claim draft.has_same_puzzle(old draft) and draft.glosses == old draft.glosses
+  claim every phrase, translation in translation_of {
+    draft.pairs.has(Pair {
+      phrase: draft.phrases[phrase].id,
+      translation: draft.translations[translation].id,
+    })
+  }
+
+  for phrase, translation in translation_of {
+    invariant draft.has_same_puzzle(old draft) and draft.glosses == old draft.glosses
+    invariant every done in 0..phrase {
+      draft.pairs.has(Pair {
+        phrase: draft.phrases[done].id,
+        translation: draft.translations[translation_of[done]].id,
+      })
+    }
+
+    draft.pair(draft.phrases[phrase].id, draft.translations[translation].id)
+  }
+}
+
+fn gloss_unsettled(edit draft: Draft, names: Numbered, left: Choices, meaning_of: [Int]) {
+  proved require draft.glosses.is_empty() and meaning_of.size == names.pieces.size
+  proved require every meaning in meaning_of { 0 <= meaning < names.meanings.size }
+  claim draft.has_same_puzzle(old draft) and draft.pairs == old draft.pairs
+  claim are_glosses_up_to(meaning_of.size, draft.glosses, names, left, meaning_of)
+
+  for piece, meaning in meaning_of {
+    invariant draft.has_same_puzzle(old draft) and draft.pairs == old draft.pairs
+    invariant are_glosses_up_to(piece, draft.glosses, names, left, meaning_of)
+
+    if left.settled(piece) is none { draft.gloss(names.pieces[piece], names.meanings[meaning]) }
+  }
+}
+
+// Each unsettled piece before `end` is glossed with its meaning, and nothing else is glossed.
+spec fn are_glosses_up_to(
+  end: Int,
+  glosses: [Gloss],
+  names: Numbered,
+  left: Choices,
+  meaning_of: [Int],
+) -> Bool {
+  (every piece in 0..end {
+    left.settled(piece) is not none
+      or any gloss in glosses { is_gloss_of(gloss, piece, meaning_of[piece], names) }
+  })
+    and every gloss in glosses {
+      any piece in 0..end { is_gloss_of(gloss, piece, meaning_of[piece], names) }
+    }
+}
+
+spec fn is_gloss_of(gloss: Gloss, piece: Int, meaning: Int, names: Numbered) -> Bool {
+  gloss.piece == names.pieces[piece] and gloss.meaning == names.meanings[meaning]
+}
