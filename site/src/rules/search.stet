@@ -118,6 +118,6 @@ pub fn Search.verdict_on(self, puzzle: Puzzle) -> Verdict {
   }
 }
 
-spec fn is_all_solutions(solutions: [Solution], puzzle: Puzzle) -> Bool {
+pub spec fn is_all_solutions(solutions: [Solution], puzzle: Puzzle) -> Bool {
   every solution: Solution { solutions.has(solution) == solves(solution, puzzle) }
 }

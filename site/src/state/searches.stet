@@ -2,6 +2,7 @@
 import ../rules/narrowing { Pins }
 import ../rules/puzzle { Puzzle }
 import ../rules/search { Search }
+import ../writing/standing { Interruption, Standing }
 import ./desk
 
 // A search stops by itself after this many more solutions or steps, until it's asked to go on.
@@ -11,11 +12,12 @@ const steps_per_turn = 10_000
 const steps_per_slice = 20
 const slice_time = 10ms
 
-pub type Interruption = by_writer | by_limit
-
 // The puzzle as a solver gets it, which is what the verdict is about.
 pub live unaided = searching(desk.puzzle, Pins {})
-pub live verdict = @unaided.search.verdict_on(desk.puzzle)
+pub live standing = Standing.of(desk.numbered, @unaided.search, @unaided.interruption)
+
+// Unlike the standing, this applies to a half-written draft too.
+pub live has_no_solution = @unaided.search.verdict_on(desk.puzzle) == :impossible
 
 // The solutions that keep the writer's pairs and meanings.
 pub live pinned = searching(desk.puzzle, desk.pins)

@@ -25,7 +25,7 @@ live warnings = find_warnings()
 
 fn find_warnings() -> List<Text> {
   var found = List<Text>()
-  if searches.verdict != :unambiguous or desk.draft.first_gap() is not none {
+  if searches.standing != :unambiguous {
     found.push("This puzzle hasn't been shown to have exactly one solution.")
   }
 
@@ -86,7 +86,7 @@ view Sheet(shows_cuts: Bool) {
 view Key(answer: Solution?) {
   <article class="sheet key light">
     <h2>
-      if searches.verdict == :unambiguous { "The answer" } else { "A possible answer" }
+      if searches.standing == :unambiguous { "The answer" } else { "A possible answer" }
     </h2>
     if answer is some(solution) {
       <ul class="key-pairs">

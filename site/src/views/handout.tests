@@ -1,5 +1,5 @@
 import test_tabs { css, open_tab }
-import ../reading { drawn, open_example, pair, write }
+import ../reading { drawn, open_example, pair, verdict, write }
 
 with test_tabs
 
@@ -57,4 +57,20 @@ test "a printout has the puzzle, and none of the findings that would give it awa
   tab.set_printing(true)
   expect tab.is_visible("namula") and not tab.is_visible("A rival solution")
   expect not tab.is_visible("Print this")
+}
+
+test "the key of a half-written puzzle isn't called the answer" {
+  tab = open_tab("/")
+  write(tab, "a-b\na\n-", "dog x\ndog\nthe")
+  tab.click("Print")
+  tab.click("Answer key")
+  expect verdict(tab) == ["Not ready to check", "Phrase 3 is blank."]
+  expect tab.texts(css(".key h2")) == ["A possible answer"]
+  expect tab.has_text(css(".alert"), "This puzzle hasn't been shown to have exactly one solution.")
+
+  for step in ["Write", "Remove phrase 3", "Remove translation C", "Print", "Answer key"] {
+    tab.click(step)
+  }
+
+  expect tab.texts(css(".key h2")) == ["The answer"]
 }

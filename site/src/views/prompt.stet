@@ -95,7 +95,7 @@ view Unpair(phrase: Int) {
 }
 
 view DeadEnd() {
-  if searches.verdict == :impossible or desk.pins.is_empty() {
+  if searches.has_no_solution or desk.pins.is_empty() {
     <p>
       "The puzzle has no solution as it stands, so your pairs are only compared with each other."
     </p>

@@ -1,5 +1,5 @@
 import test_tabs { open_tab, wait }
-import ../reading { drawn, glosses, open_example, pair, prompt }
+import ../reading { drawn, glosses, open_example, pair, prompt, write }
 
 with test_tabs
 
@@ -66,4 +66,12 @@ test "a pair that looks fine but belongs to no solution is a dead end" {
   expect prompt(tab) == "Now pick the phrase that means baskets."
   tab.click("Unpair 2–D")
   expect prompt(tab).starts_with("Forced: 12–F.")
+}
+
+test "a half-written puzzle with no solution doesn't blame the writer's pairs" {
+  tab = open_tab("/")
+  write(tab, "ka\nmu", "dog\nthe")
+  tab.click("Pair")
+  pair(tab, "1. ka", "A. dog")
+  expect prompt(tab).starts_with("The puzzle has no solution as it stands")
 }

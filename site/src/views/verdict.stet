@@ -5,37 +5,29 @@ import ../rules/puzzle { occurrences }
 import ../state/desk
 import ../state/searches
 import ../writing/draft { Gap }
+import ../writing/standing { Interruption, Standing }
 import ./labels
 
 type Tone = waiting | good | rival | bad
 data Report { tone: Tone, heading: Text, detail: Text }
 
-live report = if desk.draft.first_gap() is some(gap) {
-  Report { tone: :waiting, heading: "Not ready to check", detail: explain_gap(gap) }
-} else {
-  report_on_search()
-}
+live report = report_on(searches.standing)
 
-fn report_on_search() -> Report {
-  (tone, heading, detail): (Tone, Text, Text) = match searches.verdict {
+fn report_on(standing: Standing) -> Report {
+  (tone, heading, detail): (Tone, Text, Text) = match standing {
+    :not_ready(gap) => (:waiting, "Not ready to check", explain_gap(gap))
+    :searching(count) => (:waiting, "Searching…", "{solutions(count)} so far.")
+    :interrupted(cause, count) => return report_interruption(cause, count)
     :unambiguous => (:good, "Unambiguous", "The search finished, and found exactly one solution.")
     :ambiguous(count) => (:rival, "Ambiguous", "The search finished, and found {solutions(count)}.")
     :impossible => (:bad, "No solution", explain_flaw(find_flaw(desk.puzzle)))
-    :undecided | :ambiguous_so_far(_) => return report_on_unfinished_search()
   }
 
   Report { tone, heading, detail }
 }
 
-fn report_on_unfinished_search() -> Report {
-  count = searches.unaided.search.found.size
-  interruption = searches.unaided.interruption else return Report {
-    tone: :waiting,
-    heading: "Searching…",
-    detail: "{solutions(count)} so far.",
-  }
-
-  stopped = match interruption {
+fn report_interruption(cause: Interruption, count: Int) -> Report {
+  stopped = match cause {
     :by_writer => "You stopped it"
     :by_limit => "It paused"
   }
@@ -107,7 +99,7 @@ pub view VerdictCard() {
       <h2><Icon name={icon(@report.tone)}/>{@report.heading}</h2>
       <p>{@report.detail}</p>
     </div>
-    if desk.draft.first_gap() is none and not searches.unaided.search.is_finished() {
+    if searches.standing is :searching(_) | :interrupted(_, _) {
       <button
         class="small"
         on.click={if @is_running { searches.stop_all() } else { searches.resume_all() }}
@@ -115,7 +107,7 @@ pub view VerdictCard() {
         if @is_running { "Stop" } else { "Keep searching" }
       </button>
     }
-    if desk.draft.first_gap() is none {
+    if searches.standing is not :not_ready(_) {
       <small>"Judged without your pairs, as a solver would."</small>
     }
   </section>

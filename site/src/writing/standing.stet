@@ -1,0 +1,63 @@
+// How the open draft stands. The verdict, the handout's warning and the answer key all go by this,
+// so that none of them decides for itself that a puzzle has one answer.
+import ../rules/puzzle { Solution, solves }
+import ../rules/search { Search, is_all_solutions }
+import ./draft { Gap }
+import ./numbering { Numbered }
+
+pub type Interruption = by_writer | by_limit
+
+pub type Standing =
+  | not_ready(Gap)
+  | searching(found: Int)
+  | interrupted(cause: Interruption, found: Int)
+  | impossible
+  | unambiguous
+  | ambiguous(solutions: Int)
+
+pub fn Standing.of(numbered: Numbered, search: Search, interruption: Interruption?) -> Standing {
+  spec puzzle = numbered.puzzle
+  spec is_fair = search.puzzle == puzzle and search.pins.is_empty()
+  spec is_done = is_fair and search.is_finished() and is_all_solutions(search.found, puzzle)
+  claim (result is :not_ready(_)) == (numbered.draft.first_gap() is not none)
+  claim match result {
+    :not_ready(gap) => numbered.draft.first_gap() == gap
+    :searching(found) => if is_fair {
+      not search.is_finished() and interruption is none and found == search.found.size
+    } else {
+      found == 0
+    }
+    :interrupted(cause, found) =>
+      is_fair and not search.is_finished() and interruption == cause and found == search.found.size
+    :impossible => is_done and search.found.is_empty()
+    :unambiguous => is_done and search.found.size == 1
+    :ambiguous(count) => is_done and count == search.found.size and count > 1
+  }
+
+  // The harm would be to publish a puzzle that has a second answer, or a blank row.
+  claim if result == :unambiguous {
+    every a: Solution {
+      every b: Solution {
+        if solves(a, puzzle) and solves(b, puzzle) { a == b }
+      }
+    }
+  }
+
+  claim if result == :unambiguous {
+    not puzzle.phrases.is_empty()
+      and (every pieces in puzzle.phrases { not pieces.is_empty() })
+      and every tags in puzzle.translations { not tags.is_empty() }
+  }
+
+  if numbered.draft.first_gap() is some(gap) { return :not_ready(gap) }
+  match search.verdict_on(numbered.puzzle) {
+    :impossible => :impossible
+    :unambiguous => :unambiguous
+    :ambiguous(count) => :ambiguous(count)
+    :undecided if search.puzzle != numbered.puzzle or not search.pins.is_empty() => :searching(0)
+    :undecided | :ambiguous_so_far(_) => match interruption {
+      some(cause) => :interrupted(cause, search.found.size)
+      none => :searching(search.found.size)
+    }
+  }
+}
