@@ -1,13 +1,10 @@
 // Runs searches a slice at a time, so that the page keeps responding.
 import ../rules/narrowing { Pins }
+import ../rules/pausing { Pause }
 import ../rules/puzzle { Puzzle }
 import ../rules/search { Search }
 import ../writing/standing { Interruption, Standing }
 import ./desk
-
-// A search stops by itself after this many more solutions or steps, until it's asked to go on.
-const solutions_per_turn = 500
-const steps_per_turn = 10_000
 
 const steps_per_slice = 20
 const slice_time = 10ms
@@ -52,14 +49,13 @@ pub helper searching(puzzle: Puzzle, pins: Pins) {
     restart if running
 
     @interruption = none
-    (most_found, most_steps) =
-      (@latest.found.size + solutions_per_turn, @latest.steps + steps_per_turn)
+    pause = Pause.next(@latest)
     loop {
       began = Clock.monotonic()
       for _ in 0..steps_per_slice {
         @latest.step()
         if @latest.is_finished() { return }
-        if @latest.found.size >= most_found or @latest.steps >= most_steps {
+        if pause.is_due(@latest) {
           @interruption = :by_limit
           return
         }

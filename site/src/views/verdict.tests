@@ -1,5 +1,6 @@
 import test_tabs { css, open_tab, wait }
-import ../reading { open_example, pair, verdict, write }
+import ../reading { open_example, pair, prompt, verdict, write }
+import ../writing/samples { long_refutation, one_ring, two_triangles }
 
 with test_tabs
 
@@ -23,6 +24,26 @@ test "a long search pauses by itself, says so, and can go on" {
   tab.click("Keep searching")
   wait(5s)
   expect verdict(tab) == ["Search interrupted", "It paused after 1,000 solutions. {more}"]
+}
+
+test "a search that pauses at its limit of steps says so, and doesn't say that there's no solution" {
+  set_time_limit(120s)
+  tab = open_tab("/")
+  (phrases, translations) = long_refutation()
+  write(tab, phrases, translations)
+  tab.click("Pair")
+  tab.click("Look ahead")
+  wait(1m)
+  expect verdict(tab) == [
+    "Search interrupted",
+    "It paused before it found a solution. There may be none, one or many.",
+  ]
+  expect tab.is_visible("Look further") and prompt(tab).starts_with("No pair is forced yet.")
+
+  tab.click("Keep searching")
+  wait(1m)
+  expect verdict(tab)[0] == "No solution" and not tab.is_visible("Look further")
+  expect prompt(tab).starts_with("The puzzle has no solution as it stands")
 }
 
 test "a search that's stopped stays stopped, and doesn't hold up the next puzzle" {
@@ -58,14 +79,13 @@ test "a puzzle with no solution is told what's wrong with it" {
   expect explanation("ka-mu\nka-ri\nka-mu", "my dog\nmy big\nbig dog")
     == "No solution: The piece “ka” occurs 3 times, and no tag is used exactly that often."
 
-  // Every count agrees, but the phrases make two triangles and the translations one ring.
-  expect explanation("a b\nb c\nc a\nd e\ne f\nf d", "u v\nv w\nw x\nx y\ny z\nz u")
+  expect explanation(two_triangles, one_ring)
     .starts_with("No solution: The search finished, and no pairing")
 }
 
 test "a search that's stopped before any solution doesn't say that there's none" {
   tab = open_tab("/")
-  write(tab, "a b\nb c\nc a\nd e\ne f\nf d", "u v\nv w\nw x\nx y\ny z\nz u")
+  write(tab, two_triangles, one_ring)
   tab.click("Stop")
   expect verdict(tab) == [
     "Search interrupted",

@@ -1,4 +1,5 @@
 import ./examples { Example }
+import ./samples { drafted }
 
 test "a piece has one number wherever it occurs" {
   numbered = number(Example.tavuli.draft())
@@ -21,16 +22,9 @@ test "a pin follows its rows when they move, and a gloss goes when its piece doe
   expect pins.meaning_of == Map.of([(0, 0)], pin => pin)
 }
 
-fn drafted(phrases: [Text], translations: [List<Text>]) -> Draft {
-  var draft = Draft()
-  for phrase in phrases { _ = draft.add_phrase(phrase) }
-  for tags in translations { _ = draft.add_translation("", tags) }
-  draft
-}
-
 // A draft that came by an older link may have been saved like this.
 test "capitals don't make a second tag, or hide a chosen meaning" {
-  var draft = drafted(["a-b", "a"], [["Dog", "x"], ["dog"]])
+  var draft = drafted("a-b\na", "Dog x\ndog")
   draft.gloss("B", "X")
   numbered = number(draft)
   expect numbered.puzzle.translations == [[0, 1], [0]]
@@ -40,11 +34,11 @@ test "capitals don't make a second tag, or hide a chosen meaning" {
 }
 
 test "a capital sigma is the same piece as either of the small ones" {
-  numbered = number(drafted(["ΟΣ-Α", "οσ-α", "α-ος"], []))
+  numbered = number(drafted("ΟΣ-Α\nοσ-α\nα-ος", ""))
   expect numbered.puzzle.phrases == [[0, 1], [0, 1], [1, 0]] and numbered.pieces == ["ος", "α"]
   expect numbered.words("οσ-α Α") == [[0, 1], [1]]
 }
 
 test "accents and letters that only sound alike do make another piece" {
-  expect number(drafted(["ke ké ß ss"], [])).puzzle.phrases == [[0, 1, 2, 3]]
+  expect number(drafted("ke ké ß ss", "")).puzzle.phrases == [[0, 1, 2, 3]]
 }
