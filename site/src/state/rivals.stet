@@ -1,20 +1,16 @@
 // The solution that the writer means, and the others that her evidence allows.
+import ../rules/answers
 import ../rules/puzzle { Solution }
 import ../writing/adopting
 import ./desk
 import ./searches
 
-// Until her pairs single one out, the first solution that keeps them stands in for her answer.
-pub live answer: Solution? =
-  searches.pinned.search.found.first() else searches.unaided.search.found.first()
-
-pub live is_answer_chosen = not desk.pins.is_empty()
-  and searches.pinned.search.is_finished()
-  and searches.pinned.search.found.size == 1
+pub live answer = answers.answer_from(searches.pinned.search, searches.unaided.search)
+pub live is_answer_chosen = answers.is_chosen(searches.pinned.search)
 
 // The list would churn while a search runs, so it waits for them to stop.
-pub live rivals: List<Solution> = if is_ready() {
-  searches.unaided.search.found.filter(solution => solution != @answer)
+pub live rivals: List<Solution> = if is_ready() and @answer is some(answer) {
+  answers.rivals_of(answer, searches.unaided.search)
 } else {
   []
 }

@@ -1,8 +1,8 @@
 // The puzzle as a solver gets it, ready to print.
 import icons { Icon }
+import ../rules/answers { agrees_with }
 import ../rules/puzzle { Solution }
 import ../state/desk
-import ../state/focus
 import ../state/rivals
 import ../state/searches
 import ../writing/shuffling { count_beside, shuffle }
@@ -30,7 +30,10 @@ fn find_warnings() -> List<Text> {
   }
 
   answer = rivals.answer else return found
-  if focus.outlook.is_dead_end { found.push("The answer key disagrees with your own pairs.") }
+  if not agrees_with(answer, desk.pins) {
+    found.push("The answer key disagrees with your own pairs.")
+  }
+
   beside = count_beside(answer)
   if beside > 0 and answer.translation_of.size > 1 {
     found.push("{beside.with_noun("translation is", "translations are")} beside the right phrase.")

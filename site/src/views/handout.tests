@@ -1,5 +1,7 @@
 import test_tabs { css, open_tab }
 import ../reading { drawn, open_example, pair, verdict, write }
+import ../writing/link
+import ../writing/samples { drafted, one_ring, two_triangles }
 
 with test_tabs
 
@@ -73,4 +75,21 @@ test "the key of a half-written puzzle isn't called the answer" {
   }
 
   expect tab.texts(css(".key h2")) == ["The answer"]
+}
+
+// p is in each phrase of the triangles, and q in each of the ring's. It takes a search some time to
+// find that they can't trade meanings.
+test "a key says that it contradicts the writer even before her choice is known to be a dead end" {
+  rows = (two_triangles.lines().map(it => "{it} p") + one_ring.lines().map(it => "{it} q")).join(
+    "\n"
+  ) + "\nka".repeat(4)
+  var draft = drafted(rows, rows)
+  draft.gloss("p", "q")
+
+  tab = open_tab("/#{link.to_fragment(draft)}")
+  tab.click("Stop")
+  tab.click("Print")
+  tab.click("Answer key")
+  expect tab.texts(css(".key-pieces li")).has("p p")
+  expect tab.has_text(css(".alert"), "The answer key disagrees with your own pairs.")
 }
