@@ -1,4 +1,4 @@
-// Small generated puzzles, and a slow, obvious way to solve them that shares nothing with the
+// Small generated puzzles, and two slow, obvious ways to solve a puzzle that share nothing with the
 // search.
 import ./puzzle { Puzzle, Solution }
 
@@ -62,6 +62,50 @@ fn sequences(length: Int, limit: Int, may_repeat: Bool) -> List<List<Int>> {
   }
 
   longer
+}
+
+// The same answers, for a puzzle whose dictionaries are too many to try. It gives the pieces their
+// meanings in turn, and turns back once a phrase says something that no translation does.
+pub fn solve_by_backtracking(puzzle: Puzzle) -> List<Solution> {
+  if puzzle.phrases.size != puzzle.translations.size { return [] }
+  completions(puzzle, puzzle.translations.map(tags => tags.sorted()), [])
+}
+
+fn completions(puzzle: Puzzle, tagged: [List<Int>], meaning_of: List<Int>) -> List<Solution> {
+  glossed = puzzle.phrases
+    .filter(phrase => phrase.all(piece => piece < meaning_of.size))
+    .map(phrase => phrase.map(piece => meaning_of[piece]).sorted())
+  if not glossed.all(tags => tagged.has(tags)) { return [] }
+  if meaning_of.size == puzzle.piece_count {
+    return pairings(glossed, tagged, [])
+      .map(translation_of => Solution { translation_of, meaning_of })
+  }
+
+  var solutions = List<Solution>()
+  for meaning in 0..puzzle.meaning_count {
+    if puzzle.allows_synonyms or not meaning_of.has(meaning) {
+      solutions.append(completions(puzzle, tagged, meaning_of + [meaning]))
+    }
+  }
+
+  solutions
+}
+
+fn pairings(glossed: [List<Int>], tagged: [List<Int>], start: List<Int>) -> List<List<Int>> {
+  if start.size == glossed.size { return [start] }
+  var found = List<List<Int>>()
+  for at, tags in tagged {
+    if tags == glossed[start.size] and not start.has(at) {
+      found.append(pairings(glossed, tagged, start + [at]))
+    }
+  }
+
+  found
+}
+
+test "backtracking finds what trying everything finds" (recipe: Recipe) {
+  puzzle = recipe.puzzle()
+  expect in_order(solve_by_backtracking(puzzle)) == in_order(all_solutions(puzzle))
 }
 
 pub fn in_order(solutions: [Solution]) -> List<Solution> {

@@ -1,6 +1,9 @@
 import test_tabs { css, open_tab, wait }
-import ../reading { open_example, pair, prompt, verdict, write }
-import ../writing/samples { long_refutation, one_ring, two_triangles }
+import ../reading { drawn, open_example, pair, prompt, verdict, write }
+import ../rules/model { solve_by_backtracking }
+import ../writing/link
+import ../writing/numbering { number }
+import ../writing/samples { long_refutation, one_ring, ordinary, two_triangles }
 
 with test_tabs
 
@@ -120,4 +123,27 @@ test "a puzzle with one solution isn't called unambiguous until the search has f
   tab.click("Keep searching")
   wait(5s)
   expect verdict(tab)[0] == "Unambiguous"
+}
+
+test "on ordinary puzzles, the verdict and the forced pairs are those of a slow solver" {
+  draft = ordinary(each(0..16))
+  solutions = solve_by_backtracking(number(draft).puzzle)
+  tab = open_tab("/#{link.to_fragment(draft)}")
+  tab.click("Look ahead")
+  wait(1s)
+  match solutions.size {
+    0 => expect verdict(tab)[0] == "No solution"
+    1 => expect verdict(tab)[0] == "Unambiguous"
+    count =>
+      expect verdict(tab) == ["Ambiguous", "The search finished, and found {count} solutions."]
+  }
+
+  var forced = List<Text>()
+  for phrase in 0..12 {
+    if Set.of(solutions.map(it => it.translation_of[phrase])).keys() is [only] {
+      forced.push("{phrase + 1}–{Char(u8(65 + only))}")
+    }
+  }
+
+  expect drawn(tab, "forced") == forced
 }

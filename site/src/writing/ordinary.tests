@@ -1,0 +1,119 @@
+// Compares the search, and all that's built on it, with a slow solver on puzzles of the usual size.
+import random
+import ../rules/model { in_order, solve_by_backtracking }
+import ../rules/narrowing { Pins }
+import ../rules/outlook { Outlook }
+import ../rules/puzzle { Puzzle, Solution }
+import ../rules/search { Search, Verdict }
+import ./adopting { adopt }
+import ./draft { Draft }
+import ./examples { Example }
+import ./numbering { number }
+import ./samples { ordinary }
+import ./suggestions { suggest }
+
+fn slowly_solved(draft: Draft) -> List<Solution> { solve_by_backtracking(number(draft).puzzle) }
+
+// Repeated rows can make for hundreds of solutions, at two steps each.
+fn finished(puzzle: Puzzle, pins: Pins = Pins {}) -> Search {
+  var search = Search(puzzle, pins: pins)
+  search.run(100_000)
+  expect search.is_finished()
+  search
+}
+
+table verdict_for(solutions: Int) -> Verdict {
+  0    => :impossible
+  1    => :unambiguous
+  else => :ambiguous(solutions)
+}
+
+fn expect_same_solutions(draft: Draft) {
+  (puzzle, expected) = (number(draft).puzzle, slowly_solved(draft))
+  search = finished(puzzle)
+  expect in_order(search.found) == in_order(expected)
+  expect search.verdict_on(puzzle) == verdict_for(expected.size)
+}
+
+test "the generated puzzles have 10 pieces, 12 phrases and every kind of verdict" {
+  puzzles = List.filled_by(100, seed => number(ordinary(seed)).puzzle)
+  expect puzzles.all(puzzle => puzzle.piece_count == 10 and puzzle.phrases.size == 12)
+  for allows_synonyms in [false, true] {
+    counts = puzzles
+      .filter(puzzle => puzzle.allows_synonyms == allows_synonyms)
+      .map(puzzle => min(solve_by_backtracking(puzzle).size, 2))
+    expect [0, 1, 2].all(count => counts.has(count))
+  }
+}
+
+test "the search finishes, and finds what the slow solver does" (seed: Int) {
+  expect_same_solutions(ordinary(seed))
+}
+
+test "the same goes for the fullest lists" (seed: Int) {
+  expect_same_solutions(ordinary(seed, rows: 26))
+}
+
+test "the same goes for the examples that have few enough solutions" {
+  expect_same_solutions(each(Example.tavuli, Example.swahili, Example.orrem, Example.kesh).draft())
+}
+
+test "with a pair and a meaning chosen, looking ahead leaves just what the solutions use" (
+  seed: Int,
+) {
+  var draft = ordinary(seed), rng = random.new(seed)
+  (names, all) = (number(draft), slowly_solved(draft))
+
+  // The pair and the meaning may come from different solutions, and so be a dead end.
+  (phrase, piece) = (rng.below(12), rng.below(10))
+  translation = rng.choice(all).map(it => it.translation_of[phrase]) else 0
+  meaning = rng.choice(all).map(it => it.meaning_of[piece]) else 0
+  draft.pair(draft.phrases[phrase].id, draft.translations[translation].id)
+  draft.gloss(names.pieces[piece], names.meanings[meaning])
+  kept =
+    all.filter(it => it.translation_of[phrase] == translation and it.meaning_of[piece] == meaning)
+
+  search = finished(names.puzzle, pins: number(draft).pins)
+  ahead = Outlook.of(search, :look_ahead)
+  expect in_order(search.found) == in_order(kept) and ahead.is_dead_end == kept.is_empty()
+  if ahead.is_dead_end { return }
+
+  for at, meanings in ahead.options.meanings.rows {
+    expect Set.of(meanings) == Set.of(kept.map(solution => solution.meaning_of[at]))
+  }
+
+  for at, translations in ahead.options.translations.rows {
+    expect Set.of(translations) == Set.of(kept.map(solution => solution.translation_of[at]))
+  }
+}
+
+// Each solution's meanings by name, since adding a phrase may renumber them.
+fn dictionaries(draft: Draft) -> List<List<Text>> {
+  names = number(draft).meanings
+  slowly_solved(draft).map(solution => solution.meaning_of.map(meaning => names[meaning]))
+}
+
+test "every suggestion keeps the answer that she adopted, and does all that it says" (seed: Int) {
+  var draft = ordinary(seed)
+  solutions = slowly_solved(draft)
+  if solutions.size < 2 { return }
+
+  before = dictionaries(draft)
+  adopt(edit draft, solutions[0])
+  for suggestion in suggest(draft, solutions[0], solutions[1..]) {
+    var longer = copy draft
+    expect suggestion.add_to(edit longer)
+    after = dictionaries(longer)
+    expect suggestion.rivals_ruled_out > 0
+    expect suggestion.rivals_ruled_out == before.count(dictionary => not after.has(dictionary))
+    match suggestion.outcome {
+      :undecided => {}
+      :ambiguous_so_far(count) => expect count <= after.size
+      else => expect suggestion.outcome == verdict_for(after.size)
+    }
+
+    numbered = number(longer)
+    hers = finished(numbered.puzzle, pins: numbered.pins).found
+    expect hers.map(it => it.meaning_of.map(meaning => numbered.meanings[meaning])) == [before[0]]
+  }
+}
