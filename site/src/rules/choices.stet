@@ -58,12 +58,15 @@ pub fn Choices.with_every_value_used(self, limit: Int) -> Choices {
     if every value in 0..limit { values.has(value) } { result.allows(values) == @allows(values) }
   }
 
+  claim result.rows.size == @rows.size
+    and every at, row in result.rows { row.size <= @rows[at].size }
+
   Choices { rows: List.filled_by(@rows.size, at => @own_value_or_row(at, limit)) }
 }
 
 fn Choices.own_value_or_row(self, at: Int, limit: Int) -> List<Int> {
   require 0 <= at < @rows.size
-  claim every value in result { @rows[at].has(value) }
+  claim result.size <= @rows[at].size and every value in result { @rows[at].has(value) }
   claim every values: List<Int> {
     if @allows(values) and (every value in 0..limit { values.has(value) }) {
       result.has(values[at])
@@ -95,6 +98,23 @@ pub fn Choices.is_stuck(self) -> Bool { @rows.any(row => row.is_empty()) }
 // How many values are left in all.
 pub fn Choices.size(self) -> Int { @rows.sum(row => row.size) }
 
+// The same for proofs, where it can't overflow.
+pub spec fn Choices.total(self) -> Int {
+  claim result >= 0
+
+  @rows.sum(row => row.size)
+}
+
+pub proof fn shorter_rows_are_smaller(shorter: [List<Int>], longer: [List<Int>]) {
+  require shorter.size == longer.size
+  require every at in 0..shorter.size { shorter[at].size <= longer[at].size }
+  claim shorter.sum(row => row.size) <= longer.sum(row => row.size)
+
+  if shorter.size > 0 {
+    shorter_rows_are_smaller(shorter[..shorter.size - 1], longer[..longer.size - 1])
+  }
+}
+
 // The unsettled unknown that has the fewest values left.
 pub fn Choices.tightest(self) -> Int? {
   claim if result is some(at) { 0 <= at < @rows.size and @rows[at].size > 1 }
@@ -116,6 +136,7 @@ pub fn Choices.tightest(self) -> Int? {
 pub fn Choices.split(self, at: Int) -> (Choices, Choices) {
   require 0 <= at < @rows.size and @rows[at].size > 1
   claim result.0.rows.size == @rows.size and result.1.rows.size == @rows.size
+  claim result.0.total() < @total() and result.1.total() < @total()
   claim every values: List<Int> {
     @allows(values) == (result.0.allows(values) or result.1.allows(values))
   }

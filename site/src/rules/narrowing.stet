@@ -1,6 +1,6 @@
 // Crosses out the pairs and meanings that can't be part of any solution. Each reason for crossing
 // one out is proved never to lose a solution.
-import ./choices { Choices, Fixed, has_fixed }
+import ./choices { Choices, Fixed, has_fixed, shorter_rows_are_smaller }
 import ./counting { fits, fits_overall, has_enough_tags, solutions_fit }
 import ./puzzle { Puzzle, Solution, solves }
 
@@ -39,6 +39,8 @@ pub fn Options.is_stuck(self) -> Bool { @translations.is_stuck() or @meanings.is
 
 fn Options.size(self) -> Int { @translations.size() + @meanings.size() }
 
+pub spec fn Options.total(self) -> Int { @translations.total() + @meanings.total() }
+
 // Divides the options in two, at the unknown that has the fewest left. It's none if all are
 // settled.
 pub fn Options.split(self) -> (Options, Options)? {
@@ -48,6 +50,7 @@ pub fn Options.split(self) -> (Options, Options)? {
     }
   }
 
+  claim if result is some((first, rest)) { first.total() < @total() and rest.total() < @total() }
   claim if result is none {
     @translations.tightest() is none and @meanings.tightest() is none
   }
@@ -69,11 +72,13 @@ pub fn Options.only_answer(self) -> Solution {
 
 // Goes on crossing out until there's nothing more to cross out, or something has no option left.
 pub fn narrow(puzzle: Puzzle, options: Options) -> Options {
-  claim has_same_solutions(puzzle, result, options)
+  claim has_same_solutions(puzzle, result, options) and result.total() <= options.total()
+  claim terminates
 
   var narrowed = options
   loop {
-    invariant has_same_solutions(puzzle, narrowed, options)
+    invariant has_same_solutions(puzzle, narrowed, options) and narrowed.total() <= options.total()
+    decreases narrowed.total()
 
     size = narrowed.size()
     narrowed = narrow_translations(puzzle, narrowed)
@@ -87,14 +92,20 @@ pub fn narrow(puzzle: Puzzle, options: Options) -> Options {
 // those to the pairs that are left. It draws no conclusion from the pairs that this forces.
 pub fn narrow_one_step(puzzle: Puzzle, options: Options) -> Options {
   claim has_same_solutions(puzzle, result, options)
+  claim terminates
 
-  var narrowed = options, size = -1
-  while narrowed.size() != size {
+  var narrowed = options
+  loop {
+    decreases narrowed.total()
+
     size = narrowed.size()
     narrowed = narrow_meanings(puzzle, narrowed, :paired_phrases)
+    if narrowed.size() == size { break }
   }
 
   loop {
+    decreases narrowed.total()
+
     size = narrowed.size()
     narrowed = narrow_translations(puzzle, narrowed)
     if narrowed.size() == size { return narrowed }
@@ -109,6 +120,9 @@ pub spec fn has_same_solutions(puzzle: Puzzle, a: Options, b: Options) -> Bool {
 
 fn narrow_translations(puzzle: Puzzle, take options: Options) -> Options {
   claim has_same_solutions(puzzle, result, options)
+  claim result.total() <= options.total() by {
+    shorter_rows_are_smaller(result.translations.rows, options.translations.rows)
+  }
 
   rows = List.filled_by(options.translations.rows.size, phrase => {
     options.translations.rows[phrase].filter(translation => {
@@ -124,6 +138,9 @@ fn narrow_translations(puzzle: Puzzle, take options: Options) -> Options {
 
 fn narrow_meanings(puzzle: Puzzle, take options: Options, evidence: Evidence) -> Options {
   claim has_same_solutions(puzzle, result, options)
+  claim result.total() <= options.total() by {
+    shorter_rows_are_smaller(result.meanings.rows, options.meanings.rows)
+  }
 
   rows = List.filled_by(options.meanings.rows.size, piece => {
     options.meanings.rows[piece].filter(meaning => {

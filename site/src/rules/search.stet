@@ -51,11 +51,18 @@ pub fn Search.is_finished(self) -> Bool {
 pub fn Search.step(edit self) {
   claim @puzzle == old @puzzle and @pins == old @pins
 
-  options = narrow(@puzzle, @pending.pop() else return)
+  // Each step ends, and leaves less to do. So every search finishes if it's allowed to go on.
+  claim terminates
+  claim old @is_finished() or 0 <= @work_left() < old @work_left()
+
+  next = @pending.pop() else return
+  options = narrow(@puzzle, next)
   @steps += 1
   if options.is_stuck() { return }
 
   if options.split() is some((first, rest)) {
+    proof smaller_is_a_third(first.total(), next.total())
+    proof smaller_is_a_third(rest.total(), next.total())
     @pending.push(rest)
     @pending.push(first)
     return
@@ -63,6 +70,23 @@ pub fn Search.step(edit self) {
 
   solution = options.only_answer()
   if @puzzle.is_solved_by(solution) and not @found.has(solution) { @found.push(solution) }
+}
+
+// At least as many steps as are still needed. Dividing a possibility gives two smaller ones, which
+// together count for at most two thirds of it.
+spec fn Search.work_left(self) -> Int { @pending.sum(options => three_to_the(options.total())) }
+
+spec fn three_to_the(power: Int) -> Int {
+  claim result >= 1
+
+  if power <= 0 { 1 } else { 3 * three_to_the(power - 1) }
+}
+
+proof fn smaller_is_a_third(smaller: Int, larger: Int) {
+  require 0 <= smaller < larger
+  claim 3 * three_to_the(smaller) <= three_to_the(larger)
+
+  if smaller < larger - 1 { smaller_is_a_third(smaller, larger - 1) }
 }
 
 // Takes at most this many steps.
