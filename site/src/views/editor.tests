@@ -111,3 +111,26 @@ test "a row can be moved by the keys, and its pair goes with it" {
   tab.click("Pair")
   expect tab.is_visible("B. your bird") and drawn(tab, "paired") == ["6–B"]
 }
+
+test "once rows have moved, pairing, unpairing and editing still go by what's on the screen" {
+  tab = open_tab("/")
+  write(tab, "ka\nmu\nri", "dog\ncat\nhen")
+  for (row, key) in [("ka", "down"), ("hen", "up")] {
+    tab.focus("Move {row}")
+    for each_key in ["space", key, "space"] { tab.press(each_key) }
+  }
+
+  tab.type("Phrase 1", "mo")
+  tab.type("Translation B", "a hen")
+  tab.click("Repeat hen in B")
+  tab.click("Remove phrase 3")
+  tab.click("Pair")
+  expect tab.texts(css(".phrases .piece")) == ["mo", "ka"]
+  expect tab.texts(css(".translations .tag")) == ["dog", "hen", "hen", "cat"]
+
+  pair(tab, "1. mo", "C. cat")
+  pair(tab, "2. ka", "A. dog")
+  expect drawn(tab, "paired") == ["1–C", "2–A"] and tab.is_visible("B. a hen")
+  pair(tab, "1. mo", "C. cat")
+  expect drawn(tab, "paired") == ["2–A"]
+}

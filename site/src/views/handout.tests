@@ -93,3 +93,18 @@ test "a key says that it contradicts the writer even before her choice is known 
   expect tab.texts(css(".key-pieces li")).has("p p")
   expect tab.has_text(css(".alert"), "The answer key disagrees with your own pairs.")
 }
+
+test "however often the page shuffles, no translation is beside its own phrase" {
+  tab = open_tab("/")
+  open_example(tab, "Swahili")
+  tab.click("Print")
+  for _ in 0..10 {
+    tab.click("Shuffle translations")
+    expect tab.count(css(".alert")) == 0
+  }
+
+  // The key goes by the new order. Phrase 1 is "ninacheza".
+  tab.click("Answer key")
+  at = tab.texts(css(".sheet-lists i")).find("I am playing") else panic("it's on the sheet")
+  expect tab.texts(css(".key-pairs li"))[0] == "1–{Char(u8(65 + at))}"
+}

@@ -47,6 +47,13 @@ test "deleting the only puzzle leaves a blank one, and it can be brought back" {
   expect drawn(tab, "paired") == ["1–H"]
 }
 
+test "deleting a puzzle leaves the others" {
+  tab = open_tab("/")
+  for title in ["Kesh", "Orrem", "Kesh"] { open_example(tab, title) }
+  for step in ["Puzzles", "Delete this puzzle", "Puzzles"] { tab.click(step) }
+  expect tab.texts(role(:menuitemradio)) == ["Tavuli (12 phrases)", "Orrem (9 phrases)"]
+}
+
 test "two tabs build on each other's changes, and neither can undo the other's" {
   (first, second) = (open_tab("/"), open_tab("/"))
   pair(first, "1. namula", "H. my boat")

@@ -11,7 +11,12 @@ pub fn Shelf.new(first: Draft) -> Shelf { Shelf { drafts: [first], open_at: 0 } 
 
 pub fn Shelf.current(self) -> Draft { @drafts[@open_at] }
 
-pub fn Shelf.replace_current(edit self, draft: Draft) { @drafts[@open_at] = draft }
+pub fn Shelf.replace_current(edit self, draft: Draft) {
+  claim @current() == draft and @open_at == old @open_at and @drafts.size == old @drafts.size
+  claim every at, other in old @drafts { at == @open_at or @drafts[at] == other }
+
+  @drafts[@open_at] = draft
+}
 
 pub fn Shelf.switch_to(edit self, at: Int) {
   require 0 <= at < @drafts.size
@@ -36,6 +41,12 @@ pub fn Shelf.open(edit self, draft: Draft) {
 
 // If it was the only one, a blank draft takes its place.
 pub fn Shelf.remove_current(edit self) {
+  claim if old @drafts.size == 1 {
+    @drafts.size == 1 and @current().is_empty()
+  } else {
+    @drafts == (old @drafts)[..old @open_at] + (old @drafts)[old @open_at + 1..]
+  }
+
   _ = @drafts.remove(@open_at)
   if @drafts.is_empty() { @drafts.push(Draft()) }
   @open_at = max(@open_at - 1, 0)

@@ -13,6 +13,14 @@ test "a shuffle keeps every translation, and leaves none beside its phrase" (see
   }
 }
 
+test "shuffling again goes by where the rows are now" (first: Int, second: Int) {
+  var draft = Example.kesh.draft()
+  shuffle(edit draft, none, first)
+  before = copy draft.translations
+  shuffle(edit draft, none, second)
+  for at, translation in draft.translations { expect translation != before[at] }
+}
+
 test "a blank draft can be shuffled" {
   var draft = Draft()
   shuffle(edit draft, none, 0)
