@@ -1,5 +1,7 @@
 import test_tabs { open_tab, wait }
 import ../reading { drawn, glosses, open_example, pair, prompt, write }
+import ../writing/link
+import ../writing/samples { drafted }
 
 with test_tabs
 
@@ -74,4 +76,27 @@ test "a half-written puzzle with no solution doesn't blame the writer's pairs" {
   tab.click("Pair")
   pair(tab, "1. ka", "A. dog")
   expect prompt(tab).starts_with("The puzzle has no solution as it stands")
+}
+
+test "Stop interrupts the look ahead too, which says so" {
+  tab = open_tab("/")
+  open_example(tab, "Babel")
+  tab.click("Look ahead")
+  expect not tab.is_visible("Look further")
+  tab.click("Stop")
+  expect tab.is_visible("Look further")
+}
+
+// The search takes a step for each of the 48 pieces, so it can be stopped before it has any answer.
+test "with every phrase paired, the meanings aren't said to fit until some have been found" {
+  rows = List.filled_by(2, row => List.filled_by(24, at => "w{row}.{at}").join(" ")).join("\n")
+  var draft = drafted(rows, rows)
+  for row in 0..2 { draft.pair(row, row) }
+
+  tab = open_tab("/#{link.to_fragment(draft)}")
+  tab.click("Stop")
+  expect prompt(tab) == "Every phrase is paired. The search hasn't yet found meanings that fit."
+  tab.click("Keep searching")
+  wait(50ms)
+  expect prompt(tab) == "Every phrase is paired, and every piece can keep one meaning throughout."
 }

@@ -1,5 +1,5 @@
 import test_tabs { BrowserTab, css, open_tab, wait }
-import ../reading { drawn, glosses, open_example, pair, prompt }
+import ../reading { drawn, glosses, open_example, pair, prompt, write }
 
 with test_tabs
 
@@ -62,4 +62,25 @@ test "an answer isn't called the writer's while her pairs still allow two" {
   expect table(tab).starts_with("Piece First Rival")
   tab.click("I mean the first")
   expect table(tab).starts_with("Piece Yours Rival mula house boat")
+}
+
+test "an edit ends the comparison, and goes back to the first rival" {
+  tab = open_tab("/")
+  write(tab, "ka\nmu\nri\nto", "dog\ncat\nhen\nfox")
+  wait(1s)
+  tab.click("Next rival")
+  tab.click("Compare on the board")
+  expect tab.is_visible("Rival 2 of 23") and not drawn(tab, "rival").is_empty()
+  tab.click("I mean the rival")
+  wait(1s)
+  expect tab.is_visible("Rival 1 of 23") and drawn(tab, "rival").is_empty()
+}
+
+test "a half-written puzzle has no rivals and no suggestion" {
+  tab = open_tab("/")
+  write(tab, "ka\nmu\n-", "dog\ncat\nthe")
+  expect tab.count(css(".rival, .suggestion")) == 0
+  tab.click("Remove phrase 3")
+  tab.click("Remove translation C")
+  expect tab.count(css(".rival, .suggestion")) == 2
 }

@@ -1,7 +1,7 @@
 // Extra phrases that would tell the writer's answer from its rivals.
 import unicode
 import ../rules/puzzle { Solution }
-import ../rules/search { Search, Verdict }
+import ../rules/search { Search, Verdict, is_all_solutions }
 import ../rules/telling { rules_out, tags_in }
 import ./draft { Draft, max_rows }
 import ./numbering { Numbered }
@@ -81,11 +81,29 @@ fn shortlist(
 
 fn try_out(suggestion: Suggestion, draft: Draft) -> Verdict {
   var longer = draft
-  if not suggestion.add_to(edit longer) { return :undecided }
-  puzzle = numbering.number(longer).puzzle
+  if suggestion.add_to(edit longer) { short_search(longer) } else { :undecided }
+}
+
+// This is the other place where the page may promise a count of solutions.
+fn short_search(draft: Draft) -> Verdict {
+  claim if numbering.number(draft) returns numbered and solutions_left(result) is some(count) {
+    any solutions: List<Solution> {
+      solutions.size == count
+        and are_all_different(solutions)
+        and is_all_solutions(solutions, numbered.puzzle)
+    }
+  }
+
+  puzzle = numbering.number(draft).puzzle
   var search = Search(puzzle)
   search.run(trial_steps)
   search.verdict_on(puzzle)
+}
+
+spec fn are_all_different(solutions: [Solution]) -> Bool {
+  every later in 0..solutions.size {
+    every earlier in 0..later { solutions[earlier] != solutions[later] }
+  }
 }
 
 fn solutions_left(outcome: Verdict) -> Int? {

@@ -74,3 +74,20 @@ test "a suggestion keeps the answer, and does all that it says" (recipe: Recipe)
     expect solutions_left(suggestion.outcome) == after.size
   }
 }
+
+test "an added suggestion is paired with its own translation, whatever the rows' ids" {
+  var draft = Example.kesh.draft()
+  draft.remove_phrase(1)
+  draft.remove_translation(4)
+  suggestion = Suggestion {
+    phrase: "lun",
+    translation: "the moon",
+    tags: ["moon"],
+    is_doubtful: false,
+    rivals_ruled_out: 1,
+  }
+
+  expect suggestion.add_to(edit draft)
+  expect draft.phrases[5].text == "lun" and draft.translations[2].text == "the moon"
+  expect numbering.number(draft).pins.translation_of == Map.of([(5, 2)], pin => pin)
+}
