@@ -1,5 +1,5 @@
 import test_tabs { css, open_tab }
-import ../reading { drawn, glosses, pair }
+import ../reading { drawn, glosses, pair, write }
 
 with test_tabs
 
@@ -53,4 +53,15 @@ test "a translation that's ruled out says why" {
   expect tab.attribute("H. my boat", "data-tip") == "No tag is left here for “ri”."
   expect tab.attribute("C. my birds", "data-tip")
     == "Here the phrase has 2 pieces, and the translation has 3 tags."
+}
+
+test "a translation is ruled out by a tag that none of the phrase's pieces could supply" {
+  tab = open_tab("/")
+  write(tab, "ka\nmu ri\nka mu\nka to\nka sa", "dog\ndog big\ndog dog\ndog red\ndog old")
+  tab.click("Pieces may share a meaning")
+  tab.click("Pair")
+  pair(tab, "1. ka", "A. dog")
+  pair(tab, "2. mu ri", "B. dog big")
+  tab.click("3. ka mu")
+  expect tab.attribute("D. dog red", "data-tip") == "No piece here could mean “red”."
 }

@@ -1,4 +1,5 @@
 import ./numbering { number }
+import ./samples { drafted }
 
 fn two_by_two() -> Draft {
   var draft = Draft()
@@ -59,6 +60,14 @@ test "a draft may have 24 pieces in a row, and 150 different ones" {
   expect not draft.is_too_large()
   _ = draft.add_translation("", ["one more"])
   expect draft.is_too_large()
+}
+
+test "the limits are the same for pieces and for tags" {
+  fullest = List.filled_by(15, row => List.filled_by(10, at => "w{row}.{at}").join(" ")).join("\n")
+  for (fits, too_much) in [("ka ".repeat(24), "ka ".repeat(25)), (fullest, "{fullest} more")] {
+    expect not drafted(fits, fits).is_too_large()
+    expect drafted(too_much, fits).is_too_large() and drafted(fits, too_much).is_too_large()
+  }
 }
 
 type Place = Int where 0 <= it <= 3
