@@ -105,16 +105,6 @@ pub spec fn Choices.total(self) -> Int {
   @rows.sum(row => row.size)
 }
 
-pub proof fn shorter_rows_are_smaller(shorter: [List<Int>], longer: [List<Int>]) {
-  require shorter.size == longer.size
-  require every at in 0..shorter.size { shorter[at].size <= longer[at].size }
-  claim shorter.sum(row => row.size) <= longer.sum(row => row.size)
-
-  if shorter.size > 0 {
-    shorter_rows_are_smaller(shorter[..shorter.size - 1], longer[..longer.size - 1])
-  }
-}
-
 // The unsettled unknown that has the fewest values left.
 pub fn Choices.tightest(self) -> Int? {
   claim if result is some(at) { 0 <= at < @rows.size and @rows[at].size > 1 }

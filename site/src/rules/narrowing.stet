@@ -1,6 +1,6 @@
 // Crosses out the pairs and meanings that can't be part of any solution. Each reason for crossing
 // one out is proved never to lose a solution.
-import ./choices { Choices, Fixed, has_fixed, shorter_rows_are_smaller }
+import ./choices { Choices, Fixed, has_fixed }
 import ./counting { fits, fits_overall, has_enough_tags, solutions_fit }
 import ./puzzle { Puzzle, Solution, solves }
 
@@ -120,9 +120,7 @@ pub spec fn has_same_solutions(puzzle: Puzzle, a: Options, b: Options) -> Bool {
 
 fn narrow_translations(puzzle: Puzzle, take options: Options) -> Options {
   claim has_same_solutions(puzzle, result, options)
-  claim result.total() <= options.total() by {
-    shorter_rows_are_smaller(result.translations.rows, options.translations.rows)
-  }
+  claim result.total() <= options.total()
 
   rows = List.filled_by(options.translations.rows.size, phrase => {
     options.translations.rows[phrase].filter(translation => {
@@ -138,9 +136,7 @@ fn narrow_translations(puzzle: Puzzle, take options: Options) -> Options {
 
 fn narrow_meanings(puzzle: Puzzle, take options: Options, evidence: Evidence) -> Options {
   claim has_same_solutions(puzzle, result, options)
-  claim result.total() <= options.total() by {
-    shorter_rows_are_smaller(result.meanings.rows, options.meanings.rows)
-  }
+  claim result.total() <= options.total()
 
   rows = List.filled_by(options.meanings.rows.size, piece => {
     options.meanings.rows[piece].filter(meaning => {

@@ -31,6 +31,7 @@ spec fn is_singled_out(solution: Solution, numbered: Numbered) -> Bool {
   }
 }
 
+// `paired` is the draft once the pairs are made, and `left` is what they leave each piece.
 proof fn pairs_and_glosses_decide(
   solution: Solution,
   paired: Numbered,
@@ -57,11 +58,13 @@ proof fn pairs_and_glosses_decide(
   )
   claim is_singled_out(solution, adopted)
 
+  // Every phrase is pinned to its translation.
   prove every phrase, translation in solution.translation_of {
     paired.pins.translation_of.get(phrase) == translation
       and adopted.pins.translation_of.get(phrase) == translation
   }
 
+  // No piece is pinned to a wrong meaning, and each is either pinned or settled by the pairs.
   prove every piece, meaning in solution.meaning_of {
     adopted.pins.meaning_of.get(piece) is none or adopted.pins.meaning_of.get(piece) == meaning
   }
@@ -70,14 +73,10 @@ proof fn pairs_and_glosses_decide(
     left.settled(piece) is not none or adopted.pins.meaning_of.has(piece)
   }
 
+  // So any solution that keeps the pins has the same pairs, and then the same meanings.
   prove every piece in 0..paired.pieces.size { paired.pins.meaning_of.get(piece) is none }
-  prove keeps(solution, paired.pins) and keeps(solution, adopted.pins)
   prove every other: Solution {
     if solves(other, adopted.puzzle) and keeps(other, adopted.pins) { other == solution }
-  } by {
-    prove other.translation_of == solution.translation_of
-    prove keeps(other, paired.pins)
-    prove other.meaning_of == solution.meaning_of
   }
 }
 
@@ -92,14 +91,6 @@ fn pair_all(edit draft: Draft, translation_of: [Int]) {
   }
 
   for phrase, translation in translation_of {
-    invariant draft.has_same_puzzle(old draft) and draft.glosses == old draft.glosses
-    invariant every done in 0..phrase {
-      draft.pairs.has(Pair {
-        phrase: draft.phrases[done].id,
-        translation: draft.translations[translation_of[done]].id,
-      })
-    }
-
     draft.pair(draft.phrases[phrase].id, draft.translations[translation].id)
   }
 }
@@ -111,7 +102,6 @@ fn gloss_unsettled(edit draft: Draft, names: Numbered, left: Choices, meaning_of
   claim are_glosses_up_to(meaning_of.size, draft.glosses, names, left, meaning_of)
 
   for piece, meaning in meaning_of {
-    invariant draft.has_same_puzzle(old draft) and draft.pairs == old draft.pairs
     invariant are_glosses_up_to(piece, draft.glosses, names, left, meaning_of)
 
     if left.settled(piece) is none { draft.gloss(names.pieces[piece], names.meanings[meaning]) }

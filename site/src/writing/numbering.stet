@@ -124,9 +124,8 @@ fn first_spellings(names: [Text]) -> List<Text> {
   claim every name in names { is_listed(name, result) }
 
   var kept = List<Text>(), keys = Set<Text>()
-  for at, name in names {
+  for name in names {
     invariant are_different(kept) and every other in kept { keys.has(spelling.key(other)) }
-    invariant every done in names[..at] { keys.has(spelling.key(done)) }
     invariant every key in keys {
       any other in kept { spelling.key(other) == key }
     }
