@@ -16,7 +16,7 @@ It's a web page with no server, written in Stet, whose pages are experimental. I
 3. **Mend.** The verdict follows every edit. If there's a rival solution, compare it with yours on the board, and add the suggested phrase.
 4. **Print.** Shuffle the translations, and print a handout and its key.
 
-Puzzles are saved in the browser, every change can be undone, and a link carries a whole puzzle. The Puzzles menu has five examples.
+Puzzles are saved in the browser, the last 200 changes can be undone, and a link carries a whole puzzle. The Puzzles menu has five examples.
 
 ## What counts as a solution
 
@@ -24,41 +24,57 @@ The brief leaves these open, so they were decided here.
 
 - Each piece means exactly one tag, and a phrase's pieces supply its translation's tags, each as often as it's listed. A piece with two meanings at once needs one tag for both, such as `my.plural`.
 - Different pieces mean different things, unless "Pieces may share a meaning" is on.
-- Pieces with the same spelling are the same piece, whatever their capitals.
+- Pieces with the same spelling are the same piece, whatever their capitals, and so are tags, even in a link. Capitals are Unicode's usual ones, so I goes with i, and not with Turkish ı.
 - Order isn't evidence. "Dog sees cat" and "cat sees dog" have the same tags, so the page reports them as a rival that no extra phrase can rule out.
 - The pieces and tags are taken as given. A solver who divides the words differently may find an answer that the page can't.
 - Two solutions are rivals if they differ in a pair or in a meaning.
+- A puzzle with a blank phrase or an untagged translation gets no verdict, and its key is only "A possible answer".
 - The verdict ignores the writer's pairs, since a solver won't have them. They only say which solution is hers.
 
 A puzzle holds 26 phrases, 24 pieces or tags in a row, and 150 different ones. Near those limits, a very ambiguous puzzle can take half a second to answer a key. A search pauses after 500 solutions or 10,000 steps, and goes on when it's asked to.
 
 ## The rules, and how they're kept
 
-The definition of a solution is `solves`, in site/src/rules/puzzle.stet. The proofs are about calls that return, so that the search ends is only tested.
+The definition of a solution is `solves`, in site/src/rules/puzzle.stet.
 
 **Proved, for every puzzle:**
 
-- Every solution that the search reports pairs each phrase with exactly one translation, and gives each piece one meaning throughout. Each is put through a proved check before it's listed, and none is listed twice.
+- The puzzle that's searched is the draft's. It has the same rows in the same order, the same switch, and no other piece or meaning. What's held fixed is just the writer's pairs and chosen meanings.
+- Every solution that the search reports pairs each phrase with exactly one translation, and gives each piece one meaning throughout. That's checked on each before it's listed, by a check that's proved right. None is listed twice.
 - The search never loses a solution. Once it has finished, it has found them all.
-- The verdict is "unambiguous" only if the search has finished, was of this very puzzle, had no help from the writer's pairs, and found the one solution that exists. "No solution" and an exact count are right too. A search that hasn't finished gives none of these three.
-- No meaning or pair is crossed out if a solution that keeps the writer's pairs and chosen meanings needs it. So a forced pair is in every such solution, and a dead end is never a false alarm.
+- Each step of the search ends and leaves less to do, so a search that's allowed to go on finishes. That may take far too long to wait for.
+- A draft is "unambiguous" only if it has no blank row, and the search has finished, was of this very puzzle, had no help from the writer's pairs, and found the one solution that exists. "No solution" and an exact count are right too. An unfinished search gives none of these three, and counts as interrupted if it was paused or stopped. The verdict and the answer key's heading both go by this one result, `Standing`.
+- The answer and its rivals are solutions, and after a finished search they're all that there are. The answer is called hers only if no other solution keeps her pairs and meanings.
+- "I mean the rival" and "I mean the first" leave the puzzle as it was, with exactly that solution keeping her pairs and meanings.
+- No meaning or pair is crossed out if a solution that keeps the writer's pairs and chosen meanings needs it. So a forced pair is in every such solution, and neither a dead end nor a clash is ever a false alarm.
+- The short search behind a suggestion gives an exact count of solutions only if that's right for the draft that it searched.
 - If a rival misreads an extra phrase, no pairing of the longer puzzle works with that rival's meanings.
-- When the pieces and tags are numbered, equal names get the same number and different names don't.
-- Nothing in a draft is paired with two things, and opening an example or a link removes no saved puzzle.
+- Nothing in a draft is paired with two things. Opening an example or a link removes no saved puzzle, and saving or deleting one leaves the others alone.
+
+**Where the proofs stop:**
+
+- They begin once text has been cut into pieces. The code and its claims share `spelling.pieces`, `spelling.key` and `Draft.first_gap`, so which pieces a phrase has, which spellings are the same, and which gap is reported are only tested.
+- They end at the values in rules/ and writing/. That state/ hands those functions the open draft, its searches and any interruption, and that views/ shows what they return, is only tested.
+- The proof about an extra phrase adds it to the numbered puzzle. Writing it out and adding it to the draft is only tested.
+- They're about calls that return. Numbering is proved not to panic, but the search is only tested for that.
+
+**Checked at run time:** the size limits, at each edit and when a link is opened; that a saved or linked draft has no repeated id and pairs nothing twice; and that what she adopts solves the open puzzle.
 
 **Only tested:**
 
-- That the search ends, and that Look ahead crosses out all that it can. Both are compared with a brute-force solver on small generated puzzles.
-- Which suggestion is chosen, and what it says it will do, against the same solver. The page doesn't know the language's grammar, so a suggestion may be ungrammatical, and its English is a guess to edit.
-- Reading pieces from typed text, guessing tags, and which pair is blamed for a clash.
-- All that the page draws and says, including that an interrupted search says so, and saving, undo, links and printing. Page tests read back the verdicts, threads, glosses, rivals, suggestions and answer key.
+- That Look ahead crosses out all that it can, and that a suggestion rules out the rivals that it says it will. These and the search are compared with a slow solver on generated puzzles of 10 pieces and 12 phrases, and the search also with 26 phrases. That solver is compared with brute force on puzzles of 4 pieces.
+- Which suggestion is chosen. The page doesn't know the language's grammar, so a suggestion may be ungrammatical, and its English is a guess to edit.
+- That a search pauses at 500 solutions and at 10,000 steps, and that the page says so then and after Stop.
+- That an edit changes the row that it names, and that pairs stay with their rows, against a model that has no ids.
+- Guessing tags, tidying a link, shuffling, and which pair is blamed for a clash.
+- What the page draws and says, and storage, undo, links and printing. Page tests read back the verdicts, threads, glosses, rivals, suggestions, answer key and its warnings. Two of the tips on why a row is ruled out have no test.
 
 ## The code
 
 | In site/src | What it has |
 |-|-|
 | rules/ | Puzzles as numbers: solutions, narrowing, the search and their proofs |
-| writing/ | Puzzles as words: the draft, its spelling, suggestions, examples and links |
+| writing/ | Puzzles as words: the draft, its spelling, numbering and standing, suggestions, examples and links |
 | state/ | What's open and saved, and the searches that are running |
 | views/ | What's drawn, with the page tests |
 
