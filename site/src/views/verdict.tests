@@ -147,3 +147,13 @@ test "on ordinary puzzles, the verdict and the forced pairs are those of a slow 
 
   expect drawn(tab, "forced") == forced
 }
+
+test "a translation whose words were deleted is a blank row, though it still has its tags" {
+  tab = open_tab("/")
+  open_example(tab, "Swahili")
+  tab.click("Write")
+  tab.type("Translation C", each("", " \u{a0}"))
+  expect verdict(tab) == ["Not ready to check", "Translation C is blank."]
+  tab.type("Translation C", "I cooked")
+  expect verdict(tab)[0] == "Unambiguous"
+}
