@@ -177,6 +177,14 @@ fn exceeds_limits(rows: [List<Text>]) -> Bool {
 pub type Gap = no_rows | blank_phrase(Int) | untagged_translation(Int)
 
 pub fn Draft.first_gap(self) -> Gap? {
+  // A verdict is held back only for a row that really is unfinished.
+  claim match result {
+    none => true
+    some(:no_rows) => @phrases.is_empty() and @translations.is_empty()
+    some(:blank_phrase(at)) => spelling.words(@phrases[at].text).is_empty()
+    some(:untagged_translation(at)) => @translations[at].tags.is_empty()
+  }
+
   if @is_empty() { return :no_rows }
   if @phrases.find_where(phrase => spelling.words(phrase.text).is_empty()) is some(at) {
     return :blank_phrase(at)

@@ -1,5 +1,6 @@
 // How the open draft stands. The verdict, the handout's warning and the answer key all go by this,
 // so that none of them decides for itself that a puzzle has one answer.
+import unicode
 import ../rules/puzzle { Solution, solves }
 import ../rules/search { Search, is_all_solutions }
 import ./draft { Gap }
@@ -46,7 +47,8 @@ pub fn Standing.of(numbered: Numbered, search: Search, interruption: Interruptio
   claim if result == :unambiguous {
     not puzzle.phrases.is_empty()
       and (every pieces in puzzle.phrases { not pieces.is_empty() })
-      and every tags in puzzle.translations { not tags.is_empty() }
+      and (every tags in puzzle.translations { not tags.is_empty() })
+      and every row in numbered.draft.translations { not unicode.trim(row.text).is_empty() }
   }
 
   if numbered.draft.first_gap() is some(gap) { return :not_ready(gap) }
