@@ -28,7 +28,7 @@ The brief leaves these open, so they were decided here.
 - Order isn't evidence. "Dog sees cat" and "cat sees dog" have the same tags, so the page reports them as a rival that no extra phrase can rule out.
 - The pieces and tags are taken as given. A solver who divides the words differently may find an answer that the page can't.
 - Two solutions are rivals if they differ in a pair or in a meaning.
-- A puzzle with a blank phrase or an untagged translation gets no verdict, and its key is only "A possible answer".
+- A puzzle with a blank row or an untagged translation gets no verdict, and its key is only "A possible answer".
 - The verdict ignores the writer's pairs, since a solver won't have them. They only say which solution is hers.
 
 A puzzle holds 26 phrases, 24 pieces or tags in a row, and 150 different ones. Near those limits, a very ambiguous puzzle can take half a second to answer a key. A search pauses after 500 solutions or 10,000 steps, and goes on when it's asked to.

@@ -49,6 +49,7 @@ fn explain_gap(gap: Gap) -> Text {
     :no_rows => "Add some phrases and their translations. The search runs as you write."
     :blank_phrase(at) => "Phrase {labels.number(at)} is blank."
     :untagged_translation(at) => "Translation {labels.letter(at)} has no tags yet."
+    :blank_translation(at) => "Translation {labels.letter(at)} is blank."
   }
 }
 

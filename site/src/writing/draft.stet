@@ -1,6 +1,7 @@
 // The puzzle as its writer has it: her phrases and translations, and what she has decided about
 // them.
 import json { Json }
+import unicode
 import ./spelling
 
 // Translations are lettered from A to Z.
@@ -174,7 +175,7 @@ fn exceeds_limits(rows: [List<Text>]) -> Bool {
 }
 
 // What has to be written before a verdict would mean anything. The numbers are places in the lists.
-pub type Gap = no_rows | blank_phrase(Int) | untagged_translation(Int)
+pub type Gap = no_rows | blank_phrase(Int) | untagged_translation(Int) | blank_translation(Int)
 
 pub fn Draft.first_gap(self) -> Gap? {
   // A verdict is held back only for a row that really is unfinished.
@@ -183,6 +184,7 @@ pub fn Draft.first_gap(self) -> Gap? {
     some(:no_rows) => @phrases.is_empty() and @translations.is_empty()
     some(:blank_phrase(at)) => spelling.words(@phrases[at].text).is_empty()
     some(:untagged_translation(at)) => @translations[at].tags.is_empty()
+    some(:blank_translation(at)) => unicode.trim(@translations[at].text).is_empty()
   }
 
   if @is_empty() { return :no_rows }
@@ -190,5 +192,9 @@ pub fn Draft.first_gap(self) -> Gap? {
     return :blank_phrase(at)
   }
 
-  :untagged_translation(try @translations.find_where(translation => translation.tags.is_empty()))
+  if @translations.find_where(translation => translation.tags.is_empty()) is some(at) {
+    return :untagged_translation(at)
+  }
+
+  :blank_translation(try @translations.find_where(row => unicode.trim(row.text).is_empty()))
 }
