@@ -157,3 +157,31 @@ test "a translation whose words were deleted is a blank row, though it still has
   tab.type("Translation C", "I cooked")
   expect verdict(tab)[0] == "Unambiguous"
 }
+
+test "two translations that read the same could be swapped, whatever their tags" {
+  tab = open_tab("/")
+  write(tab, "u-imba\nm-imba\nimba\nu", "you.sg sing\nyou.pl sing\nsing\nyou.sg")
+  expect verdict(tab)[0] == "Unambiguous"
+  tab.type("Translation A", "you sing")
+  tab.type("Translation B", each("you sing", " You  sing"))
+  expect verdict(tab) == [
+    "Ambiguous on paper",
+    "The pieces and tags allow one solution, but translations A and B read the same, so a solver could swap them.",
+  ]
+
+  for step in ["Print", "Answer key"] { tab.click(step) }
+  expect tab.texts(css(".key h2")) == ["A possible answer"]
+  expect tab.has_text(css(".alert"), "This puzzle hasn't been shown to have exactly one solution.")
+}
+
+test "so could two phrases that differ only in where they're cut" {
+  tab = open_tab("/")
+  write(tab, "ka\nka-ri\nkar\nkar-i\nka ka", "dog\nmy dog\ncat\nbig cat\ndog dog")
+  expect verdict(tab) == [
+    "Ambiguous on paper",
+    "The pieces and tags allow one solution, but phrases 2 and 4 read the same, so a solver could swap them.",
+  ]
+
+  tab.type("Phrase 4", "kar i")
+  expect verdict(tab)[0] == "Unambiguous"
+}
