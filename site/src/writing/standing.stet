@@ -5,6 +5,7 @@ import ../rules/puzzle { Solution, solves }
 import ../rules/search { Search, is_all_solutions }
 import ./draft { Gap }
 import ./numbering { Numbered }
+import ./spelling
 
 pub type Interruption = by_writer | by_limit
 
@@ -49,6 +50,12 @@ pub fn Standing.of(numbered: Numbered, search: Search, interruption: Interruptio
       and (every pieces in puzzle.phrases { not pieces.is_empty() })
       and (every tags in puzzle.translations { not tags.is_empty() })
       and every row in numbered.draft.translations { not unicode.trim(row.text).is_empty() }
+  }
+
+  // A solver has only the handout, where two rows that read the same could trade places.
+  claim if result == :unambiguous {
+    numbered.draft.translations.all_distinct(row => row.text)
+      and numbered.draft.phrases.all_distinct(row => spelling.undivided(row.text))
   }
 
   if numbered.draft.first_gap() is some(gap) { return :not_ready(gap) }
