@@ -27,6 +27,7 @@ The brief leaves these open, so they were decided here.
 - Pieces with the same spelling are the same piece, whatever their capitals, and so are tags, even in a link. Capitals are Unicode's usual ones, so I goes with i, and not with Turkish ı.
 - Order isn't evidence. "Dog sees cat" and "cat sees dog" have the same tags, so the page reports them as a rival that no extra phrase can rule out.
 - The pieces and tags are taken as given. A solver who divides the words differently may find an answer that the page can't.
+- A solver sees no tags or cuts. So if they allow one solution, but two phrases or two translations read the same, capitals and extra spaces aside, the verdict is "Ambiguous on paper". Counts of solutions leave such swaps out.
 - Two solutions are rivals if they differ in a pair or in a meaning.
 - A puzzle with a blank row or an untagged translation gets no verdict, and its key is only "A possible answer".
 - The verdict ignores the writer's pairs, since a solver won't have them. They only say which solution is hers.
@@ -43,7 +44,7 @@ The definition of a solution is `solves`, in site/src/rules/puzzle.stet.
 - Every solution that the search reports pairs each phrase with exactly one translation, and gives each piece one meaning throughout. That's checked on each before it's listed, by a check that's proved right. None is listed twice.
 - The search never loses a solution. Once it has finished, it has found them all.
 - Each step of the search ends and leaves less to do, so a search that's allowed to go on finishes. That may take far too long to wait for.
-- A draft is "unambiguous" only if it has no blank row, and the search has finished, was of this very puzzle, had no help from the writer's pairs, and found the one solution that exists. "No solution" and an exact count are right too. An unfinished search gives none of these three, and counts as interrupted if it was paused or stopped. The verdict and the answer key's heading both go by this one result, `Standing`.
+- A draft is "unambiguous" only if it has no blank row and no two rows that are printed exactly alike, and the search has finished, was of this very puzzle, had no help from the writer's pairs, and found the one solution that exists. "No solution" and an exact count are right too. An unfinished search gives none of these three, and counts as interrupted if it was paused or stopped. The verdict and the answer key's heading both go by this one result, `Standing`.
 - The answer and its rivals are solutions, and after a finished search they're all that there are. The answer is called hers only if no other solution keeps her pairs and meanings.
 - "I mean the rival" and "I mean the first" leave the puzzle as it was, with exactly that solution keeping her pairs and meanings.
 - No meaning or pair is crossed out if a solution that keeps the writer's pairs and chosen meanings needs it. So a forced pair is in every such solution, and neither a dead end nor a clash is ever a false alarm.

@@ -5,6 +5,7 @@ import ../rules/puzzle { occurrences }
 import ../state/desk
 import ../state/searches
 import ../writing/draft { Gap }
+import ../writing/look_alikes { LookAlikes }
 import ../writing/standing { Interruption, Standing }
 import ./labels
 
@@ -19,6 +20,7 @@ fn report_on(standing: Standing) -> Report {
     :searching(count) => (:waiting, "Searching…", "{solutions(count)} so far.")
     :interrupted(cause, count) => return report_interruption(cause, count)
     :unambiguous => (:good, "Unambiguous", "The search finished, and found exactly one solution.")
+    :ambiguous_on_paper(rows) => (:rival, "Ambiguous on paper", explain_look_alikes(rows))
     :ambiguous(count) => (:rival, "Ambiguous", "The search finished, and found {solutions(count)}.")
     :impossible => (:bad, "No solution", explain_flaw(find_flaw(desk.puzzle)))
   }
@@ -51,6 +53,15 @@ fn explain_gap(gap: Gap) -> Text {
     :untagged_translation(at) => "Translation {labels.letter(at)} has no tags yet."
     :blank_translation(at) => "Translation {labels.letter(at)} is blank."
   }
+}
+
+fn explain_look_alikes(rows: LookAlikes) -> Text {
+  named = match rows {
+    :phrases(a, b) => "phrases {labels.number(a)} and {labels.number(b)}"
+    :translations(a, b) => "translations {labels.letter(a)} and {labels.letter(b)}"
+  }
+
+  "The pieces and tags allow one solution, but {named} read the same, so a solver could swap them."
 }
 
 fn explain_flaw(flaw: Flaw?) -> Text {

@@ -4,6 +4,7 @@ import unicode
 import ../rules/puzzle { Solution, solves }
 import ../rules/search { Search, is_all_solutions }
 import ./draft { Gap }
+import ./look_alikes { LookAlikes, find_look_alikes }
 import ./numbering { Numbered }
 import ./spelling
 
@@ -15,6 +16,8 @@ pub type Standing =
   | interrupted(cause: Interruption, found: Int)
   | impossible
   | unambiguous
+  // The pieces and tags allow one solution, but the handout allows another.
+  | ambiguous_on_paper(LookAlikes)
   | ambiguous(solutions: Int)
 
 pub fn Standing.of(numbered: Numbered, search: Search, interruption: Interruption?) -> Standing {
@@ -33,6 +36,8 @@ pub fn Standing.of(numbered: Numbered, search: Search, interruption: Interruptio
       is_fair and not search.is_finished() and interruption == cause and found == search.found.size
     :impossible => is_done and search.found.is_empty()
     :unambiguous => is_done and search.found.size == 1
+    :ambiguous_on_paper(rows) =>
+      is_done and search.found.size == 1 and find_look_alikes(numbered.draft) == rows
     :ambiguous(count) => is_done and count == search.found.size and count > 1
   }
 
@@ -61,7 +66,10 @@ pub fn Standing.of(numbered: Numbered, search: Search, interruption: Interruptio
   if numbered.draft.first_gap() is some(gap) { return :not_ready(gap) }
   match search.verdict_on(numbered.puzzle) {
     :impossible => :impossible
-    :unambiguous => :unambiguous
+    :unambiguous => match find_look_alikes(numbered.draft) {
+      some(rows) => :ambiguous_on_paper(rows)
+      none => :unambiguous
+    }
     :ambiguous(count) => :ambiguous(count)
     :undecided if search.puzzle != numbered.puzzle or not search.pins.is_empty() => :searching(0)
     :undecided | :ambiguous_so_far(_) => match interruption {
