@@ -1,5 +1,7 @@
 import ../rules/model { Recipe, all_solutions }
+import ../rules/puzzle { numbers_below }
 import ./examples { Example }
+import ./samples { drafted }
 
 fn suggestions_for(draft: Draft) -> List<Suggestion> {
   var search = Search(numbering.number(draft).puzzle)
@@ -90,4 +92,31 @@ test "an added suggestion is paired with its own translation, whatever the rows'
   expect suggestion.add_to(edit draft)
   expect draft.phrases[5].text == "lun" and draft.translations[2].text == "the moon"
   expect numbering.number(draft).pins.translation_of == Map.of([(5, 2)], pin => pin)
+}
+
+// Any two pieces of a row can trade meanings, and there are 17,000 ways to vary these phrases.
+test "long phrases with hundreds of rivals get suggestions, within a test's limit on work" {
+  rows = List.filled_by(6, row => List.filled_by(24, at => "w{row}.{at}").join(" ")).join("\n")
+  draft = drafted(rows, rows)
+  numbered = numbering.number(draft)
+  answer = Solution { translation_of: numbers_below(6), meaning_of: numbers_below(144) }
+  var rivals = List<Solution>()
+  for piece in 0..48 {
+    for other in piece / 24 * 24..piece {
+      var rival = copy answer
+      rival.meaning_of.swap(piece, other)
+      rivals.push(rival)
+    }
+  }
+
+  expect rivals.size == 552 and rivals.all(rival => numbered.puzzle.is_solved_by(rival))
+  offers = suggest(draft, answer, rivals)
+  expect not offers.is_empty()
+
+  // A phrase rules out the swaps between a piece that it has and one that it lacks.
+  for offer in offers {
+    kept = [0, 1].map(row => offer.tags.count(tag => tag.starts_with("w{row}.")))
+    expect offer.rivals_ruled_out == kept.sum(count => count * (24 - count))
+    expect offer.rivals_ruled_out > 0
+  }
 }
