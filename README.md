@@ -32,7 +32,7 @@ The brief leaves these open, so they were decided here.
 - A puzzle with a blank row or an untagged translation gets no verdict, and its key is only "A possible answer".
 - The verdict ignores the writer's pairs, since a solver won't have them. They only say which solution is hers.
 
-A puzzle holds 26 phrases, 24 pieces or tags in a row, and 150 different ones. Near those limits, a very ambiguous puzzle can take half a second to answer a key. A search pauses after 500 solutions or 10,000 steps, and goes on when it's asked to.
+A puzzle holds 26 phrases, 24 pieces or tags in a row, and 150 different ones. Near those limits, the page can take a second or so to answer a key, and a search can run for a minute. A search pauses after 500 solutions or 10,000 steps, and goes on when it's asked to. On a large puzzle, suggestions are chosen by a sample of the rivals, so a better one may be missed, and they don't say how many solutions would be left. The count of rivals that one rules out is always exact.
 
 ## The rules, and how they're kept
 
@@ -66,6 +66,7 @@ The definition of a solution is `solves`, in site/src/rules/puzzle.stet.
 - That Look ahead crosses out all that it can, and that a suggestion rules out the rivals that it says it will. These and the search are compared with a slow solver on generated puzzles of 10 pieces and 12 phrases, and the search also with 26 phrases. That solver is compared with brute force on puzzles of 4 pieces.
 - Which suggestion is chosen. The page doesn't know the language's grammar, so a suggestion may be ungrammatical, and its English is a guess to edit.
 - That a search pauses at 500 solutions and at 10,000 steps, and that the page says so then and after Stop.
+- That the page keeps responding at the size limits, which test/largest.py times in Chromium.
 - That an edit changes the row that it names, and that pairs stay with their rows, against a model that has no ids.
 - Guessing tags, tidying a link, shuffling, and which pair is blamed for a clash.
 - What the page draws and says, and storage, undo, links and printing. Page tests read back the verdicts, threads, glosses, rivals, suggestions, answer key and its warnings. Two of the tips on why a row is ruled out have no test.

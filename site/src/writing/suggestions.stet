@@ -1,6 +1,6 @@
 // Extra phrases that would tell the writer's answer from its rivals.
 import unicode
-import ../rules/puzzle { Solution }
+import ../rules/puzzle { Puzzle, Solution }
 import ../rules/search { Search, Verdict, is_all_solutions }
 import ../rules/telling { rules_out, tags_in }
 import ./draft { Draft, max_rows }
@@ -14,6 +14,11 @@ const most_doubtful = 3
 
 // Enough for a trial to finish when only a few solutions are left.
 const trial_steps = 25
+
+// The page can't respond while suggestions are worked out, so these two limit the work. Each allows
+// a few tenths of a second, and a puzzle of the usual size is far below both.
+const most_comparisons = 50_000_000
+const largest_trial = 500_000
 
 pub data Suggestion {
   phrase: Text,
@@ -29,7 +34,7 @@ pub data Suggestion {
 // The best comes first, and each rules out at least one rival.
 pub fn suggest(draft: Draft, answer: Solution, rivals: [Solution]) -> List<Suggestion> {
   numbered = numbering.number(draft)
-  var best = shortlist(draft, numbered, answer, rivals).map(((variation, rivals_ruled_out)) => {
+  var best = shortlist(draft, numbered, answer, rivals).map(variation => {
     tags = tags_in(answer, variation.words.flatten()).map(meaning => numbered.meanings[meaning])
     model = draft.translations[answer.translation_of[variation.source]].text
     Suggestion {
@@ -37,12 +42,13 @@ pub fn suggest(draft: Draft, answer: Solution, rivals: [Solution]) -> List<Sugge
       translation: reword(model, variation.change, answer, numbered) else tags.join(" "),
       tags,
       is_doubtful: variation.likelihood == :doubtful,
-      rivals_ruled_out,
+      rivals_ruled_out: count_ruled_out(variation, answer, rivals),
     }
   })
 
+  can_try = step_work(numbered.puzzle) <= largest_trial
   for edit suggestion in best {
-    if rivals.size - suggestion.rivals_ruled_out < trial_steps / 2 {
+    if can_try and rivals.size - suggestion.rivals_ruled_out < trial_steps / 2 {
       suggestion.outcome = try_out(suggestion, draft)
     }
   }
@@ -50,7 +56,7 @@ pub fn suggest(draft: Draft, answer: Solution, rivals: [Solution]) -> List<Sugge
   // One that lets in as many solutions as it rules out is the last to be offered.
   best.sorted_by(suggestion => {
     left = solutions_left(suggestion.outcome) else rivals.size
-    (left > rivals.size, suggestion.is_doubtful, left)
+    (left > rivals.size, suggestion.is_doubtful, left, -suggestion.rivals_ruled_out)
   })
 }
 
@@ -59,24 +65,47 @@ fn shortlist(
   numbered: Numbered,
   answer: Solution,
   rivals: [Solution],
-) -> List<(Variation, Int)> {
+) -> List<Variation> {
   phrases: List<Words> = draft.phrases.map(phrase => numbered.words(phrase.text))
   taken = Set.of(numbered.puzzle.translations.map(tags => tags.sorted()))
+  candidates = variations(phrases, numbered.puzzle.piece_count)
+  judges = sample_of(rivals, answer, candidates)
   var useful = List<(Variation, Int)>()
-  for variation in variations(phrases, numbered.puzzle.piece_count) {
-    pieces = variation.words.flatten()
-    tags = tags_in(answer, pieces)
-
+  for variation in candidates {
     // Two translations with the same tags could always trade places.
-    if taken.has(tags.sorted()) { continue }
-    ruled_out = rivals.count(rival => rules_out(pieces, tags, rival))
+    if taken.has(tags_in(answer, variation.words.flatten()).sorted()) { continue }
+    ruled_out = count_ruled_out(variation, answer, judges)
     if ruled_out > 0 { useful.push((variation, ruled_out)) }
   }
 
   useful.sort_by(((_, ruled_out)) => -ruled_out)
   likely = useful.filter(((variation, _)) => variation.likelihood != :doubtful)
   doubtful = useful.filter(((variation, _)) => variation.likelihood == :doubtful)
-  likely.first_items(most_likely).list() + doubtful.first_items(most_doubtful).list()
+  (likely.first_items(most_likely).list() + doubtful.first_items(most_doubtful).list()).map(
+    ((variation, _)) => variation
+  )
+}
+
+fn count_ruled_out(variation: Variation, answer: Solution, rivals: [Solution]) -> Int {
+  pieces = variation.words.flatten()
+  tags = tags_in(answer, pieces)
+  rivals.count(rival => rules_out(pieces, tags, rival))
+}
+
+// As many rivals as there's time to try every candidate on, evenly spread. No phrase can rule out
+// one that has the answer's own meanings, so those would be wasted.
+fn sample_of(rivals: [Solution], answer: Solution, candidates: [Variation]) -> List<Solution> {
+  differing = rivals.filter(rival => rival.meaning_of != answer.meaning_of)
+
+  // To read a phrase, each of its pieces is compared with each tag.
+  per_rival = candidates.sum(variation => variation.words.sum(word => word.size).pow(2))
+  count = min(differing.size, 1 + most_comparisons / (per_rival + 1))
+  List.filled_by(count, at => differing[at * differing.size / count])
+}
+
+// Roughly what a step of the search costs. It goes through the phrases for each piece and meaning.
+fn step_work(puzzle: Puzzle) -> Int {
+  puzzle.piece_count * puzzle.meaning_count * puzzle.phrases.sum(pieces => pieces.size)
 }
 
 fn try_out(suggestion: Suggestion, draft: Draft) -> Verdict {

@@ -120,3 +120,10 @@ test "long phrases with hundreds of rivals get suggestions, within a test's limi
     expect offer.rivals_ruled_out > 0
   }
 }
+
+test "a sample isn't spent on rivals that no phrase could rule out" {
+  answer = Solution { translation_of: [0, 1], meaning_of: [0, 1] }
+  twin = Solution { ..answer, translation_of: [1, 0] }
+  other = Solution { ..answer, meaning_of: [1, 0] }
+  expect sample_of([twin, other], answer, []) == [other]
+}
