@@ -134,3 +134,12 @@ test "once rows have moved, pairing, unpairing and editing still go by what's on
   pair(tab, "1. mo", "C. cat")
   expect drawn(tab, "paired") == ["2–A"]
 }
+
+test "lines that haven't been added yet are still there after a look at the board" {
+  tab = open_tab("/")
+  tab.click("Write")
+  tab.type("New phrase", "ka\nmu")
+  tab.click("Pair")
+  tab.click("Write")
+  expect tab.value("New phrase") == "ka\nmu"
+}

@@ -57,3 +57,11 @@ test "a suggestion that's not enough by itself says how much is left" {
   tab.click("Add this phrase")
   expect verdict(tab)[0] == "Unambiguous"
 }
+
+test "her wording of a suggestion outlasts a shuffle, and is what gets added" {
+  tab = open_tab("/")
+  pair(tab, "1. namula", "H. my boat")
+  tab.type("Its translation", "thy boat")
+  for step in ["Print", "Shuffle translations", "Add this phrase"] { tab.click(step) }
+  expect tab.texts(css(".sheet-lists i")).has("thy boat")
+}
