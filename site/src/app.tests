@@ -1,5 +1,5 @@
-import test_tabs { css, open_tab, role }
-import ./reading { open_example }
+import test_tabs { BrowserTab, css, open_tab, role }
+import ./reading { open_example, pair }
 
 with test_tabs
 
@@ -27,4 +27,50 @@ test "random clicking and typing never breaks the page" {
   open_example(tab, "Kesh")
   tab.click(each("Write", "Pair"))
   tab.run_random_steps(80)
+}
+
+type Detour = board | handout | shuffle | other_puzzle | other_tab | other_suggestion | reload
+type Detours = List<Detour> where it.size <= 4
+
+// Each starts and ends at the Write stage of the same puzzle, with the same suggestion showing.
+fn make_detour(detour: Detour, tab: BrowserTab) {
+  match detour {
+    :board => tab.click("Pair")
+    :handout => tab.click("Print")
+    :shuffle => tab.click("Shuffle translations")
+    :other_puzzle => {
+      open_example(tab, "Swahili")
+      tab.click("Undo")
+    }
+    :other_tab => {
+      other = open_tab("/")
+      open_example(other, "Swahili")
+      other.click("Undo")
+      other.close()
+    }
+    :other_suggestion => {
+      pieces = tab.texts(css(".specimen .piece"))
+      tab.click("Try another")
+      while tab.texts(css(".specimen .piece")) != pieces { tab.click("Try another") }
+    }
+    :reload => tab.reload()
+  }
+
+  tab.click("Write")
+}
+
+test "whatever she types in any field is still there after any detour" (detours: Detours) {
+  set_time_limit(120s)
+  tab = open_tab("/")
+  pair(tab, "1. namula", "H. my boat")
+  tab.click("Write")
+  fields = ["Language", "New phrase", "New translation", "Its translation"]
+  for field in fields { tab.type(field, "typed in {field}") }
+
+  // The other fields are the rows' own, so a new kind of field has to be added to the list above.
+  expect tab.count(css("textarea, input:not([type=checkbox], .entry input)")) == fields.size
+  for detour in detours {
+    make_detour(detour, tab)
+    for field in fields { expect tab.value(field) == "typed in {field}" }
+  }
 }
