@@ -16,7 +16,7 @@ It's a web page with no server, written in Stet, whose pages are experimental. I
 3. **Mend.** The verdict follows every edit. If there's a rival solution, compare it with yours on the board, and add the suggested phrase.
 4. **Print.** Shuffle the translations, and print a handout and its key.
 
-Puzzles are saved in the browser, the last 200 changes can be undone, and a link carries a whole puzzle. The Puzzles menu has five examples.
+Puzzles are saved in the browser, the last 200 changes can be undone, and a link carries a whole puzzle. Text that's typed and not yet added is saved too, and stays in its field whichever puzzle is open. The Puzzles menu has five examples.
 
 ## What counts as a solution
 

@@ -30,7 +30,6 @@ test "random clicking and typing never breaks the page" {
 }
 
 type Detour = board | handout | shuffle | other_puzzle | other_tab | other_suggestion | reload
-type Detours = List<Detour> where it.size <= 4
 
 // Each starts and ends at the Write stage of the same puzzle, with the same suggestion showing.
 fn make_detour(detour: Detour, tab: BrowserTab) {
@@ -59,7 +58,7 @@ fn make_detour(detour: Detour, tab: BrowserTab) {
   tab.click("Write")
 }
 
-test "whatever she types in any field is still there after any detour" (detours: Detours) {
+test "whatever she types in any field is still there after any detour" {
   set_time_limit(120s)
   tab = open_tab("/")
   pair(tab, "1. namula", "H. my boat")
@@ -69,8 +68,11 @@ test "whatever she types in any field is still there after any detour" (detours:
 
   // The other fields are the rows' own, so a new kind of field has to be added to the list above.
   expect tab.count(css("textarea, input:not([type=checkbox], .entry input)")) == fields.size
-  for detour in detours {
-    make_detour(detour, tab)
+
+  // She takes all the detours, and each gets a turn at coming first.
+  first = each(0..Detour.all.size)
+  for at in 0..Detour.all.size {
+    make_detour(Detour.all[(first + at) % Detour.all.size], tab)
     for field in fields { expect tab.value(field) == "typed in {field}" }
   }
 }

@@ -143,3 +143,14 @@ test "lines that haven't been added yet are still there after a look at the boar
   tab.click("Write")
   expect tab.value("New phrase") == "ka\nmu"
 }
+
+test "rows can be typed and added when the browser can't save" {
+  tab = open_tab("/")
+  tab.set_storage_full(true)
+  tab.click("Write")
+  tab.type("New phrase", "ka")
+  tab.type("New translation", "dog")
+  tab.click("Add phrase")
+  expect tab.value("Phrase 13") == "ka" and tab.value("New phrase") == ""
+  expect tab.value("New translation") == "dog"
+}

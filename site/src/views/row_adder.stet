@@ -1,19 +1,20 @@
 // The field under each of the editor's lists.
 import unicode
 import ../state/desk
+import ../state/unadded
 import ../writing/draft { max_rows }
 
 // Each line becomes a row, so a whole list can be pasted. Lines that find no room stay in the
 // field.
 pub view RowAdder(noun: Str, example: Str, rows: Int, on.add: List<Text>) {
-  var text = ""
+  live text = unadded.text_in(noun) else ""
 
   fn add_lines() {
     lines = @text.lines().map(line => Text(unicode.trim(line))).filter(line => not line.is_empty())
     room = min(lines.size, max_rows - rows)
     before = copy desk.draft
     on.add(lines[..room].list())
-    if desk.draft != before { @text = lines[room..].join("\n") }
+    if desk.draft != before { unadded.keep(noun, lines[room..].join("\n")) }
     Window.scroll_into_view("after-{noun}s")
   }
 
@@ -27,7 +28,8 @@ pub view RowAdder(noun: Str, example: Str, rows: Int, on.add: List<Text>) {
       placeholder="New {noun}, such as {example}"
       autocapitalize="none"
       spellcheck="false"
-      value={edit @text}
+      value={@text}
+      on.input={unadded.keep(noun, value)}
       on.keydown.enter.prevent={add_lines()}
     ></textarea>
     <button aria-label="Add {noun}" disabled={@text.is_blank() or rows >= max_rows}>"Add"</button>

@@ -4,6 +4,7 @@ import ../rules/puzzle { Solution }
 import ../state/desk
 import ../state/rivals
 import ../state/searches
+import ../state/unadded
 import ../writing/draft { max_rows }
 import ../writing/suggestions { Suggestion, suggest }
 import ./labels
@@ -37,7 +38,9 @@ view Offers(answer: Solution) {
 }
 
 view Offer(offer: Suggestion, answer: Solution) {
-  var translation = offer.translation
+  // Her wording belongs to this phrase with these tags, whenever it's offered.
+  live field = "{offer.phrase} = {offer.tags.join(" ")}"
+  live translation = unadded.text_in(@field) else offer.translation
   live is_full = desk.draft.phrases.size >= max_rows
 
   fn add() {
@@ -50,7 +53,12 @@ view Offer(offer: Suggestion, answer: Solution) {
       <GlossedPhrase text={offer.phrase}>
         view gloss(piece) { <b>{desk.numbered.meanings[answer.meaning_of[piece]]}</b> }
       </GlossedPhrase>
-      <input class="english" aria-label="Its translation" value={edit @translation}/>
+      <input
+        class="english"
+        aria-label="Its translation"
+        value={@translation}
+        on.input={unadded.keep(@field, value)}
+      />
     </div>
     <p class="effect">{describe_effect(offer)}</p>
     if offer.is_doubtful {
