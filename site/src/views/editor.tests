@@ -154,3 +154,12 @@ test "rows can be typed and added when the browser can't save" {
   expect tab.value("Phrase 13") == "ka" and tab.value("New phrase") == ""
   expect tab.value("New translation") == "dog"
 }
+
+test "a repeated tag keeps its count when its spelling is corrected" {
+  tab = open_tab("/")
+  write(tab, "ta-ri-ri", "dog plurl plurl")
+  tab.press_in("Tags of A", "backspace")
+  tab.type("Tags of A", "plural")
+  tab.press("enter")
+  expect tab.texts(css(".tag-name")) == ["dog", "2 × plural"] and verdict(tab)[0] == "Unambiguous"
+}
