@@ -163,3 +163,47 @@ test "a repeated tag keeps its count when its spelling is corrected" {
   tab.press("enter")
   expect tab.texts(css(".tag-name")) == ["dog", "2 × plural"] and verdict(tab)[0] == "Unambiguous"
 }
+
+type ChipEdit = add | remove | repeat | correct | split_in_two
+
+test "an edit to one chip loses no count, of its own or of another's" {
+  set_time_limit(120s)
+  tab = open_tab("/")
+  write(tab, "ka", "one two two three three three")
+  var chips: List<Text> = ["one", "2 × two", "3 × three"]
+  at = each(0..3)
+  (tag, times) = (["one", "two", "three"][at], ["", "2 × ", "3 × "][at])
+  var typed: List<Text> = []
+  match ChipEdit.all[each(0..ChipEdit.all.size)] {
+    :add => {
+      typed = ["new"]
+      chips.push("new")
+    }
+    :remove => {
+      tab.click("Remove: {tag}")
+      _ = chips.remove(at)
+    }
+    :repeat => {
+      tab.click("Repeat {tag} in A")
+      chips[at] = "{at + 2} × {tag}"
+    }
+    :correct => {
+      tab.click(css(".tag-name", text: chips[at]))
+      typed = ["New"]
+      chips[at] = "{times}new"
+    }
+    :split_in_two => {
+      tab.click(css(".tag-name", text: chips[at]))
+      typed = ["dog", "plural"]
+      chips[at] = "{times}dog"
+      chips.push("{times}plural")
+    }
+  }
+
+  if not typed.is_empty() {
+    tab.type("Tags of A", typed.join(", "))
+    tab.press("enter")
+  }
+
+  expect tab.texts(css(".tag-name")).sorted() == chips.sorted()
+}
