@@ -196,7 +196,9 @@ test "an edit to one chip loses no count, of its own or of another's" {
       tab.click(css(".tag-name", text: chips[at]))
       typed = ["dog", "plural"]
       chips[at] = "{times}dog"
-      chips.push("{times}plural")
+
+      // The comma ends the correction, so what follows it is a tag of its own.
+      chips.push("plural")
     }
   }
 

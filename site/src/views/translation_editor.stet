@@ -84,7 +84,13 @@ view TagField(translation: Translation, letter: Str) {
 
   fn choose(options: [Option]) {
     names = distinct(options.map(option => spelling.name(option.value)))
-    retag(names.flat_map(tag => List.filled(max(times(tag), 1), tag)))
+
+    // Tags that come as another goes are its correction, and take its count.
+    gone = translation.tags.first_where(tag => not names.has(tag))
+    times_if_new = gone.map(tag => times(tag)) else 1
+    retag(names.flat_map(tag => {
+      List.filled(if translation.tags.has(tag) { times(tag) } else { times_if_new }, tag)
+    }))
   }
 
   <div class="tagger">
