@@ -1,5 +1,8 @@
+import json
 import test_tabs { css, open_tab, role }
 import ../reading { drawn, open_example, pair, verdict }
+import ../writing/samples { drafted }
+import ../writing/shelf { Shelf }
 
 with test_tabs
 
@@ -74,4 +77,18 @@ test "the page goes on working when the browser can't save" {
   pair(tab, "1. namula", "H. my boat")
   pair(tab, "7. natoko", "E. my house")
   expect drawn(tab, "paired") == ["1–H", "7–E"]
+}
+
+test "a saved puzzle's blank tag isn't a tag, and a new row doesn't inherit a stray pair" {
+  var draft = drafted("ka", "")
+  draft.pair(1, draft.add_translation("dog", [" "]) else panic("there's room"))
+  tab = open_tab("/")
+  tab.store(:local, "shelf", json.encode(Shelf(draft)))
+  tab.reload()
+  expect verdict(tab) == ["Not ready to check", "Translation A has no tags yet."]
+
+  tab.click("Write")
+  tab.type("New phrase", "mu")
+  for step in ["Add phrase", "Pair"] { tab.click(step) }
+  expect tab.is_visible("2. mu") and drawn(tab, "paired").is_empty()
 }
