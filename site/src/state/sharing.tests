@@ -1,7 +1,10 @@
-import test_tabs { css, open_tab }
+import json
+import test_tabs { BrowserTab, css, open_tab }
 import ../reading { drawn, open_example, pair, verdict }
 import ../writing/draft { Draft }
 import ../writing/link
+import ../writing/samples { drafted }
+import ../writing/shelf { Shelf }
 
 with test_tabs
 
@@ -32,4 +35,36 @@ test "tags that differ only by capitals are one meaning, even in a link" {
   tab = open_tab("/#{link.to_fragment(draft)}")
   expect verdict(tab)[0] == "Unambiguous"
   expect tab.texts(css(".translations .tag")) == ["dog", "x", "dog"]
+}
+
+type Way = link | saved | saved_but_not_open | other_tab
+
+// Returns a tab that has the draft open.
+fn bring_in(draft: Draft, way: Way) -> BrowserTab {
+  if way == :link { return open_tab("/#{link.to_fragment(draft)}") }
+
+  var shelf = Shelf(draft)
+  if way == :saved_but_not_open { shelf.open(Draft()) }
+  tab = open_tab("/")
+  tab.store(:local, "shelf", json.encode(shelf))
+  if way != :other_tab { tab.reload() }
+  if way == :saved_but_not_open {
+    for step in ["Puzzles", "Untitled (2 phrases)"] { tab.click(step) }
+  }
+
+  tab
+}
+
+test "however a puzzle gets in, it's just as if it had been typed" {
+  var untidy = Draft(), typed = drafted("a-b\na", "d\u{f6}g x\nd\u{f6}g")
+  for phrase in typed.phrases { _ = untidy.add_phrase(phrase.text) }
+  _ = untidy.add_translation("d\u{f6}g x", ["D\u{d6}G", "", " x "])
+  _ = untidy.add_translation("d\u{f6}g", [" ", "do\u{308}g"])
+  for (phrase, translation) in [(1, 1), (0, 2), (2, 0)] { untidy.pair(phrase, translation) }
+  typed.pair(1, 1)
+
+  // The link that it gives out shows all of the open draft.
+  tab = bring_in(untidy, Way.all[each(0..Way.all.size)])
+  tab.click("Copy link")
+  expect tab.copied()?.cut('#').1 == link.to_fragment(typed)
 }
