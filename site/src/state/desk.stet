@@ -12,7 +12,7 @@ const too_large = "That would be too much. A row holds {max_pieces_in_row} piece
 
 // Undoing past another tab's change would erase it.
 live saved =
-  storage.slot("shelf", Shelf(Example.tavuli.draft()), on.outside_change: @history.clear())
+  storage.slot("shelf", Shelf(Example.tavuli.draft()), from_text: Shelf.read, on.outside_change: @history.clear())
 
 var history = undo.History<Shelf>.new(max_steps: 200)
 

@@ -9,6 +9,13 @@ pub Shelf is Json
 
 pub fn Shelf.new(first: Draft) -> Shelf { Shelf { drafts: [first], open_at: 0 } }
 
+// Reads what the browser has saved. Like a link, that may not be in the form that the editor keeps.
+pub fn Shelf.read(text: Str) -> Shelf? {
+  var shelf = try json.try_decode<Shelf>(text)
+  for edit draft in shelf.drafts { draft.tidy() }
+  shelf
+}
+
 pub fn Shelf.current(self) -> Draft { @drafts[@open_at] }
 
 pub fn Shelf.replace_current(edit self, draft: Draft) {
