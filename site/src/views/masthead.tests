@@ -1,5 +1,5 @@
 import json
-import test_tabs { css, open_tab, role }
+import test_tabs { css, open_tab, role, wait }
 import ../reading { drawn, open_example, pair, verdict }
 import ../writing/samples { drafted }
 import ../writing/shelf { Shelf }
@@ -91,4 +91,21 @@ test "a saved puzzle's blank tag isn't a tag, and a new row doesn't inherit a st
   tab.type("New phrase", "mu")
   for step in ["Add phrase", "Pair"] { tab.click(step) }
   expect tab.is_visible("2. mu") and drawn(tab, "paired").is_empty()
+}
+
+const unreadable = "Your saved puzzles couldn't be read, so this is an example."
+
+test "the writer is told when her puzzles can't be read, and their text is kept" {
+  tab = open_tab("/")
+  open_example(tab, "Kesh")
+  tab.reload()
+  expect not tab.has_text(css("body"), unreadable)
+
+  damaged = (tab.stored(:local, "shelf") else "").replace(`"open_at":1`, `"open_at":2`)
+  tab.store(:local, "shelf", damaged)
+  tab.reload()
+  wait(1m)
+  expect tab.has_text(css("body"), unreadable)
+  pair(tab, "1. namula", "H. my boat")
+  expect tab.stored(:local, "shelf.unread") == damaged
 }
