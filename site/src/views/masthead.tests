@@ -109,3 +109,17 @@ test "the writer is told when her puzzles can't be read, and their text is kept"
   pair(tab, "1. namula", "H. my boat")
   expect tab.stored(:local, "shelf.unread") == damaged
 }
+
+test "wherever the saved text is damaged, her puzzle is still listed or she's told" {
+  set_time_limit(120s)
+  var shelf = Shelf(drafted("ka\nmu", "dog\ncat"))
+  shelf.open(drafted("ri", "hen"))
+  text = json.encode(shelf)
+  at = text.size * each(0..12) / 12
+  tab = open_tab("/")
+  tab.store(:local, "shelf", "{text[..at].utf8_lossy()}7{text[at + 1..].utf8_lossy()}")
+  if each(false, true) { tab.reload() }
+  tab.click("Puzzles")
+  is_listed = tab.count(role(:menuitemradio)) == 2
+  expect tab.has_text(css("body"), unreadable) == not is_listed
+}
