@@ -14,6 +14,17 @@ const too_large = "That would be too much. A row holds {max_pieces_in_row} piece
 live saved =
   storage.slot("shelf", Shelf(Example.tavuli.draft()), from_text: Shelf.read, on.outside_change: @history.clear())
 
+// The slot copies the text to that key before it saves anything over it.
+task report_unreadable {
+  run while @saved.is_unreadable
+
+  toasts.show(
+    "Your saved puzzles couldn't be read, so this is an example. Their text will stay in this browser's storage, under “shelf.unread”.",
+    kind: :error,
+    duration: 0s,
+  )
+}
+
 var history = undo.History<Shelf>.new(max_steps: 200)
 
 // The field that made the latest change, so that a run of typing is undone as one.
