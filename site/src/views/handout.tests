@@ -108,3 +108,14 @@ test "however often the page shuffles, no translation is beside its own phrase" 
   at = tab.texts(css(".sheet-lists i")).find("I am playing") else panic("it's on the sheet")
   expect tab.texts(css(".key-pairs li"))[0] == "1–{Char(u8(65 + at))}"
 }
+
+test "a shuffle goes by the writer's pairs while the puzzle has no solution" {
+  tab = open_tab("/")
+  write(tab, "ka\nmu-ri", "cats\ndog")
+  tab.click("Pair")
+  pair(tab, "1. ka", "B. dog")
+  pair(tab, "2. muri", "A. cats")
+  for step in ["Write", "Shuffle translations", "Print"] { tab.click(step) }
+  expect verdict(tab)[0] == "No solution"
+  expect tab.texts(css(".sheet-lists i")) == ["cats", "dog"]
+}
