@@ -1,4 +1,5 @@
 import ./examples { Example }
+import ./samples { drafted }
 
 test "a shuffle keeps every translation, and leaves none beside its phrase" (seed: Int) {
   original = Example.kesh.draft()
@@ -25,4 +26,29 @@ test "a blank draft can be shuffled" {
   var draft = Draft()
   shuffle(edit draft, none, 0)
   expect draft == Draft()
+}
+
+type Place = Int where 0 <= it <= 5
+
+test "with no answer, none ends up beside the phrase that she paired it with" (
+  phrases: Place,
+  translations: Place,
+  pairs: List<(Place, Place)>,
+  seed: Int,
+) {
+  var draft = drafted("ka\n".repeat(phrases + 1), "dog\n".repeat(translations + 2))
+  for (phrase, translation) in pairs {
+    draft.pair(phrase % draft.phrases.size, translation % draft.translations.size)
+  }
+
+  // Ids and places differ after this, as they do once rows have been moved.
+  draft.order_phrases([phrases])
+  draft.order_translations([translations])
+  before = copy draft
+  shuffle(edit draft, none, seed)
+  expect draft.pairs == before.pairs
+  expect draft.translations.sorted_by(it => it.id) == before.translations.sorted_by(it => it.id)
+  for pair in draft.pairs {
+    expect draft.phrase_at(pair.phrase) != draft.translation_at(pair.translation)
+  }
 }
