@@ -1,4 +1,4 @@
-import test_tabs { css, open_tab, wait }
+import test_tabs { css, open_tab, role, wait }
 import ../reading { drawn, open_example, pair, verdict, write }
 import ../writing/spelling
 
@@ -208,4 +208,13 @@ test "an edit to one chip loses no count, of its own or of another's" {
   }
 
   expect tab.texts(css(".tag-name")).sorted() == chips.sorted()
+}
+
+test "the tip about sharing a meaning can be read with the keyboard" {
+  tab = open_tab("/")
+  tab.click("Write")
+  tab.focus("Language")
+  tab.press("tab")
+  wait(1s)
+  expect tab.texts(role(:tooltip)) == ["As when a suffix has two spellings"]
 }
