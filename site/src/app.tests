@@ -76,3 +76,14 @@ test "whatever she types in any field is still there after any detour" {
     for field in fields { expect tab.value(field) == "typed in {field}" }
   }
 }
+
+test "every tip is on a control that can have the focus, or on the label of one that has it too" {
+  tab = open_tab("/")
+  tab.click("1. namula")
+  for stage in ["Pair", "Write", "Print"] {
+    tab.click(stage)
+    expect tab.count(css("[data-tip]")) > 0
+    expect tab.count(css("[data-tip][tabindex='-1'], [data-tip]:not(button, input, label)")) == 0
+    expect tab.count(css("label[data-tip]")) == tab.count(css("label[data-tip] input[data-tip]"))
+  }
+}
