@@ -4,6 +4,9 @@ import ./handout { ShuffleButton }
 import ./phrase_editor { PhraseEditor }
 import ./translation_editor { TranslationEditor }
 
+// The pointer finds this on the label, and the keyboard on the switch.
+const synonyms_tip = "As when a suffix has two spellings"
+
 pub view Editor() {
   <div class="editor">
     <div class="row settings">
@@ -15,10 +18,11 @@ pub view Editor() {
           on.input={desk.change(draft => draft.title = value, field: "title")}
         />
       </label>
-      <label data-tip="As when a suffix has two spellings">
+      <label data-tip={synonyms_tip}>
         <input
           type="checkbox"
           role="switch"
+          data-tip={synonyms_tip}
           checked={desk.draft.allows_synonyms}
           on.change={desk.change(draft => draft.allows_synonyms = checked)}
         />
