@@ -69,7 +69,7 @@ The definition of a solution is `solves`, in site/src/rules/puzzle.stet.
 - That the page keeps responding at the size limits, which test/largest.py times in Chromium.
 - That an edit changes the row that it names, and that pairs stay with their rows, against a model that has no ids.
 - Guessing tags, tidying a link, shuffling, and which pair is blamed for a clash.
-- What the page draws and says, and storage, undo, links and printing. Page tests read back the verdicts, threads, glosses, rivals, suggestions, answer key and its warnings. Two of the tips on why a row is ruled out have no test.
+- What the page draws and says, and storage, undo, links and printing. Page tests read back the verdicts, threads, glosses, tips, rivals, suggestions, answer key and its warnings.
 
 ## The code
 

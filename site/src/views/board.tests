@@ -1,5 +1,7 @@
-import test_tabs { css, open_tab }
+import test_tabs { css, open_tab, wait }
 import ../reading { drawn, glosses, pair, write }
+import ../writing/link
+import ../writing/samples { drafted, two_triangles }
 
 with test_tabs
 
@@ -64,4 +66,25 @@ test "a translation is ruled out by a tag that none of the phrase's pieces could
   pair(tab, "2. mu ri", "B. dog big")
   tab.click("3. ka mu")
   expect tab.attribute("D. dog red", "data-tip") == "No piece here could mean “red”."
+}
+
+test "a translation that would fit is ruled out if the phrase already has its own" {
+  tab = open_tab("/")
+  write(tab, "ka\nka\nka", "dog\nDog\ndog!")
+  tab.click("Pair")
+  pair(tab, "2. ka", "C. dog!")
+  tab.click("2. ka")
+  expect tab.attribute("A. dog", "data-tip") == "Phrase 2 goes with C."
+}
+
+// The rows are the edges of a prism. Any corner could be any other, but a side of a triangle could
+// never be one of the last three edges, which join the triangles.
+test "looking ahead rules out a pair that fits by itself, and says that the rest wouldn't" {
+  prism = "{two_triangles}\na d\nb e\nc f"
+  tab = open_tab("/#{link.to_fragment(drafted(prism, prism))}")
+  tab.click("Look ahead")
+  wait(1s)
+  tab.click("1. a b")
+  expect tab.texts(css(".suits .label")) == ["A", "B", "C", "D", "E", "F"]
+  expect tab.attribute("G. a d", "data-tip") == "The other rows couldn't all be paired then."
 }
