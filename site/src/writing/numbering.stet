@@ -182,5 +182,6 @@ pub fn distinct<T: Equal + Copy>(items: [T]) -> List<T> {
 
 // The pieces of one of the draft's phrases, word by word.
 pub fn Numbered.words(self, phrase: Str) -> List<List<Int>> {
-  spelling.words(phrase).map(word => word.filter_map(piece => @piece(piece)))
+  spelling.words(phrase)
+    .map(word => word.map(piece => @piece(piece) else panic("it's the draft's")))
 }
