@@ -9,14 +9,25 @@ It's a web page with no server, written in Stet, whose pages are experimental. I
     stet test --thorough --scripts    # runs the tests
     stet release                      # writes the site to site/dist
 
+## Open questions
+
+The brief doesn't settle these. Each says what the page does today.
+
+- **Should capitals count?** They don't, so a language in which q and Q are different sounds has its pieces merged, and Turkish İp and ip are kept apart. A switch for each puzzle would let the writer choose.
+- **Should tags follow a translation's words?** They're guessed once. After any rewording they stay, and so does the verdict, even if it's "Unambiguous". The page could ask her to confirm them.
+- **Should "Unambiguous" allow for other cuts, or for word order?** It does neither, as "What counts as a solution" explains.
+- **Should other hyphens divide a word?** Only the keyboard's does, and not the non-breaking hyphen or the dash that a word processor may paste.
+- **Should each tab have its own open puzzle?** They share one, so opening a link in a new tab switches the others to it, and empties their Undo.
+- **Should saves outlast a browser that's killed?** Up to a minute of them may be lost. Stet's `:unsent` storage would keep them, but saved puzzles would have to be moved there.
+
 ## Using it
 
-1. **Write.** Enter phrases, and divide their words with hyphens or by pressing between two letters. Enter translations, and correct the tags that the page guesses.
+1. **Write.** Enter phrases, and divide their words with hyphens or by pressing between two letters. Enter translations, and correct the tags that the page guesses. A tag that's needed twice is repeated with its + button, since typing it again does nothing.
 2. **Pair.** Pick a phrase and then its translation. The page narrows what each piece could mean, and draws the pairs that are forced as dashed threads. *Step by step* takes one step from your pairs, as a person would. *Look ahead* uses the search.
 3. **Mend.** The verdict follows every edit. If there's a rival solution, compare it with yours on the board, and add the suggested phrase.
-4. **Print.** Shuffle the translations, and print a handout and its key.
+4. **Print.** Shuffle the translations, and print a handout and its key. A shuffle leaves none beside its phrase, going by the key, or by her pairs if there's no key yet.
 
-Puzzles are saved in the browser, the last 200 changes can be undone, and a link carries a whole puzzle. Text that's typed and not yet added is saved too, and stays in its field whichever puzzle is open. The Puzzles menu has five examples.
+Puzzles are saved in the browser, the last 200 changes can be undone, and a link carries a whole puzzle. Text that's typed and not yet added is saved too, and stays in its field whichever puzzle is open. If the saved puzzles can't be read, the page says so, and keeps their text. The Puzzles menu has five examples.
 
 ## What counts as a solution
 
@@ -30,9 +41,12 @@ The brief leaves these open, so they were decided here.
 - A solver sees no tags or cuts. So if they allow one solution, but two phrases or two translations read the same, capitals and extra spaces aside, the verdict is "Ambiguous on paper". Counts of solutions leave such swaps out.
 - Two solutions are rivals if they differ in a pair or in a meaning.
 - A puzzle with a blank row or an untagged translation gets no verdict, and its key is only "A possible answer".
+- A chosen meaning counts for nothing while its piece or tag is edited away, and counts again if that comes back.
 - The verdict ignores the writer's pairs, since a solver won't have them. They only say which solution is hers.
 
-A puzzle holds 26 phrases, 24 pieces or tags in a row, and 150 different ones. Near those limits, the page can take a second or so to answer a key, and a search can run for a minute. A search pauses after 500 solutions or 10,000 steps, and goes on when it's asked to. On a large puzzle, suggestions are chosen by a sample of the rivals, so a better one may be missed, and they don't say how many solutions would be left. The count of rivals that one rules out is always exact.
+A puzzle holds 26 phrases, 24 pieces or tags in a row, and 150 different ones. Near those limits, the page can take a second or so to answer a key, and a search can run for a minute. A search pauses after 500 solutions or 10,000 steps, and goes on when it's asked to.
+
+On a large puzzle, suggestions are chosen by a sample of the rivals, so a better one may be missed, and they don't say how many solutions would be left. The count of rivals that one rules out is always exact.
 
 ## The rules, and how they're kept
 
@@ -54,7 +68,8 @@ The definition of a solution is `solves`, in site/src/rules/puzzle.stet.
 
 **Where the proofs stop:**
 
-- They begin once text has been cut into pieces. The code and its claims share `spelling.pieces`, `spelling.key` and `Draft.first_gap`, so which pieces a phrase has, which spellings are the same, and which gap is reported are only tested.
+- They begin once text has been cut into pieces. The code and its claims share `spelling.pieces`, `spelling.key`, `spelling.undivided` and `Draft.first_gap`, so which pieces a phrase has, how it's printed, which spellings are the same, and which of several gaps is reported are only tested. So is finding rows that differ only by capitals or spaces.
+- The claims about narrowing would all hold if it crossed out nothing, and the answer need never be called hers. That the page does find forced pairs, clashes and her answer is only tested.
 - They end at the values in rules/ and writing/. That state/ hands those functions the open draft, its searches and any interruption, and that views/ shows what they return, is only tested.
 - The proof about an extra phrase adds it to the numbered puzzle. Writing it out and adding it to the draft is only tested.
 - They're about calls that return. Numbering is proved not to panic, but the search is only tested for that.
@@ -68,7 +83,7 @@ The definition of a solution is `solves`, in site/src/rules/puzzle.stet.
 - That a search pauses at 500 solutions and at 10,000 steps, and that the page says so then and after Stop.
 - That the page keeps responding at the size limits, which test/largest.py times in Chromium.
 - That an edit changes the row that it names, and that pairs stay with their rows, against a model that has no ids.
-- Guessing tags, tidying a link, shuffling, and which pair is blamed for a clash.
+- Guessing tags, tidying a link or a saved puzzle, keeping text that hasn't been added, shuffling, and which pair is blamed for a clash.
 - What the page draws and says, and storage, undo, links and printing. Page tests read back the verdicts, threads, glosses, tips, rivals, suggestions, answer key and its warnings.
 
 ## The code
