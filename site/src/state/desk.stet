@@ -11,8 +11,12 @@ import ../writing/shelf { Shelf }
 const too_large = "That would be too much. A row holds {max_pieces_in_row} pieces or tags, and a puzzle {max_different_pieces} different ones."
 
 // Undoing past another tab's change would erase it.
-live saved =
-  storage.slot("shelf", Shelf(Example.tavuli.draft()), from_text: Shelf.read, on.outside_change: @history.clear())
+live saved = storage.slot(
+  "shelf",
+  Shelf(Example.tavuli.draft()),
+  from_text: Shelf.read,
+  on.outside_change: @history.clear(),
+)
 
 // The slot copies the text to that key before it saves anything over it.
 task report_unreadable {
