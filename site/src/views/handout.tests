@@ -119,3 +119,14 @@ test "a shuffle goes by the writer's pairs while the puzzle has no solution" {
   expect verdict(tab)[0] == "No solution"
   expect tab.texts(css(".sheet-lists i")) == ["cats", "dog"]
 }
+
+test "pasted hyphens divide a word, and the handout doesn't give those cuts away" {
+  tab = open_tab("/")
+  write(tab, "ka\u{2011}mi\nka\ntu\u{2013}mi", "my dog\na dog\nmy cat")
+  expect verdict(tab)[0] == "Unambiguous"
+  tab.click("Print")
+  expect tab.texts(css(".sheet-lists b")) == ["kami", "ka", "tumi"]
+  for step in ["Show the pieces", "Answer key"] { tab.click(step) }
+  expect tab.texts(css(".sheet-lists b")) == ["ka-mi", "ka", "tu-mi"]
+  expect tab.texts(css(".key-pieces li")) == ["ka dog", "mi my", "tu cat"]
+}
