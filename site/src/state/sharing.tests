@@ -68,3 +68,9 @@ test "however a puzzle gets in, it's just as if it had been typed" {
   tab.click("Copy link")
   expect tab.copied()?.cut('#').1 == link.to_fragment(typed)
 }
+
+test "however a puzzle gets in, its pasted hyphens divide it" {
+  tab = bring_in(drafted("ka\u{2212}mi\nka", "my dog\ndog"), Way.all[each(0..Way.all.size)])
+  expect tab.texts(css(".phrases .piece")) == ["ka", "mi", "ka"]
+  expect verdict(tab)[0] == "Unambiguous"
+}

@@ -27,3 +27,26 @@ test "tags are guessed from a translation's words" {
   expect guess_tags("my boats", ["boat", "plural"]) == ["my", "boat", "plural"]
   expect guess_tags("foxes", ["fox", "plural"]) == ["fox", "plural"]
 }
+
+type Mark = Int where 0 <= it <= 6
+
+test "a phrase is its pieces, whichever hyphens are between them" (cuts: List<(Mark, Bool)>) {
+  marks = ["-", "\u{2010}", "\u{2011}", "\u{2012}", "\u{2013}", "\u{2014}", "\u{2212}"]
+  var phrase = "ka", expected: List<Text> = ["ka"]
+  for at, (mark, has_piece) in cuts {
+    phrase.add(marks[mark])
+    if has_piece {
+      phrase.add("p{at}")
+      expected.push("p{at}")
+    }
+  }
+
+  expect words(phrase) == [expected] and pieces(phrase) == expected
+  expect undivided(phrase) == expected.join("")
+  expect toggle_cut(phrase, 0, 1) == (["k", "a"] + expected[1..].list()).join("-")
+}
+
+test "the characters next to the hyphens in Unicode are letters like any other" {
+  phrase = "ka{each("\u{200f}", "\u{2015}", "\u{2211}", "\u{2213}")}mi"
+  expect words(phrase) == [[phrase]]
+}
