@@ -16,13 +16,12 @@ The brief doesn't settle these. Each says what the page does today.
 - **Should capitals count?** They don't, so a language in which q and Q are different sounds has its pieces merged, and Turkish İp and ip are kept apart. A switch for each puzzle would let the writer choose.
 - **Should tags follow a translation's words?** They're guessed once. After any rewording they stay, and so does the verdict, even if it's "Unambiguous". The page could ask her to confirm them.
 - **Should "Unambiguous" allow for other cuts, or for word order?** It does neither, as "What counts as a solution" explains.
-- **Should other hyphens divide a word?** Only the keyboard's does, and not the non-breaking hyphen or the dash that a word processor may paste.
 - **Should each tab have its own open puzzle?** They share one, so opening a link in a new tab switches the others to it, and empties their Undo.
 - **Should saves outlast a browser that's killed?** Up to a minute of them may be lost. Stet's `:unsent` storage would keep them, but saved puzzles would have to be moved there.
 
 ## Using it
 
-1. **Write.** Enter phrases, and divide their words with hyphens or by pressing between two letters. Enter translations, and correct the tags that the page guesses. A tag that's needed twice is repeated with its + button, since typing it again does nothing.
+1. **Write.** Enter phrases, and divide their words with hyphens or by pressing between two letters. The hyphens and dashes that a word processor pastes, U+2010 to U+2014, and the minus sign count as the keyboard's. Enter translations, and correct the tags that the page guesses. A tag that's needed twice is repeated with its + button, since typing it again does nothing.
 2. **Pair.** Pick a phrase and then its translation. The page narrows what each piece could mean, and draws the pairs that are forced as dashed threads. *Step by step* takes one step from your pairs, as a person would. *Look ahead* uses the search.
 3. **Mend.** The verdict follows every edit. If there's a rival solution, compare it with yours on the board, and add the suggested phrase.
 4. **Print.** Shuffle the translations, and print a handout and its key. A shuffle leaves none beside its phrase, going by the key, or by her pairs if there's no key yet.
@@ -45,6 +44,8 @@ The brief leaves these open, so they were decided here.
 - The verdict ignores the writer's pairs, since a solver won't have them. They only say which solution is hers.
 
 A puzzle holds 26 phrases, 24 pieces or tags in a row, and 150 different ones. Near those limits, the page can take a second or so to answer a key, and a search can run for a minute. A search pauses after 500 solutions or 10,000 steps, and goes on when it's asked to.
+
+A saved or linked puzzle that's past those limits only because of its pasted hyphens still opens, though it may be slower. It takes any edit that doesn't put it further past them.
 
 On a large puzzle, suggestions are chosen by a sample of the rivals, so a better one may be missed, and they don't say how many solutions would be left. The count of rivals that one rules out is always exact.
 

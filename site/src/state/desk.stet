@@ -46,7 +46,9 @@ pub live can_redo = @history.can_redo()
 pub fn change(make_change: fn(edit Draft), field: Text? = none) {
   var changed = copy @draft
   make_change(edit changed)
-  if changed.is_too_large() {
+
+  // A puzzle from an older page may start out too large, and she has to be able to cut it down.
+  if changed.is_too_large() and changed.excess() > @draft.excess() {
     toasts.show(too_large, kind: :error)
     return
   }

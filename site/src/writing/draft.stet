@@ -163,15 +163,17 @@ pub fn Draft.clear_answer(edit self) {
   @glosses.clear()
 }
 
-// The limits on pieces apply to tags too.
-pub fn Draft.is_too_large(self) -> Bool {
-  exceeds_limits(@phrases.map(phrase => spelling.pieces(phrase.text)))
-    or exceeds_limits(@translations.map(translation => translation.tags))
+pub fn Draft.is_too_large(self) -> Bool { @excess() > 0 }
+
+// How far it is past the limits on pieces, which apply to tags too.
+pub fn Draft.excess(self) -> Int {
+  excess_of(@phrases.map(phrase => spelling.pieces(phrase.text)))
+    + excess_of(@translations.map(translation => translation.tags))
 }
 
-fn exceeds_limits(rows: [List<Text>]) -> Bool {
-  rows.any(row => row.size > max_pieces_in_row)
-    or Set.of(rows.flatten()).size > max_different_pieces
+fn excess_of(rows: [List<Text>]) -> Int {
+  rows.sum(row => max(row.size - max_pieces_in_row, 0))
+    + max(Set.of(rows.flatten()).size - max_different_pieces, 0)
 }
 
 // What has to be written before a verdict would mean anything. The numbers are places in the lists.

@@ -2,6 +2,7 @@
 import codec
 import json
 import ./draft { Draft }
+import ./spelling
 
 const prefix = "puzzle-"
 
@@ -13,5 +14,15 @@ pub fn from_fragment(fragment: Str) -> Draft? {
   bytes = try codec.from_base64(try fragment.strip_prefix(prefix))
   var draft = try json.try_decode<Draft>(try bytes.utf8())
   draft.tidy()
-  if draft.is_too_large() { none } else { draft }
+  if draft.is_too_large() and as_older_pages_cut(draft).is_too_large() { none } else { draft }
+}
+
+// They took a pasted hyphen for a letter, and the links that they made still have to open.
+fn as_older_pages_cut(draft: Draft) -> Draft {
+  var older = draft
+  for phrase in draft.phrases {
+    older.respell(phrase.id, spelling.replace_pasted_hyphens(phrase.text, "_"))
+  }
+
+  older
 }

@@ -2,9 +2,26 @@
 // "na-mula zan".
 import unicode
 
+// What a word processor may put in place of the keyboard's hyphen.
+const pasted_hyphens: List<Text> = [
+  "\u{2010}",
+  "\u{2011}",
+  "\u{2012}",
+  "\u{2013}",
+  "\u{2014}",
+  "\u{2212}",
+]
+
+pub fn replace_pasted_hyphens(phrase: Str, by: Str) -> Text {
+  var replaced = Text(phrase)
+  for hyphen in pasted_hyphens { replaced = replaced.replace(hyphen, by) }
+  replaced
+}
+
 // Each word's pieces, as they're spelled.
 pub fn words(phrase: Str) -> List<List<Text>> {
-  unicode.words(phrase)
+  typed = replace_pasted_hyphens(phrase, "-")
+  unicode.words(typed)
     .map(word => word.split('-').list().filter_map(piece => unless_empty(piece)))
     .filter(word => not word.is_empty())
 }
