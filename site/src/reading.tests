@@ -32,6 +32,19 @@ pub fn open_example(tab: BrowserTab, title: Str) {
 // The verdict's heading and then its explanation.
 pub fn verdict(tab: BrowserTab) -> List<Text> { tab.texts(css(".verdict h2, .verdict p")) }
 
+// Goes to the Print stage, and leaves the key showing.
+pub fn key_heading(tab: BrowserTab) -> Text {
+  tab.click("Print")
+  if not tab.is_checked("Answer key") { tab.click("Answer key") }
+  tab.texts(css(".key h2")).join(" ")
+}
+
+// The address of the link that the page gives out.
+pub fn copy_link(tab: BrowserTab) -> Text {
+  tab.click("Copy link")
+  "/#{tab.copied()?.cut('#').1 else panic("no link was copied")}"
+}
+
 pub fn prompt(tab: BrowserTab) -> Text { tab.texts(css(".prompt p")).join(" ") }
 
 // Starts a new puzzle, and enters one phrase or translation for each line.
