@@ -1,3 +1,4 @@
+import ./link
 import ./numbering { number }
 import ./samples { drafted }
 
@@ -142,5 +143,47 @@ test "each edit changes the row that it names, and a pair stays with its rows" (
       partner = lists[1].find_where(row => row.mark is not none and row.mark == phrase.mark)
       expect pins.translation_of.get(at) == partner
     }
+  }
+}
+
+// Each inner list has one wording, or one set of tags, written in different ways.
+const wordings: List<List<Text>> = [
+  ["a dog", " A \u{a0}DOG "],
+  ["the dog", "The dog"],
+  ["adog", "Adog "],
+  ["οδός", "ΟΔΌΣ"],
+]
+
+const taggings: List<List<List<Text>>> = [
+  [["dog"], [" Dog", ""]],
+  [["dog", "dog"], ["DOG", "dog"]],
+  [["dog", "big", "dog"], ["dog", "dog", "big"]],
+  [["οδός"], ["οδόσ"]],
+]
+
+type Revision = reword(Place) | retag(Place) | send_by_link
+data Wording { words: Int = 0, tags: Int = 0, tagged_words: Int = 0 }
+
+test "a draft is ready just when each translation has the words that it was tagged for" (
+  revisions: List<(Revision, Bool, Bool)>,
+) {
+  var draft = Draft(), model = List.filled(2, Wording {})
+  for _ in model { _ = draft.add_translation(wordings[0][0], taggings[0][0]) }
+  for (revision, is_second_row, is_written_otherwise) in revisions {
+    (id, way) = (if is_second_row { 1 } else { 0 }, if is_written_otherwise { 1 } else { 0 })
+    match revision {
+      :reword(words) => {
+        draft.reword(id, wordings[words][way])
+        model[id].words = words
+      }
+      :retag(tags) => {
+        draft.retag(id, taggings[tags][way])
+        if tags != model[id].tags { model[id].tagged_words = model[id].words }
+        model[id].tags = tags
+      }
+      :send_by_link => draft = link.from_fragment(link.to_fragment(draft)) else panic("it opens")
+    }
+
+    expect (draft.first_gap() is none) == model.all(row => row.words == row.tagged_words)
   }
 }
