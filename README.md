@@ -14,7 +14,6 @@ It's a web page with no server, written in Stet, whose pages are experimental. I
 The brief doesn't settle these. Each says what the page does today.
 
 - **Should capitals count?** They don't, so a language in which q and Q are different sounds has its pieces merged, and Turkish İp and ip are kept apart. A switch for each puzzle would let the writer choose.
-- **Should tags follow a translation's words?** They're guessed once. After any rewording they stay, and so does the verdict, even if it's "Unambiguous". The page could ask her to confirm them.
 - **Should "Unambiguous" allow for other cuts, or for word order?** It does neither, as "What counts as a solution" explains.
 - **Should each tab have its own open puzzle?** They share one, so opening a link in a new tab switches the others to it, and empties their Undo.
 - **Should saves outlast a browser that's killed?** Up to a minute of them may be lost. Stet's `:unsent` storage would keep them, but saved puzzles would have to be moved there.
@@ -39,7 +38,8 @@ The brief leaves these open, so they were decided here.
 - The pieces and tags are taken as given. A solver who divides the words differently may find an answer that the page can't.
 - A solver sees no tags or cuts. So if they allow one solution, but two phrases or two translations read the same, capitals and extra spaces aside, the verdict is "Ambiguous on paper". Counts of solutions leave such swaps out.
 - Two solutions are rivals if they differ in a pair or in a meaning.
-- A puzzle with a blank row or an untagged translation gets no verdict, and its key is only "A possible answer".
+- Tags are guessed once, and rewording never changes them. A translation needs checking while its words differ, capitals and extra spaces aside, from those it had when it was added or its tags were last changed or confirmed. Its row is marked, and "Tags are right" confirms it. The same tags in another order aren't a change. The mark is saved, travels in a link and follows Undo.
+- A puzzle with a blank row, an untagged translation or one that needs checking gets no verdict, rivals or suggestions, and its key is only "A possible answer". A row that needs checking is the last of those reasons to be given.
 - A chosen meaning counts for nothing while its piece or tag is edited away, and counts again if that comes back.
 - The verdict ignores the writer's pairs, since a solver won't have them. They only say which solution is hers.
 

@@ -13,6 +13,7 @@
 .entry .label { color: var(--faint); font: 600 .85rem var(--font-heading); text-align: center }
 .entry > input { width: 100%; min-height: 0; height: 1.9rem; border-color: var(--rule) }
 .cutter, .tagger { grid-column: 2 / -1; min-height: 2rem }
+.reworded { display: flex; flex-wrap: wrap; grid-column: 2 / -1; gap: .2rem .6rem; align-items: center; justify-content: space-between; padding: .25rem .25rem .25rem .6rem; border-radius: var(--radius); background: color-mix(in oklab, var(--rival) 12%, var(--slip)); color: var(--rival); font-size: .85rem }
 
 .cutter, .cut-word { display: flex; flex-wrap: wrap; align-items: center }
 .cutter { gap: .2rem 1rem }

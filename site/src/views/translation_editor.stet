@@ -50,7 +50,7 @@ fn reorder(move: sortable.Move<Int>) {
 view TranslationRow(translation: Translation) {
   letter = labels.letter(desk.draft.translation_at(translation.id) else return)
 
-  <div class="entry">
+  <div class="entry" tabindex="-1">
     <span class="label">{letter}</span>
     <input
       class="english"
@@ -69,6 +69,18 @@ view TranslationRow(translation: Translation) {
       <Icon name={icons.x}/>
     </button>
     <TagField translation={translation} letter={letter}/>
+    if translation.needs_checking() {
+      <div class="reworded">
+        <span id="reworded-{letter}">"{letter} was reworded."</span>
+        <button
+          class="small"
+          aria-describedby="reworded-{letter}"
+          on.click={desk.change(draft => draft.confirm_tags(translation.id))}
+        >
+          "Tags are right"
+        </button>
+      </div>
+    }
   </div>
 }
 

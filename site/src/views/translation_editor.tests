@@ -1,5 +1,5 @@
-import test_tabs { BrowserTab, css, open_tab }
-import ../reading { copy_link, key_heading, verdict, write }
+import test_tabs { BrowserTab, css, in_row, open_tab }
+import ../reading { copy_link, key_heading, open_example, verdict, write }
 
 with test_tabs
 
@@ -14,6 +14,9 @@ fn reworded(letter: Str) -> List<Text> {
   ["Not ready to check", "Translation {letter} was reworded. Check its tags."]
 }
 
+// The letters of the rows that are marked.
+fn marked(tab: BrowserTab) -> List<Text> { tab.texts(css(".entry:has(.reworded) .label")) }
+
 test "a reworded translation holds back the verdict, after a reload and by a link too" {
   tab = with_four_rows()
   tab.type("Translation B", "a cat")
@@ -24,5 +27,59 @@ test "a reworded translation holds back the verdict, after a reload and by a lin
     expect verdict(each_tab) == reworded("B") and key_heading(each_tab) == "A possible answer"
     each_tab.click("Write")
     expect each_tab.texts(css("li:nth-child(2) .tag-name")) == ["dog"]
+    expect marked(each_tab) == ["B"]
   }
+
+  tab.click(css("li:nth-child(2) .tag-name"))
+  tab.type("Tags of B", "cat")
+  tab.press("enter")
+  expect tab.texts(css("li:nth-child(2) .tag-name")) == ["cat"]
+  expect marked(tab).is_empty() and verdict(tab)[0] == "No solution"
+}
+
+test "the mark goes when the tags are confirmed or the words come back, and follows Undo" {
+  tab = with_four_rows()
+  tab.type("Translation B", "A  Dog")
+  expect verdict(tab)[0] == "Unambiguous" and marked(tab).is_empty()
+  tab.type("Translation B", "the dog")
+  expect verdict(tab) == reworded("B")
+  tab.click("Tags are right")
+  expect verdict(tab)[0] == "Unambiguous" and marked(tab).is_empty()
+  tab.click("Undo")
+  expect verdict(tab) == reworded("B") and marked(tab) == ["B"]
+  tab.type("Translation B", "a dog")
+  expect verdict(tab)[0] == "Unambiguous" and marked(tab).is_empty()
+}
+
+test "the verdict names the first reworded row, and a blank one comes before that" {
+  tab = open_tab("/")
+  open_example(tab, "Swahili")
+  tab.click("Write")
+  tab.type("Translation D", "we play")
+  tab.type("Translation B", "I did play")
+  expect marked(tab) == ["B", "D"] and verdict(tab) == reworded("B")
+  tab.click(in_row("B was reworded.", "Tags are right"))
+  expect marked(tab) == ["D"] and verdict(tab) == reworded("D")
+  tab.type("Translation F", "")
+  expect verdict(tab) == ["Not ready to check", "Translation F is blank."]
+  tab.type("Translation F", "you cooked")
+  tab.click("Tags are right")
+  expect verdict(tab)[0] == "Unambiguous"
+}
+
+test "typing a tag that the row already has doesn't confirm its tags" {
+  tab = open_tab("/")
+  write(tab, "ka-mi-ka", "dog my dog")
+  tab.type("Translation A", "cat my cat")
+  tab.type("Tags of A", each("dog", "Dog"))
+  tab.press("enter")
+  expect marked(tab) == ["A"]
+}
+
+test "a suggestion that she words herself needs no checking" {
+  tab = open_tab("/")
+  tab.type("Its translation", "words of her own")
+  for step in ["Add this phrase", "Write"] { tab.click(step) }
+  expect tab.value("Translation G") == "words of her own"
+  expect marked(tab).is_empty() and verdict(tab)[0] == "Unambiguous"
 }

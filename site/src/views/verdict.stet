@@ -52,6 +52,7 @@ fn explain_gap(gap: Gap) -> Text {
     :blank_phrase(at) => "Phrase {labels.number(at)} is blank."
     :untagged_translation(at) => "Translation {labels.letter(at)} has no tags yet."
     :blank_translation(at) => "Translation {labels.letter(at)} is blank."
+    :reworded_translation(at) => "Translation {labels.letter(at)} was reworded. Check its tags."
   }
 }
 

@@ -1,4 +1,4 @@
-import test_tabs { css, open_tab, wait }
+import test_tabs { css, in_row, open_tab, wait }
 import ../reading { drawn, open_example, pair, prompt, verdict, write }
 import ../rules/model { solve_by_backtracking }
 import ../writing/link
@@ -164,6 +164,10 @@ test "two translations that read the same could be swapped, whatever their tags"
   expect verdict(tab)[0] == "Unambiguous"
   tab.type("Translation A", "you sing")
   tab.type("Translation B", each("you sing", " You  sing"))
+  for letter in ["A", "B"] {
+    tab.click(in_row("{letter} was reworded.", "Tags are right"))
+  }
+
   expect verdict(tab) == [
     "Ambiguous on paper",
     "The pieces and tags allow one solution, but translations A and B read the same, so a solver could swap them.",

@@ -12,7 +12,14 @@ pub const max_pieces_in_row = 24
 pub const max_different_pieces = 150
 
 pub data Phrase { key id: Int, text: Text }
-pub data Translation { key id: Int, text: Text, tags: List<Text> }
+
+pub data Translation {
+  key id: Int,
+  text: Text,
+  tags: List<Text>,
+  // Once it's reworded, the words that it had when it was added or its tags were last looked at.
+  reworded_from: Text? = none,
+}
 
 // These hold ids, so a pair stays as it is when rows are moved.
 pub data Pair { phrase: Int, translation: Int }
@@ -46,6 +53,14 @@ pub Gloss is Json
 
 fn Pair.overlaps(self, other: Pair) -> Bool {
   @phrase == other.phrase or @translation == other.translation
+}
+
+pub fn Translation.tagged_words(self) -> Text { @reworded_from else @text }
+
+pub fn Translation.needs_checking(self) -> Bool {
+  claim result == (spelling.reading(@text) != spelling.reading(@tagged_words()))
+
+  @reworded_from is some(words) and spelling.reading(@text) != spelling.reading(words)
 }
 
 pub fn Draft.new() -> Draft { Draft {} }
@@ -98,11 +113,35 @@ pub fn Draft.respell(edit self, id: Int, text: Str) {
 }
 
 pub fn Draft.reword(edit self, id: Int, text: Str) {
-  @translations[@translation_at(id) else return].text = text
+  // No rewording changes any row's tags, or passes them off as the tags of other words.
+  claim @translations.size == old @translations.size
+  claim every at, was in old @translations {
+    @translations[at].tags == was.tags
+      and @translations[at].text == (if was.id == id { text } else { was.text })
+      and spelling.reading(@translations[at].tagged_words()) == spelling.reading(was.tagged_words())
+  }
+
+  edit row = @translations[@translation_at(id) else return]
+  row.reworded_from = row.tagged_words()
+  row.text = text
+
+  // A draft whose words are back as they were equals the one that it was.
+  if not row.needs_checking() { row.reworded_from = none }
 }
 
 pub fn Draft.retag(edit self, id: Int, tags: [Text]) {
-  @translations[@translation_at(id) else return].tags = tidy_tags(tags)
+  edit row = @translations[@translation_at(id) else return]
+  tidied = tidy_tags(tags)
+
+  // The same tags in another order aren't a change, as when she types one that the row has.
+  if sorted_keys(tidied) != sorted_keys(row.tags) { row.reworded_from = none }
+  row.tags = tidied
+}
+
+fn sorted_keys(tags: [Text]) -> List<Text> { tags.map(tag => spelling.key(tag)).sorted() }
+
+pub fn Draft.confirm_tags(edit self, id: Int) {
+  @translations[@translation_at(id) else return].reworded_from = none
 }
 
 fn tidy_tags(tags: [Text]) -> List<Text> {
@@ -177,7 +216,12 @@ fn excess_of(rows: [List<Text>]) -> Int {
 }
 
 // What has to be written before a verdict would mean anything. The numbers are places in the lists.
-pub type Gap = no_rows | blank_phrase(Int) | untagged_translation(Int) | blank_translation(Int)
+pub type Gap =
+  | no_rows
+  | blank_phrase(Int)
+  | untagged_translation(Int)
+  | blank_translation(Int)
+  | reworded_translation(Int)
 
 pub fn Draft.first_gap(self) -> Gap? {
   // A verdict is held back only for a row that really is unfinished.
@@ -187,6 +231,8 @@ pub fn Draft.first_gap(self) -> Gap? {
     some(:blank_phrase(at)) => spelling.words(@phrases[at].text).is_empty()
     some(:untagged_translation(at)) => @translations[at].tags.is_empty()
     some(:blank_translation(at)) => unicode.trim(@translations[at].text).is_empty()
+    some(:reworded_translation(at)) => @translations[at].needs_checking()
+      and every earlier in 0..at { not @translations[earlier].needs_checking() }
   }
 
   if @is_empty() { return :no_rows }
@@ -198,5 +244,9 @@ pub fn Draft.first_gap(self) -> Gap? {
     return :untagged_translation(at)
   }
 
-  :blank_translation(try @translations.find_where(row => unicode.trim(row.text).is_empty()))
+  if @translations.find_where(row => unicode.trim(row.text).is_empty()) is some(at) {
+    return :blank_translation(at)
+  }
+
+  :reworded_translation(try @translations.find_where(row => row.needs_checking()))
 }

@@ -161,7 +161,7 @@ const taggings: List<List<List<Text>>> = [
   [["οδός"], ["οδόσ"]],
 ]
 
-type Revision = reword(Place) | retag(Place) | send_by_link
+type Revision = reword(Place) | retag(Place) | confirm | send_by_link
 data Wording { words: Int = 0, tags: Int = 0, tagged_words: Int = 0 }
 
 test "a draft is ready just when each translation has the words that it was tagged for" (
@@ -181,9 +181,15 @@ test "a draft is ready just when each translation has the words that it was tagg
         if tags != model[id].tags { model[id].tagged_words = model[id].words }
         model[id].tags = tags
       }
+      :confirm => {
+        draft.confirm_tags(id)
+        model[id].tagged_words = model[id].words
+      }
       :send_by_link => draft = link.from_fragment(link.to_fragment(draft)) else panic("it opens")
     }
 
     expect (draft.first_gap() is none) == model.all(row => row.words == row.tagged_words)
+    expect draft.translations.map(row => row.needs_checking())
+      == model.map(row => row.words != row.tagged_words)
   }
 }

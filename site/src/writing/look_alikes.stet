@@ -1,7 +1,6 @@
 // Rows that a solver can't tell apart, since the handout shows neither tags nor cuts.
-import unicode
 import ./draft { Draft }
-import ./spelling
+import ./spelling { reading }
 
 // The numbers are places in the list.
 pub type LookAlikes = phrases(Int, Int) | translations(Int, Int)
@@ -22,9 +21,6 @@ pub fn find_look_alikes(draft: Draft) -> LookAlikes? {
   (a, b) = try first_repeat(draft.translations.map(row => reading(row.text)))
   :translations(a, b)
 }
-
-// Capitals and extra spaces are no evidence.
-fn reading(line: Str) -> Text { spelling.key(unicode.words(line).join(" ")) }
 
 fn first_repeat(lines: [Text]) -> (Int, Int)? {
   claim match result {

@@ -40,6 +40,9 @@ pub fn name(spelling: Str) -> Text { unicode.nfc(unicode.lower(unicode.trim(spel
 // capitals or by how an accent was typed. Names won't do, since Σ has two small forms.
 pub fn key(spelling: Str) -> Text { unicode.fold_simple(name(spelling)) }
 
+// Two lines read the same if they differ only by capitals or extra spaces.
+pub fn reading(line: Str) -> Text { key(unicode.words(line).join(" ")) }
+
 pub fn divided(words: [List<Text>]) -> Text { words.map(word => word.join("-")).join(" ") }
 
 // The phrase as a solver sees it.

@@ -57,6 +57,13 @@ pub fn Standing.of(numbered: Numbered, search: Search, interruption: Interruptio
       and every row in numbered.draft.translations { not unicode.trim(row.text).is_empty() }
   }
 
+  // The search reads the tags and a solver reads the words, so the tags have to be for those words.
+  claim if result == :unambiguous {
+    every row in numbered.draft.translations {
+      spelling.reading(row.text) == spelling.reading(row.tagged_words())
+    }
+  }
+
   // A solver has only the handout, where two rows that read the same could trade places.
   claim if result == :unambiguous {
     numbered.draft.translations.all_distinct(row => row.text)
