@@ -7,6 +7,7 @@ import ../state/rivals
 import ../state/searches
 import ../writing/shuffling { count_beside, shuffle }
 import ../writing/spelling
+import ../writing/standing { Standing }
 import ./labels
 
 pub view ShuffleButton() {
@@ -21,13 +22,15 @@ pub view ShuffleButton() {
   </button>
 }
 
-live warnings = find_warnings()
+const not_shown = "This puzzle hasn't been shown to have exactly one solution."
 
-fn find_warnings() -> List<Text> {
+live warnings = find_warnings(searches.standing)
+
+fn find_warnings(standing: Standing) -> List<Text> {
+  claim standing == :unambiguous or result.first() == not_shown
+
   var found = List<Text>()
-  if searches.standing != :unambiguous {
-    found.push("This puzzle hasn't been shown to have exactly one solution.")
-  }
+  if standing != :unambiguous { found.push(not_shown) }
 
   answer = rivals.answer else return found
   if not agrees_with(answer, desk.pins) {
@@ -86,11 +89,15 @@ view Sheet(shows_cuts: Bool) {
   </article>
 }
 
+fn key_heading(standing: Standing) -> Text {
+  claim (result == "The answer") == (standing == :unambiguous)
+
+  if standing == :unambiguous { "The answer" } else { "A possible answer" }
+}
+
 view Key(answer: Solution?) {
   <article class="sheet key light">
-    <h2>
-      if searches.standing == :unambiguous { "The answer" } else { "A possible answer" }
-    </h2>
+    <h2>{key_heading(searches.standing)}</h2>
     if answer is some(solution) {
       <ul class="key-pairs">
         for phrase, translation in solution.translation_of key phrase {

@@ -15,6 +15,10 @@ data Report { tone: Tone, heading: Text, detail: Text }
 live report = report_on(searches.standing)
 
 fn report_on(standing: Standing) -> Report {
+  // No other standing is called unambiguous, or gets its green badge.
+  claim (result.heading == "Unambiguous") == (standing == :unambiguous)
+  claim (result.tone == :good) == (standing == :unambiguous)
+
   (tone, heading, detail): (Tone, Text, Text) = match standing {
     :not_ready(gap) => (:waiting, "Not ready to check", explain_gap(gap))
     :searching(count) => (:waiting, "Searching…", "{solutions(count)} so far.")

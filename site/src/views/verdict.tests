@@ -1,11 +1,18 @@
-import test_tabs { css, in_row, open_tab, wait }
-import ../reading { drawn, open_example, pair, prompt, verdict, write }
+import test_tabs { BrowserTab, css, in_row, open_tab, wait }
+import ../reading { drawn, key_heading, open_example, pair, prompt, verdict, write }
 import ../rules/model { solve_by_backtracking }
 import ../writing/link
 import ../writing/numbering { number }
 import ../writing/samples { long_refutation, one_ring, ordinary, two_triangles }
 
 with test_tabs
+
+// The key's heading, and whether Print warns that there may not be exactly one solution.
+fn in_print(tab: BrowserTab) -> (Text, Bool) {
+  heading = key_heading(tab)
+  warning = "This puzzle hasn't been shown to have exactly one solution."
+  (heading, tab.texts(css(".handout .alert")).any(text => text.contains(warning)))
+}
 
 test "the verdict follows the puzzle, and the writer's own pairs don't make it unambiguous" {
   tab = open_tab("/")
@@ -42,7 +49,9 @@ test "a search that pauses at its limit of steps says so, and doesn't say that t
     "It paused before it found a solution. There may be none, one or many.",
   ]
   expect tab.is_visible("Look further") and prompt(tab).starts_with("No pair is forced yet.")
+  expect in_print(tab) == ("A possible answer", true)
 
+  tab.click("Pair")
   tab.click("Keep searching")
   wait(1m)
   expect verdict(tab)[0] == "No solution" and not tab.is_visible("Look further")
@@ -120,9 +129,70 @@ test "a puzzle with one solution isn't called unambiguous until the search has f
     "Search interrupted",
     "You stopped it after 1 solution, so it isn't known whether there's a second.",
   ]
+  expect in_print(tab) == ("A possible answer", true)
   tab.click("Keep searching")
   wait(5s)
   expect verdict(tab)[0] == "Unambiguous"
+}
+
+test "nor is it while the search is still running, by the verdict or in print" {
+  tab = open_tab("/")
+  write(tab, frucht("p"), frucht("m"))
+  expect verdict(tab) == ["Searching…", "1 solution so far."]
+  expect in_print(tab) == ("A possible answer", true)
+  expect verdict(tab) == ["Searching…", "1 solution so far."]
+  wait(5s)
+  expect verdict(tab)[0] == "Unambiguous" and in_print(tab) == ("The answer", false)
+}
+
+// With the two tests above and the one of a pause at 10,000 steps, these are all the standings that
+// have a handout, but for a pause after exactly one solution. That's left to the claims.
+table Situation      | heading: Str         | detail: Str {
+  blank_phrase       | "Not ready to check" | "Phrase 1 is blank"
+  untagged           | "Not ready to check" | "has no tags"
+  blank_translation  | "Not ready to check" | "Translation A is blank"
+  reworded           | "Not ready to check" | "was reworded"
+  searching_for_any  | "Searching…"         | "0 solutions so far"
+  searching_for_more | "Searching…"         | "solutions so far"
+  stopped_with_none  | "Search interrupted" | "You stopped it before"
+  stopped_with_many  | "Search interrupted" | "there may be more"
+  paused_with_many   | "Search interrupted" | "It paused after 500"
+  impossible         | "No solution"        | "1 phrase but 2 translations"
+  like_phrases       | "Ambiguous on paper" | "phrases 2 and 4"
+  like_translations  | "Ambiguous on paper" | "translations A and B"
+  ambiguous          | "Ambiguous"          | "found 2 solutions"
+}
+
+fn arrange(situation: Situation, tab: BrowserTab) {
+  match situation {
+    :blank_phrase => write(tab, "-", "dog")
+    :untagged => write(tab, "ka", "the")
+    :blank_translation | :reworded => {
+      write(tab, "ka", "dog")
+      tab.type("Translation A", if situation == :reworded { "cat" } else { "" })
+    }
+    :searching_for_any | :stopped_with_none => write(tab, two_triangles, one_ring)
+    :searching_for_more | :stopped_with_many | :paused_with_many => open_example(tab, "Babel")
+    :impossible => write(tab, "ka", "dog\ncat")
+    :like_phrases =>
+      write(tab, "ka\nka-ri\nkar\nkar-i\nka ka", "dog\nmy dog\ncat\nbig cat\ndog dog")
+    :like_translations => {
+      write(tab, "ka\nka-ka", "dog\ndog")
+      tab.click("Repeat dog in B")
+    }
+    :ambiguous => open_example(tab, "Kesh")
+  }
+
+  if situation is :stopped_with_none | :stopped_with_many { tab.click("Stop") }
+  if situation == :paused_with_many { wait(5s) }
+}
+
+test "in every other standing, Print warns her and the key is only a possible answer" {
+  set_time_limit(120s)
+  (tab, situation) = (open_tab("/"), Situation.all[each(0..Situation.all.size)])
+  arrange(situation, tab)
+  expect in_print(tab) == ("A possible answer", true)
+  expect verdict(tab)[0] == situation.heading and verdict(tab)[1].contains(situation.detail)
 }
 
 test "on ordinary puzzles, the verdict and the forced pairs are those of a slow solver" {
