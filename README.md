@@ -15,7 +15,6 @@ The brief doesn't settle these. Each says what the page does today.
 
 - **Should capitals count?** They don't, so a language in which q and Q are different sounds has its pieces merged, and Turkish İp and ip are kept apart. A switch for each puzzle would let the writer choose.
 - **Should "Unambiguous" allow for other cuts, or for word order?** It does neither, as "What counts as a solution" explains.
-- **Should each tab have its own open puzzle?** They share one, so opening a link in a new tab switches the others to it, and empties their Undo.
 - **Should saves outlast a browser that's killed?** Up to a minute of them may be lost. Stet's `:unsent` storage would keep them, but saved puzzles would have to be moved there.
 
 ## Using it
@@ -26,6 +25,13 @@ The brief doesn't settle these. Each says what the page does today.
 4. **Print.** Shuffle the translations, and print a handout and its key. A shuffle leaves none beside its phrase, going by the key, or by her pairs if there's no key yet.
 
 Puzzles are saved in the browser, the last 200 changes can be undone, and a link carries a whole puzzle. Text that's typed and not yet added is saved too, and stays in its field whichever puzzle is open. If the saved puzzles can't be read, the page says so, and keeps their text. The Puzzles menu has five examples.
+
+Tabs share the saved puzzles, and each keeps its own open one, also through a reload.
+
+- A new tab without a link starts on the puzzle last opened. So does a tab whose puzzle was deleted in another, and it says so.
+- Two tabs on one puzzle show each other's edits. Opening an example, a link or a new puzzle goes to a saved one that's just the same, if there is one, so two tabs that both start a blank puzzle are on the same one.
+- Undo and Redo take back only this tab's changes. They stop at one whose puzzle another tab has since changed, or that would go back to a puzzle that's been deleted.
+- An edit to a puzzle that another tab has changed in the same instant is refused, and the page says so.
 
 ## What counts as a solution
 
@@ -92,8 +98,8 @@ The definition of a solution is `solves`, in site/src/rules/puzzle.stet.
 | In site/src | What it has |
 |-|-|
 | rules/ | Puzzles as numbers: solutions, narrowing, the search and their proofs |
-| writing/ | Puzzles as words: the draft, its spelling, numbering and standing, suggestions, examples and links |
+| writing/ | Puzzles as words: the draft, its spelling, numbering and standing, suggestions, examples, links, and the shelf with the steps that change it |
 | state/ | What's open and saved, and the searches that are running |
 | views/ | What's drawn, with the page tests |
 
-The page uses Stet's look, icons, tabs, menus, dialog, toasts, tooltips, shortcuts, MultiSelect, data_table, sortable and undo. It leaves out extra/panes, since its columns have to stack on a phone and needn't be resized, and extra/diff_view, which compares texts where a rival differs in its pairs. The board is two lists and a drawing, because threads have to run between its rows.
+The page uses Stet's look, icons, tabs, menus, dialog, toasts, tooltips, shortcuts, MultiSelect, data_table and sortable. It leaves out extra/undo, which puts back whole versions and can't show what its next step would do, where a tab has to take back just its own change, and only if no other tab has overtaken it. It also leaves out extra/panes, since its columns have to stack on a phone and needn't be resized, and extra/diff_view, which compares texts where a rival differs in its pairs. The board is two lists and a drawing, because threads have to run between its rows.

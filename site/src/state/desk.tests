@@ -1,10 +1,11 @@
+import codec
 import json
 import random
-import test_tabs { BrowserTab, css, open_blank_tab, open_tab, wait }
-import ../reading { open_example }
+import test_tabs { BrowserTab, css, open_blank_tab, open_tab, role, wait }
+import ../reading { drawn, open_example, verdict }
 import ../writing/examples { Example }
 import ../writing/link
-import ../writing/samples { drafted }
+import ../writing/samples { drafted, older_shelf }
 
 with test_tabs
 
@@ -67,6 +68,127 @@ test "lines that she hasn't added aren't erased by writing another puzzle in ano
   expect first.value("New phrase") == "ka"
 }
 
+fn listed(tab: BrowserTab) -> List<Text> {
+  tab.click("Puzzles")
+  names = tab.texts(role(:menuitemradio)).map(item => Text(item.cut(' ').0))
+  tab.press("escape")
+  names
+}
+
+test "a new tab starts on the puzzle last opened, whichever was last edited or reloaded" {
+  first = open_tab("/")
+  second = open_link(Example.kesh.draft())
+  respell(first, "ka")
+  first.reload()
+  third = open_tab("/")
+  expect title(first) == "Tavuli" and title(third) == "Kesh"
+
+  for step in ["Puzzles", "Tavuli (12 phrases)"] { first.click(step) }
+  third.reload()
+  expect [open_tab("/"), second, third].map(tab => title(tab)) == ["Tavuli", "Kesh", "Kesh"]
+  expect first.is_disabled("Undo")
+}
+
+test "another tab's work leaves this one's pick, its stopped search, its Undo and its Redo" {
+  first = open_tab("/")
+  open_example(first, "Babel")
+  first.reload()
+  for step in ["3. dim", "C. fire", "1. ash", "A. water", "Undo", "Stop", "2. belu"] {
+    first.click(step)
+  }
+
+  before = first.screen()
+  second = open_link(Example.kesh.draft())
+  respell(second, "homa")
+  for step in ["Puzzles", "Tavuli (12 phrases)"] { second.click(step) }
+  delete_puzzle(second)
+  expect first.screen() == before and first.is_enabled("Undo") and first.is_enabled("Redo")
+}
+
+test "a tab that was away when its puzzle was deleted says so when it's back" {
+  first = open_tab("/")
+  open_example(first, "Kesh")
+  first.store(:local, "shelf", json.encode(Shelf(titled("Other"))), is_heard: false)
+  first.reload()
+  expect says_deleted(first) and shown(first) == "Other: ka"
+}
+
+type Unheard = edit_to_another | edit_to_this | deletion
+
+// To a tab, this is how it looks when another has saved at the same moment.
+test "an edit or an Undo erases nothing that the tab has yet to hear of" {
+  tab = open_blank_tab()
+  tab.store(:local, "shelf", older_shelf([titled("Other"), titled("Own")]))
+  tab.visit("/")
+  respell(tab, "mu")
+  tab.type("New phrase", "ri")
+
+  unheard = Unheard.all[each(0..Unheard.all.size)]
+  var newest = Shelf.read(tab.stored(:local, "shelf") else "") else panic("it's saved")
+  id = if unheard == :edit_to_another { 0 } else { 1 }
+  was = newest.get(id) else panic("it's on the shelf")
+  expect newest.apply(
+    if unheard == :deletion { newest.deleting(id, 2) } else { :rewrite(id, was, titled("Theirs")) }
+  )
+  tab.store(:local, "shelf", json.encode(newest), is_heard: false)
+
+  button = each("Add phrase", "Undo")
+  tab.click(button)
+  kept = Shelf.read(tab.stored(:local, "shelf") else "") else panic("it's saved")
+  expect tab.has_text(css("body"), overtaken) == (unheard != :edit_to_another)
+  if unheard == :edit_to_another {
+    expect kept.drafts[0] == titled("Theirs")
+    expect kept.drafts[1].phrases.map(it => it.text).join(" ")
+      == if button == "Undo" { "ka" } else { "mu ri" }
+  } else {
+    expect kept == newest and tab.value("New phrase") == "ri"
+  }
+}
+
+test "Undo puts a deleted puzzle back in its place, and takes away the blank that stood in" {
+  tab = open_tab("/")
+  open_example(tab, "Kesh")
+  for step in ["Puzzles", "Tavuli (12 phrases)"] { tab.click(step) }
+  for _ in 0..2 { delete_puzzle(tab) }
+  expect listed(tab) == ["Untitled"]
+  for _ in 0..2 { tab.click("Undo") }
+  expect listed(tab) == ["Tavuli", "Kesh"] and title(tab) == "Tavuli" and not says_deleted(tab)
+}
+
+test "the last 200 changes can be undone" {
+  set_time_limit(120s)
+  tab = open_link(titled("Own"))
+  tab.click("Write")
+  for _ in 0..200 { tab.click("Pieces may share a meaning") }
+  for _ in 0..200 { tab.click("Undo") }
+  expect tab.is_disabled("Undo") and title(tab) == "Own"
+}
+
+test "puzzles can be opened and undone when the browser can't save" {
+  tab = open_tab("/")
+  tab.set_storage_full(true)
+  open_example(tab, "Kesh")
+  respell(tab, "homa")
+  expect shown(tab) == "Kesh: homa"
+  for _ in 0..2 { tab.click("Undo") }
+  expect shown(tab) == "Tavuli: na-mula" and not says_deleted(tab)
+}
+
+test "puzzles that an older page saved open with their rows, tags and pairs, and need no checking" {
+  older = `{"title":"Old","allows_synonyms":false,"phrases":[{"id":0,"text":"ka-mi"},{"id":3,"text":"ka"}],"translations":[{"id":0,"text":"a cat","tags":["dog"]},{"id":1,"text":"my cat","tags":["my","dog"]}],"pairs":[{"phrase":3,"translation":0}],"glosses":[]}`
+  tab = open_blank_tab()
+  if each(true, false) {
+    tab.store(:local, "shelf", `{"drafts":[{"title":"Tavuli"},` + older + `],"open_at":1}`)
+    tab.visit("/")
+  } else {
+    tab.visit("/#puzzle-{codec.base64_url(older)}")
+  }
+
+  expect verdict(tab)[0] == "Unambiguous" and drawn(tab, "paired") == ["2–A"]
+  expect tab.texts(css(".translations .tag")) == ["dog", "my", "dog"]
+  expect listed(tab) == ["Tavuli", "Old"] and shown(tab) == "Old: ka-mi"
+}
+
 // In the model, each puzzle has a title of its own, and is a list of phrases.
 type Puzzles = Map<Text, List<Text>>
 data Sight { open: Text, puzzles: Puzzles }
@@ -83,7 +205,7 @@ fn titled(name: Str) -> Draft {
 }
 
 fn changed_titles(before: Puzzles, after: Puzzles) -> List<Text> {
-  (before.keys() + after.keys()).filter(name => before.get(name) != after.get(name))
+  Set.of(before.keys() + after.keys()).keys().filter(name => before.get(name) != after.get(name))
 }
 
 fn Deed.covers(self, name: Text, is_deleted: Bool) -> Bool {

@@ -1,10 +1,8 @@
-import json
-import test_tabs { BrowserTab, css, open_tab }
+import test_tabs { BrowserTab, css, open_blank_tab, open_tab }
 import ../reading { drawn, open_example, pair, verdict }
 import ../writing/draft { Draft }
 import ../writing/link
-import ../writing/samples { drafted }
-import ../writing/shelf { Shelf }
+import ../writing/samples { drafted, older_shelf }
 
 with test_tabs
 
@@ -43,11 +41,10 @@ type Way = link | saved | saved_but_not_open | other_tab
 fn bring_in(draft: Draft, way: Way) -> BrowserTab {
   if way == :link { return open_tab("/#{link.to_fragment(draft)}") }
 
-  var shelf = Shelf(draft)
-  if way == :saved_but_not_open { shelf.open(Draft()) }
-  tab = open_tab("/")
-  tab.store(:local, "shelf", json.encode(shelf))
-  if way != :other_tab { tab.reload() }
+  tab = if way == :other_tab { open_tab("/") } else { open_blank_tab() }
+  others: List<Draft> = if way == :saved_but_not_open { [Draft()] } else { [] }
+  tab.store(:local, "shelf", older_shelf([draft] + others))
+  if way != :other_tab { tab.visit("/") }
   if way == :saved_but_not_open {
     for step in ["Puzzles", "Untitled (2 phrases)"] { tab.click(step) }
   }

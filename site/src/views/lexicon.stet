@@ -40,7 +40,7 @@ pub view Lexicon() {
         match field {
           "piece" => <Piece piece={entry.number}>{entry.piece}</Piece>
           "uses" => "{entry.uses}"
-          else => <Meanings entry={entry} key={desk.shelf.open_at}/>
+          else => <Meanings entry={entry} key={desk.open_id}/>
         }
       }
     </data_table.Table>

@@ -113,7 +113,7 @@ test "the writer is told when her puzzles can't be read, and their text is kept"
 test "wherever the saved text is damaged, her puzzle is still listed or she's told" {
   set_time_limit(120s)
   var shelf = Shelf(drafted("ka\nmu", "dog\ncat"))
-  shelf.open(drafted("ri", "hen"))
+  expect shelf.apply(shelf.opening(drafted("ri", "hen"), 0, 1))
   text = json.encode(shelf)
   at = text.size * each(0..12) / 12
   tab = open_tab("/")

@@ -12,9 +12,9 @@ pub view RowAdder(noun: Str, example: Str, rows: Int, on.add: List<Text>) {
   fn add_lines() {
     lines = @text.lines().map(line => Text(unicode.trim(line))).filter(line => not line.is_empty())
     room = min(lines.size, max_rows - rows)
-    before = copy desk.draft
+    before = desk.steps_taken
     on.add(lines[..room].list())
-    if desk.draft != before { unadded.keep(noun, lines[room..].join("\n")) }
+    if desk.steps_taken != before { unadded.keep(noun, lines[room..].join("\n")) }
     Window.scroll_into_view("after-{noun}s")
   }
 

@@ -10,7 +10,8 @@ pub view ShelfMenu() {
     view label() { <Icon name={icons.library}/> "Puzzles" }
     <p class="menu-heading">"Saved in this browser"</p>
     for at, draft in desk.shelf.drafts key at {
-      <menus.RadioItem checked={at == desk.shelf.open_at} on.click={desk.switch_to(at)}>
+      id = desk.shelf.id_at(at)
+      <menus.RadioItem checked={id == desk.open_id} on.click={desk.switch_to(id)}>
         "{draft.name()} ({draft.phrases.size.with_noun("phrase", "phrases")})"
       </menus.RadioItem>
     }
@@ -31,7 +32,7 @@ action delete() {
   overlap if running
 
   deleted = copy desk.draft
-  desk.delete()
+  if not desk.delete() { return }
   if await toasts.show_with_button("Deleted “{deleted.name()}”.", "Bring it back") {
     desk.open(deleted)
   }

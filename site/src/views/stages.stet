@@ -32,7 +32,7 @@ pub view Stages() {
     </div>
     <tabs.Panel id="stage">
       match focus.stage {
-        :write => <Editor key={desk.shelf.open_at}/>
+        :write => <Editor key={desk.open_id}/>
         :pair | :print if desk.draft.is_empty() => <NothingYet/>
         :print => <Handout/>
         :pair => <div class="pairing"><div><Prompt/><Board/><LookAheadNotice/></div><Lexicon/></div>

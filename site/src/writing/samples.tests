@@ -1,4 +1,5 @@
 // Drafts that several tests share.
+import json
 import random
 import ./draft { Draft }
 
@@ -67,4 +68,9 @@ fn ordinary_phrase(edit rng: random.Rng) -> List<Int> {
   if rng.chance(0.03) { pieces.push(root) }
   if rng.chance(0.5) { pieces.push(rng.between(7, 9)) }
   pieces
+}
+
+// A shelf as the page saved it before puzzles had ids, with the last of them open.
+pub fn older_shelf(drafts: [Draft]) -> Text {
+  "\{\"drafts\":{json.encode(drafts.list())},\"open_at\":{drafts.size - 1}}"
 }
