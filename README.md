@@ -31,6 +31,7 @@ Tabs share the saved puzzles, and each keeps its own open one, also through a re
 - A new tab without a link starts on the puzzle last opened. So does a tab whose puzzle was deleted in another, and it says so.
 - Two tabs on one puzzle show each other's edits. Opening an example, a link or a new puzzle goes to a saved one that's just the same, if there is one, so two tabs that both start a blank puzzle are on the same one.
 - Undo and Redo take back only this tab's changes. They stop at one whose puzzle another tab has since changed, or that would go back to a puzzle that's been deleted.
+- Each tab has its own text that's not yet added. A new tab starts with what was last typed in each field.
 - An edit to a puzzle that another tab has changed in the same instant is refused, and the page says so.
 
 ## What counts as a solution

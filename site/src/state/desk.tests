@@ -63,9 +63,13 @@ test "lines that she hasn't added aren't erased by writing another puzzle in ano
   first.type("New phrase", "ka")
   second = open_link(Example.kesh.draft())
   second.click("Write")
+  expect second.value("New phrase") == "ka"
   second.type("New phrase", "mu")
   second.click("Add phrase")
   expect first.value("New phrase") == "ka"
+  first.reload()
+  first.click("Write")
+  expect first.value("New phrase") == "ka" and second.value("New phrase") == ""
 }
 
 fn listed(tab: BrowserTab) -> List<Text> {

@@ -6,8 +6,17 @@ import storage
 data Unadded { by_field: Map<Text, Text> = Map() }
 Unadded is Json
 
-live saved = storage.slot("unadded", Unadded {})
+// Each tab has its own text, and a new one starts with what was last typed in each field.
+live latest = storage.slot("unadded", Unadded {})
+live own = storage.slot("own-unadded", Unadded {}, area: :session, shows_notice: false)
 
-pub fn text_in(field: Str) -> Text? { @saved.value.by_field.get(field) }
+task start_from_latest {
+  if @own.found is none { @own.set(@latest.value) }
+}
 
-pub fn keep(field: Str, text: Str) { @saved.change(unadded => unadded.by_field[field] = text) }
+pub fn text_in(field: Str) -> Text? { @own.value.by_field.get(field) }
+
+pub fn keep(field: Str, text: Str) {
+  @own.change(unadded => unadded.by_field[field] = text)
+  @latest.change(unadded => unadded.by_field[field] = text)
+}
