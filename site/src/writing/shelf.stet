@@ -9,6 +9,7 @@ import ./steps { End, Step }
 pub type Shelf { pub readonly drafts: List<Draft>, open_at: Int, ids: List<Int> = [] }
   claim 0 <= @open_at < @drafts.size
   claim @ids.is_empty() or @ids.size == @drafts.size
+  // allow(slow-guard): She adds puzzles one at a time, and no link can bring in a shelf.
   claim every later, id in @ids {
     every earlier in 0..later { @ids[earlier] != id }
   }
@@ -41,6 +42,7 @@ pub fn Shelf.last_opened(self) -> Int { @id_at(@open_at) }
 // The step that opens a draft, and puts it on the shelf unless it's there already.
 pub fn Shelf.opening(self, draft: Draft, open_id: Int, new_id: Int) -> Step {
   claim result.leaves(result.destination()) == draft or @get(result.destination()) == draft
+  claim @has(new_id) or @allows(result)
 
   // Opening an example or a link never costs the writer a puzzle of her own.
   claim every id: Int { result.takes(id) is none }
@@ -60,6 +62,8 @@ pub fn Shelf.deleting(self, id: Int, new_id: Int) -> Step {
   claim every other: Int {
     if result.leaves(other) is some(added) { @drafts.size == 1 and added.is_empty() }
   }
+
+  claim @has(new_id) or @allows(result)
 
   at = @place_of(id)
   :move(
@@ -89,6 +93,19 @@ pub fn Shelf.apply(edit self, step: Step) -> Bool {
   claim every id: Int {
     is_named = step.takes(id) is not none or step.leaves(id) is not none
     @get(id) == if result and is_named { step.leaves(id) } else { (old self).get(id) }
+  }
+
+  // An edit keeps the list's order and the puzzle last opened, and a deletion closes the gap.
+  claim if result {
+    match step {
+      :rewrite(_, _, _) => @open_at == old @open_at and @all_ids() == old @all_ids()
+      :move(from, to) => @last_opened() == to.id
+        and if from.draft is not none
+            and to.draft is none
+            and old @all_ids().find(from.id) is some(at) {
+              @drafts == (old @drafts)[..at] + (old @drafts)[at + 1..]
+            }
+    }
   }
 
   // The harm would be to erase work that the step's tab never saw.
