@@ -9,13 +9,12 @@ It's a web page with no server, written in Stet, whose pages are experimental. I
     stet test --thorough --scripts    # runs the tests
     stet release                      # writes the site to site/dist
 
-## Open questions
+## Limits
 
-The brief doesn't settle these. Each says what the page does today.
-
-- **Should capitals count?** They don't, so a language in which q and Q are different sounds has its pieces merged, and Turkish İp and ip are kept apart. A switch for each puzzle would let the writer choose.
-- **Should "Unambiguous" allow for other cuts, or for word order?** It does neither, as "What counts as a solution" explains.
-- **Should saves outlast a browser that's killed?** Up to a minute of them may be lost. Stet's `:unsent` storage would keep them, but saved puzzles would have to be moved there.
+- **Capitals never count.** A language in which q and Q are different sounds has its pieces merged, and Turkish İp and ip are kept apart.
+- **Other cuts and word order aren't evidence,** so "Unambiguous" allows for neither, as "What counts as a solution" explains.
+- **A browser that's killed may lose its latest saves,** up to a minute of them.
+- **A browser has no lock on its storage,** so if two tabs save within a few milliseconds, one of the two changes may be lost.
 
 ## Using it
 
@@ -66,23 +65,26 @@ The definition of a solution is `solves`, in site/src/rules/puzzle.stet.
 - Every solution that the search reports pairs each phrase with exactly one translation, and gives each piece one meaning throughout. That's checked on each before it's listed, by a check that's proved right. None is listed twice.
 - The search never loses a solution. Once it has finished, it has found them all.
 - Each step of the search ends and leaves less to do, so a search that's allowed to go on finishes. That may take far too long to wait for.
-- A draft is "unambiguous" only if it has no blank row and no two rows that are printed exactly alike, and the search has finished, was of this very puzzle, had no help from the writer's pairs, and found the one solution that exists. "No solution" and an exact count are right too. An unfinished search gives none of these three, and counts as interrupted if it was paused or stopped. The verdict and the answer key's heading both go by this one result, `Standing`.
+- A draft is "unambiguous" only if it has no blank row, no translation that needs checking and no two rows that are printed exactly alike, and the search has finished, was of this very puzzle, had no help from the writer's pairs, and found the one solution that exists. "No solution" and an exact count are right too. An unfinished search gives none of these three, and counts as interrupted if it was paused or stopped. That result is its `Standing`.
+- No other standing gets the verdict "Unambiguous" or the key's heading "The answer", and every other gets Print's warning.
+- Rewording a translation changes no tags, nor the words that they were given for. That changing or confirming the tags is what clears the mark is only tested.
 - The answer and its rivals are solutions, and after a finished search they're all that there are. The answer is called hers only if no other solution keeps her pairs and meanings.
 - "I mean the rival" and "I mean the first" leave the puzzle as it was, with exactly that solution keeping her pairs and meanings.
 - No meaning or pair is crossed out if a solution that keeps the writer's pairs and chosen meanings needs it. So a forced pair is in every such solution, and neither a dead end nor a clash is ever a false alarm.
 - The short search behind a suggestion gives an exact count of solutions only if that's right for the draft that it searched.
 - If a rival misreads an extra phrase, no pairing of the longer puzzle works with that rival's meanings.
 - Nothing in a draft is paired with two things. Opening an example or a link removes no saved puzzle, and saving or deleting one leaves the others alone.
+- An edit, a deletion or an Undo changes only the puzzles that it names, and only if they're just as its tab saw them. That it names the right one, and is applied to the newest save, is only tested.
 
 **Where the proofs stop:**
 
-- They begin once text has been cut into pieces. The code and its claims share `spelling.pieces`, `spelling.key`, `spelling.undivided` and `Draft.first_gap`, so which pieces a phrase has, how it's printed, which spellings are the same, and which of several gaps is reported are only tested. So is finding rows that differ only by capitals or spaces.
+- They begin once text has been cut into pieces. The code and its claims share `spelling.pieces`, `spelling.key`, `spelling.reading`, `spelling.undivided` and `Draft.first_gap`, so which pieces a phrase has, how it's printed, which spellings are the same, and which of several gaps is reported are only tested. So is telling which rows or wordings differ only by capitals or spaces.
 - The claims about narrowing would all hold if it crossed out nothing, and the answer need never be called hers. That the page does find forced pairs, clashes and her answer is only tested.
-- They end at the values in rules/ and writing/. That state/ hands those functions the open draft, its searches and any interruption, and that views/ shows what they return, is only tested.
+- They end at the values in rules/ and writing/, and at the words chosen for a standing. That state/ hands those functions the open draft, its searches and any interruption, and that views/ shows what they return, is only tested.
 - The proof about an extra phrase adds it to the numbered puzzle. Writing it out and adding it to the draft is only tested.
 - They're about calls that return. Numbering is proved not to panic, but the search is only tested for that.
 
-**Checked at run time:** the size limits, at each edit and when a link is opened; that a saved or linked draft has no repeated id and pairs nothing twice; and that what she adopts solves the open puzzle.
+**Checked at run time:** the size limits, at each edit and when a link is opened; that a saved or linked draft has no repeated id and pairs nothing twice; that no two saved puzzles have the same id; and that what she adopts solves the open puzzle.
 
 **Only tested:**
 
@@ -91,6 +93,7 @@ The definition of a solution is `solves`, in site/src/rules/puzzle.stet.
 - That a search pauses at 500 solutions and at 10,000 steps, and that the page says so then and after Stop.
 - That the page keeps responding at the size limits, which test/largest.py times in Chromium.
 - That an edit changes the row that it names, and that pairs stay with their rows, against a model that has no ids.
+- That two tabs keep their own puzzles and their own Undo, against a model of both, and that a tab erases nothing that it has yet to hear of.
 - Guessing tags, tidying a link or a saved puzzle, keeping text that hasn't been added, shuffling, and which pair is blamed for a clash.
 - What the page draws and says, and storage, undo, links and printing. Page tests read back the verdicts, threads, glosses, tips, rivals, suggestions, answer key and its warnings.
 
