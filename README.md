@@ -12,7 +12,7 @@ It's a web page with no server, written in Stet, whose pages are experimental. I
 ## Limits
 
 - **Capitals never count.** A language in which q and Q are different sounds has its pieces merged, and Turkish İp and ip are kept apart.
-- **Other cuts and word order aren't evidence,** so "Unambiguous" allows for neither, as "What counts as a solution" explains.
+- **Other cuts aren't evidence, and nor is word order except between parts that have roles,** so "Unambiguous" allows for neither, as "What counts as a solution" explains.
 - **A browser that's killed may lose its latest saves,** up to a minute of them.
 - **A browser has no lock on its storage,** so if two tabs save within a few milliseconds, one of the two changes may be lost.
 
@@ -40,12 +40,12 @@ The brief leaves these open, so they were decided here.
 - Each piece means exactly one tag, and a phrase's pieces supply its translation's tags, each as often as it's listed. A piece with two meanings at once needs one tag for both, such as `my.plural`.
 - Different pieces mean different things, unless "Pieces may share a meaning" is on.
 - Pieces with the same spelling are the same piece, whatever their capitals, and so are tags, even in a link. Capitals are Unicode's usual ones, so I goes with i, and not with Turkish ı.
-- Order isn't evidence. "Dog sees cat" and "cat sees dog" have the same tags, so the page reports them as a rival that no extra phrase can rule out.
+- The order in which tags are listed is never evidence. Without roles, "dog sees cat" and "cat sees dog" have the same tags, so the page reports them as a rival that no extra phrase can rule out.
 - The pieces and tags are taken as given. A solver who divides the words differently may find an answer that the page can't.
-- A solver sees no tags or cuts. So if they allow one solution, but two phrases or two translations read the same, capitals and extra spaces aside, the verdict is "Ambiguous on paper". Counts of solutions leave such swaps out.
+- A solver sees no tags or cuts. So if they allow one solution, but two phrases or two translations read the same, capitals, extra spaces and a phrase's punctuation aside, the verdict is "Ambiguous on paper". Counts of solutions leave such swaps out.
 - Two solutions are rivals if they differ in a pair or in a meaning.
-- Tags are guessed once, and rewording never changes them. A translation needs checking while its words differ, capitals and extra spaces aside, from those it had when it was added or its tags were last changed or confirmed. Its row is marked, and "Tags are right" confirms it. The same tags in another order aren't a change. The mark is saved, travels in a link and follows Undo.
-- A puzzle with a blank row, an untagged translation or one that needs checking gets no verdict, rivals or suggestions, and its key is only "A possible answer". A row that needs checking is the last of those reasons to be given.
+- Tags are guessed once, and rewording never changes them. A translation needs checking while its words differ, capitals and extra spaces aside, from those it had when it was added or its tags were last changed or confirmed. Its row is marked, and "Tags are right" confirms it. The same tags in another order aren't a change, and a change of role is one. The mark is saved, travels in a link and follows Undo.
+- A puzzle with a blank row, an untagged translation, one that needs checking or one with roles on only some of its tags gets no verdict, rivals or suggestions, and its key is only "A possible answer". The last two are the last reasons to be given, in that order.
 - A chosen meaning counts for nothing while its piece or tag is edited away, and counts again if that comes back.
 - The verdict ignores the writer's pairs, since a solver won't have them. They only say which solution is hers.
 
@@ -54,6 +54,24 @@ A puzzle holds 26 phrases, 24 pieces or tags in a row, and 150 different ones. N
 A saved or linked puzzle that's past those limits only because of its pasted hyphens still opens, though it may be slower. It takes any edit that doesn't put it further past them.
 
 On a large puzzle, suggestions are chosen by a sample of the rivals, so a better one may be missed, and they don't say how many solutions would be left. The count of rivals that one rules out is always exact.
+
+### Roles
+
+- Each use of a tag may have a role: subject, verb, object or other. A translation's tags with the same role are a part, and that goes for "other" too.
+- In a solution, each part is said by one or more whole words that stand together, and whose pieces supply just that part's tags, in any order. A translation with no roles asks nothing of its phrase's words.
+- All phrases put their parts in one order, skipping those they lack, and any order will do. With "Word order is free" on, each has its own. Several orders that fit one solution don't make more.
+- Giving "verb" to a tag in a row with no roles makes the tags before it the subject, and those after it the object. A tag whose spelling is corrected keeps its role, and a new or repeated one has none.
+- While only some of a row's tags have roles, the board and the key treat it as a row with none.
+- Roles and the switch are saved, travel in a link, follow Undo and survive a shuffle.
+- A pair that its own words and roles rule out is a clash, and the page says that roles are why.
+- The key and the comparison with a rival give the word order if exactly one order of the roles in use fits, and otherwise say that it isn't settled, or is free. The solver's sheet shows neither roles nor order.
+- A suggestion made from a row with roles has them too, in an order that fits her answer. It rules out a rival if that rival, with the new pair added, is no longer a solution.
+
+### Punctuation
+
+- Any run of . , ; ? and ! at the end of a word, or standing by itself, is no part of a piece, in older puzzles too. Inside a word, even before a hyphen, these are letters like any other.
+- It's kept when she cuts a word, and is printed. It isn't evidence. A translation's punctuation is still part of its wording.
+- A suggestion has the opening capital and closing mark of the phrase that it was made from.
 
 ## The rules, and how they're kept
 
