@@ -71,6 +71,7 @@
   color: light-dark(oklch(.33 .08 var(--hue)), oklch(.94 .04 var(--hue)));
 }
 .piece { padding-inline: .3rem; border-radius: 4px; font: 600 1.05rem/1.35 var(--font-heading) }
+.mark { color: var(--faint); font: 600 1.05rem/1.35 var(--font-heading) }
 .lit { box-shadow: 0 0 0 2px light-dark(oklch(.55 .14 var(--hue)), oklch(.78 .12 var(--hue))) }
 
 .tags { display: flex; flex-wrap: wrap; gap: 3px }

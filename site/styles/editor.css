@@ -20,7 +20,7 @@
 .letter, .gap { height: 1.75rem; background: light-dark(oklch(.92 .055 var(--hue)), oklch(.37 .06 var(--hue))) }
 .letter { color: light-dark(oklch(.33 .08 var(--hue)), oklch(.94 .04 var(--hue))); font: 600 1.1rem/1.75rem var(--font-heading) }
 .letter:first-child, .gap[aria-pressed="true"] + .letter { padding-inline-start: .4rem; border-radius: 4px 0 0 4px }
-.letter:last-child, .letter:has(+ .gap[aria-pressed="true"]) { padding-inline-end: .4rem; border-start-end-radius: 4px; border-end-end-radius: 4px }
+.letter:last-child, .letter:has(+ .mark), .letter:has(+ .gap[aria-pressed="true"]) { padding-inline-end: .4rem; border-start-end-radius: 4px; border-end-end-radius: 4px }
 
 /* A gap's target reaches halfway across the letters beside it. */
 .gap { position: relative; width: .45rem; min-width: 0; min-height: 0; padding: 0; border-radius: 0; cursor: col-resize }

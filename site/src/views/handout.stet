@@ -75,7 +75,7 @@ view Sheet(shows_cuts: Bool) {
       <ol>
         for phrase in desk.draft.phrases {
           shown = if shows_cuts {
-            spelling.divided(spelling.words(phrase.text))
+            spelling.divided(spelling.written_words(phrase.text))
           } else {
             spelling.undivided(phrase.text)
           }

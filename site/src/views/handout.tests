@@ -1,5 +1,5 @@
 import test_tabs { css, open_tab }
-import ../reading { drawn, open_example, pair, verdict, write }
+import ../reading { drawn, open_example, pair, prompt, verdict, write }
 import ../writing/link
 import ../writing/samples { drafted, one_ring, two_triangles }
 
@@ -129,4 +129,37 @@ test "pasted hyphens divide a word, and the handout doesn't give those cuts away
   for step in ["Show the pieces", "Answer key"] { tab.click(step) }
   expect tab.texts(css(".sheet-lists b")) == ["ka-mi", "ka", "tu-mi"]
   expect tab.texts(css(".key-pieces li")) == ["ka dog", "mi my", "tu cat"]
+}
+
+test "punctuation makes no piece, is kept through a cut, and is printed" {
+  tab = open_tab("/")
+  write(tab, "Ka-mi.\nKa!\nTu-mi?", "My dog.\nA dog!\nMy cat?")
+  expect verdict(tab)[0] == "Unambiguous" and tab.texts(css(".cutter .mark")) == [".", "!", "?"]
+  for text in ["Kami.", "Ka-mi."] {
+    tab.click("Cut Kami after Ka")
+    expect tab.value("Phrase 1") == text
+  }
+
+  tab.click("Pair")
+  tab.click("2. Ka!")
+  expect tab.texts(css(".phrases .mark")) == [".", "!", "?"]
+  expect prompt(tab) == "Now pick the translation of Ka!"
+
+  tab.click("Print")
+  expect tab.texts(css(".sheet-lists b")) == ["Kami.", "Ka!", "Tumi?"]
+  for step in ["Show the pieces", "Answer key"] { tab.click(step) }
+  expect tab.texts(css(".sheet-lists b")) == ["Ka-mi.", "Ka!", "Tu-mi?"]
+  expect tab.texts(css(".key-pieces li")) == ["ka dog", "mi my", "tu cat"]
+  expect not tab.has_text(css(".key"), "Word order")
+}
+
+test "phrases that differ only by punctuation read the same" {
+  tab = open_tab("/")
+  write(
+    tab,
+    "Ka-mi tu.\nka\n{each("Kami, tu?", "Kami tu !")}\ntu",
+    "my dog runs\ndog\ncat runs\nruns",
+  )
+  expect verdict(tab)[0] == "Ambiguous on paper"
+  expect verdict(tab)[1].contains("phrases 1 and 3 read the same")
 }

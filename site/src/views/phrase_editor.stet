@@ -6,6 +6,7 @@ import ../writing/draft { Phrase }
 import ../writing/spelling
 import ./labels
 import ./row_adder { RowAdder }
+import ./slips { Mark }
 
 pub view PhraseEditor() {
   <section aria-label="Phrases">
@@ -73,8 +74,8 @@ view Cutter(phrase: Phrase) {
   }
 
   <div class="cutter">
-    for word, pieces in spelling.words(phrase.text) key word {
-      letters = spelling.letters(pieces)
+    for word, written in spelling.written_words(phrase.text) key word {
+      letters = spelling.letters(written.pieces)
       <span class="cut-word">
         for at, letter in letters key at {
           piece = desk.numbered.piece(letter.piece) else 0
@@ -83,7 +84,7 @@ view Cutter(phrase: Phrase) {
             <button
               class="plain gap"
               tabindex="-1"
-              aria-label="Cut {pieces.join("")} after {before}"
+              aria-label="Cut {written.pieces.join("")} after {before}"
               aria-pressed={letter.starts_piece}
               style.--hue={labels.hue(piece)}
               on.click={toggle(word, at)}
@@ -91,6 +92,7 @@ view Cutter(phrase: Phrase) {
           }
           <span class="letter" style.--hue={labels.hue(piece)}>{letter.text}</span>
         }
+        <Mark text={written.mark}/>
       </span>
     }
   </div>

@@ -72,17 +72,23 @@ view Picking(pick: Pick) {
   match pick {
     :phrase(at) => {
       phrase = desk.draft.phrases.get(at) else return
-      <p>"Now pick the translation of " <b>{spelling.undivided(phrase.text)}</b>"."</p>
+      <p>"Now pick the translation of " <Closing text={spelling.undivided(phrase.text)}/></p>
       <Unpair phrase={at}/>
     }
     :translation(at) => {
       translation = desk.draft.translations.get(at) else return
-      <p>"Now pick the phrase that means " <b>{translation.text}</b>"."</p>
+      <p>"Now pick the phrase that means " <Closing text={translation.text}/></p>
       if board.threads.first_where(thread => thread.translation == at) is some(thread) {
         <Unpair phrase={thread.phrase}/>
       }
     }
   }
+}
+
+// A row's text at the end of a sentence, which needs no second full stop.
+view Closing(text: Str) {
+  <b>{text}</b>
+  if spelling.closing_mark(text).is_empty() { "." }
 }
 
 // Draws nothing if the phrase isn't paired.

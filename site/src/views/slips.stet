@@ -8,18 +8,23 @@ import ./labels
 
 pub view GlossedPhrase(text: Str, gloss: view(Int)) {
   <span class="words">
-    for at, word in spelling.words(text) key at {
+    for at, word in spelling.written_words(text) key at {
       <span class="word">
-        for place, spelled in word key place {
+        for place, spelled in word.pieces key place {
           piece = desk.numbered.piece(spelled) else continue
           <span class="morpheme">
             <Piece piece={piece}>{spelled}</Piece>
             <span class="gloss">gloss(piece)</span>
           </span>
         }
+        <Mark text={word.mark}/>
       </span>
     }
   </span>
+}
+
+pub view Mark(text: Str) {
+  if not text.is_empty() { <span class="mark">{text}</span> }
 }
 
 pub view Piece(piece: Int, children: view()) {

@@ -155,6 +155,26 @@ pub fn Draft.tidy(edit self) {
   @pairs = @pairs.filter(pair => {
     @phrase_at(pair.phrase) is not none and @translation_at(pair.translation) is not none
   })
+
+  @glosses = without_marks(@glosses, @phrases)
+}
+
+// Older pages took a word's mark for part of its last piece, so a meaning may have been chosen for
+// "lo.". It goes to "lo", unless that has one of its own.
+fn without_marks(take glosses: List<Gloss>, phrases: [Phrase]) -> List<Gloss> {
+  if glosses.is_empty() { return glosses }
+  words = phrases.flat_map(phrase => spelling.written_words(phrase.text))
+  for word in words {
+    if word.mark.is_empty() { continue }
+    piece = word.pieces.last() else continue
+    marked = spelling.key(piece + word.mark)
+    at = glosses.find_where(gloss => spelling.key(gloss.piece) == marked) else continue
+    if words.any(it => it.pieces.any(other => spelling.key(other) == marked)) { continue }
+    if glosses.any(gloss => spelling.key(gloss.piece) == spelling.key(piece)) { continue }
+    glosses[at].piece = spelling.name(piece)
+  }
+
+  glosses
 }
 
 pub fn Draft.remove_phrase(edit self, id: Int) {

@@ -43,3 +43,12 @@ test "a link can't bring in a pair for a row that has yet to be written" {
   draft.pair(2, 1)
   expect from_fragment(to_fragment(draft)) == expected
 }
+
+test "a meaning that an older page chose for a piece and its mark goes to the piece" {
+  var draft = Draft()
+  _ = draft.add_phrase("Lo. ka! ka tu.-mi tu.")
+  for piece in ["lo.", "ka!", "ka", "tu."] { draft.gloss(piece, "for {piece}") }
+  opened = from_fragment(to_fragment(draft)) else panic("it opens")
+  expect opened.glosses.map(gloss => "{gloss.piece} {gloss.meaning}")
+    == ["lo for lo.", "ka! for ka!", "ka for ka", "tu. for tu."]
+}

@@ -18,12 +18,30 @@ pub fn replace_pasted_hyphens(phrase: Str, by: Str) -> Text {
   replaced
 }
 
-// Each word's pieces, as they're spelled.
-pub fn words(phrase: Str) -> List<List<Text>> {
+const marks_and_hyphen = ascii_set(".,;?!-")
+
+// `mark` is the punctuation at its end. A mark that stands by itself is a word with no pieces.
+pub data Word { pieces: List<Text>, mark: Text = "" }
+
+pub fn written_words(phrase: Str) -> List<Word> {
   typed = replace_pasted_hyphens(phrase, "-")
   unicode.words(typed)
-    .map(word => word.split('-').list().filter_map(piece => unless_empty(piece)))
-    .filter(word => not word.is_empty())
+    .map(word => read_word(word))
+    .filter(word => not word.pieces.is_empty() or not word.mark.is_empty())
+}
+
+// A stray hyphen among the marks divides nothing, so they're still at the word's end.
+fn read_word(word: Str) -> Word {
+  stem = word.trim_end_chars(marks_and_hyphen)
+  Word {
+    pieces: stem.split('-').list().filter_map(piece => unless_empty(piece)),
+    mark: word.trim_prefix(stem).replace("-", ""),
+  }
+}
+
+// Each word's pieces, as they're spelled.
+pub fn words(phrase: Str) -> List<List<Text>> {
+  written_words(phrase).map(word => word.pieces).filter(word => not word.is_empty())
 }
 
 fn unless_empty(piece: Str) -> Text? {
@@ -43,10 +61,19 @@ pub fn key(spelling: Str) -> Text { unicode.fold_simple(name(spelling)) }
 // Two lines read the same if they differ only by capitals or extra spaces.
 pub fn reading(line: Str) -> Text { key(unicode.words(line).join(" ")) }
 
-pub fn divided(words: [List<Text>]) -> Text { words.map(word => word.join("-")).join(" ") }
+// Two printed phrases also read the same if they differ only by punctuation.
+pub fn phrase_reading(printed: Str) -> Text { reading(words(printed).flatten().join(" ")) }
+
+pub fn divided(words: [Word]) -> Text { written_out(words, "-") }
 
 // The phrase as a solver sees it.
-pub fn undivided(phrase: Str) -> Text { words(phrase).map(word => word.join("")).join(" ") }
+pub fn undivided(phrase: Str) -> Text { written_out(written_words(phrase), "") }
+
+fn written_out(words: [Word], cut: Str) -> Text {
+  words.map(word => word.pieces.join(cut) + word.mark).join(" ")
+}
+
+pub fn closing_mark(line: Str) -> Text { written_words(line).last()?.mark else "" }
 
 pub data Letter { text: Text, piece: Text, starts_piece: Bool }
 
@@ -64,15 +91,15 @@ pub fn letters(word: [Text]) -> List<Letter> {
   letters
 }
 
-// Cuts a word before one of its letters, or joins it if it's already cut there.
+// Cuts a written word before one of its letters, or joins it if it's already cut there.
 pub fn toggle_cut(phrase: Str, word: Int, letter: Int) -> Text {
-  var all_words = words(phrase), pieces = List<Text>()
-  for at, each in letters(all_words[word]) {
+  var all_words = written_words(phrase), pieces = List<Text>()
+  for at, each in letters(all_words[word].pieces) {
     if at == 0 or each.starts_piece != (at == letter) { pieces.push("") }
     pieces[pieces.size - 1].add(each.text)
   }
 
-  all_words[word] = pieces
+  all_words[word].pieces = pieces
   divided(all_words)
 }
 

@@ -50,3 +50,29 @@ test "the characters next to the hyphens in Unicode are letters like any other" 
   phrase = "ka{each("\u{200f}", "\u{2015}", "\u{2211}", "\u{2213}")}mi"
   expect words(phrase) == [[phrase]]
 }
+
+test "a run of marks at the end of a word is no part of a piece, and is printed" {
+  mark = each(".", ",", ";", "?", "!", "?!", "...")
+  phrase = "Ka-mi{mark} tu{mark}"
+  expect pieces(phrase) == ["ka", "mi", "tu"] and undivided(phrase) == "Kami{mark} tu{mark}"
+  expect toggle_cut(phrase, 0, 2) == "Kami{mark} tu{mark}"
+  expect toggle_cut(phrase, 1, 1) == "Ka-mi{mark} t-u{mark}"
+}
+
+test "a mark by itself, or among stray hyphens, is kept and makes no piece" {
+  expect words("... ka-. mi.-! tu ?") == [["ka"], ["mi"], ["tu"]] and pieces("?!").is_empty()
+  expect toggle_cut("... ka-. mi.-! tu ?", 3, 1) == "... ka. mi.! t-u ?"
+}
+
+test "other signs, and marks inside a word, are letters like any other" {
+  expect pieces("ka: !xo a.b c.-d tu'") == ["ka:", "!xo", "a.b", "c.", "d", "tu'"]
+}
+
+test "no cut loses a mark, or changes how a phrase reads" (keys: List<Mark>, word: u8, letter: u8) {
+  phrase = keys.map(key => Text(["k", "a", "-", " ", ".", "!", ","][key])).join("")
+  count = written_words(phrase).size
+  if count == 0 { return }
+  cut = toggle_cut(phrase, Int(word) % count, Int(letter) % 4)
+  expect undivided(cut) == unicode.words(phrase.replace("-", "")).join(" ")
+  expect words(cut).map(it => it.join("")) == words(phrase).map(it => it.join(""))
+}

@@ -5,7 +5,7 @@ import ../rules/search { Search, Verdict, is_all_solutions }
 import ../rules/telling { rules_out, tags_in }
 import ./draft { Draft, max_rows }
 import ./numbering { Numbered }
-import ./spelling
+import ./spelling { Word }
 import ./variations { Change, Variation, Words, variations }
 
 // The doubtful ones are there in case none of the likelier ones helps.
@@ -38,7 +38,7 @@ pub fn suggest(draft: Draft, answer: Solution, rivals: [Solution]) -> List<Sugge
     tags = tags_in(answer, variation.words.flatten()).map(meaning => numbered.meanings[meaning])
     model = draft.translations[answer.translation_of[variation.source]].text
     Suggestion {
-      phrase: spelling.divided(variation.words.map(word => word.map(at => numbered.pieces[at]))),
+      phrase: spelling.divided(variation.words.map(word => Word { pieces: word.map(at => numbered.pieces[at]) })),
       translation: reword(model, variation.change, answer, numbered) else tags.join(" "),
       tags,
       is_doubtful: variation.likelihood == :doubtful,
