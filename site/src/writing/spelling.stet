@@ -75,6 +75,24 @@ fn written_out(words: [Word], cut: Str) -> Text {
 
 pub fn closing_mark(line: Str) -> Text { written_words(line).last()?.mark else "" }
 
+// A piece such as the "k." of "k.-a" would lose its mark at the end of a word.
+pub fn can_end_word(piece: Str) -> Bool { closing_mark(piece).is_empty() }
+
+// Gives a line the opening capital and the closing mark of another.
+pub fn styled_like(model: Str, line: Str) -> Text {
+  opening = words(model).flatten().first()?.char_list().first()
+  has_capital = opening is some(first) and unicode.lower_char(first) != first
+  bare = line.trim_end_chars(marks_and_hyphen)
+  (if has_capital { capitalized(bare) } else { Text(bare) }) + closing_mark(model)
+}
+
+// It's left as it is where the capital would be another letter's, as with Turkish ı and I.
+fn capitalized(line: Str) -> Text {
+  first = line.char_list().first() else return line
+  capital = "{unicode.title_char(first)}{line.trim_prefix("{first}")}"
+  if key(capital) == key(line) { capital } else { line }
+}
+
 pub data Letter { text: Text, piece: Text, starts_piece: Bool }
 
 // A letter keeps its accents, so that no cut can come between them.

@@ -37,9 +37,11 @@ pub fn suggest(draft: Draft, answer: Solution, rivals: [Solution]) -> List<Sugge
   var best = shortlist(draft, numbered, answer, rivals).map(variation => {
     tags = tags_in(answer, variation.words.flatten()).map(meaning => numbered.meanings[meaning])
     model = draft.translations[answer.translation_of[variation.source]].text
+    words = variation.words.map(word => Word { pieces: word.map(at => numbered.pieces[at]) })
+    translation = reword(model, variation.change, answer, numbered) else tags.join(" ")
     Suggestion {
-      phrase: spelling.divided(variation.words.map(word => Word { pieces: word.map(at => numbered.pieces[at]) })),
-      translation: reword(model, variation.change, answer, numbered) else tags.join(" "),
+      phrase: spelling.styled_like(draft.phrases[variation.source].text, spelling.divided(words)),
+      translation: spelling.styled_like(model, translation),
       tags,
       is_doubtful: variation.likelihood == :doubtful,
       rivals_ruled_out: count_ruled_out(variation, answer, rivals),
@@ -68,7 +70,9 @@ fn shortlist(
 ) -> List<Variation> {
   phrases: List<Words> = draft.phrases.map(phrase => numbered.words(phrase.text))
   taken = Set.of(numbered.puzzle.translations.map(tags => tags.sorted()))
-  candidates = variations(phrases, numbered.puzzle.piece_count)
+  can_end_word = numbered.pieces.map(piece => spelling.can_end_word(piece))
+  var candidates = variations(phrases, numbered.puzzle.piece_count)
+  candidates.retain(variation => variation.words.all(word => can_end_word[word[word.size - 1]]))
   judges = sample_of(rivals, answer, candidates)
   var useful = List<(Variation, Int)>()
   for variation in candidates {
@@ -171,7 +175,8 @@ fn reword(model: Str, change: Change, answer: Solution, numbered: Numbered) -> T
   if words.count(word => ending_after(tag, word) is not none) != 1 { return none }
   at = try words.find_where(word => ending_after(tag, word) is not none)
   if added is some(piece) {
-    words[at] = numbered.meanings[answer.meaning_of[piece]] + try ending_after(tag, words[at])
+    ending = try ending_after(tag, words[at]) + spelling.closing_mark(words[at])
+    words[at] = numbered.meanings[answer.meaning_of[piece]] + ending
   } else {
     _ = words.remove(at)
   }
@@ -182,5 +187,6 @@ fn reword(model: Str, change: Change, answer: Solution, numbered: Numbered) -> T
 const endings: List<Text> = ["", "s", "es", "ed", "ing"]
 
 fn ending_after(tag: Str, word: Str) -> Text? {
-  endings.first_where(ending => spelling.name(word) == "{tag}{ending}")
+  bare = spelling.name(word.trim_suffix(spelling.closing_mark(word)))
+  endings.first_where(ending => bare == "{tag}{ending}")
 }

@@ -127,3 +127,29 @@ test "a sample isn't spent on rivals that no phrase could rule out" {
   other = Solution { ..answer, meaning_of: [1, 0] }
   expect sample_of([twin, other], answer, []) == [other]
 }
+
+test "a suggestion has the capital and the closing mark of the row that it was made from" {
+  var draft = drafted("Ka-ri, lo?!\nmu-ri lo\nKa-to.", "")
+  for text in ["My dog, run?!", "my cat run", "Your dog."] {
+    _ = draft.add_translation(text, spelling.guess_tags(text, []))
+  }
+
+  answer = Solution { translation_of: [0, 1, 2], meaning_of: [1, 0, 2, 3, 4] }
+  offers = suggest(draft, answer, [Solution { ..answer, meaning_of: [1, 2, 0, 3, 4] }])
+  lines = offers.map(offer => "{offer.phrase} = {offer.translation}")
+  expect lines.has("Ka-to lo?! = Your dog, run?!") and lines.has("mu-to lo = your cat run")
+  expect lines.has("Ka-ri. = My dog.") and lines.has("Ka lo?! = Dog, run?!")
+}
+
+test "a suggestion brings in no new piece, by its capital or by a mark inside a word" {
+  draft =
+    drafted(each("Ka-ri\nmu-ri\n\u{131}l-ri", "k.-ri\nm.-ri\nt.-ri"), "my dog\nmy cat\nmy hen")
+  pieces = numbering.number(draft).pieces
+  var search = Search(numbering.number(draft).puzzle)
+  search.run(200)
+  for offer in suggest(draft, search.found[0], search.found[1..]) {
+    expect spelling.pieces(offer.phrase).all(piece => pieces.has(piece))
+  }
+
+  expect spelling.styled_like("Ka.", "\u{131}l") == "\u{131}l."
+}
