@@ -1,6 +1,8 @@
 // Small generated puzzles, and two slow, obvious ways to solve a puzzle that share nothing with the
 // search.
+import random
 import ./puzzle { Puzzle, Solution }
+import ./roles { Grammar, Parts, Role }
 
 pub type Small = Int where 0 <= it <= 3
 pub type SmallPhrase = List<Small> where it.size <= 3
@@ -33,6 +35,89 @@ pub fn Recipe.puzzle(self) -> Puzzle {
   }
 }
 
+// The same puzzle with its phrases divided into words, and with roles on most of its translations.
+// They mostly follow one order, but a row may have its own, or a part that ends inside a word.
+pub fn Recipe.puzzle_with_roles(self, seed: Int) -> Puzzle {
+  var puzzle = @puzzle(), rng = random.new(seed), order = Role.all.list()
+  rng.shuffle(edit order)
+  starts_word = puzzle.phrases.map(it => List.filled_by(it.size, at => at == 0 or rng.chance(0.85)))
+  var parts = List<Parts>()
+  for edit tags in puzzle.translations {
+    var places = List.filled_by(tags.size, _ => rng.below(4)).sorted()
+    if rng.chance(0.2) { rng.shuffle(edit places) }
+    parts.push(
+      if rng.chance(0.15) { Parts {} } else { parts_of(tags, places.map(at => order[at])) }
+    )
+    rng.shuffle(edit tags)
+  }
+
+  Puzzle { ..puzzle, grammar: Grammar { starts_word, parts, has_free_order: rng.chance(0.3) } }
+}
+
+pub fn parts_of(tags: [Int], roles: [Role]) -> Parts {
+  var parts = Parts {}
+  for at, role in roles {
+    match role {
+      :subject => parts.subject.push(tags[at])
+      :verb => parts.verb.push(tags[at])
+      :object => parts.object.push(tags[at])
+      :other => parts.other.push(tags[at])
+    }
+  }
+
+  parts
+}
+
+// Gives each word a role in every way. For each way that keeps the ticket's rule, it lists the
+// roles as they come in the phrase.
+pub fn ways_to_say(
+  puzzle: Puzzle,
+  phrase: Int,
+  translation: Int,
+  meaning_of: [Int],
+) -> List<List<Role>> {
+  grammar = puzzle.grammar else return [[]]
+  parts = grammar.parts[translation]
+  if parts == Parts {} { return [[]] }
+
+  var words = List<List<Int>>(), ways = List<List<Role>>()
+  for at, piece in puzzle.phrases[phrase] {
+    if grammar.starts_word[phrase][at] { words.push([]) }
+    words[words.size - 1].push(meaning_of[piece])
+  }
+
+  // A word can only belong to a part that has its meanings.
+  var tries: List<List<Role>> = [[]]
+  for word in words {
+    roles = Role.all.filter(role => word.all(meaning => parts.of(role).has(meaning)))
+    tries = tries.flat_map(start => roles.map(role => start + [role]))
+  }
+
+  for role_of_word in tries {
+    var runs = copy role_of_word, supplied = List.filled(4, List<Int>())
+    runs.dedup()
+    for at, word in words { supplied[Int(role_of_word[at])].extend(word) }
+    if Set.of(runs).size == runs.size
+        and Role.all.all(role => supplied[Int(role)].sorted() == parts.of(role).sorted()) {
+      ways.push(runs)
+    }
+  }
+
+  ways
+}
+
+fn has_its_roles(solution: Solution, puzzle: Puzzle) -> Bool {
+  grammar = puzzle.grammar else return true
+  ways = List.filled_by(puzzle.phrases.size, phrase => {
+    ways_to_say(puzzle, phrase, solution.translation_of[phrase], solution.meaning_of)
+  })
+
+  if ways.has([]) { return false }
+  grammar.has_free_order or sequences(4, 4, false).any(rank => {
+    ways.all(of_phrase => of_phrase.any(way => way.is_sorted_by(role => rank[Int(role)])))
+  })
+}
+
 // Tries every dictionary with every order of the translations.
 pub fn all_solutions(puzzle: Puzzle) -> List<Solution> {
   var solutions = List<Solution>()
@@ -49,7 +134,7 @@ pub fn all_solutions(puzzle: Puzzle) -> List<Solution> {
     }
   }
 
-  solutions
+  solutions.filter(solution => has_its_roles(solution, puzzle))
 }
 
 fn sequences(length: Int, limit: Int, may_repeat: Bool) -> List<List<Int>> {
@@ -69,6 +154,7 @@ fn sequences(length: Int, limit: Int, may_repeat: Bool) -> List<List<Int>> {
 pub fn solve_by_backtracking(puzzle: Puzzle) -> List<Solution> {
   if puzzle.phrases.size != puzzle.translations.size { return [] }
   completions(puzzle, puzzle.translations.map(tags => tags.sorted()), [])
+    .filter(solution => has_its_roles(solution, puzzle))
 }
 
 fn completions(puzzle: Puzzle, tagged: [List<Int>], meaning_of: List<Int>) -> List<Solution> {

@@ -1,5 +1,6 @@
 // What a puzzle is, and what counts as a solution of it. Everything here is known by its number.
 // The words that the numbers stand for are in the writer's draft.
+import ./roles { Grammar, Order, Parts, Role, all_orders, is_order, lists_all_orders }
 
 // A phrase is a list of pieces, and a translation is a list of meanings.
 pub data Puzzle {
@@ -9,7 +10,17 @@ pub data Puzzle {
   meaning_count: Size,
   // Whether two different pieces may have the same meaning.
   allows_synonyms: Bool = false,
-} where are_below(phrases, piece_count) and are_below(translations, meaning_count)
+  // It's none if no translation has roles.
+  grammar: Grammar? = none,
+}
+  where are_below(phrases, piece_count)
+    and are_below(translations, meaning_count)
+    and covers(grammar, phrases.size, translations.size)
+
+fn covers(grammar: Grammar?, phrases: Int, translations: Int) -> Bool {
+  rows = grammar else return true
+  rows.starts_word.size == phrases and rows.parts.size == translations
+}
 
 fn are_below(lists: [List<Int>], limit: Int) -> Bool {
   lists.all(list => list.all(number => 0 <= number < limit))
@@ -28,6 +39,64 @@ pub spec fn solves(solution: Solution, puzzle: Puzzle) -> Bool {
     and every at, phrase in puzzle.phrases {
       says(phrase, meaning_of, puzzle.translations[translation_of[at]])
     }
+    and keeps_roles(solution, puzzle)
+}
+
+// Some one order suits all the phrases, or else each has an order of its own.
+pub spec fn keeps_roles(solution: Solution, puzzle: Puzzle) -> Bool {
+  grammar = puzzle.grammar else return true
+  if grammar.has_free_order {
+    every phrase, translation in solution.translation_of {
+      any order: Order {
+        is_order(order) and says_parts(puzzle, phrase, translation, solution.meaning_of, order)
+      }
+    }
+  } else {
+    any order: Order { is_order(order) and follows(solution, puzzle, order) }
+  }
+}
+
+pub spec fn follows(solution: Solution, puzzle: Puzzle, order: [Role]) -> Bool {
+  every phrase, translation in solution.translation_of {
+    says_parts(puzzle, phrase, translation, solution.meaning_of, order)
+  }
+}
+
+// The phrase says the translation's parts one after another, and each begins a word. A phrase has
+// as many pieces as there are tags, so each part ends where a word does too.
+pub spec fn says_parts(
+  puzzle: Puzzle,
+  phrase: Int,
+  translation: Int,
+  meaning_of: [Int],
+  order: [Role],
+) -> Bool {
+  grammar = puzzle.grammar else return true
+  0 <= phrase < puzzle.phrases.size
+    and 0 <= translation < puzzle.translations.size
+    and says_in_order(
+      puzzle.phrases[phrase],
+      grammar.starts_word[phrase],
+      meaning_of,
+      grammar.parts[translation],
+      order,
+    )
+}
+
+pub spec fn says_in_order(
+  phrase: [Int],
+  starts_word: [Bool],
+  meaning_of: [Int],
+  parts: Parts,
+  order: [Role],
+) -> Bool {
+  every place, role in order {
+    (tags, from) = (parts.of(role), order[..place].sum(earlier => parts.of(earlier).size))
+    tags.is_empty()
+      or (starts_word.get(from) == true
+        and from + tags.size <= phrase.size
+        and says(phrase[from..from + tags.size], meaning_of, tags))
+  }
 }
 
 // Each phrase has one translation, and each translation belongs to exactly one phrase.
@@ -73,7 +142,81 @@ pub fn Puzzle.is_solved_by(self, solution: Solution) -> Bool {
     if not reads_as(phrase, meaning_of, @translations[translation_of[at]]) { return false }
   }
 
+  proof lists_all_orders()
+  grammar = @grammar else return true
+  if not grammar.has_free_order {
+    return all_orders.any(order => @is_followed_by(solution, order))
+  }
+
+  for phrase, translation in translation_of {
+    if not all_orders.any(order => @reads_parts(phrase, translation, meaning_of, order)) {
+      return false
+    }
+  }
+
   true
+}
+
+// Whether every phrase of a solution has its parts in this order.
+pub fn Puzzle.is_followed_by(self, solution: Solution, order: [Role]) -> Bool {
+  claim result == follows(solution, self, order)
+
+  for phrase, translation in solution.translation_of {
+    if not @reads_parts(phrase, translation, solution.meaning_of, order) { return false }
+  }
+
+  true
+}
+
+fn Puzzle.reads_parts(
+  self,
+  phrase: Int,
+  translation: Int,
+  meaning_of: [Int],
+  order: [Role],
+) -> Bool {
+  claim result == says_parts(self, phrase, translation, meaning_of, order)
+
+  grammar = @grammar else return true
+  reads_in_order(
+    @phrases[phrase],
+    grammar.starts_word[phrase],
+    meaning_of,
+    grammar.parts[translation],
+    order,
+  )
+}
+
+pub fn reads_in_order(
+  phrase: [Int],
+  starts_word: [Bool],
+  meaning_of: [Int],
+  parts: Parts,
+  order: [Role],
+) -> Bool {
+  claim result == says_in_order(phrase, starts_word, meaning_of, parts, order)
+
+  for place, role in order {
+    tags = parts.of(role)
+    if tags.is_empty() { continue }
+    pieces = pieces_for(phrase, starts_word, parts, order, place) else return false
+    if not reads_as(pieces, meaning_of, tags) { return false }
+  }
+
+  true
+}
+
+// The pieces that would say the part in this place of the order, unless they start inside a word.
+pub fn pieces_for(
+  phrase: [Int],
+  starts_word: [Bool],
+  parts: Parts,
+  order: [Role],
+  place: Int,
+) -> [Int]? {
+  from = order[..place].sum(role => parts.of(role).size)
+  if starts_word.get(from) != true { return none }
+  phrase.slice(from, from + parts.of(order[place]).size)
 }
 
 pub fn reads_as(phrase: [Int], meaning_of: [Int], tags: [Int]) -> Bool {

@@ -12,6 +12,11 @@ test "the search finishes, and finds what trying everything finds" (recipe: Reci
   expect in_order(finished(puzzle).found) == in_order(all_solutions(puzzle))
 }
 
+test "the same goes for a puzzle with roles" (recipe: Recipe, seed: Int) {
+  puzzle = recipe.puzzle_with_roles(seed)
+  expect in_order(finished(puzzle).found) == in_order(all_solutions(puzzle))
+}
+
 test "a pinned search finds just the solutions with that pair and that meaning" (
   recipe: Recipe,
   translation: Small,
