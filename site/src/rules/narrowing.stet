@@ -1,8 +1,10 @@
 // Crosses out the pairs and meanings that can't be part of any solution. Each reason for crossing
 // one out is proved never to lose a solution.
+import ./arranging { are_enough, could_say, fits_parts, orders_left }
 import ./choices { Choices, Fixed, has_fixed }
 import ./counting { fits, fits_overall, has_enough_tags, solutions_fit }
-import ./puzzle { Puzzle, Solution, solves }
+import ./puzzle { Puzzle, Solution, says, solves }
+import ./roles { Order }
 
 pub data Options { translations: Choices, meanings: Choices }
 
@@ -13,7 +15,7 @@ pub fn Pins.is_empty(self) -> Bool { @translation_of.is_empty() and @meaning_of.
 
 // A solver who goes step by step learns what a piece means only from phrases that are paired. The
 // search learns from the others too.
-type Evidence = paired_phrases | all_phrases
+pub type Evidence = paired_phrases | all_phrases
 
 pub spec fn keeps(solution: Solution, pins: Pins) -> Bool {
   has_fixed(solution.translation_of, pins.translation_of)
@@ -81,15 +83,17 @@ pub fn narrow(puzzle: Puzzle, options: Options) -> Options {
     decreases narrowed.total()
 
     size = narrowed.size()
-    narrowed = narrow_translations(puzzle, narrowed)
+    orders = orders_left(puzzle, narrowed, :all_phrases)
+    narrowed = narrow_translations(puzzle, narrowed, orders)
     if narrowed.is_stuck() { return narrowed }
-    narrowed = narrow_meanings(puzzle, narrowed, :all_phrases)
+    narrowed = narrow_meanings(puzzle, narrowed, orders, :all_phrases)
     if narrowed.is_stuck() or narrowed.size() == size { return narrowed }
   }
 }
 
-// Takes one step, as a person would: from the pairs that are settled to the meanings, and from
-// those to the pairs that are left. It draws no conclusion from the pairs that this forces.
+// Takes one step, as a person would: from the pairs that are settled to the meanings and the word
+// order, and from those to the pairs that are left. It draws no conclusion from the pairs that this
+// forces.
 pub fn narrow_one_step(puzzle: Puzzle, options: Options) -> Options {
   claim has_same_solutions(puzzle, result, options)
   claim terminates
@@ -99,15 +103,21 @@ pub fn narrow_one_step(puzzle: Puzzle, options: Options) -> Options {
     decreases narrowed.total()
 
     size = narrowed.size()
-    narrowed = narrow_meanings(puzzle, narrowed, :paired_phrases)
+    narrowed = narrow_meanings(
+      puzzle,
+      narrowed,
+      orders_left(puzzle, narrowed, :paired_phrases),
+      :paired_phrases,
+    )
     if narrowed.size() == size { break }
   }
 
+  orders = orders_left(puzzle, narrowed, :paired_phrases)
   loop {
     decreases narrowed.total()
 
     size = narrowed.size()
-    narrowed = narrow_translations(puzzle, narrowed)
+    narrowed = narrow_translations(puzzle, narrowed, orders)
     if narrowed.size() == size { return narrowed }
   }
 }
@@ -118,13 +128,15 @@ pub spec fn has_same_solutions(puzzle: Puzzle, a: Options, b: Options) -> Bool {
   }
 }
 
-fn narrow_translations(puzzle: Puzzle, take options: Options) -> Options {
+fn narrow_translations(puzzle: Puzzle, take options: Options, orders: [Order]) -> Options {
+  proved require are_enough(orders, puzzle, options)
   claim has_same_solutions(puzzle, result, options)
   claim result.total() <= options.total()
 
   rows = List.filled_by(options.translations.rows.size, phrase => {
     options.translations.rows[phrase].filter(translation => {
       objection(puzzle, options, phrase, translation) is none
+        and orders.any(order => could_say(puzzle, options.meanings, phrase, translation, order))
     })
   })
 
@@ -134,13 +146,20 @@ fn narrow_translations(puzzle: Puzzle, take options: Options) -> Options {
   }
 }
 
-fn narrow_meanings(puzzle: Puzzle, take options: Options, evidence: Evidence) -> Options {
+fn narrow_meanings(
+  puzzle: Puzzle,
+  take options: Options,
+  orders: [Order],
+  evidence: Evidence,
+) -> Options {
+  proved require are_enough(orders, puzzle, options)
   claim has_same_solutions(puzzle, result, options)
   claim result.total() <= options.total()
 
   rows = List.filled_by(options.meanings.rows.size, piece => {
     options.meanings.rows[piece].filter(meaning => {
       could_mean(puzzle, options, evidence, piece, meaning)
+        and could_play_its_roles(puzzle, options, orders, evidence, piece, meaning)
     })
   })
 
@@ -164,16 +183,26 @@ pub fn objection(puzzle: Puzzle, options: Options, phrase: Int, translation: Int
   (pieces, tags) = (puzzle.phrases[phrase], puzzle.translations[translation])
   if pieces.size != tags.size { return :different_sizes }
   if options.translations.holder(translation, phrase) is some(other) { return :taken_by(other) }
+  unexplained(puzzle, pieces, tags, options.meanings)
+}
 
-  meanings = options.meanings.rows
+// Why these pieces can't supply these tags, which may be a whole row or one of its parts.
+pub fn unexplained(puzzle: Puzzle, pieces: [Int], tags: [Int], left: Choices) -> Objection? {
+  claim every solution: Solution {
+    if solves(solution, puzzle)
+        and left.allows(solution.meaning_of)
+        and says(pieces, solution.meaning_of, tags) {
+      result is none
+    }
+  }
+
+  meanings = left.rows
   for piece in pieces {
     if not meanings[piece].any(meaning => fits(puzzle, pieces, tags, piece, meaning)) {
       return :unexplained_piece(piece)
     }
 
-    if not has_enough_tags(pieces, tags, options.meanings, meanings[piece]) {
-      return :unexplained_piece(piece)
-    }
+    if not has_enough_tags(pieces, tags, left, meanings[piece]) { return :unexplained_piece(piece) }
   }
 
   for meaning in tags {
@@ -210,6 +239,39 @@ fn could_mean(
     if not translations.any(at => fits(puzzle, pieces, puzzle.translations[at], piece, meaning)) {
       return false
     }
+  }
+
+  true
+}
+
+// Each phrase that has the piece has to put it in a part that has the meaning.
+fn could_play_its_roles(
+  puzzle: Puzzle,
+  options: Options,
+  orders: [Order],
+  evidence: Evidence,
+  piece: Int,
+  meaning: Int,
+) -> Bool {
+  proved require are_enough(orders, puzzle, options)
+  claim every solution: Solution {
+    if solves(solution, puzzle) and options.allows(solution) and not result {
+      solution.meaning_of.get(piece) != meaning
+    }
+  }
+
+  if puzzle.grammar is none { return true }
+  proof solutions_fit(puzzle, piece, meaning)
+  for phrase, translations in options.translations.rows {
+    if evidence == :paired_phrases and translations.size > 1 { continue }
+    pieces = puzzle.phrases[phrase]
+    if not pieces.has(piece) { continue }
+    has_place = translations.any(at => {
+      fits(puzzle, pieces, puzzle.translations[at], piece, meaning)
+        and orders.any(order => fits_parts(puzzle, phrase, at, order, piece, meaning))
+    })
+
+    if not has_place { return false }
   }
 
   true

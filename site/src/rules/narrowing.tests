@@ -1,3 +1,5 @@
+import ./roles { Grammar, Parts }
+
 // The phrases are "dog", "dog plural", "cat plural" and "cat my", with the pieces 0 to 3 in that
 // order. The meanings are numbered differently: my, plural, cat, dog.
 fn animals() -> Puzzle {
@@ -60,4 +62,38 @@ test "each objection names its cause" {
 
   neither_is_my = Options { ..open, meanings: Choices { rows: [[3], [1], [2], [1, 2]] } }
   expect objection(puzzle, neither_is_my, 3, 0) == :unexplained_meaning(0)
+}
+
+// "dog cat sees", "cat dog sees" and "dog sleeps", each beside its translation. The pieces and the
+// meanings are numbered in that order.
+fn sentences(has_free_order: Bool = false) -> Puzzle {
+  rows: List<List<Int>> = [[0, 1, 2], [1, 0, 2], [0, 3]]
+  parts: List<Parts> = [
+    Parts { subject: [0], object: [1], verb: [2] },
+    Parts { subject: [1], object: [0], verb: [2] },
+    Parts { subject: [0], verb: [3] },
+  ]
+  starts_word = rows.map(row => row.map(_ => true))
+  Puzzle {
+    phrases: rows,
+    translations: rows,
+    piece_count: 4,
+    meaning_count: 4,
+    grammar: Grammar { starts_word, parts, has_free_order },
+  }
+}
+
+test "the word order says what a piece means, unless it's free" {
+  expect narrowed(sentences(), Pins {}).meanings.rows == [[0], [1], [2], [3]]
+  expect narrowed(sentences(has_free_order: true), Pins {}).meanings.rows
+    == [[0], [1, 2], [1, 2], [3]]
+}
+
+test "step by step, the word order comes only from the phrases that are paired" {
+  expect stepped(sentences(), pairs([(2, 2)])).meanings.rows[1] == [1, 2]
+
+  // With the subject before the verb, "cat" and "sees" may still trade meanings.
+  options = stepped(sentences(), pairs([(2, 2), (0, 0)]))
+  expect options.meanings.rows == [[0], [1, 2], [1, 2], [3]]
+  expect stepped(sentences(), pairs([(2, 2), (0, 0), (1, 1)])).meanings.rows == [[0], [1], [2], [3]]
 }

@@ -59,3 +59,27 @@ test "the pairs of a solution never clash" (recipe: Recipe) {
   for phrase, translation in solution.translation_of { pins.translation_of[phrase] = translation }
   expect compare_pairs(recipe.puzzle(), pins).clashes.is_empty()
 }
+
+test "with roles too, nothing that a solution uses is crossed out, and looking ahead leaves no more" (
+  recipe: Recipe,
+  seed: Int,
+  translation: Small,
+) {
+  puzzle = recipe.puzzle_with_roles(seed)
+  if puzzle.phrases.is_empty() { return }
+  solutions = all_solutions(puzzle).filter(solution => solution.translation_of[0] == translation)
+  ahead = outlook(puzzle, pairs([(0, translation)]), :look_ahead)
+  step = outlook(puzzle, pairs([(0, translation)]), :step_by_step)
+  expect ahead.is_dead_end == solutions.is_empty()
+  if ahead.is_dead_end { return }
+
+  for piece, meanings in ahead.options.meanings.rows {
+    expect Set.of(meanings) == Set.of(solutions.map(solution => solution.meaning_of[piece]))
+    expect meanings.all(meaning => step.options.meanings.rows[piece].has(meaning))
+  }
+
+  for phrase, translations in ahead.options.translations.rows {
+    expect Set.of(translations) == Set.of(solutions.map(it => it.translation_of[phrase]))
+    expect translations.all(at => step.options.translations.rows[phrase].has(at))
+  }
+}

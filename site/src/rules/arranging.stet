@@ -1,0 +1,84 @@
+// What roles rule out before the meanings are settled. The search never tries the word orders in
+// turn, so one solution is found once however many of them fit it.
+import ./choices { Choices }
+import ./counting { fits }
+import ./narrowing { Evidence, Options, unexplained }
+import ./puzzle { Puzzle, Solution, follows, pieces_for, says_parts, solves }
+import ./roles { Order, Role, all_orders, lists_all_orders }
+
+// Each of the solution's phrases says its parts in one of these orders.
+pub spec fn stays_within(solution: Solution, puzzle: Puzzle, orders: [Order]) -> Bool {
+  every phrase, translation in solution.translation_of {
+    any order in orders { says_parts(puzzle, phrase, translation, solution.meaning_of, order) }
+  }
+}
+
+pub spec fn are_enough(orders: [Order], puzzle: Puzzle, options: Options) -> Bool {
+  every solution: Solution {
+    if solves(solution, puzzle) and options.allows(solution) { stays_within(solution, puzzle, orders) }
+  }
+}
+
+// The word orders that the phrases could still have.
+pub fn orders_left(puzzle: Puzzle, options: Options, evidence: Evidence) -> List<Order> {
+  claim are_enough(result, puzzle, options)
+
+  proof lists_all_orders()
+  if not puzzle.has_one_order() { return all_orders }
+  all_orders.filter(order => suits_every_phrase(puzzle, options, evidence, order))
+}
+
+fn suits_every_phrase(puzzle: Puzzle, options: Options, evidence: Evidence, order: [Role]) -> Bool {
+  claim every solution: Solution {
+    if solves(solution, puzzle) and options.allows(solution) and follows(solution, puzzle, order) { result }
+  }
+
+  for phrase, translations in options.translations.rows {
+    if evidence == :paired_phrases and translations.size > 1 { continue }
+    if not translations.any(at => could_say(puzzle, options.meanings, phrase, at, order)) {
+      return false
+    }
+  }
+
+  true
+}
+
+// Whether the phrase could say the translation's parts in this order, with the meanings left.
+pub fn could_say(puzzle: Puzzle, meanings: Choices, phrase: Int, translation: Int, order: [Role]) -> Bool {
+  claim every solution: Solution {
+    if solves(solution, puzzle)
+      and meanings.allows(solution.meaning_of)
+      and says_parts(puzzle, phrase, translation, solution.meaning_of, order) { result }
+  }
+
+  grammar = puzzle.grammar else return true
+  (starts_word, parts) = (grammar.starts_word[phrase], grammar.parts[translation])
+  for place, role in order {
+    tags = parts.of(role)
+    if tags.is_empty() { continue }
+    pieces = pieces_for(puzzle.phrases[phrase], starts_word, parts, order, place) else return false
+    if unexplained(puzzle, pieces, tags, meanings) is not none { return false }
+  }
+
+  true
+}
+
+// Whether a piece could have this meaning, if the phrase said the translation's parts in this order.
+pub fn fits_parts(puzzle: Puzzle, phrase: Int, translation: Int, order: [Role], piece: Int, meaning: Int) -> Bool {
+  claim every solution: Solution {
+    if solves(solution, puzzle)
+      and solution.meaning_of.get(piece) == meaning
+      and says_parts(puzzle, phrase, translation, solution.meaning_of, order) { result }
+  }
+
+  grammar = puzzle.grammar else return true
+  (starts_word, parts) = (grammar.starts_word[phrase], grammar.parts[translation])
+  for place, role in order {
+    tags = parts.of(role)
+    if tags.is_empty() { continue }
+    pieces = pieces_for(puzzle.phrases[phrase], starts_word, parts, order, place) else return false
+    if not fits(puzzle, pieces, tags, piece, meaning) { return false }
+  }
+
+  true
+}
