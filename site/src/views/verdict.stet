@@ -57,6 +57,7 @@ fn explain_gap(gap: Gap) -> Text {
     :untagged_translation(at) => "Translation {labels.letter(at)} has no tags yet."
     :blank_translation(at) => "Translation {labels.letter(at)} is blank."
     :reworded_translation(at) => "Translation {labels.letter(at)} was reworded. Check its tags."
+    :tag_without_role(at) => "Translation {labels.letter(at)} has a tag with no role."
   }
 }
 
@@ -74,6 +75,9 @@ fn explain_flaw(flaw: Flaw?) -> Text {
   pieces = puzzle.piece_count.with_noun("different piece", "different pieces")
   meanings = puzzle.meaning_count.with_noun("different tag", "different tags")
   match flaw {
+    none if puzzle.grammar is not none => {
+      "The search finished, and no pairing keeps the roles and gives every piece one meaning. Make the pairs that you intended, and see which clashes."
+    }
     none => "The search finished, and no pairing gives every piece one meaning. Make the pairs that you intended, and see which clashes."
     some(:unequal_lists) => {
       "The puzzle has {phrases(puzzle.phrases.size)} but {translations(puzzle.translations.size)}."

@@ -2,6 +2,8 @@
 // them.
 import json { Json }
 import unicode
+import ../rules/puzzle { numbers_below }
+import ../rules/roles { Role }
 import ./spelling
 
 // Translations are lettered from A to Z.
@@ -19,6 +21,8 @@ pub data Translation {
   tags: List<Text>,
   // Once it's reworded, the words that it had when it was added or its tags were last looked at.
   reworded_from: Text? = none,
+  // It's empty if no tag has a role, and otherwise has an entry for each tag.
+  roles: List<Role?> = [],
 }
 
 // These hold ids, so a pair stays as it is when rows are moved.
@@ -28,6 +32,7 @@ pub data Gloss { piece: Text, meaning: Text }
 pub type Draft {
   pub title: Text = "",
   pub allows_synonyms: Bool = false,
+  pub has_free_order: Bool = false,
   pub readonly phrases: List<Phrase> = [],
   pub readonly translations: List<Translation> = [],
   pub readonly pairs: List<Pair> = [],
@@ -63,6 +68,19 @@ pub fn Translation.needs_checking(self) -> Bool {
   @reworded_from is some(words) and spelling.reading(@text) != spelling.reading(words)
 }
 
+pub fn Translation.role_of(self, tag: Int) -> Role? { try @roles.get(tag) }
+
+// Whether each of its tags has a role. Until then, the search treats it as a row with none.
+pub fn Translation.has_all_roles(self) -> Bool {
+  not @tags.is_empty() and @roles.size == @tags.size and @roles.all(role => role is not none)
+}
+
+pub fn Translation.lacks_a_role(self) -> Bool { not @roles.is_empty() and not @has_all_roles() }
+
+fn Translation.keep_roles(edit self, roles: List<Role?>) {
+  @roles = if roles.all(role => role is none) { [] } else { roles }
+}
+
 pub fn Draft.new() -> Draft { Draft {} }
 
 pub fn Draft.name(self) -> Text {
@@ -75,6 +93,7 @@ pub fn Draft.is_empty(self) -> Bool { @phrases.is_empty() and @translations.is_e
 pub spec fn Draft.has_same_puzzle(self, other: Draft) -> Bool {
   @title == other.title
     and @allows_synonyms == other.allows_synonyms
+    and @has_free_order == other.has_free_order
     and @phrases == other.phrases
     and @translations == other.translations
 }
@@ -93,10 +112,12 @@ pub fn Draft.add_phrase(edit self, text: Str) -> Int? {
   id
 }
 
-pub fn Draft.add_translation(edit self, text: Str, tags: List<Text>) -> Int? {
+pub fn Draft.add_translation(edit self, text: Str, tags: List<Text>, roles: [Role] = []) -> Int? {
+  require roles.is_empty() or roles.size == tags.size
+
   if @translations.size >= max_rows { return none }
   id = unused_id(@translations.map(translation => translation.id))
-  @translations.push(Translation { id, text, tags })
+  @translations.push(Translation { id, text, tags, roles: roles.map(role => some(role)) })
   id
 }
 
@@ -117,6 +138,7 @@ pub fn Draft.reword(edit self, id: Int, text: Str) {
   claim @translations.size == old @translations.size
   claim every at, was in old @translations {
     @translations[at].tags == was.tags
+      and @translations[at].roles == was.roles
       and @translations[at].text == (if was.id == id { text } else { was.text })
       and spelling.reading(@translations[at].tagged_words()) == spelling.reading(was.tagged_words())
   }
@@ -135,7 +157,42 @@ pub fn Draft.retag(edit self, id: Int, tags: [Text]) {
 
   // The same tags in another order aren't a change, as when she types one that the row has.
   if sorted_keys(tidied) != sorted_keys(row.tags) { row.reworded_from = none }
+  row.keep_roles(roles_after_retagging(row, tidied))
   row.tags = tidied
+}
+
+// Each use of a tag keeps its role. Tags that come as another goes are its correction, and take its
+// roles.
+fn roles_after_retagging(row: Translation, tags: [Text]) -> List<Role?> {
+  (before, after) = (row.tags.map(tag => spelling.key(tag)), tags.map(tag => spelling.key(tag)))
+  gone = before.first_where(tag => not after.has(tag))
+  List.filled_by(after.size, at => {
+    source = if before.has(after[at]) { after[at] } else { try gone }
+    uses = numbers_below(before.size).filter(use => before[use] == source)
+    row.role_of(try uses.get(after[..at].count(tag => tag == after[at])))
+  })
+}
+
+// `tag` is a place in the row's tags. The first verb makes a guess at the other tags' roles too.
+pub fn Draft.give_role(edit self, id: Int, tag: Int, role: Role?) {
+  edit row = @translations[@translation_at(id) else return]
+  if not 0 <= tag < row.tags.size or row.role_of(tag) == role { return }
+
+  is_guess = role == :verb and row.roles.is_empty()
+  roles: List<Role?> = List.filled_by(row.tags.size, at => {
+    if at == tag { return role }
+    if not is_guess { return row.role_of(at) }
+    if at < tag { :subject } else { :object }
+  })
+
+  row.keep_roles(roles)
+  row.reworded_from = none
+}
+
+pub fn Draft.clear_roles(edit self, id: Int) {
+  edit row = @translations[@translation_at(id) else return]
+  if not row.roles.is_empty() { row.reworded_from = none }
+  row.roles.clear()
 }
 
 fn sorted_keys(tags: [Text]) -> List<Text> { tags.map(tag => spelling.key(tag)).sorted() }
@@ -151,7 +208,15 @@ fn tidy_tags(tags: [Text]) -> List<Text> {
 // Puts a draft that came from outside into the form that the editor keeps. A pair with a missing
 // row has to go, or the next row that's added could get that id, and the pair with it.
 pub fn Draft.tidy(edit self) {
-  for edit translation in @translations { translation.tags = tidy_tags(translation.tags) }
+  for edit row in @translations {
+    if not row.roles.is_empty() {
+      kept = numbers_below(row.tags.size).filter(at => not spelling.name(row.tags[at]).is_empty())
+      row.keep_roles(kept.map(at => row.role_of(at)))
+    }
+
+    row.tags = tidy_tags(row.tags)
+  }
+
   @pairs = @pairs.filter(pair => {
     @phrase_at(pair.phrase) is not none and @translation_at(pair.translation) is not none
   })
@@ -242,6 +307,7 @@ pub type Gap =
   | untagged_translation(Int)
   | blank_translation(Int)
   | reworded_translation(Int)
+  | tag_without_role(Int)
 
 pub fn Draft.first_gap(self) -> Gap? {
   // A verdict is held back only for a row that really is unfinished.
@@ -253,6 +319,9 @@ pub fn Draft.first_gap(self) -> Gap? {
     some(:blank_translation(at)) => unicode.trim(@translations[at].text).is_empty()
     some(:reworded_translation(at)) => @translations[at].needs_checking()
       and every earlier in 0..at { not @translations[earlier].needs_checking() }
+    some(:tag_without_role(at)) => @translations[at].lacks_a_role()
+      and (every earlier in 0..at { not @translations[earlier].lacks_a_role() })
+      and every row in @translations { not row.needs_checking() }
   }
 
   if @is_empty() { return :no_rows }
@@ -268,5 +337,9 @@ pub fn Draft.first_gap(self) -> Gap? {
     return :blank_translation(at)
   }
 
-  :reworded_translation(try @translations.find_where(row => row.needs_checking()))
+  if @translations.find_where(row => row.needs_checking()) is some(at) {
+    return :reworded_translation(at)
+  }
+
+  :tag_without_role(try @translations.find_where(row => row.lacks_a_role()))
 }

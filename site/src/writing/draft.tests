@@ -1,6 +1,6 @@
 import ./link
 import ./numbering { number }
-import ./samples { drafted }
+import ./samples { drafted, with_roles }
 
 fn two_by_two() -> Draft {
   var draft = Draft()
@@ -192,4 +192,66 @@ test "a draft is ready just when each translation has the words that it was tagg
     expect draft.translations.map(row => row.needs_checking())
       == model.map(row => row.words != row.tagged_words)
   }
+}
+
+// The first row, as in "dog:subject big".
+fn roles_shown(draft: Draft) -> Text {
+  row = draft.translations[0]
+  List
+    .filled_by(
+      row.tags.size,
+      at => row.tags[at] + (row.role_of(at).map(it => ":{it.name}") else ""),
+    )
+    .join(" ")
+}
+
+test "the first verb makes a guess at the other roles, and no other role does" {
+  var draft = drafted("", "big dog sees cat")
+  draft.give_role(0, 2, :verb)
+  expect roles_shown(draft) == "big:subject dog:subject sees:verb cat:object"
+  draft.give_role(0, 0, :verb)
+  expect roles_shown(draft) == "big:verb dog:subject sees:verb cat:object"
+  draft.clear_roles(0)
+  expect draft == drafted("", "big dog sees cat")
+
+  draft.give_role(0, 1, :subject)
+  draft.give_role(0, 2, :verb)
+  expect roles_shown(draft) == "big dog:subject sees:verb cat"
+  for tag in [1, 2] { draft.give_role(0, tag, none) }
+  expect draft == drafted("", "big dog sees cat")
+}
+
+test "each use of a tag keeps its own role as tags come, go and are corrected" {
+  var draft = with_roles("", "dog plurl / see / cat plurl")
+  draft.retag(0, ["plurl", "plurl", "see", "Cat", "dog", "big"])
+  expect roles_shown(draft) == "plurl:subject plurl:object see:verb cat:object dog:subject big"
+  draft.retag(0, ["plural", "plural", "see", "cat", "dog", "big"])
+  expect roles_shown(draft) == "plural:subject plural:object see:verb cat:object dog:subject big"
+  draft.retag(0, ["cat", "big", "cat"])
+  expect roles_shown(draft) == "cat:object big cat"
+  draft.retag(0, ["big"])
+  expect draft.translations[0].roles.is_empty()
+}
+
+test "a tag with no role is the last gap to be named, and its row is searched without roles" {
+  var draft = with_roles("ka lo\nka sa\ntu sa", "dog / sees\ndog sleeps\ncat sleeps")
+  for id in [2, 1] { draft.give_role(id, 0, :subject) }
+  expect draft.first_gap() == :tag_without_role(1)
+  expect number(draft).puzzle.grammar?.parts.map(parts => parts.subject.size) == some([1, 0, 0])
+  draft.reword(2, "a cat naps")
+  expect draft.first_gap() == :reworded_translation(2)
+}
+
+test "a change of role checks a reworded row, and giving a tag the role that it has doesn't" {
+  var draft = with_roles("", "dog / sleeps")
+  draft.reword(0, "a dog naps")
+  draft.give_role(0, 1, :verb)
+  expect draft.translations[0].needs_checking()
+  if each(false, true) { draft.give_role(0, 0, :object) } else { draft.clear_roles(0) }
+  expect not draft.translations[0].needs_checking()
+
+  draft.clear_roles(0)
+  draft.reword(0, "a dog dozes")
+  draft.clear_roles(0)
+  expect draft.translations[0].needs_checking()
 }

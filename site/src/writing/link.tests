@@ -1,3 +1,6 @@
+import ../rules/roles { Role }
+import ./samples { drafted }
+
 test "a draft comes back from its link" (title: Text, phrase: Text, tags: List<Text>) {
   var draft = Draft()
   draft.title = title
@@ -51,4 +54,23 @@ test "a meaning that an older page chose for a piece and its mark goes to the pi
   opened = from_fragment(to_fragment(draft)) else panic("it opens")
   expect opened.glosses.map(gloss => "{gloss.piece} {gloss.meaning}")
     == ["lo for lo.", "ka! for ka!", "ka for ka", "tu. for tu."]
+}
+
+test "roles and the switch come back from a link" (roles: List<Role?>, has_free_order: Bool) {
+  var draft = drafted("", "a b c d")
+  draft.has_free_order = has_free_order
+  for at, role in roles { draft.give_role(0, at % 4, role) }
+  expect from_fragment(to_fragment(draft)) == draft
+}
+
+fn opened_roles(tags: Str, roles: Str) -> List<Role?>? {
+  text = "\{\"translations\":[\{\"id\":0,\"text\":\"t\",\"tags\":{tags},\"roles\":{roles}}]}"
+  from_fragment(prefix + codec.base64_url(text))?.translations[0].roles
+}
+
+test "a link's roles stay with their tags as those are tidied, and each tag gets an entry" {
+  expect opened_roles(`["a"," ","b"]`, `["subject","other","verb","object"]`)
+    == some([:subject, :verb])
+  expect opened_roles(`["a","b"]`, `["verb"]`) == some([:verb, none])
+  expect opened_roles(`["a",""]`, `[null,"verb"]`) == some([])
 }

@@ -2,8 +2,9 @@
 // translations are numbered by their places in the draft.
 import ../rules/choices { Fixed }
 import ../rules/narrowing { Pins }
-import ../rules/puzzle { Puzzle }
-import ./draft { Draft, Gloss, Pair }
+import ../rules/puzzle { Puzzle, numbers_below }
+import ../rules/roles { Grammar, Parts, Role }
+import ./draft { Draft, Gloss, Pair, Translation }
 import ./spelling
 
 // A draft, together with the puzzle that it stands for and what its writer has decided. `pieces`
@@ -20,6 +21,12 @@ pub type Numbered {
   claim is_numbering(@puzzle.translations, @draft.translations.map(it => it.tags), @meanings)
   claim @puzzle.piece_count == @pieces.size and @puzzle.meaning_count == @meanings.size
   claim @puzzle.allows_synonyms == @draft.allows_synonyms
+  // It has the draft's roles, words and other switch, if any row has a role on each of its tags.
+  claim match @puzzle.grammar {
+    none => every row in @draft.translations { not row.has_all_roles() }
+    some(grammar) => @draft.translations.any(row => row.has_all_roles())
+      and is_grammar_of(grammar, @draft, @puzzle.translations)
+  }
   // The pins are her pairs and chosen meanings, and no others.
   claim pins_pairs(@pins.translation_of, @draft)
   claim pins_glosses(@pins.meaning_of, @draft.glosses, @pieces, @meanings)
@@ -47,6 +54,20 @@ spec fn are_different(names: [Text]) -> Bool {
   every a in 0..names.size {
     every b in 0..names.size { a == b or spelling.key(names[a]) != spelling.key(names[b]) }
   }
+}
+
+spec fn is_grammar_of(grammar: Grammar, draft: Draft, translations: [List<Int>]) -> Bool {
+  grammar.has_free_order == draft.has_free_order
+    and grammar.starts_word == draft.phrases.map(it => word_starts(spelling.words(it.text)))
+    and every at, row in draft.translations {
+      every role: Role { is_part(grammar.parts[at].of(role), role, row, translations[at]) }
+    }
+}
+
+// A part is just the row's tags that have its role.
+spec fn is_part(part: [Int], role: Role, row: Translation, tags: [Int]) -> Bool {
+  places = range_list(0, tags.size).filter(at => row.has_all_roles() and row.roles.get(at) == some(some(role)))
+  part == places.map(at => tags[at])
 }
 
 // A phrase is pinned to a translation exactly when she has paired the rows in those places.
@@ -100,6 +121,7 @@ pub fn number(draft: Draft) -> Numbered {
     piece_count: pieces.size,
     meaning_count: meanings.size,
     allows_synonyms: draft.allows_synonyms,
+    grammar: number_roles(draft, translations),
   }
 
   pins = Pins {
@@ -108,6 +130,36 @@ pub fn number(draft: Draft) -> Numbered {
   }
 
   Numbered { draft, puzzle, pins, pieces, meanings }
+}
+
+fn number_roles(draft: Draft, translations: [List<Int>]) -> Grammar? {
+  if not draft.translations.any(row => row.has_all_roles()) { return none }
+  Grammar {
+    starts_word: draft.phrases.map(phrase => word_starts(spelling.words(phrase.text))),
+    parts: List.filled_by(translations.size, at => {
+      row = draft.translations[at]
+      if row.has_all_roles() { parts_of(translations[at], row.roles) } else { Parts {} }
+    }),
+    has_free_order: draft.has_free_order,
+  }
+}
+
+// For each piece, whether a word begins with it.
+pub fn word_starts<T>(words: [List<T>]) -> List<Bool> {
+  words.flat_map(word => List.filled_by(word.size, at => at == 0))
+}
+
+pub fn parts_of(tags: [Int], roles: [Role?]) -> Parts {
+  Parts {
+    subject: tags_with(:subject, tags, roles),
+    verb: tags_with(:verb, tags, roles),
+    object: tags_with(:object, tags, roles),
+    other: tags_with(:other, tags, roles),
+  }
+}
+
+fn tags_with(role: Role, tags: [Int], roles: [Role?]) -> List<Int> {
+  numbers_below(tags.size).filter(at => roles.get(at) == some(some(role))).map(at => tags[at])
 }
 
 // Lists the names once each, and replaces each with its place in that list.

@@ -3,13 +3,14 @@ import random
 import ../rules/model { in_order, solve_by_backtracking }
 import ../rules/narrowing { Pins }
 import ../rules/outlook { Outlook }
+import ../rules/pausing { Pause }
 import ../rules/puzzle { Puzzle, Solution }
 import ../rules/search { Search, Verdict }
 import ./adopting { adopt }
 import ./draft { Draft }
 import ./examples { Example }
 import ./numbering { number }
-import ./samples { ordinary }
+import ./samples { chain_of_sentences, ordinary, ordinary_sentences }
 import ./suggestions { suggest }
 
 fn slowly_solved(draft: Draft) -> List<Solution> { solve_by_backtracking(number(draft).puzzle) }
@@ -56,6 +57,52 @@ test "the same goes for the fullest lists" (seed: Int) {
 
 test "the same goes for the examples that have few enough solutions" {
   expect_same_solutions(each(Example.tavuli, Example.swahili, Example.orrem, Example.kesh).draft())
+}
+
+test "the same goes for sentences with roles" (seed: Int) {
+  expect_same_solutions(ordinary_sentences(seed))
+}
+
+test "the generated sentences have every kind of verdict, and their roles often decide it" {
+  puzzles = List.filled_by(40, seed => number(ordinary_sentences(seed)).puzzle)
+  counts = puzzles.map(puzzle => finished(puzzle).found.size)
+  without = puzzles.map(puzzle => finished(Puzzle { ..puzzle, grammar: none }).found.size)
+  expect counts.has(0) and counts.has(1) and counts.any(count => count > 1)
+  expect List.filled_by(40, at => counts[at] < without[at]).count(is_fewer => is_fewer) > 20
+}
+
+// Each solution's pairs and meanings by name, since the tags' order decides their numbers.
+fn named_solutions(draft: Draft) -> List<Text> {
+  names = number(draft)
+  finished(names.puzzle).found
+    .map(
+      it => (
+        it.translation_of.map(at => "{at}") + it.meaning_of.map(at => names.meanings[at])
+      ).join(" ")
+    )
+    .sorted()
+}
+
+test "the order in which tags are listed is no evidence" (seed: Int) {
+  draft = ordinary_sentences(seed)
+  var relisted = copy draft, rng = random.new(seed)
+  for row in draft.translations {
+    var places = List.filled_by(row.tags.size, at => at)
+    rng.shuffle(edit places)
+    relisted.remove_translation(row.id)
+    roles = places.filter_map(at => row.role_of(at))
+    _ = relisted.add_translation(row.text, places.map(at => row.tags[at]), roles: roles)
+  }
+
+  expect named_solutions(relisted) == named_solutions(draft)
+}
+
+test "26 sentences that mirror each other have 4 solutions, which are found long before a pause" {
+  puzzle = number(chain_of_sentences()).puzzle
+  pause = Pause.next(Search(puzzle))
+  search = finished(puzzle)
+  expect search.verdict_on(puzzle) == :ambiguous(4) and not pause.is_due(search)
+  expect search.steps < 20
 }
 
 test "with a pair and a meaning chosen, looking ahead leaves just what the solutions use" (

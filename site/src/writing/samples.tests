@@ -1,6 +1,7 @@
 // Drafts that several tests share.
 import json
 import random
+import ../rules/roles { Role }
 import ./draft { Draft }
 
 // There's a row for each line. A translation's tags are its words, just as they're written.
@@ -12,6 +13,76 @@ pub fn drafted(phrases: Str, translations: Str) -> Draft {
   }
 
   draft
+}
+
+// The same, but slashes divide a translation's tags into its subject, verb, object and other.
+pub fn with_roles(phrases: Str, translations: Str) -> Draft {
+  var draft = drafted(phrases, "")
+  for line in translations.lines() {
+    parts = line.split('/').list().map(part => part.words().list().map(tag => Text(tag)))
+    roles = List.filled_by(parts.size, at => List.filled(parts[at].size, Role.all[at])).flatten()
+    tags = parts.flatten()
+    _ = draft.add_translation(tags.join(" "), tags, roles: if line.has('/') { roles } else { [] })
+  }
+
+  draft
+}
+
+// The ticket's 26 sentences, in which each noun sees the next and is seen by it.
+pub fn chain_of_sentences() -> Draft {
+  pairs = List.filled_by(13, at => [(at, at + 1), (at + 1, at)].list()).flatten()
+  with_roles(
+    pairs.map(((a, b)) => "p{a} p{b} lo").join("\n"),
+    pairs.map(((a, b)) => "m{a} / sees / m{b}").join("\n"),
+  )
+}
+
+// A dozen sentences from four nouns, two verbs, a plural and an adverb. Some are mirror images of
+// the one before. Now and then a row has no roles, its own order, or two parts in one word.
+pub fn ordinary_sentences(seed: Int, rows: Int = 12) -> Draft {
+  var rng = random.new(seed), order: List<Int> = [0, 1, 2, 3], meanings = List.filled_by(8, at => at)
+  rng.shuffle(edit order)
+  (has_free_order, allows_synonyms) = (rng.chance(0.25), rng.chance(0.25))
+  if allows_synonyms { meanings[rng.below(4)] = rng.below(4) }
+
+  var sentences = List<List<List<Int>>>(), phrases = List<Text>(), translations = List<Text>()
+  while sentences.size < rows {
+    var parts = ordinary_parts(edit rng)
+    if sentences.last() is some(last) and not last[2].is_empty() and rng.chance(0.5) {
+      parts = [last[2], last[1], last[0], last[3]]
+    }
+
+    if sentences.has(parts) { continue }
+    var own_order = copy order
+    if rng.chance(if has_free_order { 0.5 } else { 0.01 }) { rng.shuffle(edit own_order) }
+    said = own_order.map(role => parts[role].map(piece => "p{piece}")).filter(it => not it.is_empty())
+    within = if rng.chance(0.5) { "-" } else { " " }
+    phrases.push(said.map(it => it.join(within)).join(if rng.chance(0.01) { "-" } else { " " }))
+    tags = parts.map(part => part.map(piece => "m{meanings[piece]}").join(" "))
+    translations.push(tags.join(if rng.chance(0.15) { " " } else { " / " }))
+    sentences.push(parts)
+  }
+
+  rng.shuffle(edit translations)
+  var draft = with_roles(phrases.join("\n"), translations.join("\n"))
+  draft.has_free_order = has_free_order
+  draft.allows_synonyms = allows_synonyms
+  draft
+}
+
+fn ordinary_parts(edit rng: random.Rng) -> List<List<Int>> {
+  var parts: List<List<Int>> = [[rng.below(4)], [5], [], []]
+  if rng.chance(0.7) {
+    parts[1] = [4]
+    parts[2] = [rng.below(4)]
+  }
+
+  for role in [0, 2] {
+    if not parts[role].is_empty() and rng.chance(0.15) { parts[role].push(6) }
+  }
+
+  if rng.chance(0.1) { parts[3] = [7] }
+  parts
 }
 
 // Every count agrees, but these phrases make two triangles and the translations one ring.
