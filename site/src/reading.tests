@@ -55,3 +55,31 @@ pub fn write(tab: BrowserTab, phrases: Str, translations: Str) {
   tab.type("New translation", translations)
   tab.click("Add translation")
 }
+
+pub fn give_role(tab: BrowserTab, letter: Str, tag: Str, role: Str) {
+  tab.click("Role of {tag} in {letter}")
+  tab.click(test_tabs.role(:menuitemradio, role))
+}
+
+// What each role's button says in a translation, which is counted from 1.
+pub fn roles(tab: BrowserTab, row: Int) -> Text {
+  tab.texts(css("li:nth-child({row}) .role-picker")).join(" ")
+}
+
+// The ticket's four sentences, before they're given roles.
+pub fn write_sentences(
+  tab: BrowserTab,
+  last_phrase: Str = "Ka mi lo.",
+  b: Str = "The dog sees the bird.",
+) {
+  write(
+    tab,
+    "Ka tu lo.\nTu ka lo.\nKa sa.\n{last_phrase}",
+    "The cat sees the dog.\n{b}\nThe dog sees the cat.\nThe dog sleeps.",
+  )
+}
+
+// Gives "verb" to one tag of each translation in turn.
+pub fn give_verbs(tab: BrowserTab, verbs: Str) {
+  for at, verb in verbs.words().list() { give_role(tab, "{Char(u8(65 + at))}", verb, "verb") }
+}

@@ -33,10 +33,18 @@
 .tagger .multi-select { min-height: 2rem; padding-block: 0; border-color: transparent; padding-inline: 0; background: none; box-shadow: none }
 .tagger input { min-width: 4.5rem; min-height: 0; height: 1.75rem; font-size: .85rem }
 .tagger .chip { gap: 0 }
-.tagger .chip button { width: 1.15rem; min-width: 0 }
+.tagger .chip button:not([role=menuitemradio]) { width: 1.15rem; min-width: 0 }
+.tagger .chip [role=menuitemradio] { justify-content: start; width: 100%; height: auto; padding: .4rem .6rem }
 .tag-name { margin-inline-end: .2rem }
 .repeat { display: inline-grid; place-items: center; min-height: 0; padding: 2px; color: var(--faint) }
 .repeat svg { width: .75rem; height: .75rem }
+
+.tagger .chip { flex-wrap: wrap; height: auto }
+.tagger .chip button.role-picker { display: inline-flex; align-items: center; width: auto; height: 1.5rem; min-height: 0; padding: 0 .1rem 0 .25rem; color: var(--faint); font-size: .75rem; font-weight: 400 }
+.tagger .chip .role-picker.given { color: var(--thread); font-weight: 600 }
+.tagger .chip .role-picker.missing { color: var(--rival); font-weight: 600 }
+.role-picker svg { width: .7rem; height: .7rem }
+.clear-roles { grid-column: 2 / -1; justify-self: start; font-size: .8rem }
 
 .adder { position: sticky; z-index: 1; bottom: 0; padding-block: .4rem .6rem; background: var(--desk); display: grid; grid-template-columns: minmax(0, 1fr) auto; gap: .4rem; align-items: start }
 .adder textarea { min-height: 0; resize: none }

@@ -9,13 +9,17 @@ import ./roles { Order, Role, all_orders, lists_all_orders }
 // Each of the solution's phrases says its parts in one of these orders.
 pub spec fn stays_within(solution: Solution, puzzle: Puzzle, orders: [Order]) -> Bool {
   every phrase, translation in solution.translation_of {
-    any order in orders { says_parts(puzzle, phrase, translation, solution.meaning_of, order) }
+    any order in orders {
+      says_parts(puzzle, phrase, translation, solution.meaning_of, order)
+    }
   }
 }
 
 pub spec fn are_enough(orders: [Order], puzzle: Puzzle, options: Options) -> Bool {
   every solution: Solution {
-    if solves(solution, puzzle) and options.allows(solution) { stays_within(solution, puzzle, orders) }
+    if solves(solution, puzzle) and options.allows(solution) {
+      stays_within(solution, puzzle, orders)
+    }
   }
 }
 
@@ -30,7 +34,9 @@ pub fn orders_left(puzzle: Puzzle, options: Options, evidence: Evidence) -> List
 
 fn suits_every_phrase(puzzle: Puzzle, options: Options, evidence: Evidence, order: [Role]) -> Bool {
   claim every solution: Solution {
-    if solves(solution, puzzle) and options.allows(solution) and follows(solution, puzzle, order) { result }
+    if solves(solution, puzzle) and options.allows(solution) and follows(solution, puzzle, order) {
+      result
+    }
   }
 
   for phrase, translations in options.translations.rows {
@@ -44,11 +50,19 @@ fn suits_every_phrase(puzzle: Puzzle, options: Options, evidence: Evidence, orde
 }
 
 // Whether the phrase could say the translation's parts in this order, with the meanings left.
-pub fn could_say(puzzle: Puzzle, meanings: Choices, phrase: Int, translation: Int, order: [Role]) -> Bool {
+pub fn could_say(
+  puzzle: Puzzle,
+  meanings: Choices,
+  phrase: Int,
+  translation: Int,
+  order: [Role],
+) -> Bool {
   claim every solution: Solution {
     if solves(solution, puzzle)
-      and meanings.allows(solution.meaning_of)
-      and says_parts(puzzle, phrase, translation, solution.meaning_of, order) { result }
+        and meanings.allows(solution.meaning_of)
+        and says_parts(puzzle, phrase, translation, solution.meaning_of, order) {
+      result
+    }
   }
 
   grammar = puzzle.grammar else return true
@@ -63,12 +77,22 @@ pub fn could_say(puzzle: Puzzle, meanings: Choices, phrase: Int, translation: In
   true
 }
 
-// Whether a piece could have this meaning, if the phrase said the translation's parts in this order.
-pub fn fits_parts(puzzle: Puzzle, phrase: Int, translation: Int, order: [Role], piece: Int, meaning: Int) -> Bool {
+// Whether a piece could have this meaning, if the phrase said the translation's parts in this
+// order.
+pub fn fits_parts(
+  puzzle: Puzzle,
+  phrase: Int,
+  translation: Int,
+  order: [Role],
+  piece: Int,
+  meaning: Int,
+) -> Bool {
   claim every solution: Solution {
     if solves(solution, puzzle)
-      and solution.meaning_of.get(piece) == meaning
-      and says_parts(puzzle, phrase, translation, solution.meaning_of, order) { result }
+        and solution.meaning_of.get(piece) == meaning
+        and says_parts(puzzle, phrase, translation, solution.meaning_of, order) {
+      result
+    }
   }
 
   grammar = puzzle.grammar else return true

@@ -158,7 +158,9 @@ pub fn Puzzle.is_solved_by(self, solution: Solution) -> Bool {
 }
 
 // Whether it has roles, and all of its phrases have to put them in the same order.
-pub fn Puzzle.has_one_order(self) -> Bool { @grammar is some(grammar) and not grammar.has_free_order }
+pub fn Puzzle.has_one_order(self) -> Bool {
+  @grammar is some(grammar) and not grammar.has_free_order
+}
 
 // Whether every phrase of a solution has its parts in this order.
 pub fn Puzzle.is_followed_by(self, solution: Solution, order: [Role]) -> Bool {

@@ -4,8 +4,9 @@ import ./handout { ShuffleButton }
 import ./phrase_editor { PhraseEditor }
 import ./translation_editor { TranslationEditor }
 
-// The pointer finds this on the label, and the keyboard on the switch.
+// The pointer finds these on the label, and the keyboard on the switch.
 const synonyms_tip = "As when a suffix has two spellings"
+const free_order_tip = "Each phrase may put its subject, verb and object in its own order"
 
 pub view Editor() {
   <div class="editor">
@@ -27,6 +28,16 @@ pub view Editor() {
           on.change={desk.change(draft => draft.allows_synonyms = checked)}
         />
         "Pieces may share a meaning"
+      </label>
+      <label data-tip={free_order_tip}>
+        <input
+          type="checkbox"
+          role="switch"
+          data-tip={free_order_tip}
+          checked={desk.draft.has_free_order}
+          on.change={desk.change(draft => draft.has_free_order = checked)}
+        />
+        "Word order is free"
       </label>
       <ShuffleButton/>
     </div>

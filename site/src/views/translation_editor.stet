@@ -7,12 +7,15 @@ import ../writing/draft { Translation }
 import ../writing/numbering { distinct }
 import ../writing/spelling
 import ./labels
+import ./role_picker { RolePickers }
 import ./row_adder { RowAdder }
 
 pub view TranslationEditor() {
   <section aria-label="Translations">
     <h2>"Translations"</h2>
-    <p>"Give each one a tag for every piece of its phrase. The page makes a first guess."</p>
+    <p>
+      "Give each one a tag for every piece of its phrase. The page makes a first guess. In a sentence, give each tag a role too, starting with the verb."
+    </p>
     <Sortable
       items={desk.draft.translations}
       id={translation => translation.id}
@@ -69,6 +72,15 @@ view TranslationRow(translation: Translation) {
       <Icon name={icons.x}/>
     </button>
     <TagField translation={translation} letter={letter}/>
+    if not translation.roles.is_empty() {
+      <button
+        class="link clear-roles"
+        aria-label="Clear roles of {letter}"
+        on.click={desk.change(draft => draft.clear_roles(translation.id))}
+      >
+        "Clear roles"
+      </button>
+    }
     if translation.needs_checking() {
       <div class="reworded">
         <span id="reworded-{letter}">"{letter} was reworded."</span>
@@ -85,7 +97,7 @@ view TranslationRow(translation: Translation) {
 }
 
 // The field holds each tag once. One that's needed twice, as "plural" is in "dogs see cats", has a
-// count on its chip.
+// count on its chip, and a role for each use.
 view TagField(translation: Translation, letter: Str) {
   var typed = ""
   live known = desk.numbered.meanings.filter(meaning => meaning.contains(spelling.name(@typed)))
@@ -97,12 +109,15 @@ view TagField(translation: Translation, letter: Str) {
   fn choose(options: [Option]) {
     names = distinct(options.map(option => spelling.name(option.value)))
 
-    // Tags that come as another goes are its correction, and take its count.
+    // Tags that come as another goes are its correction, and take each of its places. The others
+    // stay where they are, since the guess at their roles goes by that.
     gone = translation.tags.first_where(tag => not names.has(tag))
-    times_if_new = gone.map(tag => times(tag)) else 1
-    retag(names.flat_map(tag => {
-      List.filled(if translation.tags.has(tag) { times(tag) } else { times_if_new }, tag)
-    }))
+    new = names.filter(tag => not translation.tags.has(tag))
+    kept = translation.tags.flat_map(tag => {
+      if names.has(tag) { [tag] } else if tag == gone { new } else { [] }
+    })
+
+    retag(if gone is none { kept + new } else { kept })
   }
 
   <div class="tagger">
@@ -122,6 +137,7 @@ view TagField(translation: Translation, letter: Str) {
         </span>
       }
       view buttons(tag) {
+        <RolePickers translation={translation} tag={tag.value} letter={letter}/>
         <button
           type="button"
           class="plain repeat"

@@ -60,13 +60,16 @@ spec fn is_grammar_of(grammar: Grammar, draft: Draft, translations: [List<Int>])
   grammar.has_free_order == draft.has_free_order
     and grammar.starts_word == draft.phrases.map(it => word_starts(spelling.words(it.text)))
     and every at, row in draft.translations {
-      every role: Role { is_part(grammar.parts[at].of(role), role, row, translations[at]) }
+      every role: Role {
+        is_part(grammar.parts[at].of(role), role, row, translations[at])
+      }
     }
 }
 
 // A part is just the row's tags that have its role.
 spec fn is_part(part: [Int], role: Role, row: Translation, tags: [Int]) -> Bool {
-  places = range_list(0, tags.size).filter(at => row.has_all_roles() and row.roles.get(at) == some(some(role)))
+  places = range_list(0, tags.size)
+    .filter(at => row.has_all_roles() and row.roles.get(at) == some(some(role)))
   part == places.map(at => tags[at])
 }
 

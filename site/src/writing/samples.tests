@@ -40,7 +40,9 @@ pub fn chain_of_sentences() -> Draft {
 // A dozen sentences from four nouns, two verbs, a plural and an adverb. Some are mirror images of
 // the one before. Now and then a row has no roles, its own order, or two parts in one word.
 pub fn ordinary_sentences(seed: Int, rows: Int = 12) -> Draft {
-  var rng = random.new(seed), order: List<Int> = [0, 1, 2, 3], meanings = List.filled_by(8, at => at)
+  var rng = random.new(seed)
+  var order: List<Int> = [0, 1, 2, 3]
+  var meanings = List.filled_by(8, at => at)
   rng.shuffle(edit order)
   (has_free_order, allows_synonyms) = (rng.chance(0.25), rng.chance(0.25))
   if allows_synonyms { meanings[rng.below(4)] = rng.below(4) }
@@ -55,7 +57,8 @@ pub fn ordinary_sentences(seed: Int, rows: Int = 12) -> Draft {
     if sentences.has(parts) { continue }
     var own_order = copy order
     if rng.chance(if has_free_order { 0.5 } else { 0.01 }) { rng.shuffle(edit own_order) }
-    said = own_order.map(role => parts[role].map(piece => "p{piece}")).filter(it => not it.is_empty())
+    said =
+      own_order.map(role => parts[role].map(piece => "p{piece}")).filter(it => not it.is_empty())
     within = if rng.chance(0.5) { "-" } else { " " }
     phrases.push(said.map(it => it.join(within)).join(if rng.chance(0.01) { "-" } else { " " }))
     tags = parts.map(part => part.map(piece => "m{meanings[piece]}").join(" "))
