@@ -100,7 +100,7 @@ view TranslationRow(translation: Translation) {
 // count on its chip, and a role for each use.
 view TagField(translation: Translation, letter: Str) {
   var typed = ""
-  live known = desk.numbered.meanings.filter(meaning => meaning.contains(spelling.name(@typed)))
+  live known = offered_for(spelling.name(@typed))
 
   fn times(tag: Str) -> Int { translation.tags.count(other => other == tag) }
 
@@ -150,6 +150,14 @@ view TagField(translation: Translation, letter: Str) {
       }
     </MultiSelect>
   </div>
+}
+
+// Enter takes the first of these. Sentences are guessed to have tags such as "sees" and "cats", and
+// she has to be able to correct those to "see" and "cat".
+fn offered_for(typed: Text) -> List<Text> {
+  known = desk.numbered.meanings.filter(meaning => meaning.contains(typed))
+  is_stem = not typed.is_empty() and (known.has("{typed}s") or known.has("{typed}es"))
+  if is_stem { distinct([typed] + known) } else { known }
 }
 
 fn as_options(tags: [Text]) -> List<Option> { tags.map(tag => Option { value: tag, label: tag }) }

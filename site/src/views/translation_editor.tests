@@ -83,3 +83,17 @@ test "a suggestion that she words herself needs no checking" {
   expect tab.value("Translation G") == "words of her own"
   expect marked(tab).is_empty() and verdict(tab)[0] == "Unambiguous"
 }
+
+test "Enter completes a tag, but doesn't put back the s that she has just taken off" {
+  tab = open_tab("/")
+  write(tab, "ka", "sees foxes\nplural foxes")
+  for (guessed, typed) in [("sees", "see"), ("foxes", "fox")] {
+    tab.click(css("li:nth-child(1) .tag-name", text: guessed))
+    tab.type("Tags of A", typed)
+    tab.press("enter")
+  }
+
+  tab.type("Tags of A", "pl")
+  tab.press("enter")
+  expect tab.texts(css("li:nth-child(1) .tag-name")) == ["see", "fox", "plural"]
+}
