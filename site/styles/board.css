@@ -91,6 +91,7 @@
 .prompt.wrong { color: var(--wrong); font-weight: 600 }
 .legend { display: flex; flex-wrap: wrap; gap: 0 1.1rem }
 .legend span::before { content: ""; display: inline-block; width: 1.4rem; margin-inline-end: .4rem; border-top: 2px solid; vertical-align: middle }
+.legend small { font-weight: 400 }
 .look-ahead { display: flex; flex-wrap: wrap; gap: 0 .5rem; margin-top: .5rem }
 
 @media (max-width: 36rem) {

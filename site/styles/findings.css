@@ -30,6 +30,8 @@
 .panel > header { display: flex; gap: .25rem; align-items: center }
 .panel > header h2 { flex: 1 }
 .rival table :is(th, td):first-child { padding-inline-start: 0 }
+.orders { display: grid; grid-template-columns: auto 1fr; gap: .1rem .6rem; margin: 0; font-size: .85rem }
+.orders dd { margin: 0 }
 .rival .moved { color: var(--faint); font-size: .85rem }
 .rival .choice { --gap: 1rem; font-size: .85rem }
 .workbench .ours { color: var(--thread); font-weight: 600 }

@@ -10,6 +10,7 @@
 .key ul { display: grid; margin: 1rem 0 0; padding: 0; list-style: none }
 .key-pairs { grid-template-columns: repeat(auto-fill, minmax(4.5rem, 1fr)) }
 .key-pieces { grid-template-columns: repeat(auto-fill, minmax(9rem, 1fr)) }
+.key-order { margin: 1rem 0 0 }
 
 @media print {
   html, body { background: #fff }

@@ -1,7 +1,8 @@
 // Which of the solutions that were found is shown as the writer's, and which as its rivals.
 import ./choices { Fixed, has_fixed }
 import ./narrowing { Pins, keeps }
-import ./puzzle { Solution, solves }
+import ./puzzle { Puzzle, Solution, follows, solves }
+import ./roles { Grammar, Order, Role, is_order }
 import ./search { Search }
 
 // Until her pins single one out, the first solution that keeps them stands in for her answer. If
@@ -52,4 +53,36 @@ fn matches(values: [Int], fixed: Fixed) -> Bool {
   }
 
   true
+}
+
+// A settled order has only the roles that are in use.
+pub type WordOrder = settled(List<Role>) | unsettled | free
+
+// It's none for a puzzle with no roles.
+pub fn word_order(puzzle: Puzzle, solution: Solution) -> WordOrder? {
+  claim match (puzzle.grammar, result) {
+    (none, none) => true
+    (some(grammar), some(:free)) => grammar.has_free_order
+    (some(grammar), some(:settled(roles))) => not grammar.has_free_order and is_only_order(roles, grammar, solution, puzzle)
+    (some(grammar), some(:unsettled)) => not grammar.has_free_order
+      and every roles: List<Role> { not is_only_order(roles, grammar, solution, puzzle) }
+    else => false
+  }
+
+  grammar = try puzzle.grammar
+  if grammar.has_free_order { return :free }
+  orders = puzzle.orders_open_to(solution)
+  first = orders.first() else return :unsettled
+  roles = grammar.in_use(first)
+  if orders.all(order => grammar.in_use(order) == roles) { :settled(roles) } else { :unsettled }
+}
+
+// Some order fits the solution, and each that does puts the roles in use like this.
+spec fn is_only_order(roles: [Role], grammar: Grammar, solution: Solution, puzzle: Puzzle) -> Bool {
+  (any order: Order { is_order(order) and follows(solution, puzzle, order) })
+    and every order: Order {
+      if is_order(order) and follows(solution, puzzle, order) {
+        order.filter(role => grammar.uses(role)) == roles
+      }
+    }
 }

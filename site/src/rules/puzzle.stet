@@ -162,8 +162,17 @@ pub fn Puzzle.has_one_order(self) -> Bool {
   @grammar is some(grammar) and not grammar.has_free_order
 }
 
-// Whether every phrase of a solution has its parts in this order.
-pub fn Puzzle.is_followed_by(self, solution: Solution, order: [Role]) -> Bool {
+// The orders that a solution's phrases leave open for another phrase.
+pub fn Puzzle.orders_open_to(self, solution: Solution) -> List<Order> {
+  claim every order: Order {
+    result.has(order) == (is_order(order) and (not @has_one_order() or follows(solution, self, order)))
+  }
+
+  proof lists_all_orders()
+  all_orders.filter(order => not @has_one_order() or @is_followed_by(solution, order))
+}
+
+fn Puzzle.is_followed_by(self, solution: Solution, order: [Role]) -> Bool {
   claim result == follows(solution, self, order)
 
   for phrase, translation in solution.translation_of {

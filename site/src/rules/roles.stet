@@ -70,3 +70,5 @@ pub data Grammar {
 }
 
 pub fn Grammar.uses(self, role: Role) -> Bool { @parts.any(parts => not parts.of(role).is_empty()) }
+
+pub fn Grammar.in_use(self, order: [Role]) -> List<Role> { order.filter(role => @uses(role)) }

@@ -9,6 +9,7 @@ import ../writing/shuffling { count_beside, shuffle }
 import ../writing/spelling
 import ../writing/standing { Standing }
 import ./labels
+import ./word_order { describe_order }
 
 pub view ShuffleButton() {
   fn reorder() {
@@ -109,6 +110,7 @@ view Key(answer: Solution?) {
           <li><b>{desk.numbered.pieces[piece]}</b>" " <i>{desk.numbered.meanings[meaning]}</i></li>
         }
       </ul>
+      if describe_order(solution) is some(order) { <p class="key-order">{order}</p> }
     } else {
       <p>"No solution has been found."</p>
     }

@@ -1,5 +1,6 @@
 // The line above the board, which says what follows from the last move and what to do next.
 import ../rules/outlook { Clash }
+import ../rules/puzzle { Solution }
 import ../state/desk
 import ../state/focus
 import ../state/rivals
@@ -9,6 +10,7 @@ import ./board { Pick }
 import ./labels
 import ./objections { sizes }
 import ./threads { Thread }
+import ./word_order { describe_order }
 
 live forced = board.threads.filter(thread => thread.kind == :forced)
 
@@ -18,8 +20,8 @@ pub view Prompt() {
     class.wrong={board.picked is none and focus.outlook.is_dead_end}
     role="status"
   >
-    if rivals.compared is not none {
-      <Legend/>
+    if rivals.compared is some((answer, rival)) {
+      <Legend answer={answer} rival={rival}/>
     } else if board.picked is some(pick) {
       <Picking pick={pick}/>
     } else if board.clashes.first() is some(clash) {
@@ -57,12 +59,16 @@ fn accept(threads: [Thread]) {
   desk.pair_all(threads.map(thread => (thread.phrase, thread.translation)))
 }
 
-view Legend() {
+view Legend(answer: Solution, rival: Solution) {
   <p class="legend">
     <span class="ours">
       if rivals.is_answer_chosen { "Your answer" } else { "First solution" }
+      if describe_order(answer) is some(order) { <small>" {order}"</small> }
     </span>
-    <span class="theirs">"Rival"</span>
+    <span class="theirs">
+      "Rival"
+      if describe_order(rival) is some(order) { <small>" {order}"</small> }
+    </span>
     <span>"Both"</span>
   </p>
   <button class="small" on.click={rivals.compare(false)}>"Back to my pairs"</button>

@@ -7,6 +7,7 @@ import ../state/desk
 import ../state/rivals
 import ./labels
 import ./slips { Piece }
+import ./word_order { describe_order }
 
 pub data Difference { number: Int, piece: Text, answer: Text, rival: Text }
 pub Difference is fields.Fields
@@ -48,6 +49,12 @@ pub view RivalCard(on.compare) {
       <p>"Every piece keeps its meaning, but some translations have the same tags."</p>
     } else {
       <Differences rows={differences(answer, rival)}/>
+    }
+    if describe_order(answer) is some(ours) and describe_order(rival) is some(theirs) {
+      <dl class="orders">
+        <dt class="ours">{@answer_name}</dt><dd>{ours}</dd>
+        <dt class="theirs">"Rival"</dt><dd>{theirs}</dd>
+      </dl>
     }
     <p class="moved">{describe_pairs(answer, rival)}</p>
     <button

@@ -1,6 +1,7 @@
 // What's written on the board's slips of paper: a phrase with its glosses, or a translation with
 // its tags.
 import ../rules/choices { Choices }
+import ../rules/roles { Role }
 import ../state/desk
 import ../state/focus
 import ../writing/spelling
@@ -63,7 +64,7 @@ pub view RivalGloss(answer: Int, rival: Int) {
 }
 
 // A tag takes the color of its piece, once that's known.
-pub view Tags(tags: [Int], meanings: Choices) {
+pub view Tags(tags: [Int], roles: [Role?], meanings: Choices) {
   <span class="tags">
     for at, meaning in tags key at {
       piece = meanings.rows.find_where(row => row == [meaning])
@@ -74,6 +75,7 @@ pub view Tags(tags: [Int], meanings: Choices) {
         style.--hue={labels.hue(piece else 0)}
       >
         {desk.numbered.meanings[meaning]}
+        if roles.get(at) is some(some(role)) { <i>" {role.name}"</i> }
       </span>
     }
     if tags.is_empty() { <span class="tag missing">"no tags yet"</span> }

@@ -1,0 +1,159 @@
+// Puzzles of whole sentences, from writing them to their keys.
+import test_tabs { BrowserTab, css, open_tab, wait }
+import ../reading {
+  copy_link, drawn, give_role, give_verbs, key_heading, pair, roles, verdict, write,
+  write_sentences,
+}
+import ../writing/link
+import ../writing/samples { chain_of_sentences, with_roles }
+
+with test_tabs
+
+fn found(count: Int) -> List<Text> {
+  ["Ambiguous", "The search finished, and found {count} solutions."]
+}
+
+// The key's pairs, its meanings and its word order. It ends at the Write stage.
+fn key(tab: BrowserTab) -> List<Text> {
+  _ = key_heading(tab)
+  lines = [".key-pairs li", ".key-pieces li", ".key-order"].map(it => tab.texts(css(it)).join(", "))
+  tab.click("Write")
+  lines
+}
+
+fn four_sentences() -> BrowserTab {
+  tab = open_tab("/")
+  write_sentences(tab)
+  expect verdict(tab) == found(2)
+  give_verbs(tab, "sees sees sees sleeps")
+  tab
+}
+
+fn opened(phrases: Str, translations: Str) -> BrowserTab {
+  open_tab("/#{link.to_fragment(with_roles(phrases, translations))}")
+}
+
+test "roles settle the four sentences, after a reload and by a link too" {
+  tab = four_sentences()
+  tab.reload()
+  for each_tab in [tab, open_tab(copy_link(tab), browser: "friend")] {
+    expect verdict(each_tab)[0] == "Unambiguous"
+    expect key(each_tab) == [
+      "1–C, 2–A, 3–D, 4–B",
+      "ka dog, tu cat, lo sees, sa sleeps, mi bird",
+      "Word order: subject, object, verb.",
+    ]
+  }
+}
+
+test "clearing a row's roles can be undone, and a tag with no role holds back the verdict" {
+  tab = four_sentences()
+  tab.click("Clear roles of B")
+  expect verdict(tab) == found(2)
+  tab.click("Undo")
+  expect verdict(tab)[0] == "Unambiguous"
+  tab.type("Tags of C", "big")
+  tab.press("enter")
+  expect verdict(tab) == ["Not ready to check", "Translation C has a tag with no role."]
+  expect key_heading(tab) == "A possible answer"
+}
+
+test "all phrases have one word order, unless the switch is on, which is saved and follows Undo" {
+  tab = four_sentences()
+  tab.type("Phrase 3", "Sa ka.")
+  expect verdict(tab)[0] == "No solution" and verdict(tab)[1].contains("keeps the roles")
+  tab.click("Word order is free")
+  expect verdict(tab) == found(2)
+  expect verdict(open_tab(copy_link(tab), browser: "friend")) == found(2)
+  tab.click("Undo")
+  expect verdict(tab)[0] == "No solution" and not tab.is_checked("Word order is free")
+  tab.click("Redo")
+  tab.reload()
+  expect verdict(tab) == found(2)
+}
+
+test "changing its roles checks a reworded sentence, and changes the answer" {
+  tab = four_sentences()
+  tab.type("Translation B", "The bird sees the dog.")
+  expect verdict(tab)[1] == "Translation B was reworded. Check its tags."
+  give_role(tab, "B", "bird", "subject")
+  give_role(tab, "B", "dog", "object")
+  expect verdict(tab)[0] == "Unambiguous" and tab.count(css(".reworded")) == 0
+  lines = key(tab)
+  expect lines[0] == "1–A, 2–C, 3–D, 4–B" and lines[2] == "Word order: object, subject, verb."
+}
+
+test "a case ending says who does what when word order is free" {
+  tab = open_tab("/")
+  write(
+    tab,
+    "Ka tu-m lo.\nKa-m lo tu.\nSa ka.",
+    "The cat sees the dog.\nThe dog sleeps.\nThe dog sees the cat.",
+  )
+  for letter in ["A", "C"] {
+    tab.type("Tags of {letter}", "acc")
+    tab.press("enter")
+  }
+
+  wait(1s)
+  expect verdict(tab) == found(12)
+  give_verbs(tab, "sees sleeps sees")
+  expect roles(tab, 1) == "subject verb object object" and verdict(tab)[0] == "No solution"
+  tab.click("Word order is free")
+  expect verdict(tab)[0] == "Unambiguous"
+  expect key(tab)
+    == ["1–C, 2–A, 3–B", "ka dog, tu cat, m acc, lo sees, sa sleeps", "Word order is free."]
+}
+
+test "a plural belongs to its own part" {
+  tab = opened(
+    "Ka-ri tu lo.\nKa tu-ri lo.\nKa-ri tu-ri lo.\nKa sa.",
+    "dog / see / cat plural\ndog plural / see / cat plural\ndog / sleep\ndog plural / see / cat",
+  )
+  expect verdict(tab)[0] == "Unambiguous" and key(tab)[0] == "1–D, 2–A, 3–B, 4–C"
+  for letter in ["A", "B", "C", "D"] { tab.click("Clear roles of {letter}") }
+  expect verdict(tab) == found(4) and key(tab)[2] == ""
+}
+
+test "the search of 26 mirrored sentences finishes without a pause" {
+  set_time_limit(120s)
+  tab = open_tab("/#{link.to_fragment(chain_of_sentences())}")
+  wait(1s)
+  expect verdict(tab) == found(4)
+}
+
+test "several orders that fit one solution don't make more, and the key says it isn't settled" {
+  tab = opened("ka sa\nka\ntu lo\ntu\nka ka", "dog / sleeps\ndog\n/ eat / fish\n/ / fish\ndog dog")
+  expect verdict(tab)[0] == "Unambiguous" and key(tab)[2] == "Word order isn't settled."
+  for letter in ["C", "D"] { tab.click("Clear roles of {letter}") }
+  expect key(tab)[2] == "Word order: subject, verb."
+}
+
+test "each side of a comparison has its word order" {
+  tab = open_tab("/")
+  write_sentences(tab, last_phrase: "Mi sa.", b: "The bird sleeps.")
+  give_verbs(tab, "sees sleeps sees sleeps")
+  expect verdict(tab) == found(2)
+  tab.click("Pair")
+  pair(tab, "1. Ka tu lo.", "C. The dog sees the cat.")
+  (ours, theirs) = ("Word order: subject, object, verb.", "Word order: object, subject, verb.")
+  expect tab.texts(css(".orders > *")) == ["Yours", ours, "Rival", theirs]
+  tab.click("Compare on the board")
+  expect drawn(tab, "rival") == ["1–A", "2–C"]
+  expect tab.texts(css(".legend > span")) == ["Your answer {ours}", "Rival {theirs}", "Both"]
+  tab.click("I mean the rival")
+  expect tab.texts(css(".orders dd")) == [theirs, ours] and key(tab)[2] == theirs
+}
+
+test "roles survive a shuffle and show on the board, but not on the solver's sheet" {
+  tab = four_sentences()
+  tab.click("Shuffle translations")
+  expect verdict(tab)[0] == "Unambiguous" and key(tab)[2] == "Word order: subject, object, verb."
+  tab.click("Pair")
+  expect tab.texts(css("[aria-label$='The cat sees the dog.'] .tag"))
+    == ["cat subject", "sees verb", "dog object"]
+  tab.click("Look ahead")
+  expect drawn(tab, "forced").size == 4
+  for step in ["Print", "Show the pieces"] { tab.click(step) }
+  for word in ["subject", "verb", "Word order"] { expect not tab.has_text(css(".sheet"), word) }
+}
