@@ -3,7 +3,7 @@
 import ./choices { Choices }
 import ./counting { fits }
 import ./narrowing { Evidence, Options, unexplained }
-import ./puzzle { Puzzle, Solution, follows, pieces_for, says_parts, solves }
+import ./puzzle { Puzzle, Solution, follows, numbers_below, pieces_for, says_parts, solves }
 import ./roles { Order, Role, all_orders, lists_all_orders }
 
 // Each of the solution's phrases says its parts in one of these orders.
@@ -105,4 +105,53 @@ pub fn fits_parts(
   }
 
   true
+}
+
+// Whether the phrase's own words and the translation's roles rule the pair out, whatever the other
+// rows say.
+pub fn roles_rule_out(puzzle: Puzzle, phrase: Int, translation: Int) -> Bool {
+  claim every solution: Solution {
+    if solves(solution, puzzle) and result { solution.translation_of.get(phrase) != translation }
+  }
+
+  if puzzle.grammar is none { return false }
+
+  // Roles aren't blamed for a piece that could mean none of the tags anyway.
+  (pieces, tags) = (puzzle.phrases[phrase], puzzle.translations[translation])
+  if not pieces.all(piece => tags.any(tag => fits(puzzle, pieces, tags, piece, tag))) { return false }
+  proof lists_all_orders()
+  not all_orders.any(order => could_say_alone(puzzle, phrase, translation, order))
+}
+
+fn could_say_alone(puzzle: Puzzle, phrase: Int, translation: Int, order: [Role]) -> Bool {
+  claim every solution: Solution {
+    if solves(solution, puzzle)
+      and solution.translation_of.get(phrase) == translation
+      and says_parts(puzzle, phrase, translation, solution.meaning_of, order) { result }
+  }
+
+  (pieces, tags) = (puzzle.phrases[phrase], puzzle.translations[translation])
+  all = numbers_below(puzzle.meaning_count)
+  rows = List.filled_by(puzzle.piece_count, piece => {
+    if not pieces.has(piece) { return all }
+    all.filter(meaning => tags.has(meaning) and fits_parts(puzzle, phrase, translation, order, piece, meaning))
+  })
+
+  could_say(puzzle, Choices { rows }, phrase, translation, order)
+}
+
+// Whether all of these pairs could keep their roles together, with the meanings left.
+pub fn could_say_all(puzzle: Puzzle, meanings: Choices, pairs: [(Int, Int)]) -> Bool {
+  claim every solution: Solution {
+    if solves(solution, puzzle)
+      and meanings.allows(solution.meaning_of)
+      and (every pair in pairs { solution.translation_of.get(pair.0) == pair.1 }) { result }
+  }
+
+  proof lists_all_orders()
+  if puzzle.has_one_order() {
+    all_orders.any(order => pairs.all(pair => could_say(puzzle, meanings, pair.0, pair.1, order)))
+  } else {
+    pairs.all(pair => all_orders.any(order => could_say(puzzle, meanings, pair.0, pair.1, order)))
+  }
 }

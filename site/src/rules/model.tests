@@ -137,7 +137,7 @@ pub fn all_solutions(puzzle: Puzzle) -> List<Solution> {
   solutions.filter(solution => has_its_roles(solution, puzzle))
 }
 
-fn sequences(length: Int, limit: Int, may_repeat: Bool) -> List<List<Int>> {
+pub fn sequences(length: Int, limit: Int, may_repeat: Bool) -> List<List<Int>> {
   if length == 0 { return [[]] }
   var longer = List<List<Int>>()
   for start in sequences(length - 1, limit, may_repeat) {

@@ -1,5 +1,6 @@
 // What follows from the pairs that the writer has made: what each piece could still mean, and which
 // other pairs are forced.
+import ./arranging { could_say_all, roles_rule_out }
 import ./choices { Choices }
 import ./counting { fits, solutions_fit }
 import ./narrowing { Options, Pins, keeps, narrow, narrow_one_step }
@@ -61,7 +62,7 @@ pub fn Outlook.forced(self, phrase: Int) -> Int? {
 
 // A pair that's wrong by itself, or that contradicts those made before it.
 pub data Clash { key phrase: Int, translation: Int, cause: Cause }
-pub type Cause = different_sizes | no_meaning_for(piece: Int)
+pub type Cause = different_sizes | own_roles | no_meaning_for(piece: Int) | roles_with_earlier
 
 pub data Comparison { meanings: Choices, clashes: List<Clash> }
 
@@ -76,9 +77,13 @@ pub fn compare_pairs(puzzle: Puzzle, pins: Pins) -> Comparison {
   }
 
   var meanings = List.filled(puzzle.piece_count, numbers_below(puzzle.meaning_count))
-  var seen = List<Int>(), clashes = List<Clash>()
+  var seen = List<Int>(), agreed = List<(Int, Int)>(), clashes = List<Clash>()
   for phrase, translation in pins.translation_of {
     invariant meanings.size == puzzle.piece_count
+    invariant every pair in agreed {
+      0 <= pair.0 < puzzle.phrases.size and pins.translation_of.get(pair.0) == pair.1
+    }
+
     invariant every solution: Solution {
       if solves(solution, puzzle) and keeps(solution, pins) {
         clashes.is_empty() and every piece, row in meanings { row.has(solution.meaning_of[piece]) }
@@ -103,10 +108,19 @@ pub fn compare_pairs(puzzle: Puzzle, pins: Pins) -> Comparison {
 
     if pieces.size != tags.size {
       clashes.push(Clash { phrase, translation, cause: :different_sizes })
+    } else if roles_rule_out(puzzle, phrase, translation) {
+      clashes.push(Clash { phrase, translation, cause: :own_roles })
     } else if (first_stuck(pieces, narrowed) else first_stuck(seen, narrowed)) is some(piece) {
       clashes.push(Clash { phrase, translation, cause: :no_meaning_for(piece) })
+    } else if not could_say_all(
+      puzzle,
+      Choices { rows: narrowed },
+      copy agreed + [(phrase, translation)],
+    ) {
+      clashes.push(Clash { phrase, translation, cause: :roles_with_earlier })
     } else {
       meanings = narrowed
+      agreed.push((phrase, translation))
       seen.extend(pieces)
     }
   }

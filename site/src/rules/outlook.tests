@@ -1,4 +1,6 @@
-import ./model { Recipe, Small, all_solutions }
+import random
+import ./model { Recipe, Small, all_solutions, parts_of, sequences, ways_to_say }
+import ./roles { Grammar, Role }
 
 fn pairs(entries: [(Int, Int)]) -> Pins { Pins { translation_of: Map.of(entries, entry => entry) } }
 
@@ -60,6 +62,14 @@ test "the pairs of a solution never clash" (recipe: Recipe) {
   expect compare_pairs(recipe.puzzle(), pins).clashes.is_empty()
 }
 
+test "nor do they with roles" (recipe: Recipe, seed: Int) {
+  puzzle = recipe.puzzle_with_roles(seed)
+  solution = all_solutions(puzzle).first() else return
+  var pins = Pins {}
+  for phrase, translation in solution.translation_of { pins.translation_of[phrase] = translation }
+  expect compare_pairs(puzzle, pins).clashes.is_empty()
+}
+
 test "with roles too, nothing that a solution uses is crossed out, and looking ahead leaves no more" (
   recipe: Recipe,
   seed: Int,
@@ -81,5 +91,37 @@ test "with roles too, nothing that a solution uses is crossed out, and looking a
   for phrase, translations in ahead.options.translations.rows {
     expect Set.of(translations) == Set.of(solutions.map(it => it.translation_of[phrase]))
     expect translations.all(at => step.options.translations.rows[phrase].has(at))
+  }
+}
+
+// One phrase of up to six pieces, and a translation that it could have if roles didn't count.
+fn lone_pair(edit rng: random.Rng) -> Puzzle {
+  allows_synonyms = rng.chance(0.5)
+  meanings = List.filled_by(4, piece => if allows_synonyms { rng.below(4) } else { piece })
+  phrase = List.filled_by(rng.between(1, 6), _ => rng.below(4))
+  tags = phrase.map(piece => meanings[piece])
+  Puzzle {
+    phrases: [phrase],
+    translations: [tags],
+    piece_count: 4,
+    meaning_count: 4,
+    allows_synonyms,
+    grammar: Grammar {
+      starts_word: [List.filled_by(phrase.size, at => at == 0 or rng.chance(0.8))],
+      parts: [parts_of(tags, tags.map(_ => Role.all[rng.below(3)]))],
+    },
+  }
+}
+
+test "a lone pair is blamed on roles just when no meanings let its words say its parts" (
+  seed: Int,
+) {
+  var rng = random.new(seed)
+  for _ in 0..5 {
+    puzzle = lone_pair(edit rng)
+    is_possible = sequences(4, 4, puzzle.allows_synonyms)
+      .any(meaning_of => not ways_to_say(puzzle, 0, 0, meaning_of).is_empty())
+    causes = compare_pairs(puzzle, pairs([(0, 0)])).clashes.map(clash => clash.cause)
+    expect (puzzle, causes) == (puzzle, if is_possible { [] } else { [Cause.own_roles] })
   }
 }

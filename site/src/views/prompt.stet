@@ -126,6 +126,12 @@ fn explain_clash(clash: Clash) -> Text {
   pair = labels.pair(clash.phrase, clash.translation)
   match clash.cause {
     :different_sizes => "{pair} can't be right: {sizes(clash.phrase, clash.translation)}."
+    :own_roles =>
+      "{pair} clashes because of roles: the phrase's words can't say the translation's parts."
+    :roles_with_earlier if desk.puzzle.has_one_order() =>
+      "{pair} clashes because of roles: no one word order suits it and your earlier pairs."
+    :roles_with_earlier =>
+      "{pair} clashes because of roles: with your earlier pairs, some part has no words to say it."
     :no_meaning_for(piece) =>
       "{pair} clashes: it leaves no meaning for “{desk.numbered.pieces[piece]}”."
   }
