@@ -1,21 +1,54 @@
 // Whether an extra phrase tells the writer's answer from a rival.
 import ./counting { reordering_keeps_sum }
-import ./puzzle { Puzzle, Solution, occurrences, reads_as, says, solves }
+import ./puzzle { Puzzle, Solution, occurrences, reads_as, reads_in_order, says, says_in_order, solves }
+import ./roles { Order, Parts, Role }
 
 // The tags that a phrase has in a solution.
 pub fn tags_in(solution: Solution, phrase: [Int]) -> List<Int> {
   phrase.map(piece => solution.meaning_of[piece])
 }
 
-// Whether the rival would read this phrase in another way than its tags say.
-pub fn rules_out(phrase: [Int], tags: [Int], rival: Solution) -> Bool {
-  claim result == not says(phrase, rival.meaning_of, tags)
+// The role of each piece of each phrase, in an order that fits the solution. A phrase whose
+// translation has no roles gets an empty list.
+pub fn roles_in(solution: Solution, puzzle: Puzzle) -> List<List<Role>> {
+  grammar = puzzle.grammar else return puzzle.phrases.map(_ => [])
+  orders = puzzle.orders_open_to(solution)
+  List.filled_by(puzzle.phrases.size, at => {
+    parts = grammar.parts[solution.translation_of[at]]
+    order = orders.first_where(order => {
+      reads_in_order(puzzle.phrases[at], grammar.starts_word[at], solution.meaning_of, parts, order)
+    }) else panic("a solution keeps its roles")
 
-  not reads_as(phrase, rival.meaning_of, tags)
+    order.flat_map(role => List.filled(parts.of(role).size, role))
+  })
 }
 
-// The extra translation is shuffled in with the rest, so a rival might hope to give it to some
-// other phrase. It can't: no pairing of the longer puzzle works with the rival's meanings.
+// A phrase and its translation, which could be added as a pair. Its words count only if it has parts.
+pub data Extra { phrase: List<Int>, tags: List<Int>, starts_word: List<Bool> = [], parts: Parts = Parts {} }
+
+// All that a solution says about phrases that aren't in the puzzle.
+pub data Language { meaning_of: List<Int>, orders: List<Order> }
+
+pub fn Language.of(solution: Solution, puzzle: Puzzle) -> Language {
+  Language { meaning_of: solution.meaning_of, orders: puzzle.orders_open_to(solution) }
+}
+
+// Whether the rival would read the phrase in another way than its tags and roles say.
+pub fn rules_out(extra: Extra, rival: Language) -> Bool {
+  claim result == not (says(extra.phrase, rival.meaning_of, extra.tags)
+    and any order in rival.orders {
+      says_in_order(extra.phrase, extra.starts_word, rival.meaning_of, extra.parts, order)
+    })
+
+  not reads_as(extra.phrase, rival.meaning_of, extra.tags)
+    or not rival.orders.any(order => {
+      reads_in_order(extra.phrase, extra.starts_word, rival.meaning_of, extra.parts, order)
+    })
+}
+
+// The extra translation is shuffled in with the rest, so a rival that misreads its tags might
+// hope to give it to some other phrase. It can't: no pairing of the longer puzzle works with the
+// rival's meanings.
 pub proof fn ruled_out_for_good(
   puzzle: Puzzle,
   rival: Solution,
@@ -28,7 +61,7 @@ pub proof fn ruled_out_for_good(
   require longer.phrases == puzzle.phrases + [phrase]
   require longer.translations == puzzle.translations + [tags]
   require solves(attempt, longer) and attempt.meaning_of == rival.meaning_of
-  claim not rules_out(phrase, tags, rival)
+  claim says(phrase, rival.meaning_of, tags)
 
   prove every meaning: Int {
     times_said(phrase, rival.meaning_of, meaning) == occurrences(tags, meaning)

@@ -60,6 +60,9 @@ view Offer(offer: Suggestion, answer: Solution) {
         on.input={unadded.keep(@field, value)}
       />
     </div>
+    if not offer.roles.is_empty() {
+      <small class="offered-roles">{describe_roles(offer)}</small>
+    }
     <p class="effect">{describe_effect(offer)}</p>
     if offer.is_doubtful {
       <small>"It follows no pattern in your other phrases, so check its grammar."</small>
@@ -74,6 +77,11 @@ view Offer(offer: Suggestion, answer: Solution) {
       "Add this phrase"
     </button>
   </form>
+}
+
+fn describe_roles(offer: Suggestion) -> Text {
+  roles = List.filled_by(offer.tags.size, at => "{offer.tags[at]} ({offer.roles[at].name})")
+  "Its tags: {roles.join(", ")}."
 }
 
 fn describe_effect(offer: Suggestion) -> Text {
@@ -94,12 +102,25 @@ fn explain_no_offer(answer: Solution) -> Text {
   (first, second) = find_twins(answer)
     else return "No small change to one of your phrases would do it. Try writing a longer one."
 
-  "No extra phrase can help while translations {labels.letter(first)} and {labels.letter(second)} have the same tags, since the order of the pieces isn't used as evidence. Change one of them."
+  mend = match desk.puzzle.grammar {
+    none => "the order of the pieces isn't evidence without roles. Give their tags roles, or change one of them"
+    some(grammar) if grammar.has_free_order => "word order is free. Change one of them"
+    some(_) => "their roles don't tell them apart. Change one of them"
+  }
+
+  "No extra phrase can help while translations {labels.letter(first)} and {labels.letter(second)} have the same tags, since {mend}."
 }
 
 // A rival with the very same meanings can only have swapped translations whose tags are the same.
+// If it allows every word order that the answer does, it would accept any phrase of hers.
 fn find_twins(answer: Solution) -> (Int, Int)? {
-  rival = try rivals.rivals.first_where(rival => rival.meaning_of == answer.meaning_of)
+  orders = desk.puzzle.orders_open_to(answer)
+  rival = try rivals.rivals.first_where(rival => {
+    if rival.meaning_of != answer.meaning_of { return false }
+    theirs = desk.puzzle.orders_open_to(rival)
+    orders.all(order => theirs.has(order))
+  })
+
   for phrase, ours in answer.translation_of {
     theirs = rival.translation_of[phrase]
     if ours != theirs { return (min(ours, theirs), max(ours, theirs)) }

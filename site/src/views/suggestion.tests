@@ -1,5 +1,5 @@
 import test_tabs { css, open_tab, wait }
-import ../reading { drawn, open_example, pair, verdict, write }
+import ../reading { drawn, give_verbs, open_example, pair, roles, verdict, write, write_sentences }
 
 with test_tabs
 
@@ -64,4 +64,38 @@ test "her wording of a suggestion outlasts a shuffle, and is what gets added" {
   tab.type("Its translation", "thy boat")
   for step in ["Print", "Shuffle translations", "Add this phrase"] { tab.click(step) }
   expect tab.texts(css(".sheet-lists i")).has("thy boat")
+}
+
+test "a suggested sentence tells apart rivals that differ only in who does what" {
+  tab = open_tab("/")
+  write_sentences(tab, last_phrase: "Mi sa.", b: "The bird sleeps.")
+  give_verbs(tab, "sees sleeps sees sleeps")
+  tab.click("Pair")
+  is_subject_first = each(true, false)
+  pair(
+    tab,
+    "1. Ka tu lo.",
+    if is_subject_first { "C. The dog sees the cat." } else { "A. The cat sees the dog." },
+  )
+  (subject, object) = if is_subject_first { ("bird", "cat") } else { ("cat", "bird") }
+  expect tab.texts(css(".specimen .piece, .specimen .mark")) == ["Mi", "tu", "lo", "."]
+  expect tab.value("Its translation") == "The {subject} sees the {object}."
+  expect tab.texts(css(".offered-roles"))
+    == ["Its tags: {subject} (subject), sees (verb), {object} (object)."]
+  expect tab.texts(css(".effect"))[0].starts_with("It rules out the rival.")
+
+  for step in ["Add this phrase", "Write"] { tab.click(step) }
+  expect tab.value("Phrase 5") == "Mi tu lo." and roles(tab, 3) == "subject verb object"
+  expect tab.value("Translation C") == "The {subject} sees the {object}."
+  expect verdict(tab)[0] == "Unambiguous"
+}
+
+test "with free word order, no sentence can part two that have the same tags" {
+  tab = open_tab("/")
+  write_sentences(tab)
+  give_verbs(tab, "sees sees sees sleeps")
+  tab.click("Word order is free")
+  expect tab.texts(css(".suggestion p")) == [
+    "No extra phrase can help while translations A and C have the same tags, since word order is free. Change one of them.",
+  ]
 }

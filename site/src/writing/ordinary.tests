@@ -9,7 +9,7 @@ import ../rules/search { Search, Verdict }
 import ./adopting { adopt }
 import ./draft { Draft }
 import ./examples { Example }
-import ./numbering { number }
+import ./numbering { Numbered, number }
 import ./samples { chain_of_sentences, ordinary, ordinary_sentences }
 import ./suggestions { suggest }
 
@@ -162,5 +162,39 @@ test "every suggestion keeps the answer that she adopted, and does all that it s
     numbered = number(longer)
     hers = finished(numbered.puzzle, pins: numbered.pins).found
     expect hers.map(it => it.meaning_of.map(meaning => numbered.meanings[meaning])) == [before[0]]
+  }
+}
+
+// A solution's pairs by the translations' ids, and its meanings by name. Adding a row changes
+// neither.
+fn by_name(solution: Solution, names: Numbered) -> (List<Int>, List<Text>) {
+  (
+    solution.translation_of.map(at => names.draft.translations[at].id),
+    solution.meaning_of.map(meaning => names.meanings[meaning]),
+  )
+}
+
+test "a suggested sentence keeps her answer, and rules out just the rivals that stop being solutions" (
+  seed: Int,
+) {
+  var draft = ordinary_sentences(seed, rows: 7)
+  (names, solutions) = (number(draft), slowly_solved(draft))
+  if solutions.size < 2 { return }
+
+  for suggestion in suggest(draft, solutions[0], solutions[1..]) {
+    var longer = copy draft
+    expect suggestion.add_to(edit longer) and longer.first_gap() is none
+    longer_names = number(longer)
+    after = slowly_solved(longer).map(solution => by_name(solution, longer_names))
+    is_kept = solutions.map(solution => {
+      (pairs, meanings) = by_name(solution, names)
+      after.has((pairs + [longer.pairs[0].translation], meanings))
+    })
+
+    expect is_kept[0] and suggestion.rivals_ruled_out > 0
+    expect suggestion.rivals_ruled_out == is_kept.count(it => not it)
+    if suggestion.outcome is :unambiguous | :ambiguous(_) | :impossible {
+      expect suggestion.outcome == verdict_for(after.size)
+    }
   }
 }

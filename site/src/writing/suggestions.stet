@@ -1,10 +1,11 @@
 // Extra phrases that would tell the writer's answer from its rivals.
 import unicode
 import ../rules/puzzle { Puzzle, Solution }
+import ../rules/roles { Role }
 import ../rules/search { Search, Verdict, is_all_solutions }
-import ../rules/telling { rules_out, tags_in }
+import ../rules/telling { Extra, Language, roles_in, rules_out, tags_in }
 import ./draft { Draft, max_rows }
-import ./numbering { Numbered }
+import ./numbering { Numbered, parts_of, word_starts }
 import ./spelling { Word }
 import ./variations { Change, Variation, Words, variations }
 
@@ -24,6 +25,8 @@ pub data Suggestion {
   phrase: Text,
   translation: Text,
   tags: List<Text>,
+  // One for each tag, if the row that it was made from has roles.
+  roles: List<Role> = [],
   is_doubtful: Bool,
   rivals_ruled_out: Int,
   // What a search says of the puzzle once this is added. A new phrase can make way for new
@@ -34,8 +37,17 @@ pub data Suggestion {
 // The best comes first, and each rules out at least one rival.
 pub fn suggest(draft: Draft, answer: Solution, rivals: [Solution]) -> List<Suggestion> {
   numbered = numbering.number(draft)
-  var best = shortlist(draft, numbered, answer, rivals).map(variation => {
-    tags = tags_in(answer, variation.words.flatten()).map(meaning => numbered.meanings[meaning])
+  languages = rivals.map(rival => Language.of(rival, numbered.puzzle))
+  var best = shortlist(draft, numbered, answer, languages).map(variation => {
+    // A translation lists its subject, verb and object in that order, whatever the phrase does.
+    extra = as_extra(variation, answer)
+    meanings = if variation.roles.is_empty() {
+      copy extra.tags
+    } else {
+      Role.all.flat_map(role => extra.parts.of(role).list())
+    }
+
+    tags = meanings.map(meaning => numbered.meanings[meaning])
     model = draft.translations[answer.translation_of[variation.source]].text
     words = variation.words.map(word => Word { pieces: word.map(at => numbered.pieces[at]) })
     translation = reword(model, variation.change, answer, numbered) else tags.join(" ")
@@ -43,8 +55,9 @@ pub fn suggest(draft: Draft, answer: Solution, rivals: [Solution]) -> List<Sugge
       phrase: spelling.styled_like(draft.phrases[variation.source].text, spelling.divided(words)),
       translation: spelling.styled_like(model, translation),
       tags,
+      roles: variation.roles.sorted_by(role => Int(role)),
       is_doubtful: variation.likelihood == :doubtful,
-      rivals_ruled_out: count_ruled_out(variation, answer, rivals),
+      rivals_ruled_out: languages.count(rival => rules_out(extra, rival)),
     }
   })
 
@@ -66,19 +79,21 @@ fn shortlist(
   draft: Draft,
   numbered: Numbered,
   answer: Solution,
-  rivals: [Solution],
+  rivals: [Language],
 ) -> List<Variation> {
   phrases: List<Words> = draft.phrases.map(phrase => numbered.words(phrase.text))
   taken = Set.of(numbered.puzzle.translations.map(tags => tags.sorted()))
   can_end_word = numbered.pieces.map(piece => spelling.can_end_word(piece))
-  var candidates = variations(phrases, numbered.puzzle.piece_count)
+  var candidates =
+    variations(phrases, roles_in(answer, numbered.puzzle), numbered.puzzle.piece_count)
   candidates.retain(variation => variation.words.all(word => can_end_word[word[word.size - 1]]))
-  judges = sample_of(rivals, answer, candidates)
+  judges = sample_of(rivals, Language.of(answer, numbered.puzzle), candidates)
   var useful = List<(Variation, Int)>()
   for variation in candidates {
-    // Two translations with the same tags could always trade places.
-    if taken.has(tags_in(answer, variation.words.flatten()).sorted()) { continue }
-    ruled_out = count_ruled_out(variation, answer, judges)
+    // Two translations with the same tags could trade places, unless their roles prevent it.
+    extra = as_extra(variation, answer)
+    if taken.has(extra.tags.sorted()) { continue }
+    ruled_out = judges.count(rival => rules_out(extra, rival))
     if ruled_out > 0 { useful.push((variation, ruled_out)) }
   }
 
@@ -90,16 +105,19 @@ fn shortlist(
   )
 }
 
-fn count_ruled_out(variation: Variation, answer: Solution, rivals: [Solution]) -> Int {
-  pieces = variation.words.flatten()
-  tags = tags_in(answer, pieces)
-  rivals.count(rival => rules_out(pieces, tags, rival))
+// The variation with the tags that her answer gives it.
+fn as_extra(variation: Variation, answer: Solution) -> Extra {
+  phrase = variation.words.flatten()
+  tags = tags_in(answer, phrase)
+  if variation.roles.is_empty() { return Extra { phrase, tags } }
+  parts = parts_of(tags, variation.roles.map(role => some(role)))
+  Extra { phrase, tags, starts_word: word_starts(variation.words), parts }
 }
 
 // As many rivals as there's time to try every candidate on, evenly spread. No phrase can rule out
-// one that has the answer's own meanings, so those would be wasted.
-fn sample_of(rivals: [Solution], answer: Solution, candidates: [Variation]) -> List<Solution> {
-  differing = rivals.filter(rival => rival.meaning_of != answer.meaning_of)
+// one that has the answer's own meanings and word orders, so those would be wasted.
+fn sample_of(rivals: [Language], answer: Language, candidates: [Variation]) -> List<Language> {
+  differing = rivals.filter(rival => rival != answer)
 
   // To read a phrase, each of its pieces is compared with each tag.
   per_rival = candidates.sum(variation => variation.words.sum(word => word.size).pow(2))
@@ -152,7 +170,7 @@ pub fn Suggestion.add_to(self, edit draft: Draft) -> Bool {
   if max(draft.phrases.size, draft.translations.size) >= max_rows { return false }
   var order = draft.translations.map(translation => translation.id)
   phrase = draft.add_phrase(@phrase) else return false
-  translation = draft.add_translation(@translation, @tags) else return false
+  translation = draft.add_translation(@translation, @tags, roles: @roles) else return false
   draft.pair(phrase, translation)
 
   // At the end of its list, the translation would be right beside its phrase.

@@ -1,7 +1,7 @@
 import ../rules/model { Recipe, all_solutions }
 import ../rules/puzzle { numbers_below }
 import ./examples { Example }
-import ./samples { drafted }
+import ./samples { chain_of_sentences, drafted, with_roles }
 
 fn suggestions_for(draft: Draft) -> List<Suggestion> {
   var search = Search(numbering.number(draft).puzzle)
@@ -122,9 +122,11 @@ test "long phrases with hundreds of rivals get suggestions, within a test's limi
 }
 
 test "a sample isn't spent on rivals that no phrase could rule out" {
-  answer = Solution { translation_of: [0, 1], meaning_of: [0, 1] }
-  twin = Solution { ..answer, translation_of: [1, 0] }
-  other = Solution { ..answer, meaning_of: [1, 0] }
+  puzzle = numbering.number(drafted("a b\nb a", "x y\nx y")).puzzle
+  solution = Solution { translation_of: [0, 1], meaning_of: [0, 1] }
+  answer = Language.of(solution, puzzle)
+  twin = Language.of(Solution { ..solution, translation_of: [1, 0] }, puzzle)
+  other = Language.of(Solution { ..solution, meaning_of: [1, 0] }, puzzle)
   expect sample_of([twin, other], answer, []) == [other]
 }
 
@@ -152,4 +154,28 @@ test "a suggestion brings in no new piece, by its capital or by a mark inside a 
   }
 
   expect spelling.styled_like("Ka.", "\u{131}l") == "\u{131}l."
+}
+
+test "one sentence can rule out rivals that differ in meanings and in who does what" {
+  // A full puzzle would have no room to try it out.
+  var draft = chain_of_sentences()
+  for id in [24, 25] {
+    draft.remove_phrase(id)
+    draft.remove_translation(id)
+  }
+
+  best = suggestions_for(draft)[0]
+  expect best.roles == [:subject, :verb, :object] and best.tags[1] == "sees"
+  expect best.rivals_ruled_out == 3 and best.outcome == :unambiguous
+}
+
+test "a noun is swapped for a noun, and a row with no roles doesn't hide the same swap in one that has" {
+  draft = with_roles(
+    "mi ri lo\nka tu lo\ntu ka lo\nka sa\nmi sa\nri\ntu",
+    "bird sees hen\ndog / sees / cat\ncat / sees / dog\ndog / sleeps\nbird / sleeps\nhen\ncat",
+  )
+  likely = suggestions_for(draft).filter(offer => not offer.is_doubtful)
+  expect likely.all(offer => offer.tags[1] == "sees" and not offer.tags.has("sleeps"))
+  expect likely.all(offer => offer.outcome == :unambiguous)
+  expect likely.any(offer => offer.phrase == "ka ri lo")
 }

@@ -1,5 +1,7 @@
 // New phrases that might belong to the writer's language. The page doesn't know its grammar, so it
 // makes a small change to a phrase that she wrote, and judges that by the patterns in the others.
+import ../rules/puzzle { numbers_below }
+import ../rules/roles { Role }
 
 // A phrase as its words, each of which is a list of pieces.
 pub type Words = List<List<Int>>
@@ -9,25 +11,50 @@ pub type Change = swap(piece: Int, other: Int) | drop(piece: Int) | isolate | le
 // From the likeliest to be grammatical to the least.
 pub type Likelihood = follows_a_pattern | plausible | doubtful
 
-// `source` is the place of the phrase that was changed.
-pub data Variation { words: Words, source: Int, change: Change, likelihood: Likelihood }
+// `source` is the place of the phrase that was changed. If that has roles, there's one for each
+// piece.
+pub data Variation {
+  words: Words,
+  roles: List<Role>,
+  source: Int,
+  change: Change,
+  likelihood: Likelihood,
+}
 
-// Where a piece stands. A neighbor is none at the edge of the phrase.
-data Slot { before: Int?, after: Int?, starts_word: Bool, ends_word: Bool }
+// Where a piece stands. A neighbor is none at the edge of the phrase, and a job is none without
+// roles.
+data Slot { before: Int?, after: Int?, starts_word: Bool, ends_word: Bool, job: Job? }
 
-// None has the same pieces as a phrase that's there already, or as another variation.
-pub fn variations(phrases: [Words], piece_count: Size) -> List<Variation> {
-  var seen = Set.of(phrases.map(words => words.flatten().sorted()))
-  var found = swaps(phrases, piece_count) + drops(phrases) + last_resorts(phrases, piece_count)
+// What a subject can have, so can an object. But "sleeps" can't stand in for "sees".
+type Job = in_noun | in_verb(has_object: Bool) | in_other
+
+table job_of(role: Role, has_object: Bool) -> Job {
+  :subject or :object | _ => :in_noun
+  :verb               | _ => :in_verb(has_object)
+  :other              | _ => :in_other
+}
+
+// None has the same pieces in the same roles as a phrase that's there already, or as another
+// variation. `roles` has a list for each phrase.
+pub fn variations(phrases: [Words], roles: [List<Role>], piece_count: Size) -> List<Variation> {
+  var seen = Set.of(List.filled_by(phrases.size, at => contents(phrases[at], roles[at])))
+  var found = swaps(phrases, roles, piece_count)
+    + drops(phrases, roles)
+    + last_resorts(phrases, roles, piece_count)
   found.sort_by(variation => Int(variation.likelihood))
-  found.retain(
-    variation => not variation.words.is_empty() and seen.add(variation.words.flatten().sorted())
-  )
+  found.retain(it => not it.words.is_empty() and seen.add(contents(it.words, it.roles)))
   found
 }
 
-fn swaps(phrases: [Words], piece_count: Size) -> List<Variation> {
-  slots = slots_of_pieces(phrases, piece_count)
+// A number for each piece in its role.
+fn contents(words: Words, roles: [Role]) -> List<Int> {
+  var numbers = words.flatten()
+  for at, role in roles { numbers[at] = -1 - numbers[at] * Role.all.size - Int(role) }
+  numbers.sorted()
+}
+
+fn swaps(phrases: [Words], roles: [List<Role>], piece_count: Size) -> List<Variation> {
+  slots = slots_of_pieces(phrases, roles, piece_count)
   var found = List<Variation>()
   for source, words in phrases {
     for piece in Set.of(words.flatten()) {
@@ -37,6 +64,7 @@ fn swaps(phrases: [Words], piece_count: Size) -> List<Variation> {
         if company.has(other) { continue }
         found.push(Variation {
           words: words.map(word => word.map(each => if each == piece { other } else { each })),
+          roles: roles[source],
           source,
           change: :swap(piece, other),
           likelihood: likeness(slots[piece], slots[other]) else continue,
@@ -50,8 +78,15 @@ fn swaps(phrases: [Words], piece_count: Size) -> List<Variation> {
 
 // Two pieces probably do the same job if they've been seen beside the same neighbor.
 fn likeness(ours: [Slot], theirs: [Slot]) -> Likelihood? {
-  if ours.any(a => theirs.any(b => share_neighbor(a, b))) { return :follows_a_pattern }
-  if ours.any(a => theirs.any(b => share_place_in_word(a, b))) { :plausible } else { none }
+  if not ours.any(a => theirs.any(b => share_place_in_word(a, b))) { return none }
+  if have_different_jobs(ours, theirs) { return :doubtful }
+  if ours.any(a => theirs.any(b => share_neighbor(a, b))) { :follows_a_pattern } else { :plausible }
+}
+
+fn have_different_jobs(ours: [Slot], theirs: [Slot]) -> Bool {
+  ours.any(a => a.job is not none)
+    and theirs.any(b => b.job is not none)
+    and not ours.any(a => a.job is not none and theirs.any(b => a.job == b.job))
 }
 
 fn share_neighbor(a: Slot, b: Slot) -> Bool {
@@ -65,9 +100,9 @@ fn share_place_in_word(a: Slot, b: Slot) -> Bool {
   a.starts_word == b.starts_word and a.ends_word == b.ends_word
 }
 
-fn slots_of_pieces(phrases: [Words], piece_count: Size) -> List<List<Slot>> {
+fn slots_of_pieces(phrases: [Words], roles: [List<Role>], piece_count: Size) -> List<List<Slot>> {
   var slots = List.filled(piece_count, List<Slot>())
-  for words in phrases {
+  for source, words in phrases {
     pieces = words.flatten()
     var at = 0
     for word in words {
@@ -77,6 +112,7 @@ fn slots_of_pieces(phrases: [Words], piece_count: Size) -> List<List<Slot>> {
           after: pieces.get(at + 1),
           starts_word: place == 0,
           ends_word: place == word.size - 1,
+          job: roles[source].get(at).map(role => job_of(role, roles[source].has(:object))),
         })
 
         at += 1
@@ -87,15 +123,19 @@ fn slots_of_pieces(phrases: [Words], piece_count: Size) -> List<List<Slot>> {
   slots
 }
 
-fn drops(phrases: [Words]) -> List<Variation> {
+fn drops(phrases: [Words], roles: [List<Role>]) -> List<Variation> {
   var found = List<Variation>()
   for source, words in phrases {
-    for piece in Set.of(words.flatten()) {
+    pieces = words.flatten()
+    for piece in Set.of(pieces) {
       var likelihood = Likelihood.doubtful
       if words.any(word => word.size > 1 and word.last() == piece) { likelihood = :plausible }
       if is_optional(piece, phrases) { likelihood = :follows_a_pattern }
       found.push(Variation {
         words: without(words, piece),
+        roles: numbers_below(roles[source].size)
+          .filter(at => pieces[at] != piece)
+          .map(at => roles[source][at]),
         source,
         change: :drop(piece),
         likelihood,
@@ -107,18 +147,26 @@ fn drops(phrases: [Words]) -> List<Variation> {
 }
 
 // A piece by itself gives its meaning away. One that's a whole phrase already gets a second word.
-fn last_resorts(phrases: [Words], piece_count: Size) -> List<Variation> {
+fn last_resorts(phrases: [Words], roles: [List<Role>], piece_count: Size) -> List<Variation> {
   var found = List<Variation>()
   for source, words in phrases {
     pieces = words.flatten()
-    for piece in pieces {
-      found.push(Variation { words: [[piece]], source, change: :isolate, likelihood: :doubtful })
+    for at, piece in pieces {
+      own: List<Role> = if roles[source].is_empty() { [] } else { [roles[source][at]] }
+      found.push(Variation {
+        words: [[piece]],
+        roles: own,
+        source,
+        change: :isolate,
+        likelihood: :doubtful,
+      })
     }
 
     if pieces.size != 1 { continue }
     for other in 0..piece_count {
       found.push(Variation {
         words: [pieces, [other]],
+        roles: roles[source].repeat(2),
         source,
         change: :lengthen,
         likelihood: :doubtful,

@@ -2,7 +2,9 @@
 const phrases: List<Words> = [[[0, 2]], [[1, 2]], [[0, 3]], [[0, 2, 4]]]
 
 fn with_likelihood(likelihood: Likelihood) -> List<Words> {
-  variations(phrases, 5).filter(it => it.likelihood == likelihood).map(it => it.words)
+  variations(phrases, [[], [], [], []], 5)
+    .filter(it => it.likelihood == likelihood)
+    .map(it => it.words)
 }
 
 test "a piece is swapped for one that has stood in the same slot" {
@@ -14,12 +16,13 @@ test "leaving out a piece that's never been left out is doubtful" {
 }
 
 test "no variation is empty, or repeats a phrase or another variation" {
-  all = (variations(phrases, 5).map(it => it.words) + phrases).map(
+  all = (variations(phrases, [[], [], [], []], 5).map(it => it.words) + phrases).map(
     words => words.flatten().sorted()
   )
   expect Set.of(all).size == all.size and not all.has([])
 }
 
 test "a phrase of one piece can only be lengthened" {
-  expect variations([[[0]], [[1]]], 2).map(it => it.words) == [[[0], [0]], [[0], [1]], [[1], [1]]]
+  expect variations([[[0]], [[1]]], [[], []], 2).map(it => it.words)
+    == [[[0], [0]], [[0], [1]], [[1], [1]]]
 }
