@@ -6,7 +6,7 @@ with test_tabs
 test "the help opens and closes" {
   tab = open_tab("/")
   tab.click("How it works")
-  expect tab.is_visible("What counts as a solution")
+  expect tab.is_visible("What counts as a solution") and tab.is_visible("Sentences and roles")
   tab.press("escape")
   expect tab.count(role(:dialog)) == 0
 }

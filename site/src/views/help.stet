@@ -19,7 +19,7 @@ pub view HelpButton() {
       <ol>
         <li>
           <b>"Write. "</b>
-          "Enter phrases, and divide their words into pieces. Enter translations, and give each a tag for every piece."
+          "Enter phrases, and divide their words into pieces. Enter translations, and give each a tag for every piece. Punctuation at the end of a word is printed, but is no part of a piece."
         </li>
         <li>
           <b>"Pair. "</b>
@@ -38,8 +38,18 @@ pub view HelpButton() {
         "Different pieces mean different things, unless you let them share."
       </p>
       <p>
-        "The search takes your pieces and tags as given, and doesn't use their order. "
-        "So it can't tell “dog sees cat” from “cat sees dog”, and a solver who divides your words differently may find an answer that it can't."
+        "The search takes your pieces and tags as given, so a solver who divides your words differently may find an answer that it can't. "
+        "The order in which you list tags is never evidence."
+      </p>
+      <h3>"Sentences and roles"</h3>
+      <p>
+        "To tell “dog sees cat” from “cat sees dog”, give each tag a role: subject, verb, object or other. "
+        "Start with the verb, and the page takes the tags before it for the subject, and those after it for the object."
+      </p>
+      <p>
+        "Tags with the same role are a part, such as “big dog”, which is said by whole words that stand together. "
+        "All phrases put their parts in one order, which the search works out, unless you turn on “Word order is free”. "
+        "The key gives that order, and the solver's sheet shows neither it nor the roles."
       </p>
       <footer><button class="primary" on.click={@is_open = false}>"Got it"</button></footer>
     </dialog.Dialog>

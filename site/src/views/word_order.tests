@@ -1,8 +1,8 @@
 // Puzzles of whole sentences, from writing them to their keys.
 import test_tabs { BrowserTab, css, open_tab, wait }
 import ../reading {
-  copy_link, drawn, give_role, give_verbs, key_heading, pair, prompt, roles, verdict, write,
-  write_sentences,
+  copy_link, drawn, give_role, give_verbs, key_heading, open_example, pair, prompt, roles, verdict,
+  write, write_sentences,
 }
 import ../writing/link
 import ../writing/samples { chain_of_sentences, with_roles }
@@ -200,4 +200,18 @@ test "a picked phrase says which translations the roles rule out" {
     opened("ka-ri sa\nka tu lo\nmi tu lo", "dog plural / sleep\ndog / see / cat\nhen / see / cat")
   other.click("1. kari sa")
   expect other.attribute("B. dog see cat", "data-tip") == "The roles rule this pair out."
+}
+
+test "Hanu has one answer, and only because of its roles" {
+  tab = open_tab("/")
+  open_example(tab, "Hanu")
+  expect verdict(tab)[0] == "Unambiguous"
+  expect key(tab) == [
+    "1–E, 2–J, 3–I, 4–H, 5–L, 6–C, 7–K, 8–A, 9–G, 10–B, 11–D, 12–F",
+    "sava see, mesi cat, tolu dog, nuri sleep, paru bird, n plural, kela chase, bo big, ena child",
+    "Word order: verb, object, subject.",
+  ]
+
+  tab.click("Word order is free")
+  expect verdict(tab) == found(2)
 }

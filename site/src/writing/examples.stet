@@ -1,4 +1,5 @@
 // Puzzles to start from. Each shows something different that can happen.
+import ../rules/roles { Role }
 import ./draft { Draft }
 
 pub table Example | title: Str | summary: Str {
@@ -6,10 +7,12 @@ pub table Example | title: Str | summary: Str {
   swahili         | "Swahili"  | "Real verbs, and only one answer"
   orrem           | "Orrem"    | "One meaning with two spellings"
   kesh            | "Kesh"     | "Two pieces that are never seen apart"
+  hanu            | "Hanu"     | "Whole sentences, where roles say who does what"
   babel           | "Babel"    | "Too many answers to count"
 }
 
 // A line has a phrase, then the translation that's printed beside it, and then that one's tags.
+// Slashes divide those into a subject, a verb and an object.
 table lines(example: Example) -> Str {
   :tavuli  => """
     na-mula       | your bird        | your bird
@@ -56,6 +59,20 @@ table lines(example: Example) -> Str {
     lun ek-sa     | the wolf sings         | wolf sing
     orro ek-sa    | the river rises slowly | river rise slowly
     """
+  :hanu    => """
+    Sava mesi tolu.    | The cats chase the bird.   | cat plural / chase / bird
+    Nuri paru-n.       | The dog sees the big bird. | dog / see / big bird
+    Kela paru-n mesi.  | The dog sleeps.            | dog / sleep
+    Sava paru tolu bo. | The cats see the children. | cat plural / see / child plural
+    Kela tolu-n ena.   | The dog sees the cat.      | dog / see / cat
+    Nuri tolu.         | The dog chases the child.  | dog / chase / child
+    Sava tolu mesi.    | The big child sleeps.      | big child / sleep
+    Kela paru mesi-n.  | The big dog sees the bird. | big dog / see / bird
+    Nuri ena bo.       | The cat chases the birds.  | cat / chase / bird plural
+    Sava paru bo tolu. | The birds sleep.           | bird plural / sleep
+    Sava ena-n mesi-n. | The cat sees the dog.      | cat / see / dog
+    Kela ena tolu.     | The child chases the dogs. | child / chase / dog plural
+    """
   :babel   => """
     ash  | water | water
     belu | stone | stone
@@ -75,7 +92,13 @@ pub fn Example.draft(self) -> Draft {
   for line in lines(self).lines() {
     [phrase, translation, tags] = line.split('|').list() else panic("a line has three columns")
     _ = draft.add_phrase(phrase.trim())
-    _ = draft.add_translation(translation.trim(), tags.words().list().map(tag => Text(tag)))
+    parts = tags.split('/').list().map(part => part.words().list().map(tag => Text(tag)))
+    roles = List.filled_by(parts.size, at => List.filled(parts[at].size, Role.all[at])).flatten()
+    _ = draft.add_translation(
+      translation.trim(),
+      parts.flatten(),
+      roles: if parts.size > 1 { roles } else { [] },
+    )
   }
 
   draft

@@ -13,5 +13,6 @@ test "each example does what its summary says" {
   expect verdict(:swahili) == :unambiguous
   expect verdict(:orrem) == :unambiguous
   expect verdict(:kesh) == :ambiguous(2)
+  expect verdict(:hanu) == :unambiguous
   expect verdict(:babel) is :ambiguous_so_far(_)
 }
