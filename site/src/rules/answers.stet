@@ -63,7 +63,8 @@ pub fn word_order(puzzle: Puzzle, solution: Solution) -> WordOrder? {
   claim match (puzzle.grammar, result) {
     (none, none) => true
     (some(grammar), some(:free)) => grammar.has_free_order
-    (some(grammar), some(:settled(roles))) => not grammar.has_free_order and is_only_order(roles, grammar, solution, puzzle)
+    (some(grammar), some(:settled(roles))) =>
+      not grammar.has_free_order and is_only_order(roles, grammar, solution, puzzle)
     (some(grammar), some(:unsettled)) => not grammar.has_free_order
       and every roles: List<Role> { not is_only_order(roles, grammar, solution, puzzle) }
     else => false

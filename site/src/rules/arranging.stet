@@ -1,8 +1,8 @@
 // What roles rule out before the meanings are settled. The search never tries the word orders in
 // turn, so one solution is found once however many of them fit it.
 import ./choices { Choices }
-import ./counting { fits }
-import ./narrowing { Evidence, Options, unexplained }
+import ./counting { fits, solutions_fit }
+import ./narrowing { Evidence, Options, has_same_solutions, unexplained }
 import ./puzzle { Puzzle, Solution, follows, numbers_below, pieces_for, says_parts, solves }
 import ./roles { Order, Role, all_orders, lists_all_orders }
 
@@ -44,6 +44,77 @@ fn suits_every_phrase(puzzle: Puzzle, options: Options, evidence: Evidence, orde
     if not translations.any(at => could_say(puzzle, options.meanings, phrase, at, order)) {
       return false
     }
+  }
+
+  true
+}
+
+pub fn narrow_translations_by_roles(
+  puzzle: Puzzle,
+  take options: Options,
+  orders: [Order],
+) -> Options {
+  proved require are_enough(orders, puzzle, options)
+  claim has_same_solutions(puzzle, result, options)
+  claim result.total() <= options.total()
+
+  if puzzle.grammar is none { return options }
+  rows = List.filled_by(options.translations.rows.size, phrase => {
+    options.translations.rows[phrase].filter(translation => {
+      orders.any(order => could_say(puzzle, options.meanings, phrase, translation, order))
+    })
+  })
+
+  Options { ..options, translations: Choices { rows } }
+}
+
+pub fn narrow_meanings_by_roles(
+  puzzle: Puzzle,
+  take options: Options,
+  orders: [Order],
+  evidence: Evidence,
+) -> Options {
+  proved require are_enough(orders, puzzle, options)
+  claim has_same_solutions(puzzle, result, options)
+  claim result.total() <= options.total()
+
+  if puzzle.grammar is none { return options }
+  rows = List.filled_by(options.meanings.rows.size, piece => {
+    options.meanings.rows[piece].filter(meaning => {
+      could_play_its_roles(puzzle, options, orders, evidence, piece, meaning)
+    })
+  })
+
+  Options { ..options, meanings: Choices { rows } }
+}
+
+// Each phrase that has the piece has to put it in a part that has the meaning.
+fn could_play_its_roles(
+  puzzle: Puzzle,
+  options: Options,
+  orders: [Order],
+  evidence: Evidence,
+  piece: Int,
+  meaning: Int,
+) -> Bool {
+  proved require are_enough(orders, puzzle, options)
+  claim every solution: Solution {
+    if solves(solution, puzzle) and options.allows(solution) and not result {
+      solution.meaning_of.get(piece) != meaning
+    }
+  }
+
+  proof solutions_fit(puzzle, piece, meaning)
+  for phrase, translations in options.translations.rows {
+    if evidence == :paired_phrases and translations.size > 1 { continue }
+    pieces = puzzle.phrases[phrase]
+    if not pieces.has(piece) { continue }
+    has_place = translations.any(at => {
+      fits(puzzle, pieces, puzzle.translations[at], piece, meaning)
+        and orders.any(order => fits_parts(puzzle, phrase, at, order, piece, meaning))
+    })
+
+    if not has_place { return false }
   }
 
   true
@@ -118,7 +189,10 @@ pub fn roles_rule_out(puzzle: Puzzle, phrase: Int, translation: Int) -> Bool {
 
   // Roles aren't blamed for a piece that could mean none of the tags anyway.
   (pieces, tags) = (puzzle.phrases[phrase], puzzle.translations[translation])
-  if not pieces.all(piece => tags.any(tag => fits(puzzle, pieces, tags, piece, tag))) { return false }
+  if not pieces.all(piece => tags.any(tag => fits(puzzle, pieces, tags, piece, tag))) {
+    return false
+  }
+
   proof lists_all_orders()
   not all_orders.any(order => could_say_alone(puzzle, phrase, translation, order))
 }
@@ -126,15 +200,20 @@ pub fn roles_rule_out(puzzle: Puzzle, phrase: Int, translation: Int) -> Bool {
 fn could_say_alone(puzzle: Puzzle, phrase: Int, translation: Int, order: [Role]) -> Bool {
   claim every solution: Solution {
     if solves(solution, puzzle)
-      and solution.translation_of.get(phrase) == translation
-      and says_parts(puzzle, phrase, translation, solution.meaning_of, order) { result }
+        and solution.translation_of.get(phrase) == translation
+        and says_parts(puzzle, phrase, translation, solution.meaning_of, order) {
+      result
+    }
   }
 
   (pieces, tags) = (puzzle.phrases[phrase], puzzle.translations[translation])
   all = numbers_below(puzzle.meaning_count)
   rows = List.filled_by(puzzle.piece_count, piece => {
     if not pieces.has(piece) { return all }
-    all.filter(meaning => tags.has(meaning) and fits_parts(puzzle, phrase, translation, order, piece, meaning))
+    all.filter(
+      meaning => tags.has(meaning)
+        and fits_parts(puzzle, phrase, translation, order, piece, meaning)
+    )
   })
 
   could_say(puzzle, Choices { rows }, phrase, translation, order)
@@ -144,8 +223,10 @@ fn could_say_alone(puzzle: Puzzle, phrase: Int, translation: Int, order: [Role])
 pub fn could_say_all(puzzle: Puzzle, meanings: Choices, pairs: [(Int, Int)]) -> Bool {
   claim every solution: Solution {
     if solves(solution, puzzle)
-      and meanings.allows(solution.meaning_of)
-      and (every pair in pairs { solution.translation_of.get(pair.0) == pair.1 }) { result }
+        and meanings.allows(solution.meaning_of)
+        and (every pair in pairs { solution.translation_of.get(pair.0) == pair.1 }) {
+      result
+    }
   }
 
   proof lists_all_orders()

@@ -1,10 +1,9 @@
 // Crosses out the pairs and meanings that can't be part of any solution. Each reason for crossing
 // one out is proved never to lose a solution.
-import ./arranging { are_enough, could_say, fits_parts, orders_left }
+import ./arranging { narrow_meanings_by_roles, narrow_translations_by_roles, orders_left }
 import ./choices { Choices, Fixed, has_fixed }
 import ./counting { fits, fits_overall, has_enough_tags, solutions_fit }
 import ./puzzle { Puzzle, Solution, says, solves }
-import ./roles { Order }
 
 pub data Options { translations: Choices, meanings: Choices }
 
@@ -83,10 +82,17 @@ pub fn narrow(puzzle: Puzzle, options: Options) -> Options {
     decreases narrowed.total()
 
     size = narrowed.size()
-    orders = orders_left(puzzle, narrowed, :all_phrases)
-    narrowed = narrow_translations(puzzle, narrowed, orders)
+    narrowed = narrow_translations(puzzle, narrowed)
     if narrowed.is_stuck() { return narrowed }
-    narrowed = narrow_meanings(puzzle, narrowed, orders, :all_phrases)
+    narrowed = narrow_meanings(puzzle, narrowed, :all_phrases)
+    if narrowed.is_stuck() { return narrowed }
+    if narrowed.size() != size { continue }
+
+    // Roles take longer to try, so they wait until the tags have said all that they can.
+    if puzzle.grammar is none { return narrowed }
+    orders = orders_left(puzzle, narrowed, :all_phrases)
+    narrowed = narrow_translations_by_roles(puzzle, narrowed, orders)
+    narrowed = narrow_meanings_by_roles(puzzle, narrowed, orders, :all_phrases)
     if narrowed.is_stuck() or narrowed.size() == size { return narrowed }
   }
 }
@@ -103,7 +109,8 @@ pub fn narrow_one_step(puzzle: Puzzle, options: Options) -> Options {
     decreases narrowed.total()
 
     size = narrowed.size()
-    narrowed = narrow_meanings(
+    narrowed = narrow_meanings(puzzle, narrowed, :paired_phrases)
+    narrowed = narrow_meanings_by_roles(
       puzzle,
       narrowed,
       orders_left(puzzle, narrowed, :paired_phrases),
@@ -117,7 +124,8 @@ pub fn narrow_one_step(puzzle: Puzzle, options: Options) -> Options {
     decreases narrowed.total()
 
     size = narrowed.size()
-    narrowed = narrow_translations(puzzle, narrowed, orders)
+    narrowed = narrow_translations(puzzle, narrowed)
+    narrowed = narrow_translations_by_roles(puzzle, narrowed, orders)
     if narrowed.size() == size { return narrowed }
   }
 }
@@ -128,15 +136,13 @@ pub spec fn has_same_solutions(puzzle: Puzzle, a: Options, b: Options) -> Bool {
   }
 }
 
-fn narrow_translations(puzzle: Puzzle, take options: Options, orders: [Order]) -> Options {
-  proved require are_enough(orders, puzzle, options)
+fn narrow_translations(puzzle: Puzzle, take options: Options) -> Options {
   claim has_same_solutions(puzzle, result, options)
   claim result.total() <= options.total()
 
   rows = List.filled_by(options.translations.rows.size, phrase => {
     options.translations.rows[phrase].filter(translation => {
       objection(puzzle, options, phrase, translation) is none
-        and orders.any(order => could_say(puzzle, options.meanings, phrase, translation, order))
     })
   })
 
@@ -146,20 +152,13 @@ fn narrow_translations(puzzle: Puzzle, take options: Options, orders: [Order]) -
   }
 }
 
-fn narrow_meanings(
-  puzzle: Puzzle,
-  take options: Options,
-  orders: [Order],
-  evidence: Evidence,
-) -> Options {
-  proved require are_enough(orders, puzzle, options)
+fn narrow_meanings(puzzle: Puzzle, take options: Options, evidence: Evidence) -> Options {
   claim has_same_solutions(puzzle, result, options)
   claim result.total() <= options.total()
 
   rows = List.filled_by(options.meanings.rows.size, piece => {
     options.meanings.rows[piece].filter(meaning => {
       could_mean(puzzle, options, evidence, piece, meaning)
-        and could_play_its_roles(puzzle, options, orders, evidence, piece, meaning)
     })
   })
 
@@ -239,39 +238,6 @@ fn could_mean(
     if not translations.any(at => fits(puzzle, pieces, puzzle.translations[at], piece, meaning)) {
       return false
     }
-  }
-
-  true
-}
-
-// Each phrase that has the piece has to put it in a part that has the meaning.
-fn could_play_its_roles(
-  puzzle: Puzzle,
-  options: Options,
-  orders: [Order],
-  evidence: Evidence,
-  piece: Int,
-  meaning: Int,
-) -> Bool {
-  proved require are_enough(orders, puzzle, options)
-  claim every solution: Solution {
-    if solves(solution, puzzle) and options.allows(solution) and not result {
-      solution.meaning_of.get(piece) != meaning
-    }
-  }
-
-  if puzzle.grammar is none { return true }
-  proof solutions_fit(puzzle, piece, meaning)
-  for phrase, translations in options.translations.rows {
-    if evidence == :paired_phrases and translations.size > 1 { continue }
-    pieces = puzzle.phrases[phrase]
-    if not pieces.has(piece) { continue }
-    has_place = translations.any(at => {
-      fits(puzzle, pieces, puzzle.translations[at], piece, meaning)
-        and orders.any(order => fits_parts(puzzle, phrase, at, order, piece, meaning))
-    })
-
-    if not has_place { return false }
   }
 
   true

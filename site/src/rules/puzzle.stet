@@ -165,7 +165,8 @@ pub fn Puzzle.has_one_order(self) -> Bool {
 // The orders that a solution's phrases leave open for another phrase.
 pub fn Puzzle.orders_open_to(self, solution: Solution) -> List<Order> {
   claim every order: Order {
-    result.has(order) == (is_order(order) and (not @has_one_order() or follows(solution, self, order)))
+    result.has(order)
+      == (is_order(order) and (not @has_one_order() or follows(solution, self, order)))
   }
 
   proof lists_all_orders()
@@ -221,16 +222,18 @@ pub fn reads_in_order(
 }
 
 // The pieces that would say the part in this place of the order, unless they start inside a word.
+// They're copied, since a page that passes part of a list to `fits` runs it slower for every
+// puzzle.
 pub fn pieces_for(
   phrase: [Int],
   starts_word: [Bool],
   parts: Parts,
   order: [Role],
   place: Int,
-) -> [Int]? {
+) -> List<Int>? {
   from = order[..place].sum(role => parts.of(role).size)
   if starts_word.get(from) != true { return none }
-  phrase.slice(from, from + parts.of(order[place]).size)
+  (try phrase.slice(from, from + parts.of(order[place]).size)).list()
 }
 
 pub fn reads_as(phrase: [Int], meaning_of: [Int], tags: [Int]) -> Bool {

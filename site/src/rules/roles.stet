@@ -13,7 +13,7 @@ pub data Parts {
   other: List<Int> = [],
 }
 
-pub fn Parts.of(self, role: Role) -> [Int] {
+pub fn Parts.of(self, role: Role) -> read List<Int> {
   match role {
     :subject => @subject
     :verb => @verb

@@ -1,6 +1,8 @@
 // Whether an extra phrase tells the writer's answer from a rival.
 import ./counting { reordering_keeps_sum }
-import ./puzzle { Puzzle, Solution, occurrences, reads_as, reads_in_order, says, says_in_order, solves }
+import ./puzzle {
+  Puzzle, Solution, occurrences, reads_as, reads_in_order, says, says_in_order, solves,
+}
 import ./roles { Order, Parts, Role }
 
 // The tags that a phrase has in a solution.
@@ -23,8 +25,14 @@ pub fn roles_in(solution: Solution, puzzle: Puzzle) -> List<List<Role>> {
   })
 }
 
-// A phrase and its translation, which could be added as a pair. Its words count only if it has parts.
-pub data Extra { phrase: List<Int>, tags: List<Int>, starts_word: List<Bool> = [], parts: Parts = Parts {} }
+// A phrase and its translation, which could be added as a pair. Its words count only if it has
+// parts.
+pub data Extra {
+  phrase: List<Int>,
+  tags: List<Int>,
+  starts_word: List<Bool> = [],
+  parts: Parts = Parts {},
+}
 
 // All that a solution says about phrases that aren't in the puzzle.
 pub data Language { meaning_of: List<Int>, orders: List<Order> }
@@ -35,15 +43,14 @@ pub fn Language.of(solution: Solution, puzzle: Puzzle) -> Language {
 
 // Whether the rival would read the phrase in another way than its tags and roles say.
 pub fn rules_out(extra: Extra, rival: Language) -> Bool {
-  claim result == not (says(extra.phrase, rival.meaning_of, extra.tags)
-    and any order in rival.orders {
+  claim result
+    == not (says(extra.phrase, rival.meaning_of, extra.tags) and any order in rival.orders {
       says_in_order(extra.phrase, extra.starts_word, rival.meaning_of, extra.parts, order)
     })
 
-  not reads_as(extra.phrase, rival.meaning_of, extra.tags)
-    or not rival.orders.any(order => {
-      reads_in_order(extra.phrase, extra.starts_word, rival.meaning_of, extra.parts, order)
-    })
+  not reads_as(extra.phrase, rival.meaning_of, extra.tags) or not rival.orders.any(order => {
+    reads_in_order(extra.phrase, extra.starts_word, rival.meaning_of, extra.parts, order)
+  })
 }
 
 // The extra translation is shuffled in with the rest, so a rival that misreads its tags might
