@@ -1,9 +1,9 @@
 // What roles rule out before the meanings are settled. The search never tries the word orders in
 // turn, so one solution is found once however many of them fit it.
 import ./choices { Choices }
-import ./counting { fits, solutions_fit }
+import ./counting { counts_agree, fits, solutions_fit }
 import ./narrowing { Evidence, Options, has_same_solutions, unexplained }
-import ./puzzle { Puzzle, Solution, follows, numbers_below, pieces_for, says_parts, solves }
+import ./puzzle { Puzzle, Solution, follows, numbers_below, pieces_for, says, says_parts, solves }
 import ./roles { Order, Role, all_orders, lists_all_orders }
 
 // Each of the solution's phrases says its parts in one of these orders.
@@ -97,10 +97,11 @@ fn could_play_its_roles(
   piece: Int,
   meaning: Int,
 ) -> Bool {
-  proved require are_enough(orders, puzzle, options)
   claim every solution: Solution {
-    if solves(solution, puzzle) and options.allows(solution) and not result {
-      solution.meaning_of.get(piece) != meaning
+    if solves(solution, puzzle)
+        and options.allows(solution)
+        and stays_within(solution, puzzle, orders) {
+      result or solution.meaning_of.get(piece) != meaning
     }
   }
 
@@ -172,6 +173,16 @@ pub fn fits_parts(
     tags = parts.of(role)
     if tags.is_empty() { continue }
     pieces = pieces_for(puzzle.phrases[phrase], starts_word, parts, order, place) else return false
+    prove every solution: Solution {
+      if solves(solution, puzzle)
+          and solution.meaning_of.get(piece) == meaning
+          and says(pieces, solution.meaning_of, tags) {
+        fits(puzzle, pieces, tags, piece, meaning)
+      }
+    } by {
+      counts_agree(pieces, solution.meaning_of, tags, piece)
+    }
+
     if not fits(puzzle, pieces, tags, piece, meaning) { return false }
   }
 

@@ -62,7 +62,7 @@ pub proof fn solutions_fit(puzzle: Puzzle, piece: Int, meaning: Int) {
   }
 }
 
-proof fn counts_agree(phrase: [Int], meaning_of: [Int], tags: [Int], piece: Int) {
+pub proof fn counts_agree(phrase: [Int], meaning_of: [Int], tags: [Int], piece: Int) {
   require says(phrase, meaning_of, tags) and 0 <= piece < meaning_of.size
 
   spec meaning = meaning_of[piece]

@@ -1,9 +1,10 @@
 // Whether an extra phrase tells the writer's answer from a rival.
 import ./counting { reordering_keeps_sum }
 import ./puzzle {
-  Puzzle, Solution, occurrences, reads_as, reads_in_order, says, says_in_order, solves,
+  Puzzle, Solution, follows, keeps_roles, occurrences, pairs_one_to_one, says_parts, reads_as,
+  reads_in_order, says, says_in_order, solves,
 }
-import ./roles { Order, Parts, Role }
+import ./roles { Order, Parts, Role, all_orders, is_order }
 
 // The tags that a phrase has in a solution.
 pub fn tags_in(solution: Solution, phrase: [Int]) -> List<Int> {
@@ -38,19 +39,86 @@ pub data Extra {
 pub data Language { meaning_of: List<Int>, orders: List<Order> }
 
 pub fn Language.of(solution: Solution, puzzle: Puzzle) -> Language {
+  claim is_language_of(result, solution, puzzle)
+
   Language { meaning_of: solution.meaning_of, orders: puzzle.orders_open_to(solution) }
+}
+
+pub spec fn is_language_of(language: Language, solution: Solution, puzzle: Puzzle) -> Bool {
+  language.meaning_of == solution.meaning_of and every order: Order {
+    language.orders.has(order)
+      == (is_order(order) and (not puzzle.has_one_order() or follows(solution, puzzle, order)))
+  }
+}
+
+pub spec fn accepts(language: Language, extra: Extra) -> Bool {
+  says(extra.phrase, language.meaning_of, extra.tags) and any order in language.orders {
+    says_in_order(extra.phrase, extra.starts_word, language.meaning_of, extra.parts, order)
+  }
 }
 
 // Whether the rival would read the phrase in another way than its tags and roles say.
 pub fn rules_out(extra: Extra, rival: Language) -> Bool {
-  claim result
-    == not (says(extra.phrase, rival.meaning_of, extra.tags) and any order in rival.orders {
-      says_in_order(extra.phrase, extra.starts_word, rival.meaning_of, extra.parts, order)
-    })
+  claim result == not accepts(rival, extra)
 
   not reads_as(extra.phrase, rival.meaning_of, extra.tags) or not rival.orders.any(order => {
     reads_in_order(extra.phrase, extra.starts_word, rival.meaning_of, extra.parts, order)
   })
+}
+
+// A rival is ruled out just if it's no longer a solution once the pair is added to it.
+pub proof fn rules_out_exactly(
+  puzzle: Puzzle,
+  rival: Solution,
+  language: Language,
+  extra: Extra,
+  longer: Puzzle,
+  extended: Solution,
+) {
+  require solves(rival, puzzle) and is_language_of(language, rival, puzzle)
+  require is_extension(longer, puzzle, extra)
+  require extended.meaning_of == rival.meaning_of
+  require extended.translation_of == rival.translation_of + [puzzle.translations.size]
+  claim solves(extended, longer) == accepts(language, extra)
+
+  spec last = puzzle.phrases.size
+  prove pairs_one_to_one(extended.translation_of, last + 1, last + 1)
+  prove every order: Order {
+    every phrase, translation in rival.translation_of {
+      says_parts(longer, phrase, translation, rival.meaning_of, order)
+        == says_parts(puzzle, phrase, translation, rival.meaning_of, order)
+    }
+  }
+
+  prove every order: Order {
+    says_parts(longer, last, last, rival.meaning_of, order)
+      == says_in_order(extra.phrase, extra.starts_word, rival.meaning_of, extra.parts, order)
+  }
+
+  prove every order: Order {
+    follows(extended, longer, order)
+      == (follows(rival, puzzle, order) and says_parts(longer, last, last, rival.meaning_of, order))
+  }
+
+  prove is_order(all_orders[0])
+  prove keeps_roles(extended, longer) == any order in language.orders {
+    says_in_order(extra.phrase, extra.starts_word, rival.meaning_of, extra.parts, order)
+  }
+}
+
+spec fn is_extension(longer: Puzzle, puzzle: Puzzle, extra: Extra) -> Bool {
+  longer.phrases == puzzle.phrases + [extra.phrase]
+    and longer.translations == puzzle.translations + [extra.tags]
+    and longer.piece_count == puzzle.piece_count
+    and longer.meaning_count == puzzle.meaning_count
+    and longer.allows_synonyms == puzzle.allows_synonyms
+    and match (puzzle.grammar, longer.grammar) {
+      (none, none) => extra.parts == Parts {}
+      (some(before), some(after)) => after.has_free_order == before.has_free_order
+        and after.starts_word == before.starts_word + [extra.starts_word]
+        and after.parts == before.parts + [extra.parts]
+      else => false
+    }
 }
 
 // The extra translation is shuffled in with the rest, so a rival that misreads its tags might

@@ -175,6 +175,17 @@ fn roles_after_retagging(row: Translation, tags: [Text]) -> List<Role?> {
 
 // `tag` is a place in the row's tags. The first verb makes a guess at the other tags' roles too.
 pub fn Draft.give_role(edit self, id: Int, tag: Int, role: Role?) {
+  // Only that row changes, and it keeps its words and its tags.
+  claim @translations.size == old @translations.size
+  claim every at, was in old @translations {
+    row = @translations[at]
+    if was.id == id and 0 <= tag < was.tags.size {
+      row.role_of(tag) == role and row.text == was.text and row.tags == was.tags
+    } else {
+      row == was
+    }
+  }
+
   edit row = @translations[@translation_at(id) else return]
   if not 0 <= tag < row.tags.size or row.role_of(tag) == role { return }
 
