@@ -1,5 +1,5 @@
 // The order in which a translation lists its tags is never evidence.
-import ./puzzle { Puzzle, Solution, says, says_in_order, says_parts, solves }
+import ./puzzle { Puzzle, Solution, says, says_parts, solves }
 import ./roles { Order, Parts, Role }
 
 pub proof fn relisting_keeps_solutions(puzzle: Puzzle, relisted: Puzzle, solution: Solution) {
@@ -18,22 +18,13 @@ pub proof fn relisting_keeps_solutions(puzzle: Puzzle, relisted: Puzzle, solutio
     )
   }
 
-  if puzzle.grammar is some(before) and relisted.grammar is some(after) {
+  if puzzle.grammar is not none {
     prove every order: Order {
       every phrase, translation in solution.translation_of {
         if says_parts(puzzle, phrase, translation, meaning_of, order) {
           says_parts(relisted, phrase, translation, meaning_of, order)
         }
       }
-    } by {
-      parts_in_any_order(
-        puzzle.phrases[phrase],
-        before.starts_word[phrase],
-        meaning_of,
-        before.parts[translation],
-        after.parts[translation],
-        order,
-      )
     }
   }
 }
@@ -62,40 +53,4 @@ spec fn are_same_parts(a: Parts, b: Parts) -> Bool {
 proof fn says_in_any_order(phrase: [Int], meaning_of: [Int], tags: [Int], relisted: [Int]) {
   require says(phrase, meaning_of, tags) and is_permutation(tags, relisted)
   claim says(phrase, meaning_of, relisted)
-}
-
-proof fn parts_in_any_order(
-  phrase: [Int],
-  starts_word: [Bool],
-  meaning_of: [Int],
-  parts: Parts,
-  relisted: Parts,
-  order: [Role],
-) {
-  require says_in_order(phrase, starts_word, meaning_of, parts, order)
-    and are_same_parts(parts, relisted)
-  claim says_in_order(phrase, starts_word, meaning_of, relisted, order)
-
-  prove every role: Role { parts.of(role).size == relisted.of(role).size }
-  prove every place in 0..order.size {
-    order[..place].sum(role => parts.of(role).size)
-      == order[..place].sum(role => relisted.of(role).size)
-  }
-
-  prove every place, role in order {
-    (tags, from) = (relisted.of(role), order[..place].sum(earlier => parts.of(earlier).size))
-    tags.is_empty()
-      or (from + tags.size <= phrase.size
-        and says(phrase[from..from + tags.size], meaning_of, tags))
-  } by {
-    spec start = order[..place].sum(earlier => parts.of(earlier).size)
-    if not parts.of(role).is_empty() {
-      says_in_any_order(
-        phrase[start..start + parts.of(role).size],
-        meaning_of,
-        parts.of(role),
-        relisted.of(role),
-      )
-    }
-  }
 }

@@ -1,8 +1,8 @@
 // Whether an extra phrase tells the writer's answer from a rival.
 import ./counting { reordering_keeps_sum }
 import ./puzzle {
-  Puzzle, Solution, follows, keeps_roles, occurrences, pairs_one_to_one, says_parts, reads_as,
-  reads_in_order, says, says_in_order, solves,
+  Puzzle, Solution, follows, keeps_roles, occurrences, reads_as, reads_in_order, says,
+  says_in_order, solves,
 }
 import ./roles { Order, Parts, Role, all_orders, is_order }
 
@@ -80,25 +80,6 @@ pub proof fn rules_out_exactly(
   require extended.meaning_of == rival.meaning_of
   require extended.translation_of == rival.translation_of + [puzzle.translations.size]
   claim solves(extended, longer) == accepts(language, extra)
-
-  spec last = puzzle.phrases.size
-  prove pairs_one_to_one(extended.translation_of, last + 1, last + 1)
-  prove every order: Order {
-    every phrase, translation in rival.translation_of {
-      says_parts(longer, phrase, translation, rival.meaning_of, order)
-        == says_parts(puzzle, phrase, translation, rival.meaning_of, order)
-    }
-  }
-
-  prove every order: Order {
-    says_parts(longer, last, last, rival.meaning_of, order)
-      == says_in_order(extra.phrase, extra.starts_word, rival.meaning_of, extra.parts, order)
-  }
-
-  prove every order: Order {
-    follows(extended, longer, order)
-      == (follows(rival, puzzle, order) and says_parts(longer, last, last, rival.meaning_of, order))
-  }
 
   prove is_order(all_orders[0])
   prove keeps_roles(extended, longer) == any order in language.orders {
