@@ -17,25 +17,35 @@ SCATTERED = [rng.sample(range(150), 24) for _ in range(25)]
 IN_BLOCKS = [
     [6 * ((row + block) % 25) + at for block in (0, 1, 3, 7) for at in range(6)] for row in range(25)
 ]
+FEW_LONG = [range(24 * row, 24 * row + 24) for row in range(6)]
 
-# A name, the rows, and whether pieces may share a meaning.
+# A row's roles. The first is the last order to be tried, and every order fits the second.
+FOUR_PARTS = [role for role in ("other", "object", "verb", "subject") for _ in range(6)]
+ONE_PART = ["other"] * 24
+SYNONYMS, FREE_ORDER = {"allows_synonyms": True}, {"has_free_order": True}
+PAIRED = {"pairs": [{"phrase": at, "translation": at} for at in range(25)]}
+
+# A name, the rows, their roles, and the rest of the draft.
 PUZZLES = [
-    ("many short rows", [range(6 * row, 6 * row + 6) for row in range(25)], False),
-    ("a few long rows", [range(24 * row, 24 * row + 24) for row in range(6)], False),
-    ("many long rows and many rivals", IN_BLOCKS, False),
-    ("many long rows and few rivals", SCATTERED, False),
-    ("the same with synonyms", SCATTERED, True),
+    ("many short rows", [range(6 * row, 6 * row + 6) for row in range(25)], [], {}),
+    ("a few long rows", FEW_LONG, [], {}),
+    ("many long rows and many rivals", IN_BLOCKS, [], {}),
+    ("many long rows and few rivals", SCATTERED, [], {}),
+    ("the same with synonyms", SCATTERED, [], SYNONYMS),
+    ("long sentences and many rivals", IN_BLOCKS, FOUR_PARTS, {}),
+    ("a few long sentences of one part", FEW_LONG, ONE_PART, {}),
+    ("long sentences in free order, all paired", SCATTERED, FOUR_PARTS, SYNONYMS | FREE_ORDER | PAIRED),
 ]
 
 
-def fragment(rows, allows_synonyms):
+def fragment(rows, roles, rest):
     draft = {
-        "allows_synonyms": allows_synonyms,
+        **rest,
         "phrases": [
             {"id": at, "text": " ".join(f"p{piece}" for piece in row)} for at, row in enumerate(rows)
         ],
         "translations": [
-            {"id": at, "text": f"t{at}", "tags": [f"m{piece}" for piece in row]}
+            {"id": at, "text": f"t{at}", "tags": [f"m{piece}" for piece in row], "roles": roles}
             for at, row in enumerate(rows)
         ],
     }
@@ -133,8 +143,8 @@ def main():
     server = http.server.ThreadingHTTPServer(("127.0.0.1", 0), handler)
     threading.Thread(target=server.serve_forever, daemon=True).start()
     worst = 0
-    for name, rows, allows_synonyms in PUZZLES:
-        address = f"http://127.0.0.1:{server.server_port}/{fragment(rows, allows_synonyms)}"
+    for name, rows, roles, rest in PUZZLES:
+        address = f"http://127.0.0.1:{server.server_port}/{fragment(rows, roles, rest)}"
         with tempfile.TemporaryDirectory(ignore_cleanup_errors=True) as profile:
             tab = Tab(chromium, profile)
             try:
