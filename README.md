@@ -13,17 +13,18 @@ It's a web page with no server, written in Stet, whose pages are experimental. I
 
 - **Capitals never count.** A language in which q and Q are different sounds has its pieces merged, and Turkish İp and ip are kept apart.
 - **Other cuts aren't evidence, and nor is word order except between parts that have roles,** so "Unambiguous" allows for neither, as "What counts as a solution" explains.
+- **A clash from roles can be missed** if pieces may share a meaning and a long phrase repeats two or more different pieces. The search still rules that pair out, and the board shows a dead end.
 - **A browser that's killed may lose its latest saves,** up to a minute of them.
 - **A browser has no lock on its storage,** so if two tabs save within a few milliseconds, one of the two changes may be lost.
 
 ## Using it
 
-1. **Write.** Enter phrases, and divide their words with hyphens or by pressing between two letters. The hyphens and dashes that a word processor pastes, U+2010 to U+2014, and the minus sign count as the keyboard's. Enter translations, and correct the tags that the page guesses. A tag that's needed twice is repeated with its + button, since typing it again does nothing.
+1. **Write.** Enter phrases, and divide their words with hyphens or by pressing between two letters. The hyphens and dashes that a word processor pastes, U+2010 to U+2014, and the minus sign count as the keyboard's. Enter translations, and correct the tags that the page guesses. A tag that's needed twice is repeated with its + button, since typing it again does nothing. In a sentence, give each tag a role from the menu on its chip, starting with the verb. "Clear roles" takes a row's away.
 2. **Pair.** Pick a phrase and then its translation. The page narrows what each piece could mean, and draws the pairs that are forced as dashed threads. *Step by step* takes one step from your pairs, as a person would. *Look ahead* uses the search.
 3. **Mend.** The verdict follows every edit. If there's a rival solution, compare it with yours on the board, and add the suggested phrase.
 4. **Print.** Shuffle the translations, and print a handout and its key. A shuffle leaves none beside its phrase, going by the key, or by her pairs if there's no key yet.
 
-Puzzles are saved in the browser, the last 200 changes can be undone, and a link carries a whole puzzle. Text that's typed and not yet added is saved too, and stays in its field whichever puzzle is open. If the saved puzzles can't be read, the page says so, and keeps their text. The Puzzles menu has five examples.
+Puzzles are saved in the browser, the last 200 changes can be undone, and a link carries a whole puzzle. Text that's typed and not yet added is saved too, and stays in its field whichever puzzle is open. If the saved puzzles can't be read, the page says so, and keeps their text. The Puzzles menu has six examples, of which Hanu has whole sentences.
 
 Tabs share the saved puzzles, and each keeps its own open one, also through a reload.
 
@@ -49,7 +50,7 @@ The brief leaves these open, so they were decided here.
 - A chosen meaning counts for nothing while its piece or tag is edited away, and counts again if that comes back.
 - The verdict ignores the writer's pairs, since a solver won't have them. They only say which solution is hers.
 
-A puzzle holds 26 phrases, 24 pieces or tags in a row, and 150 different ones. Near those limits, the page can take a second or so to answer a key, and a search can run for a minute. A search pauses after 500 solutions or 10,000 steps, and goes on when it's asked to.
+A puzzle holds 26 phrases, 24 pieces or tags in a row, and 150 different ones. Near those limits, the page can take a second or so to answer a key, and a search can run for a minute, or for several with roles. A search pauses after 500 solutions or 10,000 steps, and goes on when it's asked to.
 
 A saved or linked puzzle that's past those limits only because of its pasted hyphens still opens, though it may be slower. It takes any edit that doesn't put it further past them.
 
@@ -63,15 +64,17 @@ On a large puzzle, suggestions are chosen by a sample of the rivals, so a better
 - Giving "verb" to a tag in a row with no roles makes the tags before it the subject, and those after it the object. A tag whose spelling is corrected keeps its role, and a new or repeated one has none.
 - While only some of a row's tags have roles, the board and the key treat it as a row with none.
 - Roles and the switch are saved, travel in a link, follow Undo and survive a shuffle.
-- A pair that its own words and roles rule out is a clash, and the page says that roles are why.
+- Step by step uses roles too, and takes the word order only from the phrases that are paired.
+- A pair that its own words and roles rule out is a clash, and the page says that roles are why. So is one that leaves her earlier pairs no one word order.
 - The key and the comparison with a rival give the word order if exactly one order of the roles in use fits, and otherwise say that it isn't settled, or is free. The solver's sheet shows neither roles nor order.
-- A suggestion made from a row with roles has them too, in an order that fits her answer. It rules out a rival if that rival, with the new pair added, is no longer a solution.
+- A suggestion made from a row with roles has them too, in an order that fits her answer. It rules out a rival if that rival, with the new pair added, is no longer a solution. One that puts a piece to a job that it's never had, such as a noun for a verb, is doubtful.
 
 ### Punctuation
 
 - Any run of . , ; ? and ! at the end of a word, or standing by itself, is no part of a piece, in older puzzles too. Inside a word, even before a hyphen, these are letters like any other.
+- A meaning that was chosen for "lo." in an older puzzle goes to "lo", unless that has its own.
 - It's kept when she cuts a word, and is printed. It isn't evidence. A translation's punctuation is still part of its wording.
-- A suggestion has the opening capital and closing mark of the phrase that it was made from.
+- A suggestion has the opening capital and closing mark of the phrase that it was made from, and its translation has those of that phrase's translation.
 
 ## The rules, and how they're kept
 
@@ -79,27 +82,30 @@ The definition of a solution is `solves`, in site/src/rules/puzzle.stet.
 
 **Proved, for every puzzle:**
 
-- The puzzle that's searched is the draft's. It has the same rows in the same order, the same switch, and no other piece or meaning. What's held fixed is just the writer's pairs and chosen meanings.
-- Every solution that the search reports pairs each phrase with exactly one translation, and gives each piece one meaning throughout. That's checked on each before it's listed, by a check that's proved right. None is listed twice.
-- The search never loses a solution. Once it has finished, it has found them all.
+- The puzzle that's searched is the draft's. It has the same rows in the same order, the same switches, the roles of each row that has them all, and no other piece or meaning. What's held fixed is just the writer's pairs and chosen meanings.
+- Every solution that the search reports pairs each phrase with exactly one translation, gives each piece one meaning throughout, and keeps the roles. That's checked on each before it's listed, by a check that's proved right. None is listed twice.
+- The search never loses a solution. Once it has finished, it has found them all, whatever their word order.
+- Listing a translation's tags, or a part's, in another order leaves the numbered puzzle's solutions as they were. That it only renumbers a draft's is only tested.
 - Each step of the search ends and leaves less to do, so a search that's allowed to go on finishes. That may take far too long to wait for.
-- A draft is "unambiguous" only if it has no blank row, no translation that needs checking and no two rows that are printed exactly alike, and the search has finished, was of this very puzzle, had no help from the writer's pairs, and found the one solution that exists. "No solution" and an exact count are right too. An unfinished search gives none of these three, and counts as interrupted if it was paused or stopped. That result is its `Standing`.
+- A draft is "unambiguous" only if it has no blank row, no translation that needs checking, no row with only some of its roles and no two rows that are printed exactly alike, and the search has finished, was of this very puzzle, had no help from the writer's pairs, and found the one solution that exists. "No solution" and an exact count are right too. An unfinished search gives none of these three, and counts as interrupted if it was paused or stopped. That result is its `Standing`.
 - No other standing gets the verdict "Unambiguous" or the key's heading "The answer", and every other gets Print's warning.
-- Rewording a translation changes no tags, nor the words that they were given for. That changing or confirming the tags is what clears the mark is only tested.
+- Rewording a translation changes no tags or roles, nor the words that they were given for. That changing or confirming the tags, or changing a role, is what clears the mark is only tested.
+- Giving a tag a role gives it that role, and changes no words, no tags and no other row.
+- A word order is called settled just if exactly one order of the roles in use fits the solution, and is then that one.
 - The answer and its rivals are solutions, and after a finished search they're all that there are. The answer is called hers only if no other solution keeps her pairs and meanings.
 - "I mean the rival" and "I mean the first" leave the puzzle as it was, with exactly that solution keeping her pairs and meanings.
 - No meaning or pair is crossed out if a solution that keeps the writer's pairs and chosen meanings needs it. So a forced pair is in every such solution, and neither a dead end nor a clash is ever a false alarm.
 - The short search behind a suggestion gives an exact count of solutions only if that's right for the draft that it searched.
-- If a rival misreads an extra phrase, no pairing of the longer puzzle works with that rival's meanings.
+- An extra pair is said to rule out a rival just if that rival, with the pair added, is no longer a solution. If a rival misreads an extra phrase's tags, no pairing of the longer puzzle works with that rival's meanings.
 - Nothing in a draft is paired with two things. Opening an example or a link removes no saved puzzle, and saving or deleting one leaves the others alone.
 - An edit, a deletion or an Undo changes only the puzzles that it names, and only if they're just as its tab saw them. That it names the right one, and is applied to the newest save, is only tested.
 
 **Where the proofs stop:**
 
-- They begin once text has been cut into pieces. The code and its claims share `spelling.pieces`, `spelling.key`, `spelling.reading`, `spelling.undivided` and `Draft.first_gap`, so which pieces a phrase has, how it's printed, which spellings are the same, and which of several gaps is reported are only tested. So is telling which rows or wordings differ only by capitals or spaces.
+- They begin once text has been cut into pieces. The code and its claims share `spelling.pieces`, `spelling.key`, `spelling.reading`, `spelling.undivided`, `spelling.words`, `spelling.phrase_reading`, `word_starts`, `Translation.has_all_roles`, `Parts.of`, `Grammar.uses` and `Draft.first_gap`, so which pieces and words a phrase has, what's punctuation, how it's printed, which spellings are the same, which rows and roles count as in use, and which of several gaps is reported are only tested. So is telling which rows or wordings differ only by capitals, spaces or punctuation.
 - The claims about narrowing would all hold if it crossed out nothing, and the answer need never be called hers. That the page does find forced pairs, clashes and her answer is only tested.
 - They end at the values in rules/ and writing/, and at the words chosen for a standing. That state/ hands those functions the open draft, its searches and any interruption, and that views/ shows what they return, is only tested.
-- The proof about an extra phrase adds it to the numbered puzzle. Writing it out and adding it to the draft is only tested.
+- The proofs about an extra phrase add it to the numbered puzzle. Giving it its roles, writing it out and adding it to the draft is only tested.
 - They're about calls that return. Numbering is proved not to panic, but the search is only tested for that.
 
 **Checked at run time:** the size limits, at each edit and when a link is opened; that a saved or linked draft has no repeated id and pairs nothing twice; that no two saved puzzles have the same id; and that what she adopts solves the open puzzle.
@@ -107,19 +113,20 @@ The definition of a solution is `solves`, in site/src/rules/puzzle.stet.
 **Only tested:**
 
 - That Look ahead crosses out all that it can, and that a suggestion rules out the rivals that it says it will. These and the search are compared with a slow solver on generated puzzles of 10 pieces and 12 phrases, and the search also with 26 phrases. That solver is compared with brute force on puzzles of 4 pieces.
+- That `solves` says what "Roles" does. The slow solvers give each word a role in every way, and are compared with the search, Look ahead, suggestions and the clashes of a lone pair of up to 6 pieces.
 - Which suggestion is chosen. The page doesn't know the language's grammar, so a suggestion may be ungrammatical, and its English is a guess to edit.
 - That a search pauses at 500 solutions and at 10,000 steps, and that the page says so then and after Stop.
-- That the page keeps responding at the size limits, which test/largest.py times in Chromium.
+- That the page keeps responding at the size limits, with roles and without, which test/largest.py times in Chromium. That a puzzle with no roles is as fast as it was before them was measured by hand.
 - That an edit changes the row that it names, and that pairs stay with their rows, against a model that has no ids.
 - That two tabs keep their own puzzles and their own Undo, against a model of both, and that a tab erases nothing that it has yet to hear of.
-- Guessing tags, tidying a link or a saved puzzle, keeping text that hasn't been added, shuffling, and which pair is blamed for a clash.
-- What the page draws and says, and storage, undo, links and printing. Page tests read back the verdicts, threads, glosses, tips, rivals, suggestions, answer key and its warnings.
+- Guessing tags and roles, keeping roles as tags change, tidying a link or a saved puzzle, keeping text that hasn't been added, shuffling, and which pair is blamed for a clash.
+- What the page draws and says, and storage, undo, links and printing. Page tests read back the verdicts, threads, glosses, tips, rivals, suggestions, roles, word orders, answer key and its warnings.
 
 ## The code
 
 | In site/src | What it has |
 |-|-|
-| rules/ | Puzzles as numbers: solutions, narrowing, the search and their proofs |
+| rules/ | Puzzles as numbers: solutions, roles, narrowing, the search and their proofs |
 | writing/ | Puzzles as words: the draft, its spelling, numbering and standing, suggestions, examples, links, and the shelf with the steps that change it |
 | state/ | What's open and saved, and the searches that are running |
 | views/ | What's drawn, with the page tests |
