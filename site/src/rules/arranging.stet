@@ -3,7 +3,9 @@
 import ./choices { Choices }
 import ./counting { counts_agree, fits, solutions_fit }
 import ./narrowing { Evidence, Options, has_same_solutions, unexplained }
-import ./puzzle { Puzzle, Solution, follows, numbers_below, pieces_for, says, says_parts, solves }
+import ./puzzle {
+  Puzzle, Solution, follows, numbers_below, occurrences, pieces_for, says, says_parts, solves,
+}
 import ./roles { Order, Role, all_orders, lists_all_orders }
 
 // Each of the solution's phrases says its parts in one of these orders.
@@ -227,7 +229,38 @@ fn could_say_alone(puzzle: Puzzle, phrase: Int, translation: Int, order: [Role])
     )
   })
 
-  could_say(puzzle, Choices { rows }, phrase, translation, order)
+  could_say_by_trying(puzzle, Choices { rows }, phrase, translation, order, most_splits)
+}
+
+// It's enough for any likely sentence, and keeps a contrived one from freezing the page.
+const most_splits = 8
+
+// If pieces may share a meaning, two that are repeated may each fit a tag and yet not both. So it
+// tries their meanings in turn. The pieces that occur once can then take whatever tags are left.
+fn could_say_by_trying(
+  puzzle: Puzzle,
+  meanings: Choices,
+  phrase: Int,
+  translation: Int,
+  order: [Role],
+  splits: Size,
+) -> Bool {
+  claim every solution: Solution {
+    if solves(solution, puzzle)
+        and meanings.allows(solution.meaning_of)
+        and says_parts(puzzle, phrase, translation, solution.meaning_of, order) {
+      result
+    }
+  }
+
+  if not could_say(puzzle, meanings, phrase, translation, order) { return false }
+  if splits == 0 or not puzzle.allows_synonyms { return true }
+  pieces = puzzle.phrases[phrase]
+  piece = pieces.first_where(it => occurrences(pieces, it) > 1 and meanings.rows[it].size > 1)
+    else return true
+  (first, rest) = meanings.split(piece)
+  could_say_by_trying(puzzle, first, phrase, translation, order, splits - 1)
+    or could_say_by_trying(puzzle, rest, phrase, translation, order, splits - 1)
 }
 
 // Whether all of these pairs could keep their roles together, with the meanings left.

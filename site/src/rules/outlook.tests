@@ -1,6 +1,6 @@
 import random
 import ./model { Recipe, Small, all_solutions, parts_of, sequences, ways_to_say }
-import ./roles { Grammar, Role }
+import ./roles { Grammar, Parts, Role }
 
 fn pairs(entries: [(Int, Int)]) -> Pins { Pins { translation_of: Map.of(entries, entry => entry) } }
 
@@ -94,11 +94,11 @@ test "with roles too, nothing that a solution uses is crossed out, and looking a
   }
 }
 
-// One phrase of up to six pieces, and a translation that it could have if roles didn't count.
+// One phrase of up to nine pieces, and a translation that it could have if roles didn't count.
 fn lone_pair(edit rng: random.Rng) -> Puzzle {
   allows_synonyms = rng.chance(0.5)
   meanings = List.filled_by(4, piece => if allows_synonyms { rng.below(4) } else { piece })
-  phrase = List.filled_by(rng.between(1, 6), _ => rng.below(4))
+  phrase = List.filled_by(rng.between(1, 9), _ => rng.below(4))
   tags = phrase.map(piece => meanings[piece])
   Puzzle {
     phrases: [phrase],
@@ -124,4 +124,21 @@ test "a lone pair is blamed on roles just when no meanings let its words say its
     causes = compare_pairs(puzzle, pairs([(0, 0)])).clashes.map(clash => clash.cause)
     expect (puzzle, causes) == (puzzle, if is_possible { [] } else { [Cause.own_roles] })
   }
+}
+
+test "repeated pieces that each fit a part's tags, but not all at once, are a clash" {
+  // The subject is "a a b b c c", and has three of each of two tags.
+  puzzle = Puzzle {
+    phrases: [[0, 0, 1, 1, 2, 2, 3, 4]],
+    translations: [[0, 0, 0, 1, 1, 1, 0, 1]],
+    piece_count: 5,
+    meaning_count: 2,
+    allows_synonyms: true,
+    grammar: Grammar {
+      starts_word: [[true, false, false, false, false, false, true, true]],
+      parts: [Parts { subject: [0, 0, 0, 1, 1, 1], verb: [0, 1] }],
+    },
+  }
+
+  expect compare_pairs(puzzle, pairs([(0, 0)])).clashes.map(it => it.cause) == [:own_roles]
 }
