@@ -83,3 +83,13 @@ pub fn write_sentences(
 pub fn give_verbs(tab: BrowserTab, verbs: Str) {
   for at, verb in verbs.words().list() { give_role(tab, "{Char(u8(65 + at))}", verb, "verb") }
 }
+
+// What each tag's chip says in a translation, which is counted from 1.
+pub fn chips(tab: BrowserTab, row: Int) -> List<Text> {
+  tab.texts(css("li:nth-child({row}) .tag-name"))
+}
+
+// Puts a tag back in its field to be corrected.
+pub fn open_chip(tab: BrowserTab, row: Int, chip: Str) {
+  tab.click(css("li:nth-child({row}) .tag-name", text: chip))
+}

@@ -1,0 +1,116 @@
+import test_tabs { BrowserTab, css, open_tab, role }
+import ../reading { chips, give_role, open_chip, roles, write }
+
+with test_tabs
+
+const field = "Tags of A"
+
+fn with_rows(translations: Str) -> BrowserTab {
+  tab = open_tab("/")
+  write(tab, "ka", translations)
+  tab
+}
+
+fn announced(tab: BrowserTab) -> Text { tab.texts(css(".tagger [role=status]")).join("") }
+
+test "a comma or a semicolon ends a tag, unless it's inside double quotes" {
+  tab = with_rows("dog")
+  tab.type(field, `big;, "yes, sir",red`)
+  expect chips(tab, 1) == ["dog", "big", `"yes, sir"`] and tab.value(field) == "red"
+}
+
+test "a pasted list is entered at once, as one change, and a pasted word isn't" {
+  tab = with_rows("dog")
+  tab.paste(field, "bi")
+  expect chips(tab, 1) == ["dog"] and tab.value(field) == "bi"
+  tab.paste(field, "g\r\nred\told, my")
+  expect chips(tab, 1) == ["dog", "big", "red", "old", "my"] and tab.value(field) == ""
+  expect announced(tab) == "Added: big, red, old, my"
+  tab.click("Undo")
+  expect chips(tab, 1) == ["dog"]
+}
+
+test "a list that's pasted into a correction takes the tag's place and role, unless it has that tag" {
+  tab = with_rows("cats see dog")
+  give_role(tab, "A", "see", "verb")
+  open_chip(tab, 1, "cats")
+  tab.press("backspace")
+  tab.paste(field, ", plural")
+  open_chip(tab, 1, "see")
+  tab.paste(field, ", past")
+  expect chips(tab, 1) == ["cat", "plural", "see", "dog", "past"]
+  expect roles(tab, 1) == "subject subject verb object no role"
+}
+
+test "Escape closes the list, and then takes back a correction" {
+  tab = with_rows("dog see\ncat")
+  open_chip(tab, 1, "dog")
+  expect chips(tab, 1) == ["see"] and tab.value(field) == "dog" and tab.is_focused(field)
+  expect announced(tab) == "Editing: dog"
+  tab.type(field, "c")
+  expect tab.texts(role(:option)) == ["cat"]
+  tab.press("escape")
+  expect tab.count(role(:option)) == 0 and tab.value(field) == "c"
+  tab.press("escape")
+  expect chips(tab, 1) == ["dog", "see"] and tab.value(field) == ""
+}
+
+test "a tag that's corrected to nothing is removed" {
+  tab = with_rows("dog see dog")
+  open_chip(tab, 1, "2 × dog")
+  tab.type(field, "")
+  tab.press(each("tab", ",", "backspace"))
+  expect chips(tab, 1) == ["see"] and tab.value(field) == "" and announced(tab) == "Removed: dog"
+}
+
+test "a Backspace that's held down stops at the empty field" {
+  tab = with_rows("dog")
+  tab.type(field, "x")
+  tab.key_down("backspace")
+  tab.key_repeat("backspace")
+  expect chips(tab, 1) == ["dog"] and tab.value(field) == ""
+}
+
+test "the arrows move among the chips, where Backspace corrects one and other keys remove it" {
+  tab = with_rows("big dog see cat")
+  tab.focus(field)
+  for (key, focused) in [
+    ("left", "Remove: cat"),
+    ("right", field),
+    ("left", "Remove: cat"),
+    ("home", "Remove: big"),
+    ("left", "Remove: big"),
+    ("end", field),
+    ("left", "Remove: cat"),
+    ("left", "Remove: see"),
+  ] {
+    tab.press(key)
+    expect tab.is_focused(focused)
+  }
+
+  key = each("backspace", "delete", "enter", "space")
+  tab.press(key)
+  expect chips(tab, 1) == ["big", "dog", "cat"] and tab.is_focused(field)
+  expect tab.value(field) == if key == "backspace" { "see" } else { "" }
+}
+
+test "what she has typed is entered before a chip is opened, removed or repeated" {
+  tab = with_rows("dog see cat")
+  tab.type(field, "big")
+  open_chip(tab, 1, "dog")
+  tab.type(field, "hen")
+  tab.click("Remove: see")
+  tab.type(field, "red")
+  tab.click("Repeat cat in A")
+  expect chips(tab, 1) == ["hen", "2 × cat", "big", "red"]
+}
+
+test "a correction is kept as a new tag if another tab has removed the old one" {
+  tab = with_rows("dog see")
+  open_chip(tab, 1, "dog")
+  tab.type(field, "hen")
+  other = open_tab("/")
+  for step in ["Write", "Remove: dog"] { other.click(step) }
+  tab.press("enter")
+  expect chips(tab, 1) == ["see", "hen"]
+}
