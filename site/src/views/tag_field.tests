@@ -1,5 +1,5 @@
 import test_tabs { BrowserTab, css, open_tab, role }
-import ../reading { chips, give_role, open_chip, roles, write }
+import ../reading { chips, give_role, key_heading, open_chip, open_example, roles, verdict, write }
 
 with test_tabs
 
@@ -113,4 +113,73 @@ test "a correction is kept as a new tag if another tab has removed the old one" 
   for step in ["Write", "Remove: dog"] { other.click(step) }
   tab.press("enter")
   expect chips(tab, 1) == ["see", "hen"]
+}
+
+test "Enter gives the tag that she typed, though another tag contains it" {
+  tab = open_tab("/")
+  open_example(tab, "Swahili")
+  tab.click("Write")
+  tab.click(css("li:nth-child(2) [aria-label='Remove: i']"))
+  tab.type("Tags of B", "I")
+  tab.press("enter")
+  expect chips(tab, 2) == ["past", "play", "i"] and verdict(tab)[0] == "Unambiguous"
+}
+
+test "a reworded row's boy is corrected to man, in a puzzle that has woman" {
+  tab = open_tab("/")
+  write(
+    tab,
+    "Ka sa.\nTu sa.\nKa lo.\nKa.",
+    "The woman sleeps.\nThe boy sleeps.\nThe woman sings.\nA woman.",
+  )
+  tab.type("Translation B", "The man sleeps.")
+  open_chip(tab, 2, "boy")
+  tab.type("Tags of B", "man")
+  tab.press("enter")
+  expect chips(tab, 2) == ["man", "sleeps"] and tab.count(css(".reworded")) == 0
+  expect verdict(tab)[0] == "Unambiguous" and key_heading(tab) == "The answer"
+  expect tab.texts(css(".key-pieces li")) == ["ka woman", "sa sleeps", "tu man", "lo sings"]
+}
+
+test "Enter corrects a tag to a part of itself, which keeps its role" {
+  tab = with_rows("The children chased the cat.")
+  give_role(tab, "A", "chased", "verb")
+  for (guessed, typed) in [("chased", "chase"), ("children", "child")] {
+    open_chip(tab, 1, guessed)
+    tab.type(field, typed)
+    tab.press("enter")
+  }
+
+  expect chips(tab, 1) == ["child", "chase", "cat"] and roles(tab, 1) == "subject verb object"
+}
+
+test "a tag comes from the list only by the arrows or a press" {
+  tab = open_tab("/")
+  open_example(tab, "Hanu")
+  for step in ["Write", "Tags of C"] { tab.click(step) }
+  expect tab.is_visible(role(:option, "cat"))
+  tab.press("enter")
+  expect chips(tab, 3) == ["dog", "sleep"]
+
+  tab.type("Tags of C", "pl")
+  tab.press("enter")
+  expect chips(tab, 3) == ["dog", "sleep", "pl"]
+
+  tab.click("Undo")
+  tab.type("Tags of C", "pl")
+  for key in ["down", "enter"] { tab.press(key) }
+  expect chips(tab, 3) == ["dog", "sleep", "plural"] and tab.value("Tags of C") == ""
+
+  tab.click("Undo")
+  tab.type("Tags of C", "pl")
+  tab.click(role(:option, "plural"))
+  expect chips(tab, 3) == ["dog", "sleep", "plural"] and tab.value("Tags of C") == ""
+}
+
+test "a guessed tag that has a comma in it isn't cut there when it's corrected" {
+  tab = with_rows("1,000 dogs")
+  open_chip(tab, 1, "1,000")
+  tab.press("backspace")
+  tab.press(each("enter", ",", "tab"))
+  expect chips(tab, 1) == ["1,00", "dogs"]
 }
