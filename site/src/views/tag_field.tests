@@ -183,3 +183,31 @@ test "a guessed tag that has a comma in it isn't cut there when it's corrected" 
   tab.press(each("enter", ",", "tab"))
   expect chips(tab, 1) == ["1,00", "dogs"]
 }
+
+// With two letters, one word often contains another.
+type Letter = o | n
+type Word = List<Letter> where 1 <= it.size <= 3
+type Words = List<Word> where it.size <= 6
+
+fn spelled(word: [Letter]) -> Text { word.map(letter => Text(letter.name)).join("") }
+
+test "every ending gives just what she typed, whatever the other rows have" (
+  others: Words,
+  word: Word?,
+  has_capitals: Bool,
+  is_correction: Bool,
+) {
+  set_time_limit(120s)
+  tab = with_rows("noon\nother {others.map(other => spelled(other)).join(" ")}")
+  tag = spelled(word else [])
+  var expected: List<Text> = if is_correction { [] } else { ["noon"] }
+  if word is not none { expected.push(tag) }
+
+  for ending in ["enter", ",", "tab"] {
+    if is_correction { open_chip(tab, 1, "noon") } else { tab.click(field) }
+    tab.type(field, if has_capitals { " {tag.upper_ascii()} " } else { tag })
+    tab.press(ending)
+    expect chips(tab, 1) == expected and tab.value(field) == ""
+    if is_correction or word is not none { tab.click("Undo") }
+  }
+}
