@@ -24,6 +24,12 @@ It's a web page with no server, written in Stet, whose pages are experimental. I
 3. **Mend.** The verdict follows every edit. If there's a rival solution, compare it with yours on the board, and add the suggested phrase.
 4. **Print.** Shuffle the translations, and print a handout and its key. A shuffle leaves none beside its phrase, going by the key, or by her pairs if there's no key yet.
 
+A tag field gives just the tag that she typed, whether she ends it with Enter, a comma or by leaving the field.
+
+- Its list offers the puzzle's tags that contain her text. She takes one by pressing it, or with the arrow keys and Enter.
+- A semicolon ends a tag too. Neither ends one inside double quotes that open a word, or if it was in the tag when she opened it, as in "1,000". A pasted list is entered at once, and may also be divided by tabs or lines.
+- Pressing a tag, or Backspace in the empty field, opens it to be corrected, and Escape puts it back. Correcting it to nothing removes it.
+
 Puzzles are saved in the browser, the last 200 changes can be undone, and a link carries a whole puzzle. Text that's typed and not yet added is saved too, and stays in its field whichever puzzle is open. If the saved puzzles can't be read, the page says so, and keeps their text. The Puzzles menu has six examples, of which Hanu has whole sentences.
 
 Tabs share the saved puzzles, and each keeps its own open one, also through a reload.
@@ -131,4 +137,4 @@ The definition of a solution is `solves`, in site/src/rules/puzzle.stet.
 | state/ | What's open and saved, and the searches that are running |
 | views/ | What's drawn, with the page tests |
 
-The page uses Stet's look, icons, tabs, menus, dialog, toasts, tooltips, shortcuts, MultiSelect, data_table and sortable. It leaves out extra/undo, which puts back whole versions and can't show what its next step would do, where a tab has to take back just its own change, and only if no other tab has overtaken it. It also leaves out extra/panes, since its columns have to stack on a phone and needn't be resized, and extra/diff_view, which compares texts where a rival differs in its pairs. The board is two lists and a drawing, because threads have to run between its rows.
+The page uses Stet's look, icons, tabs, menus, dialog, toasts, tooltips, shortcuts, the combobox's list, list_keys, data_table and sortable. The tag field isn't a MultiSelect, whose Enter takes the first option, and which doesn't report a tag that's entered again. The page leaves out extra/undo, which puts back whole versions and can't show what its next step would do, where a tab has to take back just its own change, and only if no other tab has overtaken it. It also leaves out extra/panes, since its columns have to stack on a phone and needn't be resized, and extra/diff_view, which compares texts where a rival differs in its pairs. The board is two lists and a drawing, because threads have to run between its rows.

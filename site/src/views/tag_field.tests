@@ -1,3 +1,4 @@
+import random
 import test_tabs { BrowserTab, css, open_tab, role }
 import ../reading { chips, give_role, key_heading, open_chip, open_example, roles, verdict, write }
 
@@ -185,29 +186,43 @@ test "a guessed tag that has a comma in it isn't cut there when it's corrected" 
 }
 
 // With two letters, one word often contains another.
-type Letter = o | n
-type Word = List<Letter> where 1 <= it.size <= 3
-type Words = List<Word> where it.size <= 6
+fn draw_word(edit rng: random.Rng) -> Text {
+  List.filled_by(1 + rng.below(3), _ => Text(["o", "n"][rng.below(2)])).join("")
+}
 
-fn spelled(word: [Letter]) -> Text { word.map(letter => Text(letter.name)).join("") }
-
-test "every ending gives just what she typed, whatever the other rows have" (
-  others: Words,
-  word: Word?,
-  has_capitals: Bool,
-  is_correction: Bool,
-) {
+test "every ending gives just what she typed, whatever the other rows have" {
   set_time_limit(120s)
-  tab = with_rows("noon\nother {others.map(other => spelled(other)).join(" ")}")
-  tag = spelled(word else [])
-  var expected: List<Text> = if is_correction { [] } else { ["noon"] }
-  if word is not none { expected.push(tag) }
+  var rng = random.new(each(0..6))
+  others = List.filled_by(rng.below(7), _ => draw_word(edit rng))
+  tab = with_rows("noon\nother {others.join(" ")}")
+  for _ in 0..6 {
+    tag = if rng.chance(0.2) { Text("") } else { draw_word(edit rng) }
+    typed = if rng.chance(0.5) { " {tag.upper_ascii()} " } else { copy tag }
+    is_correction = rng.chance(0.5)
+    var expected: List<Text> = if is_correction { [] } else { ["noon"] }
+    if not tag.is_empty() { expected.push(tag) }
 
-  for ending in ["enter", ",", "tab"] {
-    if is_correction { open_chip(tab, 1, "noon") } else { tab.click(field) }
-    tab.type(field, if has_capitals { " {tag.upper_ascii()} " } else { tag })
-    tab.press(ending)
-    expect chips(tab, 1) == expected and tab.value(field) == ""
-    if is_correction or word is not none { tab.click("Undo") }
+    for ending in ["enter", ",", "tab"] {
+      if is_correction { open_chip(tab, 1, "noon") } else { tab.click(field) }
+      tab.type(field, typed)
+      tab.press(ending)
+      expect chips(tab, 1) == expected and tab.value(field) == ""
+      if expected != ["noon"] { tab.click("Undo") }
+    }
   }
+}
+
+test "an option that she moved to isn't taken once the field has other text" {
+  tab = with_rows("dog see\ndogs seed hen")
+  tab.click(field)
+  tab.press("down")
+  way = each("backspace", "press", "type")
+  match way {
+    "backspace" => tab.press("backspace")
+    "press" => open_chip(tab, 1, "dog")
+    else => tab.press("e")
+  }
+
+  tab.press("enter")
+  expect chips(tab, 1).join(" ") == if way == "type" { "dog see e" } else { "dog see" }
 }

@@ -1,14 +1,12 @@
 // Where the writer enters her translations and tags them.
 import icons { Icon }
 import extra/sortable { Sortable }
-import widgets/combobox { MultiSelect, Option }
 import ../state/desk
 import ../writing/draft { Translation }
-import ../writing/numbering { distinct }
 import ../writing/spelling
 import ./labels
-import ./role_picker { RolePickers }
 import ./row_adder { RowAdder }
+import ./tag_field { TagField }
 
 pub view TranslationEditor() {
   <section aria-label="Translations">
@@ -95,69 +93,3 @@ view TranslationRow(translation: Translation) {
     }
   </div>
 }
-
-// The field holds each tag once. One that's needed twice, as "plural" is in "dogs see cats", has a
-// count on its chip, and a role for each use.
-view TagField(translation: Translation, letter: Str) {
-  var typed = ""
-  live known = offered_for(spelling.name(@typed))
-
-  fn times(tag: Str) -> Int { translation.tags.count(other => other == tag) }
-
-  fn retag(tags: [Text]) { desk.change(draft => draft.retag(translation.id, tags)) }
-
-  fn choose(options: [Option]) {
-    names = distinct(options.map(option => spelling.name(option.value)))
-
-    // Tags that come as another goes are its correction, and take each of its places. The others
-    // stay where they are, since the guess at their roles goes by that.
-    gone = translation.tags.first_where(tag => not names.has(tag))
-    new = names.filter(tag => not translation.tags.has(tag))
-    kept = translation.tags.flat_map(tag => {
-      if names.has(tag) { [tag] } else if tag == gone { new } else { [] }
-    })
-
-    retag(if gone is none { kept + new } else { kept })
-  }
-
-  <div class="tagger">
-    <MultiSelect
-      aria-label="Tags of {letter}"
-      placeholder="Add a tag"
-      autocapitalize="none"
-      allows_custom={true}
-      chosen={as_options(distinct(translation.tags))}
-      options={as_options(@known)}
-      on.search={@typed = value}
-      on.change={choose(value)}
-    >
-      view chip(tag) {
-        <span class="tag-name">
-          if times(tag.value) > 1 { "{times(tag.value)} × " } {tag.label}
-        </span>
-      }
-      view buttons(tag) {
-        <RolePickers translation={translation} tag={tag.value} letter={letter}/>
-        <button
-          type="button"
-          class="plain repeat"
-          aria-label="Repeat {tag.label} in {letter}"
-          data-tip="Use this tag once more"
-          on.click={retag(translation.tags + [tag.value])}
-        >
-          <Icon name={icons.plus}/>
-        </button>
-      }
-    </MultiSelect>
-  </div>
-}
-
-// Enter takes the first of these. Sentences are guessed to have tags such as "sees" and "cats", and
-// she has to be able to correct those to "see" and "cat".
-fn offered_for(typed: Text) -> List<Text> {
-  known = desk.numbered.meanings.filter(meaning => meaning.contains(typed))
-  is_stem = not typed.is_empty() and (known.has("{typed}s") or known.has("{typed}es"))
-  if is_stem { distinct([typed] + known) } else { known }
-}
-
-fn as_options(tags: [Text]) -> List<Option> { tags.map(tag => Option { value: tag, label: tag }) }

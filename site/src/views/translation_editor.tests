@@ -84,7 +84,7 @@ test "a suggestion that she words herself needs no checking" {
   expect marked(tab).is_empty() and verdict(tab)[0] == "Unambiguous"
 }
 
-test "Enter completes a tag, but doesn't put back the s that she has just taken off" {
+test "Enter doesn't complete a tag, or put back the s that she has just taken off" {
   tab = open_tab("/")
   write(tab, "ka", "sees foxes\nplural foxes")
   for (guessed, typed) in [("sees", "see"), ("foxes", "fox")] {
@@ -95,5 +95,5 @@ test "Enter completes a tag, but doesn't put back the s that she has just taken 
 
   tab.type("Tags of A", "pl")
   tab.press("enter")
-  expect tab.texts(css("li:nth-child(1) .tag-name")) == ["see", "fox", "plural"]
+  expect tab.texts(css("li:nth-child(1) .tag-name")) == ["see", "fox", "pl"]
 }

@@ -1,0 +1,212 @@
+// A translation's tags, as chips, and the field in which they're added and corrected.
+import icons { Icon }
+import widgets/combobox
+import widgets/list_keys
+import ../state/desk
+import ../writing/draft { Translation }
+import ../writing/entries
+import ../writing/numbering { distinct }
+import ../writing/spelling
+import ./role_picker { RolePickers }
+
+pub view TagField(translation: Translation, letter: Str) {
+  var typed = ""
+
+  // The tag that's been put back in the field. The row keeps it until its correction is entered.
+  var correcting: Text? = none
+
+  // What a screen reader is told of the latest change.
+  var news = ""
+
+  live chips = distinct(translation.tags).filter(tag => tag != @correcting)
+  live wanted = spelling.name(@typed)
+  live offered = desk.numbered.meanings.filter(tag => tag.contains(@wanted) and not @chips.has(tag))
+  live list = combobox.choices(@offered, mode: :suggest, on.pick: enter([value]))
+
+  // An option that she had moved to was for other text, so Enter mustn't take it now.
+  fn fill(text: Str, corrected: Text? = none) {
+    @list.close()
+    @typed = text
+    @correcting = corrected
+  }
+
+  // Every way of ending a tag comes here.
+  fn enter(texts: [Text]) {
+    tags = texts.map(text => spelling.name(text)).filter(tag => not tag.is_empty())
+    corrected = copy @correcting
+    fill("")
+    change(corrected, tags)
+  }
+
+  fn change(corrected: Text?, tags: [Text]) {
+    if corrected is none and tags.is_empty() { return }
+    steps_before = desk.steps_taken
+    desk.change(draft => {
+      had = copy draft.translations[draft.translation_at(translation.id) else return].tags
+      new = distinct(tags).filter(tag => not had.has(tag))
+      draft.retag(
+        translation.id,
+        if corrected is some(gone) and had.has(gone) and not tags.has(gone) {
+          had.flat_map(tag => if tag == gone { new } else { [tag] })
+        } else {
+          had + new
+        },
+      )
+    })
+
+    if desk.steps_taken == steps_before { return }
+    @news = if tags.is_empty() {
+      "Removed: {corrected else ""}"
+    } else {
+      "Added: {tags.join(", ")}"
+    }
+  }
+
+  fn type_in(text: Str) {
+    parts = entries.cut(@typed, text)
+    for part in parts[..parts.size - 1] { enter([part]) }
+    @typed = parts[parts.size - 1]
+    @list.start_over()
+  }
+
+  fn paste(pasted: TextEvent) {
+    (from, to) = pasted.selection else return
+    (before, after) = (Text(@typed[..from]), Text(@typed[to..]))
+    parts = entries.cut(before + after, before + pasted.text + after)
+    if parts.size == 1 { return }
+    pasted.prevent_default()
+    enter(parts)
+  }
+
+  fn open(tag: Text) {
+    enter([@typed])
+    fill(tag, corrected: tag)
+    @news = "Editing: {tag}"
+    Window.focus("tags-{letter}")
+    Window.place_caret("tags-{letter}", tag)
+  }
+
+  fn remove(tag: Text) {
+    enter([@typed])
+    change(tag, [])
+    Window.focus("tags-{letter}")
+  }
+
+  // The field is the place after the last chip.
+  fn move_focus(move: list_keys.Move, from: Size) {
+    to = list_keys.item_after(move, from, @chips.size + 1, :stop, _ => true) else return
+    Window.focus_match("#tagger-{letter} .chip-remove, #tags-{letter}", to)
+  }
+
+  fn press_in_field(key: KeyEvent) {
+    if @list.press(key) { return }
+    match key.key {
+      "Enter" => enter([@typed])
+      "Escape" if @correcting is not none => fill("")
+      "Backspace" if @typed.is_empty() and not key.repeat => {
+        if @correcting is none { open(copy (@chips.last() else return)) } else { enter([]) }
+      }
+      "ArrowLeft" if @typed.is_empty() => move_focus(:previous, @chips.size)
+      else => return
+    }
+
+    key.prevent_default()
+  }
+
+  fn press_on_chip(key: KeyEvent, tag: Text) {
+    at = @chips.find(tag) else return
+    match key.key {
+      "Backspace" => open(tag)
+      "Delete" | "Enter" | " " => remove(tag)
+      else => move_focus(list_keys.move_for(key.key, :row) else return, at)
+    }
+
+    key.prevent_default()
+  }
+
+  <div class="tagger" id="tagger-{letter}">
+    <div
+      class="multi-select"
+      on.click={
+        if not event.target_is_self { return }
+        Window.focus("tags-{letter}")
+        @list.open()
+      }
+    >
+      for tag in @chips {
+        <Chip
+          translation={translation}
+          tag={tag}
+          letter={letter}
+          on.open={open(tag)}
+          on.remove={remove(tag)}
+          on.press={press_on_chip(value, tag)}
+        />
+      }
+      <input
+        id="tags-{letter}"
+        type="text"
+        role="combobox"
+        aria-label="Tags of {letter}"
+        aria-autocomplete="list"
+        aria-expanded={@list.is_showing}
+        aria-controls={@list.id}
+        aria-activedescendant={@list.active_id}
+        placeholder="Add a tag"
+        autocapitalize="none"
+        autocomplete="off"
+        value={@typed}
+        on.click={@list.open()}
+        on.input={type_in(value)}
+        on.paste={paste(event)}
+        on.keydown={press_in_field(event)}
+        on.blur={enter([@typed])}
+      />
+      <combobox.Listbox list={@list}>
+        view row(tag) { {tag} }
+      </combobox.Listbox>
+      <span class="sr-only" role="status">{@news}</span>
+    </div>
+  </div>
+}
+
+// A tag that's needed twice, as "plural" is in "dogs see cats", has a count, and a role for each
+// use. A press on its name or its × leaves the focus in the field, or the chips would shift under
+// the pointer as the field's text was entered.
+view Chip(translation: Translation, tag: Str, letter: Str, on.open, on.remove, on.press: KeyEvent) {
+  times = translation.tags.count(other => other == tag)
+
+  <span class="chip">
+    <span
+      class="tag-name"
+      role="button"
+      tabindex="-1"
+      on.mousedown={event.prevent_default()}
+      on.click={on.open()}
+      on.keydown.enter={on.open()}
+    >
+      if times > 1 { "{times} × " } {tag}
+    </span>
+    <RolePickers translation={translation} tag={tag} letter={letter}/>
+    <button
+      type="button"
+      class="plain repeat"
+      aria-label="Repeat {tag} in {letter}"
+      data-tip="Use this tag once more"
+      on.click={desk.change(draft => draft.retag(translation.id, translation.tags + [tag]))}
+    >
+      <Icon name={icons.plus}/>
+    </button>
+    <span
+      class="chip-remove"
+      role="button"
+      tabindex="-1"
+      aria-label="Remove: {tag}"
+      on.mousedown={event.prevent_default()}
+      on.click={on.remove()}
+      on.keydown={on.press(event)}
+    >
+      "×"
+    </span>
+  </span>
+}
