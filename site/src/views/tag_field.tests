@@ -226,3 +226,43 @@ test "an option that she moved to isn't taken once the field has other text" {
   tab.press("enter")
   expect chips(tab, 1).join(" ") == if way == "type" { "dog see e" } else { "dog see" }
 }
+
+test "a tag that's corrected to one that the row has keeps its use and its role" {
+  tab = with_rows("The dogs see the dog.")
+  give_role(tab, "A", "see", "verb")
+  open_chip(tab, 1, "dogs")
+  tab.type(field, "dog")
+  tab.press(each("enter", "tab"))
+  expect chips(tab, 1) == ["2 × dog", "see"] and roles(tab, 1) == "subject object verb"
+  tab.click("Undo")
+  expect chips(tab, 1) == ["dogs", "see", "dog"] and roles(tab, 1) == "subject verb object"
+}
+
+test "a tag that's entered twice is used twice" {
+  tab = with_rows("dog see cat\ndog see cat\ndog see cat")
+  for typed in ["plural", "Plural"] {
+    tab.type(field, typed)
+    tab.press("enter")
+  }
+
+  tab.type("Tags of B", "plural,plural,")
+  tab.paste("Tags of C", "plural, plural")
+  for row in 1..=3 {
+    expect chips(tab, row) == ["dog", "see", "cat", "2 × plural"]
+  }
+}
+
+test "the list offers a tag that the row has, which is then used once more" {
+  tab = with_rows("dog plural")
+  tab.type(field, "pl")
+  tab.click(role(:option, "plural"))
+  expect chips(tab, 1) == ["dog", "2 × plural"]
+}
+
+test "one use too many is refused" {
+  tab = with_rows("dog ".repeat(23))
+  tab.type(field, "dog,")
+  expect chips(tab, 1) == ["24 × dog"] and tab.count(css(".toast")) == 0
+  tab.type(field, "dog,")
+  expect chips(tab, 1) == ["24 × dog"] and tab.has_text(css(".toast"), "That would be too much.")
+}

@@ -1,5 +1,5 @@
 import test_tabs { BrowserTab, css, in_row, open_tab }
-import ../reading { copy_link, key_heading, open_example, verdict, write }
+import ../reading { chips, copy_link, key_heading, open_chip, open_example, verdict, write }
 
 with test_tabs
 
@@ -67,13 +67,21 @@ test "the verdict names the first reworded row, and a blank one comes before tha
   expect verdict(tab)[0] == "Unambiguous"
 }
 
-test "typing a tag that the row already has doesn't confirm its tags" {
+test "a tag that's opened and left as it was doesn't check its row, and typing it again does" {
   tab = open_tab("/")
   write(tab, "ka-mi-ka", "dog my dog")
   tab.type("Translation A", "cat my cat")
-  tab.type("Tags of A", each("dog", "Dog"))
-  tab.press("enter")
-  expect marked(tab) == ["A"]
+  (typed, ending) = (each("dog", "Dog"), each("enter", ",", "tab"))
+  open_chip(tab, 1, "2 × dog")
+  tab.type("Tags of A", typed)
+  tab.press(ending)
+  expect chips(tab, 1) == ["2 × dog", "my"] and marked(tab) == ["A"]
+
+  tab.type("Tags of A", typed)
+  tab.press(ending)
+  expect chips(tab, 1) == ["3 × dog", "my"] and marked(tab).is_empty()
+  tab.click("Undo")
+  expect chips(tab, 1) == ["2 × dog", "my"] and marked(tab) == ["A"]
 }
 
 test "a suggestion that she words herself needs no checking" {
