@@ -42,16 +42,10 @@ pub view TagField(translation: Translation, letter: Str) {
     if corrected is none and tags.is_empty() { return }
     steps_before = desk.steps_taken
     desk.change(draft => {
-      had = copy draft.translations[draft.translation_at(translation.id) else return].tags
-      new = distinct(tags).filter(tag => not had.has(tag))
-      draft.retag(
-        translation.id,
-        if corrected is some(gone) and had.has(gone) and not tags.has(gone) {
-          had.flat_map(tag => if tag == gone { new } else { [tag] })
-        } else {
-          had + new
-        },
-      )
+      match corrected {
+        none => draft.add_tags(translation.id, tags)
+        some(tag) => draft.correct_tag(translation.id, tag, tags)
+      }
     })
 
     if desk.steps_taken == steps_before { return }

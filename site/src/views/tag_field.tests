@@ -266,3 +266,48 @@ test "one use too many is refused" {
   tab.type(field, "dog,")
   expect chips(tab, 1) == ["24 × dog"] and tab.has_text(css(".toast"), "That would be too much.")
 }
+
+data Use { tag: Text, role: Text }
+
+// The chips and the roles of the first row, which shows each tag where it's first used.
+fn expect_uses(tab: BrowserTab, uses: [Use]) {
+  tags = Set.of(uses.map(use => use.tag)).keys()
+  groups = tags.map(tag => uses.filter(use => use.tag == tag))
+  expect chips(tab, 1)
+    == groups.map(group => (if group.size > 1 { "{group.size} × " } else { "" }) + group[0].tag)
+  expect roles(tab, 1) == groups.flatten().map(use => use.role).join(" ")
+}
+
+test "no addition or correction loses a use or a role, and one Undo takes each back" {
+  set_time_limit(120s)
+  var rng = random.new(each(0..6))
+  tab = with_rows("o on no o\nnoon")
+  give_role(tab, "A", "on", "verb")
+  var uses = [("o", "subject"), ("on", "verb"), ("no", "object"), ("o", "object")].map(
+    ((tag, role)) => Use { tag, role }
+  )
+
+  for _ in 0..6 {
+    before = copy uses
+    tag = Text(["o", "n", "on", "no"][rng.below(4)])
+    if rng.chance(0.5) {
+      tab.click(field)
+      uses.push(Use { tag, role: "no role" })
+    } else {
+      opened = copy uses[rng.below(uses.size)].tag
+      times = uses.count(use => use.tag == opened)
+      open_chip(tab, 1, if times > 1 { "{times} × {opened}" } else { opened })
+      for edit use in uses {
+        if use.tag == opened { use.tag = tag }
+      }
+    }
+
+    tab.type(field, if rng.chance(0.5) { tag.upper_ascii() } else { tag })
+    tab.press(["enter", ",", "tab"][rng.below(3)])
+    expect_uses(tab, uses)
+    if uses == before { continue }
+    tab.click("Undo")
+    expect_uses(tab, before)
+    tab.click("Redo")
+  }
+}

@@ -4,6 +4,7 @@ import json { Json }
 import unicode
 import ../rules/puzzle { numbers_below }
 import ../rules/roles { Role }
+import ./numbering { distinct }
 import ./spelling
 
 // Translations are lettered from A to Z.
@@ -149,6 +150,62 @@ pub fn Draft.reword(edit self, id: Int, text: Str) {
 
   // A draft whose words are back as they were equals the one that it was.
   if not row.needs_checking() { row.reworded_from = none }
+}
+
+// Each text that isn't blank is one more use of its tag, whether or not the row has that already.
+pub fn Draft.add_tags(edit self, id: Int, texts: [Text]) {
+  claim @translations.size == old @translations.size
+  claim every at, was in old @translations {
+    row = @translations[at]
+    if was.id == id { has_gained(row, was, tidy_tags(texts)) } else { row == was }
+  }
+
+  had = copy @translations[@translation_at(id) else return].tags
+  @retag(id, had + distinct(tidy_tags(texts)).filter(tag => not had.has(tag)))
+}
+
+// Each use of the tag becomes what she entered, and keeps its role. That's several tags if she
+// pasted a list, and none if she removed it.
+pub fn Draft.correct_tag(edit self, id: Int, tag: Text, texts: [Text]) {
+  spec entered = tidy_tags(texts)
+  claim @translations.size == old @translations.size
+  claim every at, was in old @translations {
+    row = @translations[at]
+    if was.id != id {
+      row == was
+    } else if was.tags.has(tag) and entered.size == 1 {
+      is_corrected(row, was, tag, entered[0])
+    }
+  }
+
+  had = copy @translations[@translation_at(id) else return].tags
+  tags = tidy_tags(texts)
+  if tags.has(tag) or not had.has(tag) { return @add_tags(id, tags) }
+  new = distinct(tags).filter(other => not had.has(other))
+  @retag(id, had.flat_map(other => if other == tag { new } else { [other] }))
+}
+
+// Every use is still there with its role, and the new ones follow, with none.
+spec fn has_gained(row: Translation, was: Translation, tags: [Text]) -> Bool {
+  row.text == was.text
+    and row.tags.size == was.tags.size + tags.size
+    and (every at, tag in was.tags { row.tags[at] == tag and row.role_of(at) == was.role_of(at) })
+    and (every at, tag in tags {
+      spelling.key(row.tags[was.tags.size + at]) == spelling.key(tag)
+        and row.role_of(was.tags.size + at) is none
+    })
+    and if tags.is_empty() { row == was } else { not row.needs_checking() }
+}
+
+// Every use is still there with its role, and those of `from` are now uses of `to`.
+spec fn is_corrected(row: Translation, was: Translation, from: Text, to: Text) -> Bool {
+  row.text == was.text
+    and row.tags.size == was.tags.size
+    and (every at, tag in was.tags {
+      row.role_of(at) == was.role_of(at)
+        and if tag == from { spelling.key(row.tags[at]) == spelling.key(to) } else { row.tags[at] == tag }
+    })
+    and if spelling.key(from) == spelling.key(to) { row == was } else { not row.needs_checking() }
 }
 
 pub fn Draft.retag(edit self, id: Int, tags: [Text]) {
