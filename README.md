@@ -19,16 +19,18 @@ It's a web page with no server, written in Stet, whose pages are experimental. I
 
 ## Using it
 
-1. **Write.** Enter phrases, and divide their words with hyphens or by pressing between two letters. The hyphens and dashes that a word processor pastes, U+2010 to U+2014, and the minus sign count as the keyboard's. Enter translations, and correct the tags that the page guesses. A tag that's needed twice is repeated with its + button, since typing it again does nothing. In a sentence, give each tag a role from the menu on its chip, starting with the verb. "Clear roles" takes a row's away.
+1. **Write.** Enter phrases, and divide their words with hyphens or by pressing between two letters. The hyphens and dashes that a word processor pastes, U+2010 to U+2014, and the minus sign count as the keyboard's. Enter translations, and correct the tags that the page guesses. A tag that's needed twice is entered again, or repeated with its + button. In a sentence, give each tag a role from the menu on its chip, starting with the verb. "Clear roles" takes a row's away.
 2. **Pair.** Pick a phrase and then its translation. The page narrows what each piece could mean, and draws the pairs that are forced as dashed threads. *Step by step* takes one step from your pairs, as a person would. *Look ahead* uses the search.
 3. **Mend.** The verdict follows every edit. If there's a rival solution, compare it with yours on the board, and add the suggested phrase.
 4. **Print.** Shuffle the translations, and print a handout and its key. A shuffle leaves none beside its phrase, going by the key, or by her pairs if there's no key yet.
 
 A tag field gives just the tag that she typed, whether she ends it with Enter, a comma or by leaving the field.
 
-- Its list offers the puzzle's tags that contain her text. She takes one by pressing it, or with the arrow keys and Enter.
+- Its list offers the puzzle's tags that contain her text, the row's own among them. She takes one by pressing it, or with the arrow keys and Enter.
 - A semicolon ends a tag too. Neither ends one inside double quotes that open a word, or if it was in the tag when she opened it, as in "1,000". A pasted list is entered at once, and may also be divided by tabs or lines.
-- Pressing a tag, or Backspace in the empty field, opens it to be corrected, and Escape puts it back. Correcting it to nothing removes it.
+- Pressing a tag, or Backspace in the empty field, opens it to be corrected, and Escape puts it back. Correcting it to nothing removes it, and leaving it as it was, capitals aside, is no change.
+- Entering a tag that the row has adds one more use of it, with no role. A correction turns each use into the new tag, with the role that it had, even if the row has that tag already. One Undo takes either back.
+- A list that's pasted into a correction takes the place and role of each use. If the list still has the opened tag, the others are just added.
 
 Puzzles are saved in the browser, the last 200 changes can be undone, and a link carries a whole puzzle. Text that's typed and not yet added is saved too, and stays in its field whichever puzzle is open. If the saved puzzles can't be read, the page says so, and keeps their text. The Puzzles menu has six examples, of which Hanu has whole sentences.
 
@@ -51,7 +53,7 @@ The brief leaves these open, so they were decided here.
 - The pieces and tags are taken as given. A solver who divides the words differently may find an answer that the page can't.
 - A solver sees no tags or cuts. So if they allow one solution, but two phrases or two translations read the same, capitals, extra spaces and a phrase's punctuation aside, the verdict is "Ambiguous on paper". Counts of solutions leave such swaps out.
 - Two solutions are rivals if they differ in a pair or in a meaning.
-- Tags are guessed once, and rewording never changes them. A translation needs checking while its words differ, capitals and extra spaces aside, from those it had when it was added or its tags were last changed or confirmed. Its row is marked, and "Tags are right" confirms it. The same tags in another order aren't a change, and a change of role is one. The mark is saved, travels in a link and follows Undo.
+- Tags are guessed once, and rewording never changes them. A translation needs checking while its words differ, capitals and extra spaces aside, from those it had when it was added or its tags were last changed or confirmed. Its row is marked, and "Tags are right" confirms it. Another use of a tag is a change, and so is a change of role. The mark is saved, travels in a link and follows Undo.
 - A puzzle with a blank row, an untagged translation, one that needs checking or one with roles on only some of its tags gets no verdict, rivals or suggestions, and its key is only "A possible answer". The last two are the last reasons to be given, in that order.
 - A chosen meaning counts for nothing while its piece or tag is edited away, and counts again if that comes back.
 - The verdict ignores the writer's pairs, since a solver won't have them. They only say which solution is hers.
@@ -95,7 +97,8 @@ The definition of a solution is `solves`, in site/src/rules/puzzle.stet.
 - Each step of the search ends and leaves less to do, so a search that's allowed to go on finishes. That may take far too long to wait for.
 - A draft is "unambiguous" only if it has no blank row, no translation that needs checking, no row with only some of its roles and no two rows that are printed exactly alike, and the search has finished, was of this very puzzle, had no help from the writer's pairs, and found the one solution that exists. "No solution" and an exact count are right too. An unfinished search gives none of these three, and counts as interrupted if it was paused or stopped. That result is its `Standing`.
 - No other standing gets the verdict "Unambiguous" or the key's heading "The answer", and every other gets Print's warning.
-- Rewording a translation changes no tags or roles, nor the words that they were given for. That changing or confirming the tags, or changing a role, is what clears the mark is only tested.
+- Rewording a translation changes no tags or roles, nor the words that they were given for. That removing a tag, confirming the tags or changing a role clears the mark is only tested.
+- Adding tags, or correcting one to another, keeps every use in the row with its role, and changes no words and no other row. Each added tag is one more use, with no role, and each use of a corrected tag becomes the new one. Either clears the mark, and a blank or a tag that's left as it was changes nothing. Removing a tag, correcting it to a pasted list, and tidying what she typed are only tested.
 - Giving a tag a role gives it that role, and changes no words, no tags and no other row.
 - A word order is called settled just if exactly one order of the roles in use fits the solution, and is then that one.
 - The answer and its rivals are solutions, and after a finished search they're all that there are. The answer is called hers only if no other solution keeps her pairs and meanings.
@@ -125,7 +128,8 @@ The definition of a solution is `solves`, in site/src/rules/puzzle.stet.
 - That the page keeps responding at the size limits, with roles and without, which test/largest.py times in Chromium. That a puzzle with no roles is as fast as it was before them was measured by hand.
 - That an edit changes the row that it names, and that pairs stay with their rows, against a model that has no ids.
 - That two tabs keep their own puzzles and their own Undo, against a model of both, and that a tab erases nothing that it has yet to hear of.
-- Guessing tags and roles, keeping roles as tags change, tidying a link or a saved puzzle, keeping text that hasn't been added, shuffling, and which pair is blamed for a clash.
+- That a tag field hands on just what she typed, however she ends it and whatever the other rows have, and that one Undo takes it back. Both are tried on drawn words, many of which contain each other.
+- Guessing tags and roles, tidying a link or a saved puzzle, keeping text that hasn't been added, shuffling, and which pair is blamed for a clash.
 - What the page draws and says, and storage, undo, links and printing. Page tests read back the verdicts, threads, glosses, tips, rivals, suggestions, roles, word orders, answer key and its warnings.
 
 ## The code

@@ -20,7 +20,7 @@ pub view TagField(translation: Translation, letter: Str) {
 
   live chips = distinct(translation.tags).filter(tag => tag != @correcting)
   live wanted = spelling.name(@typed)
-  live offered = desk.numbered.meanings.filter(tag => tag.contains(@wanted) and not @chips.has(tag))
+  live offered = desk.numbered.meanings.filter(tag => tag.contains(@wanted))
   live list = combobox.choices(@offered, mode: :suggest, on.pick: enter([value]))
 
   // An option that she had moved to was for other text, so Enter mustn't take it now.
@@ -187,7 +187,7 @@ view Chip(translation: Translation, tag: Str, letter: Str, on.open, on.remove, o
       class="plain repeat"
       aria-label="Repeat {tag} in {letter}"
       data-tip="Use this tag once more"
-      on.click={desk.change(draft => draft.retag(translation.id, translation.tags + [tag]))}
+      on.click={desk.change(draft => draft.add_tags(translation.id, [tag]))}
     >
       <Icon name={icons.plus}/>
     </button>

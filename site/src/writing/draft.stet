@@ -4,7 +4,6 @@ import json { Json }
 import unicode
 import ../rules/puzzle { numbers_below }
 import ../rules/roles { Role }
-import ./numbering { distinct }
 import ./spelling
 
 // Translations are lettered from A to Z.
@@ -160,8 +159,7 @@ pub fn Draft.add_tags(edit self, id: Int, texts: [Text]) {
     if was.id == id { has_gained(row, was, tidy_tags(texts)) } else { row == was }
   }
 
-  had = copy @translations[@translation_at(id) else return].tags
-  @retag(id, had + distinct(tidy_tags(texts)).filter(tag => not had.has(tag)))
+  @translations[@translation_at(id) else return].add_uses(tidy_tags(texts))
 }
 
 // Each use of the tag becomes what she entered, and keeps its role. That's several tags if she
@@ -178,11 +176,18 @@ pub fn Draft.correct_tag(edit self, id: Int, tag: Text, texts: [Text]) {
     }
   }
 
-  had = copy @translations[@translation_at(id) else return].tags
-  tags = tidy_tags(texts)
-  if tags.has(tag) or not had.has(tag) { return @add_tags(id, tags) }
-  new = distinct(tags).filter(other => not had.has(other))
-  @retag(id, had.flat_map(other => if other == tag { new } else { [other] }))
+  edit row = @translations[@translation_at(id) else return]
+  var tags = tidy_tags(texts)
+  if tags.find_where(it => spelling.key(it) == spelling.key(tag)) is some(at) {
+    // The tag itself stays as it is, and whatever came with it is new.
+    _ = tags.remove(at)
+    row.add_uses(tags)
+  } else if row.tags.has(tag) {
+    row.replace_uses(tag, tags)
+  } else {
+    // Another tab has taken it away since she opened it.
+    row.add_uses(tags)
+  }
 }
 
 // Every use is still there with its role, and the new ones follow, with none.
@@ -203,31 +208,51 @@ spec fn is_corrected(row: Translation, was: Translation, from: Text, to: Text) -
     and row.tags.size == was.tags.size
     and (every at, tag in was.tags {
       row.role_of(at) == was.role_of(at)
-        and if tag == from { spelling.key(row.tags[at]) == spelling.key(to) } else { row.tags[at] == tag }
+        and if tag == from {
+          spelling.key(row.tags[at]) == spelling.key(to)
+        } else {
+          row.tags[at] == tag
+        }
     })
     and if spelling.key(from) == spelling.key(to) { row == was } else { not row.needs_checking() }
 }
 
-pub fn Draft.retag(edit self, id: Int, tags: [Text]) {
-  edit row = @translations[@translation_at(id) else return]
-  tidied = tidy_tags(tags)
-
-  // The same tags in another order aren't a change, as when she types one that the row has.
-  if sorted_keys(tidied) != sorted_keys(row.tags) { row.reworded_from = none }
-  row.keep_roles(roles_after_retagging(row, tidied))
-  row.tags = tidied
+fn Translation.add_uses(edit self, tags: [Text]) {
+  if tags.is_empty() { return }
+  @keep_roles(List.filled_by(@tags.size, at => @role_of(at)) + List.filled(tags.size, none))
+  @tags.append(tags.map(tag => @spelling_of(tag)))
+  @reworded_from = none
 }
 
-// Each use of a tag keeps its role. Tags that come as another goes are its correction, and take its
-// roles.
-fn roles_after_retagging(row: Translation, tags: [Text]) -> List<Role?> {
-  (before, after) = (row.tags.map(tag => spelling.key(tag)), tags.map(tag => spelling.key(tag)))
-  gone = before.first_where(tag => not after.has(tag))
-  List.filled_by(after.size, at => {
-    source = if before.has(after[at]) { after[at] } else { try gone }
-    uses = numbers_below(before.size).filter(use => before[use] == source)
-    row.role_of(try uses.get(after[..at].count(tag => tag == after[at])))
-  })
+// The other tags stay where they are, since the guess at their roles goes by that.
+fn Translation.replace_uses(edit self, gone: Text, by: [Text]) {
+  claim @id == old @id
+  claim if by.size == 1 and spelling.key(by[0]) != spelling.key(gone) {
+    is_corrected(self, old self, gone, by[0])
+  }
+
+  var tags = List<Text>(), roles = List<Role?>()
+  for at, tag in @tags {
+    invariant if by.size == 1 {
+      tags.size == at and roles.size == at and every done in 0..at {
+        roles[done] == @role_of(done)
+          and tags[done] == (if @tags[done] == gone { @spelling_of(by[0]) } else { @tags[done] })
+      }
+    }
+
+    new = if tag == gone { by.map(it => @spelling_of(it)) } else { [tag] }
+    roles.append(List.filled(new.size, @role_of(at)))
+    tags.append(new)
+  }
+
+  @tags = tags
+  @keep_roles(roles)
+  @reworded_from = none
+}
+
+// A tag that the row has is spelled as it is there, so that its uses share a chip.
+fn Translation.spelling_of(self, tag: Text) -> Text {
+  @tags.first_where(other => spelling.key(other) == spelling.key(tag)) else tag
 }
 
 // `tag` is a place in the row's tags. The first verb makes a guess at the other tags' roles too.
@@ -262,8 +287,6 @@ pub fn Draft.clear_roles(edit self, id: Int) {
   if not row.roles.is_empty() { row.reworded_from = none }
   row.roles.clear()
 }
-
-fn sorted_keys(tags: [Text]) -> List<Text> { tags.map(tag => spelling.key(tag)).sorted() }
 
 pub fn Draft.confirm_tags(edit self, id: Int) {
   @translations[@translation_at(id) else return].reworded_from = none

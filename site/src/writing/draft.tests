@@ -38,8 +38,15 @@ test "a full list takes no more rows" {
 
 test "tags are tidied, and may be repeated" {
   var draft = two_by_two()
-  draft.retag(1, [" Boat", "", "plural", "PLURAL"])
+  draft.correct_tag(1, "boat", [" Boat", "", "plural", "PLURAL"])
   expect draft.translations[1].tags == ["boat", "plural", "plural"]
+}
+
+test "a tag that the row has is spelled as it is there" {
+  var draft = drafted("", "οδός way")
+  draft.add_tags(0, ["οδόσ"])
+  draft.correct_tag(0, "way", ["οδόσ"])
+  expect draft.translations[0].tags == ["οδός", "οδός", "οδός"]
 }
 
 test "a draft reads back from JSON, unless it pairs a phrase twice" {
@@ -92,7 +99,7 @@ fn apply_to_draft(change: Edit, text: Str, edit draft: Draft) {
     :rewrite(:phrases, at) => draft.respell(draft.phrases[at].id, text)
     :rewrite(:translations, at) => {
       draft.reword(draft.translations[at].id, text)
-      draft.retag(draft.translations[at].id, [text])
+      draft.correct_tag(draft.translations[at].id, copy draft.translations[at].tags[0], [text])
     }
     :remove(:phrases, at) => draft.remove_phrase(draft.phrases[at].id)
     :remove(:translations, at) => draft.remove_translation(draft.translations[at].id)
@@ -146,7 +153,7 @@ test "each edit changes the row that it names, and a pair stays with its rows" (
   }
 }
 
-// Each inner list has one wording, or one set of tags, written in different ways.
+// Each inner list has one wording, or one tag, written in different ways.
 const wordings: List<List<Text>> = [
   ["a dog", " A \u{a0}DOG "],
   ["the dog", "The dog"],
@@ -154,21 +161,22 @@ const wordings: List<List<Text>> = [
   ["οδός", "ΟΔΌΣ"],
 ]
 
-const taggings: List<List<List<Text>>> = [
-  [["dog"], [" Dog", ""]],
-  [["dog", "dog"], ["DOG", "dog"]],
-  [["dog", "big", "dog"], ["dog", "dog", "big"]],
-  [["οδός"], ["οδόσ"]],
+const taggings: List<List<Text>> = [
+  ["dog", " DOG"],
+  ["big", "Big "],
+  ["dogs", "Dogs"],
+  ["οδός", "οδόσ"],
 ]
 
-type Revision = reword(Place) | retag(Place) | confirm | send_by_link
-data Wording { words: Int = 0, tags: Int = 0, tagged_words: Int = 0 }
+// A correction is of the row's first tag, which is `tag` in the model.
+type Revision = reword(Place) | add_tag(Place) | add_blank | correct(Place) | confirm | send_by_link
+data Wording { words: Int = 0, tag: Int = 0, tagged_words: Int = 0 }
 
 test "a draft is ready just when each translation has the words that it was tagged for" (
   revisions: List<(Revision, Bool, Bool)>,
 ) {
   var draft = Draft(), model = List.filled(2, Wording {})
-  for _ in model { _ = draft.add_translation(wordings[0][0], taggings[0][0]) }
+  for _ in model { _ = draft.add_translation(wordings[0][0], [taggings[0][0]]) }
   for (revision, is_second_row, is_written_otherwise) in revisions {
     (id, way) = (if is_second_row { 1 } else { 0 }, if is_written_otherwise { 1 } else { 0 })
     match revision {
@@ -176,10 +184,16 @@ test "a draft is ready just when each translation has the words that it was tagg
         draft.reword(id, wordings[words][way])
         model[id].words = words
       }
-      :retag(tags) => {
-        draft.retag(id, taggings[tags][way])
-        if tags != model[id].tags { model[id].tagged_words = model[id].words }
-        model[id].tags = tags
+      :add_tag(tag) => {
+        if draft.translations[id].tags.size == max_pieces_in_row { continue }
+        draft.add_tags(id, [taggings[tag][way]])
+        model[id].tagged_words = model[id].words
+      }
+      :add_blank => draft.add_tags(id, [" "])
+      :correct(tag) => {
+        draft.correct_tag(id, copy draft.translations[id].tags[0], [taggings[tag][way], ""])
+        if tag != model[id].tag { model[id].tagged_words = model[id].words }
+        model[id].tag = tag
       }
       :confirm => {
         draft.confirm_tags(id)
@@ -223,13 +237,18 @@ test "the first verb makes a guess at the other roles, and no other role does" {
 
 test "each use of a tag keeps its own role as tags come, go and are corrected" {
   var draft = with_roles("", "dog plurl / see / cat plurl")
-  draft.retag(0, ["plurl", "plurl", "see", "Cat", "dog", "big"])
-  expect roles_shown(draft) == "plurl:subject plurl:object see:verb cat:object dog:subject big"
-  draft.retag(0, ["plural", "plural", "see", "cat", "dog", "big"])
-  expect roles_shown(draft) == "plural:subject plural:object see:verb cat:object dog:subject big"
-  draft.retag(0, ["cat", "big", "cat"])
+  draft.add_tags(0, ["big"])
+  expect roles_shown(draft) == "dog:subject plurl:subject see:verb cat:object plurl:object big"
+  draft.correct_tag(0, "plurl", ["plural"])
+  expect roles_shown(draft) == "dog:subject plural:subject see:verb cat:object plural:object big"
+  for tag in ["dog", "plural", "see"] { draft.correct_tag(0, tag, []) }
+  draft.add_tags(0, ["Cat"])
   expect roles_shown(draft) == "cat:object big cat"
-  draft.retag(0, ["big"])
+  draft.correct_tag(0, "cat", ["big", "hen"])
+  expect roles_shown(draft) == "big:object hen:object big big hen"
+  draft.correct_tag(0, "hen", [])
+  draft.add_tags(0, ["red"])
+  draft.correct_tag(0, "big", [])
   expect draft.translations[0].roles.is_empty()
 }
 

@@ -5,7 +5,7 @@ test "a draft comes back from its link" (title: Text, phrase: Text, tags: List<T
   var draft = Draft()
   draft.title = title
   draft.pair(draft.add_phrase(phrase) else 0, draft.add_translation(phrase, []) else 0)
-  draft.retag(0, tags)
+  draft.add_tags(0, tags)
   expect from_fragment(to_fragment(draft)) == if draft.is_too_large() { none } else { draft }
 }
 
@@ -23,7 +23,7 @@ test "a link can't bring in a puzzle that's too large" {
 test "a link's tags are tidied, as typed ones are" (tags: List<Text>) {
   var sent = Draft(), typed = Draft()
   _ = sent.add_translation("", tags)
-  typed.retag(typed.add_translation("", []) else 0, tags)
+  typed.add_tags(typed.add_translation("", []) else 0, tags)
   expect from_fragment(to_fragment(sent)) == if typed.is_too_large() { none } else { typed }
 }
 
