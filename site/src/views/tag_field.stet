@@ -80,6 +80,12 @@ pub view TagField(translation: Translation, letter: Str) {
     Window.place_caret("tags-{letter}", tag)
   }
 
+  fn repeat(tag: Text) {
+    if is_typing_a_tag() { Window.focus("tags-{letter}") }
+    enter([@typed])
+    change(none, [tag])
+  }
+
   fn remove(tag: Text) {
     enter([@typed])
     change(tag, [])
@@ -133,6 +139,8 @@ pub view TagField(translation: Translation, letter: Str) {
           tag={tag}
           letter={letter}
           on.open={open(tag)}
+          on.mousedown={if is_typing_a_tag() { event.prevent_default() }}
+          on.repeat={repeat(tag)}
           on.remove={remove(tag)}
           on.press={press_on_chip(value, tag)}
         />
@@ -164,18 +172,31 @@ pub view TagField(translation: Translation, letter: Str) {
   </div>
 }
 
+// To leave a field enters its text, which could move a chip from under the pointer. So a chip, in
+// any row, leaves the focus there until its press is over.
+fn is_typing_a_tag() -> Bool {
+  not Window.find(".tagger input:focus:not(:placeholder-shown)", "id").is_empty()
+}
+
 // A tag that's needed twice, as "plural" is in "dogs see cats", has a count, and a role for each
-// use. A press on its name or its × leaves the focus in the field, or the chips would shift under
-// the pointer as the field's text was entered.
-view Chip(translation: Translation, tag: Str, letter: Str, on.open, on.remove, on.press: KeyEvent) {
+// use.
+view Chip(
+  translation: Translation,
+  tag: Str,
+  letter: Str,
+  on.open,
+  on.repeat,
+  on.remove,
+  on.press: KeyEvent,
+  ...span,
+) {
   times = translation.tags.count(other => other == tag)
 
-  <span class="chip">
+  <span class="chip" ...>
     <span
       class="tag-name"
       role="button"
       tabindex="-1"
-      on.mousedown={event.prevent_default()}
       on.click={on.open()}
       on.keydown.enter={on.open()}
     >
@@ -187,7 +208,7 @@ view Chip(translation: Translation, tag: Str, letter: Str, on.open, on.remove, o
       class="plain repeat"
       aria-label="Repeat {tag} in {letter}"
       data-tip="Use this tag once more"
-      on.click={desk.change(draft => draft.add_tags(translation.id, [tag]))}
+      on.click={on.repeat()}
     >
       <Icon name={icons.plus}/>
     </button>
@@ -196,7 +217,6 @@ view Chip(translation: Translation, tag: Str, letter: Str, on.open, on.remove, o
       role="button"
       tabindex="-1"
       aria-label="Remove: {tag}"
-      on.mousedown={event.prevent_default()}
       on.click={on.remove()}
       on.keydown={on.press(event)}
     >

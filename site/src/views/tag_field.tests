@@ -1,5 +1,5 @@
 import random
-import test_tabs { BrowserTab, css, open_tab, role }
+import test_tabs { BrowserTab, css, open_tab, role, wait }
 import ../reading { chips, give_role, key_heading, open_chip, open_example, roles, verdict, write }
 
 with test_tabs
@@ -104,6 +104,29 @@ test "what she has typed is entered before a chip is opened, removed or repeated
   tab.type(field, "red")
   tab.click("Repeat cat in A")
   expect chips(tab, 1) == ["hen", "2 × cat", "big", "red"]
+}
+
+test "a press on a chip isn't lost when it ends a correction, which moves the chips" {
+  set_time_limit(120s)
+  tab = with_rows("dog see cat\nhen")
+  tab.resize(1280, 900)
+
+  // This takes the test to Chromium.
+  expect not tab.overflows_horizontally(css("html"))
+  open_chip(tab, 1, "dog")
+  tab.type(field, "puppy")
+  (target, expected, menus) = each(
+    ("Repeat cat in A", "puppy, see, 2 × cat, hen", 0),
+    ("Remove: cat", "puppy, see, hen", 0),
+    ("Role of cat in A", "puppy, see, cat, hen", 1),
+    ("Remove: hen", "puppy, see, cat", 0),
+    ("Repeat hen in B", "puppy, see, cat, 2 × hen", 0),
+  )
+  tab.point_at(target, 4.0, 4.0)
+  tab.pointer_down()
+  wait(100ms)
+  tab.pointer_up()
+  expect tab.texts(css(".tag-name")).join(", ") == expected and tab.count(role(:menu)) == menus
 }
 
 test "a correction is kept as a new tag if another tab has removed the old one" {
