@@ -98,7 +98,7 @@ The definition of a solution is `solves`, in site/src/rules/puzzle.stet.
 - A draft is "unambiguous" only if it has no blank row, no translation that needs checking, no row with only some of its roles and no two rows that are printed exactly alike, and the search has finished, was of this very puzzle, had no help from the writer's pairs, and found the one solution that exists. "No solution" and an exact count are right too. An unfinished search gives none of these three, and counts as interrupted if it was paused or stopped. That result is its `Standing`.
 - No other standing gets the verdict "Unambiguous" or the key's heading "The answer", and every other gets Print's warning.
 - Rewording a translation changes no tags or roles, nor the words that they were given for. That removing a tag, confirming the tags or changing a role clears the mark is only tested.
-- Adding tags, or correcting one to another, keeps every use in the row with its role, and changes no words and no other row. Each added tag is one more use, with no role, and each use of a corrected tag becomes the new one. Either clears the mark, and a blank or a tag that's left as it was changes nothing. Removing a tag, correcting it to a pasted list, and tidying what she typed are only tested.
+- Adding tags, or correcting one to another, keeps every use in the row with its role, and changes no words and no other row. Each added tag is one more use, with no role, and each use of a corrected tag becomes the new one. Either clears the mark. Adding a blank, or leaving an opened tag as it was, changes nothing. Removing a tag, correcting it to a pasted list, and tidying what she typed are only tested.
 - Giving a tag a role gives it that role, and changes no words, no tags and no other row.
 - A word order is called settled just if exactly one order of the roles in use fits the solution, and is then that one.
 - The answer and its rivals are solutions, and after a finished search they're all that there are. The answer is called hers only if no other solution keeps her pairs and meanings.
