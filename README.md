@@ -125,7 +125,7 @@ The definition of a solution is `solves`, in site/src/rules/puzzle.stet.
 - That `solves` says what "Roles" does. The slow solvers give each word a role in every way, and are compared with the search, Look ahead, suggestions and the clashes of a lone pair of up to 9 pieces.
 - Which suggestion is chosen. The page doesn't know the language's grammar, so a suggestion may be ungrammatical, and its English is a guess to edit.
 - That a search pauses at 500 solutions and at 10,000 steps, and that the page says so then and after Stop.
-- That the page keeps responding at the size limits, with roles and without, which test/largest.py times in Chromium. That a puzzle with no roles is as fast as it was before them was measured by hand.
+- That the page keeps responding at the size limits, with roles and without, which the scripts in test/ time in Chromium. That a puzzle with no roles is as fast as it was before them was measured by hand.
 - That an edit changes the row that it names, and that pairs stay with their rows, against a model that has no ids.
 - That two tabs keep their own puzzles and their own Undo, against a model of both, and that a tab erases nothing that it has yet to hear of.
 - That a tag field hands on just what she typed, however she ends it and whatever the other rows have, and that one Undo takes it back. Both are tried on drawn words, many of which contain each other.

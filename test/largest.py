@@ -32,6 +32,9 @@ PUZZLES = [
     ("many long rows and many rivals", IN_BLOCKS, [], {}),
     ("many long rows and few rivals", SCATTERED, [], {}),
     ("the same with synonyms", SCATTERED, [], SYNONYMS),
+]
+# largest_with_roles.py runs these, since all eight take over a minute.
+PUZZLES_WITH_ROLES = [
     ("long sentences and many rivals", IN_BLOCKS, FOUR_PARTS, {}),
     ("a few long sentences of one part", FEW_LONG, ONE_PART, {}),
     ("long sentences in free order, all paired", SCATTERED, FOUR_PARTS, SYNONYMS | FREE_ORDER | PAIRED),
@@ -132,7 +135,7 @@ class QuietHandler(http.server.SimpleHTTPRequestHandler):
         pass
 
 
-def main():
+def main(puzzles):
     chromium = os.environ.get("CHROME_PATH") or shutil.which("chromium")
     if not chromium:
         with open(os.environ["SKIP_FILE"], "w") as reason:
@@ -143,7 +146,7 @@ def main():
     server = http.server.ThreadingHTTPServer(("127.0.0.1", 0), handler)
     threading.Thread(target=server.serve_forever, daemon=True).start()
     worst = 0
-    for name, rows, roles, rest in PUZZLES:
+    for name, rows, roles, rest in puzzles:
         address = f"http://127.0.0.1:{server.server_port}/{fragment(rows, roles, rest)}"
         with tempfile.TemporaryDirectory(ignore_cleanup_errors=True) as profile:
             tab = Tab(chromium, profile)
@@ -157,4 +160,5 @@ def main():
         sys.exit(f"The page froze for {worst} ms.")
 
 
-main()
+if __name__ == "__main__":
+    main(PUZZLES)
