@@ -34,6 +34,14 @@ A tag field gives just the tag that she typed, whether she ends it with Enter, a
 
 Puzzles are saved in the browser, the last 200 changes can be undone, and a link carries a whole puzzle. Text that's typed and not yet added is saved too, and stays in its field whichever puzzle is open. If the saved puzzles can't be read, the page says so, and keeps their text. The Puzzles menu has six examples, of which Hanu has whole sentences.
 
+The Puzzles menu gives each saved puzzle's verdict below its name, in the words, icon and color of the verdict's heading. "Ambiguous" also gives the number of solutions.
+
+- The open puzzle's line follows its heading, so it also follows Stop and "Keep searching".
+- The others are searched while the menu is open, and say "Searching…" until then. Closing the menu loses no progress, and a long search doesn't hold up a short one.
+- Those searches pause at the same limits as any other, and then say "Search interrupted", as Babel does. To go further, she opens the puzzle. If its search finishes there, the menu keeps that verdict.
+- No verdict is saved, so they're worked out again after a reload. A line never gives the verdict of an earlier version of its puzzle, whichever tab changed it.
+- Looking at the menu changes no puzzle, nor which one is open, nor what Undo and Redo would do.
+
 Tabs share the saved puzzles, and each keeps its own open one, also through a reload.
 
 - A new tab without a link starts on the puzzle last opened. So does a tab whose puzzle was deleted in another, and it says so.
