@@ -10,29 +10,40 @@ import ../writing/standing { Interruption, Standing }
 import ./labels
 
 type Tone = waiting | good | rival | bad
-data Report { tone: Tone, heading: Text, detail: Text }
+data Heading { tone: Tone, words: Text }
 
-live report = report_on(searches.standing)
-
-fn report_on(standing: Standing) -> Report {
+fn heading_for(standing: Standing) -> Heading {
   // No other standing is called unambiguous, or gets its green badge.
-  claim (result.heading == "Unambiguous") == (standing == :unambiguous)
+  claim (result.words == "Unambiguous") == (standing == :unambiguous)
   claim (result.tone == :good) == (standing == :unambiguous)
 
-  (tone, heading, detail): (Tone, Text, Text) = match standing {
-    :not_ready(gap) => (:waiting, "Not ready to check", explain_gap(gap))
-    :searching(count) => (:waiting, "Searching…", "{solutions(count)} so far.")
-    :interrupted(cause, count) => return report_interruption(cause, count)
-    :unambiguous => (:good, "Unambiguous", "The search finished, and found exactly one solution.")
-    :ambiguous_on_paper(rows) => (:rival, "Ambiguous on paper", explain_look_alikes(rows))
-    :ambiguous(count) => (:rival, "Ambiguous", "The search finished, and found {solutions(count)}.")
-    :impossible => (:bad, "No solution", explain_flaw(find_flaw(desk.puzzle)))
+  (tone, words): (Tone, Text) = match standing {
+    :not_ready(_) => (:waiting, "Not ready to check")
+    :searching(_) => (:waiting, "Searching…")
+    :interrupted(_, count) => (if count > 1 { :rival } else { :waiting }, "Search interrupted")
+    :unambiguous => (:good, "Unambiguous")
+    :ambiguous_on_paper(_) => (:rival, "Ambiguous on paper")
+    :ambiguous(_) => (:rival, "Ambiguous")
+    :impossible => (:bad, "No solution")
   }
 
-  Report { tone, heading, detail }
+  Heading { tone, words }
 }
 
-fn report_interruption(cause: Interruption, count: Int) -> Report {
+// The standing has to be the open puzzle's.
+fn explain(standing: Standing) -> Text {
+  match standing {
+    :not_ready(gap) => explain_gap(gap)
+    :searching(count) => "{solutions(count)} so far."
+    :interrupted(cause, count) => explain_interruption(cause, count)
+    :unambiguous => "The search finished, and found exactly one solution."
+    :ambiguous_on_paper(rows) => explain_look_alikes(rows)
+    :ambiguous(count) => "The search finished, and found {solutions(count)}."
+    :impossible => explain_flaw(find_flaw(desk.puzzle))
+  }
+}
+
+fn explain_interruption(cause: Interruption, count: Int) -> Text {
   stopped = match cause {
     :by_writer => "You stopped it"
     :by_limit => "It paused"
@@ -44,8 +55,7 @@ fn report_interruption(cause: Interruption, count: Int) -> Report {
     else => "after {solutions(count)}. The puzzle is ambiguous, and there may be more."
   }
 
-  tone: Tone = if count > 1 { :rival } else { :waiting }
-  Report { tone, heading: "Search interrupted", detail: "{stopped} {known}" }
+  "{stopped} {known}"
 }
 
 fn solutions(count: Int) -> Text { count.with_noun("solution", "solutions") }
@@ -113,12 +123,13 @@ table icon(tone: Tone) -> icons.Drawing {
 }
 
 pub view VerdictCard() {
+  live heading = heading_for(searches.standing)
   live is_running = searches.unaided.is_running
 
-  <section class="panel verdict verdict-{@report.tone.name}" aria-label="Verdict">
+  <section class="panel verdict verdict-{@heading.tone.name}" aria-label="Verdict">
     <div role="status" aria-busy={@is_running}>
-      <h2><Icon name={icon(@report.tone)}/>{@report.heading}</h2>
-      <p>{@report.detail}</p>
+      <h2><Icon name={icon(@heading.tone)}/>{@heading.words}</h2>
+      <p>{explain(searches.standing)}</p>
     </div>
     if searches.standing is :searching(_) | :interrupted(_, _) {
       <button
