@@ -29,6 +29,12 @@ pub fn open_example(tab: BrowserTab, title: Str) {
   tab.click("Example: {title}")
 }
 
+// Presses an entry of the Puzzles menu, given its name and size.
+pub fn open_saved(tab: BrowserTab, name: Str) {
+  tab.click("Puzzles")
+  tab.click(css(".saved > span", text: name))
+}
+
 // The verdict's heading and then its explanation.
 pub fn verdict(tab: BrowserTab) -> List<Text> { tab.texts(css(".verdict h2, .verdict p")) }
 

@@ -2,7 +2,7 @@ import codec
 import json
 import random
 import test_tabs { BrowserTab, css, open_blank_tab, open_tab, role, wait }
-import ../reading { drawn, open_example, verdict }
+import ../reading { drawn, open_example, open_saved, verdict }
 import ../writing/examples { Example }
 import ../writing/link
 import ../writing/samples { drafted, older_shelf }
@@ -87,7 +87,7 @@ test "a new tab starts on the puzzle last opened, whichever was last edited or r
   third = open_tab("/")
   expect title(first) == "Tavuli" and title(third) == "Kesh"
 
-  for step in ["Puzzles", "Tavuli (12 phrases)"] { first.click(step) }
+  open_saved(first, "Tavuli (12 phrases)")
   third.reload()
   expect [open_tab("/"), second, third].map(tab => title(tab)) == ["Tavuli", "Kesh", "Kesh"]
   expect first.is_disabled("Undo")
@@ -104,7 +104,7 @@ test "another tab's work leaves this one's pick, its stopped search, its Undo an
   before = first.screen()
   second = open_link(Example.kesh.draft())
   respell(second, "homa")
-  for step in ["Puzzles", "Tavuli (12 phrases)"] { second.click(step) }
+  open_saved(second, "Tavuli (12 phrases)")
   delete_puzzle(second)
   expect first.screen() == before and first.is_enabled("Undo") and first.is_enabled("Redo")
 }
@@ -152,7 +152,7 @@ test "an edit or an Undo erases nothing that the tab has yet to hear of" {
 test "Undo puts a deleted puzzle back in its place, and takes away the blank that stood in" {
   tab = open_tab("/")
   open_example(tab, "Kesh")
-  for step in ["Puzzles", "Tavuli (12 phrases)"] { tab.click(step) }
+  open_saved(tab, "Tavuli (12 phrases)")
   for _ in 0..2 { delete_puzzle(tab) }
   expect listed(tab) == ["Untitled"]
   for _ in 0..2 { tab.click("Undo") }
@@ -258,8 +258,7 @@ fn Model.play(edit self, move: Move, at: Int, tab: BrowserTab, fresh: Text) {
     }
     :switch => {
       name = @puzzles.keys().first_where(other => other != before.open) else return
-      tab.click("Puzzles")
-      tab.click("{name} ({@puzzles[name].size.with_noun("phrase", "phrases")})")
+      open_saved(tab, "{name} ({@puzzles[name].size.with_noun("phrase", "phrases")})")
       @tabs[at].open = name
     }
     :follow_link => {

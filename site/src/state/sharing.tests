@@ -1,5 +1,5 @@
 import test_tabs { BrowserTab, css, open_blank_tab, open_tab }
-import ../reading { drawn, open_example, pair, verdict }
+import ../reading { drawn, open_example, open_saved, pair, verdict }
 import ../writing/draft { Draft }
 import ../writing/link
 import ../writing/samples { drafted, older_shelf }
@@ -45,9 +45,7 @@ fn bring_in(draft: Draft, way: Way) -> BrowserTab {
   others: List<Draft> = if way == :saved_but_not_open { [Draft()] } else { [] }
   tab.store(:local, "shelf", older_shelf([draft] + others))
   if way != :other_tab { tab.visit("/") }
-  if way == :saved_but_not_open {
-    for step in ["Puzzles", "Untitled (2 phrases)"] { tab.click(step) }
-  }
+  if way == :saved_but_not_open { open_saved(tab, "Untitled (2 phrases)") }
 
   tab
 }

@@ -15,8 +15,8 @@ test "pairs outlast a reload, and a visit to another puzzle" {
 
   open_example(tab, "Kesh")
   tab.click("Puzzles")
-  expect tab.texts(role(:menuitemradio)) == ["Tavuli (12 phrases)", "Kesh (6 phrases)"]
-  tab.click("Tavuli (12 phrases)")
+  expect tab.texts(css(".saved > span")) == ["Tavuli (12 phrases)", "Kesh (6 phrases)"]
+  tab.click(css(".saved > span", text: "Tavuli (12 phrases)"))
   expect drawn(tab, "paired") == ["1–H"]
 }
 
@@ -54,7 +54,7 @@ test "deleting a puzzle leaves the others" {
   tab = open_tab("/")
   for title in ["Kesh", "Orrem", "Kesh"] { open_example(tab, title) }
   for step in ["Puzzles", "Delete this puzzle", "Puzzles"] { tab.click(step) }
-  expect tab.texts(role(:menuitemradio)) == ["Tavuli (12 phrases)", "Orrem (9 phrases)"]
+  expect tab.texts(css(".saved > span")) == ["Tavuli (12 phrases)", "Orrem (9 phrases)"]
 }
 
 test "two tabs build on each other's changes, and neither can undo the other's" {

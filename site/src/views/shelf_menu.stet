@@ -3,18 +3,15 @@ import icons { Icon }
 import widgets/menus
 import widgets/toasts
 import ../state/desk
+import ../state/verdicts
 import ../writing/examples { Example }
+import ./verdict { VerdictLine }
 
 pub view ShelfMenu() {
   <menus.Menu popup_class="shelf-menu">
     view label() { <Icon name={icons.library}/> "Puzzles" }
     <p class="menu-heading">"Saved in this browser"</p>
-    for at, draft in desk.shelf.drafts key at {
-      id = desk.shelf.id_at(at)
-      <menus.RadioItem checked={id == desk.open_id} on.click={desk.switch_to(id)}>
-        "{draft.name()} ({draft.phrases.size.with_noun("phrase", "phrases")})"
-      </menus.RadioItem>
-    }
+    <SavedPuzzles/>
     <p class="menu-heading">"Examples"</p>
     for example in Example.all {
       <menus.MenuItem aria-label="Example: {example.title}" on.click={desk.open(example.draft())}>
@@ -26,6 +23,26 @@ pub view ShelfMenu() {
       <Icon name={icons.trash_2}/>"Delete this puzzle"
     </menus.MenuItem>
   </menus.Menu>
+}
+
+// It's drawn only while the menu is open.
+view SavedPuzzles() {
+  task ask_for_verdicts {
+    verdicts.set_showing(true)
+    on_exit(() => verdicts.set_showing(false))
+    await until false
+  }
+
+  for at, draft in desk.shelf.drafts key at {
+    id = desk.shelf.id_at(at)
+    <menus.RadioItem checked={id == desk.open_id} on.click={desk.switch_to(id)}>
+      <span class="saved">
+        <span>"{draft.name()} ({draft.phrases.size.with_noun("phrase", "phrases")})"</span>
+        " "
+        <VerdictLine standing={verdicts.standing_of(id, draft)}/>
+      </span>
+    </menus.RadioItem>
+  }
 }
 
 action delete() {

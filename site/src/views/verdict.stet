@@ -122,6 +122,20 @@ table icon(tone: Tone) -> icons.Drawing {
   :bad     => icons.circle_slash
 }
 
+// The heading alone, for a list of puzzles.
+pub view VerdictLine(standing: Standing) {
+  live heading = heading_for(standing)
+
+  <small class="verdict-line verdict-{@heading.tone.name}">
+    <Icon name={icon(@heading.tone)}/>
+    if standing is :ambiguous(count) {
+      "{@heading.words}, {solutions(count)}"
+    } else {
+      {@heading.words}
+    }
+  </small>
+}
+
 pub view VerdictCard() {
   live heading = heading_for(searches.standing)
   live is_running = searches.unaided.is_running
