@@ -1,6 +1,6 @@
-import test_tabs { BrowserTab, css, in_row, open_blank_tab, open_tab, role, wait }
+import test_tabs { BrowserTab, css, open_blank_tab, open_tab, role, wait }
 import ../reading { open_example, open_saved, verdict, write }
-import ../writing/samples { older_shelf }
+import ../writing/samples { drafted, long_refutation, older_shelf }
 import ../writing/draft { Draft }
 
 with test_tabs
@@ -105,4 +105,133 @@ test "on a phone, each line is below its name and within the screen, however lon
   }
 
   expect not tab.overflows_horizontally(css("html"))
+}
+
+// What's drawn for a verdict: its tone, and then its icon's strokes.
+fn dress(tab: BrowserTab, place: Str) -> (List<Text>, Text?) {
+  tones = ["waiting", "good", "rival", "bad"]
+  (
+    tones.filter(tone => tab.count(css("{place}.verdict-{tone}")) == 1).map(tone => Text(tone)),
+    tab.attribute(css("{place} svg path:first-of-type"), "d"),
+  )
+}
+
+test "a line has the words, icon and color that its puzzle's heading has once it's opened" {
+  drafts = [
+    Draft(),
+    drafted("ka", "dog"),
+    drafted("ka\nmu", "dog"),
+    drafted("ka\nka-ri\nkar\nkar-i\nka ka", "dog\nmy dog\ncat\nbig cat\ndog dog"),
+    Example.babel.draft(),
+  ]
+  tab = open_shelf([drafts[each(0..5)], Example.kesh.draft()])
+  _ = look(tab)
+  line = "[role=menuitemradio][aria-checked=false] .verdict-line"
+  (words, dressed) = (tab.texts(css(line)), dress(tab, line))
+  tab.click(css(line))
+  wait(5s)
+  expect words == [verdict(tab)[0]] and dressed == dress(tab, ".verdict")
+  expect dressed.0.size == 1 and dressed.1 is not none
+}
+
+test "the open puzzle's line follows Stop, and looking doesn't start its search again" {
+  tab = open_tab("/")
+  open_example(tab, "Babel")
+  tab.click("Puzzles")
+  expect ticked(tab) == ["Babel (8 phrases) Searching…"]
+  tab.press("escape")
+  tab.click("Stop")
+  stopped = verdict(tab)
+  expect look(tab) == [tavuli, "Babel (8 phrases) Search interrupted"] and verdict(tab) == stopped
+}
+
+test "a long search rests while the menu is closed, goes on from there, and pauses at its limit" {
+  set_time_limit(120s)
+  (phrases, translations) = long_refutation()
+  tab = open_shelf([drafted(phrases, translations), Example.swahili.draft(), Example.kesh.draft()])
+  expect look(tab) == ["Untitled (15 phrases) Searching…", swahili, kesh]
+  tab.press("escape")
+  wait(1m)
+
+  // The search needs over five of these looks.
+  expect look(tab)[0] == "Untitled (15 phrases) Searching…"
+  for _ in 0..5 {
+    tab.press("escape")
+    _ = look(tab)
+  }
+
+  expect entries(tab) == ["Untitled (15 phrases) Search interrupted", swahili, kesh]
+}
+
+test "a verdict that she searched further for stays when she opens another puzzle" {
+  set_time_limit(120s)
+  (phrases, translations) = long_refutation()
+  tab = open_shelf([drafted(phrases, translations)])
+  wait(1m)
+  tab.click("Keep searching")
+  wait(1m)
+  open_example(tab, "Kesh")
+  expect look(tab) == ["Untitled (15 phrases) No solution", kesh]
+}
+
+test "an open menu follows another tab's edit, and never shows the verdict from before it" {
+  (first, second) = (open_tab("/"), open_tab("/"))
+  open_example(first, "Kesh")
+  expect look(first) == [tavuli, kesh]
+  always(
+    () => not entries(first).has("Tavuli (13 phrases) Ambiguous, 2 solutions"),
+    () => {
+      second.click("Add this phrase")
+      wait(1s)
+    },
+  )
+
+  expect entries(first) == ["Tavuli (13 phrases) Unambiguous", kesh]
+  expect look(second) == entries(first)
+}
+
+test "a puzzle can be changed or deleted in another tab in the middle of its search" {
+  first = open_shelf([Example.kesh.draft(), Example.babel.draft()])
+  second = open_tab("/")
+  open_saved(first, "Kesh (6 phrases)")
+  first.click("Puzzles")
+  wait(Duration.from_ms(each(0, 15, 45)))
+  expect entries(first) == [kesh, "Babel (8 phrases) Searching…"]
+  if each(false, true) {
+    for step in ["Puzzles", "Delete this puzzle"] { second.click(step) }
+    wait(1s)
+    expect entries(first) == [kesh]
+  } else {
+    second.click("Write")
+    second.type("Phrase 1", "a-sh")
+    wait(1s)
+    expect entries(first) == [kesh, "Babel (8 phrases) No solution"]
+  }
+}
+
+fn all_stored(tab: BrowserTab) -> List<(Text, Text?)> {
+  tab.stored_keys(:local).map(key => (key, tab.stored(:local, key)))
+    + tab.stored_keys(:session).map(key => (key, tab.stored(:session, key)))
+}
+
+test "looking at the menu changes nothing that's stored or shown, nor what Undo and Redo do" {
+  tab = open_shelf([Example.babel.draft(), Example.swahili.draft(), Example.tavuli.draft()])
+  open_example(tab, "Kesh")
+  for step in ["Add this phrase", "Undo"] { tab.click(step) }
+  (stored, screen) = (all_stored(tab), tab.screen())
+  expect look(tab) == ["Babel (8 phrases) Search interrupted", swahili, tavuli, kesh]
+  tab.press("escape")
+  expect all_stored(tab) == stored and tab.screen() == screen
+
+  tab.click("Redo")
+  expect ticked_after_look(tab) == ["Kesh (7 phrases) Unambiguous"] and tab.is_disabled("Redo")
+  for _ in 0..2 { tab.click("Undo") }
+  expect ticked_after_look(tab) == [tavuli] and tab.is_disabled("Undo")
+}
+
+fn ticked_after_look(tab: BrowserTab) -> List<Text> {
+  _ = look(tab)
+  open = ticked(tab)
+  tab.press("escape")
+  open
 }
