@@ -3,8 +3,8 @@
 
 Page tests run on a simulated clock, so only this sees how long a person would wait.
 """
-import base64, functools, http.server, json, os, random, select, shutil, subprocess, sys
-import tempfile, threading, time
+import base64, contextlib, functools, http.server, json, os, random, select, shutil, subprocess
+import sys, tempfile, threading, time
 
 # The longest pause is about a second. This leaves room for a slow or busy machine.
 LONGEST_PAUSE_MS = 5000
@@ -41,8 +41,8 @@ PUZZLES_WITH_ROLES = [
 ]
 
 
-def fragment(rows, roles, rest):
-    draft = {
+def draft(rows, roles, rest):
+    return {
         **rest,
         "phrases": [
             {"id": at, "text": " ".join(f"p{piece}" for piece in row)} for at, row in enumerate(rows)
@@ -52,7 +52,11 @@ def fragment(rows, roles, rest):
             for at, row in enumerate(rows)
         ],
     }
-    return "#puzzle-" + base64.urlsafe_b64encode(json.dumps(draft).encode()).decode().rstrip("=")
+
+
+def fragment(rows, roles, rest):
+    text = json.dumps(draft(rows, roles, rest))
+    return "#puzzle-" + base64.urlsafe_b64encode(text.encode()).decode().rstrip("=")
 
 
 class Tab:
@@ -135,25 +139,32 @@ class QuietHandler(http.server.SimpleHTTPRequestHandler):
         pass
 
 
-def main(puzzles):
+def serve(handler=QuietHandler):
+    """Serves the built site, and returns its address."""
+    in_site = functools.partial(handler, directory=os.environ["SITE"])
+    server = http.server.ThreadingHTTPServer(("127.0.0.1", 0), in_site)
+    threading.Thread(target=server.serve_forever, daemon=True).start()
+    return f"http://127.0.0.1:{server.server_port}/"
+
+
+@contextlib.contextmanager
+def new_tab():
     chromium = os.environ.get("CHROME_PATH") or shutil.which("chromium")
     if not chromium:
         with open(os.environ["SKIP_FILE"], "w") as reason:
             reason.write("There's no Chromium.")
-        return
+        sys.exit()
 
-    handler = functools.partial(QuietHandler, directory=os.environ["SITE"])
-    server = http.server.ThreadingHTTPServer(("127.0.0.1", 0), handler)
-    threading.Thread(target=server.serve_forever, daemon=True).start()
-    worst = 0
+    with tempfile.TemporaryDirectory(ignore_cleanup_errors=True) as profile:
+        with contextlib.closing(Tab(chromium, profile)) as tab:
+            yield tab
+
+
+def main(puzzles):
+    site, worst = serve(), 0
     for name, rows, roles, rest in puzzles:
-        address = f"http://127.0.0.1:{server.server_port}/{fragment(rows, roles, rest)}"
-        with tempfile.TemporaryDirectory(ignore_cleanup_errors=True) as profile:
-            tab = Tab(chromium, profile)
-            try:
-                pause = longest_pause(tab, address)
-            finally:
-                tab.close()
+        with new_tab() as tab:
+            pause = longest_pause(tab, site + fragment(rows, roles, rest))
         print(f"{name}: {pause} ms", flush=True)
         worst = max(worst, pause)
     if worst > LONGEST_PAUSE_MS:

@@ -18,8 +18,8 @@ pub fn standing_of(id: Int, draft: Draft) -> Standing {
 
 pub fn set_showing(is_on: Bool) { @are_showing = is_on }
 
-// One step of a large puzzle's search can take a second, so these searches are kept in a worker. It
-// rests while the menu is closed, and ends once every puzzle is settled.
+// One step of a large puzzle's search would stall the page, so these searches are kept in a worker.
+// It rests while the menu is closed, and ends once every puzzle is settled.
 task search_saved {
   run while @next is not none
 
