@@ -41,6 +41,8 @@ pub fn Standing.of(numbered: Numbered, search: Search, interruption: Interruptio
     :ambiguous(count) => is_done and count == search.found.size and count > 1
   }
 
+  claim if result == :unambiguous { find_look_alikes(numbered.draft) is none }
+
   // The harm would be to publish a puzzle that has a second answer, or a blank row.
   claim if result == :unambiguous {
     every a: Solution {

@@ -1,13 +1,35 @@
 // Works out how the saved puzzles stand without opening them. Their searches take turns.
 import ../rules/pausing { Pause }
-import ../rules/search { Search }
+import ../rules/puzzle { Solution, solves }
+import ../rules/search { Search, is_all_solutions }
 import ./draft { Draft }
+import ./look_alikes { find_look_alikes }
 import ./numbering { Numbered, number }
 import ./shelf { Shelf }
 import ./standing { Interruption, Standing }
 
 // How one version of a puzzle stands, after its search has had this many turns.
 pub type Finding { numbered: Numbered, standing: Standing, turns: Int }
+  claim is_true_of(@standing, @numbered)
+
+spec fn is_true_of(standing: Standing, numbered: Numbered) -> Bool {
+  draft = numbered.draft
+  match standing {
+    :not_ready(gap) => draft.first_gap() == gap
+    :searching(_) | :interrupted(_, _) => true
+    :impossible => is_ready_with(0, numbered)
+    :unambiguous => is_ready_with(1, numbered) and find_look_alikes(draft) is none
+    :ambiguous_on_paper(rows) => is_ready_with(1, numbered) and find_look_alikes(draft) == rows
+    :ambiguous(count) => is_ready_with(count, numbered) and count > 1
+  }
+}
+
+// The draft has no gap, and exactly this many solutions.
+spec fn is_ready_with(count: Int, numbered: Numbered) -> Bool {
+  numbered.draft.first_gap() is none and any all: List<Solution> {
+    all.size == count and all.all_distinct(it => it) and is_all_solutions(all, numbered.puzzle)
+  }
+}
 
 pub fn Finding.of(
   numbered: Numbered,
@@ -32,12 +54,25 @@ fn Findings.about(self, id: Int, draft: Draft) -> read Finding? {
 }
 
 pub fn Findings.standing(self, id: Int, draft: Draft) -> Standing {
+  // The harm would be to give a puzzle another's verdict, or the one that it had before an edit.
+  claim result is :searching(_)
+    or (@latest.get(id) is some(it)
+      and it.numbered.draft == draft
+      and is_true_of(result, it.numbered))
+
   @about(id, draft)?.standing else :searching(0)
 }
 
 // The puzzle whose turn is next, which is the one that has cost the least so far. A large puzzle's
 // turn takes far longer than a small one's. The open puzzle has a search of its own.
 pub fn Findings.next(self, shelf: Shelf, open_id: Int) -> Int? {
+  // The turns don't end while any other puzzle is still waiting for its verdict.
+  claim if result is none {
+    every at, draft in shelf.drafts {
+      shelf.id_at(at) == open_id or @standing(shelf.id_at(at), draft) is not :searching(_)
+    }
+  }
+
   var waiting = List<(Int, Int, Int)>()
   for at, draft in shelf.drafts {
     id = shelf.id_at(at)
@@ -81,6 +116,8 @@ pub fn Survey.new() -> Survey { Survey { checks: Map() } }
 
 // Goes on with a puzzle's search, or starts again if the puzzle has changed.
 pub fn Survey.take_turn(edit self, id: Int, draft: Draft) -> Finding {
+  claim result.numbered.draft == draft
+
   var check = match @checks.swap_remove(id) {
     some(begun) if begun.numbered.draft == draft => begun
     else => Check(draft)

@@ -1,4 +1,3 @@
-import json
 import ../rules/model { solve_by_backtracking }
 import ./examples { Example }
 import ./samples { drafted, long_refutation, older_shelf, ordinary, ordinary_sentences }
