@@ -39,6 +39,7 @@ The Puzzles menu gives each saved puzzle's verdict below its name, in the words,
 - The open puzzle's line follows its heading, so it also follows Stop and "Keep searching".
 - The others are searched while the menu is open, and say "Searching…" until then. Closing the menu loses no progress, and a long search doesn't hold up a short one.
 - Those searches pause at the same limits as any other, and then say "Search interrupted", as Babel does. To go further, she opens the puzzle. If its search finishes there, the menu keeps that verdict.
+- They run in a worker, so that the page keeps responding, though 30 of the largest puzzles can take a minute or more to fill in. If the worker's script can't be loaded, as when she's offline, they run on the page as the open puzzle's does.
 - No verdict is saved, so they're worked out again after a reload. A line never gives the verdict of an earlier version of its puzzle, whichever tab changed it.
 - Looking at the menu changes no puzzle, nor which one is open, nor what Undo and Redo would do.
 
@@ -105,6 +106,7 @@ The definition of a solution is `solves`, in site/src/rules/puzzle.stet.
 - Each step of the search ends and leaves less to do, so a search that's allowed to go on finishes. That may take far too long to wait for.
 - A draft is "unambiguous" only if it has no blank row, no translation that needs checking, no row with only some of its roles and no two rows that are printed exactly alike, and the search has finished, was of this very puzzle, had no help from the writer's pairs, and found the one solution that exists. "No solution" and an exact count are right too. An unfinished search gives none of these three, and counts as interrupted if it was paused or stopped. That result is its `Standing`.
 - No other standing gets the verdict "Unambiguous" or the key's heading "The answer", and every other gets Print's warning.
+- A verdict that's kept for a saved puzzle is only given for the very version that it was found for. If it's "Unambiguous", "Ambiguous on paper", "No solution" or a count, that version has no gap and exactly that many solutions. The menu's searches don't run out of turns while a puzzle is still "Searching…". That each does get its verdict, and that a long search doesn't hold up a short one, is only tested.
 - Rewording a translation changes no tags or roles, nor the words that they were given for. That removing a tag, confirming the tags or changing a role clears the mark is only tested.
 - Adding tags, or correcting one to another, keeps every use in the row with its role, and changes no words and no other row. Each added tag is one more use, with no role, and each use of a corrected tag becomes the new one. Either clears the mark. Adding a blank, or leaving an opened tag as it was, changes nothing. Removing a tag, correcting it to a pasted list, and tidying what she typed are only tested.
 - Giving a tag a role gives it that role, and changes no words, no tags and no other row.
@@ -121,7 +123,7 @@ The definition of a solution is `solves`, in site/src/rules/puzzle.stet.
 
 - They begin once text has been cut into pieces. The code and its claims share `spelling.pieces`, `spelling.key`, `spelling.reading`, `spelling.undivided`, `spelling.words`, `spelling.phrase_reading`, `word_starts`, `Translation.has_all_roles`, `Parts.of`, `Grammar.uses` and `Draft.first_gap`, so which pieces and words a phrase has, what's punctuation, how it's printed, which spellings are the same, which rows and roles count as in use, and which of several gaps is reported are only tested. So is telling which rows or wordings differ only by capitals, spaces or punctuation.
 - The claims about narrowing would all hold if it crossed out nothing, and the answer need never be called hers. That the page does find forced pairs, clashes and her answer is only tested.
-- They end at the values in rules/ and writing/, and at the words chosen for a standing. That state/ hands those functions the open draft, its searches and any interruption, and that views/ shows what they return, is only tested.
+- They end at the values in rules/ and writing/, and at the words chosen for a standing. That state/ hands those functions the open draft or a saved one, its searches and any interruption, and that views/ shows what they return, is only tested.
 - The proofs about an extra phrase add it to the numbered puzzle. Giving it its roles, writing it out and adding it to the draft is only tested.
 - They're about calls that return. Numbering is proved not to panic, but the search is only tested for that.
 
@@ -134,18 +136,19 @@ The definition of a solution is `solves`, in site/src/rules/puzzle.stet.
 - Which suggestion is chosen. The page doesn't know the language's grammar, so a suggestion may be ungrammatical, and its English is a guess to edit.
 - That a search pauses at 500 solutions and at 10,000 steps, and that the page says so then and after Stop.
 - That the page keeps responding at the size limits, with roles and without, which the scripts in test/ time in Chromium. That a puzzle with no roles is as fast as it was before them was measured by hand.
+- That the Puzzles menu opens at once and the page keeps responding with 30 such puzzles saved, which a script times too, and that looking at the menu changes nothing that's stored, nor Undo and Redo.
 - That an edit changes the row that it names, and that pairs stay with their rows, against a model that has no ids.
 - That two tabs keep their own puzzles and their own Undo, against a model of both, and that a tab erases nothing that it has yet to hear of.
 - That a tag field hands on just what she typed, however she ends it and whatever the other rows have, and that one Undo takes it back. Both are tried on drawn words, many of which contain each other.
 - Guessing tags and roles, tidying a link or a saved puzzle, keeping text that hasn't been added, shuffling, and which pair is blamed for a clash.
-- What the page draws and says, and storage, undo, links and printing. Page tests read back the verdicts, threads, glosses, tips, rivals, suggestions, roles, word orders, answer key and its warnings.
+- What the page draws and says, and storage, undo, links and printing. Page tests read back the verdicts, the menu's lines, threads, glosses, tips, rivals, suggestions, roles, word orders, answer key and its warnings.
 
 ## The code
 
 | In site/src | What it has |
 |-|-|
 | rules/ | Puzzles as numbers: solutions, roles, narrowing, the search and their proofs |
-| writing/ | Puzzles as words: the draft, its spelling, numbering and standing, suggestions, examples, links, and the shelf with the steps that change it |
+| writing/ | Puzzles as words: the draft, its spelling, numbering and standing, suggestions, examples, links, and the shelf with the steps that change it and the survey of its verdicts |
 | state/ | What's open and saved, and the searches that are running |
 | views/ | What's drawn, with the page tests |
 
