@@ -17,7 +17,7 @@
 .shelf-menu .menu-heading { margin: 0; padding: .5rem .5rem .2rem; color: var(--faint); font-size: .75rem; font-weight: 600 }
 .shelf-menu hr { margin-block: .3rem }
 .shelf-menu :is(.example, .saved) { display: grid; padding-block: .25rem }
-.shelf-menu .saved { white-space: normal; overflow-wrap: anywhere }
+.shelf-menu .saved { flex: 1; white-space: normal; overflow-wrap: anywhere }
 .shelf-menu small { color: var(--faint) }
 .shelf-menu .verdict-line { display: flex; gap: .3em; align-items: center; color: var(--tone, var(--faint)) }
 
