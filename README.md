@@ -97,35 +97,40 @@ On a large puzzle, suggestions are chosen by a sample of the rivals, so a better
 
 The definition of a solution is `solves`, in site/src/rules/puzzle.stet.
 
-**Proved, for every puzzle:**
+**Proved about the search and the verdict:**
 
-- The puzzle that's searched is the draft's. It has the same rows in the same order, the same switches, the roles of each row that has them all, and no other piece or meaning. What's held fixed is just the writer's pairs and chosen meanings.
-- Every solution that the search reports pairs each phrase with exactly one translation, gives each piece one meaning throughout, and keeps the roles. That's checked on each before it's listed, by a check that's proved right. None is listed twice.
-- The search never loses a solution. Once it has finished, it has found them all, whatever their word order.
-- Listing a translation's tags, or a part's, in another order leaves the numbered puzzle's solutions as they were. That it only renumbers a draft's is only tested.
-- Each step of the search ends and leaves less to do, so a search that's allowed to go on finishes. That may take far too long to wait for.
-- A draft is "unambiguous" only if it has no blank row, no translation that needs checking, no row with only some of its roles and no two rows that are printed exactly alike, and the search has finished, was of this very puzzle, had no help from the writer's pairs, and found the one solution that exists. "No solution" and an exact count are right too. An unfinished search gives none of these three, and counts as interrupted if it was paused or stopped. That result is its `Standing`.
-- No other standing gets the verdict "Unambiguous" or the key's heading "The answer", and every other gets Print's warning.
-- A verdict that's kept for a saved puzzle is only given for the very version that it was found for. If it's "Unambiguous", "Ambiguous on paper", "No solution" or a count, that version has no gap and exactly that many solutions. The menu's searches don't run out of turns while a puzzle is still "Searching…". That each does get its verdict, and that a long search doesn't hold up a short one, is only tested.
-- Rewording a translation changes no tags or roles, nor the words that they were given for. That removing a tag, confirming the tags or changing a role clears the mark is only tested.
-- Adding tags, or correcting one to another, keeps every use in the row with its role, and changes no words and no other row. Each added tag is one more use, with no role, and each use of a corrected tag becomes the new one. Either clears the mark. Adding a blank, or leaving an opened tag as it was, changes nothing. Removing a tag, correcting it to a pasted list, and tidying what she typed are only tested.
-- Giving a tag a role gives it that role, and changes no words, no tags and no other row.
-- A word order is called settled just if exactly one order of the roles in use fits the solution, and is then that one.
+- The search is given just the writer's puzzle: its rows in order, its two switches, and the roles of each row that has them all. When it's asked to keep her pairs and chosen meanings, it holds just those fixed.
+- Every reported solution pairs each phrase with exactly one translation, gives each piece one meaning throughout, and keeps the roles. That's checked on each before it's listed, by a check that's proved right. None is listed twice.
+- A search that has finished has found every solution, whatever its word order. A search that's allowed to go on does finish, though that may take far too long to wait for.
+- A puzzle is called "Unambiguous" only if a search of this very puzzle has finished, had no help from her pairs, and found the one solution that exists. It also has no blank row, no translation that needs checking, no row with only some of its roles, and no two rows that are printed exactly alike.
+- Only such a puzzle has its key headed "The answer". Every other gets a warning on the Print screen.
+- When the verdict is that there's no solution, or an exact number of them, that's right too. An unfinished search never gives such a verdict, and counts as interrupted if it was paused or stopped.
+- A verdict that the Puzzles menu keeps is given only for the very version of the puzzle that it was found for, and has that version's number of solutions. The menu goes on searching while any puzzle is still "Searching…". That each does get its verdict, and that a long search doesn't hold up a short one, is only tested.
+- The order in which a translation lists its tags makes no difference to the solutions. That's proved once the tags have been turned into numbers, and only tested for the tags as she types them.
+
+**Proved about pairs, rivals and suggestions:**
+
+- Nothing is paired with two things.
+- As long as some solution keeps her pairs and chosen meanings, nothing that it needs is crossed out, every forced pair is in it, and no dead end or clash is shown. If there's no such solution, as in a half-written puzzle, it's only tested that a pair that's called a clash really is one.
 - The answer and its rivals are solutions, and after a finished search they're all that there are. The answer is called hers only if no other solution keeps her pairs and meanings.
-- "I mean the rival" and "I mean the first" leave the puzzle as it was, with exactly that solution keeping her pairs and meanings.
-- No meaning or pair is crossed out if a solution that keeps the writer's pairs and chosen meanings needs it. So a forced pair is in every such solution, and neither a dead end nor a clash is ever a false alarm.
-- The short search behind a suggestion gives an exact count of solutions only if that's right for the draft that it searched.
-- An extra pair is said to rule out a rival just if that rival, with the pair added, is no longer a solution. If a rival misreads an extra phrase's tags, no pairing of the longer puzzle works with that rival's meanings.
-- Nothing in a draft is paired with two things. Opening an example or a link removes no saved puzzle, and saving or deleting one leaves the others alone.
-- An edit, a deletion or an Undo changes only the puzzles that it names, and only if they're just as its tab saw them. That it names the right one, and is applied to the newest save, is only tested.
+- "I mean the rival" and "I mean the first" change only her pairs and meanings, and leave exactly that solution keeping them.
+- A word order is called settled just if exactly one order of the roles in use fits the solution, and is then that one.
+- An extra phrase is taken to rule out a rival just if that rival, with the new pair added, is no longer a solution. If the rival misreads the new phrase's tags, no other pairing can save its meanings. When the short search behind a suggestion gives a number of solutions, that's right for the puzzle that it searched. Giving the phrase its roles, writing it out and adding it to her puzzle is only tested.
+
+**Proved about editing and saving:**
+
+- Rewording a translation changes no tags or roles, and the page remembers which words they were given for.
+- Adding a tag gives the row one more use of it, with no role. Correcting a tag turns each of its uses into the new one. Both keep every use and its role, change no words and no other row, and clear the mark that the row needs checking. Adding a blank, or leaving an opened tag as it was, changes nothing. Removing a tag, correcting it to a pasted list, tidying what she typed, and the other ways of clearing the mark are only tested.
+- Giving a tag a role gives it that role, and changes no words, no tags and no other row. What happens to the roles of the row's other tags is only tested.
+- Opening an example or a link removes no saved puzzle. An edit, a deletion or an Undo changes only the puzzles that it names, and only if they're just as its tab saw them. That it names the right one, and is applied to the newest save, is only tested.
 
 **Where the proofs stop:**
 
-- They begin once text has been cut into pieces. The code and its claims share `spelling.pieces`, `spelling.key`, `spelling.reading`, `spelling.undivided`, `spelling.words`, `spelling.phrase_reading`, `word_starts`, `Translation.has_all_roles`, `Parts.of`, `Grammar.uses` and `Draft.first_gap`, so which pieces and words a phrase has, what's punctuation, how it's printed, which spellings are the same, which rows and roles count as in use, and which of several gaps is reported are only tested. So is telling which rows or wordings differ only by capitals, spaces or punctuation.
-- The claims about narrowing would all hold if it crossed out nothing, and the answer need never be called hers. That the page does find forced pairs, clashes and her answer is only tested.
-- They end at the values in rules/ and writing/, and at the words chosen for a standing. That state/ hands those functions the open draft or a saved one, its searches and any interruption, and that views/ shows what they return, is only tested.
-- The proofs about an extra phrase add it to the numbered puzzle. Giving it its roles, writing it out and adding it to the draft is only tested.
-- They're about calls that return. Numbering is proved not to panic, but the search is only tested for that.
+- They're about a translation's tags, and not its English. Nothing checks that the two say the same, even in a suggested row, so a puzzle that's "Unambiguous" can still be wrong on paper.
+- They begin once text has been cut into pieces. So these are only tested: which pieces and words a phrase has, what's punctuation, how a phrase is printed, which spellings are the same, which rows differ only by capitals, spaces or punctuation, which rows and roles count as in use, and which of several unfinished rows is reported. The code and its claims share the helpers that decide these, which are those in spelling.stet, `word_starts`, `Translation.has_all_roles`, `Parts.of`, `Grammar.uses` and `Draft.first_gap`.
+- They end before the screen. It's only tested that the page hands the proved code the right puzzle, its searches and any interruption, and shows what comes back. Of a verdict's words, only "Unambiguous", "The answer" and Print's warning are proved to appear when they should. That an interrupted search says "Search interrupted", for example, is only tested.
+- They'd all hold if the page crossed out nothing, and never called an answer hers. That it does find forced pairs, clashes and her answer is only tested.
+- They say nothing about code that crashes. Turning a puzzle into numbers is proved not to, but the search is only tested for that.
 
 **Checked at run time:** the size limits, at each edit and when a link is opened; that a saved or linked draft has no repeated id and pairs nothing twice; that no two saved puzzles have the same id; and that what she adopts solves the open puzzle.
 
