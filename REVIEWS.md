@@ -44,3 +44,38 @@ README.md allows each of these, but they could hurt a writer.
 - **Some spellings give a false "No solution".** "qa" and "Qa" are one piece, and so are "ma" and "ma?" with a glottal stop. "ka…" and "¿ka?" aren't the piece "ka". A dash that stands alone, as in "ka — mi", is left off the handout.
 - **Saves can be lost with no notice.** Killing Chromium lost a puzzle that was started 10 seconds before. When a script made two tabs save different puzzles in the same millisecond, 10 of 20 edits were lost.
 - **Pasted hyphens take a link past the size limits.** One with 3,000 pieces in a phrase opened, and paused Write for 6 seconds.
+
+## 2027-01-09, a second look, of 4928f86
+
+The code is as it was for the review above, so I looked elsewhere, again in Chromium.
+
+- I opened 2,769 drawn puzzles of 8 to 20 ordinary rows with every pair made, over half of them with one tag changed, and read their clashes and advice. The slowest took 7 seconds. I didn't check their counts of solutions.
+- About 21,000 random presses, double presses, keys and pastes, on a wide screen and a phone's, crashed nothing.
+- I also tried moving rows by mouse and keyboard, tabbing through Write, pasting past the limits, blocked storage, switching tabs in the middle of a tag, a PDF of 26 rows, taking Babel to 10,500 solutions, and adding its suggestions until it was "Unambiguous".
+
+None of the bugs below gives a wrong verdict or loses a puzzle.
+
+### Bugs, worst first
+
+1. **The verdict says to see which pair clashes, and none does.**
+   - Input: in Orrem, correct translation I's tag "plural" to "my". Make the intended pairs, 1–D, 2–G, 3–B, 4–I, 5–A, 6–E, 7–C, 8–F and 9–H.
+   - Right: a pair clashes. 4–I needs "ler" to mean "my", and 5–A needs it to mean "plural". The verdict says "Make the pairs that you intended, and see which clashes", and README.md allows a missed clash only from roles, in a contrived phrase.
+   - Seen: all nine threads are drawn as good pairs, with Look ahead too, so nothing points to the mistake. That's so for 11 of the 70 changes of one tag that I tried and that leave Orrem with no solution. It was also so for 61 of the 1,411 drawn puzzles with no solution, all 61 with shared meanings and no roles.
+   - It can happen without shared meanings too. Pair "ka mi lo" with "my big dog", and "ka mi su" with "my red cat". Both "ka" and "mi" are glossed "my", and no pair clashes.
+2. **Two rows with no roles are said to have roles that don't help.**
+   - Input: in Hanu, press "Clear roles" on E and on K. Any puzzle is in that state while she has given roles to other rows, and not yet to two with the same tags.
+   - Right: "Give their tags roles", as it says when no row has any. Giving "verb" to E's "see" is enough to make the puzzle "Unambiguous".
+   - Seen: "No extra phrase can help while translations E and K have the same tags, since their roles don't tell them apart. Change one of them." So she's told to rewrite a sound puzzle.
+3. **The field for a new row covers the rows that she's editing.**
+   - Input: in a window of 1366 × 768, paste 65 lines into a new puzzle's "New phrase", and press Enter.
+   - Right: she can reach the 26 rows that were added, and remove some to make room for the rest.
+   - Seen: the 39 lines that are left cover the whole list, however she scrolls, so no row can be seen or pressed. They cover Kesh's phrases too, also after a reload, until she deletes them.
+   - The empty field hides a row too. In that window, press Tab from Tavuli's phrase 1 to phrase 7. The focus is then out of sight behind "New phrase", as it is at translation F and the tags of J.
+
+### For the owner to decide
+
+- **A suggestion respells her pieces in small letters.** Pair "tlhIngan Hol", "tlhIngan Duj", "Qel Duj" and "yaS pu" with "Klingon language", "Klingon ship", "doctor ship" and "officer phaser". The suggestion is "yas hol", and the handout prints that below "yaS pu". Names go the same way, as in "lo pedro" for "big pedro". Should it keep her spelling?
+- **Looking at another window enters half a tag.** Type "plu" in a tag field, go to another tab, come back, and type "ral" and Enter. The row has the tags "plu" and "ral". Is that "leaving the field"?
+- **Opening another puzzle ends Redo.** Undo back past "New puzzle", which takes that puzzle off the list, and then open an example. The puzzle is gone for good, with no notice.
+- **A puzzle that's "Not ready to check" is still searched, and has no Stop.** One of the largest, with a reworded row, was searched for 37 seconds.
+- **A handout can't have a real hyphen or a silent piece.** "anak-anak" is printed "anakanak", and "mula-∅" is printed "mula∅", which gives the piece away.
