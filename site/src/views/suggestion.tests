@@ -1,5 +1,7 @@
 import test_tabs { css, open_tab, wait }
 import ../reading { drawn, give_verbs, open_example, pair, roles, verdict, write, write_sentences }
+import ../writing/link
+import ../writing/samples { drafted }
 
 with test_tabs
 
@@ -98,4 +100,33 @@ test "with free word order, no sentence can part two that have the same tags" {
   expect tab.texts(css(".suggestion p")) == [
     "No extra phrase can help while translations A and C have the same tags, since word order is free. Change one of them.",
   ]
+}
+
+test "a suggestion that replaces a tag that's used twice is worded as its tags" {
+  var draft = drafted("mo sa mo-n\nmo-n ke\nmo ke\ntu ke\nli ke", "")
+  for row, (text, tags) in [
+    ("the child sees the children", "child see child plural"),
+    ("the children sleep", "child plural sleep"),
+    ("the child sleeps", "child sleep"),
+    ("the dog sleeps", "dog sleep"),
+    ("the cat sleeps", "cat sleep"),
+  ] {
+    _ = draft.add_translation(text, tags.words().list().map(tag => Text(tag)))
+    draft.pair(row, row)
+  }
+
+  tab = open_tab("/#{link.to_fragment(draft)}")
+  expect verdict(tab)[1] == "The search finished, and found 2 solutions."
+  expect tab.texts(css(".specimen .piece")) == ["tu", "sa", "tu", "n"]
+  expect tab.value("Its translation") == "dog see dog plural"
+  expect tab.is_visible("The English is a guess, so check it.")
+
+  tab.type("Its translation", "the dog sees the dogs")
+  for step in ["Add this phrase", "Write"] { tab.click(step) }
+  expect verdict(tab)[0] == "Unambiguous" and tab.count(css(".reworded")) == 0
+
+  for step in ["Undo", "Try another"] { tab.click(step) }
+  expect tab.texts(css(".specimen .piece")) == ["li", "sa", "li", "n"]
+  expect tab.value("Its translation") == "cat see cat plural"
+  expect tab.is_visible("The English is a guess, so check it.")
 }
