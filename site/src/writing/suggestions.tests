@@ -1,3 +1,4 @@
+import random
 import ../rules/model { Recipe, all_solutions }
 import ../rules/puzzle { numbers_below }
 import ./examples { Example }
@@ -178,4 +179,41 @@ test "a noun is swapped for a noun, and a row with no roles doesn't hide the sam
   expect likely.all(offer => offer.tags[1] == "sees" and not offer.tags.has("sleeps"))
   expect likely.all(offer => offer.outcome == :unambiguous)
   expect likely.any(offer => offer.phrase == "ka ri lo")
+}
+
+// Each noun's second word is one that no ending explains.
+const nouns: List<(Text, Text)> = [("child", "children"), ("mouse", "mice"), ("man", "men")]
+
+fn tag_for(word: Str) -> Text { nouns.first_where(noun => noun.1 == word)?.0 else word }
+
+// Rows of nouns, in which a tag often comes twice. The fourth piece may mean "child" too.
+fn irregular_rows(edit rng: random.Rng) -> Draft {
+  var draft = Draft()
+  draft.allows_synonyms = rng.chance(0.3)
+  for _ in 0..3 {
+    pieces = List.filled_by(rng.between(2, 3), _ => rng.below(4))
+    words = pieces.map(piece => {
+      if piece == 3 and not draft.allows_synonyms { return Text("hen") }
+      if rng.chance(0.5) { nouns[piece % 3].0 } else { nouns[piece % 3].1 }
+    })
+
+    _ = draft.add_phrase(pieces.map(piece => "p{piece}").join(" "))
+    _ = draft.add_translation(words.join(" "), words.map(word => tag_for(word)))
+  }
+
+  draft
+}
+
+test "a suggestion's English says just its tags, however its row words each use of one" (
+  seed: Int,
+) {
+  var rng = random.new(seed)
+  for _ in 0..10 {
+    draft = irregular_rows(edit rng)
+    solutions = all_solutions(numbering.number(draft).puzzle)
+    for offer in suggest(draft, solutions[0], solutions[1..]) {
+      said = offer.translation.words().list().map(word => tag_for(word))
+      expect (offer.translation, said.sorted()) == (offer.translation, offer.tags.sorted())
+    }
+  }
 }
