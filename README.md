@@ -13,6 +13,7 @@ It's a web page with no server, written in Stet, whose pages are experimental. I
 
 - **Capitals never count.** A language in which q and Q are different sounds has its pieces merged, and Turkish İp and ip are kept apart.
 - **Other cuts aren't evidence, and nor is word order except between parts that have roles,** so "Unambiguous" allows for neither, as "What counts as a solution" explains.
+- **A suggestion's English is a guess,** as the page says, and one press adds it unchecked. It's the translation of the row that it was made from, with one word replaced or dropped, so it can be wrong, as in "mouses". If that word can't be found, or its tag is used more than once in the row, it's just the new tags, as in "dog see dog plural".
 - **A clash from roles can be missed** in a contrived phrase that repeats many different pieces, if pieces may share a meaning, since only so many of their meanings are tried. The search still rules that pair out, and the board shows a dead end.
 - **A browser that's killed may lose its latest saves,** up to a minute of them.
 - **A browser has no lock on its storage,** so if two tabs save within a few milliseconds, one of the two changes may be lost.
@@ -138,7 +139,7 @@ The definition of a solution is `solves`, in site/src/rules/puzzle.stet.
 
 - That Look ahead crosses out all that it can, and that a suggestion rules out the rivals that it says it will. These and the search are compared with a slow solver on generated puzzles of 10 pieces and 12 phrases, and the search also with 26 phrases. That solver is compared with brute force on puzzles of 4 pieces.
 - That `solves` says what "Roles" does. The slow solvers give each word a role in every way, and are compared with the search, Look ahead, suggestions and the clashes of a lone pair of up to 9 pieces.
-- Which suggestion is chosen. The page doesn't know the language's grammar, so a suggestion may be ungrammatical, and its English is a guess to edit.
+- Which suggestion is chosen. The page doesn't know the language's grammar, so a suggestion may be ungrammatical. Its English is read back against its tags, on drawn rows of nouns with irregular plurals.
 - That a search pauses at 500 solutions and at 10,000 steps, and that the page says so then and after Stop.
 - That the page keeps responding at the size limits, with roles and without, which the scripts in test/ time in Chromium. That a puzzle with no roles is as fast as it was before them was measured by hand.
 - That the Puzzles menu opens at once and the page keeps responding with 30 such puzzles saved, which a script times too, and that looking at the menu changes nothing that's stored, nor Undo and Redo.

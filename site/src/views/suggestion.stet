@@ -64,6 +64,7 @@ view Offer(offer: Suggestion, answer: Solution) {
       <small class="offered-roles">{describe_roles(offer)}</small>
     }
     <p class="effect">{describe_effect(offer)}</p>
+    <small>"The English is a guess, so check it."</small>
     if offer.is_doubtful {
       <small>"It follows no pattern in your other phrases, so check its grammar."</small>
     }

@@ -1,13 +1,13 @@
 // Extra phrases that would tell the writer's answer from its rivals.
 import unicode
-import ../rules/puzzle { Puzzle, Solution }
+import ../rules/puzzle { Puzzle, Solution, occurrences }
 import ../rules/roles { Role }
 import ../rules/search { Search, Verdict, is_all_solutions }
 import ../rules/telling { Extra, Language, roles_in, rules_out, tags_in }
 import ./draft { Draft, max_rows }
 import ./numbering { Numbered, parts_of, word_starts }
 import ./spelling { Word }
-import ./variations { Change, Variation, Words, variations }
+import ./variations { Variation, Words, variations }
 
 // The doubtful ones are there in case none of the likelier ones helps.
 const most_likely = 5
@@ -50,7 +50,7 @@ pub fn suggest(draft: Draft, answer: Solution, rivals: [Solution]) -> List<Sugge
     tags = meanings.map(meaning => numbered.meanings[meaning])
     model = draft.translations[answer.translation_of[variation.source]].text
     words = variation.words.map(word => Word { pieces: word.map(at => numbered.pieces[at]) })
-    translation = reword(model, variation.change, answer, numbered) else tags.join(" ")
+    translation = reword(model, variation, answer, numbered) else tags.join(" ")
     Suggestion {
       phrase: spelling.styled_like(draft.phrases[variation.source].text, spelling.divided(words)),
       translation: spelling.styled_like(model, translation),
@@ -181,12 +181,16 @@ pub fn Suggestion.add_to(self, edit draft: Draft) -> Bool {
 
 // Makes the same change to a translation as was made to its phrase, as "red boats" becomes
 // "red birds". It's none unless exactly one word is the tag that has to go, or that with an ending.
-fn reword(model: Str, change: Change, answer: Solution, numbered: Numbered) -> Text? {
-  (gone, added): (Int, Int?) = match change {
+fn reword(model: Str, variation: Variation, answer: Solution, numbered: Numbered) -> Text? {
+  (gone, added): (Int, Int?) = match variation.change {
     :swap(piece, other) => (piece, other)
     :drop(piece) => (piece, none)
     :isolate | :lengthen => return none
   }
+
+  // Another use of the tag may be worded in a way that can't be found, such as "children".
+  row = numbered.puzzle.translations[answer.translation_of[variation.source]]
+  if occurrences(row, answer.meaning_of[gone]) > 1 { return none }
 
   tag = numbered.meanings[answer.meaning_of[gone]]
   var words = unicode.words(model).map(word => Text(word))
