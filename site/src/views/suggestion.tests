@@ -1,5 +1,7 @@
 import test_tabs { css, open_tab, wait }
-import ../reading { drawn, give_verbs, open_example, pair, roles, verdict, write, write_sentences }
+import ../reading {
+  drawn, give_role, give_verbs, open_example, pair, roles, verdict, write, write_sentences,
+}
 import ../writing/link
 import ../writing/samples { drafted }
 
@@ -129,4 +131,23 @@ test "a suggestion that replaces a tag that's used twice is worded as its tags" 
   expect tab.texts(css(".specimen .piece")) == ["li", "sa", "li", "n"]
   expect tab.value("Its translation") == "cat see cat plural"
   expect tab.is_visible("The English is a guess, so check it.")
+}
+
+const give_roles = "the order of the pieces isn't evidence without roles. Give their tags roles, or change one of them."
+
+test "two rows with the same tags and no roles are told to get some, though other rows have them" {
+  tab = open_tab("/")
+  open_example(tab, "Hanu")
+  for step in ["Write", "Clear roles of E", "Clear roles of K"] { tab.click(step) }
+  expect verdict(tab)[1] == "The search finished, and found 2 solutions."
+  expect tab.texts(css(".suggestion p")) == [
+    "No extra phrase can help while translations E and K have the same tags, since {give_roles}",
+  ]
+  give_role(tab, "E", "see", "verb")
+  expect verdict(tab)[0] == "Unambiguous"
+
+  open_example(tab, "Hanu")
+  tab.click("Word order is free")
+  expect tab.texts(css(".suggestion p"))[0]
+    .ends_with("since word order is free. Change one of them.")
 }
