@@ -3,7 +3,7 @@ import ../reading {
   drawn, give_role, give_verbs, open_example, pair, roles, verdict, write, write_sentences,
 }
 import ../writing/link
-import ../writing/samples { drafted }
+import ../writing/samples { drafted, with_roles }
 
 with test_tabs
 
@@ -150,4 +150,22 @@ test "two rows with the same tags and no roles are told to get some, though othe
   tab.click("Word order is free")
   expect tab.texts(css(".suggestion p"))[0]
     .ends_with("since word order is free. Change one of them.")
+}
+
+test "the advice about two rows with the same tags goes by their own roles, whatever the rest have" {
+  (first, second, other) = (each(true, false), each(true, false), each(true, false))
+  rows = [("big dog / runs", first), ("dog big / runs", second), ("dog / runs", other)].map(
+    ((row, has_roles)) => if has_roles { Text(row) } else { row.replace("/", "") }
+  )
+  var draft = with_roles("ri ka lo\nka ri lo\nka lo\nka", "{rows.join("\n")}\ndog")
+  draft.has_free_order = each(true, false)
+
+  advice = match (first and second, draft.has_free_order) {
+    (false, _) => give_roles
+    (true, true) => "word order is free. Change one of them."
+    (true, false) => "their roles don't tell them apart. Change one of them."
+  }
+
+  expect open_tab("/#{link.to_fragment(draft)}").texts(css(".suggestion p"))
+    == ["No extra phrase can help while translations A and B have the same tags, since {advice}"]
 }
