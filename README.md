@@ -59,7 +59,7 @@ The brief leaves these open, so they were decided here.
 - Each piece means exactly one tag, and a phrase's pieces supply its translation's tags, each as often as it's listed. A piece with two meanings at once needs one tag for both, such as `my.plural`.
 - Different pieces mean different things, unless "Pieces may share a meaning" is on.
 - Pieces with the same spelling are the same piece, whatever their capitals, and so are tags, even in a link. Capitals are Unicode's usual ones, so I goes with i, and not with Turkish ı.
-- The order in which tags are listed is never evidence. Without roles, "dog sees cat" and "cat sees dog" have the same tags, so the page reports them as a rival that no extra phrase can rule out.
+- The order in which tags are listed is never evidence. Without roles, "dog sees cat" and "cat sees dog" have the same tags, so the page reports them as a rival that no extra phrase can rule out. It tells her to give them roles whenever either of the two has none, even if word order is free.
 - The pieces and tags are taken as given. A solver who divides the words differently may find an answer that the page can't.
 - A solver sees no tags or cuts. So if they allow one solution, but two phrases or two translations read the same, capitals, extra spaces and a phrase's punctuation aside, the verdict is "Ambiguous on paper". Counts of solutions leave such swaps out.
 - Two solutions are rivals if they differ in a pair or in a meaning.

@@ -103,10 +103,12 @@ fn explain_no_offer(answer: Solution) -> Text {
   (first, second) = find_twins(answer)
     else return "No small change to one of your phrases would do it. Try writing a longer one."
 
-  mend = match desk.puzzle.grammar {
-    none => "the order of the pieces isn't evidence without roles. Give their tags roles, or change one of them"
-    some(grammar) if grammar.has_free_order => "word order is free. Change one of them"
-    some(_) => "their roles don't tell them apart. Change one of them"
+  mend = if not [first, second].all(at => desk.draft.translations[at].has_all_roles()) {
+    "the order of the pieces isn't evidence without roles. Give their tags roles, or change one of them"
+  } else if desk.draft.has_free_order {
+    "word order is free. Change one of them"
+  } else {
+    "their roles don't tell them apart. Change one of them"
   }
 
   "No extra phrase can help while translations {labels.letter(first)} and {labels.letter(second)} have the same tags, since {mend}."
