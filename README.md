@@ -33,6 +33,8 @@ A tag field gives just the tag that she typed, whether she ends it with Enter, a
 - Entering a tag that the row has adds one more use of it, with no role. A correction turns each use into the new tag, with the role that it had, even if the row has that tag already. One Undo takes either back.
 - A list that's pasted into a correction takes the place and role of each use. If the list still has the opened tag, the others are just added.
 
+Ctrl+Z does just what Undo does, and Ctrl+Shift+Z what Redo does, wherever the focus is, apart from in the help. The exception is a field with text that she hasn't yet entered: a new row, a tag, a correction or a suggestion's English. There they're the browser's own, and change only that text.
+
 Puzzles are saved in the browser, the last 200 changes can be undone, and a link carries a whole puzzle. Text that's typed and not yet added is saved too, and stays in its field whichever puzzle is open. If the saved puzzles can't be read, the page says so, and keeps their text. The Puzzles menu has six examples, of which Hanu has whole sentences.
 
 The Puzzles menu gives each saved puzzle's verdict below its name, in the words, icon and color of the verdict's heading. "Ambiguous" also gives the number of solutions.
@@ -146,6 +148,7 @@ The definition of a solution is `solves`, in site/src/rules/puzzle.stet.
 - That an edit changes the row that it names, and that pairs stay with their rows, against a model that has no ids.
 - That two tabs keep their own puzzles and their own Undo, against a model of both, and that a tab erases nothing that it has yet to hear of.
 - That a tag field hands on just what she typed, however she ends it and whatever the other rows have, and that one Undo takes it back. Both are tried on drawn words, many of which contain each other.
+- That Ctrl+Z and Ctrl+Shift+Z do what the buttons do, from each kind of control, and change nothing else from a field whose text is yet to be entered. Those tests run in Chromium.
 - Guessing tags and roles, tidying a link or a saved puzzle, keeping text that hasn't been added, shuffling, and which pair is blamed for a clash.
 - What the page draws and says, and storage, undo, links and printing. Page tests read back the verdicts, the menu's lines, threads, glosses, tips, rivals, suggestions, roles, word orders, answer key and its warnings.
 

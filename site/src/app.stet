@@ -9,6 +9,7 @@ import ./views/masthead { Masthead }
 import ./views/rival { RivalCard }
 import ./views/stages { Stages }
 import ./views/suggestion { SuggestionCard }
+import ./views/undo_keys
 import ./views/verdict { VerdictCard }
 
 type Shortcut = undo | redo | put_down
@@ -37,7 +38,11 @@ fn show_board() {
 view Page() {
   var listener = shortcuts.Listener()
 
-  <div class="workbench" on.keydown={if @listener.press(event, @commands) is some(id) { run(id) }}>
+  <div
+    class="workbench"
+    on.keydown={if @listener.press(undo_keys.as_shortcut(event), @commands) is some(id) { run(id) }}
+    on.beforeinput={undo_keys.keep_to_focus(event)}
+  >
     <Masthead/>
     <main class="desk">
       <Stages/>

@@ -23,6 +23,7 @@ pub view RowAdder(noun: Str, example: Str, rows: Int, on.add: List<Text>) {
   }
   <form class="adder" on.submit={add_lines()}>
     <textarea
+      class.unentered={not @text.is_empty()}
       rows="1"
       aria-label="New {noun}"
       placeholder="New {noun}, such as {example}"

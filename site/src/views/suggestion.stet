@@ -55,6 +55,7 @@ view Offer(offer: Suggestion, answer: Solution) {
       </GlossedPhrase>
       <input
         class="english"
+        class.unentered={not @translation.is_empty()}
         aria-label="Its translation"
         value={@translation}
         on.input={unadded.keep(@field, value)}

@@ -8,6 +8,7 @@ import ../writing/entries
 import ../writing/numbering { distinct }
 import ../writing/spelling
 import ./role_picker { RolePickers }
+import ./undo_keys
 
 pub view TagField(translation: Translation, letter: Str) {
   var typed = ""
@@ -56,8 +57,9 @@ pub view TagField(translation: Translation, letter: Str) {
     }
   }
 
-  fn type_in(text: Str) {
-    parts = entries.cut(@typed, text)
+  // A separator that an undo puts back ends no tag, or that would change the puzzle.
+  fn type_in(text: Str, input: TextEvent) {
+    parts = if undo_keys.is_undo_or_redo(input) { [Text(text)] } else { entries.cut(@typed, text) }
     for part in parts[..parts.size - 1] { enter([part]) }
     @typed = parts[parts.size - 1]
     @list.start_over()
@@ -147,6 +149,7 @@ pub view TagField(translation: Translation, letter: Str) {
       }
       <input
         id="tags-{letter}"
+        class.unentered={not @typed.is_empty() or @correcting is not none}
         type="text"
         role="combobox"
         aria-label="Tags of {letter}"
@@ -159,7 +162,7 @@ pub view TagField(translation: Translation, letter: Str) {
         autocomplete="off"
         value={@typed}
         on.click={@list.open()}
-        on.input={type_in(value)}
+        on.input={type_in(value, event)}
         on.paste={paste(event)}
         on.keydown={press_in_field(event)}
         on.blur={enter([@typed])}
