@@ -1,4 +1,4 @@
-import test_tabs { css, open_tab }
+import test_tabs { BrowserTab, css, open_tab }
 import ../reading { drawn, open_example, pair, prompt, verdict, write }
 import ../writing/link
 import ../writing/samples { drafted, one_ring, two_triangles }
@@ -162,4 +162,27 @@ test "phrases that differ only by punctuation read the same" {
   )
   expect verdict(tab)[0] == "Ambiguous on paper"
   expect verdict(tab)[1].contains("phrases 1 and 3 read the same")
+}
+
+// The translation that the key gives each phrase, and then each piece with its meaning.
+fn key_in_words(tab: BrowserTab) -> List<Text> {
+  translations = tab.texts(css(".sheet-lists i"))
+  tab.texts(css(".key-pairs li")).map(it => translations[it[it.size - 1] - 'A'])
+    + tab.texts(css(".key-pieces li"))
+}
+
+test "shuffling an ambiguous puzzle keeps its key, with no translation beside its phrase" {
+  set_time_limit(120s)
+  tab = open_tab("/")
+  if each(true, false) { write(tab, "ka mi\nka lo\nka", "big dog\nsmall dog\ndog") }
+  _ = reading.key_heading(tab)
+  first = key_in_words(tab)
+  for turn in 0..=20 {
+    if turn < 20 { tab.click("Shuffle translations") } else { tab.reload() }
+    expect reading.key_heading(tab) == "A possible answer" and key_in_words(tab) == first
+    expect tab.texts(css(".alert")) == [not_shown]
+  }
+
+  tab.click("Pair")
+  expect tab.is_disabled("Clear pairs")
 }
