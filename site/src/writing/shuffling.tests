@@ -1,5 +1,7 @@
+import ../rules/answers { answer_from }
+import ../rules/search { Search }
 import ./examples { Example }
-import ./samples { drafted }
+import ./samples { drafted, ordinary, ordinary_sentences }
 
 test "a shuffle keeps every translation, and leaves none beside its phrase" (seed: Int) {
   original = Example.kesh.draft()
@@ -50,5 +52,43 @@ test "with no answer, none ends up beside the phrase that she paired it with" (
   expect draft.translations.sorted_by(it => it.id) == before.translations.sorted_by(it => it.id)
   for pair in draft.pairs {
     expect draft.phrase_at(pair.phrase) != draft.translation_at(pair.translation)
+  }
+}
+
+// The key as the page works it out, once each search has had this many steps.
+fn key_of(draft: Draft, steps: Int) -> Solution? {
+  numbered = number(draft)
+  var pinned = Search(numbered.puzzle, pins: numbered.pins), unaided = Search(numbered.puzzle)
+  pinned.run(steps)
+  unaided.run(steps)
+  answer_from(pinned, unaided)
+}
+
+// Each phrase's translation by its id, and each piece's meaning by its name.
+fn in_words(key: Solution, draft: Draft) -> (List<Int>, List<Text>) {
+  meanings = number(draft).meanings
+  (key.translation_of.map(at => draft.translations[at].id), key.meaning_of.map(it => meanings[it]))
+}
+
+test "after any shuffles the key says the same, and has no translation beside its phrase" (
+  seed: Int,
+) {
+  // So few rows leave most puzzles ambiguous. Her pair may belong to no solution.
+  var rng = random.new(seed)
+  var draft = match rng.below(5) {
+    0 => Example.babel.draft()
+    1 | 2 => ordinary(seed, rows: 6)
+    else => ordinary_sentences(seed, rows: 4)
+  }
+
+  if rng.chance(0.5) { draft.pair(rng.below(4), rng.below(4)) }
+  (first, steps) = (copy draft, rng.between(10, 60))
+  var key = key_of(draft, steps) else return
+  said = in_words(key, draft)
+  for _ in 0..3 {
+    shuffle(edit draft, key, rng.below(1000))
+    key = key_of(draft, steps) else panic("the key has gone")
+    expect in_words(key, draft) == said and count_beside(key) == 0
+    expect draft.pairs == first.pairs and draft.glosses == first.glosses
   }
 }
