@@ -15,6 +15,7 @@ It's a web page with no server, written in Stet, whose pages are experimental. I
 - **Other cuts aren't evidence, and nor is word order except between parts that have roles,** so "Unambiguous" allows for neither, as "What counts as a solution" explains.
 - **A suggestion's English is a guess,** as the page says, and one press adds it unchecked. It's the translation of the row that it was made from, with one word replaced or dropped, so it can be wrong, as in "mouses". If that word can't be found, or its tag is used more than once in the row, it's just the new tags, as in "dog see dog plural".
 - **A clash from roles can be missed** in a contrived phrase that repeats many different pieces, if pieces may share a meaning, since only so many of their meanings are tried. The search still rules that pair out, and the board shows a dead end.
+- **A shuffle goes by the key as it stands.** If the search has yet to find a solution that keeps her pairs, the key may change when it does, and Print then says if any translation is beside its phrase.
 - **A browser that's killed may lose its latest saves,** up to a minute of them.
 - **A browser has no lock on its storage,** so if two tabs save within a few milliseconds, one of the two changes may be lost.
 
@@ -23,7 +24,7 @@ It's a web page with no server, written in Stet, whose pages are experimental. I
 1. **Write.** Enter phrases, and divide their words with hyphens or by pressing between two letters. The hyphens and dashes that a word processor pastes, U+2010 to U+2014, and the minus sign count as the keyboard's. Enter translations, and correct the tags that the page guesses. A tag that's needed twice is entered again, or repeated with its + button. In a sentence, give each tag a role from the menu on its chip, starting with the verb. "Clear roles" takes a row's away.
 2. **Pair.** Pick a phrase and then its translation. The page narrows what each piece could mean, and draws the pairs that are forced as dashed threads. *Step by step* takes one step from your pairs, as a person would. *Look ahead* uses the search.
 3. **Mend.** The verdict follows every edit. If there's a rival solution, compare it with yours on the board, and add the suggested phrase.
-4. **Print.** Shuffle the translations, and print a handout and its key. A shuffle leaves none beside its phrase, going by the key, or by her pairs if there's no key yet.
+4. **Print.** Shuffle the translations, and print a handout and its key. A shuffle leaves none beside its phrase, going by the key, or by her pairs if there's no key yet. The key doesn't depend on the order of the translations, so after a shuffle it gives the same translations and meanings. A shuffle makes no pairs and chooses no meanings.
 
 A tag field gives just the tag that she typed, whether she ends it with Enter, a comma or by leaving the field.
 
@@ -149,7 +150,8 @@ The definition of a solution is `solves`, in site/src/rules/puzzle.stet.
 - That two tabs keep their own puzzles and their own Undo, against a model of both, and that a tab erases nothing that it has yet to hear of.
 - That a tag field hands on just what she typed, however she ends it and whatever the other rows have, and that one Undo takes it back. Both are tried on drawn words, many of which contain each other.
 - That Ctrl+Z and Ctrl+Shift+Z do what the buttons do, from each kind of control, and change nothing else from a field whose text is yet to be entered. Those tests run in Chromium.
-- Guessing tags and roles, tidying a link or a saved puzzle, keeping text that hasn't been added, shuffling, and which pair is blamed for a clash.
+- That a shuffle keeps the key, with no translation beside its phrase, on drawn puzzles whose searches may be unfinished.
+- Guessing tags and roles, tidying a link or a saved puzzle, keeping text that hasn't been added, and which pair is blamed for a clash.
 - What the page draws and says, and storage, undo, links and printing. Page tests read back the verdicts, the menu's lines, threads, glosses, tips, rivals, suggestions, roles, word orders, answer key and its warnings.
 
 ## The code

@@ -35,6 +35,15 @@ fn starting_values(limit: Size, fixed: Int?) -> List<Int> {
   if 0 <= value < limit { [value] } else { [] }
 }
 
+// Lists each unknown's values as they first come in `order`, and then any others.
+pub fn Choices.sorted_like(self, order: [Int]) -> Choices {
+  claim every values: List<Int> { result.allows(values) == @allows(values) }
+
+  var places = Map<Int, Int>()
+  for at, value in order { _ = places.get_or_insert(value, at) }
+  Choices { rows: @rows.map(row => row.sorted_by(value => places.get(value) else order.size)) }
+}
+
 // The value of an unknown that has just one left.
 pub fn Choices.settled(self, at: Int) -> Int? {
   row = try @rows.get(at)

@@ -36,6 +36,17 @@ pub fn Options.open(puzzle: Puzzle, pins: Pins) -> Options {
   }
 }
 
+// A shuffle renumbers the translations and their tags. Narrowing and splitting go by where a value
+// is in its row, and never by its number, so from here a search takes the same course after one.
+pub fn Options.in_search_order(self, puzzle: Puzzle) -> Options {
+  claim every solution: Solution { result.allows(solution) == @allows(solution) }
+
+  Options {
+    translations: @translations.sorted_like(puzzle.search_order),
+    meanings: @meanings.sorted_like(puzzle.search_order.flat_map(at => puzzle.translations[at])),
+  }
+}
+
 pub fn Options.is_stuck(self) -> Bool { @translations.is_stuck() or @meanings.is_stuck() }
 
 fn Options.size(self) -> Int { @translations.size() + @meanings.size() }

@@ -12,6 +12,8 @@ pub data Puzzle {
   allows_synonyms: Bool = false,
   // It's none if no translation has roles.
   grammar: Grammar? = none,
+  // The translations, in an order that no shuffle changes. It only decides which solution is first.
+  search_order: List<Int> = [],
 }
   where are_below(phrases, piece_count)
     and are_below(translations, meaning_count)

@@ -125,6 +125,7 @@ pub fn number(draft: Draft) -> Numbered {
     meaning_count: meanings.size,
     allows_synonyms: draft.allows_synonyms,
     grammar: number_roles(draft, translations),
+    search_order: numbers_below(translations.size).sorted_by(at => draft.translations[at].id),
   }
 
   pins = Pins {
