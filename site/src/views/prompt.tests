@@ -1,5 +1,5 @@
-import test_tabs { open_tab, wait }
-import ../reading { drawn, glosses, open_example, pair, prompt, write }
+import test_tabs { BrowserTab, css, open_tab, wait }
+import ../reading { drawn, glosses, open_chip, open_example, pair, prompt, verdict, write }
 import ../writing/link
 import ../writing/samples { drafted }
 
@@ -99,4 +99,51 @@ test "with every phrase paired, the meanings aren't said to fit until some have 
   tab.click("Keep searching")
   wait(50ms)
   expect prompt(tab) == "Every phrase is paired, and every piece can keep one meaning throughout."
+}
+
+// It ends at the Pair stage. Rows are counted from 1.
+fn correct(tab: BrowserTab, row: Int, from: Str, to: Str) {
+  tab.click("Write")
+  open_chip(tab, row, from)
+  tab.type("Tags of {labels.letter(row - 1)}", to)
+  tab.press("enter")
+  tab.click("Pair")
+}
+
+// Makes a pair such as "4I".
+fn pair_rows(tab: BrowserTab, rows: Str) {
+  pair(tab, css(".slip[aria-label^='{rows[..1]}.']"), css(".slip[aria-label^='{rows[1..]}.']"))
+}
+
+test "a wrong tag makes a pair clash, though each of its pieces has a meaning left" {
+  tab = open_tab("/")
+  open_example(tab, "Orrem")
+  correct(tab, 9, "plural", "my")
+  expect verdict(tab)[0] == "No solution"
+
+  (made, blamed) =
+    each(("1D 2G 3B 4I 5A 6E 7C 8F 9H", "5–A"), ("1D 2G 3B 5A 6E 7C 8F 9H 4I", "4–I"))
+  for rows in made.words() { pair_rows(tab, rows) }
+  for reasoning in ["Step by step", "Look ahead"] {
+    tab.click(reasoning)
+    expect drawn(tab, "clashing") == [blamed] and drawn(tab, "paired").size == 8
+    expect prompt(tab).starts_with("{blamed} clashes")
+  }
+
+  correct(tab, 9, "my", "plural")
+  expect drawn(tab, "paired").size == 9 and verdict(tab)[0] == "Unambiguous"
+}
+
+test "two pieces can't both supply the one tag that their translations share" {
+  tab = open_tab("/")
+  write(tab, "ka mi lo\nka mi su", "my big dog\nmy red cat")
+  if each(false, true) { tab.click("Pieces may share a meaning") }
+  tab.click("Pair")
+  pair_rows(tab, "1A")
+  expect drawn(tab, "paired") == ["1–A"]
+  pair_rows(tab, "2B")
+  expect drawn(tab, "clashing") == ["2–B"]
+  expect prompt(tab) == "2–B clashes: no meanings suit it and your earlier pairs."
+  correct(tab, 2, "red", "big")
+  expect drawn(tab, "paired") == ["1–A", "2–B"]
 }
