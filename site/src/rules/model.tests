@@ -107,11 +107,13 @@ pub fn ways_to_say(
 }
 
 fn has_its_roles(solution: Solution, puzzle: Puzzle) -> Bool {
-  grammar = puzzle.grammar else return true
-  ways = List.filled_by(puzzle.phrases.size, phrase => {
-    ways_to_say(puzzle, phrase, solution.translation_of[phrase], solution.meaning_of)
-  })
+  pairs = List.filled_by(puzzle.phrases.size, phrase => (phrase, solution.translation_of[phrase]))
+  have_their_roles(puzzle, pairs, solution.meaning_of)
+}
 
+fn have_their_roles(puzzle: Puzzle, pairs: [(Int, Int)], meaning_of: [Int]) -> Bool {
+  grammar = puzzle.grammar else return true
+  ways = pairs.map(((phrase, translation)) => ways_to_say(puzzle, phrase, translation, meaning_of))
   if ways.has([]) { return false }
   grammar.has_free_order or sequences(4, 4, false).any(rank => {
     ways.all(of_phrase => of_phrase.any(way => way.is_sorted_by(role => rank[Int(role)])))
@@ -187,6 +189,28 @@ fn pairings(glossed: [List<Int>], tagged: [List<Int>], start: List<Int>) -> List
   }
 
   found
+}
+
+// Whether some meanings suit these pairs. It gives their pieces every meaning in turn, and turns
+// back once a phrase says a tag too often. A piece with no meaning yet has -1.
+pub fn can_be_suited(puzzle: Puzzle, pairs: [(Int, Int)], meaning_of: List<Int>) -> Bool {
+  for (phrase, translation) in pairs {
+    (pieces, tags) = (puzzle.phrases[phrase], puzzle.translations[translation])
+    said = pieces.map(piece => meaning_of[piece]).filter(meaning => meaning >= 0)
+    if pieces.size != tags.size { return false }
+    if said.any(tag => said.count(it => it == tag) > tags.count(it => it == tag)) { return false }
+  }
+
+  piece = pairs.flat_map(pair => puzzle.phrases[pair.0]).first_where(it => meaning_of[it] < 0)
+    else return have_their_roles(puzzle, pairs, meaning_of)
+  for meaning in 0..puzzle.meaning_count {
+    if meaning_of.has(meaning) and not puzzle.allows_synonyms { continue }
+    var more = copy meaning_of
+    more[piece] = meaning
+    if can_be_suited(puzzle, pairs, more) { return true }
+  }
+
+  false
 }
 
 test "backtracking finds what trying everything finds" (recipe: Recipe) {

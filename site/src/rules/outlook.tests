@@ -1,5 +1,5 @@
 import random
-import ./model { Recipe, Small, all_solutions, parts_of, sequences, ways_to_say }
+import ./model { Recipe, Small, all_solutions, can_be_suited, parts_of, sequences, ways_to_say }
 import ./roles { Grammar, Parts, Role }
 
 fn pairs(entries: [(Int, Int)]) -> Pins { Pins { translation_of: Map.of(entries, entry => entry) } }
@@ -141,4 +141,63 @@ test "repeated pieces that each fit a part's tags, but not all at once, are a cl
   }
 
   expect compare_pairs(puzzle, pairs([(0, 0)])).clashes.map(it => it.cause) == [:own_roles]
+}
+
+// Each translation starts out as its own phrase's, in order, and slips then spoil some. As in a
+// half-written puzzle, there may be more pieces than meanings, or fewer.
+fn with_slips(edit rng: random.Rng, rows: Size, piece_count: Size) -> Puzzle {
+  allows_synonyms = rng.chance(0.5)
+  meaning_count = piece_count - rng.below(2)
+  meanings = List.filled_by(piece_count, piece => {
+    if allows_synonyms and rng.chance(0.4) {
+      rng.below(meaning_count)
+    } else {
+      piece % meaning_count
+    }
+  })
+
+  phrases =
+    List.filled_by(rows, _ => List.filled_by(rng.between(1, 5), _ => rng.below(piece_count)))
+  var translations = phrases.map(phrase => phrase.map(piece => meanings[piece]))
+  var order = Role.all.list(), parts = List<Parts>()
+  rng.shuffle(edit order)
+  for edit tags in translations {
+    if rng.chance(0.2) { tags[rng.below(tags.size)] = rng.below(meaning_count) }
+    if rng.chance(0.02) { _ = tags.pop() }
+    if rng.chance(0.2) { rng.shuffle(edit tags) }
+    roles = tags.map(_ => rng.below(4)).sorted().map(at => order[at])
+    parts.push(if rng.chance(0.2) { Parts {} } else { parts_of(tags, roles) })
+  }
+
+  starts_word = phrases.map(it => List.filled_by(it.size, at => at == 0 or rng.chance(0.95)))
+  grammar = Grammar { starts_word, parts, has_free_order: rng.chance(0.5) }
+  Puzzle {
+    phrases,
+    translations,
+    piece_count,
+    meaning_count,
+    allows_synonyms,
+    grammar: if rng.chance(0.6) { grammar } else { none },
+  }
+}
+
+test "a pair clashes just if no meanings suit it and her earlier pairs that don't clash" (
+  seed: Int,
+) {
+  var rng = random.new(seed)
+  puzzle = with_slips(edit rng, rng.between(2, 12), rng.between(3, 8))
+  var made = numbers_below(puzzle.phrases.size).map(row => (row, row))
+  rng.shuffle(edit made)
+  made.truncate(made.size - rng.below(2))
+
+  var agreed = List<(Int, Int)>(), expected = List<Int>()
+  for pair in made {
+    if can_be_suited(puzzle, agreed + [pair], List.filled(puzzle.piece_count, -1)) {
+      agreed.push(pair)
+    } else {
+      expected.push(pair.0)
+    }
+  }
+
+  expect compare_pairs(puzzle, pairs(made)).clashes.map(clash => clash.phrase) == expected
 }
