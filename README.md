@@ -14,7 +14,7 @@ It's a web page with no server, written in Stet, whose pages are experimental. I
 - **Capitals never count.** A language in which q and Q are different sounds has its pieces merged, and Turkish İp and ip are kept apart.
 - **Other cuts aren't evidence, and nor is word order except between parts that have roles,** so "Unambiguous" allows for neither, as "What counts as a solution" explains.
 - **A suggestion's English is a guess,** as the page says, and one press adds it unchecked. It's the translation of the row that it was made from, with one word replaced or dropped, so it can be wrong, as in "mouses". If that word can't be found, or its tag is used more than once in the row, it's just the new tags, as in "dog see dog plural".
-- **A clash from roles can be missed** in a contrived phrase that repeats many different pieces, if pieces may share a meaning, since only so many of their meanings are tried. The search still rules that pair out, and the board shows a dead end.
+- **A clash can be missed, or put on a later pair,** in a contrived puzzle, such as one with many rows of 24 pieces that share a few meanings. The page tries meanings for each pair for only so long, and then lets it stand. A search that finishes still rules those pairs out, and the board shows a dead end.
 - **A shuffle goes by the key as it stands.** If the search has yet to find a solution that keeps her pairs, the key may change when it does, and Print then says if any translation is beside its phrase.
 - **A browser that's killed may lose its latest saves,** up to a minute of them.
 - **A browser has no lock on its storage,** so if two tabs save within a few milliseconds, one of the two changes may be lost.
@@ -69,6 +69,7 @@ The brief leaves these open, so they were decided here.
 - Tags are guessed once, and rewording never changes them. A translation needs checking while its words differ, capitals and extra spaces aside, from those it had when it was added or its tags were last changed or confirmed. Its row is marked, and "Tags are right" confirms it. Another use of a tag is a change, and so is a change of role. The mark is saved, travels in a link and follows Undo.
 - A puzzle with a blank row, an untagged translation, one that needs checking or one with roles on only some of its tags gets no verdict, rivals or suggestions, and its key is only "A possible answer". The last two are the last reasons to be given, in that order.
 - A chosen meaning counts for nothing while its piece or tag is edited away, and counts again if that comes back.
+- A pair clashes just if no meanings suit it, roles included, together with her earlier pairs that don't clash. Rows that aren't paired and meanings that she has chosen don't count, so this works in a half-written puzzle too.
 - The verdict ignores the writer's pairs, since a solver won't have them. They only say which solution is hers.
 
 A puzzle holds 26 phrases, 24 pieces or tags in a row, and 150 different ones. Near those limits, the page can take a second or so to answer a key, and a search can run for a minute, or for several with roles. A search pauses after 500 solutions or 10,000 steps, and goes on when it's asked to.
@@ -86,7 +87,7 @@ On a large puzzle, suggestions are chosen by a sample of the rivals, so a better
 - While only some of a row's tags have roles, the board and the key treat it as a row with none.
 - Roles and the switch are saved, travel in a link, follow Undo and survive a shuffle.
 - Step by step uses roles too, and takes the word order only from the phrases that are paired.
-- A pair that its own words and roles rule out is a clash, and the page says that roles are why. So is one that leaves her earlier pairs no one word order.
+- A pair that its own words and roles rule out is a clash, and the page says that roles are why. So is one that leaves her earlier pairs no one word order. They aren't blamed if its pieces couldn't supply its tags anyway.
 - The key and the comparison with a rival give the word order if exactly one order of the roles in use fits, and otherwise say that it isn't settled, or is free. The solver's sheet shows neither roles nor order.
 - A suggestion made from a row with roles has them too, in an order that fits her answer. It rules out a rival if that rival, with the new pair added, is no longer a solution. One that puts a piece to a job that it's never had, such as a noun for a verb, is doubtful.
 
@@ -115,7 +116,8 @@ The definition of a solution is `solves`, in site/src/rules/puzzle.stet.
 **Proved about pairs, rivals and suggestions:**
 
 - Nothing is paired with two things.
-- As long as some solution keeps her pairs and chosen meanings, nothing that it needs is crossed out, every forced pair is in it, and no dead end or clash is shown. If there's no such solution, as in a half-written puzzle, it's only tested that a pair that's called a clash really is one.
+- As long as some solution keeps her pairs and chosen meanings, nothing that it needs is crossed out, every forced pair is in it, and no dead end or clash is shown.
+- Even if there's no such solution, as in a half-written puzzle, no pair is called a clash if some meanings suit it and all her earlier pairs. That the earlier pairs that clash are left out of this, and that no clash is missed, is only tested.
 - The answer and its rivals are solutions, and after a finished search they're all that there are. The answer is called hers only if no other solution keeps her pairs and meanings.
 - "I mean the rival" and "I mean the first" change only her pairs and meanings, and leave exactly that solution keeping them.
 - A word order is called settled just if exactly one order of the roles in use fits the solution, and is then that one.
@@ -142,6 +144,7 @@ The definition of a solution is `solves`, in site/src/rules/puzzle.stet.
 
 - That Look ahead crosses out all that it can, and that a suggestion rules out the rivals that it says it will. These and the search are compared with a slow solver on generated puzzles of 10 pieces and 12 phrases, and the search also with 26 phrases. That solver is compared with brute force on puzzles of 4 pieces.
 - That `solves` says what "Roles" does. The slow solvers give each word a role in every way, and are compared with the search, Look ahead, suggestions and the clashes of a lone pair of up to 9 pieces.
+- That a pair clashes just when it should, against trying every meaning, on drawn puzzles of up to 12 rows and 8 pieces with slips in their tags and roles.
 - Which suggestion is chosen. The page doesn't know the language's grammar, so a suggestion may be ungrammatical. Its English is read back against its tags, on drawn rows of nouns with irregular plurals.
 - That a search pauses at 500 solutions and at 10,000 steps, and that the page says so then and after Stop.
 - That the page keeps responding at the size limits, with roles and without, which the scripts in test/ time in Chromium. That a puzzle with no roles is as fast as it was before them was measured by hand.
@@ -151,14 +154,14 @@ The definition of a solution is `solves`, in site/src/rules/puzzle.stet.
 - That a tag field hands on just what she typed, however she ends it and whatever the other rows have, and that one Undo takes it back. Both are tried on drawn words, many of which contain each other.
 - That Ctrl+Z and Ctrl+Shift+Z do what the buttons do, from each kind of control, and change nothing else from a field whose text is yet to be entered. Those tests run in Chromium.
 - That a shuffle keeps the key, with no translation beside its phrase, on drawn puzzles whose searches may be unfinished.
-- Guessing tags and roles, tidying a link or a saved puzzle, keeping text that hasn't been added, and which pair is blamed for a clash.
+- Guessing tags and roles, tidying a link or a saved puzzle, keeping text that hasn't been added, and the reason that's given for a clash.
 - What the page draws and says, and storage, undo, links and printing. Page tests read back the verdicts, the menu's lines, threads, glosses, tips, rivals, suggestions, roles, word orders, answer key and its warnings.
 
 ## The code
 
 | In site/src | What it has |
 |-|-|
-| rules/ | Puzzles as numbers: solutions, roles, narrowing, the search and their proofs |
+| rules/ | Puzzles as numbers: solutions, roles, narrowing, clashes, the search and their proofs |
 | writing/ | Puzzles as words: the draft, its spelling, numbering and standing, suggestions, examples, links, and the shelf with the steps that change it and the survey of its verdicts |
 | state/ | What's open and saved, and the searches that are running |
 | views/ | What's drawn, with the page tests |

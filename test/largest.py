@@ -32,8 +32,9 @@ PUZZLES = [
     ("many long rows and many rivals", IN_BLOCKS, [], {}),
     ("many long rows and few rivals", SCATTERED, [], {}),
     ("the same with synonyms", SCATTERED, [], SYNONYMS),
+    ("pairs whose clashes are too slow to decide", IN_BLOCKS, [], SYNONYMS | PAIRED),
 ]
-# largest_with_roles.py runs these, since all eight take over a minute.
+# largest_with_roles.py runs these, since all nine take over a minute.
 PUZZLES_WITH_ROLES = [
     ("long sentences and many rivals", IN_BLOCKS, FOUR_PARTS, {}),
     ("a few long sentences of one part", FEW_LONG, ONE_PART, {}),

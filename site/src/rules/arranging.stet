@@ -3,9 +3,7 @@
 import ./choices { Choices }
 import ./counting { counts_agree, fits, solutions_fit }
 import ./narrowing { Evidence, Options, has_same_solutions, unexplained }
-import ./puzzle {
-  Puzzle, Solution, follows, numbers_below, occurrences, pieces_for, says, says_parts, solves,
-}
+import ./puzzle { Puzzle, Solution, follows, pieces_for, says, says_parts, solves }
 import ./roles { Order, Role, all_orders, lists_all_orders }
 
 // Each of the solution's phrases says its parts in one of these orders.
@@ -189,94 +187,4 @@ pub fn fits_parts(
   }
 
   true
-}
-
-// Whether the phrase's own words and the translation's roles rule the pair out, whatever the other
-// rows say.
-pub fn roles_rule_out(puzzle: Puzzle, phrase: Int, translation: Int) -> Bool {
-  claim every solution: Solution {
-    if solves(solution, puzzle) and result { solution.translation_of.get(phrase) != translation }
-  }
-
-  if puzzle.grammar is none { return false }
-
-  // Roles aren't blamed for a piece that could mean none of the tags anyway.
-  (pieces, tags) = (puzzle.phrases[phrase], puzzle.translations[translation])
-  if not pieces.all(piece => tags.any(tag => fits(puzzle, pieces, tags, piece, tag))) {
-    return false
-  }
-
-  proof lists_all_orders()
-  not all_orders.any(order => could_say_alone(puzzle, phrase, translation, order))
-}
-
-fn could_say_alone(puzzle: Puzzle, phrase: Int, translation: Int, order: [Role]) -> Bool {
-  claim every solution: Solution {
-    if solves(solution, puzzle)
-        and solution.translation_of.get(phrase) == translation
-        and says_parts(puzzle, phrase, translation, solution.meaning_of, order) {
-      result
-    }
-  }
-
-  (pieces, tags) = (puzzle.phrases[phrase], puzzle.translations[translation])
-  all = numbers_below(puzzle.meaning_count)
-  rows = List.filled_by(puzzle.piece_count, piece => {
-    if not pieces.has(piece) { return all }
-    all.filter(
-      meaning => tags.has(meaning)
-        and fits_parts(puzzle, phrase, translation, order, piece, meaning)
-    )
-  })
-
-  could_say_by_trying(puzzle, Choices { rows }, phrase, translation, order, most_splits)
-}
-
-// It's enough for any likely sentence, and keeps a contrived one from freezing the page.
-const most_splits = 8
-
-// If pieces may share a meaning, two that are repeated may each fit a tag and yet not both. So it
-// tries their meanings in turn. The pieces that occur once can then take whatever tags are left.
-fn could_say_by_trying(
-  puzzle: Puzzle,
-  meanings: Choices,
-  phrase: Int,
-  translation: Int,
-  order: [Role],
-  splits: Size,
-) -> Bool {
-  claim every solution: Solution {
-    if solves(solution, puzzle)
-        and meanings.allows(solution.meaning_of)
-        and says_parts(puzzle, phrase, translation, solution.meaning_of, order) {
-      result
-    }
-  }
-
-  if not could_say(puzzle, meanings, phrase, translation, order) { return false }
-  if splits == 0 or not puzzle.allows_synonyms { return true }
-  pieces = puzzle.phrases[phrase]
-  piece = pieces.first_where(it => occurrences(pieces, it) > 1 and meanings.rows[it].size > 1)
-    else return true
-  (first, rest) = meanings.split(piece)
-  could_say_by_trying(puzzle, first, phrase, translation, order, splits - 1)
-    or could_say_by_trying(puzzle, rest, phrase, translation, order, splits - 1)
-}
-
-// Whether all of these pairs could keep their roles together, with the meanings left.
-pub fn could_say_all(puzzle: Puzzle, meanings: Choices, pairs: [(Int, Int)]) -> Bool {
-  claim every solution: Solution {
-    if solves(solution, puzzle)
-        and meanings.allows(solution.meaning_of)
-        and (every pair in pairs { solution.translation_of.get(pair.0) == pair.1 }) {
-      result
-    }
-  }
-
-  proof lists_all_orders()
-  if puzzle.has_one_order() {
-    all_orders.any(order => pairs.all(pair => could_say(puzzle, meanings, pair.0, pair.1, order)))
-  } else {
-    pairs.all(pair => all_orders.any(order => could_say(puzzle, meanings, pair.0, pair.1, order)))
-  }
 }

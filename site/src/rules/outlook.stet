@@ -1,11 +1,11 @@
 // What follows from the pairs that the writer has made: what each piece could still mean, and which
 // other pairs are forced.
-import ./arranging { could_say_all, roles_rule_out }
 import ./choices { Choices }
 import ./counting { fits, solutions_fit }
 import ./narrowing { Options, Pins, keeps, narrow, narrow_one_step }
 import ./puzzle { Puzzle, Solution, numbers_below, solves }
 import ./search { Search }
+import ./suiting { suits, solutions_suit, suits_fewer, try_meanings }
 
 // Step by step is how a person would reason. Looking ahead uses the search, and so knows more.
 pub type Reasoning = step_by_step | look_ahead
@@ -62,7 +62,14 @@ pub fn Outlook.forced(self, phrase: Int) -> Int? {
 
 // A pair that's wrong by itself, or that contradicts those made before it.
 pub data Clash { key phrase: Int, translation: Int, cause: Cause }
-pub type Cause = different_sizes | own_roles | no_meaning_for(piece: Int) | roles_with_earlier
+
+pub type Cause =
+  | different_sizes
+  | own_roles
+  | no_meaning_for(piece: Int)
+  | own_tags
+  | tags_with_earlier
+  | roles_with_earlier
 
 pub data Comparison { meanings: Choices, clashes: List<Clash> }
 
@@ -76,22 +83,25 @@ pub fn compare_pairs(puzzle: Puzzle, pins: Pins) -> Comparison {
     }
   }
 
+  // Even if there's no solution, a pair isn't blamed while some meanings suit it and those before.
+  claim every clash in result.clashes { is_deserved(clash, puzzle, pairs_made(puzzle, pins)) }
+
+  // Usually nothing clashes, and one trial shows that.
+  made = pairs_made(puzzle, pins)
+  all_suit = try_meanings(puzzle, made) == :suited
   var meanings = List.filled(puzzle.piece_count, numbers_below(puzzle.meaning_count))
   var seen = List<Int>(), agreed = List<(Int, Int)>(), clashes = List<Clash>()
-  for phrase, translation in pins.translation_of {
+  for at, (phrase, translation) in made {
     invariant meanings.size == puzzle.piece_count
-    invariant every pair in agreed {
-      0 <= pair.0 < puzzle.phrases.size and pins.translation_of.get(pair.0) == pair.1
-    }
-
+    invariant every pair in agreed { made[..at].has(pair) }
+    invariant every clash in clashes { is_deserved(clash, puzzle, made) }
     invariant every solution: Solution {
       if solves(solution, puzzle) and keeps(solution, pins) {
         clashes.is_empty() and every piece, row in meanings { row.has(solution.meaning_of[piece]) }
       }
     }
 
-    pieces = puzzle.phrases.get(phrase) else continue
-    tags = puzzle.translations.get(translation) else continue
+    (pieces, tags) = (puzzle.phrases[phrase], puzzle.translations[translation])
     narrowed = List.filled_by(meanings.size, piece => {
       meanings[piece].filter(meaning => fits(puzzle, pieces, tags, piece, meaning))
     })
@@ -106,28 +116,69 @@ pub fn compare_pairs(puzzle: Puzzle, pins: Pins) -> Comparison {
       }
     }
 
-    if pieces.size != tags.size {
-      clashes.push(Clash { phrase, translation, cause: :different_sizes })
-    } else if roles_rule_out(puzzle, phrase, translation) {
-      clashes.push(Clash { phrase, translation, cause: :own_roles })
-    } else if (first_stuck(pieces, narrowed) else first_stuck(seen, narrowed)) is some(piece) {
-      clashes.push(Clash { phrase, translation, cause: :no_meaning_for(piece) })
-    } else if not could_say_all(
-      puzzle,
-      Choices { rows: narrowed },
-      copy agreed + [(phrase, translation)],
-    ) {
-      clashes.push(Clash { phrase, translation, cause: :roles_with_earlier })
-    } else {
+    together = agreed + [(phrase, translation)]
+    if all_suit or try_meanings(puzzle, together) != :unsuited {
       meanings = narrowed
-      agreed.push((phrase, translation))
+      agreed = together
       seen.extend(pieces)
+    } else {
+      prove every meaning_of: List<Int> { not suits(meaning_of, puzzle, made[..at + 1]) } by {
+        if suits(meaning_of, puzzle, made[..at + 1]) {
+          suits_fewer(meaning_of, puzzle, made[..at + 1], together)
+        }
+      }
+
+      prove every solution: Solution {
+        not (solves(solution, puzzle) and keeps(solution, pins))
+      } by {
+        if solves(solution, puzzle) and keeps(solution, pins) {
+          solutions_suit(solution, puzzle, together)
+        }
+      }
+
+      stuck = first_stuck(pieces, narrowed) else first_stuck(seen, narrowed)
+      clashes.push(Clash { phrase, translation, cause: cause_of_clash(puzzle, together, stuck) })
     }
   }
 
   Comparison { meanings: Choices { rows: meanings }, clashes }
 }
 
+fn pairs_made(puzzle: Puzzle, pins: Pins) -> List<(Int, Int)> {
+  claim every pair in result {
+    0 <= pair.0 < puzzle.phrases.size and pins.translation_of.get(pair.0) == pair.1
+  }
+
+  pins.translation_of
+    .map((phrase, translation) => (phrase, translation))
+    .filter(pair => 0 <= pair.0 < puzzle.phrases.size and 0 <= pair.1 < puzzle.translations.size)
+}
+
+spec fn is_deserved(clash: Clash, puzzle: Puzzle, made: [(Int, Int)]) -> Bool {
+  any at in 0..made.size {
+    made[at] == (clash.phrase, clash.translation)
+      and every meaning_of: List<Int> { not suits(meaning_of, puzzle, made[..at + 1]) }
+  }
+}
+
 fn first_stuck(pieces: [Int], meanings: [List<Int>]) -> Int? {
   pieces.first_where(piece => meanings[piece].is_empty())
+}
+
+// No meanings suit these pairs, and the last is to blame. Roles are the cause only if it would do
+// without them.
+fn cause_of_clash(puzzle: Puzzle, pairs: [(Int, Int)], stuck: Int?) -> Cause {
+  last = pairs[pairs.size - 1]
+  if puzzle.phrases[last.0].size != puzzle.translations[last.1].size { return :different_sizes }
+
+  without_roles = Puzzle { ..puzzle, grammar: none }
+  can_supply_tags = try_meanings(without_roles, [last]) != :unsuited
+  if can_supply_tags and try_meanings(puzzle, [last]) == :unsuited { return :own_roles }
+  if stuck is some(piece) { return :no_meaning_for(piece) }
+  if not can_supply_tags { return :own_tags }
+  if try_meanings(without_roles, pairs) == :unsuited {
+    :tags_with_earlier
+  } else {
+    :roles_with_earlier
+  }
 }

@@ -201,3 +201,47 @@ test "a pair clashes just if no meanings suit it and her earlier pairs that don'
 
   expect compare_pairs(puzzle, pairs(made)).clashes.map(clash => clash.phrase) == expected
 }
+
+// Each phrase is paired with the translation beside it, and pieces may share a meaning.
+fn causes_in_order(phrases: List<List<Int>>, translations: List<List<Int>>) -> List<(Int, Cause)> {
+  puzzle = Puzzle {
+    phrases,
+    translations,
+    piece_count: 150,
+    meaning_count: 150,
+    allows_synonyms: true,
+  }
+
+  compare_pairs(puzzle, pairs(numbers_below(phrases.size).map(row => (row, row)))).clashes
+    .map(clash => (clash.phrase, clash.cause))
+}
+
+test "a clash that takes trying is found, in however many ways the other pairs can be suited" {
+  // No two of the last three pieces can mean the same, and they have two tags among them.
+  twins = List.filled_by(22, row => [row / 2 * 2, row / 2 * 2 + 1, 149].list())
+  triangle: List<List<Int>> = [[30, 31, 149], [31, 32, 149], [32, 30, 149]]
+  tags = List.filled(3, [30, 31, 149].list())
+  expect causes_in_order(twins + triangle, twins + tags) == [(24, :tags_with_earlier)]
+  expect causes_in_order(triangle + twins, tags + twins) == [(2, :tags_with_earlier)]
+}
+
+test "a pair that no meanings suit by itself isn't blamed on earlier ones" {
+  expect causes_in_order([[0, 0, 1, 1, 2, 2]], [[0, 0, 0, 1, 1, 1]]) == [(0, :own_tags)]
+}
+
+test "a pair that's too slow to decide isn't called a clash" {
+  var rng = random.new(1)
+  phrases = List.filled_by(8, _ => rng.sample(numbers_below(40), 24))
+  translations = phrases.map(phrase => phrase.map(piece => piece % 5))
+  puzzle = Puzzle {
+    phrases,
+    translations,
+    piece_count: 40,
+    meaning_count: 5,
+    allows_synonyms: true,
+  }
+
+  made = numbers_below(8).map(row => (row, row))
+  expect try_meanings(puzzle, made) == :too_slow
+  expect compare_pairs(puzzle, pairs(made)).clashes.is_empty()
+}

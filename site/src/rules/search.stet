@@ -34,7 +34,10 @@ pub fn Search.new(puzzle: Puzzle, pins: Pins = Pins {}) -> Search {
   claim result.puzzle == puzzle and result.pins == pins
 
   var pending = List<Options>()
-  if find_flaw(puzzle) is none { pending.push(Options.open(puzzle, pins).in_search_order(puzzle)) }
+  if find_flaw(puzzle) is none {
+    pending.push(Options.open(puzzle, pins).in_search_order(puzzle))
+  }
+
   Search { puzzle, pins, found: [], steps: 0, pending }
 }
 

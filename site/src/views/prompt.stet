@@ -134,6 +134,9 @@ fn explain_clash(clash: Clash) -> Text {
       "{pair} clashes because of roles: with your earlier pairs, some part has no words to say it."
     :no_meaning_for(piece) =>
       "{pair} clashes: it leaves no meaning for “{desk.numbered.pieces[piece]}”."
+    :own_tags =>
+      "{pair} clashes: no meanings let the phrase's pieces supply the translation's tags."
+    :tags_with_earlier => "{pair} clashes: no meanings suit it and your earlier pairs."
   }
 }
 
