@@ -86,15 +86,16 @@ pub fn compare_pairs(puzzle: Puzzle, pins: Pins) -> Comparison {
   // Even if there's no solution, a pair isn't blamed while some meanings suit it and those before.
   claim every clash in result.clashes { is_deserved(clash, puzzle, pairs_made(puzzle, pins)) }
 
-  // Usually nothing clashes, and one trial shows that.
   made = pairs_made(puzzle, pins)
+
+  // Usually nothing clashes, and one trial shows that.
   all_suit = try_meanings(puzzle, made) == :suited
   var meanings = List.filled(puzzle.piece_count, numbers_below(puzzle.meaning_count))
   var seen = List<Int>(), agreed = List<(Int, Int)>(), clashes = List<Clash>()
   for at, (phrase, translation) in made {
-    invariant meanings.size == puzzle.piece_count
+    // So meanings that suit all the pairs so far suit the agreed ones too.
     invariant every pair in agreed { made[..at].has(pair) }
-    invariant every clash in clashes { is_deserved(clash, puzzle, made) }
+    invariant meanings.size == puzzle.piece_count
     invariant every solution: Solution {
       if solves(solution, puzzle) and keeps(solution, pins) {
         clashes.is_empty() and every piece, row in meanings { row.has(solution.meaning_of[piece]) }

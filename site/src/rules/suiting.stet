@@ -157,8 +157,6 @@ proof fn paired_piece_fits(
   prove phrase.count(other => meaning_of.get(other) == meaning) == tags.count(tag => tag == meaning)
   if not puzzle.allows_synonyms {
     prove every other in phrase { (meaning_of.get(other) == meaning) == (other == piece) }
-    prove phrase.count(other => meaning_of.get(other) == meaning)
-      == phrase.count(other => other == piece)
   }
 }
 
