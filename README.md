@@ -18,6 +18,15 @@ It's a web page with no server, written in Stet, whose pages are experimental. I
 - **A shuffle goes by the key as it stands.** If the search has yet to find a solution that keeps her pairs, the key may change when it does, and Print then says if any translation is beside its phrase.
 - **A browser that's killed may lose its latest saves,** up to a minute of them.
 - **A browser has no lock on its storage,** so if two tabs save within a few milliseconds, one of the two changes may be lost.
+- A tag that's typed and not entered is lost in a reload. Going to another window enters it.
+- Right-to-left words run backwards where she cuts them.
+- With storage full, a reload says that an unsaved puzzle was deleted in another tab.
+- "New phrase" and "New translation" can hide rows, especially after a long paste.
+- A suggestion spells her pieces in small letters, can read the same as a row that's there, and can let in more solutions than it rules out.
+- "…" and "¿" are part of a piece, and a handout can't have a real hyphen, a dash or a silent piece.
+- Opening another puzzle ends Redo, so a new puzzle that was undone is gone.
+- A puzzle that's "Not ready to check" is still searched, with no Stop.
+- A hand-made link with pasted hyphens can be far past the size limits, and pause the page for seconds.
 
 ## Using it
 
@@ -36,7 +45,7 @@ A tag field gives just the tag that she typed, whether she ends it with Enter, a
 
 Ctrl+Z does just what Undo does, and Ctrl+Shift+Z what Redo does, wherever the focus is, apart from in the help. The exception is a field with text that she hasn't yet entered: a new row, a tag, a correction or a suggestion's English. There they're the browser's own, and change only that text.
 
-Puzzles are saved in the browser, the last 200 changes can be undone, and a link carries a whole puzzle. Text that's typed and not yet added is saved too, and stays in its field whichever puzzle is open. If the saved puzzles can't be read, the page says so, and keeps their text. The Puzzles menu has six examples, of which Hanu has whole sentences.
+Puzzles are saved in the browser, the last 200 changes can be undone, and a link carries a whole puzzle. A new row or a suggestion's English that's typed and not yet added is saved too, and stays in its field whichever puzzle is open. If the saved puzzles can't be read, the page says so, and keeps their text. The Puzzles menu has six examples, of which Hanu has whole sentences.
 
 The Puzzles menu gives each saved puzzle's verdict below its name, in the words, icon and color of the verdict's heading. "Ambiguous" also gives the number of solutions.
 
@@ -138,7 +147,7 @@ The definition of a solution is `solves`, in site/src/rules/puzzle.stet.
 - They'd all hold if the page crossed out nothing, and never called an answer hers. That it does find forced pairs, clashes and her answer is only tested.
 - They say nothing about code that crashes. Turning a puzzle into numbers is proved not to, but the search is only tested for that.
 
-**Checked at run time:** the size limits, at each edit and when a link is opened; that a saved or linked draft has no repeated id and pairs nothing twice; that no two saved puzzles have the same id; and that what she adopts solves the open puzzle.
+**Checked at run time:** the size limits, at each edit and when a link is opened, though a link's pasted hyphens don't count towards them; that a saved or linked draft has no repeated id and pairs nothing twice; that no two saved puzzles have the same id; and that what she adopts solves the open puzzle.
 
 **Only tested:**
 
