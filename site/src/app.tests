@@ -1,5 +1,5 @@
 import test_tabs { BrowserTab, css, open_tab, role }
-import ./reading { open_example, pair }
+import ./acting { open_example, pair }
 
 with test_tabs
 

@@ -2,14 +2,12 @@ import codec
 import json
 import random
 import test_tabs { BrowserTab, css, open_blank_tab, open_tab, role, wait }
-import ../reading { drawn, open_example, open_saved, verdict }
+import ../acting { delete_puzzle, enter, link_to, open_draft, open_example, open_saved }
+import ../reading { drawn, verdict }
 import ../writing/examples { Example }
-import ../writing/link
 import ../writing/samples { drafted, older_shelf }
 
 with test_tabs
-
-fn open_link(draft: Draft) -> BrowserTab { open_tab("/#{link.to_fragment(draft)}") }
 
 fn title(tab: BrowserTab) -> Text { tab.texts(css(".stage-bar h2")).join(" ") }
 
@@ -24,17 +22,13 @@ fn respell(tab: BrowserTab, text: Str) {
   tab.type("Phrase 1", text)
 }
 
-fn delete_puzzle(tab: BrowserTab) {
-  for step in ["Puzzles", "Delete this puzzle"] { tab.click(step) }
-}
-
 fn says_deleted(tab: BrowserTab) -> Bool { tab.has_text(css("body"), "deleted in another tab") }
 
 test "each tab keeps its own puzzle and its own Undo" {
   first = open_tab("/")
   open_example(first, "Swahili")
   respell(first, "ni-na-imba")
-  second = open_link(Example.kesh.draft())
+  second = open_draft(Example.kesh.draft())
   respell(second, "homa")
   expect shown(first) == "Swahili: ni-na-imba"
   first.click("Undo")
@@ -61,7 +55,7 @@ test "lines that she hasn't added aren't erased by writing another puzzle in ano
   first = open_tab("/")
   first.click("Write")
   first.type("New phrase", "ka")
-  second = open_link(Example.kesh.draft())
+  second = open_draft(Example.kesh.draft())
   second.click("Write")
   expect second.value("New phrase") == "ka"
   second.type("New phrase", "mu")
@@ -81,7 +75,7 @@ fn listed(tab: BrowserTab) -> List<Text> {
 
 test "a new tab starts on the puzzle last opened, whichever was last edited or reloaded" {
   first = open_tab("/")
-  second = open_link(Example.kesh.draft())
+  second = open_draft(Example.kesh.draft())
   respell(first, "ka")
   first.reload()
   third = open_tab("/")
@@ -102,7 +96,7 @@ test "another tab's work leaves this one's pick, its stopped search, its Undo an
   }
 
   before = first.screen()
-  second = open_link(Example.kesh.draft())
+  second = open_draft(Example.kesh.draft())
   respell(second, "homa")
   open_saved(second, "Tavuli (12 phrases)")
   delete_puzzle(second)
@@ -161,7 +155,7 @@ test "Undo puts a deleted puzzle back in its place, and takes away the blank tha
 
 test "the last 200 changes can be undone" {
   set_time_limit(120s)
-  tab = open_link(titled("Own"))
+  tab = open_draft(titled("Own"))
   tab.click("Write")
   for _ in 0..200 { tab.click("Pieces may share a meaning") }
   for _ in 0..200 { tab.click("Undo") }
@@ -252,8 +246,7 @@ fn Model.play(edit self, move: Move, at: Int, tab: BrowserTab, fresh: Text) {
   before = Sight { open: @tabs[at].open, puzzles: @puzzles }
   match move {
     :add_phrase => {
-      tab.type("New phrase", fresh)
-      tab.press("enter")
+      enter(tab, "New phrase", fresh)
       @puzzles[before.open].push(fresh)
     }
     :switch => {
@@ -262,7 +255,7 @@ fn Model.play(edit self, move: Move, at: Int, tab: BrowserTab, fresh: Text) {
       @tabs[at].open = name
     }
     :follow_link => {
-      tab.visit("/#{link.to_fragment(titled(fresh))}")
+      tab.visit(link_to(titled(fresh)))
       @puzzles[fresh] = ["ka"]
       @tabs[at].open = fresh
     }

@@ -1,7 +1,7 @@
 import test_tabs { BrowserTab, css, open_blank_tab, open_tab }
-import ../reading { drawn, open_example, open_saved, pair, verdict }
+import ../acting { copy_link, link_to, open_draft, open_example, open_saved, pair }
+import ../reading { drawn, verdict }
 import ../writing/draft { Draft }
-import ../writing/link
 import ../writing/samples { drafted, older_shelf }
 
 with test_tabs
@@ -10,9 +10,8 @@ test "a link carries a puzzle and its pairs to another browser, beside what's sa
   tab = open_tab("/")
   open_example(tab, "Kesh")
   pair(tab, "1. hama", "C. a wolf")
-  tab.click("Copy link")
 
-  friend = open_tab("/#{tab.copied()?.cut('#').1 else ""}", browser: "friend")
+  friend = open_tab(copy_link(tab), browser: "friend")
   expect drawn(friend, "paired") == ["1–C"] and friend.address() == "/"
   friend.click("Puzzles")
   expect friend.is_visible("Tavuli (12 phrases)") and friend.is_visible("Kesh (6 phrases)")
@@ -30,7 +29,7 @@ test "tags that differ only by capitals are one meaning, even in a link" {
   _ = draft.add_translation("a dog's x", ["Dog", "x"])
   _ = draft.add_translation("a dog", ["dog"])
 
-  tab = open_tab("/#{link.to_fragment(draft)}")
+  tab = open_draft(draft)
   expect verdict(tab)[0] == "Unambiguous"
   expect tab.texts(css(".translations .tag")) == ["dog", "x", "dog"]
 }
@@ -39,7 +38,7 @@ type Way = link | saved | saved_but_not_open | other_tab
 
 // Returns a tab that has the draft open.
 fn bring_in(draft: Draft, way: Way) -> BrowserTab {
-  if way == :link { return open_tab("/#{link.to_fragment(draft)}") }
+  if way == :link { return open_draft(draft) }
 
   tab = if way == :other_tab { open_tab("/") } else { open_blank_tab() }
   others: List<Draft> = if way == :saved_but_not_open { [Draft()] } else { [] }
@@ -60,8 +59,7 @@ test "however a puzzle gets in, it's just as if it had been typed" {
 
   // The link that it gives out shows all of the open draft.
   tab = bring_in(untidy, Way.all[each(0..Way.all.size)])
-  tab.click("Copy link")
-  expect tab.copied()?.cut('#').1 == link.to_fragment(typed)
+  expect copy_link(tab) == link_to(typed)
 }
 
 test "however a puzzle gets in, its pasted hyphens divide it" {

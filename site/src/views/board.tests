@@ -1,6 +1,6 @@
 import test_tabs { css, open_tab, wait }
-import ../reading { drawn, glosses, pair, write }
-import ../writing/link
+import ../acting { open_draft, pair, write }
+import ../reading { drawn, glosses }
 import ../writing/samples { drafted, two_triangles }
 
 with test_tabs
@@ -81,7 +81,7 @@ test "a translation that would fit is ruled out if the phrase already has its ow
 // never be one of the last three edges, which join the triangles.
 test "looking ahead rules out a pair that fits by itself, and says that the rest wouldn't" {
   prism = "{two_triangles}\na d\nb e\nc f"
-  tab = open_tab("/#{link.to_fragment(drafted(prism, prism))}")
+  tab = open_draft(drafted(prism, prism))
   tab.click("Look ahead")
   wait(1s)
   tab.click("1. a b")

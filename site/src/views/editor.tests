@@ -1,5 +1,6 @@
 import test_tabs { css, open_tab, role, wait }
-import ../reading { drawn, open_example, pair, verdict, write }
+import ../acting { enter, enter_tag, open_chip, open_example, pair, write }
+import ../reading { chips, drawn, verdict }
 import ../writing/spelling
 
 with test_tabs
@@ -13,8 +14,7 @@ test "a puzzle is written, divided and tagged until it has one solution" {
 
   for (letter, tags) in [("A", "boat, plural"), ("C", "house, plural")] {
     tab.press_in("Tags of {letter}", "backspace")
-    tab.type("Tags of {letter}", tags)
-    tab.press("enter")
+    enter_tag(tab, letter, tags)
   }
 
   expect verdict(tab)[0] == "Unambiguous"
@@ -27,16 +27,14 @@ test "a tag can be used twice, and keeps its count when another is added" {
   tab = open_tab("/")
   write(tab, "ri-ri-ta", "plural")
   tab.click("Repeat plural in A")
-  tab.type("Tags of A", "Dog")
-  tab.press("enter")
-  expect tab.texts(css(".tag-name")) == ["2 × plural", "dog"] and verdict(tab)[0] == "Unambiguous"
+  enter_tag(tab, "A", "Dog")
+  expect chips(tab, "A") == ["2 × plural", "dog"] and verdict(tab)[0] == "Unambiguous"
 }
 
 test "Enter adds a row, and lines that find no room stay in the field" {
   tab = open_tab("/")
   tab.click("New puzzle")
-  tab.type("New phrase", List.filled_by(28, number => "w{number}").join("\n"))
-  tab.press("enter")
+  enter(tab, "New phrase", List.filled_by(28, number => "w{number}").join("\n"))
   expect tab.value("Phrase 26") == "w25" and tab.value("New phrase") == "w26\nw27"
   expect tab.is_visible("A puzzle holds at most 26 phrases.") and tab.is_disabled("Add phrase")
 }
@@ -45,13 +43,11 @@ test "a phrase with too many pieces is refused, and isn't lost" {
   tab = open_tab("/")
   tab.click("Write")
   long = "ka-".repeat(25)
-  tab.type("New phrase", long)
-  tab.press("enter")
+  enter(tab, "New phrase", long)
   expect tab.has_text(css(".toast"), "That would be too much.")
   expect tab.value("New phrase") == long and not tab.is_visible("Phrase 13")
 
-  tab.type("New phrase", "ka")
-  tab.press("enter")
+  enter(tab, "New phrase", "ka")
   expect tab.value("Phrase 13") == "ka" and tab.value("New phrase") == ""
 
   // A row's field can't be left showing more than the puzzle holds.
@@ -96,8 +92,7 @@ test "a row that's added to a long list comes into view" {
   tab = open_tab("/")
   tab.resize(1280, 700)
   tab.click("Write")
-  tab.type("New phrase", "sefi zan")
-  tab.press("enter")
+  enter(tab, "New phrase", "sefi zan")
   wait(1s)
   expect tab.bounding_box("Phrase 13").y < tab.bounding_box("New phrase").y
 }
@@ -159,9 +154,8 @@ test "a repeated tag keeps its count when its spelling is corrected" {
   tab = open_tab("/")
   write(tab, "ta-ri-ri", "dog plurl plurl")
   tab.press_in("Tags of A", "backspace")
-  tab.type("Tags of A", "plural")
-  tab.press("enter")
-  expect tab.texts(css(".tag-name")) == ["dog", "2 × plural"] and verdict(tab)[0] == "Unambiguous"
+  enter_tag(tab, "A", "plural")
+  expect chips(tab, "A") == ["dog", "2 × plural"] and verdict(tab)[0] == "Unambiguous"
 }
 
 type ChipEdit = add | remove | repeat | correct | split_in_two
@@ -170,44 +164,40 @@ test "an edit to one chip loses no count, of its own or of another's" {
   set_time_limit(120s)
   tab = open_tab("/")
   write(tab, "ka", "one two two three three three")
-  var chips: List<Text> = ["one", "2 × two", "3 × three"]
+  var expected: List<Text> = ["one", "2 × two", "3 × three"]
   at = each(0..3)
   (tag, times) = (["one", "two", "three"][at], ["", "2 × ", "3 × "][at])
   var typed: List<Text> = []
   match ChipEdit.all[each(0..ChipEdit.all.size)] {
     :add => {
       typed = ["new"]
-      chips.push("new")
+      expected.push("new")
     }
     :remove => {
       tab.click("Remove: {tag}")
-      _ = chips.remove(at)
+      _ = expected.remove(at)
     }
     :repeat => {
       tab.click("Repeat {tag} in A")
-      chips[at] = "{at + 2} × {tag}"
+      expected[at] = "{at + 2} × {tag}"
     }
     :correct => {
-      tab.click(css(".tag-name", text: chips[at]))
+      open_chip(tab, "A", expected[at])
       typed = ["New"]
-      chips[at] = "{times}new"
+      expected[at] = "{times}new"
     }
     :split_in_two => {
-      tab.click(css(".tag-name", text: chips[at]))
+      open_chip(tab, "A", expected[at])
       typed = ["dog", "plural"]
-      chips[at] = "{times}dog"
+      expected[at] = "{times}dog"
 
       // The comma ends the correction, so what follows it is a tag of its own.
-      chips.push("plural")
+      expected.push("plural")
     }
   }
 
-  if not typed.is_empty() {
-    tab.type("Tags of A", typed.join(", "))
-    tab.press("enter")
-  }
-
-  expect tab.texts(css(".tag-name")).sorted() == chips.sorted()
+  if not typed.is_empty() { enter_tag(tab, "A", typed.join(", ")) }
+  expect chips(tab, "A").sorted() == expected.sorted()
 }
 
 test "the tip about sharing a meaning can be read with the keyboard" {

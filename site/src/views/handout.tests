@@ -1,6 +1,6 @@
 import test_tabs { BrowserTab, css, open_tab }
-import ../reading { drawn, open_example, pair, prompt, verdict, write }
-import ../writing/link
+import ../acting { open_draft, open_example, open_key, pair, write }
+import ../reading { drawn, key, prompt, verdict }
 import ../writing/samples { drafted, one_ring, two_triangles }
 
 with test_tabs
@@ -19,16 +19,13 @@ test "the handout hides the pieces and the answer until they're asked for" {
 test "the key is the writer's answer, and is only called the answer if there's no other" {
   tab = open_tab("/")
   pair(tab, "1. namula", "H. my boat")
-  tab.click("Print")
-  tab.click("Answer key")
-  expect tab.texts(css(".key h2")) == ["A possible answer"]
-  expect tab.texts(css(".key-pairs li")).join(" ")
-    == "1–H 2–I 3–J 4–K 5–L 6–A 7–E 8–D 9–G 10–C 11–B 12–F"
-  expect tab.texts(css(".key-pieces li"))[..3] == ["na my", "mula boat", "sefi bird"]
+  expect open_key(tab).heading == "A possible answer"
+  expect key(tab).pairs.join(" ") == "1–H 2–I 3–J 4–K 5–L 6–A 7–E 8–D 9–G 10–C 11–B 12–F"
+  expect key(tab).pieces[..3] == ["na my", "mula boat", "sefi bird"]
   expect tab.texts(css(".alert")) == ["This puzzle hasn't been shown to have exactly one solution."]
 
   tab.click("Add this phrase")
-  expect tab.texts(css(".key h2")) == ["The answer"]
+  expect key(tab).heading == "The answer"
 }
 
 test "translations that were typed in order are pointed out, and shuffling keeps the pairs" {
@@ -64,17 +61,12 @@ test "a printout has the puzzle, and none of the findings that would give it awa
 test "the key of a half-written puzzle isn't called the answer" {
   tab = open_tab("/")
   write(tab, "a-b\na\n-", "dog x\ndog\nthe")
-  tab.click("Print")
-  tab.click("Answer key")
+  expect open_key(tab).heading == "A possible answer"
   expect verdict(tab) == ["Not ready to check", "Phrase 3 is blank."]
-  expect tab.texts(css(".key h2")) == ["A possible answer"]
   expect tab.has_text(css(".alert"), "This puzzle hasn't been shown to have exactly one solution.")
 
-  for step in ["Write", "Remove phrase 3", "Remove translation C", "Print", "Answer key"] {
-    tab.click(step)
-  }
-
-  expect tab.texts(css(".key h2")) == ["The answer"]
+  for step in ["Write", "Remove phrase 3", "Remove translation C"] { tab.click(step) }
+  expect open_key(tab).heading == "The answer"
 }
 
 // p is in each phrase of the triangles, and q in each of the ring's. It takes a search some time to
@@ -86,11 +78,9 @@ test "a key says that it contradicts the writer even before her choice is known 
   var draft = drafted(rows, rows)
   draft.gloss("p", "q")
 
-  tab = open_tab("/#{link.to_fragment(draft)}")
+  tab = open_draft(draft)
   tab.click("Stop")
-  tab.click("Print")
-  tab.click("Answer key")
-  expect tab.texts(css(".key-pieces li")).has("p p")
+  expect open_key(tab).pieces.has("p p")
   expect tab.has_text(css(".alert"), "The answer key disagrees with your own pairs.")
 }
 
@@ -106,7 +96,7 @@ test "however often the page shuffles, no translation is beside its own phrase" 
   // The key goes by the new order. Phrase 1 is "ninacheza".
   tab.click("Answer key")
   at = tab.texts(css(".sheet-lists i")).find("I am playing") else panic("it's on the sheet")
-  expect tab.texts(css(".key-pairs li"))[0] == "1–{Char(u8(65 + at))}"
+  expect key(tab).pairs[0] == "1–{Char(u8(65 + at))}"
 }
 
 test "a shuffle goes by the writer's pairs while the puzzle has no solution" {
@@ -128,7 +118,7 @@ test "pasted hyphens divide a word, and the handout doesn't give those cuts away
   expect tab.texts(css(".sheet-lists b")) == ["kami", "ka", "tumi"]
   for step in ["Show the pieces", "Answer key"] { tab.click(step) }
   expect tab.texts(css(".sheet-lists b")) == ["ka-mi", "ka", "tu-mi"]
-  expect tab.texts(css(".key-pieces li")) == ["ka dog", "mi my", "tu cat"]
+  expect key(tab).pieces == ["ka dog", "mi my", "tu cat"]
 }
 
 test "punctuation makes no piece, is kept through a cut, and is printed" {
@@ -149,7 +139,7 @@ test "punctuation makes no piece, is kept through a cut, and is printed" {
   expect tab.texts(css(".sheet-lists b")) == ["Kami.", "Ka!", "Tumi?"]
   for step in ["Show the pieces", "Answer key"] { tab.click(step) }
   expect tab.texts(css(".sheet-lists b")) == ["Ka-mi.", "Ka!", "Tu-mi?"]
-  expect tab.texts(css(".key-pieces li")) == ["ka dog", "mi my", "tu cat"]
+  expect key(tab).pieces == ["ka dog", "mi my", "tu cat"]
   expect not tab.has_text(css(".key"), "Word order")
 }
 
@@ -166,20 +156,19 @@ test "phrases that differ only by punctuation read the same" {
 
 // The translation that the key gives each phrase, and then each piece with its meaning.
 fn key_in_words(tab: BrowserTab) -> List<Text> {
+  shown = open_key(tab)
   translations = tab.texts(css(".sheet-lists i"))
-  tab.texts(css(".key-pairs li")).map(it => translations[it[it.size - 1] - 'A'])
-    + tab.texts(css(".key-pieces li"))
+  shown.pairs.map(it => translations[it[it.size - 1] - 'A']) + shown.pieces
 }
 
 test "shuffling an ambiguous puzzle keeps its key, with no translation beside its phrase" {
   set_time_limit(120s)
   tab = open_tab("/")
   if each(true, false) { write(tab, "ka mi\nka lo\nka", "big dog\nsmall dog\ndog") }
-  _ = reading.key_heading(tab)
   first = key_in_words(tab)
   for turn in 0..=20 {
     if turn < 20 { tab.click("Shuffle translations") } else { tab.reload() }
-    expect reading.key_heading(tab) == "A possible answer" and key_in_words(tab) == first
+    expect open_key(tab).heading == "A possible answer" and key_in_words(tab) == first
     expect tab.texts(css(".alert")) == [not_shown]
   }
 

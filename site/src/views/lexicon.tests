@@ -1,5 +1,6 @@
 import test_tabs { BrowserTab, css, open_tab }
-import ../reading { drawn, pair, prompt }
+import ../acting { pair }
+import ../reading { drawn, prompt }
 
 with test_tabs
 

@@ -1,6 +1,7 @@
 import json
 import test_tabs { css, open_tab, role, wait }
-import ../reading { drawn, open_example, pair, verdict }
+import ../acting { delete_puzzle, open_example, pair }
+import ../reading { drawn, verdict }
 import ../writing/samples { drafted }
 import ../writing/shelf { Shelf }
 
@@ -43,8 +44,7 @@ test "a pick doesn't survive into another puzzle" {
 test "deleting the only puzzle leaves a blank one, and it can be brought back" {
   tab = open_tab("/")
   pair(tab, "1. namula", "H. my boat")
-  tab.click("Puzzles")
-  tab.click("Delete this puzzle")
+  delete_puzzle(tab)
   expect verdict(tab)[0] == "Not ready to check"
   tab.click("Bring it back")
   expect drawn(tab, "paired") == ["1–H"]
@@ -53,7 +53,8 @@ test "deleting the only puzzle leaves a blank one, and it can be brought back" {
 test "deleting a puzzle leaves the others" {
   tab = open_tab("/")
   for title in ["Kesh", "Orrem", "Kesh"] { open_example(tab, title) }
-  for step in ["Puzzles", "Delete this puzzle", "Puzzles"] { tab.click(step) }
+  delete_puzzle(tab)
+  tab.click("Puzzles")
   expect tab.texts(css(".saved > span")) == ["Tavuli (12 phrases)", "Orrem (9 phrases)"]
 }
 

@@ -1,6 +1,6 @@
 import test_tabs { BrowserTab, css, open_tab, wait }
-import ../reading { drawn, glosses, open_chip, open_example, pair, prompt, verdict, write }
-import ../writing/link
+import ../acting { correct_tag, open_draft, open_example, pair, write }
+import ../reading { drawn, glosses, prompt, verdict }
 import ../writing/samples { drafted }
 
 with test_tabs
@@ -93,21 +93,12 @@ test "with every phrase paired, the meanings aren't said to fit until some have 
   var draft = drafted(rows, rows)
   for row in 0..2 { draft.pair(row, row) }
 
-  tab = open_tab("/#{link.to_fragment(draft)}")
+  tab = open_draft(draft)
   tab.click("Stop")
   expect prompt(tab) == "Every phrase is paired. The search hasn't yet found meanings that fit."
   tab.click("Keep searching")
   wait(50ms)
   expect prompt(tab) == "Every phrase is paired, and every piece can keep one meaning throughout."
-}
-
-// It ends at the Pair stage. Rows are counted from 1.
-fn correct(tab: BrowserTab, row: Int, from: Str, to: Str) {
-  tab.click("Write")
-  open_chip(tab, row, from)
-  tab.type("Tags of {labels.letter(row - 1)}", to)
-  tab.press("enter")
-  tab.click("Pair")
 }
 
 // Makes a pair such as "4I".
@@ -118,7 +109,9 @@ fn pair_rows(tab: BrowserTab, rows: Str) {
 test "a wrong tag makes a pair clash, though each of its pieces has a meaning left" {
   tab = open_tab("/")
   open_example(tab, "Orrem")
-  correct(tab, 9, "plural", "my")
+  tab.click("Write")
+  correct_tag(tab, "I", "plural", "my")
+  tab.click("Pair")
   expect verdict(tab)[0] == "No solution"
 
   (made, blamed) =
@@ -130,7 +123,9 @@ test "a wrong tag makes a pair clash, though each of its pieces has a meaning le
     expect prompt(tab).starts_with("{blamed} clashes")
   }
 
-  correct(tab, 9, "my", "plural")
+  tab.click("Write")
+  correct_tag(tab, "I", "my", "plural")
+  tab.click("Pair")
   expect drawn(tab, "paired").size == 9 and verdict(tab)[0] == "Unambiguous"
 }
 
@@ -144,6 +139,8 @@ test "two pieces can't both supply the one tag that their translations share" {
   pair_rows(tab, "2B")
   expect drawn(tab, "clashing") == ["2–B"]
   expect prompt(tab) == "2–B clashes: no meanings suit it and your earlier pairs."
-  correct(tab, 2, "red", "big")
+  tab.click("Write")
+  correct_tag(tab, "B", "red", "big")
+  tab.click("Pair")
   expect drawn(tab, "paired") == ["1–A", "2–B"]
 }

@@ -1,5 +1,6 @@
 import test_tabs { BrowserTab, css, open_tab, wait }
-import ../reading { drawn, glosses, open_example, pair, prompt, write }
+import ../acting { open_example, pair, write }
+import ../reading { drawn, glosses, prompt }
 
 with test_tabs
 

@@ -1,7 +1,8 @@
 import test_tabs { BrowserTab, css, open_blank_tab, open_tab, role, wait }
-import ../reading { open_example, open_saved, verdict, write }
-import ../writing/samples { drafted, long_refutation, older_shelf }
+import ../acting { delete_puzzle, open_example, open_saved, write }
+import ../reading { verdict }
 import ../writing/draft { Draft }
+import ../writing/samples { drafted, long_refutation, older_shelf }
 
 with test_tabs
 
@@ -38,7 +39,7 @@ test "each saved puzzle has its verdict, also after a reload, and a deletion lea
 
   // That's the entry's whole label, which is what a screen reader reads.
   tab.click(role(:menuitemradio, swahili))
-  for step in ["Puzzles", "Delete this puzzle"] { tab.click(step) }
+  delete_puzzle(tab)
   expect look(tab) == [tavuli, kesh]
 }
 
@@ -198,7 +199,7 @@ test "a puzzle can be changed or deleted in another tab in the middle of its sea
   wait(Duration.from_ms(each(0, 15, 45)))
   expect entries(first) == [kesh, "Babel (8 phrases) Searching…"]
   if each(false, true) {
-    for step in ["Puzzles", "Delete this puzzle"] { second.click(step) }
+    delete_puzzle(second)
     wait(1s)
     expect entries(first) == [kesh]
   } else {

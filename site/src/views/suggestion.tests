@@ -1,8 +1,6 @@
 import test_tabs { css, open_tab, wait }
-import ../reading {
-  drawn, give_role, give_verbs, open_example, pair, roles, verdict, write, write_sentences,
-}
-import ../writing/link
+import ../acting { give_role, give_verbs, open_draft, open_example, pair, write, write_sentences }
+import ../reading { drawn, roles, verdict }
 import ../writing/samples { drafted, with_roles }
 
 with test_tabs
@@ -89,7 +87,7 @@ test "a suggested sentence tells apart rivals that differ only in who does what"
   expect tab.texts(css(".effect"))[0].starts_with("It rules out the rival.")
 
   for step in ["Add this phrase", "Write"] { tab.click(step) }
-  expect tab.value("Phrase 5") == "Mi tu lo." and roles(tab, 3) == "subject verb object"
+  expect tab.value("Phrase 5") == "Mi tu lo." and roles(tab, "C") == "subject verb object"
   expect tab.value("Translation C") == "The {subject} sees the {object}."
   expect verdict(tab)[0] == "Unambiguous"
 }
@@ -117,7 +115,7 @@ test "a suggestion that replaces a tag that's used twice is worded as its tags" 
     draft.pair(row, row)
   }
 
-  tab = open_tab("/#{link.to_fragment(draft)}")
+  tab = open_draft(draft)
   expect verdict(tab)[1] == "The search finished, and found 2 solutions."
   expect tab.texts(css(".specimen .piece")) == ["tu", "sa", "tu", "n"]
   expect tab.value("Its translation") == "dog see dog plural"
@@ -166,6 +164,6 @@ test "the advice about two rows with the same tags goes by their own roles, what
     (true, false) => "their roles don't tell them apart. Change one of them."
   }
 
-  expect open_tab("/#{link.to_fragment(draft)}").texts(css(".suggestion p"))
+  expect open_draft(draft).texts(css(".suggestion p"))
     == ["No extra phrase can help while translations A and B have the same tags, since {advice}"]
 }

@@ -1,6 +1,9 @@
 import random
 import test_tabs { BrowserTab, css, open_tab, role, wait }
-import ../reading { chips, give_role, key_heading, open_chip, open_example, roles, verdict, write }
+import ../acting {
+  correct_tag, enter_tag, give_role, move_to_chromium, open_chip, open_example, open_key, write,
+}
+import ../reading { chips, key, roles, verdict }
 
 with test_tabs
 
@@ -17,51 +20,51 @@ fn announced(tab: BrowserTab) -> Text { tab.texts(css(".tagger [role=status]")).
 test "a comma or a semicolon ends a tag, unless it's inside double quotes" {
   tab = with_rows("dog")
   tab.type(field, `big;, "yes, sir",red`)
-  expect chips(tab, 1) == ["dog", "big", `"yes, sir"`] and tab.value(field) == "red"
+  expect chips(tab, "A") == ["dog", "big", `"yes, sir"`] and tab.value(field) == "red"
 }
 
 test "a pasted list is entered at once, as one change, and a pasted word isn't" {
   tab = with_rows("dog")
   tab.paste(field, "bi")
-  expect chips(tab, 1) == ["dog"] and tab.value(field) == "bi"
+  expect chips(tab, "A") == ["dog"] and tab.value(field) == "bi"
   tab.paste(field, "g\r\nred\told, my")
-  expect chips(tab, 1) == ["dog", "big", "red", "old", "my"] and tab.value(field) == ""
+  expect chips(tab, "A") == ["dog", "big", "red", "old", "my"] and tab.value(field) == ""
   expect announced(tab) == "Added: big, red, old, my"
   tab.click("Undo")
-  expect chips(tab, 1) == ["dog"]
+  expect chips(tab, "A") == ["dog"]
 }
 
 test "a list that's pasted into a correction takes the tag's place and role, unless it has that tag" {
   tab = with_rows("cats see dog")
   give_role(tab, "A", "see", "verb")
-  open_chip(tab, 1, "cats")
+  open_chip(tab, "A", "cats")
   tab.press("backspace")
   tab.paste(field, ", plural")
-  open_chip(tab, 1, "see")
+  open_chip(tab, "A", "see")
   tab.paste(field, ", past")
-  expect chips(tab, 1) == ["cat", "plural", "see", "dog", "past"]
-  expect roles(tab, 1) == "subject subject verb object no role"
+  expect chips(tab, "A") == ["cat", "plural", "see", "dog", "past"]
+  expect roles(tab, "A") == "subject subject verb object no role"
 }
 
 test "Escape closes the list, and then takes back a correction" {
   tab = with_rows("dog see\ncat")
-  open_chip(tab, 1, "dog")
-  expect chips(tab, 1) == ["see"] and tab.value(field) == "dog" and tab.is_focused(field)
+  open_chip(tab, "A", "dog")
+  expect chips(tab, "A") == ["see"] and tab.value(field) == "dog" and tab.is_focused(field)
   expect announced(tab) == "Editing: dog"
   tab.type(field, "c")
   expect tab.texts(role(:option)) == ["cat"]
   tab.press("escape")
   expect tab.count(role(:option)) == 0 and tab.value(field) == "c"
   tab.press("escape")
-  expect chips(tab, 1) == ["dog", "see"] and tab.value(field) == ""
+  expect chips(tab, "A") == ["dog", "see"] and tab.value(field) == ""
 }
 
 test "a tag that's corrected to nothing is removed" {
   tab = with_rows("dog see dog")
-  open_chip(tab, 1, "2 × dog")
+  open_chip(tab, "A", "2 × dog")
   tab.type(field, "")
   tab.press(each("tab", ",", "backspace"))
-  expect chips(tab, 1) == ["see"] and tab.value(field) == "" and announced(tab) == "Removed: dog"
+  expect chips(tab, "A") == ["see"] and tab.value(field) == "" and announced(tab) == "Removed: dog"
 }
 
 test "a Backspace that's held down stops at the empty field" {
@@ -69,7 +72,7 @@ test "a Backspace that's held down stops at the empty field" {
   tab.type(field, "x")
   tab.key_down("backspace")
   tab.key_repeat("backspace")
-  expect chips(tab, 1) == ["dog"] and tab.value(field) == ""
+  expect chips(tab, "A") == ["dog"] and tab.value(field) == ""
 }
 
 test "the arrows move among the chips, where Backspace corrects one and other keys remove it" {
@@ -91,29 +94,27 @@ test "the arrows move among the chips, where Backspace corrects one and other ke
 
   key = each("backspace", "delete", "enter", "space")
   tab.press(key)
-  expect chips(tab, 1) == ["big", "dog", "cat"] and tab.is_focused(field)
+  expect chips(tab, "A") == ["big", "dog", "cat"] and tab.is_focused(field)
   expect tab.value(field) == if key == "backspace" { "see" } else { "" }
 }
 
 test "what she has typed is entered before a chip is opened, removed or repeated" {
   tab = with_rows("dog see cat")
   tab.type(field, "big")
-  open_chip(tab, 1, "dog")
+  open_chip(tab, "A", "dog")
   tab.type(field, "hen")
   tab.click("Remove: see")
   tab.type(field, "red")
   tab.click("Repeat cat in A")
-  expect chips(tab, 1) == ["hen", "2 × cat", "big", "red"]
+  expect chips(tab, "A") == ["hen", "2 × cat", "big", "red"]
 }
 
 test "a press on a chip isn't lost when it ends a correction, which moves the chips" {
   set_time_limit(120s)
   tab = with_rows("dog see cat\nhen")
   tab.resize(1280, 900)
-
-  // This takes the test to Chromium.
-  expect not tab.overflows_horizontally(css("html"))
-  open_chip(tab, 1, "dog")
+  move_to_chromium(tab)
+  open_chip(tab, "A", "dog")
   tab.type(field, "puppy")
   (target, expected, menus) = each(
     ("Repeat cat in A", "puppy, see, 2 × cat, hen", 0),
@@ -131,12 +132,12 @@ test "a press on a chip isn't lost when it ends a correction, which moves the ch
 
 test "a correction is kept as a new tag if another tab has removed the old one" {
   tab = with_rows("dog see")
-  open_chip(tab, 1, "dog")
+  open_chip(tab, "A", "dog")
   tab.type(field, "hen")
   other = open_tab("/")
   for step in ["Write", "Remove: dog"] { other.click(step) }
   tab.press("enter")
-  expect chips(tab, 1) == ["see", "hen"]
+  expect chips(tab, "A") == ["see", "hen"]
 }
 
 test "Enter gives the tag that she typed, though another tag contains it" {
@@ -144,9 +145,8 @@ test "Enter gives the tag that she typed, though another tag contains it" {
   open_example(tab, "Swahili")
   tab.click("Write")
   tab.click(css("li:nth-child(2) [aria-label='Remove: i']"))
-  tab.type("Tags of B", "I")
-  tab.press("enter")
-  expect chips(tab, 2) == ["past", "play", "i"] and verdict(tab)[0] == "Unambiguous"
+  enter_tag(tab, "B", "I")
+  expect chips(tab, "B") == ["past", "play", "i"] and verdict(tab)[0] == "Unambiguous"
 }
 
 test "a reworded row's boy is corrected to man, in a puzzle that has woman" {
@@ -157,24 +157,20 @@ test "a reworded row's boy is corrected to man, in a puzzle that has woman" {
     "The woman sleeps.\nThe boy sleeps.\nThe woman sings.\nA woman.",
   )
   tab.type("Translation B", "The man sleeps.")
-  open_chip(tab, 2, "boy")
-  tab.type("Tags of B", "man")
-  tab.press("enter")
-  expect chips(tab, 2) == ["man", "sleeps"] and tab.count(css(".reworded")) == 0
-  expect verdict(tab)[0] == "Unambiguous" and key_heading(tab) == "The answer"
-  expect tab.texts(css(".key-pieces li")) == ["ka woman", "sa sleeps", "tu man", "lo sings"]
+  correct_tag(tab, "B", "boy", "man")
+  expect chips(tab, "B") == ["man", "sleeps"] and tab.count(css(".reworded")) == 0
+  expect verdict(tab)[0] == "Unambiguous" and open_key(tab).heading == "The answer"
+  expect key(tab).pieces == ["ka woman", "sa sleeps", "tu man", "lo sings"]
 }
 
 test "Enter corrects a tag to a part of itself, which keeps its role" {
   tab = with_rows("The children chased the cat.")
   give_role(tab, "A", "chased", "verb")
   for (guessed, typed) in [("chased", "chase"), ("children", "child")] {
-    open_chip(tab, 1, guessed)
-    tab.type(field, typed)
-    tab.press("enter")
+    correct_tag(tab, "A", guessed, typed)
   }
 
-  expect chips(tab, 1) == ["child", "chase", "cat"] and roles(tab, 1) == "subject verb object"
+  expect chips(tab, "A") == ["child", "chase", "cat"] and roles(tab, "A") == "subject verb object"
 }
 
 test "a tag comes from the list only by the arrows or a press" {
@@ -183,29 +179,28 @@ test "a tag comes from the list only by the arrows or a press" {
   for step in ["Write", "Tags of C"] { tab.click(step) }
   expect tab.is_visible(role(:option, "cat"))
   tab.press("enter")
-  expect chips(tab, 3) == ["dog", "sleep"]
+  expect chips(tab, "C") == ["dog", "sleep"]
 
-  tab.type("Tags of C", "pl")
-  tab.press("enter")
-  expect chips(tab, 3) == ["dog", "sleep", "pl"]
+  enter_tag(tab, "C", "pl")
+  expect chips(tab, "C") == ["dog", "sleep", "pl"]
 
   tab.click("Undo")
   tab.type("Tags of C", "pl")
   for key in ["down", "enter"] { tab.press(key) }
-  expect chips(tab, 3) == ["dog", "sleep", "plural"] and tab.value("Tags of C") == ""
+  expect chips(tab, "C") == ["dog", "sleep", "plural"] and tab.value("Tags of C") == ""
 
   tab.click("Undo")
   tab.type("Tags of C", "pl")
   tab.click(role(:option, "plural"))
-  expect chips(tab, 3) == ["dog", "sleep", "plural"] and tab.value("Tags of C") == ""
+  expect chips(tab, "C") == ["dog", "sleep", "plural"] and tab.value("Tags of C") == ""
 }
 
 test "a guessed tag that has a comma in it isn't cut there when it's corrected" {
   tab = with_rows("1,000 dogs")
-  open_chip(tab, 1, "1,000")
+  open_chip(tab, "A", "1,000")
   tab.press("backspace")
   tab.press(each("enter", ",", "tab"))
-  expect chips(tab, 1) == ["1,00", "dogs"]
+  expect chips(tab, "A") == ["1,00", "dogs"]
 }
 
 // With two letters, one word often contains another.
@@ -226,10 +221,10 @@ test "every ending gives just what she typed, whatever the other rows have" {
     if not tag.is_empty() { expected.push(tag) }
 
     for ending in ["enter", ",", "tab"] {
-      if is_correction { open_chip(tab, 1, "noon") } else { tab.click(field) }
+      if is_correction { open_chip(tab, "A", "noon") } else { tab.click(field) }
       tab.type(field, typed)
       tab.press(ending)
-      expect chips(tab, 1) == expected and tab.value(field) == ""
+      expect chips(tab, "A") == expected and tab.value(field) == ""
       if expected != ["noon"] { tab.click("Undo") }
     }
   }
@@ -242,36 +237,33 @@ test "an option that she moved to isn't taken once the field has other text" {
   way = each("backspace", "press", "type")
   match way {
     "backspace" => tab.press("backspace")
-    "press" => open_chip(tab, 1, "dog")
+    "press" => open_chip(tab, "A", "dog")
     else => tab.press("e")
   }
 
   tab.press("enter")
-  expect chips(tab, 1).join(" ") == if way == "type" { "dog see e" } else { "dog see" }
+  expect chips(tab, "A").join(" ") == if way == "type" { "dog see e" } else { "dog see" }
 }
 
 test "a tag that's corrected to one that the row has keeps its use and its role" {
   tab = with_rows("The dogs see the dog.")
   give_role(tab, "A", "see", "verb")
-  open_chip(tab, 1, "dogs")
+  open_chip(tab, "A", "dogs")
   tab.type(field, "dog")
   tab.press(each("enter", "tab"))
-  expect chips(tab, 1) == ["2 × dog", "see"] and roles(tab, 1) == "subject object verb"
+  expect chips(tab, "A") == ["2 × dog", "see"] and roles(tab, "A") == "subject object verb"
   tab.click("Undo")
-  expect chips(tab, 1) == ["dogs", "see", "dog"] and roles(tab, 1) == "subject verb object"
+  expect chips(tab, "A") == ["dogs", "see", "dog"] and roles(tab, "A") == "subject verb object"
 }
 
 test "a tag that's entered twice is used twice" {
   tab = with_rows("dog see cat\ndog see cat\ndog see cat")
-  for typed in ["plural", "Plural"] {
-    tab.type(field, typed)
-    tab.press("enter")
-  }
+  for typed in ["plural", "Plural"] { enter_tag(tab, "A", typed) }
 
   tab.type("Tags of B", "plural,plural,")
   tab.paste("Tags of C", "plural, plural")
-  for row in 1..=3 {
-    expect chips(tab, row) == ["dog", "see", "cat", "2 × plural"]
+  for letter in ["A", "B", "C"] {
+    expect chips(tab, letter) == ["dog", "see", "cat", "2 × plural"]
   }
 }
 
@@ -279,15 +271,15 @@ test "the list offers a tag that the row has, which is then used once more" {
   tab = with_rows("dog plural")
   tab.type(field, "pl")
   tab.click(role(:option, "plural"))
-  expect chips(tab, 1) == ["dog", "2 × plural"]
+  expect chips(tab, "A") == ["dog", "2 × plural"]
 }
 
 test "one use too many is refused" {
   tab = with_rows("dog ".repeat(23))
   tab.type(field, "dog,")
-  expect chips(tab, 1) == ["24 × dog"] and tab.count(css(".toast")) == 0
+  expect chips(tab, "A") == ["24 × dog"] and tab.count(css(".toast")) == 0
   tab.type(field, "dog,")
-  expect chips(tab, 1) == ["24 × dog"] and tab.has_text(css(".toast"), "That would be too much.")
+  expect chips(tab, "A") == ["24 × dog"] and tab.has_text(css(".toast"), "That would be too much.")
 }
 
 data Use { tag: Text, role: Text }
@@ -296,9 +288,9 @@ data Use { tag: Text, role: Text }
 fn expect_uses(tab: BrowserTab, uses: [Use]) {
   tags = Set.of(uses.map(use => use.tag)).keys()
   groups = tags.map(tag => uses.filter(use => use.tag == tag))
-  expect chips(tab, 1)
+  expect chips(tab, "A")
     == groups.map(group => (if group.size > 1 { "{group.size} × " } else { "" }) + group[0].tag)
-  expect roles(tab, 1) == groups.flatten().map(use => use.role).join(" ")
+  expect roles(tab, "A") == groups.flatten().map(use => use.role).join(" ")
 }
 
 test "no addition or correction loses a use or a role, and one Undo takes each back" {
@@ -319,7 +311,7 @@ test "no addition or correction loses a use or a role, and one Undo takes each b
     } else {
       opened = copy uses[rng.below(uses.size)].tag
       times = uses.count(use => use.tag == opened)
-      open_chip(tab, 1, if times > 1 { "{times} × {opened}" } else { opened })
+      open_chip(tab, "A", if times > 1 { "{times} × {opened}" } else { opened })
       for edit use in uses {
         if use.tag == opened { use.tag = tag }
       }

@@ -1,5 +1,6 @@
 import test_tabs { BrowserTab, css, in_row, open_tab }
-import ../reading { chips, copy_link, key_heading, open_chip, open_example, verdict, write }
+import ../acting { copy_link, correct_tag, enter_tag, open_chip, open_example, open_key, write }
+import ../reading { chips, verdict }
 
 with test_tabs
 
@@ -20,20 +21,18 @@ fn marked(tab: BrowserTab) -> List<Text> { tab.texts(css(".entry:has(.reworded) 
 test "a reworded translation holds back the verdict, after a reload and by a link too" {
   tab = with_four_rows()
   tab.type("Translation B", "a cat")
-  expect verdict(tab) == reworded("B") and key_heading(tab) == "A possible answer"
+  expect verdict(tab) == reworded("B") and open_key(tab).heading == "A possible answer"
 
   tab.reload()
   for each_tab in [tab, open_tab(copy_link(tab), browser: "friend")] {
-    expect verdict(each_tab) == reworded("B") and key_heading(each_tab) == "A possible answer"
+    expect verdict(each_tab) == reworded("B") and open_key(each_tab).heading == "A possible answer"
     each_tab.click("Write")
-    expect each_tab.texts(css("li:nth-child(2) .tag-name")) == ["dog"]
+    expect chips(each_tab, "B") == ["dog"]
     expect marked(each_tab) == ["B"]
   }
 
-  tab.click(css("li:nth-child(2) .tag-name"))
-  tab.type("Tags of B", "cat")
-  tab.press("enter")
-  expect tab.texts(css("li:nth-child(2) .tag-name")) == ["cat"]
+  correct_tag(tab, "B", "dog", "cat")
+  expect chips(tab, "B") == ["cat"]
   expect marked(tab).is_empty() and verdict(tab)[0] == "No solution"
 }
 
@@ -72,16 +71,16 @@ test "a tag that's opened and left as it was doesn't check its row, and typing i
   write(tab, "ka-mi-ka", "dog my dog")
   tab.type("Translation A", "cat my cat")
   (typed, ending) = (each("dog", "Dog"), each("enter", ",", "tab"))
-  open_chip(tab, 1, "2 × dog")
+  open_chip(tab, "A", "2 × dog")
   tab.type("Tags of A", typed)
   tab.press(ending)
-  expect chips(tab, 1) == ["2 × dog", "my"] and marked(tab) == ["A"]
+  expect chips(tab, "A") == ["2 × dog", "my"] and marked(tab) == ["A"]
 
   tab.type("Tags of A", typed)
   tab.press(ending)
-  expect chips(tab, 1) == ["3 × dog", "my"] and marked(tab).is_empty()
+  expect chips(tab, "A") == ["3 × dog", "my"] and marked(tab).is_empty()
   tab.click("Undo")
-  expect chips(tab, 1) == ["2 × dog", "my"] and marked(tab) == ["A"]
+  expect chips(tab, "A") == ["2 × dog", "my"] and marked(tab) == ["A"]
 }
 
 test "a suggestion that she words herself needs no checking" {
@@ -96,12 +95,9 @@ test "Enter doesn't complete a tag, or put back the s that she has just taken of
   tab = open_tab("/")
   write(tab, "ka", "sees foxes\nplural foxes")
   for (guessed, typed) in [("sees", "see"), ("foxes", "fox")] {
-    tab.click(css("li:nth-child(1) .tag-name", text: guessed))
-    tab.type("Tags of A", typed)
-    tab.press("enter")
+    correct_tag(tab, "A", guessed, typed)
   }
 
-  tab.type("Tags of A", "pl")
-  tab.press("enter")
-  expect tab.texts(css("li:nth-child(1) .tag-name")) == ["see", "fox", "pl"]
+  enter_tag(tab, "A", "pl")
+  expect chips(tab, "A") == ["see", "fox", "pl"]
 }

@@ -1,7 +1,8 @@
 // Ctrl+Z and Ctrl+Shift+Z, at the Write stage.
 import random
 import test_tabs { BrowserTab, css, open_tab }
-import ../reading { chips, open_chip }
+import ../acting { enter, enter_tag, move_to_chromium, open_chip }
+import ../reading { chips }
 
 with test_tabs
 
@@ -9,17 +10,12 @@ with test_tabs
 fn after_typing() -> BrowserTab {
   tab = open_tab("/")
 
-  // This moves the test to Chromium. The simulated browser has no undo of its own to do harm with.
-  _ = tab.bounding_box("Write")
+  // The simulated browser has no undo of its own to do harm with.
+  move_to_chromium(tab)
   tab.click("Write")
   tab.press_in("Phrase 1", "end")
   tab.press("n")
   tab
-}
-
-fn enter(tab: BrowserTab, field: Str, text: Str) {
-  tab.type(field, text)
-  tab.press("enter")
 }
 
 const remove_bird = "#tagger-A [aria-label='Remove: bird']"
@@ -28,27 +24,27 @@ test "Ctrl+Z brings back a removed tag, and leaves the typing before it" {
   tab = after_typing()
   tab.click(css(remove_bird))
   tab.press("control+z")
-  expect (chips(tab, 1), tab.value("Phrase 1")) == (["your", "bird"], "na-mulan")
+  expect (chips(tab, "A"), tab.value("Phrase 1")) == (["your", "bird"], "na-mulan")
   tab.press("control+shift+z")
-  expect chips(tab, 1) == ["your"]
+  expect chips(tab, "A") == ["your"]
   for _ in 0..2 { tab.press("control+z") }
-  expect (chips(tab, 1), tab.value("Phrase 1")) == (["your", "bird"], "na-mula")
+  expect (chips(tab, "A"), tab.value("Phrase 1")) == (["your", "bird"], "na-mula")
   expect tab.is_enabled("Redo")
 }
 
 test "Ctrl+Z takes back a new phrase and then a tag, and nothing while a tag is half typed" {
   tab = after_typing()
-  enter(tab, "Tags of A", "red")
+  enter_tag(tab, "A", "red")
   enter(tab, "New phrase", "ka")
   expect tab.count(css(".cutter")) == 13
   tab.press("control+z")
   expect tab.count(css(".cutter")) == 12
   tab.press("control+z")
-  expect (chips(tab, 1), tab.value("Phrase 1")) == (["your", "bird"], "na-mulan")
+  expect (chips(tab, "A"), tab.value("Phrase 1")) == (["your", "bird"], "na-mulan")
 
   tab.type("Tags of A", "plu")
   tab.press("control+z")
-  expect (chips(tab, 1), tab.value("Phrase 1")) == (["your", "bird"], "na-mulan")
+  expect (chips(tab, "A"), tab.value("Phrase 1")) == (["your", "bird"], "na-mulan")
 }
 
 // The saved puzzles, and whether Undo and Redo can be pressed.
@@ -114,7 +110,7 @@ test "they do so in an open menu too" {
     tab.click(each("Role of small in B", "Puzzles"))
     tab.press(if button == "Undo" { "control+z" } else { "control+shift+z" })
     tab.press("escape")
-    expect chips(tab, 1).has("bird") == (button == "Undo") and tab.value("Phrase 1") == "na-mulan"
+    expect chips(tab, "A").has("bird") == (button == "Undo") and tab.value("Phrase 1") == "na-mulan"
   }
 }
 
@@ -148,7 +144,7 @@ test "a correction is yet to be entered even when it's empty, and a comma that's
   tab = after_typing()
   enter(tab, "New translation", "1,000")
   before = state(tab)
-  open_chip(tab, 13, "1,000")
+  open_chip(tab, "M", "1,000")
   for key in ["control+a", "delete", "control+z"] { tab.press(key) }
   expect (tab.value("Tags of M"), state(tab)) == ("1,000", before)
 }

@@ -1,7 +1,7 @@
 import test_tabs { BrowserTab, css, in_row, open_tab, wait }
-import ../reading { drawn, key_heading, open_example, pair, prompt, verdict, write }
+import ../acting { open_draft, open_example, open_key, pair, write }
+import ../reading { drawn, prompt, verdict }
 import ../rules/model { solve_by_backtracking }
-import ../writing/link
 import ../writing/numbering { number }
 import ../writing/samples { long_refutation, one_ring, ordinary, two_triangles }
 
@@ -9,7 +9,7 @@ with test_tabs
 
 // The key's heading, and whether Print warns that there may not be exactly one solution.
 fn in_print(tab: BrowserTab) -> (Text, Bool) {
-  heading = key_heading(tab)
+  heading = open_key(tab).heading
   warning = "This puzzle hasn't been shown to have exactly one solution."
   (heading, tab.texts(css(".handout .alert")).any(text => text.contains(warning)))
 }
@@ -198,7 +198,7 @@ test "in every other standing, Print warns her and the key is only a possible an
 test "on ordinary puzzles, the verdict and the forced pairs are those of a slow solver" {
   draft = ordinary(each(0..16))
   solutions = solve_by_backtracking(number(draft).puzzle)
-  tab = open_tab("/#{link.to_fragment(draft)}")
+  tab = open_draft(draft)
   tab.click("Look ahead")
   wait(1s)
   match solutions.size {
@@ -243,9 +243,7 @@ test "two translations that read the same could be swapped, whatever their tags"
     "The pieces and tags allow one solution, but translations A and B read the same, so a solver could swap them.",
   ]
 
-  for step in ["Print", "Answer key"] { tab.click(step) }
-  expect tab.texts(css(".key h2")) == ["A possible answer"]
-  expect tab.has_text(css(".alert"), "This puzzle hasn't been shown to have exactly one solution.")
+  expect in_print(tab) == ("A possible answer", true)
 }
 
 test "so could two phrases that differ only in where they're cut" {

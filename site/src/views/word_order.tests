@@ -1,24 +1,16 @@
 // Puzzles of whole sentences, from writing them to their keys.
 import test_tabs { BrowserTab, css, open_tab, wait }
-import ../reading {
-  copy_link, drawn, give_role, give_verbs, key_heading, open_example, pair, prompt, roles, verdict,
-  write, write_sentences,
+import ../acting {
+  copy_link, enter_tag, give_role, give_verbs, open_draft, open_example, open_key, pair, write,
+  write_sentences,
 }
-import ../writing/link
+import ../reading { Key, drawn, key, prompt, roles, verdict }
 import ../writing/samples { chain_of_sentences, with_roles }
 
 with test_tabs
 
 fn found(count: Int) -> List<Text> {
   ["Ambiguous", "The search finished, and found {count} solutions."]
-}
-
-// The key's pairs, its meanings and its word order. It ends at the Write stage.
-fn key(tab: BrowserTab) -> List<Text> {
-  _ = key_heading(tab)
-  lines = [".key-pairs li", ".key-pieces li", ".key-order"].map(it => tab.texts(css(it)).join(", "))
-  tab.click("Write")
-  lines
 }
 
 fn four_sentences() -> BrowserTab {
@@ -29,20 +21,17 @@ fn four_sentences() -> BrowserTab {
   tab
 }
 
-fn opened(phrases: Str, translations: Str) -> BrowserTab {
-  open_tab("/#{link.to_fragment(with_roles(phrases, translations))}")
-}
-
 test "roles settle the four sentences, after a reload and by a link too" {
   tab = four_sentences()
   tab.reload()
   for each_tab in [tab, open_tab(copy_link(tab), browser: "friend")] {
     expect verdict(each_tab)[0] == "Unambiguous"
-    expect key(each_tab) == [
-      "1–C, 2–A, 3–D, 4–B",
-      "ka dog, tu cat, lo sees, sa sleeps, mi bird",
-      "Word order: subject, object, verb.",
-    ]
+    expect open_key(each_tab) == Key {
+      heading: "The answer",
+      pairs: ["1–C", "2–A", "3–D", "4–B"],
+      pieces: ["ka dog", "tu cat", "lo sees", "sa sleeps", "mi bird"],
+      order: "Word order: subject, object, verb.",
+    }
   }
 }
 
@@ -52,10 +41,9 @@ test "clearing a row's roles can be undone, and a tag with no role holds back th
   expect verdict(tab) == found(2)
   tab.click("Undo")
   expect verdict(tab)[0] == "Unambiguous"
-  tab.type("Tags of C", "big")
-  tab.press("enter")
+  enter_tag(tab, "C", "big")
   expect verdict(tab) == ["Not ready to check", "Translation C has a tag with no role."]
-  expect key_heading(tab) == "A possible answer"
+  expect open_key(tab).heading == "A possible answer"
 }
 
 test "all phrases have one word order, unless the switch is on, which is saved and follows Undo" {
@@ -79,8 +67,8 @@ test "changing its roles checks a reworded sentence, and changes the answer" {
   give_role(tab, "B", "bird", "subject")
   give_role(tab, "B", "dog", "object")
   expect verdict(tab)[0] == "Unambiguous" and tab.count(css(".reworded")) == 0
-  lines = key(tab)
-  expect lines[0] == "1–A, 2–C, 3–D, 4–B" and lines[2] == "Word order: object, subject, verb."
+  expect open_key(tab).pairs == ["1–A", "2–C", "3–D", "4–B"]
+  expect key(tab).order == "Word order: object, subject, verb."
 }
 
 test "a case ending says who does what when word order is free" {
@@ -90,43 +78,50 @@ test "a case ending says who does what when word order is free" {
     "Ka tu-m lo.\nKa-m lo tu.\nSa ka.",
     "The cat sees the dog.\nThe dog sleeps.\nThe dog sees the cat.",
   )
-  for letter in ["A", "C"] {
-    tab.type("Tags of {letter}", "acc")
-    tab.press("enter")
-  }
+  for letter in ["A", "C"] { enter_tag(tab, letter, "acc") }
 
   wait(1s)
   expect verdict(tab) == found(12)
   give_verbs(tab, "sees sleeps sees")
-  expect roles(tab, 1) == "subject verb object object" and verdict(tab)[0] == "No solution"
+  expect roles(tab, "A") == "subject verb object object" and verdict(tab)[0] == "No solution"
   tab.click("Word order is free")
   expect verdict(tab)[0] == "Unambiguous"
-  expect key(tab)
-    == ["1–C, 2–A, 3–B", "ka dog, tu cat, m acc, lo sees, sa sleeps", "Word order is free."]
+  expect open_key(tab) == Key {
+    heading: "The answer",
+    pairs: ["1–C", "2–A", "3–B"],
+    pieces: ["ka dog", "tu cat", "m acc", "lo sees", "sa sleeps"],
+    order: "Word order is free.",
+  }
 }
 
 test "a plural belongs to its own part" {
-  tab = opened(
-    "Ka-ri tu lo.\nKa tu-ri lo.\nKa-ri tu-ri lo.\nKa sa.",
-    "dog / see / cat plural\ndog plural / see / cat plural\ndog / sleep\ndog plural / see / cat",
+  tab = open_draft(
+    with_roles(
+      "Ka-ri tu lo.\nKa tu-ri lo.\nKa-ri tu-ri lo.\nKa sa.",
+      "dog / see / cat plural\ndog plural / see / cat plural\ndog / sleep\ndog plural / see / cat",
+    )
   )
-  expect verdict(tab)[0] == "Unambiguous" and key(tab)[0] == "1–D, 2–A, 3–B, 4–C"
+  expect verdict(tab)[0] == "Unambiguous" and open_key(tab).pairs == ["1–D", "2–A", "3–B", "4–C"]
+  tab.click("Write")
   for letter in ["A", "B", "C", "D"] { tab.click("Clear roles of {letter}") }
-  expect verdict(tab) == found(4) and key(tab)[2] == ""
+  expect verdict(tab) == found(4) and open_key(tab).order is none
 }
 
 test "the search of 26 mirrored sentences finishes without a pause" {
   set_time_limit(120s)
-  tab = open_tab("/#{link.to_fragment(chain_of_sentences())}")
+  tab = open_draft(chain_of_sentences())
   wait(1s)
   expect verdict(tab) == found(4)
 }
 
 test "several orders that fit one solution don't make more, and the key says it isn't settled" {
-  tab = opened("ka sa\nka\ntu lo\ntu\nka ka", "dog / sleeps\ndog\n/ eat / fish\n/ / fish\ndog dog")
-  expect verdict(tab)[0] == "Unambiguous" and key(tab)[2] == "Word order isn't settled."
+  tab = open_draft(
+    with_roles("ka sa\nka\ntu lo\ntu\nka ka", "dog / sleeps\ndog\n/ eat / fish\n/ / fish\ndog dog")
+  )
+  expect verdict(tab)[0] == "Unambiguous" and open_key(tab).order == "Word order isn't settled."
+  tab.click("Write")
   for letter in ["C", "D"] { tab.click("Clear roles of {letter}") }
-  expect key(tab)[2] == "Word order: subject, verb."
+  expect open_key(tab).order == "Word order: subject, verb."
 }
 
 test "each side of a comparison has its word order" {
@@ -142,13 +137,14 @@ test "each side of a comparison has its word order" {
   expect drawn(tab, "rival") == ["1–A", "2–C"]
   expect tab.texts(css(".legend > span")) == ["Your answer {ours}", "Rival {theirs}", "Both"]
   tab.click("I mean the rival")
-  expect tab.texts(css(".orders dd")) == [theirs, ours] and key(tab)[2] == theirs
+  expect tab.texts(css(".orders dd")) == [theirs, ours] and open_key(tab).order == theirs
 }
 
 test "roles survive a shuffle and show on the board, but not on the solver's sheet" {
   tab = four_sentences()
   tab.click("Shuffle translations")
-  expect verdict(tab)[0] == "Unambiguous" and key(tab)[2] == "Word order: subject, object, verb."
+  expect verdict(tab)[0] == "Unambiguous"
+    and open_key(tab).order == "Word order: subject, object, verb."
   tab.click("Pair")
   expect tab.texts(css("[aria-label$='The cat sees the dog.'] .tag"))
     == ["cat subject", "sees verb", "dog object"]
@@ -185,19 +181,23 @@ test "the pair that leaves no one word order is blamed" {
 }
 
 test "a pair that's wrong whatever its roles isn't blamed on them" {
-  tab = opened("ka ka lo", "dog / sees / cat")
+  tab = open_draft(with_roles("ka ka lo", "dog / sees / cat"))
   pair(tab, "1. ka ka lo", "A. dog sees cat")
   expect prompt(tab) == "1–A clashes: it leaves no meaning for “ka”."
 }
 
 test "a picked phrase says which translations the roles rule out" {
-  tab = opened("ka-ri sa\nka tu lo", "dog plural / sleep\ndog / see / cat")
+  tab = open_draft(with_roles("ka-ri sa\nka tu lo", "dog plural / sleep\ndog / see / cat"))
   tab.click("1. kari sa")
   expect tab.attribute("A. dog plural sleep", "data-tip") is none
   expect tab.attribute("B. dog see cat", "data-tip") == "B goes with phrase 2."
 
-  other =
-    opened("ka-ri sa\nka tu lo\nmi tu lo", "dog plural / sleep\ndog / see / cat\nhen / see / cat")
+  other = open_draft(
+    with_roles(
+      "ka-ri sa\nka tu lo\nmi tu lo",
+      "dog plural / sleep\ndog / see / cat\nhen / see / cat",
+    )
+  )
   other.click("1. kari sa")
   expect other.attribute("B. dog see cat", "data-tip") == "The roles rule this pair out."
 }
@@ -206,12 +206,11 @@ test "Hanu has one answer, and only because of its roles" {
   tab = open_tab("/")
   open_example(tab, "Hanu")
   expect verdict(tab)[0] == "Unambiguous"
-  expect key(tab) == [
-    "1–E, 2–J, 3–I, 4–H, 5–L, 6–C, 7–K, 8–A, 9–G, 10–B, 11–D, 12–F",
-    "sava see, mesi cat, tolu dog, nuri sleep, paru bird, n plural, kela chase, bo big, ena child",
-    "Word order: verb, object, subject.",
-  ]
+  expect open_key(tab).pairs.join(" ") == "1–E 2–J 3–I 4–H 5–L 6–C 7–K 8–A 9–G 10–B 11–D 12–F"
+  expect key(tab).pieces.join(", ")
+    == "sava see, mesi cat, tolu dog, nuri sleep, paru bird, n plural, kela chase, bo big, ena child"
+  expect key(tab).order == "Word order: verb, object, subject."
 
-  tab.click("Word order is free")
+  for step in ["Write", "Word order is free"] { tab.click(step) }
   expect verdict(tab) == found(2)
 }
