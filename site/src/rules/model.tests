@@ -68,8 +68,8 @@ pub fn parts_of(tags: [Int], roles: [Role]) -> Parts {
   parts
 }
 
-// Gives each word a role in every way. For each way that keeps the ticket's rule, it lists the
-// roles as they come in the phrase.
+// Gives each word a role in every way. For each way in which a part's words stand together and
+// supply just its tags, it lists the roles as they come in the phrase.
 pub fn ways_to_say(
   puzzle: Puzzle,
   phrase: Int,

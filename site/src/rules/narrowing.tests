@@ -1,3 +1,4 @@
+import ./helpers { pairs }
 import ./roles { Grammar, Parts }
 
 // The phrases are "dog", "dog plural", "cat plural" and "cat my", with the pieces 0 to 3 in that
@@ -16,8 +17,6 @@ fn narrowed(puzzle: Puzzle, pins: Pins) -> Options { narrow(puzzle, Options.open
 fn stepped(puzzle: Puzzle, pins: Pins) -> Options {
   narrow_one_step(puzzle, Options.open(puzzle, pins))
 }
-
-fn pairs(entries: [(Int, Int)]) -> Pins { Pins { translation_of: Map.of(entries, entry => entry) } }
 
 test "one forced pair leads to the next" {
   options = narrowed(animals(), Pins {})

@@ -1,8 +1,7 @@
 import random
+import ./helpers { pairs }
 import ./model { Recipe, Small, all_solutions, can_be_suited, parts_of, sequences, ways_to_say }
 import ./roles { Grammar, Parts, Role }
-
-fn pairs(entries: [(Int, Int)]) -> Pins { Pins { translation_of: Map.of(entries, entry => entry) } }
 
 fn outlook(puzzle: Puzzle, pins: Pins, reasoning: Reasoning, steps: Int = 100_000) -> Outlook {
   var search = Search(puzzle, pins: pins)
@@ -62,7 +61,7 @@ test "the pairs of a solution never clash" (recipe: Recipe) {
   expect compare_pairs(recipe.puzzle(), pins).clashes.is_empty()
 }
 
-test "nor do they with roles" (recipe: Recipe, seed: Int) {
+test "the pairs of a solution with roles never clash" (recipe: Recipe, seed: Int) {
   puzzle = recipe.puzzle_with_roles(seed)
   solution = all_solutions(puzzle).first() else return
   var pins = Pins {}
@@ -70,7 +69,7 @@ test "nor do they with roles" (recipe: Recipe, seed: Int) {
   expect compare_pairs(puzzle, pins).clashes.is_empty()
 }
 
-test "with roles too, nothing that a solution uses is crossed out, and looking ahead leaves no more" (
+test "with roles, nothing that a solution uses is crossed out, and looking ahead leaves no more" (
   recipe: Recipe,
   seed: Int,
   translation: Small,

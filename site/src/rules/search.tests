@@ -1,18 +1,12 @@
+import ./helpers { finished, pairs }
 import ./model { Recipe, Small, all_solutions, in_order }
-
-fn finished(puzzle: Puzzle, pins: Pins = Pins {}) -> Search {
-  var search = Search(puzzle, pins: pins)
-  search.run(100_000)
-  expect search.is_finished()
-  search
-}
 
 test "the search finishes, and finds what trying everything finds" (recipe: Recipe) {
   puzzle = recipe.puzzle()
   expect in_order(finished(puzzle).found) == in_order(all_solutions(puzzle))
 }
 
-test "the same goes for a puzzle with roles" (recipe: Recipe, seed: Int) {
+test "with roles, the search finds what trying everything finds" (recipe: Recipe, seed: Int) {
   puzzle = recipe.puzzle_with_roles(seed)
   expect in_order(finished(puzzle).found) == in_order(all_solutions(puzzle))
 }
@@ -59,6 +53,6 @@ test "a search that's stopped after its first solution doesn't call that the onl
 test "a search says nothing about another puzzle, or if it had help" {
   expect finished(single_words(1)).verdict_on(single_words(2)) == :undecided
 
-  helped = finished(single_words(2), pins: Pins { translation_of: Map.of([(0, 0)], pin => pin) })
+  helped = finished(single_words(2), pins: pairs([(0, 0)]))
   expect helped.found.size == 1 and helped.verdict_on(single_words(2)) == :undecided
 }

@@ -43,7 +43,7 @@ test "each saved puzzle has its verdict, also after a reload, and a deletion lea
   expect look(tab) == [tavuli, kesh]
 }
 
-test "so do puzzles that an older page saved" {
+test "each puzzle that an older page saved has its verdict" {
   tab = open_shelf([Example.tavuli.draft(), Example.swahili.draft(), Example.kesh.draft()])
   expect look(tab) == [tavuli, swahili, kesh] and ticked(tab) == [kesh]
 }

@@ -1,8 +1,6 @@
 import random
 import test_tabs { BrowserTab, css, open_tab, role, wait }
-import ../acting {
-  correct_tag, enter_tag, give_role, move_to_chromium, open_chip, open_example, open_key, write,
-}
+import ../acting { correct_tag, enter_tag, give_role, move_to_chromium, open_chip, open_example, open_key, write }
 import ../reading { chips, key, roles, verdict }
 
 with test_tabs
@@ -274,7 +272,7 @@ test "the list offers a tag that the row has, which is then used once more" {
   expect chips(tab, "A") == ["dog", "2 × plural"]
 }
 
-test "one use too many is refused" {
+test "a use of a tag that would be the row's 25th is refused" {
   tab = with_rows("dog ".repeat(23))
   tab.type(field, "dog,")
   expect chips(tab, "A") == ["24 × dog"] and tab.count(css(".toast")) == 0

@@ -83,7 +83,7 @@ const places: List<Text> = [
   "Shuffle translations",
 ]
 
-test "after any edits, and wherever the focus is, the keys do just what the buttons do" {
+test "after any edits, and wherever the focus is, the undo keys do just what the buttons do" {
   set_time_limit(120s)
   var rng = random.new(each(0..2)), order = copy places
   rng.shuffle(edit order)
@@ -103,7 +103,7 @@ test "after any edits, and wherever the focus is, the keys do just what the butt
   }
 }
 
-test "they do so in an open menu too" {
+test "Ctrl+Z and Ctrl+Shift+Z work in an open menu" {
   tab = after_typing()
   tab.click(css(remove_bird))
   for button in ["Undo", "Redo"] {
@@ -116,7 +116,7 @@ test "they do so in an open menu too" {
 
 const waiting_fields: List<Text> = ["New phrase", "New translation", "Its translation", "Tags of A"]
 
-test "in text that's yet to be entered, the keys take back its typing and change nothing else" {
+test "in text that's yet to be entered, the undo keys take back its typing and change nothing else" {
   set_time_limit(120s)
   field = waiting_fields[each(0..waiting_fields.size)]
   others = waiting_fields.filter(other => other != field)
@@ -149,7 +149,7 @@ test "a correction is yet to be entered even when it's empty, and a comma that's
   expect (tab.value("Tags of M"), state(tab)) == ("1,000", before)
 }
 
-test "the keys change nothing behind a dialog" {
+test "Ctrl+Z changes nothing behind a dialog" {
   tab = after_typing()
   before = state(tab)
   tab.click("How it works")

@@ -135,7 +135,7 @@ test "a puzzle with one solution isn't called unambiguous until the search has f
   expect verdict(tab)[0] == "Unambiguous"
 }
 
-test "nor is it while the search is still running, by the verdict or in print" {
+test "while its search is running, a puzzle isn't called unambiguous by the verdict or in print" {
   tab = open_tab("/")
   write(tab, frucht("p"), frucht("m"))
   expect verdict(tab) == ["Searching…", "1 solution so far."]
@@ -187,7 +187,7 @@ fn arrange(situation: Situation, tab: BrowserTab) {
   if situation == :paused_with_many { wait(5s) }
 }
 
-test "in every other standing, Print warns her and the key is only a possible answer" {
+test "in every standing but Unambiguous, Print warns her and the key is only a possible answer" {
   set_time_limit(120s)
   (tab, situation) = (open_tab("/"), Situation.all[each(0..Situation.all.size)])
   arrange(situation, tab)
@@ -246,7 +246,7 @@ test "two translations that read the same could be swapped, whatever their tags"
   expect in_print(tab) == ("A possible answer", true)
 }
 
-test "so could two phrases that differ only in where they're cut" {
+test "two phrases that differ only in where they're cut could be swapped" {
   tab = open_tab("/")
   write(tab, "ka\nka-ri\nkar\nkar-i\nka ka", "dog\nmy dog\ncat\nbig cat\ndog dog")
   expect verdict(tab) == [

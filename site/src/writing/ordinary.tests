@@ -1,5 +1,6 @@
 // Compares the search, and all that's built on it, with a slow solver on puzzles of the usual size.
 import random
+import ../rules/helpers { finished }
 import ../rules/model { in_order, solve_by_backtracking }
 import ../rules/narrowing { Pins }
 import ../rules/outlook { Outlook }
@@ -9,19 +10,11 @@ import ../rules/search { Search, Verdict }
 import ./adopting { adopt }
 import ./draft { Draft }
 import ./examples { Example }
-import ./numbering { Numbered, number }
-import ./samples { chain_of_sentences, ordinary, ordinary_sentences }
+import ./numbering { number }
+import ./samples { by_name, chain_of_sentences, ordinary, ordinary_sentences }
 import ./suggestions { suggest }
 
 fn slowly_solved(draft: Draft) -> List<Solution> { solve_by_backtracking(number(draft).puzzle) }
-
-// Repeated rows can make for hundreds of solutions, at two steps each.
-fn finished(puzzle: Puzzle, pins: Pins = Pins {}) -> Search {
-  var search = Search(puzzle, pins: pins)
-  search.run(100_000)
-  expect search.is_finished()
-  search
-}
 
 table verdict_for(solutions: Int) -> Verdict {
   0    => :impossible
@@ -51,15 +44,15 @@ test "the search finishes, and finds what the slow solver does" (seed: Int) {
   expect_same_solutions(ordinary(seed))
 }
 
-test "the same goes for the fullest lists" (seed: Int) {
+test "with 26 rows, the search finds what the slow solver does" (seed: Int) {
   expect_same_solutions(ordinary(seed, rows: 26))
 }
 
-test "the same goes for the examples that have few enough solutions" {
+test "in the examples that have few enough solutions, the search finds what the slow solver does" {
   expect_same_solutions(each(Example.tavuli, Example.swahili, Example.orrem, Example.kesh).draft())
 }
 
-test "the same goes for sentences with roles" (seed: Int) {
+test "in sentences with roles, the search finds what the slow solver does" (seed: Int) {
   expect_same_solutions(ordinary_sentences(seed))
 }
 
@@ -163,15 +156,6 @@ test "every suggestion keeps the answer that she adopted, and does all that it s
     hers = finished(numbered.puzzle, pins: numbered.pins).found
     expect hers.map(it => it.meaning_of.map(meaning => numbered.meanings[meaning])) == [before[0]]
   }
-}
-
-// A solution's pairs by the translations' ids, and its meanings by name. Adding a row changes
-// neither.
-fn by_name(solution: Solution, names: Numbered) -> (List<Int>, List<Text>) {
-  (
-    solution.translation_of.map(at => names.draft.translations[at].id),
-    solution.meaning_of.map(meaning => names.meanings[meaning]),
-  )
 }
 
 test "a suggested sentence keeps her answer, and rules out just the rivals that stop being solutions" (

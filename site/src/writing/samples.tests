@@ -1,8 +1,10 @@
-// Drafts that several tests share.
+// Drafts that several tests share, and a way to compare their solutions.
 import json
 import random
+import ../rules/puzzle { Solution }
 import ../rules/roles { Role }
 import ./draft { Draft }
+import ./numbering { Numbered }
 
 // There's a row for each line. A translation's tags are its words, just as they're written.
 pub fn drafted(phrases: Str, translations: Str) -> Draft {
@@ -28,7 +30,7 @@ pub fn with_roles(phrases: Str, translations: Str) -> Draft {
   draft
 }
 
-// The ticket's 26 sentences, in which each noun sees the next and is seen by it.
+// 26 sentences, in which each noun sees the next and is seen by it.
 pub fn chain_of_sentences() -> Draft {
   pairs = List.filled_by(13, at => [(at, at + 1), (at + 1, at)].list()).flatten()
   with_roles(
@@ -147,4 +149,13 @@ fn ordinary_phrase(edit rng: random.Rng) -> List<Int> {
 // A shelf as the page saved it before puzzles had ids, with the last of them open.
 pub fn older_shelf(drafts: [Draft]) -> Text {
   "\{\"drafts\":{json.encode(drafts.list())},\"open_at\":{drafts.size - 1}}"
+}
+
+// A solution's pairs by the translations' ids, and its meanings by name. Adding or moving a row
+// changes neither.
+pub fn by_name(solution: Solution, names: Numbered) -> (List<Int>, List<Text>) {
+  (
+    solution.translation_of.map(at => names.draft.translations[at].id),
+    solution.meaning_of.map(meaning => names.meanings[meaning]),
+  )
 }

@@ -1,7 +1,7 @@
 import ../rules/answers { answer_from }
 import ../rules/search { Search }
 import ./examples { Example }
-import ./samples { drafted, ordinary, ordinary_sentences }
+import ./samples { by_name, drafted, ordinary, ordinary_sentences }
 
 test "a shuffle keeps every translation, and leaves none beside its phrase" (seed: Int) {
   original = Example.kesh.draft()
@@ -64,12 +64,6 @@ fn key_of(draft: Draft, steps: Int) -> Solution? {
   answer_from(pinned, unaided)
 }
 
-// Each phrase's translation by its id, and each piece's meaning by its name.
-fn in_words(key: Solution, draft: Draft) -> (List<Int>, List<Text>) {
-  meanings = number(draft).meanings
-  (key.translation_of.map(at => draft.translations[at].id), key.meaning_of.map(it => meanings[it]))
-}
-
 test "after any shuffles the key says the same, and has no translation beside its phrase" (
   seed: Int,
 ) {
@@ -84,11 +78,11 @@ test "after any shuffles the key says the same, and has no translation beside it
   if rng.chance(0.5) { draft.pair(rng.below(4), rng.below(4)) }
   (first, steps) = (copy draft, rng.between(10, 60))
   var key = key_of(draft, steps) else return
-  said = in_words(key, draft)
+  said = by_name(key, number(draft))
   for _ in 0..3 {
     shuffle(edit draft, key, rng.below(1000))
     key = key_of(draft, steps) else panic("the key has gone")
-    expect in_words(key, draft) == said and count_beside(key) == 0
+    expect by_name(key, number(draft)) == said and count_beside(key) == 0
     expect draft.pairs == first.pairs and draft.glosses == first.glosses
   }
 }
