@@ -38,6 +38,13 @@ test "each tab keeps its own puzzle and its own Undo" {
   expect shown(first) == "Swahili: ni-na-cheza" and shown(second) == "Kesh: homa"
 }
 
+test "two tabs build on each other's changes, and neither can undo the other's" {
+  (first, second) = (open_tab("/"), open_tab("/"))
+  acting.pair(first, "1. namula", "H. my boat")
+  acting.pair(second, "7. natoko", "E. my house")
+  expect drawn(first, "paired") == ["1–H", "7–E"] and first.is_disabled("Undo")
+}
+
 test "two tabs on one puzzle share its edits, and one says so when the other deletes it" {
   first = open_tab("/")
   open_example(first, "Kesh")
@@ -141,6 +148,17 @@ test "an edit or an Undo erases nothing that the tab has yet to hear of" {
   } else {
     expect kept == newest and tab.value("New phrase") == "ri"
   }
+}
+
+test "a run of typing is undone in one step" {
+  tab = open_tab("/")
+  tab.click("Write")
+  for text in ["na-mul", "na-mu", "na-m"] { tab.type("Phrase 1", text) }
+  tab.type("Translation A", "thy bird")
+  tab.click("Undo")
+  expect tab.value("Translation A") == "your bird" and tab.value("Phrase 1") == "na-m"
+  tab.click("Undo")
+  expect tab.value("Phrase 1") == "na-mula" and tab.is_disabled("Undo")
 }
 
 test "Undo puts a deleted puzzle back in its place, and takes away the blank that stood in" {

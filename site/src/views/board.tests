@@ -1,7 +1,7 @@
 import test_tabs { css, open_tab, wait }
-import ../acting { open_draft, pair, write }
+import ../acting { open_draft, open_example, pair, write }
 import ../reading { drawn, glosses }
-import ../writing/samples { drafted, two_triangles }
+import ../writing/samples { drafted, two_triangles, with_roles }
 
 with test_tabs
 
@@ -77,6 +77,22 @@ test "a translation that would fit is ruled out if the phrase already has its ow
   expect tab.attribute("A. dog", "data-tip") == "Phrase 2 goes with C."
 }
 
+test "a picked phrase says which translations the roles rule out" {
+  tab = open_draft(with_roles("ka-ri sa\nka tu lo", "dog plural / sleep\ndog / see / cat"))
+  tab.click("1. kari sa")
+  expect tab.attribute("A. dog plural sleep", "data-tip") is none
+  expect tab.attribute("B. dog see cat", "data-tip") == "B goes with phrase 2."
+
+  other = open_draft(
+    with_roles(
+      "ka-ri sa\nka tu lo\nmi tu lo",
+      "dog plural / sleep\ndog / see / cat\nhen / see / cat",
+    )
+  )
+  other.click("1. kari sa")
+  expect other.attribute("B. dog see cat", "data-tip") == "The roles rule this pair out."
+}
+
 // The rows are the edges of a prism. Any corner could be any other, but a side of a triangle could
 // never be one of the last three edges, which join the triangles.
 test "looking ahead rules out a pair that fits by itself, and says that the rest wouldn't" {
@@ -87,4 +103,12 @@ test "looking ahead rules out a pair that fits by itself, and says that the rest
   tab.click("1. a b")
   expect tab.texts(css(".suits .label")) == ["A", "B", "C", "D", "E", "F"]
   expect tab.attribute("G. a d", "data-tip") == "The other rows couldn't all be paired then."
+}
+
+test "a pick doesn't survive into another puzzle" {
+  tab = open_tab("/")
+  tab.click("12. kiwenurish")
+  open_example(tab, "Kesh")
+  tab.click("C. a wolf")
+  expect drawn(tab, "paired").is_empty()
 }

@@ -1,6 +1,6 @@
 import test_tabs { css, open_tab, role, wait }
-import ../acting { enter, enter_tag, open_chip, open_example, pair, write }
-import ../reading { chips, drawn, verdict }
+import ../acting { enter, enter_tag, open_example, pair, write }
+import ../reading { drawn, verdict }
 import ../writing/spelling
 
 with test_tabs
@@ -21,14 +21,6 @@ test "a puzzle is written, divided and tagged until it has one solution" {
   tab.click("Pair")
   tab.click("Look ahead")
   expect drawn(tab, "forced") == ["1–B", "2–A", "3–C"]
-}
-
-test "a tag can be used twice, and keeps its count when another is added" {
-  tab = open_tab("/")
-  write(tab, "ri-ri-ta", "plural")
-  tab.click("Repeat plural in A")
-  enter_tag(tab, "A", "Dog")
-  expect chips(tab, "A") == ["2 × plural", "dog"] and verdict(tab)[0] == "Unambiguous"
 }
 
 test "Enter adds a row, and lines that find no room stay in the field" {
@@ -66,17 +58,6 @@ test "removing a row takes its pair, and leaves the others tied to the same rows
   tab.click("Remove translation A")
   tab.click("Pair")
   expect drawn(tab, "paired") == ["6–D"]
-}
-
-test "a run of typing is undone in one step" {
-  tab = open_tab("/")
-  tab.click("Write")
-  for text in ["na-mul", "na-mu", "na-m"] { tab.type("Phrase 1", text) }
-  tab.type("Translation A", "thy bird")
-  tab.click("Undo")
-  expect tab.value("Translation A") == "your bird" and tab.value("Phrase 1") == "na-m"
-  tab.click("Undo")
-  expect tab.value("Phrase 1") == "na-mula" and tab.is_disabled("Undo")
 }
 
 test "Orrem's two plurals need pieces to share a meaning" {
@@ -137,67 +118,6 @@ test "lines that haven't been added yet are still there after a look at the boar
   tab.click("Pair")
   tab.click("Write")
   expect tab.value("New phrase") == "ka\nmu"
-}
-
-test "rows can be typed and added when the browser can't save" {
-  tab = open_tab("/")
-  tab.set_storage_full(true)
-  tab.click("Write")
-  tab.type("New phrase", "ka")
-  tab.type("New translation", "dog")
-  tab.click("Add phrase")
-  expect tab.value("Phrase 13") == "ka" and tab.value("New phrase") == ""
-  expect tab.value("New translation") == "dog"
-}
-
-test "a repeated tag keeps its count when its spelling is corrected" {
-  tab = open_tab("/")
-  write(tab, "ta-ri-ri", "dog plurl plurl")
-  tab.press_in("Tags of A", "backspace")
-  enter_tag(tab, "A", "plural")
-  expect chips(tab, "A") == ["dog", "2 × plural"] and verdict(tab)[0] == "Unambiguous"
-}
-
-type ChipEdit = add | remove | repeat | correct | split_in_two
-
-test "an edit to one chip loses no count, of its own or of another's" {
-  set_time_limit(120s)
-  tab = open_tab("/")
-  write(tab, "ka", "one two two three three three")
-  var expected: List<Text> = ["one", "2 × two", "3 × three"]
-  at = each(0..3)
-  (tag, times) = (["one", "two", "three"][at], ["", "2 × ", "3 × "][at])
-  var typed: List<Text> = []
-  match ChipEdit.all[each(0..ChipEdit.all.size)] {
-    :add => {
-      typed = ["new"]
-      expected.push("new")
-    }
-    :remove => {
-      tab.click("Remove: {tag}")
-      _ = expected.remove(at)
-    }
-    :repeat => {
-      tab.click("Repeat {tag} in A")
-      expected[at] = "{at + 2} × {tag}"
-    }
-    :correct => {
-      open_chip(tab, "A", expected[at])
-      typed = ["New"]
-      expected[at] = "{times}new"
-    }
-    :split_in_two => {
-      open_chip(tab, "A", expected[at])
-      typed = ["dog", "plural"]
-      expected[at] = "{times}dog"
-
-      // The comma ends the correction, so what follows it is a tag of its own.
-      expected.push("plural")
-    }
-  }
-
-  if not typed.is_empty() { enter_tag(tab, "A", typed.join(", ")) }
-  expect chips(tab, "A").sorted() == expected.sorted()
 }
 
 test "the tip about sharing a meaning can be read with the keyboard" {

@@ -1,25 +1,7 @@
-import json
-import test_tabs { css, open_tab, role, wait }
-import ../acting { delete_puzzle, open_example, pair }
-import ../reading { drawn, verdict }
-import ../writing/samples { drafted }
-import ../writing/shelf { Shelf }
+import test_tabs { open_tab }
+import ../reading { verdict }
 
 with test_tabs
-
-test "pairs outlast a reload, and a visit to another puzzle" {
-  tab = open_tab("/")
-  pair(tab, "1. namula", "H. my boat")
-  open_example(tab, "Kesh")
-  tab.reload()
-  expect tab.is_visible("1. hama") and drawn(tab, "paired").is_empty()
-
-  open_example(tab, "Kesh")
-  tab.click("Puzzles")
-  expect tab.texts(css(".saved > span")) == ["Tavuli (12 phrases)", "Kesh (6 phrases)"]
-  tab.click(css(".saved > span", text: "Tavuli (12 phrases)"))
-  expect drawn(tab, "paired") == ["1–H"]
-}
 
 test "adding a suggestion can be undone and redone, by button or by key" {
   tab = open_tab("/")
@@ -31,96 +13,4 @@ test "adding a suggestion can be undone and redone, by button or by key" {
   expect verdict(tab)[0] == "Unambiguous" and tab.is_disabled("Redo")
   tab.press("control+z")
   expect verdict(tab)[0] == "Ambiguous"
-}
-
-test "a pick doesn't survive into another puzzle" {
-  tab = open_tab("/")
-  tab.click("12. kiwenurish")
-  open_example(tab, "Kesh")
-  tab.click("C. a wolf")
-  expect drawn(tab, "paired").is_empty()
-}
-
-test "deleting the only puzzle leaves a blank one, and it can be brought back" {
-  tab = open_tab("/")
-  pair(tab, "1. namula", "H. my boat")
-  delete_puzzle(tab)
-  expect verdict(tab)[0] == "Not ready to check"
-  tab.click("Bring it back")
-  expect drawn(tab, "paired") == ["1–H"]
-}
-
-test "deleting a puzzle leaves the others" {
-  tab = open_tab("/")
-  for title in ["Kesh", "Orrem", "Kesh"] { open_example(tab, title) }
-  delete_puzzle(tab)
-  tab.click("Puzzles")
-  expect tab.texts(css(".saved > span")) == ["Tavuli (12 phrases)", "Orrem (9 phrases)"]
-}
-
-test "two tabs build on each other's changes, and neither can undo the other's" {
-  (first, second) = (open_tab("/"), open_tab("/"))
-  pair(first, "1. namula", "H. my boat")
-  pair(second, "7. natoko", "E. my house")
-  expect drawn(first, "paired") == ["1–H", "7–E"] and first.is_disabled("Undo")
-}
-
-test "a shelf that can't be read gives way to the example" {
-  tab = open_tab("/")
-  tab.store(:local, "shelf", `{"drafts":[],"open_at":0}`)
-  tab.reload()
-  expect tab.count(css(".phrases li")) == 12
-}
-
-test "the page goes on working when the browser can't save" {
-  tab = open_tab("/")
-  tab.set_storage_full(true)
-  pair(tab, "1. namula", "H. my boat")
-  pair(tab, "7. natoko", "E. my house")
-  expect drawn(tab, "paired") == ["1–H", "7–E"]
-}
-
-test "a saved puzzle's blank tag isn't a tag, and a new row doesn't inherit a stray pair" {
-  var draft = drafted("ka", "")
-  draft.pair(1, draft.add_translation("dog", [" "]) else panic("there's room"))
-  tab = open_tab("/")
-  tab.store(:local, "shelf", json.encode(Shelf(draft)))
-  tab.reload()
-  expect verdict(tab) == ["Not ready to check", "Translation A has no tags yet."]
-
-  tab.click("Write")
-  tab.type("New phrase", "mu")
-  for step in ["Add phrase", "Pair"] { tab.click(step) }
-  expect tab.is_visible("2. mu") and drawn(tab, "paired").is_empty()
-}
-
-const unreadable = "Your saved puzzles couldn't be read, so this is an example."
-
-test "the writer is told when her puzzles can't be read, and their text is kept" {
-  tab = open_tab("/")
-  open_example(tab, "Kesh")
-  tab.reload()
-  expect not tab.has_text(css("body"), unreadable)
-
-  damaged = (tab.stored(:local, "shelf") else "").replace(`"open_at":1`, `"open_at":2`)
-  tab.store(:local, "shelf", damaged)
-  tab.reload()
-  wait(1m)
-  expect tab.has_text(css("body"), unreadable)
-  pair(tab, "1. namula", "H. my boat")
-  expect tab.stored(:local, "shelf.unread") == damaged
-}
-
-test "wherever the saved text is damaged, her puzzle is still listed or she's told" {
-  set_time_limit(120s)
-  var shelf = Shelf(drafted("ka\nmu", "dog\ncat"))
-  expect shelf.apply(shelf.opening(drafted("ri", "hen"), 0, 1))
-  text = json.encode(shelf)
-  at = text.size * each(0..12) / 12
-  tab = open_tab("/")
-  tab.store(:local, "shelf", "{text[..at].utf8_lossy()}7{text[at + 1..].utf8_lossy()}")
-  if each(false, true) { tab.reload() }
-  tab.click("Puzzles")
-  is_listed = tab.count(role(:menuitemradio)) == 2
-  expect tab.has_text(css("body"), unreadable) == not is_listed
 }

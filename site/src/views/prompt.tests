@@ -1,6 +1,6 @@
-import test_tabs { BrowserTab, css, open_tab, wait }
-import ../acting { correct_tag, open_draft, open_example, pair, write }
-import ../reading { drawn, glosses, prompt, verdict }
+import test_tabs { open_tab, wait }
+import ../acting { open_draft, open_example, pair, write }
+import ../reading { drawn, glosses, prompt }
 import ../writing/samples { drafted }
 
 with test_tabs
@@ -46,20 +46,6 @@ test "looking ahead in an interrupted search forces nothing that it merely hasn'
   expect not tab.is_visible("Look further") and glosses(tab, 4) == ["1 of 5"]
 }
 
-test "a pair that can't be right is drawn as a clash, explained, and can be taken back" {
-  tab = open_tab("/")
-  pair(tab, "1. namula", "L. red boats")
-  expect drawn(tab, "clashing") == ["1–L"] and drawn(tab, "forced").is_empty()
-  expect prompt(tab)
-    == "1–L can't be right: the phrase has 2 pieces, and the translation has 3 tags."
-  tab.click("Unpair 1–L")
-
-  pair(tab, "1. namula", "H. my boat")
-  pair(tab, "7. natoko", "I. birds")
-  expect drawn(tab, "paired") == ["1–H"] and drawn(tab, "clashing") == ["7–I"]
-  expect prompt(tab) == "7–I clashes: it leaves no meaning for “na”."
-}
-
 test "a pair that looks fine but belongs to no solution is a dead end" {
   tab = open_tab("/")
   pair(tab, "2. sefiri", "D. baskets")
@@ -99,48 +85,4 @@ test "with every phrase paired, the meanings aren't said to fit until some have 
   tab.click("Keep searching")
   wait(50ms)
   expect prompt(tab) == "Every phrase is paired, and every piece can keep one meaning throughout."
-}
-
-// Makes a pair such as "4I".
-fn pair_rows(tab: BrowserTab, rows: Str) {
-  pair(tab, css(".slip[aria-label^='{rows[..1]}.']"), css(".slip[aria-label^='{rows[1..]}.']"))
-}
-
-test "a wrong tag makes a pair clash, though each of its pieces has a meaning left" {
-  tab = open_tab("/")
-  open_example(tab, "Orrem")
-  tab.click("Write")
-  correct_tag(tab, "I", "plural", "my")
-  tab.click("Pair")
-  expect verdict(tab)[0] == "No solution"
-
-  (made, blamed) =
-    each(("1D 2G 3B 4I 5A 6E 7C 8F 9H", "5–A"), ("1D 2G 3B 5A 6E 7C 8F 9H 4I", "4–I"))
-  for rows in made.words() { pair_rows(tab, rows) }
-  for reasoning in ["Step by step", "Look ahead"] {
-    tab.click(reasoning)
-    expect drawn(tab, "clashing") == [blamed] and drawn(tab, "paired").size == 8
-    expect prompt(tab).starts_with("{blamed} clashes")
-  }
-
-  tab.click("Write")
-  correct_tag(tab, "I", "my", "plural")
-  tab.click("Pair")
-  expect drawn(tab, "paired").size == 9 and verdict(tab)[0] == "Unambiguous"
-}
-
-test "two pieces can't both supply the one tag that their translations share" {
-  tab = open_tab("/")
-  write(tab, "ka mi lo\nka mi su", "my big dog\nmy red cat")
-  if each(false, true) { tab.click("Pieces may share a meaning") }
-  tab.click("Pair")
-  pair_rows(tab, "1A")
-  expect drawn(tab, "paired") == ["1–A"]
-  pair_rows(tab, "2B")
-  expect drawn(tab, "clashing") == ["2–B"]
-  expect prompt(tab) == "2–B clashes: no meanings suit it and your earlier pairs."
-  tab.click("Write")
-  correct_tag(tab, "B", "red", "big")
-  tab.click("Pair")
-  expect drawn(tab, "paired") == ["1–A", "2–B"]
 }

@@ -1,6 +1,6 @@
 import test_tabs { BrowserTab, css, open_blank_tab, open_tab, role, wait }
-import ../acting { delete_puzzle, open_example, open_saved, write }
-import ../reading { verdict }
+import ../acting { delete_puzzle, open_example, open_saved, pair, write }
+import ../reading { drawn, verdict }
 import ../writing/draft { Draft }
 import ../writing/samples { drafted, long_refutation, older_shelf }
 
@@ -235,4 +235,21 @@ fn ticked_after_look(tab: BrowserTab) -> List<Text> {
   open = ticked(tab)
   tab.press("escape")
   open
+}
+
+test "deleting the only puzzle leaves a blank one, and it can be brought back" {
+  tab = open_tab("/")
+  pair(tab, "1. namula", "H. my boat")
+  delete_puzzle(tab)
+  expect verdict(tab)[0] == "Not ready to check"
+  tab.click("Bring it back")
+  expect drawn(tab, "paired") == ["1–H"]
+}
+
+test "deleting a puzzle leaves the others" {
+  tab = open_tab("/")
+  for title in ["Kesh", "Orrem", "Kesh"] { open_example(tab, title) }
+  delete_puzzle(tab)
+  tab.click("Puzzles")
+  expect tab.texts(css(".saved > span")) == ["Tavuli (12 phrases)", "Orrem (9 phrases)"]
 }

@@ -1,6 +1,8 @@
 import random
 import test_tabs { BrowserTab, css, open_tab, role, wait }
-import ../acting { correct_tag, enter_tag, give_role, move_to_chromium, open_chip, open_example, open_key, write }
+import ../acting {
+  correct_tag, enter_tag, give_role, move_to_chromium, open_chip, open_example, open_key, write,
+}
 import ../reading { chips, key, roles, verdict }
 
 with test_tabs
@@ -323,4 +325,71 @@ test "no addition or correction loses a use or a role, and one Undo takes each b
     expect_uses(tab, before)
     tab.click("Redo")
   }
+}
+
+test "a tag can be used twice, and keeps its count when another is added" {
+  tab = open_tab("/")
+  write(tab, "ri-ri-ta", "plural")
+  tab.click("Repeat plural in A")
+  enter_tag(tab, "A", "Dog")
+  expect chips(tab, "A") == ["2 × plural", "dog"] and verdict(tab)[0] == "Unambiguous"
+}
+
+test "a repeated tag keeps its count when its spelling is corrected" {
+  tab = open_tab("/")
+  write(tab, "ta-ri-ri", "dog plurl plurl")
+  tab.press_in("Tags of A", "backspace")
+  enter_tag(tab, "A", "plural")
+  expect chips(tab, "A") == ["dog", "2 × plural"] and verdict(tab)[0] == "Unambiguous"
+}
+
+type ChipEdit = add | remove | repeat | correct | split_in_two
+
+test "an edit to one chip loses no count, of its own or of another's" {
+  set_time_limit(120s)
+  tab = with_rows("one two two three three three")
+  var expected: List<Text> = ["one", "2 × two", "3 × three"]
+  at = each(0..3)
+  (tag, times) = (["one", "two", "three"][at], ["", "2 × ", "3 × "][at])
+  var typed: List<Text> = []
+  match ChipEdit.all[each(0..ChipEdit.all.size)] {
+    :add => {
+      typed = ["new"]
+      expected.push("new")
+    }
+    :remove => {
+      tab.click("Remove: {tag}")
+      _ = expected.remove(at)
+    }
+    :repeat => {
+      tab.click("Repeat {tag} in A")
+      expected[at] = "{at + 2} × {tag}"
+    }
+    :correct => {
+      open_chip(tab, "A", expected[at])
+      typed = ["New"]
+      expected[at] = "{times}new"
+    }
+    :split_in_two => {
+      open_chip(tab, "A", expected[at])
+      typed = ["dog", "plural"]
+      expected[at] = "{times}dog"
+
+      // The comma ends the correction, so what follows it is a tag of its own.
+      expected.push("plural")
+    }
+  }
+
+  if not typed.is_empty() { enter_tag(tab, "A", typed.join(", ")) }
+  expect chips(tab, "A").sorted() == expected.sorted()
+}
+
+test "Enter doesn't complete a tag, or put back the s that she has just taken off" {
+  tab = with_rows("sees foxes\nplural foxes")
+  for (guessed, typed) in [("sees", "see"), ("foxes", "fox")] {
+    correct_tag(tab, "A", guessed, typed)
+  }
+
+  enter_tag(tab, "A", "pl")
+  expect chips(tab, "A") == ["see", "fox", "pl"]
 }

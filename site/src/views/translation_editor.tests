@@ -1,5 +1,5 @@
 import test_tabs { BrowserTab, css, in_row, open_tab }
-import ../acting { copy_link, correct_tag, enter_tag, open_chip, open_example, open_key, write }
+import ../acting { copy_link, correct_tag, open_chip, open_example, open_key, write }
 import ../reading { chips, verdict }
 
 with test_tabs
@@ -89,15 +89,4 @@ test "a suggestion that she words herself needs no checking" {
   for step in ["Add this phrase", "Write"] { tab.click(step) }
   expect tab.value("Translation G") == "words of her own"
   expect marked(tab).is_empty() and verdict(tab)[0] == "Unambiguous"
-}
-
-test "Enter doesn't complete a tag, or put back the s that she has just taken off" {
-  tab = open_tab("/")
-  write(tab, "ka", "sees foxes\nplural foxes")
-  for (guessed, typed) in [("sees", "see"), ("foxes", "fox")] {
-    correct_tag(tab, "A", guessed, typed)
-  }
-
-  enter_tag(tab, "A", "pl")
-  expect chips(tab, "A") == ["see", "fox", "pl"]
 }

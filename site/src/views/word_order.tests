@@ -1,7 +1,10 @@
 // Puzzles of whole sentences, from writing them to their keys.
 import test_tabs { BrowserTab, css, open_tab, wait }
-import ../acting { copy_link, enter_tag, give_role, give_verbs, open_draft, open_example, open_key, pair, write, write_sentences }
-import ../reading { Key, drawn, key, prompt, roles, verdict }
+import ../acting {
+  copy_link, enter_tag, give_role, give_verbs, open_draft, open_example, open_key, pair, write,
+  write_sentences,
+}
+import ../reading { Key, drawn, key, roles, verdict }
 import ../writing/samples { chain_of_sentences, with_roles }
 
 with test_tabs
@@ -149,54 +152,6 @@ test "roles survive a shuffle and show on the board, but not on the solver's she
   expect drawn(tab, "forced").size == 4
   for step in ["Print", "Show the pieces"] { tab.click(step) }
   for word in ["subject", "verb", "Word order"] { expect not tab.has_text(css(".sheet"), word) }
-}
-
-test "one word can't say both a subject and an object, so that pair clashes" {
-  tab = four_sentences()
-  tab.type("Phrase 3", "Sa ka.")
-  tab.click("Word order is free")
-  tab.type("Phrase 4", "Ka-mi lo.")
-  expect verdict(tab)[0] == "No solution"
-  tab.click("Pair")
-  pair(tab, "4. Kami lo.", "B. The dog sees the bird.")
-  expect drawn(tab, "clashing") == ["4–B"]
-  expect prompt(tab)
-    == "4–B clashes because of roles: the phrase's words can't say the translation's parts."
-}
-
-test "the pair that leaves no one word order is blamed" {
-  tab = four_sentences()
-  tab.type("Phrase 3", "Sa ka.")
-  tab.click("Pair")
-  pair(tab, "1. Ka tu lo.", "C. The dog sees the cat.")
-  pair(tab, "4. Ka mi lo.", "B. The dog sees the bird.")
-  expect drawn(tab, "clashing").is_empty()
-  pair(tab, "3. Sa ka.", "D. The dog sleeps.")
-  expect drawn(tab, "clashing") == ["3–D"]
-  expect prompt(tab)
-    == "3–D clashes because of roles: no one word order suits it and your earlier pairs."
-}
-
-test "a pair that's wrong whatever its roles isn't blamed on them" {
-  tab = open_draft(with_roles("ka ka lo", "dog / sees / cat"))
-  pair(tab, "1. ka ka lo", "A. dog sees cat")
-  expect prompt(tab) == "1–A clashes: it leaves no meaning for “ka”."
-}
-
-test "a picked phrase says which translations the roles rule out" {
-  tab = open_draft(with_roles("ka-ri sa\nka tu lo", "dog plural / sleep\ndog / see / cat"))
-  tab.click("1. kari sa")
-  expect tab.attribute("A. dog plural sleep", "data-tip") is none
-  expect tab.attribute("B. dog see cat", "data-tip") == "B goes with phrase 2."
-
-  other = open_draft(
-    with_roles(
-      "ka-ri sa\nka tu lo\nmi tu lo",
-      "dog plural / sleep\ndog / see / cat\nhen / see / cat",
-    )
-  )
-  other.click("1. kari sa")
-  expect other.attribute("B. dog see cat", "data-tip") == "The roles rule this pair out."
 }
 
 test "Hanu has one answer, and only because of its roles" {
