@@ -1,6 +1,8 @@
 // Which of her pairs the board draws as clashes, and the reasons that the prompt gives.
 import test_tabs { BrowserTab, css, open_tab }
-import ../acting { correct_tag, give_verbs, open_draft, open_example, pair, write, write_sentences }
+import ../acting {
+  correct_tag, give_role, give_verbs, open_draft, open_example, pair, write, write_sentences,
+}
 import ../reading { drawn, prompt, verdict }
 import ../writing/samples { with_roles }
 
@@ -98,4 +100,32 @@ test "a pair that's wrong whatever its roles isn't blamed on them" {
   tab = open_draft(with_roles("ka ka lo", "dog / sees / cat"))
   pair(tab, "1. ka ka lo", "A. dog sees cat")
   expect prompt(tab) == "1–A clashes: it leaves no meaning for “ka”."
+}
+
+test "with free word order, the pair that leaves a part no words to say it is blamed on roles" {
+  tab = open_tab("/")
+  write(tab, "ka\nlo\nka-lo mi", "dog\nsleep\nbig dog sleep")
+  give_role(tab, "C", "sleep", "verb")
+  for step in ["Word order is free", "Pair"] { tab.click(step) }
+  (made, blamed) = each(("1A 2B 3C", "3–C"), ("3C 1A 2B", "2–B"))
+  for rows in made.words() { pair_rows(tab, rows) }
+  expect drawn(tab, "clashing") == [blamed] and drawn(tab, "paired").size == 2
+  expect prompt(tab)
+    == "{blamed} clashes because of roles: with your earlier pairs, some part has no words to say it."
+
+  tab.click("Write")
+  tab.type("Phrase 3", "ka-mi lo")
+  tab.click("Pair")
+  expect drawn(tab, "paired") == ["1–A", "2–B", "3–C"] and verdict(tab)[0] == "Unambiguous"
+}
+
+test "a lone pair leaves a piece no meaning, or else can't supply its tags if pieces may share" {
+  tab = open_tab("/")
+  write(tab, "ka ka mi mi lo lo", "dog dog dog big big big")
+  tab.click("Pair")
+  pair_rows(tab, "1A")
+  expect prompt(tab) == "1–A clashes: it leaves no meaning for “ka”."
+  for step in ["Write", "Pieces may share a meaning", "Pair"] { tab.click(step) }
+  expect prompt(tab)
+    == "1–A clashes: no meanings let the phrase's pieces supply the translation's tags."
 }

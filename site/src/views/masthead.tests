@@ -14,3 +14,12 @@ test "adding a suggestion can be undone and redone, by button or by key" {
   tab.press("control+z")
   expect verdict(tab)[0] == "Ambiguous"
 }
+
+test "a new puzzle has nothing to print, and leads back to the Write stage" {
+  tab = open_tab("/")
+  for step in ["New puzzle", "Print"] { tab.click(step) }
+  hint = "Type a phrase and press Enter, or paste several lines at once."
+  expect tab.is_visible("This puzzle has no phrases yet.") and not tab.is_visible(hint)
+  tab.click("Write some")
+  expect tab.is_visible(hint)
+}

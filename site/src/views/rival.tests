@@ -1,6 +1,6 @@
 import test_tabs { BrowserTab, css, open_tab, wait }
 import ../acting { open_example, pair, write }
-import ../reading { drawn, glosses, prompt }
+import ../reading { drawn, glosses, prompt, verdict }
 
 with test_tabs
 
@@ -42,6 +42,17 @@ test "a rival may make the same pairs, and choosing it chooses its meanings" {
   tab.click("I mean the rival")
   expect table(tab) == "Piece Yours Rival ek slowly rise sa rise slowly"
   expect glosses(tab, 5) == ["moon", "slowly", "rise"]
+}
+
+test "a rival that only swaps translations with the same tags has no table of meanings" {
+  tab = open_tab("/")
+  write(tab, "ka\nka mu\nmu ka", "dog\nbig dog\ndog big")
+  expect verdict(tab) == ["Ambiguous", "The search finished, and found 2 solutions."]
+  expect table(tab) == ""
+    and tab.texts(css(".rival p")) == [
+      "Every piece keeps its meaning, but some translations have the same tags.",
+      "The rival changes 2 pairs, to 2–C, 3–B.",
+    ]
 }
 
 test "rivals can be leafed through, and an unambiguous puzzle has none" {

@@ -2,7 +2,7 @@ import test_tabs { BrowserTab, css, open_blank_tab, open_tab, role, wait }
 import ../acting { delete_puzzle, open_example, open_saved, pair, write }
 import ../reading { drawn, verdict }
 import ../writing/draft { Draft }
-import ../writing/samples { drafted, long_refutation, older_shelf }
+import ../writing/samples { drafted, frucht, long_refutation, older_shelf }
 
 with test_tabs
 
@@ -17,6 +17,13 @@ fn look(tab: BrowserTab) -> List<Text> {
 }
 
 fn ticked(tab: BrowserTab) -> List<Text> { tab.texts(css(".shelf-menu [aria-checked=true]")) }
+
+fn ticked_after_look(tab: BrowserTab) -> List<Text> {
+  _ = look(tab)
+  open = ticked(tab)
+  tab.press("escape")
+  open
+}
 
 // The last of the puzzles is open.
 fn open_shelf(drafts: [Draft]) -> BrowserTab {
@@ -146,6 +153,17 @@ test "the open puzzle's line follows Stop, and looking doesn't start its search 
   expect look(tab) == [tavuli, "Babel (8 phrases) Search interrupted"] and verdict(tab) == stopped
 }
 
+test "a search that's stopped after its one solution is interrupted in the menu, until it finishes" {
+  tab = open_tab("/")
+  write(tab, frucht("p"), frucht("m"))
+  tab.click("Stop")
+  expect verdict(tab)[1].starts_with("You stopped it after 1 solution")
+  expect ticked_after_look(tab) == ["Untitled (18 phrases) Search interrupted"]
+  tab.click("Keep searching")
+  wait(5s)
+  expect ticked_after_look(tab) == ["Untitled (18 phrases) Unambiguous"]
+}
+
 test "a long search rests while the menu is closed, goes on from there, and pauses at its limit" {
   set_time_limit(120s)
   (phrases, translations) = long_refutation()
@@ -228,13 +246,6 @@ test "looking at the menu changes nothing that's stored or shown, nor what Undo 
   expect ticked_after_look(tab) == ["Kesh (7 phrases) Unambiguous"] and tab.is_disabled("Redo")
   for _ in 0..2 { tab.click("Undo") }
   expect ticked_after_look(tab) == [tavuli] and tab.is_disabled("Undo")
-}
-
-fn ticked_after_look(tab: BrowserTab) -> List<Text> {
-  _ = look(tab)
-  open = ticked(tab)
-  tab.press("escape")
-  open
 }
 
 test "deleting the only puzzle leaves a blank one, and it can be brought back" {

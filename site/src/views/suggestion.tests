@@ -60,6 +60,27 @@ test "a suggestion that's not enough by itself says how much is left" {
   expect verdict(tab)[0] == "Unambiguous"
 }
 
+// A line with the word once, then one with it twice, and so on.
+fn staircase(word: Str) -> Text {
+  List.filled_by(24, at => List.filled(at + 1, Text(word)).join(" ")).join("\n")
+}
+
+test "a full puzzle gets a suggestion, which can be added once she has made room" {
+  set_time_limit(120s)
+  tab = open_tab("/")
+  write(tab, "{staircase("ka")}\nka mi\nka lo", "{staircase("dog")}\ndog big\ndog red")
+  expect verdict(tab) == ["Ambiguous", "The search finished, and found 2 solutions."]
+  expect tab.texts(css(".specimen .piece")) == ["mi"] and tab.value("Its translation") == "big"
+  expect tab.is_visible("It follows no pattern in your other phrases, so check its grammar.")
+  full = "The puzzle is full. Remove a phrase to make room."
+  expect tab.is_visible(full) and tab.is_disabled("Add this phrase")
+
+  for step in ["Remove phrase 24", "Remove translation X"] { tab.click(step) }
+  expect not tab.is_visible(full)
+  tab.click("Add this phrase")
+  expect tab.value("Phrase 26") == "mi" and verdict(tab)[0] == "Unambiguous"
+}
+
 test "her wording of a suggestion outlasts a shuffle, and is what gets added" {
   tab = open_tab("/")
   pair(tab, "1. namula", "H. my boat")

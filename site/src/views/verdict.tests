@@ -3,7 +3,7 @@ import ../acting { open_draft, open_example, open_key, pair, write }
 import ../reading { drawn, prompt, verdict }
 import ../rules/model { solve_by_backtracking }
 import ../writing/numbering { number }
-import ../writing/samples { long_refutation, one_ring, ordinary, two_triangles }
+import ../writing/samples { frucht, long_refutation, one_ring, ordinary, two_triangles }
 
 with test_tabs
 
@@ -95,6 +95,16 @@ test "a puzzle with no solution is told what's wrong with it" {
     .starts_with("No solution: The search finished, and no pairing")
 }
 
+test "a piece that occurs more often than any tag leaves no solution, even if pieces may share" {
+  tab = open_tab("/")
+  write(tab, "ka ka\nka mi", "dog big\ndog big")
+  tab.click("Pieces may share a meaning")
+  expect verdict(tab)
+    == ["No solution", "The piece “ka” occurs 3 times, and no tag is used that often."]
+  expect open_key(tab).heading == "A possible answer"
+  expect tab.texts(css(".key p, .key li")) == ["No solution has been found."]
+}
+
 test "a search that's stopped before any solution doesn't say that there's none" {
   tab = open_tab("/")
   write(tab, two_triangles, one_ring)
@@ -106,19 +116,6 @@ test "a search that's stopped before any solution doesn't say that there's none"
   tab.click("Keep searching")
   wait(1s)
   expect verdict(tab)[0] == "No solution"
-}
-
-// The edges of the Frucht graph, which has no symmetry. Every piece occurs three times, so counting
-// is no help, and the search has to go on long after it has found the one solution.
-fn frucht(letter: Str) -> Text {
-  var edges = List<Text>()
-  for at, chord in [-5, -2, -4, 2, 5, -2, 2, 5, -2, -5, 4, 2] {
-    edges.push("{letter}{at} {letter}{(at + 1) % 12}")
-    across = (at + chord).floor_mod(12)
-    if at < across { edges.push("{letter}{at} {letter}{across}") }
-  }
-
-  edges.join("\n")
 }
 
 test "a puzzle with one solution isn't called unambiguous until the search has finished" {

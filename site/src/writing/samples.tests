@@ -103,6 +103,19 @@ pub fn long_refutation() -> (Text, Text) {
   )
 }
 
+// The edges of the Frucht graph, which has no symmetry. Every piece occurs three times, so counting
+// is no help, and the search has to go on long after it has found the one solution.
+pub fn frucht(letter: Str) -> Text {
+  var edges = List<Text>()
+  for at, chord in [-5, -2, -4, 2, 5, -2, 2, 5, -2, -5, 4, 2] {
+    edges.push("{letter}{at} {letter}{(at + 1) % 12}")
+    across = (at + chord).floor_mod(12)
+    if at < across { edges.push("{letter}{at} {letter}{across}") }
+  }
+
+  edges.join("\n")
+}
+
 // A puzzle like those that people write, with a dozen phrases and ten pieces. A phrase has one of
 // four roots, and may have one of three prefixes and one of three suffixes. Now and then two pieces
 // share a meaning, a root is doubled, a row is repeated, or a slip puts two tags in the wrong rows.
