@@ -3,7 +3,7 @@
 import ./choices { Choices }
 import ./counting { counts_agree, fits, solutions_fit }
 import ./narrowing { Evidence, Options, has_same_solutions, unexplained }
-import ./puzzle { Puzzle, Solution, follows, pieces_for, says, says_parts, solves }
+import ./puzzle { Puzzle, Solution, follows, says, says_parts, solves }
 import ./roles { Order, Role, all_orders, lists_all_orders }
 
 // Each of the solution's phrases says its parts in one of these orders.
@@ -137,21 +137,14 @@ pub fn could_say(
     }
   }
 
-  grammar = puzzle.grammar else return true
-  (starts_word, parts) = (grammar.starts_word[phrase], grammar.parts[translation])
-  for place, role in order {
-    tags = parts.of(role)
-    if tags.is_empty() { continue }
-    pieces = pieces_for(puzzle.phrases[phrase], starts_word, parts, order, place) else return false
-    if unexplained(puzzle, pieces, tags, meanings) is not none { return false }
-  }
-
-  true
+  puzzle.every_part(phrase, translation, order, (pieces, tags) => {
+    unexplained(puzzle, pieces, tags, meanings) is none
+  })
 }
 
 // Whether a piece could have this meaning, if the phrase said the translation's parts in this
 // order.
-pub fn fits_parts(
+fn fits_parts(
   puzzle: Puzzle,
   phrase: Int,
   translation: Int,
@@ -167,12 +160,7 @@ pub fn fits_parts(
     }
   }
 
-  grammar = puzzle.grammar else return true
-  (starts_word, parts) = (grammar.starts_word[phrase], grammar.parts[translation])
-  for place, role in order {
-    tags = parts.of(role)
-    if tags.is_empty() { continue }
-    pieces = pieces_for(puzzle.phrases[phrase], starts_word, parts, order, place) else return false
+  puzzle.every_part(phrase, translation, order, (pieces, tags) => {
     prove every solution: Solution {
       if solves(solution, puzzle)
           and solution.meaning_of.get(piece) == meaning
@@ -183,8 +171,6 @@ pub fn fits_parts(
       counts_agree(pieces, solution.meaning_of, tags, piece)
     }
 
-    if not fits(puzzle, pieces, tags, piece, meaning) { return false }
-  }
-
-  true
+    fits(puzzle, pieces, tags, piece, meaning)
+  })
 }

@@ -194,14 +194,7 @@ fn Puzzle.reads_parts(
 ) -> Bool {
   claim result == says_parts(self, phrase, translation, meaning_of, order)
 
-  grammar = @grammar else return true
-  reads_in_order(
-    @phrases[phrase],
-    grammar.starts_word[phrase],
-    meaning_of,
-    grammar.parts[translation],
-    order,
-  )
+  @every_part(phrase, translation, order, (pieces, tags) => reads_as(pieces, meaning_of, tags))
 }
 
 pub fn reads_in_order(
@@ -213,29 +206,55 @@ pub fn reads_in_order(
 ) -> Bool {
   claim result == says_in_order(phrase, starts_word, meaning_of, parts, order)
 
+  every_part(
+    phrase,
+    starts_word,
+    parts,
+    order,
+    (pieces, tags) => reads_as(pieces, meaning_of, tags),
+  )
+}
+
+// Divides a phrase into these parts, in this order, and tests each part's pieces and tags. It's
+// false if a part would start inside a word, or run past the phrase's end.
+fn every_part(
+  phrase: [Int],
+  starts_word: [Bool],
+  parts: Parts,
+  order: [Role],
+  passes: fn([Int], [Int]) -> Bool,
+) -> Bool {
   for place, role in order {
     tags = parts.of(role)
     if tags.is_empty() { continue }
-    pieces = pieces_for(phrase, starts_word, parts, order, place) else return false
-    if not reads_as(pieces, meaning_of, tags) { return false }
+    from = order[..place].sum(earlier => parts.of(earlier).size)
+    if starts_word.get(from) != true { return false }
+
+    // They're copied, since a page that passes part of a list to `fits` runs it slower for every
+    // puzzle.
+    pieces = (phrase.slice(from, from + tags.size) else return false).list()
+    if not passes(pieces, tags) { return false }
   }
 
   true
 }
 
-// The pieces that would say the part in this place of the order, unless they start inside a word.
-// They're copied, since a page that passes part of a list to `fits` runs it slower for every
-// puzzle.
-pub fn pieces_for(
-  phrase: [Int],
-  starts_word: [Bool],
-  parts: Parts,
+// The same for two of the puzzle's rows. Without roles there are no parts, so it's true.
+pub fn Puzzle.every_part(
+  self,
+  phrase: Int,
+  translation: Int,
   order: [Role],
-  place: Int,
-) -> List<Int>? {
-  from = order[..place].sum(role => parts.of(role).size)
-  if starts_word.get(from) != true { return none }
-  (try phrase.slice(from, from + parts.of(order[place]).size)).list()
+  passes: fn([Int], [Int]) -> Bool,
+) -> Bool {
+  grammar = @grammar else return true
+  every_part(
+    @phrases[phrase],
+    grammar.starts_word[phrase],
+    grammar.parts[translation],
+    order,
+    passes,
+  )
 }
 
 pub fn reads_as(phrase: [Int], meaning_of: [Int], tags: [Int]) -> Bool {

@@ -2,9 +2,7 @@
 // the search this works on a puzzle that's half written.
 import ./choices { Choices }
 import ./counting { fits, has_enough_tags }
-import ./puzzle {
-  Puzzle, Solution, numbers_below, occurrences, pieces_for, says, says_parts, solves,
-}
+import ./puzzle { Puzzle, Solution, numbers_below, occurrences, says, says_parts, solves }
 import ./roles { Order, Role, all_orders, is_order, lists_all_orders }
 
 // This is `solves`, for just the rows that are paired.
@@ -190,7 +188,7 @@ fn Demand.of(puzzle: Puzzle, pair: (Int, Int), orders: [Order]) -> Demand {
   (phrase, translation) = pair
   var readings = List<List<Span>>()
   for order in orders {
-    reading = read_in_order(puzzle, phrase, translation, order) else continue
+    reading = spans_of_parts(puzzle, phrase, translation, order) else continue
     if not readings.has(reading) { readings.push(reading) }
   }
 
@@ -200,7 +198,8 @@ fn Demand.of(puzzle: Puzzle, pair: (Int, Int), orders: [Order]) -> Demand {
   }
 }
 
-fn read_in_order(puzzle: Puzzle, phrase: Int, translation: Int, order: [Role]) -> List<Span>? {
+// A span for each part, unless the phrase's words don't divide like that.
+fn spans_of_parts(puzzle: Puzzle, phrase: Int, translation: Int, order: [Role]) -> List<Span>? {
   claim every meaning_of: List<Int> {
     if says_parts(puzzle, phrase, translation, meaning_of, order) {
       result is some(spans) and every span in spans { span.is_met_by(meaning_of) }
@@ -208,16 +207,12 @@ fn read_in_order(puzzle: Puzzle, phrase: Int, translation: Int, order: [Role]) -
   }
 
   var spans = List<Span>()
-  grammar = puzzle.grammar else return spans
-  (starts_word, parts) = (grammar.starts_word[phrase], grammar.parts[translation])
-  for place, role in order {
-    tags = parts.of(role)
-    if tags.is_empty() { continue }
-    pieces = try pieces_for(puzzle.phrases[phrase], starts_word, parts, order, place)
+  divides = puzzle.every_part(phrase, translation, order, (pieces, tags) => {
     spans.push(Span { pieces, tags })
-  }
+    true
+  })
 
-  spans
+  if divides { spans } else { none }
 }
 
 // Crosses out what it can, and then tries a piece's meanings in turn. Groups of pairs are tried

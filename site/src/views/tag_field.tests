@@ -1,6 +1,8 @@
 import random
 import test_tabs { BrowserTab, css, open_tab, role, wait }
-import ../acting { correct_tag, enter_tag, give_role, move_to_chromium, open_chip, open_example, open_key, write }
+import ../acting {
+  correct_tag, enter_tag, give_role, move_to_chromium, open_chip, open_example, open_key, write,
+}
 import ../reading { chips, key, roles, verdict }
 
 with test_tabs

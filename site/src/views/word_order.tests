@@ -1,6 +1,9 @@
 // Puzzles of whole sentences, from writing them to their keys.
 import test_tabs { BrowserTab, css, open_tab, wait }
-import ../acting { copy_link, enter_tag, give_role, give_verbs, open_draft, open_example, open_key, pair, write, write_sentences }
+import ../acting {
+  copy_link, enter_tag, give_role, give_verbs, open_draft, open_example, open_key, pair, write,
+  write_sentences,
+}
 import ../reading { Key, drawn, key, roles, verdict }
 import ../writing/samples { chain_of_sentences, with_roles }
 
