@@ -5,7 +5,7 @@ import ./counting { fits, solutions_fit }
 import ./narrowing { Options, Pins, keeps, narrow, narrow_one_step }
 import ./puzzle { Puzzle, Solution, numbers_below, solves }
 import ./search { Search }
-import ./suiting { suits, solutions_suit, suits_fewer, try_meanings }
+import ./suiting { NumberedPair, suits, solutions_suit, suits_fewer, try_meanings }
 
 // Step by step is how a person would reason. Looking ahead uses the search, and so knows more.
 pub type Reasoning = step_by_step | look_ahead
@@ -91,8 +91,8 @@ pub fn compare_pairs(puzzle: Puzzle, pins: Pins) -> Comparison {
   // Usually nothing clashes, and one trial shows that.
   all_suit = try_meanings(puzzle, made) == :suited
   var meanings = List.filled(puzzle.piece_count, numbers_below(puzzle.meaning_count))
-  var seen = List<Int>(), agreed = List<(Int, Int)>(), clashes = List<Clash>()
-  for at, (phrase, translation) in made {
+  var seen = List<Int>(), agreed = List<NumberedPair>(), clashes = List<Clash>()
+  for at, NumberedPair { phrase, translation } in made {
     // So meanings that suit all the pairs so far suit the agreed ones too.
     invariant every pair in agreed { made[..at].has(pair) }
     invariant meanings.size == puzzle.piece_count
@@ -117,7 +117,7 @@ pub fn compare_pairs(puzzle: Puzzle, pins: Pins) -> Comparison {
       }
     }
 
-    together = agreed + [(phrase, translation)]
+    together = agreed + [made[at]]
     if all_suit or try_meanings(puzzle, together) != :unsuited {
       meanings = narrowed
       agreed = together
@@ -145,19 +145,23 @@ pub fn compare_pairs(puzzle: Puzzle, pins: Pins) -> Comparison {
   Comparison { meanings: Choices { rows: meanings }, clashes }
 }
 
-fn pairs_made(puzzle: Puzzle, pins: Pins) -> List<(Int, Int)> {
+fn pairs_made(puzzle: Puzzle, pins: Pins) -> List<NumberedPair> {
   claim every pair in result {
-    0 <= pair.0 < puzzle.phrases.size and pins.translation_of.get(pair.0) == pair.1
+    0 <= pair.phrase < puzzle.phrases.size
+      and pins.translation_of.get(pair.phrase) == pair.translation
   }
 
   pins.translation_of
-    .map((phrase, translation) => (phrase, translation))
-    .filter(pair => 0 <= pair.0 < puzzle.phrases.size and 0 <= pair.1 < puzzle.translations.size)
+    .map((phrase, translation) => NumberedPair { phrase, translation })
+    .filter(
+      pair => 0 <= pair.phrase < puzzle.phrases.size
+        and 0 <= pair.translation < puzzle.translations.size
+    )
 }
 
-spec fn is_deserved(clash: Clash, puzzle: Puzzle, made: [(Int, Int)]) -> Bool {
+spec fn is_deserved(clash: Clash, puzzle: Puzzle, made: [NumberedPair]) -> Bool {
   any at in 0..made.size {
-    made[at] == (clash.phrase, clash.translation)
+    made[at] == NumberedPair { phrase: clash.phrase, translation: clash.translation }
       and every meaning_of: List<Int> { not suits(meaning_of, puzzle, made[..at + 1]) }
   }
 }
@@ -168,9 +172,11 @@ fn first_stuck(pieces: [Int], meanings: [List<Int>]) -> Int? {
 
 // No meanings suit these pairs, and the last is to blame. Roles are the cause only if it would do
 // without them.
-fn cause_of_clash(puzzle: Puzzle, pairs: [(Int, Int)], stuck: Int?) -> Cause {
+fn cause_of_clash(puzzle: Puzzle, pairs: [NumberedPair], stuck: Int?) -> Cause {
   last = pairs[pairs.size - 1]
-  if puzzle.phrases[last.0].size != puzzle.translations[last.1].size { return :different_sizes }
+  if puzzle.phrases[last.phrase].size != puzzle.translations[last.translation].size {
+    return :different_sizes
+  }
 
   without_roles = Puzzle { ..puzzle, grammar: none }
   can_supply_tags = try_meanings(without_roles, [last]) != :unsuited

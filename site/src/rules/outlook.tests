@@ -240,7 +240,7 @@ test "a pair that's too slow to decide isn't called a clash" {
     allows_synonyms: true,
   }
 
-  made = numbers_below(8).map(row => (row, row))
-  expect try_meanings(puzzle, made) == :too_slow
-  expect compare_pairs(puzzle, pairs(made)).clashes.is_empty()
+  pins = pairs(numbers_below(8).map(row => (row, row)))
+  expect try_meanings(puzzle, pairs_made(puzzle, pins)) == :too_slow
+  expect compare_pairs(puzzle, pins).clashes.is_empty()
 }

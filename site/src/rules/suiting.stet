@@ -5,30 +5,34 @@ import ./counting { fits, has_enough_tags }
 import ./puzzle { Puzzle, Solution, numbers_below, occurrences, says, says_parts, solves }
 import ./roles { Order, Role, all_orders, is_order, lists_all_orders }
 
+// A phrase and a translation, by their places in the puzzle.
+pub data NumberedPair { phrase: Int, translation: Int }
+
 // This is `solves`, for just the rows that are paired.
-pub spec fn suits(meaning_of: [Int], puzzle: Puzzle, pairs: [(Int, Int)]) -> Bool {
+pub spec fn suits(meaning_of: [Int], puzzle: Puzzle, pairs: [NumberedPair]) -> Bool {
   supplies_tags(meaning_of, puzzle, pairs)
     and if puzzle.has_one_order() {
       any order: Order {
-        is_order(order)
-          and every pair in pairs { says_parts(puzzle, pair.0, pair.1, meaning_of, order) }
+        is_order(order) and every pair in pairs {
+          says_parts(puzzle, pair.phrase, pair.translation, meaning_of, order)
+        }
       }
     } else {
       every pair in pairs {
         any order: Order {
-          is_order(order) and says_parts(puzzle, pair.0, pair.1, meaning_of, order)
+          is_order(order) and says_parts(puzzle, pair.phrase, pair.translation, meaning_of, order)
         }
       }
     }
 }
 
-spec fn supplies_tags(meaning_of: [Int], puzzle: Puzzle, pairs: [(Int, Int)]) -> Bool {
+spec fn supplies_tags(meaning_of: [Int], puzzle: Puzzle, pairs: [NumberedPair]) -> Bool {
   meaning_of.size == puzzle.piece_count
     and (every meaning in meaning_of { 0 <= meaning < puzzle.meaning_count })
     and (every pair in pairs {
-      0 <= pair.0 < puzzle.phrases.size
-        and 0 <= pair.1 < puzzle.translations.size
-        and says(puzzle.phrases[pair.0], meaning_of, puzzle.translations[pair.1])
+      0 <= pair.phrase < puzzle.phrases.size
+        and 0 <= pair.translation < puzzle.translations.size
+        and says(puzzle.phrases[pair.phrase], meaning_of, puzzle.translations[pair.translation])
     })
     and (puzzle.allows_synonyms or every a, meaning in meaning_of {
       every b, other in meaning_of {
@@ -39,15 +43,15 @@ spec fn supplies_tags(meaning_of: [Int], puzzle: Puzzle, pairs: [(Int, Int)]) ->
     })
 }
 
-spec fn is_paired(piece: Int, puzzle: Puzzle, pairs: [(Int, Int)]) -> Bool {
+spec fn is_paired(piece: Int, puzzle: Puzzle, pairs: [NumberedPair]) -> Bool {
   any pair in pairs {
-    0 <= pair.0 < puzzle.phrases.size and puzzle.phrases[pair.0].has(piece)
+    0 <= pair.phrase < puzzle.phrases.size and puzzle.phrases[pair.phrase].has(piece)
   }
 }
 
-pub proof fn solutions_suit(solution: Solution, puzzle: Puzzle, pairs: [(Int, Int)]) {
+pub proof fn solutions_suit(solution: Solution, puzzle: Puzzle, pairs: [NumberedPair]) {
   require solves(solution, puzzle)
-  require every pair in pairs { solution.translation_of.get(pair.0) == pair.1 }
+  require every pair in pairs { solution.translation_of.get(pair.phrase) == pair.translation }
   claim suits(solution.meaning_of, puzzle, pairs)
 
   prove is_order(all_orders[0])
@@ -56,8 +60,8 @@ pub proof fn solutions_suit(solution: Solution, puzzle: Puzzle, pairs: [(Int, In
 pub proof fn suits_fewer(
   meaning_of: [Int],
   puzzle: Puzzle,
-  pairs: [(Int, Int)],
-  fewer: [(Int, Int)],
+  pairs: [NumberedPair],
+  fewer: [NumberedPair],
 ) {
   require suits(meaning_of, puzzle, pairs) and every pair in fewer { pairs.has(pair) }
   claim suits(meaning_of, puzzle, fewer)
@@ -69,7 +73,7 @@ const most_comparisons = 200_000
 
 pub type Trial = suited | unsuited | too_slow
 
-pub fn try_meanings(puzzle: Puzzle, pairs: [(Int, Int)]) -> Trial {
+pub fn try_meanings(puzzle: Puzzle, pairs: [NumberedPair]) -> Trial {
   claim every meaning_of: List<Int> {
     if suits(meaning_of, puzzle, pairs) { result != :unsuited }
   }
@@ -88,7 +92,9 @@ pub fn try_meanings(puzzle: Puzzle, pairs: [(Int, Int)]) -> Trial {
     invariant every meaning_of: List<Int> {
       if supplies_tags(meaning_of, puzzle, pairs) {
         every tried in all_orders[..at] {
-          any pair in pairs { not says_parts(puzzle, pair.0, pair.1, meaning_of, tried) }
+          any pair in pairs {
+            not says_parts(puzzle, pair.phrase, pair.translation, meaning_of, tried)
+          }
         }
       }
     }
@@ -109,14 +115,20 @@ pub fn try_meanings(puzzle: Puzzle, pairs: [(Int, Int)]) -> Trial {
 
 // If pieces can't share a meaning, each is left only those that are tagged exactly as often as it
 // occurs. Two pieces with the same one would then say it too often, so that needs no other check.
-fn fitting_meanings(puzzle: Puzzle, pairs: [(Int, Int)]) -> Choices {
+fn fitting_meanings(puzzle: Puzzle, pairs: [NumberedPair]) -> Choices {
   claim every meaning_of: List<Int> {
     if supplies_tags(meaning_of, puzzle, pairs) { result.allows(meaning_of) }
   } by {
     prove every piece, meaning in meaning_of { result.rows[piece].has(meaning) } by {
       if is_paired(piece, puzzle, pairs) {
         prove every pair in pairs {
-          fits(puzzle, puzzle.phrases[pair.0], puzzle.translations[pair.1], piece, meaning)
+          fits(
+            puzzle,
+            puzzle.phrases[pair.phrase],
+            puzzle.translations[pair.translation],
+            piece,
+            meaning,
+          )
         } by {
           paired_piece_fits(meaning_of, puzzle, pairs, pair, piece)
         }
@@ -127,10 +139,16 @@ fn fitting_meanings(puzzle: Puzzle, pairs: [(Int, Int)]) -> Choices {
   all = numbers_below(puzzle.meaning_count)
   Choices {
     rows: List.filled_by(puzzle.piece_count, piece => {
-      own = pairs.first_where(pair => puzzle.phrases[pair.0].has(piece)) else return all
+      own = pairs.first_where(pair => puzzle.phrases[pair.phrase].has(piece)) else return all
       all.filter(
-        meaning => puzzle.translations[own.1].has(meaning) and pairs.all(pair => {
-          fits(puzzle, puzzle.phrases[pair.0], puzzle.translations[pair.1], piece, meaning)
+        meaning => puzzle.translations[own.translation].has(meaning) and pairs.all(pair => {
+          fits(
+            puzzle,
+            puzzle.phrases[pair.phrase],
+            puzzle.translations[pair.translation],
+            piece,
+            meaning,
+          )
         })
       )
     }),
@@ -140,17 +158,23 @@ fn fitting_meanings(puzzle: Puzzle, pairs: [(Int, Int)]) -> Choices {
 proof fn paired_piece_fits(
   meaning_of: [Int],
   puzzle: Puzzle,
-  pairs: [(Int, Int)],
-  pair: (Int, Int),
+  pairs: [NumberedPair],
+  pair: NumberedPair,
   piece: Int,
 ) {
   require supplies_tags(meaning_of, puzzle, pairs)
     and pairs.has(pair)
     and is_paired(piece, puzzle, pairs)
-  claim fits(puzzle, puzzle.phrases[pair.0], puzzle.translations[pair.1], piece, meaning_of[piece])
+  claim fits(
+    puzzle,
+    puzzle.phrases[pair.phrase],
+    puzzle.translations[pair.translation],
+    piece,
+    meaning_of[piece],
+  )
 
-  spec phrase = puzzle.phrases[pair.0]
-  spec tags = puzzle.translations[pair.1]
+  spec phrase = puzzle.phrases[pair.phrase]
+  spec tags = puzzle.translations[pair.translation]
   spec meaning = meaning_of[piece]
   prove phrase.count(other => meaning_of.get(other) == meaning) == tags.count(tag => tag == meaning)
   if not puzzle.allows_synonyms {
@@ -177,15 +201,17 @@ spec fn are_met(demands: [Demand], left: Choices, meaning_of: [Int]) -> Bool {
   left.allows(meaning_of) and every demand in demands { demand.is_met_by(meaning_of) }
 }
 
-fn Demand.of(puzzle: Puzzle, pair: (Int, Int), orders: [Order]) -> Demand {
+fn Demand.of(puzzle: Puzzle, pair: NumberedPair, orders: [Order]) -> Demand {
   claim every meaning_of: List<Int> {
-    if says(puzzle.phrases[pair.0], meaning_of, puzzle.translations[pair.1])
-        and (any order in orders { says_parts(puzzle, pair.0, pair.1, meaning_of, order) }) {
+    if says(puzzle.phrases[pair.phrase], meaning_of, puzzle.translations[pair.translation])
+        and (any order in orders {
+          says_parts(puzzle, pair.phrase, pair.translation, meaning_of, order)
+        }) {
       result.is_met_by(meaning_of)
     }
   }
 
-  (phrase, translation) = pair
+  NumberedPair { phrase, translation } = pair
   var readings = List<List<Span>>()
   for order in orders {
     reading = spans_of_parts(puzzle, phrase, translation, order) else continue
