@@ -1,12 +1,22 @@
 // Whether some meanings suit a list of pairs, roles included. The other rows don't count, so unlike
 // the search this works on a puzzle that's half written.
 import ./choices { Choices }
-import ./counting { fits, has_enough_tags }
+import ./counting { fits, has_enough_tags, solutions_fit }
 import ./puzzle { Puzzle, Solution, numbers_below, occurrences, says, says_parts, solves }
 import ./roles { Order, Role, all_orders, is_order, lists_all_orders }
 
 // A phrase and a translation, by their places in the puzzle.
 pub data NumberedPair { phrase: Int, translation: Int }
+
+pub fn NumberedPair.is_in(self, puzzle: Puzzle) -> Bool {
+  0 <= @phrase < puzzle.phrases.size and 0 <= @translation < puzzle.translations.size
+}
+
+fn NumberedPair.fits(self, puzzle: Puzzle, piece: Int, meaning: Int) -> Bool {
+  require @is_in(puzzle)
+
+  fits(puzzle, puzzle.phrases[@phrase], puzzle.translations[@translation], piece, meaning)
+}
 
 // This is `solves`, for just the rows that are paired.
 pub spec fn suits(meaning_of: [Int], puzzle: Puzzle, pairs: [NumberedPair]) -> Bool {
@@ -79,7 +89,7 @@ pub fn try_meanings(puzzle: Puzzle, pairs: [NumberedPair]) -> Trial {
   }
 
   proof lists_all_orders()
-  left = fitting_meanings(puzzle, pairs)
+  left = meanings_to_try(puzzle, pairs)
   var allowance = most_comparisons
   if not puzzle.has_one_order() {
     demands = pairs.map(pair => Demand.of(puzzle, pair, all_orders))
@@ -113,23 +123,34 @@ pub fn try_meanings(puzzle: Puzzle, pairs: [NumberedPair]) -> Trial {
   :unsuited
 }
 
-// If pieces can't share a meaning, each is left only those that are tagged exactly as often as it
-// occurs. Two pieces with the same one would then say it too often, so that needs no other check.
-fn fitting_meanings(puzzle: Puzzle, pairs: [NumberedPair]) -> Choices {
+// What each piece could mean in a solution that has these pairs, going by counts alone.
+pub fn meanings_left_by(puzzle: Puzzle, pairs: [NumberedPair]) -> Choices {
+  claim every solution: Solution {
+    if solves(solution, puzzle)
+        and (every pair in pairs { solution.translation_of.get(pair.phrase) == pair.translation }) {
+      result.allows(solution.meaning_of)
+    }
+  } by {
+    prove every piece, meaning in solution.meaning_of { result.rows[piece].has(meaning) } by {
+      prove every pair in pairs { pair.fits(puzzle, piece, meaning) } by {
+        solutions_fit(puzzle, piece, meaning)
+      }
+    }
+  }
+
+  Choices {
+    rows: List.filled_by(puzzle.piece_count, piece => fitting_meanings(puzzle, pairs, piece)),
+  }
+}
+
+// The same for `suits`, which asks nothing of a piece that's in none of the pairs.
+pub fn meanings_to_try(puzzle: Puzzle, pairs: [NumberedPair]) -> Choices {
   claim every meaning_of: List<Int> {
     if supplies_tags(meaning_of, puzzle, pairs) { result.allows(meaning_of) }
   } by {
     prove every piece, meaning in meaning_of { result.rows[piece].has(meaning) } by {
       if is_paired(piece, puzzle, pairs) {
-        prove every pair in pairs {
-          fits(
-            puzzle,
-            puzzle.phrases[pair.phrase],
-            puzzle.translations[pair.translation],
-            piece,
-            meaning,
-          )
-        } by {
+        prove every pair in pairs { pair.fits(puzzle, piece, meaning) } by {
           paired_piece_fits(meaning_of, puzzle, pairs, pair, piece)
         }
       }
@@ -139,20 +160,29 @@ fn fitting_meanings(puzzle: Puzzle, pairs: [NumberedPair]) -> Choices {
   all = numbers_below(puzzle.meaning_count)
   Choices {
     rows: List.filled_by(puzzle.piece_count, piece => {
-      own = pairs.first_where(pair => puzzle.phrases[pair.phrase].has(piece)) else return all
-      all.filter(
-        meaning => puzzle.translations[own.translation].has(meaning) and pairs.all(pair => {
-          fits(
-            puzzle,
-            puzzle.phrases[pair.phrase],
-            puzzle.translations[pair.translation],
-            piece,
-            meaning,
-          )
-        })
-      )
+      if not pairs.any(pair => puzzle.phrases[pair.phrase].has(piece)) { return all }
+      fitting_meanings(puzzle, pairs, piece)
     }),
   }
+}
+
+// If pieces can't share a meaning, this leaves only those that are tagged exactly as often as the
+// piece occurs. Two pieces with the same one would then say it too often, so that needs no other
+// check.
+fn fitting_meanings(puzzle: Puzzle, pairs: [NumberedPair], piece: Int) -> List<Int> {
+  claim every meaning in 0..puzzle.meaning_count {
+    if every pair in pairs { pair.is_in(puzzle) and pair.fits(puzzle, piece, meaning) } {
+      result.has(meaning)
+    }
+  }
+
+  // A look at one of the piece's own pairs rules out most meanings, and is quicker than counting.
+  var meanings = numbers_below(puzzle.meaning_count)
+  if pairs.first_where(pair => puzzle.phrases[pair.phrase].has(piece)) is some(own) {
+    meanings = meanings.filter(meaning => puzzle.translations[own.translation].has(meaning))
+  }
+
+  meanings.filter(meaning => pairs.all(pair => pair.fits(puzzle, piece, meaning)))
 }
 
 proof fn paired_piece_fits(
@@ -165,13 +195,7 @@ proof fn paired_piece_fits(
   require supplies_tags(meaning_of, puzzle, pairs)
     and pairs.has(pair)
     and is_paired(piece, puzzle, pairs)
-  claim fits(
-    puzzle,
-    puzzle.phrases[pair.phrase],
-    puzzle.translations[pair.translation],
-    piece,
-    meaning_of[piece],
-  )
+  claim pair.fits(puzzle, piece, meaning_of[piece])
 
   spec phrase = puzzle.phrases[pair.phrase]
   spec tags = puzzle.translations[pair.translation]

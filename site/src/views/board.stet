@@ -1,5 +1,5 @@
 // The two lists side by side, where the writer pairs them.
-import ../rules/outlook
+import ../rules/clashes { find_clashes }
 import ../rules/puzzle { Solution, numbers_below }
 import ../state/desk
 import ../state/focus
@@ -13,7 +13,7 @@ import ./threads { Thread, Threads }
 // The row that's waiting for its partner.
 pub type Pick = phrase(Int) | translation(Int)
 
-pub live clashes = outlook.compare_pairs(desk.puzzle, desk.pins).clashes
+pub live clashes = find_clashes(desk.puzzle, desk.pins)
 
 pub live threads = match rivals.compared {
   some((answer, rival)) => compare(answer, rival)

@@ -1,5 +1,5 @@
 // The line above the board, which says what follows from the last move and what to do next.
-import ../rules/outlook { Clash }
+import ../rules/clashes { Clash }
 import ../rules/puzzle { Solution }
 import ../state/desk
 import ../state/focus

@@ -1,8 +1,9 @@
 // Makes a solution the writer's own, in place of whatever she had decided.
 import ../rules/choices { Choices }
+import ../rules/clashes { pairs_made }
 import ../rules/narrowing { keeps }
-import ../rules/outlook { compare_pairs }
 import ../rules/puzzle { Solution, pairs_one_to_one, solves }
+import ../rules/suiting { meanings_left_by }
 import ./draft { Draft, Gloss, Pair }
 import ./numbering { Numbered, number }
 
@@ -18,7 +19,7 @@ pub fn adopt(edit draft: Draft, solution: Solution) {
 
   // A meaning has to be chosen only where the pairs leave a choice.
   paired = number(draft)
-  left = compare_pairs(paired.puzzle, paired.pins).meanings
+  left = meanings_left_by(paired.puzzle, pairs_made(paired.puzzle, paired.pins))
   gloss_unsettled(edit draft, paired, left, solution.meaning_of)
   prove if number(draft) returns adopted { is_singled_out(solution, adopted) } by {
     if number(draft) returns adopted { pairs_and_glosses_decide(solution, paired, left, adopted) }
