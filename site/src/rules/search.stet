@@ -105,9 +105,7 @@ pub type Verdict =
   | impossible
   | unambiguous
   | ambiguous(solutions: Int)
-  // The last two are for a search that hasn't finished.
-  | ambiguous_so_far(at_least: Int)
-  | undecided
+  | undecided  // The search hasn't finished, had help or is of another puzzle.
 
 // What the search says about a puzzle as a solver would get it, with nothing pinned. A search of
 // some other puzzle, such as the one before the latest edit, says nothing.
@@ -116,12 +114,11 @@ pub fn Search.verdict_on(self, puzzle: Puzzle) -> Verdict {
     :impossible => every solution: Solution { not solves(solution, puzzle) }
     :unambiguous => @is_finished() and @found.size == 1 and is_all_solutions(@found, puzzle)
     :ambiguous(count) => count == @found.size and count > 1 and is_all_solutions(@found, puzzle)
-    :ambiguous_so_far(count) => count == @found.size and count > 1 and not @is_finished()
     :undecided => @puzzle != puzzle or not @pins.is_empty() or not @is_finished()
   }
 
   claim if result != :undecided { @puzzle == puzzle and @pins.is_empty() }
-  claim if not @is_finished() { result is :undecided | :ambiguous_so_far(_) }
+  claim if not @is_finished() { result == :undecided }
 
   // The harm would be to publish a puzzle that has two answers.
   claim if result == :unambiguous {
@@ -132,17 +129,11 @@ pub fn Search.verdict_on(self, puzzle: Puzzle) -> Verdict {
     }
   }
 
-  claim if result is :ambiguous_so_far(_) {
-    every solution in @found { solves(solution, puzzle) }
-  }
-
-  if @puzzle != puzzle or not @pins.is_empty() { return :undecided }
-  match (@is_finished(), @found.size) {
-    (true, 0) => :impossible
-    (true, 1) => :unambiguous
-    (true, count) => :ambiguous(count)
-    (false, 0 | 1) => :undecided
-    (false, count) => :ambiguous_so_far(count)
+  if @puzzle != puzzle or not @pins.is_empty() or not @is_finished() { return :undecided }
+  match @found.size {
+    0 => :impossible
+    1 => :unambiguous
+    count => :ambiguous(count)
   }
 }
 

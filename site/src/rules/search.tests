@@ -47,7 +47,7 @@ test "a search that's stopped after its first solution doesn't call that the onl
   while search.found.is_empty() { search.step() }
   expect search.verdict_on(puzzle) == :undecided
   while search.found.size < 2 { search.step() }
-  expect search.verdict_on(puzzle) == :ambiguous_so_far(2)
+  expect search.verdict_on(puzzle) == :undecided and search.found.size == 2
 }
 
 test "a search says nothing about another puzzle, or if it had help" {

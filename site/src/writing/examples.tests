@@ -1,11 +1,14 @@
 import ../rules/search { Search, Verdict }
 import ./numbering
 
-fn verdict(example: Example) -> Verdict {
-  puzzle = numbering.number(example.draft()).puzzle
-  var search = Search(puzzle)
+fn short_search(example: Example) -> Search {
+  var search = Search(numbering.number(example.draft()).puzzle)
   search.run(100)
-  search.verdict_on(puzzle)
+  search
+}
+
+fn verdict(example: Example) -> Verdict {
+  short_search(example).verdict_on(numbering.number(example.draft()).puzzle)
 }
 
 test "each example does what its summary says" {
@@ -14,5 +17,5 @@ test "each example does what its summary says" {
   expect verdict(:orrem) == :unambiguous
   expect verdict(:kesh) == :ambiguous(2)
   expect verdict(:hanu) == :unambiguous
-  expect verdict(:babel) is :ambiguous_so_far(_)
+  expect verdict(:babel) == :undecided and short_search(:babel).found.size > 1
 }

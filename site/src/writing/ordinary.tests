@@ -146,11 +146,7 @@ test "every suggestion keeps the answer that she adopted, and does all that it s
     after = dictionaries(longer)
     expect suggestion.rivals_ruled_out > 0
     expect suggestion.rivals_ruled_out == before.count(dictionary => not after.has(dictionary))
-    match suggestion.outcome {
-      :undecided => {}
-      :ambiguous_so_far(count) => expect count <= after.size
-      else => expect suggestion.outcome == verdict_for(after.size)
-    }
+    expect suggestion.outcome == :undecided or suggestion.outcome == verdict_for(after.size)
 
     numbered = number(longer)
     hers = finished(numbered.puzzle, pins: numbered.pins).found

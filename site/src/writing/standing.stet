@@ -86,7 +86,7 @@ pub fn Standing.of(numbered: Numbered, search: Search, interruption: Interruptio
     }
     :ambiguous(count) => :ambiguous(count)
     :undecided if search.puzzle != numbered.puzzle or not search.pins.is_empty() => :searching(0)
-    :undecided | :ambiguous_so_far(_) => match interruption {
+    :undecided => match interruption {
       some(cause) => :interrupted(cause, search.found.size)
       none => :searching(search.found.size)
     }

@@ -28,8 +28,14 @@ test "pieces that are never seen apart are parted" {
 }
 
 test "a list of single words gets a longer phrase, with no promise that it's enough" {
-  best = suggestions_for(Example.babel.draft())[0]
-  expect best.tags.size == 2 and best.is_doubtful and best.outcome is :ambiguous_so_far(_)
+  var draft = Example.babel.draft()
+  best = suggestions_for(draft)[0]
+  expect best.tags.size == 2 and best.is_doubtful and best.outcome == :undecided
+
+  expect best.add_to(edit draft)
+  var search = Search(numbering.number(draft).puzzle)
+  search.run(trial_steps)
+  expect search.found.size > 1
 }
 
 test "nothing is suggested against a rival with the very same meanings" {
