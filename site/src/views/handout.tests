@@ -76,7 +76,7 @@ test "a key says that it contradicts the writer even before her choice is known 
     "\n"
   ) + "\nka".repeat(4)
   var draft = drafted(rows, rows)
-  draft.gloss("p", "q")
+  draft.choose_meaning("p", "q")
 
   tab = open_draft(draft)
   tab.click("Stop")

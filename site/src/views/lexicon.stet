@@ -90,4 +90,4 @@ view Meanings(entry: Entry) {
   </span>
 }
 
-fn choose(piece: Str, meaning: Str?) { desk.change(draft => draft.gloss(piece, meaning)) }
+fn choose(piece: Str, meaning: Str?) { desk.change(draft => draft.choose_meaning(piece, meaning)) }

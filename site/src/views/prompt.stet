@@ -116,7 +116,7 @@ view DeadEnd() {
     <Unpair phrase={desk.pins.translation_of.keys().last() else 0}/>
   } else {
     <p>"A dead end: no solution has all of your pairs and chosen meanings."</p>
-    <button class="small" on.click={desk.change(draft => draft.clear_glosses())}>
+    <button class="small" on.click={desk.change(draft => draft.clear_meanings())}>
       "Clear chosen meanings"
     </button>
   }

@@ -4,7 +4,7 @@ import ../rules/clashes { pairs_made }
 import ../rules/narrowing { keeps }
 import ../rules/puzzle { Solution, pairs_one_to_one, solves }
 import ../rules/suiting { meanings_left_by }
-import ./draft { Draft, Gloss, Pair }
+import ./draft { Draft, ChosenMeaning, Pair }
 import ./numbering { Numbered, number }
 
 pub fn adopt(edit draft: Draft, solution: Solution) {
@@ -20,9 +20,9 @@ pub fn adopt(edit draft: Draft, solution: Solution) {
   // A meaning has to be chosen only where the pairs leave a choice.
   paired = number(draft)
   left = meanings_left_by(paired.puzzle, pairs_made(paired.puzzle, paired.pins))
-  gloss_unsettled(edit draft, paired, left, solution.meaning_of)
+  choose_unsettled(edit draft, paired, left, solution.meaning_of)
   prove if number(draft) returns adopted { is_singled_out(solution, adopted) } by {
-    if number(draft) returns adopted { pairs_and_glosses_decide(solution, paired, left, adopted) }
+    if number(draft) returns adopted { pairs_and_meanings_decide(solution, paired, left, adopted) }
   }
 }
 
@@ -33,7 +33,7 @@ spec fn is_singled_out(solution: Solution, numbered: Numbered) -> Bool {
 }
 
 // `paired` is the draft once the pairs are made, and `left` is what they leave each piece.
-proof fn pairs_and_glosses_decide(
+proof fn pairs_and_meanings_decide(
   solution: Solution,
   paired: Numbered,
   left: Choices,
@@ -42,7 +42,7 @@ proof fn pairs_and_glosses_decide(
   require adopted.puzzle == paired.puzzle and solves(solution, adopted.puzzle)
   require adopted.pieces == paired.pieces and adopted.meanings == paired.meanings
   require adopted.draft.has_same_puzzle(paired.draft) and adopted.draft.pairs == paired.draft.pairs
-  require paired.draft.glosses.is_empty()
+  require paired.draft.chosen_meanings.is_empty()
   require every phrase, translation in solution.translation_of {
     paired.draft.pairs.has(Pair {
       phrase: paired.draft.phrases[phrase].id,
@@ -54,8 +54,8 @@ proof fn pairs_and_glosses_decide(
     if solves(other, paired.puzzle) and keeps(other, paired.pins) { left.allows(other.meaning_of) }
   }
 
-  require are_glosses_up_to(
-    solution.meaning_of.size, adopted.draft.glosses, paired, left, solution.meaning_of,
+  require are_chosen_up_to(
+    solution.meaning_of.size, adopted.draft.chosen_meanings, paired, left, solution.meaning_of,
   )
   claim is_singled_out(solution, adopted)
 
@@ -83,7 +83,7 @@ proof fn pairs_and_glosses_decide(
 
 fn pair_all(edit draft: Draft, translation_of: [Int]) {
   proved require pairs_one_to_one(translation_of, draft.phrases.size, draft.translations.size)
-  claim draft.has_same_puzzle(old draft) and draft.glosses == old draft.glosses
+  claim draft.has_same_puzzle(old draft) and draft.chosen_meanings == old draft.chosen_meanings
   claim every phrase, translation in translation_of {
     draft.pairs.has(Pair {
       phrase: draft.phrases[phrase].id,
@@ -96,36 +96,38 @@ fn pair_all(edit draft: Draft, translation_of: [Int]) {
   }
 }
 
-fn gloss_unsettled(edit draft: Draft, names: Numbered, left: Choices, meaning_of: [Int]) {
-  proved require draft.glosses.is_empty() and meaning_of.size == names.pieces.size
+fn choose_unsettled(edit draft: Draft, names: Numbered, left: Choices, meaning_of: [Int]) {
+  proved require draft.chosen_meanings.is_empty() and meaning_of.size == names.pieces.size
   proved require every meaning in meaning_of { 0 <= meaning < names.meanings.size }
   claim draft.has_same_puzzle(old draft) and draft.pairs == old draft.pairs
-  claim are_glosses_up_to(meaning_of.size, draft.glosses, names, left, meaning_of)
+  claim are_chosen_up_to(meaning_of.size, draft.chosen_meanings, names, left, meaning_of)
 
   for piece, meaning in meaning_of {
-    invariant are_glosses_up_to(piece, draft.glosses, names, left, meaning_of)
+    invariant are_chosen_up_to(piece, draft.chosen_meanings, names, left, meaning_of)
 
-    if left.settled(piece) is none { draft.gloss(names.pieces[piece], names.meanings[meaning]) }
+    if left.settled(piece) is none {
+      draft.choose_meaning(names.pieces[piece], names.meanings[meaning])
+    }
   }
 }
 
-// Each unsettled piece before `end` is glossed with its meaning, and nothing else is glossed.
-spec fn are_glosses_up_to(
+// Each unsettled piece before `end` has its meaning chosen, and no other piece has one chosen.
+spec fn are_chosen_up_to(
   end: Int,
-  glosses: [Gloss],
+  chosen: [ChosenMeaning],
   names: Numbered,
   left: Choices,
   meaning_of: [Int],
 ) -> Bool {
   (every piece in 0..end {
     left.settled(piece) is not none
-      or any gloss in glosses { is_gloss_of(gloss, piece, meaning_of[piece], names) }
+      or any choice in chosen { is_choice_of(choice, piece, meaning_of[piece], names) }
   })
-    and every gloss in glosses {
-      any piece in 0..end { is_gloss_of(gloss, piece, meaning_of[piece], names) }
+    and every choice in chosen {
+      any piece in 0..end { is_choice_of(choice, piece, meaning_of[piece], names) }
     }
 }
 
-spec fn is_gloss_of(gloss: Gloss, piece: Int, meaning: Int, names: Numbered) -> Bool {
-  gloss.piece == names.pieces[piece] and gloss.meaning == names.meanings[meaning]
+spec fn is_choice_of(choice: ChosenMeaning, piece: Int, meaning: Int, names: Numbered) -> Bool {
+  choice.piece == names.pieces[piece] and choice.meaning == names.meanings[meaning]
 }

@@ -9,7 +9,7 @@ fn solutions_keeping_pins(draft: Draft) -> List<Solution> {
   search.found
 }
 
-test "adopting replaces her pairs and meanings, and glosses only what the pairs leave open" {
+test "adopting replaces her pairs and meanings, and chooses only the meanings that the pairs leave open" {
   var draft = Example.kesh.draft()
   draft.order_translations([5, 3, 1])
   draft.remove_phrase(0)
@@ -18,10 +18,10 @@ test "adopting replaces her pairs and meanings, and glosses only what the pairs 
   expect solutions.size == 2
 
   draft.pair(0, 0)
-  draft.gloss("hama", "moon")
+  draft.choose_meaning("hama", "moon")
   for solution in solutions {
     adopt(edit draft, solution)
     expect solutions_keeping_pins(draft) == [solution]
-    expect draft.glosses.map(gloss => gloss.piece) == ["ek", "sa"]
+    expect draft.chosen_meanings.map(choice => choice.piece) == ["ek", "sa"]
   }
 }

@@ -27,7 +27,7 @@ pub data Translation {
 
 // These hold ids, so a pair stays as it is when rows are moved.
 pub data Pair { phrase: Int, translation: Int }
-pub data Gloss { piece: Text, meaning: Text }
+pub data ChosenMeaning { piece: Text, meaning: Text }
 
 pub type Draft {
   pub title: Text = "",
@@ -36,7 +36,7 @@ pub type Draft {
   pub readonly phrases: List<Phrase> = [],
   pub readonly translations: List<Translation> = [],
   pub readonly pairs: List<Pair> = [],
-  pub readonly glosses: List<Gloss> = [],
+  pub readonly chosen_meanings: List<ChosenMeaning> = [],
 } where phrases.size <= max_rows and translations.size <= max_rows
   claim every later, phrase in @phrases {
     every earlier in 0..later { @phrases[earlier].id != phrase.id }
@@ -50,11 +50,11 @@ pub type Draft {
     every earlier in 0..later { not @pairs[earlier].overlaps(pair) }
   }
 
-pub Draft is Json
+pub Draft is Json { chosen_meanings as "glosses" }
 pub Phrase is Json
 pub Translation is Json
 pub Pair is Json
-pub Gloss is Json
+pub ChosenMeaning is Json
 
 fn Pair.overlaps(self, other: Pair) -> Bool {
   @phrase == other.phrase or @translation == other.translation
@@ -312,25 +312,25 @@ pub fn Draft.tidy(edit self) {
     @phrase_at(pair.phrase) is not none and @translation_at(pair.translation) is not none
   })
 
-  @glosses = without_marks(@glosses, @phrases)
+  @chosen_meanings = without_marks(@chosen_meanings, @phrases)
 }
 
 // Older pages took a word's mark for part of its last piece, so a meaning may have been chosen for
 // "lo.". It goes to "lo", unless that has one of its own.
-fn without_marks(take glosses: List<Gloss>, phrases: [Phrase]) -> List<Gloss> {
-  if glosses.is_empty() { return glosses }
+fn without_marks(take chosen: List<ChosenMeaning>, phrases: [Phrase]) -> List<ChosenMeaning> {
+  if chosen.is_empty() { return chosen }
   words = phrases.flat_map(phrase => spelling.written_words(phrase.text))
   for word in words {
     if word.mark.is_empty() { continue }
     piece = word.pieces.last() else continue
     marked = spelling.key(piece + word.mark)
-    at = glosses.find_where(gloss => spelling.key(gloss.piece) == marked) else continue
+    at = chosen.find_where(choice => spelling.key(choice.piece) == marked) else continue
     if words.any(it => it.pieces.any(other => spelling.key(other) == marked)) { continue }
-    if glosses.any(gloss => spelling.key(gloss.piece) == spelling.key(piece)) { continue }
-    glosses[at].piece = spelling.name(piece)
+    if chosen.any(choice => spelling.key(choice.piece) == spelling.key(piece)) { continue }
+    chosen[at].piece = spelling.name(piece)
   }
 
-  glosses
+  chosen
 }
 
 pub fn Draft.remove_phrase(edit self, id: Int) {
@@ -366,16 +366,18 @@ pub fn Draft.pair(edit self, phrase: Int, translation: Int) {
 pub fn Draft.unpair(edit self, phrase: Int) { @pairs.retain(pair => pair.phrase != phrase) }
 
 // Decides what a piece means, or with none leaves it open again.
-pub fn Draft.gloss(edit self, piece: Str, meaning: Str?) {
-  @glosses.retain(gloss => spelling.key(gloss.piece) != spelling.key(piece))
-  if meaning is some(chosen) { @glosses.push(Gloss { piece, meaning: chosen }) }
+pub fn Draft.choose_meaning(edit self, piece: Str, meaning: Str?) {
+  @chosen_meanings.retain(choice => spelling.key(choice.piece) != spelling.key(piece))
+  if meaning is some(chosen) {
+    @chosen_meanings.push(ChosenMeaning { piece, meaning: chosen })
+  }
 }
 
-pub fn Draft.clear_glosses(edit self) { @glosses.clear() }
+pub fn Draft.clear_meanings(edit self) { @chosen_meanings.clear() }
 
 pub fn Draft.clear_answer(edit self) {
   @pairs.clear()
-  @glosses.clear()
+  @chosen_meanings.clear()
 }
 
 pub fn Draft.is_too_large(self) -> Bool { @excess() > 0 }

@@ -1,5 +1,5 @@
 import ../rules/roles { Role }
-import ./samples { drafted }
+import ./samples { drafted, with_roles }
 
 test "a draft comes back from its link" (title: Text, phrase: Text, tags: List<Text>) {
   var draft = Draft()
@@ -50,9 +50,9 @@ test "a link can't bring in a pair for a row that has yet to be written" {
 test "a meaning that an older page chose for a piece and its mark goes to the piece" {
   var draft = Draft()
   _ = draft.add_phrase("Lo. ka! ka tu.-mi tu.")
-  for piece in ["lo.", "ka!", "ka", "tu."] { draft.gloss(piece, "for {piece}") }
+  for piece in ["lo.", "ka!", "ka", "tu."] { draft.choose_meaning(piece, "for {piece}") }
   opened = from_fragment(to_fragment(draft)) else panic("it opens")
-  expect opened.glosses.map(gloss => "{gloss.piece} {gloss.meaning}")
+  expect opened.chosen_meanings.map(choice => "{choice.piece} {choice.meaning}")
     == ["lo for lo.", "ka! for ka!", "ka for ka", "tu. for tu."]
 }
 
@@ -73,4 +73,22 @@ test "a link's roles stay with their tags as those are tidied, and each tag gets
     == some([:subject, :verb])
   expect opened_roles(`["a","b"]`, `["verb"]`) == some([:verb, none])
   expect opened_roles(`["a",""]`, `[null,"verb"]`) == some([])
+}
+
+test "a draft is written and read with the very fields that saved puzzles and links have" {
+  var draft = with_roles("ka lo\nka", "dog / sleep\ndog\ncat cat")
+  draft.title = "Ka"
+  draft.has_free_order = true
+  draft.pair(1, 1)
+  draft.choose_meaning("lo", "sleep")
+  draft.reword(1, "a dog")
+  draft.give_role(2, 1, :other)
+  text = `{"title":"Ka","allows_synonyms":false,"has_free_order":true,`
+    + `"phrases":[{"id":0,"text":"ka lo"},{"id":1,"text":"ka"}],"translations":[`
+    + `{"id":0,"text":"dog sleep","tags":["dog","sleep"],"roles":["subject","verb"]},`
+    + `{"id":1,"text":"a dog","tags":["dog"],"reworded_from":"dog","roles":[]},`
+    + `{"id":2,"text":"cat cat","tags":["cat","cat"],"roles":[null,"other"]}],`
+    + `"pairs":[{"phrase":1,"translation":1}],"glosses":[{"piece":"lo","meaning":"sleep"}]}`
+  expect json.encode(draft) == text
+  expect from_fragment(prefix + codec.base64_url(text)) == draft
 }

@@ -4,7 +4,7 @@ import ../rules/choices { Fixed }
 import ../rules/narrowing { Pins }
 import ../rules/puzzle { Puzzle, numbers_below }
 import ../rules/roles { Grammar, Parts, Role }
-import ./draft { Draft, Gloss, Pair, Translation }
+import ./draft { Draft, ChosenMeaning, Pair, Translation }
 import ./spelling
 
 // A draft, together with the puzzle that it stands for and what its writer has decided. `pieces`
@@ -29,7 +29,7 @@ pub type Numbered {
   }
   // The pins are her pairs and chosen meanings, and no others.
   claim pins_pairs(@pins.translation_of, @draft)
-  claim pins_glosses(@pins.meaning_of, @draft.glosses, @pieces, @meanings)
+  claim pins_meanings(@pins.meaning_of, @draft.chosen_meanings, @pieces, @meanings)
 
 // The rows are the lists, with each name replaced by its number. No two numbers have the same name,
 // so a piece has one number wherever it occurs, which is what gives it one meaning throughout. And
@@ -92,16 +92,21 @@ spec fn is_among(pairs: [Pair], phrase: Int, translation: Int, draft: Draft) -> 
 }
 
 // A piece is pinned only to a meaning that she chose for it, and is pinned if she chose one. A
-// gloss whose piece or meaning has since been edited away counts for nothing.
-spec fn pins_glosses(fixed: Fixed, glosses: [Gloss], pieces: [Text], meanings: [Text]) -> Bool {
+// choice whose piece or meaning has since been edited away counts for nothing.
+spec fn pins_meanings(
+  fixed: Fixed,
+  chosen: [ChosenMeaning],
+  pieces: [Text],
+  meanings: [Text],
+) -> Bool {
   (every piece, meaning in fixed {
-    any gloss in glosses {
-      is_number_of(piece, gloss.piece, pieces) and is_number_of(meaning, gloss.meaning, meanings)
+    any choice in chosen {
+      is_number_of(piece, choice.piece, pieces) and is_number_of(meaning, choice.meaning, meanings)
     }
   })
-    and every gloss in glosses {
+    and every choice in chosen {
       every piece in 0..pieces.size {
-        if is_number_of(piece, gloss.piece, pieces) and is_listed(gloss.meaning, meanings) {
+        if is_number_of(piece, choice.piece, pieces) and is_listed(choice.meaning, meanings) {
           fixed.has(piece)
         }
       }
@@ -130,7 +135,7 @@ pub fn number(draft: Draft) -> Numbered {
 
   pins = Pins {
     translation_of: number_pairs(draft),
-    meaning_of: number_glosses(draft.glosses, pieces, meanings),
+    meaning_of: number_meanings(draft.chosen_meanings, pieces, meanings),
   }
 
   Numbered { draft, puzzle, pins, pieces, meanings }
@@ -209,14 +214,14 @@ fn number_pairs(draft: Draft) -> Fixed {
   fixed
 }
 
-fn number_glosses(glosses: [Gloss], pieces: [Text], meanings: [Text]) -> Fixed {
+fn number_meanings(chosen: [ChosenMeaning], pieces: [Text], meanings: [Text]) -> Fixed {
   proved require are_different(pieces)
-  claim pins_glosses(result, glosses, pieces, meanings)
+  claim pins_meanings(result, chosen, pieces, meanings)
 
   var fixed = Map<Int, Int>()
-  for gloss in glosses {
-    piece = number_of(gloss.piece, pieces) else continue
-    fixed[piece] = number_of(gloss.meaning, meanings) else continue
+  for choice in chosen {
+    piece = number_of(choice.piece, pieces) else continue
+    fixed[piece] = number_of(choice.meaning, meanings) else continue
   }
 
   fixed

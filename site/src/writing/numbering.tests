@@ -9,12 +9,12 @@ test "a piece has one number wherever it occurs" {
     == ["my", "bird", "plural"]
 }
 
-test "a pin follows its rows when they move, and a gloss goes when its piece does" {
+test "a pin follows its rows when they move, and a chosen meaning goes when its piece does" {
   var draft = Example.tavuli.draft()
   draft.pair(1, 8)
-  draft.gloss("sefi", "bird")
-  draft.gloss("obe", "blue")
-  draft.gloss("gone", "bird")
+  draft.choose_meaning("sefi", "bird")
+  draft.choose_meaning("obe", "blue")
+  draft.choose_meaning("gone", "bird")
   draft.remove_phrase(0)
   draft.order_translations([8])
   pins = number(draft).pins
@@ -25,12 +25,12 @@ test "a pin follows its rows when they move, and a gloss goes when its piece doe
 // A draft that came by an older link may have been saved like this.
 test "capitals don't make a second tag, or hide a chosen meaning" {
   var draft = drafted("a-b\na", "Dog x\ndog")
-  draft.gloss("B", "X")
+  draft.choose_meaning("B", "X")
   numbered = number(draft)
   expect numbered.puzzle.translations == [[0, 1], [0]]
   expect numbered.pins.meaning_of == Map.of([(1, 1)], pin => pin)
-  draft.gloss("b", none)
-  expect draft.glosses.is_empty()
+  draft.choose_meaning("b", none)
+  expect draft.chosen_meanings.is_empty()
 }
 
 test "a capital sigma is the same piece as either of the small ones" {

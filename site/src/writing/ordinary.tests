@@ -109,7 +109,7 @@ test "with a pair and a meaning chosen, looking ahead leaves just what the solut
   translation = rng.choice(all).map(it => it.translation_of[phrase]) else 0
   meaning = rng.choice(all).map(it => it.meaning_of[piece]) else 0
   draft.pair(draft.phrases[phrase].id, draft.translations[translation].id)
-  draft.gloss(names.pieces[piece], names.meanings[meaning])
+  draft.choose_meaning(names.pieces[piece], names.meanings[meaning])
   kept =
     all.filter(it => it.translation_of[phrase] == translation and it.meaning_of[piece] == meaning)
 

@@ -83,6 +83,6 @@ test "after any shuffles the key says the same, and has no translation beside it
     shuffle(edit draft, key, rng.below(1000))
     key = key_of(draft, steps) else panic("the key has gone")
     expect by_name(key, number(draft)) == said and count_beside(key) == 0
-    expect draft.pairs == first.pairs and draft.glosses == first.glosses
+    expect draft.pairs == first.pairs and draft.chosen_meanings == first.chosen_meanings
   }
 }

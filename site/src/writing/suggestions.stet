@@ -7,7 +7,7 @@ import ../rules/telling { Extra, Language, roles_in, rules_out, tags_in }
 import ./draft { Draft, max_rows }
 import ./numbering { Numbered, parts_of, word_starts }
 import ./spelling { Word }
-import ./variations { Variation, Words, variations }
+import ./variations { Variation, NumberedPhrase, variations }
 
 // The doubtful ones are there in case none of the likelier ones helps.
 const most_likely = 5
@@ -81,7 +81,7 @@ fn shortlist(
   answer: Solution,
   rivals: [Language],
 ) -> List<Variation> {
-  phrases: List<Words> = draft.phrases.map(phrase => numbered.words(phrase.text))
+  phrases: List<NumberedPhrase> = draft.phrases.map(phrase => numbered.words(phrase.text))
   taken = Set.of(numbered.puzzle.translations.map(tags => tags.sorted()))
   can_end_word = numbered.pieces.map(piece => spelling.can_end_word(piece))
   var candidates =

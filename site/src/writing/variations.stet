@@ -4,7 +4,7 @@ import ../rules/puzzle { numbers_below }
 import ../rules/roles { Role }
 
 // A phrase as its words, each of which is a list of pieces.
-pub type Words = List<List<Int>>
+pub type NumberedPhrase = List<List<Int>>
 
 pub type Change = swap(piece: Int, other: Int) | drop(piece: Int) | isolate | lengthen
 
@@ -14,7 +14,7 @@ pub type Likelihood = follows_a_pattern | plausible | doubtful
 // `source` is the place of the phrase that was changed. If that has roles, there's one for each
 // piece.
 pub data Variation {
-  words: Words,
+  words: NumberedPhrase,
   roles: List<Role>,
   source: Int,
   change: Change,
@@ -36,7 +36,11 @@ table job_of(role: Role, has_object: Bool) -> Job {
 
 // None has the same pieces in the same roles as a phrase that's there already, or as another
 // variation. `roles` has a list for each phrase.
-pub fn variations(phrases: [Words], roles: [List<Role>], piece_count: Size) -> List<Variation> {
+pub fn variations(
+  phrases: [NumberedPhrase],
+  roles: [List<Role>],
+  piece_count: Size,
+) -> List<Variation> {
   var seen = Set.of(List.filled_by(phrases.size, at => contents(phrases[at], roles[at])))
   var found = swaps(phrases, roles, piece_count)
     + drops(phrases, roles)
@@ -47,13 +51,13 @@ pub fn variations(phrases: [Words], roles: [List<Role>], piece_count: Size) -> L
 }
 
 // A number for each piece in its role.
-fn contents(words: Words, roles: [Role]) -> List<Int> {
+fn contents(words: NumberedPhrase, roles: [Role]) -> List<Int> {
   var numbers = words.flatten()
   for at, role in roles { numbers[at] = -1 - numbers[at] * Role.all.size - Int(role) }
   numbers.sorted()
 }
 
-fn swaps(phrases: [Words], roles: [List<Role>], piece_count: Size) -> List<Variation> {
+fn swaps(phrases: [NumberedPhrase], roles: [List<Role>], piece_count: Size) -> List<Variation> {
   slots = slots_of_pieces(phrases, roles, piece_count)
   var found = List<Variation>()
   for source, words in phrases {
@@ -100,7 +104,11 @@ fn share_place_in_word(a: Slot, b: Slot) -> Bool {
   a.starts_word == b.starts_word and a.ends_word == b.ends_word
 }
 
-fn slots_of_pieces(phrases: [Words], roles: [List<Role>], piece_count: Size) -> List<List<Slot>> {
+fn slots_of_pieces(
+  phrases: [NumberedPhrase],
+  roles: [List<Role>],
+  piece_count: Size,
+) -> List<List<Slot>> {
   var slots = List.filled(piece_count, List<Slot>())
   for source, words in phrases {
     pieces = words.flatten()
@@ -123,7 +131,7 @@ fn slots_of_pieces(phrases: [Words], roles: [List<Role>], piece_count: Size) -> 
   slots
 }
 
-fn drops(phrases: [Words], roles: [List<Role>]) -> List<Variation> {
+fn drops(phrases: [NumberedPhrase], roles: [List<Role>]) -> List<Variation> {
   var found = List<Variation>()
   for source, words in phrases {
     pieces = words.flatten()
@@ -147,7 +155,11 @@ fn drops(phrases: [Words], roles: [List<Role>]) -> List<Variation> {
 }
 
 // A piece by itself gives its meaning away. One that's a whole phrase already gets a second word.
-fn last_resorts(phrases: [Words], roles: [List<Role>], piece_count: Size) -> List<Variation> {
+fn last_resorts(
+  phrases: [NumberedPhrase],
+  roles: [List<Role>],
+  piece_count: Size,
+) -> List<Variation> {
   var found = List<Variation>()
   for source, words in phrases {
     pieces = words.flatten()
@@ -178,10 +190,10 @@ fn last_resorts(phrases: [Words], roles: [List<Role>], piece_count: Size) -> Lis
 }
 
 // Whether some phrase occurs both with this piece and without it.
-fn is_optional(piece: Int, phrases: [Words]) -> Bool {
+fn is_optional(piece: Int, phrases: [NumberedPhrase]) -> Bool {
   phrases.any(words => words.flatten().has(piece) and phrases.has(without(words, piece)))
 }
 
-fn without(words: Words, piece: Int) -> Words {
+fn without(words: NumberedPhrase, piece: Int) -> NumberedPhrase {
   words.map(word => word.filter(each => each != piece)).filter(word => not word.is_empty())
 }

@@ -1,7 +1,7 @@
 // 0 and 1 are prefixes, 2 and 3 are nouns, and 4 is a plural that can be left off.
-const phrases: List<Words> = [[[0, 2]], [[1, 2]], [[0, 3]], [[0, 2, 4]]]
+const phrases: List<NumberedPhrase> = [[[0, 2]], [[1, 2]], [[0, 3]], [[0, 2, 4]]]
 
-fn with_likelihood(likelihood: Likelihood) -> List<Words> {
+fn with_likelihood(likelihood: Likelihood) -> List<NumberedPhrase> {
   variations(phrases, [[], [], [], []], 5)
     .filter(it => it.likelihood == likelihood)
     .map(it => it.words)
