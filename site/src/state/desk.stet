@@ -2,10 +2,11 @@
 // here, so every change is saved and can be undone.
 import storage
 import widgets/toasts
-import ../writing/draft { Draft, max_different_pieces, max_pieces_in_row }
+import ../writing/draft { Draft }
 import ../writing/examples { Example }
 import ../writing/numbering
 import ../writing/shelf { Shelf }
+import ../writing/size_limits { excess, is_too_large, max_different_pieces, max_pieces_in_row }
 import ../writing/steps { End, Step }
 
 const too_large = "That would be too much. A row holds {max_pieces_in_row} pieces or tags, and a puzzle {max_different_pieces} different ones."
@@ -77,7 +78,7 @@ pub fn change(make_change: fn(edit Draft), field: Text? = none) {
   if changed == @draft { return }
 
   // A puzzle from an older page may start out too large, and she has to be able to cut it down.
-  if changed.is_too_large() and changed.excess() > @draft.excess() {
+  if is_too_large(changed) and excess(changed) > excess(@draft) {
     toasts.show(too_large, kind: :error)
     return
   }

@@ -2,6 +2,7 @@
 import ../rules/answers
 import ../rules/puzzle { Solution }
 import ../writing/adopting
+import ../writing/gaps { first_gap }
 import ./desk
 import ./searches
 
@@ -16,7 +17,7 @@ pub live rivals: List<Solution> = if is_ready() and @answer is some(answer) {
 }
 
 fn is_ready() -> Bool {
-  desk.draft.first_gap() is none
+  first_gap(desk.draft) is none
     and not searches.unaided.is_running
     and not (searches.pinned.is_running and searches.pinned.search.found.is_empty())
 }

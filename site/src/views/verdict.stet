@@ -4,7 +4,7 @@ import ../rules/flaws { Flaw, count_of_size, find_flaw }
 import ../rules/puzzle { occurrences }
 import ../state/desk
 import ../state/searches
-import ../writing/draft { Gap }
+import ../writing/gaps { Gap }
 import ../writing/look_alikes { LookAlikes }
 import ../writing/standing { Interruption, Standing }
 import ./labels

@@ -1,17 +1,12 @@
 // The puzzle as its writer has it: her phrases and translations, and what she has decided about
 // them.
 import json { Json }
-import unicode
 import ../rules/puzzle { numbers_below }
 import ../rules/roles { Role }
 import ./spelling
 
 // Translations are lettered from A to Z.
 pub const max_rows = 26
-
-// Far past these, one step of the search would freeze the page, and again at every reload.
-pub const max_pieces_in_row = 24
-pub const max_different_pieces = 150
 
 pub data Phrase { key id: Int, text: Text }
 
@@ -378,61 +373,4 @@ pub fn Draft.clear_meanings(edit self) { @chosen_meanings.clear() }
 pub fn Draft.clear_answer(edit self) {
   @pairs.clear()
   @chosen_meanings.clear()
-}
-
-pub fn Draft.is_too_large(self) -> Bool { @excess() > 0 }
-
-// How far it is past the limits on pieces, which apply to tags too.
-pub fn Draft.excess(self) -> Int {
-  excess_of(@phrases.map(phrase => spelling.pieces(phrase.text)))
-    + excess_of(@translations.map(translation => translation.tags))
-}
-
-fn excess_of(rows: [List<Text>]) -> Int {
-  rows.sum(row => max(row.size - max_pieces_in_row, 0))
-    + max(Set.of(rows.flatten()).size - max_different_pieces, 0)
-}
-
-// What has to be written before a verdict would mean anything. The numbers are places in the lists.
-pub type Gap =
-  | no_rows
-  | blank_phrase(Int)
-  | untagged_translation(Int)
-  | blank_translation(Int)
-  | reworded_translation(Int)
-  | tag_without_role(Int)
-
-pub fn Draft.first_gap(self) -> Gap? {
-  // A verdict is held back only for a row that really is unfinished.
-  claim match result {
-    none => true
-    some(:no_rows) => @phrases.is_empty() and @translations.is_empty()
-    some(:blank_phrase(at)) => spelling.words(@phrases[at].text).is_empty()
-    some(:untagged_translation(at)) => @translations[at].tags.is_empty()
-    some(:blank_translation(at)) => unicode.trim(@translations[at].text).is_empty()
-    some(:reworded_translation(at)) => @translations[at].needs_checking()
-      and every earlier in 0..at { not @translations[earlier].needs_checking() }
-    some(:tag_without_role(at)) => @translations[at].lacks_a_role()
-      and (every earlier in 0..at { not @translations[earlier].lacks_a_role() })
-      and every row in @translations { not row.needs_checking() }
-  }
-
-  if @is_empty() { return :no_rows }
-  if @phrases.find_where(phrase => spelling.words(phrase.text).is_empty()) is some(at) {
-    return :blank_phrase(at)
-  }
-
-  if @translations.find_where(translation => translation.tags.is_empty()) is some(at) {
-    return :untagged_translation(at)
-  }
-
-  if @translations.find_where(row => unicode.trim(row.text).is_empty()) is some(at) {
-    return :blank_translation(at)
-  }
-
-  if @translations.find_where(row => row.needs_checking()) is some(at) {
-    return :reworded_translation(at)
-  }
-
-  :tag_without_role(try @translations.find_where(row => row.lacks_a_role()))
 }

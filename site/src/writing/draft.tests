@@ -1,6 +1,8 @@
+import ./gaps { first_gap }
 import ./link
 import ./numbering { number }
 import ./samples { drafted, with_roles }
+import ./size_limits { max_pieces_in_row }
 
 fn two_by_two() -> Draft {
   var draft = Draft()
@@ -56,26 +58,6 @@ test "a draft reads back from JSON, unless it pairs a phrase twice" {
   text = json.encode(draft)
   expect json.try_decode<Draft>(text) == draft
   expect json.try_decode<Draft>(text.replace(`"phrase":1`, `"phrase":0`)) is none
-}
-
-test "a draft may have 24 pieces in a row, and 150 different ones" {
-  var draft = Draft()
-  for row in 0..15 {
-    _ = draft.add_translation("", List.filled_by(10, at => "m{row}.{at}"))
-  }
-
-  _ = draft.add_phrase("ka-".repeat(24))
-  expect not draft.is_too_large()
-  _ = draft.add_translation("", ["one more"])
-  expect draft.is_too_large()
-}
-
-test "the limits are the same for pieces and for tags" {
-  fullest = List.filled_by(15, row => List.filled_by(10, at => "w{row}.{at}").join(" ")).join("\n")
-  for (fits, too_much) in [("ka ".repeat(24), "ka ".repeat(25)), (fullest, "{fullest} more")] {
-    expect not drafted(fits, fits).is_too_large()
-    expect drafted(too_much, fits).is_too_large() and drafted(fits, too_much).is_too_large()
-  }
 }
 
 type Place = Int where 0 <= it <= 3
@@ -202,7 +184,7 @@ test "a draft is ready just when each translation has the words that it was tagg
       :send_by_link => draft = link.from_fragment(link.to_fragment(draft)) else panic("it opens")
     }
 
-    expect (draft.first_gap() is none) == model.all(row => row.words == row.tagged_words)
+    expect (first_gap(draft) is none) == model.all(row => row.words == row.tagged_words)
     expect draft.translations.map(row => row.needs_checking())
       == model.map(row => row.words != row.tagged_words)
   }
@@ -255,10 +237,10 @@ test "each use of a tag keeps its own role as tags come, go and are corrected" {
 test "a tag with no role is the last gap to be named, and its row is searched without roles" {
   var draft = with_roles("ka lo\nka sa\ntu sa", "dog / sees\ndog sleeps\ncat sleeps")
   for id in [2, 1] { draft.give_role(id, 0, :subject) }
-  expect draft.first_gap() == :tag_without_role(1)
+  expect first_gap(draft) == :tag_without_role(1)
   expect number(draft).puzzle.grammar?.parts.map(parts => parts.subject.size) == some([1, 0, 0])
   draft.reword(2, "a cat naps")
-  expect draft.first_gap() == :reworded_translation(2)
+  expect first_gap(draft) == :reworded_translation(2)
 }
 
 test "a change of role checks a reworded row, and giving a tag the role that it has doesn't" {

@@ -2,6 +2,7 @@
 import codec
 import json
 import ./draft { Draft }
+import ./size_limits { is_too_large }
 import ./spelling
 
 const prefix = "puzzle-"
@@ -14,7 +15,7 @@ pub fn from_fragment(fragment: Str) -> Draft? {
   bytes = try codec.from_base64(try fragment.strip_prefix(prefix))
   var draft = try json.try_decode<Draft>(try bytes.utf8())
   draft.tidy()
-  if draft.is_too_large() and as_older_pages_cut(draft).is_too_large() { none } else { draft }
+  if is_too_large(draft) and is_too_large(as_older_pages_cut(draft)) { none } else { draft }
 }
 
 // They took a pasted hyphen for a letter, and the links that they made still have to open.

@@ -1,4 +1,5 @@
 import ../rules/roles { Role }
+import ./gaps { first_gap }
 import ./samples { drafted, with_roles }
 
 test "a draft comes back from its link" (title: Text, phrase: Text, tags: List<Text>) {
@@ -6,7 +7,7 @@ test "a draft comes back from its link" (title: Text, phrase: Text, tags: List<T
   draft.title = title
   draft.pair(draft.add_phrase(phrase) else 0, draft.add_translation(phrase, []) else 0)
   draft.add_tags(0, tags)
-  expect from_fragment(to_fragment(draft)) == if draft.is_too_large() { none } else { draft }
+  expect from_fragment(to_fragment(draft)) == if is_too_large(draft) { none } else { draft }
 }
 
 test "a link that's been cut short is refused" {
@@ -24,13 +25,14 @@ test "a link's tags are tidied, as typed ones are" (tags: List<Text>) {
   var sent = Draft(), typed = Draft()
   _ = sent.add_translation("", tags)
   typed.add_tags(typed.add_translation("", []) else 0, tags)
-  expect from_fragment(to_fragment(sent)) == if typed.is_too_large() { none } else { typed }
+  expect from_fragment(to_fragment(sent)) == if is_too_large(typed) { none } else { typed }
 }
 
 test "a link's blank tag doesn't count as a tag" {
   var draft = Draft()
   _ = draft.add_translation("", [" ", ""])
-  expect from_fragment(to_fragment(draft))?.first_gap() == :untagged_translation(0)
+  expect first_gap(from_fragment(to_fragment(draft)) else panic("it opens"))
+    == :untagged_translation(0)
 }
 
 test "a link can't bring in a pair for a row that has yet to be written" {

@@ -10,6 +10,7 @@ import ../rules/search { Search, Verdict }
 import ./adopting { adopt }
 import ./draft { Draft }
 import ./examples { Example }
+import ./gaps { first_gap }
 import ./numbering { number }
 import ./samples { by_name, chain_of_sentences, ordinary, ordinary_sentences }
 import ./suggestions { suggest }
@@ -163,7 +164,7 @@ test "a suggested sentence keeps her answer, and rules out just the rivals that 
 
   for suggestion in suggest(draft, solutions[0], solutions[1..]) {
     var longer = copy draft
-    expect suggestion.add_to(edit longer) and longer.first_gap() is none
+    expect suggestion.add_to(edit longer) and first_gap(longer) is none
     longer_names = number(longer)
     after = slowly_solved(longer).map(solution => by_name(solution, longer_names))
     is_kept = solutions.map(solution => {

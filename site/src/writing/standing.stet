@@ -3,7 +3,7 @@
 import unicode
 import ../rules/puzzle { Solution, solves }
 import ../rules/search { Search, is_all_solutions }
-import ./draft { Gap }
+import ./gaps { Gap, first_gap }
 import ./look_alikes { LookAlikes, find_look_alikes }
 import ./numbering { Numbered }
 import ./spelling
@@ -24,9 +24,9 @@ pub fn Standing.of(numbered: Numbered, search: Search, interruption: Interruptio
   spec puzzle = numbered.puzzle
   spec is_fair = search.puzzle == puzzle and search.pins.is_empty()
   spec is_done = is_fair and search.is_finished() and is_all_solutions(search.found, puzzle)
-  claim (result is :not_ready(_)) == (numbered.draft.first_gap() is not none)
+  claim (result is :not_ready(_)) == (first_gap(numbered.draft) is not none)
   claim match result {
-    :not_ready(gap) => numbered.draft.first_gap() == gap
+    :not_ready(gap) => first_gap(numbered.draft) == gap
     :searching(found) => if is_fair {
       not search.is_finished() and interruption is none and found == search.found.size
     } else {
@@ -77,7 +77,7 @@ pub fn Standing.of(numbered: Numbered, search: Search, interruption: Interruptio
       and numbered.draft.phrases.all_distinct(row => spelling.undivided(row.text))
   }
 
-  if numbered.draft.first_gap() is some(gap) { return :not_ready(gap) }
+  if first_gap(numbered.draft) is some(gap) { return :not_ready(gap) }
   match search.verdict_on(numbered.puzzle) {
     :impossible => :impossible
     :unambiguous => match find_look_alikes(numbered.draft) {

@@ -3,6 +3,7 @@ import ../rules/pausing { Pause }
 import ../rules/puzzle { Solution, solves }
 import ../rules/search { Search, is_all_solutions }
 import ./draft { Draft }
+import ./gaps { first_gap }
 import ./look_alikes { find_look_alikes }
 import ./numbering { Numbered, number }
 import ./shelf { Shelf }
@@ -15,7 +16,7 @@ pub type Finding { numbered: Numbered, standing: Standing, turns: Int }
 spec fn is_true_of(standing: Standing, numbered: Numbered) -> Bool {
   draft = numbered.draft
   match standing {
-    :not_ready(gap) => draft.first_gap() == gap
+    :not_ready(gap) => first_gap(draft) == gap
     :searching(_) | :interrupted(_, _) => true
     :impossible => is_ready_with(0, numbered)
     :unambiguous => is_ready_with(1, numbered) and find_look_alikes(draft) is none
@@ -26,7 +27,7 @@ spec fn is_true_of(standing: Standing, numbered: Numbered) -> Bool {
 
 // The draft has no gap, and exactly this many solutions.
 spec fn is_ready_with(count: Int, numbered: Numbered) -> Bool {
-  numbered.draft.first_gap() is none and any all: List<Solution> {
+  first_gap(numbered.draft) is none and any all: List<Solution> {
     all.size == count and all.all_distinct(it => it) and is_all_solutions(all, numbered.puzzle)
   }
 }
