@@ -126,7 +126,11 @@ pub view Board() {
           thread={@threads.first_where(thread => thread.translation == at)}
         >
           <span class="english">{translation.text}</span>
-          <Tags tags={desk.puzzle.translations[at]} roles={translation.roles} meanings={@meanings}/>
+          <Tags
+            tags={desk.puzzle.translations[at]}
+            roles={translation.roles()}
+            meanings={@meanings}
+          />
         </Slip>
       }
     </ol>

@@ -4,11 +4,11 @@ import widgets/menus
 import ../rules/puzzle { numbers_below }
 import ../rules/roles { Role }
 import ../state/desk
-import ../writing/draft { Translation }
+import ../writing/translation { Translation }
 
 // There's one for each time that the translation uses the tag.
 pub view RolePickers(translation: Translation, tag: Str, letter: Str) {
-  uses = numbers_below(translation.tags.size).filter(at => translation.tags[at] == tag)
+  uses = numbers_below(translation.uses.size).filter(at => translation.uses[at].tag == tag)
 
   for use, at in uses key use {
     name = if uses.size == 1 { Text(tag) } else { "{tag} {use + 1}" }
@@ -19,7 +19,7 @@ pub view RolePickers(translation: Translation, tag: Str, letter: Str) {
 // A plain <select> won't do. Its arrow keys would give the tag each role on the way to "verb", and
 // so the row would have roles before the verb could make its guess.
 view RolePicker(translation: Translation, at: Int, label: Str) {
-  live role = translation.role_of(at)
+  live role = translation.uses.get(at)?.role
   live is_missing = @role is none and translation.lacks_a_role()
 
   fn give(chosen: Role?) {

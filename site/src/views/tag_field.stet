@@ -3,10 +3,10 @@ import icons { Icon }
 import widgets/combobox
 import widgets/list_keys
 import ../state/desk
-import ../writing/draft { Translation }
 import ../writing/entries
 import ../writing/numbering { distinct }
 import ../writing/spelling
+import ../writing/translation { Translation }
 import ./role_picker { RolePickers }
 import ./undo_keys
 
@@ -19,7 +19,7 @@ pub view TagField(translation: Translation, letter: Str) {
   // What a screen reader is told of the latest change.
   var news = ""
 
-  live chips = distinct(translation.tags).filter(tag => tag != @correcting)
+  live chips = distinct(translation.tags()).filter(tag => tag != @correcting)
   live wanted = spelling.name(@typed)
   live offered = desk.numbered.meanings.filter(tag => tag.contains(@wanted))
   live list = combobox.choices(@offered, mode: :suggest, on.pick: enter([value]))
@@ -193,7 +193,7 @@ view Chip(
   on.press: KeyEvent,
   ...span,
 ) {
-  times = translation.tags.count(other => other == tag)
+  times = translation.uses.count(use => use.tag == tag)
 
   <span class="chip" ...>
     <span

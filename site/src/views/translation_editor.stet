@@ -2,8 +2,8 @@
 import icons { Icon }
 import extra/sortable { Sortable }
 import ../state/desk
-import ../writing/draft { Translation }
 import ../writing/spelling
+import ../writing/translation { Translation }
 import ./labels
 import ./row_adder { RowAdder }
 import ./tag_field { TagField }
@@ -36,7 +36,7 @@ pub view TranslationEditor() {
 fn add(lines: [Text]) {
   desk.change(draft => {
     for line in lines {
-      known = draft.translations.flat_map(translation => translation.tags)
+      known = draft.translations.flat_map(translation => translation.tags())
       _ = draft.add_translation(line, spelling.guess_tags(line, known))
     }
   })
@@ -70,7 +70,7 @@ view TranslationRow(translation: Translation) {
       <Icon name={icons.x}/>
     </button>
     <TagField translation={translation} letter={letter}/>
-    if not translation.roles.is_empty() {
+    if translation.has_any_role() {
       <button
         class="link clear-roles"
         aria-label="Clear roles of {letter}"

@@ -1,24 +1,14 @@
 // The puzzle as its writer has it: her phrases and translations, and what she has decided about
 // them.
 import json { Json }
-import ../rules/puzzle { numbers_below }
 import ../rules/roles { Role }
 import ./spelling
+import ./translation { TagUse, Translation, has_gained, is_corrected, tidy_tags }
 
 // Translations are lettered from A to Z.
 pub const max_rows = 26
 
 pub data Phrase { key id: Int, text: Text }
-
-pub data Translation {
-  key id: Int,
-  text: Text,
-  tags: List<Text>,
-  // Once it's reworded, the words that it had when it was added or its tags were last looked at.
-  reworded_from: Text? = none,
-  // It's empty if no tag has a role, and otherwise has an entry for each tag.
-  roles: List<Role?> = [],
-}
 
 // These hold ids, so a pair stays as it is when rows are moved.
 pub data Pair { phrase: Int, translation: Int }
@@ -47,33 +37,11 @@ pub type Draft {
 
 pub Draft is Json { chosen_meanings as "glosses" }
 pub Phrase is Json
-pub Translation is Json
 pub Pair is Json
 pub ChosenMeaning is Json
 
 fn Pair.overlaps(self, other: Pair) -> Bool {
   @phrase == other.phrase or @translation == other.translation
-}
-
-pub fn Translation.tagged_words(self) -> Text { @reworded_from else @text }
-
-pub fn Translation.needs_checking(self) -> Bool {
-  claim result == (spelling.reading(@text) != spelling.reading(@tagged_words()))
-
-  @reworded_from is some(words) and spelling.reading(@text) != spelling.reading(words)
-}
-
-pub fn Translation.role_of(self, tag: Int) -> Role? { try @roles.get(tag) }
-
-// Whether each of its tags has a role. Until then, the search treats it as a row with none.
-pub fn Translation.has_all_roles(self) -> Bool {
-  not @tags.is_empty() and @roles.size == @tags.size and @roles.all(role => role is not none)
-}
-
-pub fn Translation.lacks_a_role(self) -> Bool { not @roles.is_empty() and not @has_all_roles() }
-
-fn Translation.keep_roles(edit self, roles: List<Role?>) {
-  @roles = if roles.all(role => role is none) { [] } else { roles }
 }
 
 pub fn Draft.new() -> Draft { Draft {} }
@@ -112,7 +80,8 @@ pub fn Draft.add_translation(edit self, text: Str, tags: List<Text>, roles: [Rol
 
   if @translations.size >= max_rows { return none }
   id = unused_id(@translations.map(translation => translation.id))
-  @translations.push(Translation { id, text, tags, roles: roles.map(role => some(role)) })
+  uses = List.filled_by(tags.size, at => TagUse { tag: tags[at], role: roles.get(at) })
+  @translations.push(Translation { id, text, uses })
   id
 }
 
@@ -132,21 +101,14 @@ pub fn Draft.reword(edit self, id: Int, text: Str) {
   // No rewording changes any row's tags, or passes them off as the tags of other words.
   claim @translations.size == old @translations.size
   claim every at, was in old @translations {
-    @translations[at].tags == was.tags
-      and @translations[at].roles == was.roles
+    @translations[at].uses == was.uses
       and @translations[at].text == (if was.id == id { text } else { was.text })
       and spelling.reading(@translations[at].tagged_words()) == spelling.reading(was.tagged_words())
   }
 
-  edit row = @translations[@translation_at(id) else return]
-  row.reworded_from = row.tagged_words()
-  row.text = text
-
-  // A draft whose words are back as they were equals the one that it was.
-  if not row.needs_checking() { row.reworded_from = none }
+  @translations[@translation_at(id) else return].reword(text)
 }
 
-// Each text that isn't blank is one more use of its tag, whether or not the row has that already.
 pub fn Draft.add_tags(edit self, id: Int, texts: [Text]) {
   claim @translations.size == old @translations.size
   claim every at, was in old @translations {
@@ -154,11 +116,9 @@ pub fn Draft.add_tags(edit self, id: Int, texts: [Text]) {
     if was.id == id { has_gained(row, was, tidy_tags(texts)) } else { row == was }
   }
 
-  @translations[@translation_at(id) else return].add_uses(tidy_tags(texts))
+  @translations[@translation_at(id) else return].add_tags(tidy_tags(texts))
 }
 
-// Each use of the tag becomes what she entered, and keeps its role. That's several tags if she
-// pasted a list, and none if she removed it.
 pub fn Draft.correct_tag(edit self, id: Int, tag: Text, texts: [Text]) {
   spec entered = tidy_tags(texts)
   claim @translations.size == old @translations.size
@@ -166,143 +126,43 @@ pub fn Draft.correct_tag(edit self, id: Int, tag: Text, texts: [Text]) {
     row = @translations[at]
     if was.id != id {
       row == was
-    } else if was.tags.has(tag) and entered.size == 1 {
+    } else if was.uses.any(use => use.tag == tag) and entered.size == 1 {
       is_corrected(row, was, tag, entered[0])
     }
   }
 
-  edit row = @translations[@translation_at(id) else return]
-  var tags = tidy_tags(texts)
-  if tags.find_where(it => spelling.key(it) == spelling.key(tag)) is some(at) {
-    // The tag itself stays as it is, and whatever came with it is new.
-    _ = tags.remove(at)
-    row.add_uses(tags)
-  } else if row.tags.has(tag) {
-    row.replace_uses(tag, tags)
-  } else {
-    // Another tab has taken it away since she opened it.
-    row.add_uses(tags)
-  }
+  @translations[@translation_at(id) else return].correct_tag(tag, tidy_tags(texts))
 }
 
-// Every use is still there with its role, and the new ones follow, with none.
-spec fn has_gained(row: Translation, was: Translation, tags: [Text]) -> Bool {
-  row.text == was.text
-    and row.tags.size == was.tags.size + tags.size
-    and (every at, tag in was.tags { row.tags[at] == tag and row.role_of(at) == was.role_of(at) })
-    and (every at, tag in tags {
-      spelling.key(row.tags[was.tags.size + at]) == spelling.key(tag)
-        and row.role_of(was.tags.size + at) is none
-    })
-    and if tags.is_empty() { row == was } else { not row.needs_checking() }
-}
-
-// Every use is still there with its role, and those of `from` are now uses of `to`.
-spec fn is_corrected(row: Translation, was: Translation, from: Text, to: Text) -> Bool {
-  row.text == was.text
-    and row.tags.size == was.tags.size
-    and (every at, tag in was.tags {
-      row.role_of(at) == was.role_of(at)
-        and if tag == from {
-          spelling.key(row.tags[at]) == spelling.key(to)
-        } else {
-          row.tags[at] == tag
-        }
-    })
-    and if spelling.key(from) == spelling.key(to) { row == was } else { not row.needs_checking() }
-}
-
-fn Translation.add_uses(edit self, tags: [Text]) {
-  if tags.is_empty() { return }
-  @keep_roles(List.filled_by(@tags.size, at => @role_of(at)) + List.filled(tags.size, none))
-  @tags.append(tags.map(tag => @spelling_of(tag)))
-  @reworded_from = none
-}
-
-// The other tags stay where they are, since the guess at their roles goes by that.
-fn Translation.replace_uses(edit self, gone: Text, by: [Text]) {
-  claim @id == old @id
-  claim if by.size == 1 and spelling.key(by[0]) != spelling.key(gone) {
-    is_corrected(self, old self, gone, by[0])
-  }
-
-  var tags = List<Text>(), roles = List<Role?>()
-  for at, tag in @tags {
-    invariant if by.size == 1 {
-      tags.size == at and roles.size == at and every done in 0..at {
-        roles[done] == @role_of(done)
-          and tags[done] == (if @tags[done] == gone { @spelling_of(by[0]) } else { @tags[done] })
-      }
-    }
-
-    new = if tag == gone { by.map(it => @spelling_of(it)) } else { [tag] }
-    roles.append(List.filled(new.size, @role_of(at)))
-    tags.append(new)
-  }
-
-  @tags = tags
-  @keep_roles(roles)
-  @reworded_from = none
-}
-
-// A tag that the row has is spelled as it is there, so that its uses share a chip.
-fn Translation.spelling_of(self, tag: Text) -> Text {
-  @tags.first_where(other => spelling.key(other) == spelling.key(tag)) else tag
-}
-
-// `tag` is a place in the row's tags. The first verb makes a guess at the other tags' roles too.
-pub fn Draft.give_role(edit self, id: Int, tag: Int, role: Role?) {
+pub fn Draft.give_role(edit self, id: Int, place: Int, role: Role?) {
   // Only that row changes, and it keeps its words and its tags.
   claim @translations.size == old @translations.size
   claim every at, was in old @translations {
     row = @translations[at]
-    if was.id == id and 0 <= tag < was.tags.size {
-      row.role_of(tag) == role and row.text == was.text and row.tags == was.tags
+    if was.id == id and 0 <= place < was.uses.size {
+      row.uses[place].role == role
+        and row.text == was.text
+        and row.uses.map(use => use.tag) == was.uses.map(use => use.tag)
     } else {
       row == was
     }
   }
 
-  edit row = @translations[@translation_at(id) else return]
-  if not 0 <= tag < row.tags.size or row.role_of(tag) == role { return }
-
-  is_guess = role == :verb and row.roles.is_empty()
-  roles: List<Role?> = List.filled_by(row.tags.size, at => {
-    if at == tag { return role }
-    if not is_guess { return row.role_of(at) }
-    if at < tag { :subject } else { :object }
-  })
-
-  row.keep_roles(roles)
-  row.reworded_from = none
+  @translations[@translation_at(id) else return].give_role(place, role)
 }
 
 pub fn Draft.clear_roles(edit self, id: Int) {
-  edit row = @translations[@translation_at(id) else return]
-  if not row.roles.is_empty() { row.reworded_from = none }
-  row.roles.clear()
+  @translations[@translation_at(id) else return].clear_roles()
 }
 
 pub fn Draft.confirm_tags(edit self, id: Int) {
-  @translations[@translation_at(id) else return].reworded_from = none
-}
-
-fn tidy_tags(tags: [Text]) -> List<Text> {
-  tags.map(tag => spelling.name(tag)).filter(tag => not tag.is_empty())
+  @translations[@translation_at(id) else return].confirm_tags()
 }
 
 // Puts a draft that came from outside into the form that the editor keeps. A pair with a missing
 // row has to go, or the next row that's added could get that id, and the pair with it.
 pub fn Draft.tidy(edit self) {
-  for edit row in @translations {
-    if not row.roles.is_empty() {
-      kept = numbers_below(row.tags.size).filter(at => not spelling.name(row.tags[at]).is_empty())
-      row.keep_roles(kept.map(at => row.role_of(at)))
-    }
-
-    row.tags = tidy_tags(row.tags)
-  }
-
+  for edit row in @translations { row.tidy() }
   @pairs = @pairs.filter(pair => {
     @phrase_at(pair.phrase) is not none and @translation_at(pair.translation) is not none
   })

@@ -18,7 +18,7 @@ pub fn first_gap(draft: Draft) -> Gap? {
     none => true
     some(:no_rows) => draft.phrases.is_empty() and draft.translations.is_empty()
     some(:blank_phrase(at)) => spelling.words(draft.phrases[at].text).is_empty()
-    some(:untagged_translation(at)) => draft.translations[at].tags.is_empty()
+    some(:untagged_translation(at)) => draft.translations[at].uses.is_empty()
     some(:blank_translation(at)) => unicode.trim(draft.translations[at].text).is_empty()
     some(:reworded_translation(at)) => draft.translations[at].needs_checking()
       and every earlier in 0..at { not draft.translations[earlier].needs_checking() }
@@ -32,7 +32,7 @@ pub fn first_gap(draft: Draft) -> Gap? {
     return :blank_phrase(at)
   }
 
-  if draft.translations.find_where(translation => translation.tags.is_empty()) is some(at) {
+  if draft.translations.find_where(translation => translation.uses.is_empty()) is some(at) {
     return :untagged_translation(at)
   }
 

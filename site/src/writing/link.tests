@@ -67,14 +67,14 @@ test "roles and the switch come back from a link" (roles: List<Role?>, has_free_
 
 fn opened_roles(tags: Str, roles: Str) -> List<Role?>? {
   text = "\{\"translations\":[\{\"id\":0,\"text\":\"t\",\"tags\":{tags},\"roles\":{roles}}]}"
-  from_fragment(prefix + codec.base64_url(text))?.translations[0].roles
+  from_fragment(prefix + codec.base64_url(text))?.translations[0].roles()
 }
 
 test "a link's roles stay with their tags as those are tidied, and each tag gets an entry" {
   expect opened_roles(`["a"," ","b"]`, `["subject","other","verb","object"]`)
     == some([:subject, :verb])
   expect opened_roles(`["a","b"]`, `["verb"]`) == some([:verb, none])
-  expect opened_roles(`["a",""]`, `[null,"verb"]`) == some([])
+  expect opened_roles(`["a",""]`, `[null,"verb"]`) == some([none])
 }
 
 test "a draft is written and read with the very fields that saved puzzles and links have" {

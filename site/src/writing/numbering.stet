@@ -4,8 +4,9 @@ import ../rules/choices { Fixed }
 import ../rules/narrowing { Pins }
 import ../rules/puzzle { Puzzle, numbers_below }
 import ../rules/roles { Grammar, Parts, Role }
-import ./draft { Draft, ChosenMeaning, Pair, Translation }
+import ./draft { Draft, ChosenMeaning, Pair }
 import ./spelling
+import ./translation { Translation }
 
 // A draft, together with the puzzle that it stands for and what its writer has decided. `pieces`
 // and `meanings` have the name of each number.
@@ -18,7 +19,11 @@ pub type Numbered {
 }
   // The puzzle has the draft's rows, in their order, and its switch.
   claim is_numbering(@puzzle.phrases, @draft.phrases.map(it => spelling.pieces(it.text)), @pieces)
-  claim is_numbering(@puzzle.translations, @draft.translations.map(it => it.tags), @meanings)
+  claim is_numbering(
+    @puzzle.translations,
+    @draft.translations.map(it => it.uses.map(use => use.tag)),
+    @meanings,
+  )
   claim @puzzle.piece_count == @pieces.size and @puzzle.meaning_count == @meanings.size
   claim @puzzle.allows_synonyms == @draft.allows_synonyms
   // It has the draft's roles, words and other switch, if any row has a role on each of its tags.
@@ -68,8 +73,8 @@ spec fn is_grammar_of(grammar: Grammar, draft: Draft, translations: [List<Int>])
 
 // A part is just the row's tags that have its role.
 spec fn is_part(part: [Int], role: Role, row: Translation, tags: [Int]) -> Bool {
-  places = range_list(0, tags.size)
-    .filter(at => row.has_all_roles() and row.roles.get(at) == some(some(role)))
+  places =
+    range_list(0, tags.size).filter(at => row.has_all_roles() and row.uses.get(at)?.role == role)
   part == places.map(at => tags[at])
 }
 
@@ -122,7 +127,7 @@ pub fn number(draft: Draft) -> Numbered {
   claim never panics
 
   (pieces, phrases) = number_names(draft.phrases.map(phrase => spelling.pieces(phrase.text)))
-  (meanings, translations) = number_names(draft.translations.map(translation => translation.tags))
+  (meanings, translations) = number_names(draft.translations.map(translation => translation.tags()))
   puzzle = Puzzle {
     phrases,
     translations,
@@ -147,7 +152,7 @@ fn number_roles(draft: Draft, translations: [List<Int>]) -> Grammar? {
     starts_word: draft.phrases.map(phrase => word_starts(spelling.words(phrase.text))),
     parts: List.filled_by(translations.size, at => {
       row = draft.translations[at]
-      if row.has_all_roles() { parts_of(translations[at], row.roles) } else { Parts {} }
+      if row.has_all_roles() { parts_of(translations[at], row.roles()) } else { Parts {} }
     }),
     has_free_order: draft.has_free_order,
   }

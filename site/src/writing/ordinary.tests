@@ -81,11 +81,11 @@ test "the order in which tags are listed is no evidence" (seed: Int) {
   draft = ordinary_sentences(seed)
   var relisted = copy draft, rng = random.new(seed)
   for row in draft.translations {
-    var places = List.filled_by(row.tags.size, at => at)
-    rng.shuffle(edit places)
+    var uses = copy row.uses
+    rng.shuffle(edit uses)
     relisted.remove_translation(row.id)
-    roles = places.filter_map(at => row.role_of(at))
-    _ = relisted.add_translation(row.text, places.map(at => row.tags[at]), roles: roles)
+    roles = uses.filter_map(use => use.role)
+    _ = relisted.add_translation(row.text, uses.map(use => use.tag), roles: roles)
   }
 
   expect named_solutions(relisted) == named_solutions(draft)

@@ -11,7 +11,7 @@ pub fn is_too_large(draft: Draft) -> Bool { excess(draft) > 0 }
 // How far it is past the limits on pieces, which apply to tags too.
 pub fn excess(draft: Draft) -> Int {
   excess_of(draft.phrases.map(phrase => spelling.pieces(phrase.text)))
-    + excess_of(draft.translations.map(translation => translation.tags))
+    + excess_of(draft.translations.map(translation => translation.tags()))
 }
 
 fn excess_of(rows: [List<Text>]) -> Int {

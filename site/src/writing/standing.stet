@@ -68,7 +68,9 @@ pub fn Standing.of(numbered: Numbered, search: Search, interruption: Interruptio
 
   // The search leaves out the roles of a row that has only some.
   claim if result == :unambiguous {
-    every row in numbered.draft.translations { row.roles.is_empty() or row.has_all_roles() }
+    every row in numbered.draft.translations {
+      row.uses.all(use => use.role is none) or row.has_all_roles()
+    }
   }
 
   // A solver has only the handout, where two rows that read the same could trade places.

@@ -85,7 +85,7 @@ pub fn Findings.next(self, shelf: Shelf, open_id: Int) -> Int? {
   (try waiting.min()).2
 }
 
-fn size_of(draft: Draft) -> Int { draft.translations.sum(row => row.tags.size) }
+fn size_of(draft: Draft) -> Int { draft.translations.sum(row => row.uses.size) }
 
 // A turn has one step for the largest puzzles, and about twenty for an ordinary one.
 fn steps_in_turn(draft: Draft) -> Int { 1 + 500 / max(size_of(draft), 1) }
