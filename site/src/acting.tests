@@ -1,8 +1,9 @@
 // Things that a writer does on the page, which the page tests share.
-import test_tabs { BrowserTab, css, open_tab }
+import test_tabs { BrowserTab, css, open_blank_tab, open_tab }
 import ./reading { Key, key }
 import ./writing/draft { Draft }
 import ./writing/link
+import ./writing/samples { older_shelf }
 
 // The rest of the test runs in Chromium, since the simulated browser can't answer a question about
 // layout.
@@ -12,6 +13,14 @@ pub fn link_to(draft: Draft) -> Text { "/#{link.to_fragment(draft)}" }
 
 // Opens it by its link, in a new tab.
 pub fn open_draft(draft: Draft) -> BrowserTab { open_tab(link_to(draft)) }
+
+// A new tab in a browser where an older page saved these puzzles. The last of them is open.
+pub fn open_shelf(drafts: [Draft]) -> BrowserTab {
+  tab = open_blank_tab()
+  tab.store(:local, "shelf", older_shelf(drafts))
+  tab.visit("/")
+  tab
+}
 
 // The address of the link that the page gives out.
 pub fn copy_link(tab: BrowserTab) -> Text {

@@ -5,8 +5,9 @@ import widgets/toasts
 import ../writing/draft { Draft }
 import ../writing/examples { Example }
 import ../writing/numbering
+import ../writing/older_pages { is_too_large_to_keep }
 import ../writing/shelf { Shelf }
-import ../writing/size_limits { excess, is_too_large, max_different_pieces, max_pieces_in_row }
+import ../writing/size_limits { max_different_pieces, max_pieces_in_row }
 import ../writing/steps { End, Step }
 
 const too_large = "That would be too much. A row holds {max_pieces_in_row} pieces or tags, and a puzzle {max_different_pieces} different ones."
@@ -76,9 +77,7 @@ pub fn change(make_change: fn(edit Draft), field: Text? = none) {
   var changed = copy @draft
   make_change(edit changed)
   if changed == @draft { return }
-
-  // A puzzle from an older page may start out too large, and she has to be able to cut it down.
-  if is_too_large(changed) and excess(changed) > excess(@draft) {
+  if is_too_large_to_keep(changed, @draft) {
     toasts.show(too_large, kind: :error)
     return
   }

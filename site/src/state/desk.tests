@@ -1,11 +1,10 @@
-import codec
 import json
 import random
 import test_tabs { BrowserTab, css, open_blank_tab, open_tab, role, wait }
-import ../acting { delete_puzzle, enter, link_to, open_draft, open_example, open_saved }
-import ../reading { drawn, verdict }
+import ../acting { delete_puzzle, enter, link_to, open_draft, open_example, open_saved, open_shelf }
+import ../reading { drawn }
 import ../writing/examples { Example }
-import ../writing/samples { drafted, older_shelf }
+import ../writing/samples { drafted }
 
 with test_tabs
 
@@ -122,9 +121,7 @@ type Unheard = edit_to_another | edit_to_this | deletion
 
 // To a tab, this is how it looks when another has saved at the same moment.
 test "an edit or an Undo erases nothing that the tab has yet to hear of" {
-  tab = open_blank_tab()
-  tab.store(:local, "shelf", older_shelf([titled("Other"), titled("Own")]))
-  tab.visit("/")
+  tab = open_shelf([titled("Other"), titled("Own")])
   respell(tab, "mu")
   tab.type("New phrase", "ri")
 
@@ -188,21 +185,6 @@ test "puzzles can be opened and undone when the browser can't save" {
   expect shown(tab) == "Kesh: homa"
   for _ in 0..2 { tab.click("Undo") }
   expect shown(tab) == "Tavuli: na-mula" and not says_deleted(tab)
-}
-
-test "puzzles that an older page saved open with their rows, tags and pairs, and need no checking" {
-  older = `{"title":"Old","allows_synonyms":false,"phrases":[{"id":0,"text":"ka-mi"},{"id":3,"text":"ka"}],"translations":[{"id":0,"text":"a cat","tags":["dog"]},{"id":1,"text":"my cat","tags":["my","dog"]}],"pairs":[{"phrase":3,"translation":0}],"glosses":[]}`
-  tab = open_blank_tab()
-  if each(true, false) {
-    tab.store(:local, "shelf", `{"drafts":[{"title":"Tavuli"},` + older + `],"open_at":1}`)
-    tab.visit("/")
-  } else {
-    tab.visit("/#puzzle-{codec.base64_url(older)}")
-  }
-
-  expect verdict(tab)[0] == "Unambiguous" and drawn(tab, "paired") == ["2–A"]
-  expect tab.texts(css(".translations .tag")) == ["dog", "my", "dog"]
-  expect listed(tab) == ["Tavuli", "Old"] and shown(tab) == "Old: ka-mi"
 }
 
 // In the model, each puzzle has a title of its own, and is a list of phrases.

@@ -67,18 +67,3 @@ test "however a puzzle gets in, its pasted hyphens divide it" {
   expect tab.texts(css(".phrases .piece")) == ["ka", "mi", "ka"]
   expect verdict(tab)[0] == "Unambiguous"
 }
-
-test "an older puzzle that its pasted hyphens put past the limits opens, and can't grow" {
-  long = "ka\u{2011}".repeat(25)
-  tab = bring_in(drafted("{long}\n{long}", "dog\ncat"), each(Way.link, Way.saved))
-  tab.click("Write")
-  expect tab.value("Phrase 1") == long and tab.value("Translation B") == "cat"
-  tab.type("Phrase 1", "mu")
-  expect tab.count(css(".toast")) == 0
-
-  tab.click("Cut {"ka".repeat(25)} after k")
-  expect tab.has_text(css(".toast"), "That would be too much.")
-  tab.reload()
-  tab.click("Write")
-  expect tab.value("Phrase 1") == "mu" and tab.value("Phrase 2") == long
-}

@@ -1,8 +1,8 @@
-import test_tabs { BrowserTab, css, open_blank_tab, open_tab, role, wait }
-import ../acting { delete_puzzle, open_example, open_saved, pair, write }
+import test_tabs { BrowserTab, css, open_tab, role, wait }
+import ../acting { delete_puzzle, open_example, open_saved, open_shelf, pair, write }
 import ../reading { drawn, verdict }
 import ../writing/draft { Draft }
-import ../writing/samples { drafted, frucht, long_refutation, older_shelf }
+import ../writing/samples { drafted, frucht, long_refutation }
 
 with test_tabs
 
@@ -23,14 +23,6 @@ fn ticked_after_look(tab: BrowserTab) -> List<Text> {
   open = ticked(tab)
   tab.press("escape")
   open
-}
-
-// The last of the puzzles is open.
-fn open_shelf(drafts: [Draft]) -> BrowserTab {
-  tab = open_blank_tab()
-  tab.store(:local, "shelf", older_shelf(drafts))
-  tab.visit("/")
-  tab
 }
 
 const tavuli = "Tavuli (12 phrases) Ambiguous, 2 solutions"

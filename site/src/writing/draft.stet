@@ -2,6 +2,7 @@
 // them.
 import json { Json }
 import ../rules/roles { Role }
+import ./older_pages
 import ./spelling
 import ./translation { TagUse, Translation, has_gained, is_corrected, tidy_tags }
 
@@ -167,25 +168,7 @@ pub fn Draft.tidy(edit self) {
     @phrase_at(pair.phrase) is not none and @translation_at(pair.translation) is not none
   })
 
-  @chosen_meanings = without_marks(@chosen_meanings, @phrases)
-}
-
-// Older pages took a word's mark for part of its last piece, so a meaning may have been chosen for
-// "lo.". It goes to "lo", unless that has one of its own.
-fn without_marks(take chosen: List<ChosenMeaning>, phrases: [Phrase]) -> List<ChosenMeaning> {
-  if chosen.is_empty() { return chosen }
-  words = phrases.flat_map(phrase => spelling.written_words(phrase.text))
-  for word in words {
-    if word.mark.is_empty() { continue }
-    piece = word.pieces.last() else continue
-    marked = spelling.key(piece + word.mark)
-    at = chosen.find_where(choice => spelling.key(choice.piece) == marked) else continue
-    if words.any(it => it.pieces.any(other => spelling.key(other) == marked)) { continue }
-    if chosen.any(choice => spelling.key(choice.piece) == spelling.key(piece)) { continue }
-    chosen[at].piece = spelling.name(piece)
-  }
-
-  chosen
+  @chosen_meanings = older_pages.without_marks(@chosen_meanings, @phrases)
 }
 
 pub fn Draft.remove_phrase(edit self, id: Int) {

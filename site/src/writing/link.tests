@@ -1,6 +1,7 @@
 import ../rules/roles { Role }
 import ./gaps { first_gap }
 import ./samples { drafted, with_roles }
+import ./size_limits { is_too_large }
 
 test "a draft comes back from its link" (title: Text, phrase: Text, tags: List<Text>) {
   var draft = Draft()
@@ -47,15 +48,6 @@ test "a link can't bring in a pair for a row that has yet to be written" {
   draft.pair(1, 2)
   draft.pair(2, 1)
   expect from_fragment(to_fragment(draft)) == expected
-}
-
-test "a meaning that an older page chose for a piece and its mark goes to the piece" {
-  var draft = Draft()
-  _ = draft.add_phrase("Lo. ka! ka tu.-mi tu.")
-  for piece in ["lo.", "ka!", "ka", "tu."] { draft.choose_meaning(piece, "for {piece}") }
-  opened = from_fragment(to_fragment(draft)) else panic("it opens")
-  expect opened.chosen_meanings.map(choice => "{choice.piece} {choice.meaning}")
-    == ["lo for lo.", "ka! for ka!", "ka for ka", "tu. for tu."]
 }
 
 test "roles and the switch come back from a link" (roles: List<Role?>, has_free_order: Bool) {

@@ -2,10 +2,11 @@
 // changes when another is deleted.
 import json { Json }
 import ./draft { Draft }
+import ./older_pages
 import ./steps { End, Step }
 
-// `open_at` is the place of the one that was last opened. Older pages saved no ids, so until a
-// shelf has some, each puzzle's id is its place.
+// `open_at` is the place of the one that was last opened. `ids` may be empty, so it's read
+// through `all_ids`.
 pub type Shelf { pub readonly drafts: List<Draft>, open_at: Int, ids: List<Int> = [] }
   claim 0 <= @open_at < @drafts.size
   claim @ids.is_empty() or @ids.size == @drafts.size
@@ -25,9 +26,7 @@ pub fn Shelf.read(text: Str) -> Shelf? {
   shelf
 }
 
-fn Shelf.all_ids(self) -> List<Int> {
-  if @ids.is_empty() { List.filled_by(@drafts.size, at => at) } else { @ids }
-}
+fn Shelf.all_ids(self) -> List<Int> { older_pages.puzzle_ids(@ids, @drafts.size) }
 
 pub fn Shelf.id_at(self, at: Int) -> Int { @all_ids()[at] }
 
