@@ -50,10 +50,6 @@ task choose_puzzle {
 var undos = List<Step>()
 var redos = List<Step>()
 
-// It tells a caller whether its change was made, since the draft also changes with other tabs'
-// edits.
-pub var steps_taken = 0
-
 // The field that made the latest change, so that a run of typing is undone as one.
 var typing_in: Text? = none
 
@@ -73,13 +69,14 @@ pub live pins = @numbered.pins
 pub live can_undo = @undos.last() is some(step) and @shelf.allows(step)
 pub live can_redo = @redos.last() is some(step) and @shelf.allows(step)
 
-pub fn change(make_change: fn(edit Draft), field: Text? = none) {
+// Returns whether the draft was changed.
+pub fn change(make_change: fn(edit Draft), field: Text? = none) -> ignorable Bool {
   var changed = copy @draft
   make_change(edit changed)
-  if changed == @draft { return }
+  if changed == @draft { return false }
   if is_too_large_to_keep(changed, @draft) {
     toasts.show(too_large, kind: :error)
-    return
+    return false
   }
 
   perform(:rewrite(@open_id, @draft, changed), field: field)
@@ -96,7 +93,6 @@ fn perform(take step: Step, field: Text? = none) -> ignorable Bool {
   if @undos.size > max_undos { _ = @undos.remove(0) }
   @redos.clear()
   @typing_in = field
-  @steps_taken += 1
   true
 }
 

@@ -26,15 +26,9 @@ pub view PhraseEditor() {
       noun="phrase"
       example="na-mula zan"
       rows={desk.draft.phrases.size}
-      on.add={add(value)}
+      add_row={(draft, line) => _ = draft.add_phrase(line)}
     />
   </section>
-}
-
-fn add(lines: [Text]) {
-  desk.change(draft => {
-    for line in lines { _ = draft.add_phrase(line) }
-  })
 }
 
 fn reorder(move: sortable.Move<Int>) {

@@ -2,19 +2,21 @@
 import unicode
 import ../state/desk
 import ../state/unadded
-import ../writing/draft { max_rows }
+import ../writing/draft { Draft, max_rows }
 
 // Each line becomes a row, so a whole list can be pasted. Lines that find no room stay in the
 // field.
-pub view RowAdder(noun: Str, example: Str, rows: Int, on.add: List<Text>) {
+pub view RowAdder(noun: Str, example: Str, rows: Int, add_row: fn(edit Draft, Str)) {
   live text = unadded.text_in(noun) else ""
 
   fn add_lines() {
     lines = @text.lines().map(line => Text(unicode.trim(line))).filter(line => not line.is_empty())
     room = min(lines.size, max_rows - rows)
-    before = desk.steps_taken
-    on.add(lines[..room].list())
-    if desk.steps_taken != before { unadded.keep(noun, lines[room..].join("\n")) }
+    is_added = desk.change(draft => {
+      for line in lines[..room] { add_row(edit draft, line) }
+    })
+
+    if is_added { unadded.keep(noun, lines[room..].join("\n")) }
     Window.scroll_into_view("after-{noun}s")
   }
 

@@ -9,6 +9,7 @@ import ../writing/spelling
 import ../writing/translation { Translation }
 import ./role_picker { RolePickers }
 import ./undo_keys
+import ./unentered
 
 pub view TagField(translation: Translation, letter: Str) {
   var typed = ""
@@ -41,15 +42,14 @@ pub view TagField(translation: Translation, letter: Str) {
 
   fn change(corrected: Text?, tags: [Text]) {
     if corrected is none and tags.is_empty() { return }
-    steps_before = desk.steps_taken
-    desk.change(draft => {
+    is_changed = desk.change(draft => {
       match corrected {
         none => draft.add_tags(translation.id, tags)
         some(tag) => draft.correct_tag(translation.id, tag, tags)
       }
     })
 
-    if desk.steps_taken == steps_before { return }
+    if not is_changed { return }
     @news = if tags.is_empty() {
       "Removed: {corrected else ""}"
     } else {
@@ -178,7 +178,7 @@ pub view TagField(translation: Translation, letter: Str) {
 // To leave a field enters its text, which could move a chip from under the pointer. So a chip, in
 // any row, leaves the focus there until its press is over.
 fn is_typing_a_tag() -> Bool {
-  not Window.find(".tagger input:focus:not(:placeholder-shown)", "id").is_empty()
+  unentered.has_focus(among: ".tagger :not(:placeholder-shown)")
 }
 
 // A tag that's needed twice, as "plural" is in "dogs see cats", has a count, and a role for each

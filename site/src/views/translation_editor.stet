@@ -2,6 +2,7 @@
 import icons { Icon }
 import extra/sortable { Sortable }
 import ../state/desk
+import ../writing/draft { Draft }
 import ../writing/spelling
 import ../writing/translation { Translation }
 import ./labels
@@ -28,18 +29,14 @@ pub view TranslationEditor() {
       noun="translation"
       example="my red boat"
       rows={desk.draft.translations.size}
-      on.add={add(value)}
+      add_row={add_with_guessed_tags}
     />
   </section>
 }
 
-fn add(lines: [Text]) {
-  desk.change(draft => {
-    for line in lines {
-      known = draft.translations.flat_map(translation => translation.tags())
-      _ = draft.add_translation(line, spelling.guess_tags(line, known))
-    }
-  })
+fn add_with_guessed_tags(edit draft: Draft, line: Str) {
+  known = draft.translations.flat_map(translation => translation.tags())
+  _ = draft.add_translation(line, spelling.guess_tags(line, known))
 }
 
 fn reorder(move: sortable.Move<Int>) {

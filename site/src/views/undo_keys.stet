@@ -1,10 +1,13 @@
 // Keeps the browser's own undo, which goes back through every field that she has typed in, to text
-// that's yet to be entered. A field has the class "unentered" while it holds such text.
+// that's yet to be entered.
 import browser
+import ./unentered
 
-// The shortcuts leave Ctrl+Z to the browser in any text field, so they're told only of those.
+// The shortcuts' listener leaves Ctrl+Z to the browser if the event says that it's from a text
+// field. Most fields here save each key as an edit, and there it has to be the page's Undo. So the
+// listener gets a copy of the event, in which only a field with unentered text is a text field.
 pub fn as_shortcut(key: KeyEvent) -> KeyEvent {
-  KeyEvent { ..key, in_text_field: not Window.find(".unentered:focus", "id").is_empty() }
+  KeyEvent { ..key, in_text_field: unentered.has_focus() }
 }
 
 pub fn is_undo_or_redo(change: TextEvent) -> Bool {
