@@ -2,125 +2,49 @@
 import icons { Icon }
 import widgets/combobox
 import widgets/list_keys
-import ../state/desk
 import ../writing/entries
-import ../writing/numbering { distinct }
-import ../writing/spelling
 import ../writing/translation { Translation }
 import ./role_picker { RolePickers }
+import ./tag_entry { tag_entry }
 import ./undo_keys
 import ./unentered
 
 pub view TagField(translation: Translation, letter: Str) {
-  var typed = ""
-
-  // The tag that's been put back in the field. The row keeps it until its correction is entered.
-  var correcting: Text? = none
-
-  // What a screen reader is told of the latest change.
-  var news = ""
-
-  live chips = distinct(translation.tags()).filter(tag => tag != @correcting)
-  live wanted = spelling.name(@typed)
-  live offered = desk.numbered.meanings.filter(tag => tag.contains(@wanted))
-  live list = combobox.choices(@offered, mode: :suggest, on.pick: enter([value]))
-
-  // An option that she had moved to was for other text, so Enter mustn't take it now.
-  fn fill(text: Str, corrected: Text? = none) {
-    @list.close()
-    @typed = text
-    @correcting = corrected
-  }
-
-  // Every way of ending a tag comes here.
-  fn enter(texts: [Text]) {
-    tags = texts.map(text => spelling.name(text)).filter(tag => not tag.is_empty())
-    corrected = copy @correcting
-    fill("")
-    change(corrected, tags)
-  }
-
-  fn change(corrected: Text?, tags: [Text]) {
-    if corrected is none and tags.is_empty() { return }
-    is_changed = desk.change(draft => {
-      match corrected {
-        none => draft.add_tags(translation.id, tags)
-        some(tag) => draft.correct_tag(translation.id, tag, tags)
-      }
-    })
-
-    if not is_changed { return }
-    @news = if tags.is_empty() {
-      "Removed: {corrected else ""}"
-    } else {
-      "Added: {tags.join(", ")}"
-    }
-  }
+  live entry = tag_entry(translation)
 
   // A separator that an undo puts back ends no tag, or that would change the puzzle.
   fn type_in(text: Str, input: TextEvent) {
-    parts = if undo_keys.is_undo_or_redo(input) { [Text(text)] } else { entries.cut(@typed, text) }
-    for part in parts[..parts.size - 1] { enter([part]) }
-    @typed = parts[parts.size - 1]
-    @list.start_over()
+    parts = if undo_keys.is_undo_or_redo(input) {
+      [Text(text)]
+    } else {
+      entries.cut(@entry.typed, text)
+    }
+
+    for part in parts[..parts.size - 1] { @entry.enter([part]) }
+    @entry.keep_typing(parts[parts.size - 1])
   }
 
   fn paste(pasted: TextEvent) {
     (from, to) = pasted.selection else return
-    (before, after) = (Text(@typed[..from]), Text(@typed[to..]))
+    (before, after) = (Text(@entry.typed[..from]), Text(@entry.typed[to..]))
     parts = entries.cut(before + after, before + pasted.text + after)
     if parts.size == 1 { return }
     pasted.prevent_default()
-    enter(parts)
+    @entry.enter(parts)
   }
 
-  fn open(tag: Text) {
-    enter([@typed])
-    fill(tag, corrected: tag)
-    @news = "Editing: {tag}"
-    Window.focus("tags-{letter}")
-    Window.place_caret("tags-{letter}", tag)
-  }
-
-  fn repeat(tag: Text) {
-    if is_typing_a_tag() { Window.focus("tags-{letter}") }
-    enter([@typed])
-    change(none, [tag])
-  }
-
-  fn remove(tag: Text) {
-    enter([@typed])
-    change(tag, [])
-    Window.focus("tags-{letter}")
-  }
-
-  // The field is the place after the last chip.
-  fn move_focus(move: list_keys.Move, from: Size) {
-    to = list_keys.item_after(move, from, @chips.size + 1, :stop, _ => true) else return
-    Window.focus_match("#tagger-{letter} .chip-remove, #tags-{letter}", to)
-  }
-
-  fn press_in_field(key: KeyEvent) {
-    if @list.press(key) { return }
+  fn press(key: KeyEvent) {
+    if @entry.list.press(key) { return }
+    is_empty = @entry.typed.is_empty()
     match key.key {
-      "Enter" => enter([@typed])
-      "Escape" if @correcting is not none => fill("")
-      "Backspace" if @typed.is_empty() and not key.repeat => {
-        if @correcting is none { open(copy (@chips.last() else return)) } else { enter([]) }
+      "Enter" => @entry.enter_typed()
+      "Escape" if @entry.correcting is not none => @entry.stop_correcting()
+      "Backspace" if is_empty and not key.repeat => match @entry.correcting {
+        none => open_tag(@entry, letter, copy (@entry.chips.last() else return))
+        some(_) => @entry.enter_typed()
       }
-      "ArrowLeft" if @typed.is_empty() => move_focus(:previous, @chips.size)
+      "ArrowLeft" if is_empty => move_focus(@entry, letter, :previous, @entry.chips.size)
       else => return
-    }
-
-    key.prevent_default()
-  }
-
-  fn press_on_chip(key: KeyEvent, tag: Text) {
-    at = @chips.find(tag) else return
-    match key.key {
-      "Backspace" => open(tag)
-      "Delete" | "Enter" | " " => remove(tag)
-      else => move_focus(list_keys.move_for(key.key, :row) else return, at)
     }
 
     key.prevent_default()
@@ -131,48 +55,87 @@ pub view TagField(translation: Translation, letter: Str) {
       class="multi-select"
       on.click={
         if not event.target_is_self { return }
-        Window.focus("tags-{letter}")
-        @list.open()
+        focus_input(letter)
+        @entry.list.open()
       }
     >
-      for tag in @chips {
-        <Chip
-          translation={translation}
-          tag={tag}
-          letter={letter}
-          on.open={open(tag)}
-          on.mousedown={if is_typing_a_tag() { event.prevent_default() }}
-          on.repeat={repeat(tag)}
-          on.remove={remove(tag)}
-          on.press={press_on_chip(value, tag)}
-        />
-      }
+      <Chips entry={@entry} translation={translation} letter={letter}/>
       <input
         id="tags-{letter}"
-        class.unentered={not @typed.is_empty() or @correcting is not none}
+        class.unentered={not @entry.typed.is_empty() or @entry.correcting is not none}
         type="text"
         role="combobox"
         aria-label="Tags of {letter}"
         aria-autocomplete="list"
-        aria-expanded={@list.is_showing}
-        aria-controls={@list.id}
-        aria-activedescendant={@list.active_id}
+        aria-expanded={@entry.list.is_showing}
+        aria-controls={@entry.list.id}
+        aria-activedescendant={@entry.list.active_id}
         placeholder="Add a tag"
         autocapitalize="none"
         autocomplete="off"
-        value={@typed}
-        on.click={@list.open()}
+        value={@entry.typed}
+        on.click={@entry.list.open()}
         on.input={type_in(value, event)}
         on.paste={paste(event)}
-        on.keydown={press_in_field(event)}
-        on.blur={enter([@typed])}
+        on.keydown={press(event)}
+        on.blur={@entry.enter_typed()}
       />
-      <combobox.Listbox list={@list}>
+      <combobox.Listbox list={@entry.list}>
         view row(tag) { {tag} }
       </combobox.Listbox>
-      <span class="sr-only" role="status">{@news}</span>
+      <span class="sr-only" role="status">{@entry.news}</span>
     </div>
   </div>
+}
+
+fn focus_input(letter: Str) { Window.focus("tags-{letter}") }
+
+// The input is the place after the last chip.
+fn move_focus(entry: tag_entry, letter: Str, move: list_keys.Move, from: Size) {
+  to = list_keys.item_after(move, from, entry.chips.size + 1, :stop, _ => true) else return
+  Window.focus_match("#tagger-{letter} .chip-remove, #tags-{letter}", to)
+}
+
+fn open_tag(entry: tag_entry, letter: Str, tag: Text) {
+  entry.start_correcting(tag)
+  focus_input(letter)
+  Window.place_caret("tags-{letter}", tag)
+}
+
+view Chips(entry: tag_entry, translation: Translation, letter: Str) {
+  fn repeat(tag: Text) {
+    if is_typing_a_tag() { focus_input(letter) }
+    entry.repeat(tag)
+  }
+
+  fn remove(tag: Text) {
+    entry.remove(tag)
+    focus_input(letter)
+  }
+
+  fn press(key: KeyEvent, tag: Text) {
+    at = entry.chips.find(tag) else return
+    match key.key {
+      "Backspace" => open_tag(entry, letter, tag)
+      "Delete" | "Enter" | " " => remove(tag)
+      else => move_focus(entry, letter, list_keys.move_for(key.key, :row) else return, at)
+    }
+
+    key.prevent_default()
+  }
+
+  for tag in entry.chips {
+    <Chip
+      translation={translation}
+      tag={tag}
+      letter={letter}
+      on.open={open_tag(entry, letter, tag)}
+      on.mousedown={if is_typing_a_tag() { event.prevent_default() }}
+      on.repeat={repeat(tag)}
+      on.remove={remove(tag)}
+      on.press={press(value, tag)}
+    />
+  }
 }
 
 // To leave a field enters its text, which could move a chip from under the pointer. So a chip, in

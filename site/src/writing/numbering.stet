@@ -235,17 +235,6 @@ fn number_meanings(chosen: [ChosenMeaning], pieces: [Text], meanings: [Text]) ->
 // The number of a piece, however it's spelled.
 pub fn Numbered.piece(self, spelled: Str) -> Int? { number_of(spelling.name(spelled), @pieces) }
 
-pub fn distinct<T: Equal + Copy>(items: [T]) -> List<T> {
-  claim result.all_distinct(item => item)
-
-  var kept = List<T>()
-  for item in items {
-    if not kept.has(item) { kept.push(item) }
-  }
-
-  kept
-}
-
 // The pieces of one of the draft's phrases, word by word.
 pub fn Numbered.words(self, phrase: Str) -> List<List<Int>> {
   spelling.words(phrase)
