@@ -6,21 +6,21 @@ Only this runs the real worker, since a page test runs its jobs on the page's th
 import json, sys, time
 
 sys.dont_write_bytecode = True
-import largest
+from support import chromium, puzzles, timing
 
 WATCH_S = 8
 # With the worker, no pause reaches 50 ms. Searching on the page's thread would fill the whole watch.
 ALL_PAUSES_MS = 1000
 
-KINDS = [puzzle[1:] for puzzle in largest.PUZZLES + largest.PUZZLES_WITH_ROLES]
-DRAFTS = [largest.draft(*KINDS[at % len(KINDS)]) for at in range(30)] + [
-    largest.draft([[0], [1]], [], {"title": "Small"}),
-    largest.draft([[0]], [], {"title": "Open"}),
+KINDS = [puzzle[1:] for puzzle in puzzles.PUZZLES + puzzles.PUZZLES_WITH_ROLES]
+DRAFTS = [puzzles.draft(*KINDS[at % len(KINDS)]) for at in range(30)] + [
+    puzzles.draft([[0], [1]], [], {"title": "Small"}),
+    puzzles.draft([[0]], [], {"title": "Open"}),
 ]
 LINES = '[...document.querySelectorAll(".verdict-line")].map(it => it.innerText.trim())'
 
 
-class WithoutWorker(largest.QuietHandler):
+class WithoutWorker(chromium.QuietHandler):
     refusals = 0
 
     def do_GET(self):
@@ -32,10 +32,10 @@ class WithoutWorker(largest.QuietHandler):
 
 def pauses_in_menu(handler):
     shelf = json.dumps({"drafts": DRAFTS, "open_at": len(DRAFTS) - 1})
-    with largest.new_tab() as tab:
+    with chromium.new_tab() as tab:
         source = f'localStorage.setItem("shelf", {json.dumps(shelf)})'
         tab.call("Page.addScriptToEvaluateOnNewDocument", source=source)
-        tab.call("Page.navigate", url=largest.serve(handler))
+        tab.call("Page.navigate", url=chromium.serve(handler))
         if not tab.becomes_true(30, 'document.querySelector(".verdict-good")'):
             sys.exit("The page didn't open.")
         time.sleep(1)
@@ -49,7 +49,7 @@ def pauses_in_menu(handler):
         return tab.run("pauses")
 
 
-in_all = round(sum(pauses_in_menu(largest.QuietHandler)))
+in_all = round(sum(pauses_in_menu(chromium.QuietHandler)))
 print(f"with a worker: {in_all} ms in all", flush=True)
 if in_all > ALL_PAUSES_MS:
     sys.exit(f"The page froze for {in_all} ms in all.")
@@ -58,5 +58,5 @@ longest = round(max(pauses_in_menu(WithoutWorker)))
 print(f"without one: {longest} ms at a time", flush=True)
 if not WithoutWorker.refusals:
     sys.exit("The worker's script was never refused.")
-if longest > largest.LONGEST_PAUSE_MS:
+if longest > timing.LONGEST_PAUSE_MS:
     sys.exit(f"The page froze for {longest} ms.")

@@ -1,8 +1,11 @@
 #!/usr/bin/env python3
-"""Does what largest.py does, for the puzzles that have roles."""
+"""Opens puzzles with roles at the size limits, and fails if the page ever stops responding.
+
+They're apart from those of largest.py, since all nine together take over a minute.
+"""
 import sys
 
 sys.dont_write_bytecode = True
-import largest
+from support import puzzles, timing
 
-largest.main(largest.PUZZLES_WITH_ROLES)
+timing.check_pauses(puzzles.PUZZLES_WITH_ROLES)
