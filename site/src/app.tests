@@ -1,5 +1,6 @@
 import test_tabs { BrowserTab, css, open_tab, role }
-import ./acting { open_example, pair }
+import ./acting { open_example, open_key, pair, write }
+import ./reading { chips, key, verdict }
 
 with test_tabs
 
@@ -86,4 +87,29 @@ test "every tip is on a control that can have the focus, or on the label of one 
     expect tab.count(css("[data-tip][tabindex='-1'], [data-tip]:not(button, input, label)")) == 0
     expect tab.count(css("label[data-tip]")) == tab.count(css("label[data-tip] input[data-tip]"))
   }
+}
+
+test "the example in README.md works as it's shown" {
+  tab = open_tab("/")
+  write(tab, "ka\ntu\nka-mi\nka-lo", "a dog\na cat\nmy dog\nyour dog")
+  expect chips(tab, "A") == ["dog"] and chips(tab, "C") == ["my", "dog"]
+  expect verdict(tab) == ["Ambiguous", "The search finished, and found 2 solutions."]
+
+  tab.click("Pair")
+  pair(tab, "3. kami", "C. my dog")
+  expect tab.texts(css(".rival th, .rival td")).join(" ")
+    == "Piece Yours Rival mi my your lo your my"
+  expect tab.is_visible("The rival changes 2 pairs, to 3–D, 4–C.")
+  expect tab.texts(css(".specimen .piece")) == ["tu", "mi"]
+  expect tab.value("Its translation") == "my cat"
+  tab.click("Add this phrase")
+  expect verdict(tab)[0] == "Unambiguous"
+
+  for step in ["Print", "Shuffle translations"] { tab.click(step) }
+  expect tab.texts(css(".sheet-lists b")) == ["ka", "tu", "kami", "kalo", "tumi"]
+  expect open_key(tab).heading == "The answer" and tab.count(css(".alert")) == 0
+  expect key(tab).pieces == ["ka dog", "tu cat", "mi my", "lo your"]
+  translations = tab.texts(css(".sheet-lists i"))
+  expect key(tab).pairs.map(it => translations[it[it.size - 1] - 'A'])
+    == ["a dog", "a cat", "my dog", "your dog", "my cat"]
 }
