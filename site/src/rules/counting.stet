@@ -107,9 +107,9 @@ pub proof fn reordering_keeps_sum(numbers: [Int], order: [Int]) {
 
   spec in_order = range_list(0, numbers.size)
   prove every at in 0..numbers.size { order.count_of(at) == 1 and in_order.count_of(at) == 1 }
-  prove is_permutation(order, in_order)
 
   // Both lists have the same places, so they pick out the same numbers.
+  prove is_permutation(order, in_order)
   permutation_sum(order, in_order, at => numbers.get(at) else 0)
 }
 

@@ -200,6 +200,8 @@ proof fn paired_piece_fits(
   spec phrase = puzzle.phrases[pair.phrase]
   spec tags = puzzle.translations[pair.translation]
   spec meaning = meaning_of[piece]
+
+  // The meaning is said as often as it's tagged, and without synonyms only this piece says it.
   prove phrase.count(other => meaning_of.get(other) == meaning) == tags.count(tag => tag == meaning)
   if not puzzle.allows_synonyms {
     prove every other in phrase { (meaning_of.get(other) == meaning) == (other == piece) }

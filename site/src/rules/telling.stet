@@ -82,6 +82,8 @@ pub proof fn rules_out_exactly(
   claim solves(extended, longer) == accepts(language, extra)
 
   prove is_order(all_orders[0])
+
+  // The old rows keep their roles already, so it comes down to the new one.
   prove keeps_roles(extended, longer) == any order in language.orders {
     says_in_order(extra.phrase, extra.starts_word, rival.meaning_of, extra.parts, order)
   }
